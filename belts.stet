@@ -1,0 +1,1 @@
+// Conveyor belts, junctions and recipe machines for a building game.
