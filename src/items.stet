@@ -1,0 +1,4 @@
+// The things that belts carry.
+
+// A kind of item. The game chooses the numbers.
+pub type Item = distinct u32
