@@ -1,1 +1,116 @@
 // Conveyor belts, junctions and recipe machines for a building game.
+
+import ./src/items { Item, Stack }
+import ./src/layout { BeltId, Layout, Source, StationId, Ticks }
+import ./src/ledger { Ledger, Totals }
+import ./src/line { Length, Line, Pace, Rider }
+import ./src/tick
+
+// Why a call was refused. A call that's refused changes nothing.
+pub type Problem =
+  | unknown_belt(BeltId)
+  | unknown_station(StationId)
+  | takes_no_items(StationId)
+  | gives_no_items(StationId)
+
+Problem is Shown {
+  fn text(self) -> Text {
+    match self {
+      :unknown_belt(id) => "there's no belt {id}"
+      :unknown_station(id) => "there's no station {id}"
+      :takes_no_items(id) => "a belt can't end at station {id}, which is a source"
+      :gives_no_items(id) => "a belt can't start at station {id}, which is a sink"
+    }
+  }
+}
+
+// Everything that a player has built, and the items in it.
+pub type Factory { layout: Layout, ledger: Ledger }
+
+export fn Factory.new() -> Factory { Factory { layout: Layout {}, ledger: Ledger {} } }
+
+// Builds a source, which puts an item on one of its belts every `interval` ticks. If none has
+// room, it waits, and doesn't make up for the lost time.
+export fn Factory.add_source(edit self, item: Item, interval: Ticks) -> StationId {
+  @layout.add_station(:source(Source { item, interval }))
+}
+
+// Builds a sink, which takes every item that reaches it.
+export fn Factory.add_sink(edit self) -> StationId { @layout.add_station(:sink) }
+
+// Lays a belt that holds `length` items, and moves by one item every `pace` ticks. Either end may
+// be left loose.
+export fn Factory.add_belt(
+  edit self,
+  start: StationId?,
+  end: StationId?,
+  length: Length,
+  pace: Pace,
+) -> BeltId fails Problem {
+  @check_ends(start, end)
+  belt = @layout.add_belt(Line.new(length, pace))
+  @layout.connect(belt, start, end)
+  belt
+}
+
+// Moves a belt's ends to other stations, or leaves them loose. Its items stay where they are.
+export fn Factory.reconnect(edit self, belt: BeltId, start: StationId?, end: StationId?)
+    fails Problem {
+  @check_belt(belt)
+  @check_ends(start, end)
+  @layout.connect(belt, start, end)
+}
+
+// Removes a belt, and returns every item on it, starting from its end.
+export fn Factory.dismantle_belt(edit self, belt: BeltId) -> List<Item> fails Problem {
+  @check_belt(belt)
+  items = @layout.remove_belt(belt)
+  for item in items { @ledger.of(item).returned += 1 }
+  items
+}
+
+// Removes a station. Its belts stay, with loose ends.
+export fn Factory.dismantle_station(edit self, station: StationId) fails Problem {
+  @check_station(station)
+  @layout.remove_station(station)
+}
+
+// Runs the factory for some ticks.
+export fn Factory.advance(edit self, ticks: u32) {
+  for _ in 0..ticks { tick.run(edit @layout, edit @ledger) }
+}
+
+// Returns the items on a belt and where they are, starting from its end.
+export fn Factory.items_on(self, belt: BeltId) -> List<Rider> fails Problem {
+  @check_belt(belt)
+  @layout.belt(belt).line.riders()
+}
+
+// Returns what a source has supplied or a sink has taken, since it was built.
+export fn Factory.output_counts(self, station: StationId) -> List<Stack> fails Problem {
+  @check_station(station)
+  @layout.station(station).counts.map((item, count) => Stack { item, count })
+}
+
+// Returns the whole factory's counts for one kind of item, including dismantled stations'.
+export fn Factory.totals(self, item: Item) -> Totals { @ledger.totals.get(item) else Totals {} }
+
+fn Factory.check_belt(self, id: BeltId) fails Problem {
+  if not @layout.belts.has(id.key()) { fail :unknown_belt(id) }
+}
+
+fn Factory.check_station(self, id: StationId) fails Problem {
+  if not @layout.stations.has(id.key()) { fail :unknown_station(id) }
+}
+
+fn Factory.check_ends(self, start: StationId?, end: StationId?) fails Problem {
+  if start is some(id) {
+    @check_station(id)
+    if not @layout.station(id).role.has_outputs() { fail :gives_no_items(id) }
+  }
+
+  if end is some(id) {
+    @check_station(id)
+    if not @layout.station(id).role.has_inputs() { fail :takes_no_items(id) }
+  }
+}

@@ -1,0 +1,92 @@
+// What has been built, and how it's connected. Belts run between stations, and a station is
+// anything that isn't a belt.
+
+import idmap { Id, IdMap }
+import ./items { Item }
+import ./line { Line }
+
+// An id is never used again after its belt or station has been dismantled.
+pub type BeltId = distinct u64
+pub type StationId = distinct u64
+
+// A time of at least one tick.
+pub type Ticks = u32 where it >= 1
+
+// Either end may be loose.
+pub data Belt { line: Line, start: StationId? = none, end: StationId? = none }
+
+// A source holds nothing. Its item comes into being when a belt takes it.
+pub data Source { item: Item, interval: Ticks, ticks_left: u32 = 0 }
+
+pub type Role = source(Source) | sink
+
+// The belts are in the order of their turns, with the one that was served longest ago first.
+pub data Station {
+  role: Role,
+  inputs: List<BeltId> = [],
+  outputs: List<BeltId> = [],
+  counts: Map<Item, Int> = Map(),
+}
+
+pub data Layout { belts: IdMap<Belt> = IdMap.new(), stations: IdMap<Station> = IdMap.new() }
+
+pub fn BeltId.key(self) -> Id<Belt> { Id.from_number(u64(self)) }
+pub fn StationId.key(self) -> Id<Station> { Id.from_number(u64(self)) }
+
+pub table Role.has_inputs(self) -> Bool {
+  :source(_) => false
+  :sink      => true
+}
+
+pub table Role.has_outputs(self) -> Bool {
+  :source(_) => true
+  :sink      => false
+}
+
+// Sends the belt that has just had its turn to the back of the queue.
+pub fn end_turn(edit queue: [BeltId], place: Int) {
+  require 0 <= place < queue.size
+
+  queue[place..].rotate_left(1)
+}
+
+pub fn Layout.belt(self, id: BeltId) -> edit Belt { @belts.at(id.key()) }
+pub fn Layout.station(self, id: StationId) -> edit Station { @stations.at(id.key()) }
+
+pub fn Layout.add_station(edit self, take role: Role) -> StationId {
+  StationId(@stations.add(Station { role }).number())
+}
+
+// Adds a belt with both ends loose.
+pub fn Layout.add_belt(edit self, take line: Line) -> BeltId {
+  BeltId(@belts.add(Belt { line }).number())
+}
+
+// Moves a belt's ends. An end that stays where it was keeps its place in the queue.
+pub fn Layout.connect(edit self, id: BeltId, start: StationId?, end: StationId?) {
+  old_start = replace(edit @belt(id).start, start)
+  if old_start != start {
+    if old_start is some(station) { @station(station).outputs.retain(other => other != id) }
+    if start is some(station) { @station(station).outputs.push(id) }
+  }
+
+  old_end = replace(edit @belt(id).end, end)
+  if old_end != end {
+    if old_end is some(station) { @station(station).inputs.retain(other => other != id) }
+    if end is some(station) { @station(station).inputs.push(id) }
+  }
+}
+
+// Removes a belt, and returns its items.
+pub fn Layout.remove_belt(edit self, id: BeltId) -> List<Item> {
+  @connect(id, none, none)
+  belt = @belts.remove(id.key()) else panic("the caller has checked the id")
+  belt.line.items.into_list()
+}
+
+// Removes a station, and leaves its belts with loose ends.
+pub fn Layout.remove_station(edit self, id: StationId) {
+  station = @stations.remove(id.key()) else panic("the caller has checked the id")
+  for input in station.inputs { @belt(input).end = none }
+  for output in station.outputs { @belt(output).start = none }
+}

@@ -1,0 +1,17 @@
+// Counts every item that enters or leaves a factory.
+
+import ./items { Item }
+
+// What has become of one kind of item since the factory was new.
+pub data Totals {
+  // Put on belts by sources.
+  supplied: Int = 0,
+  // Taken by sinks.
+  sunk: Int = 0,
+  // Handed back to the game by construction changes.
+  returned: Int = 0,
+}
+
+pub data Ledger { totals: Map<Item, Totals> = Map() }
+
+pub fn Ledger.of(edit self, item: Item) -> edit Totals { @totals.get_or_insert(item, Totals {}) }
