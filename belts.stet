@@ -38,6 +38,10 @@ export fn Factory.add_source(edit self, item: Item, interval: Ticks) -> StationI
 // Builds a sink, which takes every item that reaches it.
 export fn Factory.add_sink(edit self) -> StationId { @layout.add_station(:sink) }
 
+// Builds a junction, which joins, merges or splits any number of belts. It holds nothing, and
+// passes at most one item in a tick. Its inputs take turns, and so do its outputs.
+export fn Factory.add_junction(edit self) -> StationId { @layout.add_station(:junction) }
+
 // Lays a belt that holds `length` items, and moves by one item every `pace` ticks. Either end may
 // be left loose.
 export fn Factory.add_belt(

@@ -18,7 +18,7 @@ pub data Belt { line: Line, start: StationId? = none, end: StationId? = none }
 // A source holds nothing. Its item comes into being when a belt takes it.
 pub data Source { item: Item, interval: Ticks, ticks_left: u32 = 0 }
 
-pub type Role = source(Source) | sink
+pub type Role = source(Source) | sink | junction
 
 // The belts are in the order of their turns, with the one that was served longest ago first.
 pub data Station {
@@ -34,13 +34,13 @@ pub fn BeltId.key(self) -> Id<Belt> { Id.from_number(u64(self)) }
 pub fn StationId.key(self) -> Id<Station> { Id.from_number(u64(self)) }
 
 pub table Role.has_inputs(self) -> Bool {
-  :source(_) => false
-  :sink      => true
+  :source(_)         => false
+  :sink or :junction => true
 }
 
 pub table Role.has_outputs(self) -> Bool {
-  :source(_) => true
-  :sink      => false
+  :source(_) or :junction => true
+  :sink                   => false
 }
 
 // Sends the belt that has just had its turn to the back of the queue.

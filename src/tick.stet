@@ -1,6 +1,7 @@
 // One tick of the factory.
 
 import idmap { IdMap }
+import ./junctions
 import ./layout { Belt, Layout, Station, end_turn }
 import ./ledger { Ledger }
 
@@ -8,12 +9,13 @@ import ./ledger { Ledger }
 pub fn run(edit layout: Layout, edit ledger: Ledger) {
   layout.belts.each((_, edit belt) => belt.line.advance())
   layout.stations.each((_, edit station) => take_in(edit station, edit layout.belts, edit ledger))
+  junctions.run(edit layout)
   layout.stations.each((_, edit station) => give_out(edit station, edit layout.belts, edit ledger))
 }
 
 fn take_in(edit station: Station, edit belts: IdMap<Belt>, edit ledger: Ledger) {
   match station.role {
-    :source(_) => {}
+    :source(_) | :junction => {}
     :sink => {
       for input in station.inputs {
         edit line = belts.at(input.key()).line
@@ -28,7 +30,7 @@ fn take_in(edit station: Station, edit belts: IdMap<Belt>, edit ledger: Ledger) 
 
 fn give_out(edit station: Station, edit belts: IdMap<Belt>, edit ledger: Ledger) {
   match edit station.role {
-    :sink => {}
+    :sink | :junction => {}
     :source(source) => {
       if source.ticks_left > 0 { source.ticks_left -= 1 }
       if source.ticks_left > 0 { return }

@@ -4,6 +4,7 @@ import ../src/layout { BeltId, StationId }
 
 pub const ore = Item(1)
 pub const coal = Item(2)
+pub const sand = Item(3)
 
 pub fn positions(factory: Factory, belt: BeltId) -> List<Int> {
   factory.items_on(belt).map(rider => rider.position)
@@ -11,4 +12,13 @@ pub fn positions(factory: Factory, belt: BeltId) -> List<Int> {
 
 pub fn count_at(factory: Factory, station: StationId, item: Item) -> Int {
   factory.output_counts(station).filter(stack => stack.item == item).sum(stack => stack.count)
+}
+
+pub fn items(factory: Factory, belt: BeltId) -> List<Item> {
+  factory.items_on(belt).map(rider => rider.item)
+}
+
+// Builds a source that never runs short, with a belt from it to `end`.
+pub fn feed(edit factory: Factory, item: Item, end: StationId, pace: u16 = 2) -> BeltId {
+  factory.add_belt(factory.add_source(item, 1), end, 3, pace)
 }

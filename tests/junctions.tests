@@ -1,0 +1,68 @@
+import ../belts { Factory }
+import ./helpers { coal, count_at, feed, items, ore, positions, sand }
+
+test "two backed-up belts take strict turns" {
+  var factory = Factory.new()
+  merge = factory.add_junction()
+  _ = feed(edit factory, ore, merge, each(1, 2, 3))
+  _ = feed(edit factory, coal, merge, each(1, 2, 3))
+  factory.advance(20)
+  out = factory.add_belt(merge, none, 30, each(3, 4, 7))
+  factory.advance(300)
+  expect items(factory, out) == List.filled_by(30, i => if i % 2 == 0 { ore } else { coal })
+}
+
+test "three belts take turns, and an empty one holds nobody up" {
+  var factory = Factory.new()
+  merge = factory.add_junction()
+  _ = factory.add_belt(none, merge, 3, 2)
+  for item in [ore, coal, sand] { _ = feed(edit factory, item, merge) }
+  out = factory.add_belt(merge, none, 6, 2)
+  factory.advance(17)
+  expect items(factory, out) == [ore, coal, sand, ore, coal, sand]
+}
+
+test "a split is even, until one side is full" {
+  var factory = Factory.new()
+  split = factory.add_junction()
+  _ = feed(edit factory, ore, split)
+  short = factory.add_belt(split, none, 3, 2)
+  long = factory.add_belt(split, none, 30, 2)
+  factory.advance(17)
+  expect items(factory, short).size == 3 and items(factory, long).size == 3
+  factory.advance(20)
+  expect items(factory, short).size == 3 and items(factory, long).size == 13
+}
+
+test "a split is even whichever junction was built first" {
+  var factory = Factory.new()
+  (a, b) = (factory.add_junction(), factory.add_junction())
+  (split, joint) = each((a, b), (b, a))
+  (left, right) = (factory.add_sink(), factory.add_sink())
+  _ = feed(edit factory, ore, split)
+
+  // This belt is still full when its turn comes, but its item leaves in that tick.
+  _ = factory.add_belt(split, joint, 1, 4)
+  _ = factory.add_belt(joint, left, 1, 1)
+  _ = factory.add_belt(split, right, 1, 1)
+  factory.advance(406)
+  expect count_at(factory, left, ore) == 99 and count_at(factory, right, ore) == 100
+}
+
+test "a backed-up line of belts starts as one, and leaves no gaps" {
+  var factory = Factory.new(), last = factory.add_junction()
+  first = feed(edit factory, ore, last)
+  for _ in 0..5 {
+    next = factory.add_junction()
+    _ = factory.add_belt(last, next, 2, 2)
+    last = next
+  }
+
+  factory.advance(100)
+  depot = factory.add_sink()
+  _ = factory.add_belt(last, depot, 1, 2)
+  factory.advance(1)
+  expect positions(factory, first) == [4, 2, 0]
+  factory.advance(100)
+  expect count_at(factory, depot, ore) == 50
+}
