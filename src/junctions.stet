@@ -1,16 +1,36 @@
 // Passes items through junctions.
 //
 // A full belt has room in the same tick that its first item leaves. So a junction can't choose an
-// output until the junctions at the ends of its full outputs have chosen, and they go first.
+// output until the junctions at the ends of its full outputs have chosen, and they go first. On a
+// full circle none of them can go first, so they all pass an item at once.
+//
 // Junctions are named here by their positions in the layout's list of stations.
 
 import graph { Graph }
+import ./items { Item }
 import ./layout { BeltId, Layout, StationId, end_turn }
 
+// A junction on a circle, with the place in its queue of the belt that it's to take from.
+type Crossing { junction: Int, place: Int }
+
 pub fn run(edit layout: Layout) {
-  groups = full_belts(layout).strongly_connected_components()
-  for junction in groups.order {
-    if layout.stations.values[junction].role is :junction { _ = pass(edit layout, junction) }
+  full = full_belts(layout)
+
+  // Junctions are in one group if full belts lead from each to the other. Groups that are
+  // downstream come first.
+  groups = full.strongly_connected_components()
+  var is_done = List.filled(layout.stations.size(), false)
+  for group in 0..groups.count {
+    members = groups.members(group)
+    for junction in members {
+      fill_room(edit layout, junction, groups.labels, edit is_done)
+    }
+
+    if not full.is_on_cycle(groups, members[0]) { continue }
+    for junction in members {
+      circle = find_circle(layout, junction, groups.labels, edit is_done)
+      if not circle.is_empty() { turn_circle(edit layout, circle) }
+    }
   }
 }
 
@@ -30,16 +50,92 @@ fn junction_at(layout: Layout, end: StationId?) -> Int? {
   if layout.stations.values[position].role is :junction { position } else { none }
 }
 
-// Moves an item across a junction, if one is waiting and there's room for it. Returns the belt
-// that it came from.
-fn pass(edit layout: Layout, junction: Int) -> BeltId? {
-  edit station = layout.stations.at(layout.stations.id_at(junction))
-  from = try station.inputs.find_where(id => layout.belts.at(id.key()).line.is_waiting())
-  to = try station.outputs.find_where(id => layout.belts.at(id.key()).line.has_room())
-  input = station.inputs[from]
-  item = layout.belts.at(input.key()).line.remove_first()
-  layout.belts.at(station.outputs[to].key()).line.put(item)
-  end_turn(edit station.inputs, from)
-  end_turn(edit station.outputs, to)
-  input
+// Passes an item if there's room for it. That may make room for a junction in the same group that
+// has already looked for some, so this carries on upstream.
+fn fill_room(edit layout: Layout, first: Int, group_of: [u32], edit is_done: [Bool]) {
+  var junction = first
+  while not is_done[junction] and group_of[junction] == group_of[first] {
+    station = layout.stations.values[junction]
+    if station.role is not :junction { return }
+    from = station.inputs.find_where(id => layout.belt(id).line.is_waiting()) else return
+    to = station.outputs.find_where(id => layout.belt(id).line.has_room()) else return
+    upstream = junction_at(layout, layout.belt(station.inputs[from]).start)
+    item = take_from(edit layout, junction, from)
+    put_on(edit layout, junction, to, item)
+    is_done[junction] = true
+    junction = upstream else return
+  }
+}
+
+// Goes upstream from a junction, by the belts whose turn it is, and returns the circle that they
+// lead to, in that order. It's empty if there's no circle, or one that can't move yet.
+fn find_circle(
+  layout: Layout,
+  first: Int,
+  group_of: [u32],
+  edit is_done: [Bool],
+) -> List<Crossing> {
+  var path = List<Crossing>(), junction = first
+  while not is_done[junction] {
+    is_done[junction] = true
+    (place, upstream) = next_on_circle(layout, junction, group_of) else return []
+    path.push(Crossing { junction, place })
+    junction = upstream
+  }
+
+  start = path.find_where(crossing => crossing.junction == junction) else return []
+  path.remove_range(0, start)
+  is_ready = path.all(crossing => {
+    input = layout.stations.values[crossing.junction].inputs[crossing.place]
+    layout.belt(input).line.is_start_clear()
+  })
+
+  if is_ready { path } else { [] }
+}
+
+// Returns the place of the first waiting input that's on a full circle, and the junction at its
+// start. Other inputs are passed over, since a circle has no room for one more item.
+fn next_on_circle(layout: Layout, junction: Int, group_of: [u32]) -> (Int, Int)? {
+  for place, input in layout.stations.values[junction].inputs {
+    belt = layout.belt(input)
+    if not belt.line.is_waiting() or not belt.line.is_full() { continue }
+    upstream = junction_at(layout, belt.start) else continue
+    if group_of[upstream] == group_of[junction] { return (place, upstream) }
+  }
+
+  none
+}
+
+// Passes an item at each junction of a circle. The first is held back until there's room for it.
+fn turn_circle(edit layout: Layout, circle: [Crossing]) {
+  require not circle.is_empty()
+
+  first = circle[0]
+  var emptied = layout.stations.values[first.junction].inputs[first.place]
+  held = take_from(edit layout, first.junction, first.place)
+  for crossing in circle[1..] {
+    to = place_of_output(layout, crossing.junction, emptied)
+    emptied = layout.stations.values[crossing.junction].inputs[crossing.place]
+    item = take_from(edit layout, crossing.junction, crossing.place)
+    put_on(edit layout, crossing.junction, to, item)
+  }
+
+  put_on(edit layout, first.junction, place_of_output(layout, first.junction, emptied), held)
+}
+
+fn place_of_output(layout: Layout, junction: Int, belt: BeltId) -> Int {
+  layout.stations.values[junction].outputs.find(belt) else panic("a belt's start lists it")
+}
+
+fn take_from(edit layout: Layout, junction: Int, place: Int) -> Item {
+  edit inputs = layout.stations.at(layout.stations.id_at(junction)).inputs
+  item = layout.belts.at(inputs[place].key()).line.remove_first()
+  end_turn(edit inputs, place)
+  item
+}
+
+fn put_on(edit layout: Layout, junction: Int, place: Int, item: Item) {
+  edit outputs = layout.stations.at(layout.stations.id_at(junction)).outputs
+  layout.belts.at(outputs[place].key()).line.put(item)
+  end_turn(edit outputs, place)
 }

@@ -14,7 +14,7 @@ pub fn count_at(factory: Factory, station: StationId, item: Item) -> Int {
   factory.output_counts(station).filter(stack => stack.item == item).sum(stack => stack.count)
 }
 
-pub fn items(factory: Factory, belt: BeltId) -> List<Item> {
+pub fn load_of(factory: Factory, belt: BeltId) -> List<Item> {
   factory.items_on(belt).map(rider => rider.item)
 }
 

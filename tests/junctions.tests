@@ -1,5 +1,5 @@
 import ../belts { Factory }
-import ./helpers { coal, count_at, feed, items, ore, positions, sand }
+import ./helpers { coal, count_at, feed, load_of, ore, positions, sand }
 
 test "two backed-up belts take strict turns" {
   var factory = Factory.new()
@@ -9,7 +9,7 @@ test "two backed-up belts take strict turns" {
   factory.advance(20)
   out = factory.add_belt(merge, none, 30, each(3, 4, 7))
   factory.advance(300)
-  expect items(factory, out) == List.filled_by(30, i => if i % 2 == 0 { ore } else { coal })
+  expect load_of(factory, out) == List.filled_by(30, i => if i % 2 == 0 { ore } else { coal })
 }
 
 test "three belts take turns, and an empty one holds nobody up" {
@@ -19,7 +19,7 @@ test "three belts take turns, and an empty one holds nobody up" {
   for item in [ore, coal, sand] { _ = feed(edit factory, item, merge) }
   out = factory.add_belt(merge, none, 6, 2)
   factory.advance(17)
-  expect items(factory, out) == [ore, coal, sand, ore, coal, sand]
+  expect load_of(factory, out) == [ore, coal, sand, ore, coal, sand]
 }
 
 test "a split is even, until one side is full" {
@@ -29,9 +29,9 @@ test "a split is even, until one side is full" {
   short = factory.add_belt(split, none, 3, 2)
   long = factory.add_belt(split, none, 30, 2)
   factory.advance(17)
-  expect items(factory, short).size == 3 and items(factory, long).size == 3
+  expect load_of(factory, short).size == 3 and load_of(factory, long).size == 3
   factory.advance(20)
-  expect items(factory, short).size == 3 and items(factory, long).size == 13
+  expect load_of(factory, short).size == 3 and load_of(factory, long).size == 13
 }
 
 test "a split is even whichever junction was built first" {

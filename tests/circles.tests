@@ -1,0 +1,113 @@
+import ../belts { Factory }
+import ../src/items { Item }
+import ../src/layout { BeltId, StationId }
+import ./helpers { coal, count_at, feed, load_of, ore, positions, sand }
+
+// Lays a belt that's packed with `load`, with the first item waiting at the end.
+fn packed(edit factory: Factory, load: [Item], pace: u16) -> BeltId {
+  belt = factory.add_belt(none, none, u32(load.size), pace)
+  for item in load {
+    factory.reconnect(belt, factory.add_source(item, 1), none)
+    factory.advance(pace)
+  }
+
+  factory.reconnect(belt, none, none)
+  factory.advance(pace)
+  belt
+}
+
+// Joins the belts in a circle, and returns the junction at the start of the first.
+fn close_circle(edit factory: Factory, belts: [BeltId]) -> StationId {
+  junctions = belts.map(_ => factory.add_junction())
+  for at, belt in belts {
+    factory.reconnect(belt, junctions[at], junctions[(at + 1) % belts.size])
+  }
+
+  junctions[0]
+}
+
+test "a full belt that's joined to itself moves at full speed" {
+  var factory = Factory.new()
+  belt = packed(edit factory, [ore, coal, sand], 4)
+  _ = close_circle(edit factory, [belt])
+  for tick in 0..24 {
+    factory.advance(1)
+    expect positions(factory, belt) == [8 + tick % 4, 4 + tick % 4, tick % 4]
+    expect load_of(factory, belt)[0] == [coal, sand, ore][tick / 4 % 3]
+  }
+}
+
+test "a full circle of several belts moves at the speed of the slowest" {
+  var factory = Factory.new()
+  a = packed(edit factory, [ore, ore], 1)
+  b = packed(edit factory, [coal], 5)
+  c = packed(edit factory, [sand, ore], 2)
+  _ = close_circle(edit factory, [a, b, c])
+  for round in 0..10 {
+    factory.advance(5)
+    expect load_of(factory, b) == [[ore, ore, sand, ore, coal][round % 5]]
+  }
+}
+
+test "a full circle moves past a backed-up belt, which gets the first free place" {
+  var factory = Factory.new()
+  (a, b) = (packed(edit factory, [ore], 2), packed(edit factory, [coal], 2))
+  (merge, split) = (factory.add_junction(), factory.add_junction())
+  factory.reconnect(a, merge, split)
+  factory.reconnect(b, split, merge)
+  _ = feed(edit factory, sand, merge)
+  for round in 0..20 {
+    factory.advance(2)
+    expect load_of(factory, a) == [[coal, ore][round % 2]]
+  }
+
+  exit = factory.add_belt(split, none, 1, 2)
+  factory.advance(1)
+  expect load_of(factory, exit) == [ore] and load_of(factory, a) == [sand]
+}
+
+test "a circle that's fed until it's full keeps moving" {
+  var factory = Factory.new()
+  belts = [factory.add_belt(none, none, 5, 2), factory.add_belt(none, none, 4, 2)]
+  _ = feed(edit factory, ore, close_circle(edit factory, belts))
+  factory.advance(100)
+  for _ in 0..10 {
+    before = positions(factory, belts[0])
+    factory.advance(1)
+    expect before.size == 5 and load_of(factory, belts[1]).size == 4
+    expect positions(factory, belts[0]) != before
+  }
+}
+
+test "two full circles that share a belt take strict turns on it" {
+  var factory = Factory.new()
+  shared = packed(edit factory, [sand], 2)
+  left = packed(edit factory, List.filled(8, ore), 2)
+  right = packed(edit factory, List.filled(8, coal), each(1, 2))
+  (merge, split) = (factory.add_junction(), factory.add_junction())
+  factory.reconnect(shared, merge, split)
+  for belt in [left, right] { factory.reconnect(belt, split, merge) }
+  for round in 0..16 {
+    factory.advance(2)
+    expect load_of(factory, shared) == [[ore, coal][round % 2]]
+  }
+}
+
+test "a full circle that feeds another doesn't stop it" {
+  var factory = Factory.new()
+  upper = packed(edit factory, [ore, coal], 1)
+  lower = packed(edit factory, [sand, ore], 1)
+  link = packed(edit factory, [coal], 1)
+  factory.reconnect(link, close_circle(edit factory, [upper]), close_circle(edit factory, [lower]))
+  factory.advance(11)
+  expect load_of(factory, upper) == [coal, ore] and load_of(factory, lower) == [ore, sand]
+}
+
+test "a full circle drains through an exit" {
+  var factory = Factory.new()
+  belts = [packed(edit factory, [ore, ore], 2), packed(edit factory, [ore], 2)]
+  depot = factory.add_sink()
+  _ = factory.add_belt(close_circle(edit factory, belts), depot, 1, 2)
+  factory.advance(40)
+  expect count_at(factory, depot, ore) == 3
+}
