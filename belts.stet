@@ -4,6 +4,7 @@ import ./src/items { Item, Stack }
 import ./src/layout { BeltId, Layout, Source, StationId, Ticks }
 import ./src/ledger { Ledger, Totals }
 import ./src/line { Length, Line, Pace, Rider }
+import ./src/machine { Machine, Recipe }
 import ./src/tick
 
 // Why a call was refused. A call that's refused changes nothing.
@@ -12,6 +13,8 @@ pub type Problem =
   | unknown_station(StationId)
   | takes_no_items(StationId)
   | gives_no_items(StationId)
+  | not_a_machine(StationId)
+  | repeated_ingredient(Item)
 
 Problem is Shown {
   fn text(self) -> Text {
@@ -20,8 +23,21 @@ Problem is Shown {
       :unknown_station(id) => "there's no station {id}"
       :takes_no_items(id) => "a belt can't end at station {id}, which is a source"
       :gives_no_items(id) => "a belt can't start at station {id}, which is a sink"
+      :not_a_machine(id) => "station {id} isn't a machine"
+      :repeated_ingredient(item) => "the recipe lists item {item} as an ingredient twice"
     }
   }
+}
+
+// What a machine is doing, and what's in it.
+pub data MachineState {
+  is_working: Bool,
+  // The ticks of work that the current batch has had.
+  progress: u32,
+  // Ingredients, including those of the current batch.
+  stock: List<Stack>,
+  // Products that haven't left yet, oldest first.
+  unsent: List<Stack>,
 }
 
 // Everything that a player has built, and the items in it.
@@ -41,6 +57,23 @@ export fn Factory.add_sink(edit self) -> StationId { @layout.add_station(:sink) 
 // Builds a junction, which joins, merges or splits any number of belts. It holds nothing, and
 // passes at most one item in a tick. Its inputs take turns, and so do its outputs.
 export fn Factory.add_junction(edit self) -> StationId { @layout.add_station(:junction) }
+
+// Builds a machine. It takes ingredients from the belts that end at it, and puts its products on
+// those that start at it.
+export fn Factory.add_machine(edit self, recipe: Recipe) -> StationId fails Problem {
+  check_recipe(recipe)
+  @layout.add_station(:machine(Machine.new(recipe)))
+}
+
+// Empties a machine and gives it a new recipe. Returns everything that was in it.
+export fn Factory.set_recipe(edit self, station: StationId, recipe: Recipe) -> List<Stack>
+    fails Problem {
+  check_recipe(recipe)
+  contents = @machine(station).contents()
+  @layout.station(station).role = :machine(Machine.new(recipe))
+  @ledger.record_return(contents)
+  contents
+}
 
 // Lays a belt that holds `length` items, and moves by one item every `pace` ticks. Either end may
 // be left loose.
@@ -73,10 +106,12 @@ export fn Factory.dismantle_belt(edit self, belt: BeltId) -> List<Item> fails Pr
   items
 }
 
-// Removes a station. Its belts stay, with loose ends.
-export fn Factory.dismantle_station(edit self, station: StationId) fails Problem {
+// Removes a station, and returns everything in it. Its belts stay, with loose ends.
+export fn Factory.dismantle_station(edit self, station: StationId) -> List<Stack> fails Problem {
   @check_station(station)
-  @layout.remove_station(station)
+  contents = @layout.remove_station(station)
+  @ledger.record_return(contents)
+  contents
 }
 
 // Runs the factory for some ticks.
@@ -90,7 +125,18 @@ export fn Factory.items_on(self, belt: BeltId) -> List<Rider> fails Problem {
   @layout.belt(belt).line.riders()
 }
 
-// Returns what a source has supplied or a sink has taken, since it was built.
+// Returns what a machine is doing, and what's in it.
+export fn Factory.machine_state(self, station: StationId) -> MachineState fails Problem {
+  machine = @machine(station)
+  MachineState {
+    is_working: machine.is_working(),
+    progress: machine.progress,
+    stock: machine.stock(),
+    unsent: machine.unsent(),
+  }
+}
+
+// Returns what a source has supplied, a machine has made or a sink has taken, since it was built.
 export fn Factory.output_counts(self, station: StationId) -> List<Stack> fails Problem {
   @check_station(station)
   @layout.station(station).counts.map((item, count) => Stack { item, count })
@@ -117,4 +163,14 @@ fn Factory.check_ends(self, start: StationId?, end: StationId?) fails Problem {
     @check_station(id)
     if not @layout.station(id).role.has_inputs() { fail :takes_no_items(id) }
   }
+}
+
+fn Factory.machine(self, id: StationId) -> read Machine fails Problem {
+  @check_station(id)
+  :machine(machine) = @layout.station(id).role else fail :not_a_machine(id)
+  machine
+}
+
+fn check_recipe(recipe: Recipe) fails Problem {
+  if recipe.repeated_ingredient() is some(item) { fail :repeated_ingredient(item) }
 }

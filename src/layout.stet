@@ -2,8 +2,9 @@
 // anything that isn't a belt.
 
 import idmap { Id, IdMap }
-import ./items { Item }
+import ./items { Item, Stack }
 import ./line { Line }
+import ./machine { Machine }
 
 // An id is never used again after its belt or station has been dismantled.
 pub type BeltId = distinct u64
@@ -18,7 +19,7 @@ pub data Belt { line: Line, start: StationId? = none, end: StationId? = none }
 // A source holds nothing. Its item comes into being when a belt takes it.
 pub data Source { item: Item, interval: Ticks, ticks_left: u32 = 0 }
 
-pub type Role = source(Source) | sink | junction
+pub type Role = source(Source) | sink | junction | machine(Machine)
 
 // The belts are in the order of their turns, with the one that was served longest ago first.
 pub data Station {
@@ -34,13 +35,13 @@ pub fn BeltId.key(self) -> Id<Belt> { Id.from_number(u64(self)) }
 pub fn StationId.key(self) -> Id<Station> { Id.from_number(u64(self)) }
 
 pub table Role.has_inputs(self) -> Bool {
-  :source(_)         => false
-  :sink or :junction => true
+  :source(_)                        => false
+  :sink or :junction or :machine(_) => true
 }
 
 pub table Role.has_outputs(self) -> Bool {
-  :source(_) or :junction => true
-  :sink                   => false
+  :source(_) or :junction or :machine(_) => true
+  :sink                                  => false
 }
 
 // Sends the belt that has just had its turn to the back of the queue.
@@ -84,9 +85,10 @@ pub fn Layout.remove_belt(edit self, id: BeltId) -> List<Item> {
   belt.line.items.into_list()
 }
 
-// Removes a station, and leaves its belts with loose ends.
-pub fn Layout.remove_station(edit self, id: StationId) {
+// Removes a station, and returns what was in it. Its belts are left with loose ends.
+pub fn Layout.remove_station(edit self, id: StationId) -> List<Stack> {
   station = @stations.remove(id.key()) else panic("the caller has checked the id")
   for input in station.inputs { @belt(input).end = none }
   for output in station.outputs { @belt(output).start = none }
+  if station.role is :machine(machine) { machine.contents() } else { [] }
 }

@@ -1,11 +1,15 @@
 // Counts every item that enters or leaves a factory.
 
-import ./items { Item }
+import ./items { Item, Stack }
 
 // What has become of one kind of item since the factory was new.
 pub data Totals {
   // Put on belts by sources.
   supplied: Int = 0,
+  // The products of finished batches.
+  made: Int = 0,
+  // The ingredients of finished batches.
+  used: Int = 0,
   // Taken by sinks.
   sunk: Int = 0,
   // Handed back to the game by construction changes.
@@ -15,3 +19,7 @@ pub data Totals {
 pub data Ledger { totals: Map<Item, Totals> = Map() }
 
 pub fn Ledger.of(edit self, item: Item) -> edit Totals { @totals.get_or_insert(item, Totals {}) }
+
+pub fn Ledger.record_return(edit self, stacks: [Stack]) {
+  for stack in stacks { @of(stack.item).returned += stack.count }
+}

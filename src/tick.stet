@@ -2,8 +2,9 @@
 
 import idmap { IdMap }
 import ./junctions
-import ./layout { Belt, Layout, Station, end_turn }
+import ./layout { Belt, BeltId, Layout, Station, end_turn }
 import ./ledger { Ledger }
+import ./machine { Machine }
 
 // Items leave belts before others enter them, so that a packed belt can run with no gaps.
 pub fn run(edit layout: Layout, edit ledger: Ledger) {
@@ -14,7 +15,7 @@ pub fn run(edit layout: Layout, edit ledger: Ledger) {
 }
 
 fn take_in(edit station: Station, edit belts: IdMap<Belt>, edit ledger: Ledger) {
-  match station.role {
+  match edit station.role {
     :source(_) | :junction => {}
     :sink => {
       for input in station.inputs {
@@ -25,12 +26,22 @@ fn take_in(edit station: Station, edit belts: IdMap<Belt>, edit ledger: Ledger) 
         ledger.of(item).sunk += 1
       }
     }
+    :machine(machine) => {
+      if machine.work(edit ledger) {
+        for product in machine.products {
+          station.counts.get_or_insert(product.item, 0) += product.count
+        }
+      }
+
+      load(edit machine, edit station.inputs, edit belts)
+    }
   }
 }
 
 fn give_out(edit station: Station, edit belts: IdMap<Belt>, edit ledger: Ledger) {
   match edit station.role {
     :sink | :junction => {}
+    :machine(machine) => unload(edit machine, edit station.outputs, edit belts)
     :source(source) => {
       if source.ticks_left > 0 { source.ticks_left -= 1 }
       if source.ticks_left > 0 { return }
@@ -40,6 +51,35 @@ fn give_out(edit station: Station, edit belts: IdMap<Belt>, edit ledger: Ledger)
       source.ticks_left = source.interval
       station.counts.increment(source.item)
       ledger.of(source.item).supplied += 1
+    }
+  }
+}
+
+// Offers a machine the waiting item of each of its belts, in the order of their turns.
+fn load(edit machine: Machine, edit inputs: [BeltId], edit belts: IdMap<Belt>) {
+  var place = 0
+  for _ in 0..inputs.size {
+    edit line = belts.at(inputs[place].key()).line
+    if line.is_waiting() and machine.accept(line.items[0]) {
+      _ = line.remove_first()
+      end_turn(edit inputs, place)
+    } else {
+      place += 1
+    }
+  }
+}
+
+// Puts a product on each of a machine's belts that has room, in the order of their turns.
+fn unload(edit machine: Machine, edit outputs: [BeltId], edit belts: IdMap<Belt>) {
+  var place = 0
+  for _ in 0..outputs.size {
+    if machine.tray.is_empty() { return }
+    edit line = belts.at(outputs[place].key()).line
+    if line.has_room() {
+      line.put(machine.remove_product())
+      end_turn(edit outputs, place)
+    } else {
+      place += 1
     }
   }
 }

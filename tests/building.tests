@@ -47,7 +47,7 @@ test "a belt backs up when its sink is dismantled, and drains into a new one" {
   var factory = Factory.new()
   depot = factory.add_sink()
   belt = factory.add_belt(factory.add_source(ore, 1), depot, 3, 2)
-  factory.dismantle_station(depot)
+  expect factory.dismantle_station(depot).is_empty()
   factory.advance(50)
   expect positions(factory, belt) == [6, 4, 2]
   factory.reconnect(belt, none, factory.add_sink())
@@ -65,7 +65,7 @@ test "a change that makes no sense is refused" {
   // The ids stay unknown even after something else is built in their place.
   belt = factory.add_belt(mine, depot, 1, 1)
   _ = factory.dismantle_belt(belt)
-  factory.dismantle_station(depot)
+  expect factory.dismantle_station(depot).is_empty()
   _ = factory.add_belt(mine, factory.add_sink(), 1, 1)
   expect factory.dismantle_belt(belt) fails :unknown_belt(_)
   expect factory.add_belt(mine, depot, 1, 1) fails :unknown_station(_)

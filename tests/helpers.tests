@@ -1,10 +1,13 @@
 import ../belts { Factory }
 import ../src/items { Item }
 import ../src/layout { BeltId, StationId }
+import ../src/machine { Amount, Recipe }
 
 pub const ore = Item(1)
 pub const coal = Item(2)
 pub const sand = Item(3)
+pub const iron = Item(4)
+pub const slag = Item(5)
 
 pub fn positions(factory: Factory, belt: BeltId) -> List<Int> {
   factory.items_on(belt).map(rider => rider.position)
@@ -22,3 +25,13 @@ pub fn load_of(factory: Factory, belt: BeltId) -> List<Item> {
 pub fn feed(edit factory: Factory, item: Item, end: StationId, pace: u16 = 2) -> BeltId {
   factory.add_belt(factory.add_source(item, 1), end, 3, pace)
 }
+
+pub fn recipe(ingredients: [(Item, u32)], products: [(Item, u32)], ticks: u32) -> Recipe {
+  Recipe { ingredients: amounts(ingredients), products: amounts(products), ticks }
+}
+
+fn amounts(pairs: [(Item, u32)]) -> List<Amount> {
+  pairs.map(((item, count)) => Amount { item, count })
+}
+
+pub fn smelting() -> Recipe { recipe([(ore, 2), (coal, 1)], [(iron, 1)], 10) }

@@ -1,0 +1,105 @@
+// A machine that turns ingredients into products, a batch at a time.
+//
+// A batch's ingredients stay in stock until the tick when it's finished. So there's never a
+// half-made item to account for, and a machine that's emptied gives back all that it was given.
+
+import ./items { Item, Stack }
+import ./layout { Ticks }
+import ./ledger { Ledger }
+
+// How many of an item one batch needs or makes.
+pub data Amount { item: Item, count: u32 } where count >= 1
+
+// Either list may be empty, as for a mine or a laboratory.
+pub data Recipe { ingredients: List<Amount>, products: List<Amount>, ticks: Ticks }
+
+// Room for a second batch lets a machine load while it works.
+const batches_in_stock = 2
+
+// The stock of one ingredient.
+pub data Bin { item: Item, per_batch: u32, count: Size = 0 }
+
+pub type Machine {
+  pub readonly bins: List<Bin>,
+  pub readonly products: List<Amount>,
+  ticks: Ticks,
+  // The ticks of work that the current batch has had.
+  pub readonly progress: u32 = 0,
+  // Products that haven't left yet, oldest first.
+  pub readonly tray: List<Amount> = [],
+}
+
+// Returns an ingredient that's listed twice, if there is one.
+pub fn Recipe.repeated_ingredient(self) -> Item? {
+  var seen = Set<Item>()
+  for amount in @ingredients {
+    if seen.has(amount.item) { return amount.item }
+    seen.add(amount.item)
+  }
+
+  none
+}
+
+pub fn Bin.is_short(self) -> Bool { @count < @per_batch }
+pub fn Bin.room(self) -> Int { batches_in_stock * Int(@per_batch) - @count }
+
+pub fn Machine.new(recipe: Recipe) -> Machine {
+  bins = recipe.ingredients.map(amount => Bin { item: amount.item, per_batch: amount.count })
+  Machine { bins, products: recipe.products, ticks: recipe.ticks }
+}
+
+// Whether more than one batch's products are waiting to leave. The tray has an entry for each
+// product of each batch.
+pub fn Machine.is_blocked(self) -> Bool { @tray.size > @products.size }
+
+// Only finishing a batch empties a bin or fills the tray, so nothing can interrupt one.
+pub fn Machine.is_working(self) -> Bool {
+  @progress > 0 or not (@is_blocked() or @bins.any(bin => bin.is_short()))
+}
+
+// Does a tick's work, and returns whether that finished a batch.
+pub fn Machine.work(edit self, edit ledger: Ledger) -> Bool {
+  if not @is_working() { return false }
+  @progress += 1
+  if @progress < @ticks { return false }
+
+  @progress = 0
+  for edit bin in @bins {
+    bin.count -= bin.per_batch
+    ledger.of(bin.item).used += bin.per_batch
+  }
+
+  for product in @products {
+    @tray.push(product)
+    ledger.of(product.item).made += product.count
+  }
+
+  true
+}
+
+// Adds an item to the stock, if it's an ingredient that there's room for.
+pub fn Machine.accept(edit self, item: Item) -> Bool {
+  edit bin = @bins.first_where(bin => bin.item == item) else return false
+  if bin.room() <= 0 { return false }
+  bin.count += 1
+  true
+}
+
+// Takes the oldest product out of the tray.
+pub fn Machine.remove_product(edit self) -> Item {
+  require not @tray.is_empty()
+
+  oldest = @tray[0]
+  if oldest.count == 1 { @tray.remove(0) } else { @tray[0].count -= 1 }
+  oldest.item
+}
+
+pub fn Machine.stock(self) -> List<Stack> {
+  @bins.filter(bin => bin.count > 0).map(bin => Stack { item: bin.item, count: bin.count })
+}
+
+pub fn Machine.unsent(self) -> List<Stack> {
+  @tray.map(amount => Stack { item: amount.item, count: amount.count })
+}
+
+pub fn Machine.contents(self) -> List<Stack> { @stock() + @unsent() }
