@@ -1,0 +1,156 @@
+// A player who builds at random, and keeps a record of what was built.
+
+import random { Rng }
+import ../belts { Factory }
+import ../src/items { Item, Stack }
+import ../src/layout { BeltId, StationId }
+import ../src/machine { Amount, Recipe }
+
+// With so few kinds, what one station makes is often what another needs.
+pub const kinds = [Item(0), Item(1), Item(2)]
+
+pub type Plan = source(item: Item, interval: u32) | sink | junction | machine(Recipe)
+
+// `start_since` and `end_since` say when each end was last connected or served.
+pub data Track {
+  start: StationId?,
+  end: StationId?,
+  length: Int,
+  pace: Int,
+  start_since: Int,
+  end_since: Int,
+}
+
+pub data Player {
+  factory: Factory,
+  rng: Rng,
+  stations: Map<StationId, Plan> = Map(),
+  belts: Map<BeltId, Track> = Map(),
+  pocket: List<Stack> = [],
+  clock: Int = 0,
+}
+
+// Builds a small factory. Some are mostly junctions, and so have many circles.
+pub fn Player.new(seed: u64) -> Player {
+  var player = Player { factory: Factory.new(), rng: random.new(seed) }
+  for _ in 0..2 + player.rng.below(5) { player.add_station(player.any_plan()) }
+  for _ in 0..player.rng.below(4) { player.add_station(:junction) }
+  for _ in 0..3 + player.rng.below(12) { player.add_belt() }
+  player
+}
+
+pub fn Player.now(edit self) -> Int {
+  @clock += 1
+  @clock
+}
+
+// Makes one construction change.
+pub fn Player.change(edit self) {
+  belt = @rng.choice(@belts.keys())
+  station = @rng.choice(@stations.keys())
+  match @rng.below(7) {
+    0 => @add_station(@any_plan())
+    1 | 2 => @add_belt()
+    3 => if belt is some(id) { @reconnect(id) }
+    4 => if belt is some(id) { @dismantle_belt(id) }
+    5 => if station is some(id) { @dismantle_station(id) }
+    else => if station is some(id) and @stations[id] is :machine(_) { @change_recipe(id) }
+  }
+}
+
+fn Player.any_kind(edit self) -> Item { kinds[@rng.below(kinds.size)] }
+fn Player.up_to(edit self, most: u32) -> u32 { u32(1 + @rng.below(most)) }
+
+fn Player.any_amounts(edit self) -> List<Amount> {
+  var amounts = List<Amount>()
+  for item in kinds {
+    if @rng.below(5) < 2 { amounts.push(Amount { item, count: @up_to(2) }) }
+  }
+
+  amounts
+}
+
+fn Player.any_recipe(edit self) -> Recipe {
+  Recipe { ingredients: @any_amounts(), products: @any_amounts(), ticks: @up_to(6) }
+}
+
+fn Player.any_plan(edit self) -> Plan {
+  match @rng.below(7) {
+    0 | 1 => :source(@any_kind(), @up_to(5))
+    2 => :sink
+    3 => :junction
+    else => :machine(@any_recipe())
+  }
+}
+
+fn Player.add_station(edit self, plan: Plan) {
+  id = match plan {
+    :source(item, interval) => @factory.add_source(item, interval)
+    :sink => @factory.add_sink()
+    :junction => @factory.add_junction()
+    :machine(recipe) => @factory.add_machine(recipe)
+  }
+
+  @stations[id] = plan
+}
+
+fn Player.any_ends(edit self) -> (StationId?, StationId?) {
+  starts = @stations.filter((_, plan) => plan is not :sink).keys()
+  ends = @stations.filter((_, plan) => plan is not :source(_, _)).keys()
+  (starts.get(@rng.below(starts.size * 9 + 1) / 9), ends.get(@rng.below(ends.size * 9 + 1) / 9))
+}
+
+fn Player.add_belt(edit self) {
+  (start, end) = @any_ends()
+  (length, pace) = (@up_to(3), u16(@up_to(3)))
+  now = @now()
+  id = @factory.add_belt(start, end, length, pace)
+  @belts[id] = Track { start, end, length, pace, start_since: now, end_since: now }
+}
+
+fn Player.reconnect(edit self, id: BeltId) {
+  (start, end) = @any_ends()
+  before = @factory.items_on(id)
+  @factory.reconnect(id, start, end)
+  expect @factory.items_on(id) == before
+
+  now = @now()
+  edit track = @belts[id]
+  if replace(edit track.start, start) != start { track.start_since = now }
+  if replace(edit track.end, end) != end { track.end_since = now }
+}
+
+fn Player.dismantle_belt(edit self, id: BeltId) {
+  load = @factory.items_on(id).map(rider => rider.item)
+  expect @factory.dismantle_belt(id) == load
+  @pocket.append(load.map(item => Stack { item, count: 1 }))
+  _ = @belts.swap_remove(id)
+}
+
+fn Player.dismantle_station(edit self, id: StationId) {
+  contents = @contents(id)
+  expect @factory.dismantle_station(id) == contents
+  @pocket.append(contents)
+  _ = @stations.swap_remove(id)
+  for _, edit track in @belts {
+    if track.start == id { track.start = none }
+    if track.end == id { track.end = none }
+  }
+}
+
+fn Player.change_recipe(edit self, id: StationId) {
+  (contents, recipe) = (@contents(id), @any_recipe())
+  expect @factory.set_recipe(id, recipe) == contents
+  @pocket.append(contents)
+  @stations[id] = :machine(recipe)
+}
+
+pub fn Player.contents(self, id: StationId) -> List<Stack> {
+  if @stations[id] is not :machine(_) { return [] }
+  state = @factory.machine_state(id)
+  state.stock + state.unsent
+}
+
+pub fn Player.machines(self) -> List<StationId> {
+  @stations.filter((_, plan) => plan is :machine(_)).keys()
+}

@@ -1,0 +1,226 @@
+// Watches random factories through the calls that the game has, and holds each tick to the rules.
+// It shares no logic with the library: it moves every item itself, and keeps turns by the clock.
+
+import ../belts { MachineState }
+import ../src/items { Item, Stack }
+import ../src/layout { BeltId, StationId }
+import ../src/line { Rider }
+import ../src/machine { Recipe }
+import ./helpers { count_at }
+import ./player { Player, Track, kinds }
+
+// What was seen of one belt in one tick.
+data Move {
+  id: BeltId,
+  track: Track,
+  waiting: Item?,
+  was_full: Bool,
+  left: Item?,
+  // Whether an item could have entered, given what left.
+  had_room: Bool,
+  entered: Item?,
+}
+
+test "random factories keep the rules on every tick" (seed: u64) {
+  set_time_limit(120s)
+  var player = Player.new(seed), last_moved = Map<BeltId, Int>()
+  for tick in 0..200 {
+    if tick < 120 and player.rng.below(12) == 0 { player.change() }
+    moves = watch_tick(edit player)
+    check_totals(player)
+
+    // Circles that cross slow each other down by taking turns, but none is ever left out.
+    for move in moves {
+      if move.left is not none or not is_on_full_circle(player, moves, move) {
+        last_moved[move.id] = tick
+      }
+
+      expect tick - last_moved.get_or_insert(move.id, tick) < 60
+    }
+  }
+}
+
+fn watch_tick(edit player: Player) -> List<Move> {
+  before = copy player.factory
+  player.factory.advance(1)
+  moves = player.belts.map(
+    (id, track) => watch_belt(id, track, before.items_on(id), player.factory.items_on(id))
+  )
+
+  for id, plan in player.stations {
+    inputs = moves.filter(move => move.track.end == id).sorted_by(move => move.track.end_since)
+    outputs = moves.filter(move => move.track.start == id).sorted_by(move => move.track.start_since)
+    var counted = List<Stack>()
+    match plan {
+      :source(item, _) => {
+        expect outputs.all(move => move.entered is none or move.entered == item)
+        counted = singles(outputs.filter_map(move => move.entered))
+      }
+      :sink => {
+        expect inputs.all(move => move.left == move.waiting)
+        counted = singles(inputs.filter_map(move => move.left))
+      }
+      :junction => check_junction(player, moves, inputs, outputs)
+      :machine(recipe) => {
+        after = player.factory.machine_state(id)
+        counted = check_machine(recipe, before.machine_state(id), after, inputs, outputs)
+      }
+    }
+
+    for item in kinds {
+      expect count_at(player.factory, id, item) == count_at(before, id, item) + total(counted, item)
+    }
+  }
+
+  for move in moves.sorted_by(move => move.track.end_since) {
+    now = player.now()
+    if move.left is not none { player.belts[move.id].end_since = now }
+  }
+
+  for move in moves.sorted_by(move => move.track.start_since) {
+    now = player.now()
+    if move.entered is not none { player.belts[move.id].start_since = now }
+  }
+
+  moves
+}
+
+fn watch_belt(id: BeltId, track: Track, take riders: List<Rider>, after: [Rider]) -> Move {
+  end = track.length * track.pace
+  var limit = end
+  for edit rider in riders {
+    rider.position = min(rider.position + 1, limit)
+    limit = rider.position - track.pace
+  }
+
+  waiting = riders.first_where(rider => rider.position == end)?.item
+  was_full = riders.size == track.length
+  entered = after.first_where(rider => rider.position == 0)?.item
+  has_left = after.size - Int(entered is not none) < riders.size
+  if has_left {
+    expect waiting is not none and track.end is not none
+    _ = riders.remove(0)
+  }
+
+  had_room = riders.size < track.length and riders.all(rider => rider.position >= track.pace)
+  if entered is some(item) {
+    expect had_room and track.start is not none
+    riders.push(Rider { item, position: 0 })
+  }
+
+  expect after == riders
+  Move {
+    id,
+    track,
+    waiting,
+    was_full,
+    left: if has_left { waiting } else { none },
+    had_room,
+    entered,
+  }
+}
+
+// The belts are in the order of their turns.
+fn check_junction(player: Player, moves: [Move], inputs: [Move], outputs: [Move]) {
+  passed = inputs.filter_map(move => move.left)
+  expect passed.size <= 1 and passed == outputs.filter_map(move => move.entered)
+
+  due_in = inputs.first_where(move => move.waiting is not none) else return
+  due_out = outputs.first_where(move => move.had_room)
+  expect passed.is_empty() == (due_out is none)
+  from = inputs.first_where(move => move.left is not none) else return
+  to = outputs.first_where(move => move.entered is not none) else return
+
+  // A turn is only passed over where the room is made by a full circle's own movement.
+  if from.id != due_in.id {
+    expect [from, to].all(move => is_on_full_circle(player, moves, move))
+  }
+
+  if due_out is some(due) and due.id != to.id { expect is_on_full_circle(player, moves, due) }
+}
+
+fn is_on_full_circle(player: Player, moves: [Move], first: Move) -> Bool {
+  if not first.was_full { return false }
+  var reached = [first.track.end].filter_map(end => end), at = 0
+  while at < reached.size {
+    station = reached[at]
+    at += 1
+    if player.stations[station] is not :junction { continue }
+    if first.track.start == station { return true }
+    for move in moves {
+      if move.was_full and move.track.start == station and move.track.end is some(end) {
+        _ = reached.push_unique(end)
+      }
+    }
+  }
+
+  false
+}
+
+// Works out the machine's tick from its recipe, and returns what it made.
+fn check_machine(
+  recipe: Recipe,
+  before: MachineState,
+  after: MachineState,
+  inputs: [Move],
+  outputs: [Move],
+) -> List<Stack> {
+  var stock = one_by_one(before.stock), unsent = one_by_one(before.unsent), made = List<Stack>()
+  products = recipe.products.map(amount => Stack { item: amount.item, count: amount.count })
+  has_all = recipe.ingredients.all(amount => total(before.stock, amount.item) >= amount.count)
+  expect before.is_working == (has_all and unsent.size <= one_by_one(products).size)
+
+  var progress = before.progress + u32(before.is_working)
+  if progress == recipe.ticks {
+    progress = 0
+    for amount in recipe.ingredients {
+      for _ in 0..amount.count {
+        _ = stock.remove(stock.find(amount.item) else panic("has_all"))
+      }
+    }
+
+    unsent.append(one_by_one(products))
+    made = products
+  }
+
+  for move in inputs {
+    item = move.waiting else continue
+    held = stock.count(other => other == item)
+    is_wanted = recipe.ingredients.any(amount => amount.item == item and held < 2 * amount.count)
+    expect (move.left is not none) == is_wanted
+    if is_wanted { stock.push(item) }
+  }
+
+  for move in outputs {
+    expect move.entered == if move.had_room { unsent.first() } else { none }
+    if move.entered is not none { _ = unsent.remove(0) }
+  }
+
+  expect after.progress == progress and one_by_one(after.unsent) == unsent
+  expect one_by_one(after.stock).sorted() == stock.sorted()
+  made
+}
+
+fn check_totals(player: Player) {
+  var held = player.stations.keys().flat_map(id => player.contents(id))
+  for id, _ in player.belts {
+    held.append(singles(player.factory.items_on(id).map(rider => rider.item)))
+  }
+
+  for item in kinds {
+    totals = player.factory.totals(item)
+    expect totals.returned == total(player.pocket, item)
+    expect total(held, item)
+      == totals.supplied + totals.made - totals.used - totals.sunk - totals.returned
+  }
+}
+
+fn total(stacks: [Stack], item: Item) -> Int {
+  stacks.filter(stack => stack.item == item).sum(stack => stack.count)
+}
+
+fn singles(items: [Item]) -> List<Stack> { items.map(item => Stack { item, count: 1 }) }
+
+fn one_by_one(stacks: [Stack]) -> List<Item> {
+  stacks.flat_map(stack => List.filled(stack.count, stack.item))
+}
