@@ -6,6 +6,7 @@ import ./src/ledger { Ledger, Totals }
 import ./src/line { Length, Line, Pace, Rider }
 import ./src/machine { Machine, Recipe }
 import ./src/tick
+import ./src/trace { Stall }
 
 // Why a call was refused. A call that's refused changes nothing.
 pub type Problem =
@@ -68,8 +69,9 @@ export fn Factory.add_machine(edit self, recipe: Recipe) -> StationId fails Prob
 // Empties a machine and gives it a new recipe. Returns everything that was in it.
 export fn Factory.set_recipe(edit self, station: StationId, recipe: Recipe) -> List<Stack>
     fails Problem {
+  @check_machine(station)
   check_recipe(recipe)
-  contents = @machine(station).contents()
+  contents = @layout.machine(station).contents()
   @layout.station(station).role = :machine(Machine.new(recipe))
   @ledger.record_return(contents)
   contents
@@ -127,13 +129,21 @@ export fn Factory.items_on(self, belt: BeltId) -> List<Rider> fails Problem {
 
 // Returns what a machine is doing, and what's in it.
 export fn Factory.machine_state(self, station: StationId) -> MachineState fails Problem {
-  machine = @machine(station)
+  @check_machine(station)
+  machine = @layout.machine(station)
   MachineState {
     is_working: machine.is_working(),
     progress: machine.progress,
     stock: machine.stock(),
     unsent: machine.unsent(),
   }
+}
+
+// Returns the chain of shortages or blockages behind a machine, or none if it's working. If there
+// are several, it's one that won't clear by itself, where there is one.
+export fn Factory.why_idle(self, machine: StationId) -> Stall? fails Problem {
+  @check_machine(machine)
+  trace.why_idle(@layout, machine)
 }
 
 // Returns what a source has supplied, a machine has made or a sink has taken, since it was built.
@@ -165,10 +175,9 @@ fn Factory.check_ends(self, start: StationId?, end: StationId?) fails Problem {
   }
 }
 
-fn Factory.machine(self, id: StationId) -> read Machine fails Problem {
+fn Factory.check_machine(self, id: StationId) fails Problem {
   @check_station(id)
-  :machine(machine) = @layout.station(id).role else fail :not_a_machine(id)
-  machine
+  if @layout.station(id).role is not :machine(_) { fail :not_a_machine(id) }
 }
 
 fn check_recipe(recipe: Recipe) fails Problem {

@@ -54,6 +54,11 @@ pub fn end_turn(edit queue: [BeltId], place: Int) {
 pub fn Layout.belt(self, id: BeltId) -> edit Belt { @belts.at(id.key()) }
 pub fn Layout.station(self, id: StationId) -> edit Station { @stations.at(id.key()) }
 
+pub fn Layout.machine(self, id: StationId) -> read Machine {
+  :machine(machine) = @station(id).role else panic("the caller knows that it's a machine")
+  machine
+}
+
 pub fn Layout.add_station(edit self, take role: Role) -> StationId {
   StationId(@stations.add(Station { role }).number())
 }

@@ -1,0 +1,142 @@
+// The questions that lead from an idle machine to what's holding it up. Each asks whether
+// something can still happen with no construction change, and looks at one belt or station.
+
+import ./items { Item }
+import ./layout { BeltId, Layout, StationId }
+import ./machine { Machine }
+
+// What a chain of holdups ends in.
+pub type Cause =
+  // The item is on this belt.
+  | on_its_way(belt: BeltId, item: Item)
+  // The item is still to come from this source.
+  | slow_source(StationId)
+  // This machine is making the item that's needed, or using the one that's in the way.
+  | busy_machine(StationId)
+  // This belt is moving its items on, and will have room.
+  | draining(BeltId)
+  // Nothing that leads to the machine has the item or makes it.
+  | no_supplier(machine: StationId, item: Item)
+  | loose_start(BeltId)
+  | loose_end(BeltId)
+  // No belt ends at this junction.
+  | no_input(StationId)
+  // No belt starts at this junction or machine.
+  | no_output(StationId)
+  // This belt is clogged by an item that its machine doesn't use.
+  | wrong_item(belt: BeltId, item: Item)
+  // This belt is clogged by an ingredient that its machine has no more room for.
+  | surplus(belt: BeltId, item: Item)
+  // This belt is on a full circle that has no way out.
+  | full_circle(BeltId)
+  // This machine is earlier in the chain, so it's waiting for itself.
+  | deadlock(StationId)
+
+// Whether it takes a construction change to end the wait.
+pub table Cause.is_lasting(self) -> Bool {
+  :on_its_way(_, _) or :slow_source(_) or :busy_machine(_) or :draining(_)                => false
+  :no_supplier(_, _) or :loose_start(_) or :loose_end(_) or :no_input(_) or :no_output(_) => true
+  :wrong_item(_, _) or :surplus(_, _) or :full_circle(_) or :deadlock(_)                  => true
+}
+
+pub type Question =
+  // Can this machine work?
+  | works(StationId)
+  // Can this idle machine get one more of the item?
+  | gets(StationId, Item)
+  // Can this belt get the item into the idle machine at its end?
+  | delivers(BeltId, Item)
+  // Can the item come along this belt, supposing that what's ahead of it leaves?
+  | brings(BeltId, Item)
+  // Can the item come out of this station, supposing that there's room for it?
+  | supplies(StationId, Item)
+  // Can this machine or junction get rid of an item?
+  | unloads(StationId)
+  // Can this belt take one more item than it has?
+  | accepts(BeltId)
+
+pub type Answer = settled(Cause) | all_of(List<Question>) | any_of(List<Question>)
+
+pub fn answer(layout: Layout, question: Question) -> Answer {
+  match question {
+    :works(id) => works(id, layout.machine(id))
+    :gets(id, item) => :any_of(layout.station(id).inputs.map(belt => :delivers(belt, item)))
+    :delivers(id, item) => {
+      cause = clog(layout, id, item) else return brings(layout, id, item)
+      :settled(cause)
+    }
+    :brings(id, item) => brings(layout, id, item)
+    :supplies(id, item) => supplies(layout, id, item)
+    :unloads(id) => {
+      outputs = layout.station(id).outputs
+      if outputs.is_empty() { return :settled(:no_output(id)) }
+      :any_of(outputs.map(belt => :accepts(belt)))
+    }
+    :accepts(id) => accepts(layout, id)
+  }
+}
+
+fn works(id: StationId, machine: Machine) -> Answer {
+  if machine.is_working() { return :settled(:busy_machine(id)) }
+  var needs = List<Question>()
+  if machine.is_blocked() { needs.push(:unloads(id)) }
+  for bin in machine.bins {
+    if bin.is_short() { needs.push(:gets(id, bin.item)) }
+  }
+
+  :all_of(needs)
+}
+
+// Finds the first item ahead of `wanted` that the belt's machine won't take. The machine can't
+// work until it has `wanted`, so its bins only get fuller.
+fn clog(layout: Layout, id: BeltId, wanted: Item) -> Cause? {
+  belt = layout.belt(id)
+  machine = layout.machine(belt.end else panic("only a machine's inputs are asked about"))
+  var room = Map.of(machine.bins, bin => (bin.item, bin.room()))
+  for item in belt.line.items {
+    if item == wanted { break }
+    edit left = room.get(item) else return :wrong_item(id, item)
+    if left == 0 { return :surplus(id, item) }
+    left -= 1
+  }
+
+  none
+}
+
+fn brings(layout: Layout, id: BeltId, item: Item) -> Answer {
+  belt = layout.belt(id)
+  if belt.line.items.has(item) { return :settled(:on_its_way(id, item)) }
+  start = belt.start else return :settled(:loose_start(id))
+  :any_of([:supplies(start, item)])
+}
+
+fn supplies(layout: Layout, id: StationId, item: Item) -> Answer {
+  station = layout.station(id)
+  match station.role {
+    :source(source) if source.item == item => :settled(:slow_source(id))
+    :machine(machine) if machine.tray.any(amount => amount.item == item) =>
+      :settled(:busy_machine(id))
+    :machine(machine) if machine.products.any(amount => amount.item == item) =>
+      :any_of([:works(id)])
+    :junction if station.inputs.is_empty() => :settled(:no_input(id))
+    :junction => :any_of(station.inputs.map(belt => :brings(belt, item)))
+    :source(_) | :machine(_) | :sink => :any_of([])
+  }
+}
+
+fn accepts(layout: Layout, id: BeltId) -> Answer {
+  belt = layout.belt(id)
+  if not belt.line.is_full() { return :settled(:draining(id)) }
+  end = belt.end else return :settled(:loose_end(id))
+  match layout.station(end).role {
+    :sink => :settled(:draining(id))
+    :junction => :any_of([:unloads(end)])
+    :machine(machine) => {
+      item = belt.line.items[0]
+      bin = machine.bins.first_where(bin => bin.item == item)
+        else return :settled(:wrong_item(id, item))
+      if bin.room() > 0 { :settled(:draining(id)) } else { :any_of([:works(end)]) }
+    }
+    :source(_) => panic("no belt ends at a source")
+  }
+}

@@ -1,0 +1,138 @@
+import ../belts { Factory }
+import ../src/layout { StationId }
+import ../src/questions { Cause }
+import ../src/trace { Holdup, Stall }
+import ./helpers { coal, feed, iron, ore, recipe, sand, slag, smelting }
+
+// Lets the factory settle, and returns why the machine is then idle.
+fn stall_of(edit factory: Factory, machine: StationId) -> Stall? {
+  factory.advance(300)
+  factory.why_idle(machine)
+}
+
+fn lasting(take chain: List<Holdup>, cause: Cause) -> Stall {
+  Stall { chain, cause, is_lasting: true }
+}
+
+fn passing(take chain: List<Holdup>, cause: Cause) -> Stall {
+  Stall { chain, cause, is_lasting: false }
+}
+
+test "a working machine has no stall, and other stations aren't asked" {
+  var factory = Factory.new()
+  expect stall_of(edit factory, factory.add_machine(recipe([], [], 5))) is none
+  expect factory.why_idle(factory.add_sink()) fails :not_a_machine(_)
+}
+
+test "a shortage is traced through a junction and a machine to a cut belt" {
+  var factory = Factory.new()
+  furnace = factory.add_machine(smelting())
+  forge = factory.add_machine(recipe([(iron, 1)], [], 5))
+  joint = factory.add_junction()
+  _ = feed(edit factory, ore, furnace)
+  cut = factory.add_belt(none, furnace, 3, 2)
+  _ = factory.add_belt(none, joint, 3, 2)
+  (a, b) = (factory.add_belt(furnace, joint, 3, 2), factory.add_belt(joint, forge, 3, 2))
+  expect stall_of(edit factory, forge) == lasting(
+    [:short(forge, iron), :upstream(b), :upstream(a), :short(furnace, coal), :upstream(cut)],
+    :loose_start(cut),
+  )
+}
+
+test "a belt that's backed up with one ingredient isn't blamed for another" {
+  var factory = Factory.new()
+  furnace = factory.add_machine(smelting())
+  _ = feed(edit factory, ore, furnace)
+  expect stall_of(edit factory, furnace)
+    == lasting([:short(furnace, coal)], :no_supplier(furnace, coal))
+}
+
+test "an ingredient that's missing for good is reported before one that's late" {
+  var factory = Factory.new()
+  furnace = factory.add_machine(smelting())
+  _ = factory.add_belt(factory.add_source(ore, 1000), furnace, 1, 1)
+  joint = factory.add_junction()
+  belt = factory.add_belt(joint, furnace, 1, 1)
+  _ = feed(edit factory, coal, factory.add_sink())
+  expect stall_of(edit factory, furnace)
+    == lasting([:short(furnace, coal), :upstream(belt)], :no_input(joint))
+}
+
+test "a mixed belt can be clogged by a stray item or by too much of one" {
+  stray = each(sand, ore)
+  var factory = Factory.new()
+  furnace = factory.add_machine(smelting())
+  _ = feed(edit factory, ore, furnace)
+  factory.advance(20)
+  belt = feed(edit factory, stray, furnace)
+  factory.advance(1)
+  factory.reconnect(belt, factory.add_source(coal, 1), furnace)
+  cause: Cause = if stray == sand { :wrong_item(belt, sand) } else { :surplus(belt, ore) }
+  expect stall_of(edit factory, furnace) == lasting([:short(furnace, coal), :upstream(belt)], cause)
+}
+
+test "a blockage is traced through the machine that it backs up from" {
+  var factory = Factory.new()
+  pit = factory.add_machine(recipe([], [(ore, 1)], 1))
+  mill = factory.add_machine(recipe([(ore, 1)], [(sand, 1)], 1))
+  first = factory.add_belt(pit, mill, 3, 2)
+  chain: List<Holdup> = [:blocked(pit), :downstream(first), :blocked(mill)]
+  expect stall_of(edit factory, pit) == lasting(chain, :no_output(mill))
+
+  second = factory.add_belt(mill, none, 3, 2)
+  expect stall_of(edit factory, pit) == lasting(chain + [:downstream(second)], :loose_end(second))
+
+  factory.reconnect(second, mill, factory.add_machine(smelting()))
+  expect stall_of(edit factory, pit)?.cause == :wrong_item(second, sand)
+}
+
+test "a blockage can come from a shortage downstream" {
+  var factory = Factory.new()
+  pit = factory.add_machine(recipe([], [(ore, 1)], 1))
+  furnace = factory.add_machine(smelting())
+  belt = factory.add_belt(pit, furnace, 3, 2)
+  expect stall_of(edit factory, pit) == lasting(
+    [:blocked(pit), :downstream(belt), :short(furnace, coal)],
+    :no_supplier(furnace, coal),
+  )
+}
+
+test "a full circle that's still moving blocks the machine that feeds it" {
+  var factory = Factory.new()
+  pit = factory.add_machine(recipe([], [(ore, 1)], 1))
+  joint = factory.add_junction()
+  (ramp, circle) = (factory.add_belt(pit, joint, 3, 2), factory.add_belt(joint, joint, 5, 2))
+  expect stall_of(edit factory, pit)
+    == lasting([:blocked(pit), :downstream(ramp), :downstream(circle)], :full_circle(circle))
+}
+
+test "two machines that wait for each other are a deadlock" {
+  var factory = Factory.new()
+  a = factory.add_machine(recipe([(slag, 1)], [(sand, 1)], 1))
+  b = factory.add_machine(recipe([(sand, 1)], [(slag, 1)], 1))
+  (there, back) = (factory.add_belt(a, b, 3, 2), factory.add_belt(b, a, 3, 2))
+  expect stall_of(edit factory, a)
+    == lasting([:short(a, slag), :upstream(back), :short(b, sand), :upstream(there)], :deadlock(a))
+}
+
+test "a slow supply isn't lasting, even beside a cut one" {
+  var factory = Factory.new()
+  mill = factory.add_machine(recipe([(ore, 1)], [], 1))
+  mine = factory.add_source(ore, 500)
+  _ = factory.add_belt(none, mill, 3, 2)
+  belt = factory.add_belt(mine, mill, 100, 2)
+  chain: List<Holdup> = [:short(mill, ore), :upstream(belt)]
+  expect stall_of(edit factory, mill) == passing(chain, :slow_source(mine))
+  expect stall_of(edit factory, mill) == passing(chain, :on_its_way(belt, ore))
+}
+
+test "a slow machine or belt downstream isn't lasting" {
+  var factory = Factory.new()
+  pit = factory.add_machine(recipe([], [(ore, 1)], 1))
+  mill = factory.add_machine(recipe([(ore, 1)], [], 1000))
+  belt = factory.add_belt(pit, mill, 3, 50)
+  chain: List<Holdup> = [:blocked(pit), :downstream(belt)]
+  expect stall_of(edit factory, pit) == passing(chain, :busy_machine(mill))
+  factory.reconnect(belt, pit, factory.add_sink())
+  expect stall_of(edit factory, pit) == passing(chain, :draining(belt))
+}
