@@ -1,0 +1,111 @@
+// Compares what's said about idle machines in random factories with what then happens.
+
+import ../src/layout { BeltId, StationId }
+import ../src/line { Rider }
+import ../src/trace { Holdup, Stall }
+import ./player { Player }
+
+// Builds a factory, and changes it while it runs.
+fn played(seed: u64) -> Player {
+  var player = Player.new(seed)
+  for _ in 0..player.rng.below(8) {
+    player.factory.advance(u32(player.rng.below(40)))
+    player.change()
+  }
+
+  player
+}
+
+test "a machine that's said to be stopped for good never works again" (seed: u64) {
+  var player = played(seed), stopped = Set<StationId>()
+  for _ in 0..150 {
+    for machine in player.machines() {
+      stall = player.factory.why_idle(machine)
+      expect (stall is none) == player.factory.machine_state(machine).is_working
+      if stall is some(found) and found.is_lasting { stopped.add(machine) }
+      expect not stopped.has(machine) or stall?.is_lasting == true
+    }
+
+    player.factory.advance(1)
+  }
+}
+
+test "once nothing moves, every idle machine is said to be stopped for good" (seed: u64) {
+  var player = played(seed)
+  player.factory.advance(500)
+
+  // No machine or source takes as long as this, so a factory that's still for so long stays still.
+  before = all_riders(player)
+  for _ in 0..20 {
+    player.factory.advance(1)
+    if all_riders(player) != before or is_turning_over(player) { return }
+  }
+
+  for machine in player.machines() { expect player.factory.why_idle(machine)?.is_lasting == true }
+}
+
+fn all_riders(player: Player) -> List<List<Rider>> {
+  player.belts.map((id, _) => player.factory.items_on(id))
+}
+
+// A packed belt that moves by one item in each tick looks the same every time.
+fn is_turning_over(player: Player) -> Bool {
+  all_riders(player).any(riders => riders.any(rider => rider.position == 0))
+    or player.machines().any(id => player.factory.machine_state(id).is_working)
+}
+
+test "each link of a chain is true, and is connected to the next" (seed: u64) {
+  var player = played(seed)
+  for _ in 0..10 {
+    for machine in player.machines() {
+      if player.factory.why_idle(machine) is some(stall) { check_chain(player, machine, stall) }
+    }
+
+    player.factory.advance(7)
+  }
+}
+
+fn check_chain(player: Player, machine: StationId, stall: Stall) {
+  // This is the station that the chain has got to.
+  var at: StationId? = machine, last_belt: BeltId? = none
+  expect stall.chain[0] is :short(_, _) | :blocked(_)
+  for link in stall.chain {
+    match link {
+      :short(id, item) => {
+        :machine(recipe) = player.stations[id] else panic("only a machine can be short")
+        held = player.factory.machine_state(id).stock
+          .sum(stack => if stack.item == item { stack.count } else { 0 })
+        expect at == id and recipe.ingredients.any(need => need.item == item and held < need.count)
+      }
+      :blocked(id) => expect at == id and not player.factory.machine_state(id).unsent.is_empty()
+      :upstream(id) => {
+        expect player.belts[id].end == at
+        (at, last_belt) = (player.belts[id].start, id)
+      }
+      :downstream(id) => {
+        expect player.belts[id].start == at
+        expect stall.cause == :draining(id)
+          or player.factory.items_on(id).size == player.belts[id].length
+        (at, last_belt) = (player.belts[id].end, id)
+      }
+    }
+  }
+
+  match stall.cause {
+    :on_its_way(id, item) | :wrong_item(id, item) | :surplus(id, item) => {
+      expect last_belt == id and player.factory.items_on(id).any(rider => rider.item == item)
+    }
+    :loose_start(id) | :loose_end(id) => expect last_belt == id and at is none
+    :draining(id) => expect last_belt == id
+    :slow_source(id) => expect at == id and player.stations[id] is :source(_, _)
+    :busy_machine(id) => expect at == id and player.stations[id] is :machine(_)
+    :no_supplier(id, item) => expect stall.chain.last() == Holdup.short(id, item)
+    :no_input(id) => expect at == id and not player.belts.any((_, track) => track.end == id)
+    :no_output(id) => expect at == id and not player.belts.any((_, track) => track.start == id)
+    :full_circle(id) => expect stall.chain.has(:downstream(id)) and player.belts[id].start == at
+    :deadlock(id) => {
+      expect at == id
+        and stall.chain.any(link => link is :short(other, _) | :blocked(other) and other == id)
+    }
+  }
+}
