@@ -5,6 +5,7 @@ import ./src/layout { BeltId, Layout, Source, StationId, Ticks }
 import ./src/ledger { Ledger, Totals }
 import ./src/line { Length, Line, Pace, Rider }
 import ./src/machine { Machine, Recipe }
+import ./src/saving { Saved }
 import ./src/tick
 import ./src/trace { Stall }
 
@@ -16,6 +17,7 @@ pub type Problem =
   | gives_no_items(StationId)
   | not_a_machine(StationId)
   | repeated_ingredient(Item)
+  | damaged_save
 
 Problem is Shown {
   fn text(self) -> Text {
@@ -26,6 +28,7 @@ Problem is Shown {
       :gives_no_items(id) => "a belt can't start at station {id}, which is a sink"
       :not_a_machine(id) => "station {id} isn't a machine"
       :repeated_ingredient(item) => "the recipe lists item {item} as an ingredient twice"
+      :damaged_save => "the save is damaged, or is from a later version"
     }
   }
 }
@@ -45,6 +48,17 @@ pub data MachineState {
 pub type Factory { layout: Layout, ledger: Ledger }
 
 export fn Factory.new() -> Factory { Factory { layout: Layout {}, ledger: Ledger {} } }
+
+// Returns the whole factory as bytes, for the game to keep in its save file.
+export fn Factory.save(self) -> List<u8> {
+  saving.encode(Saved { layout: @layout, ledger: @ledger })
+}
+
+// Restores a saved factory, with the same ids. It goes on exactly as the original would have.
+export fn Factory.load(save: [u8]) -> Factory fails Problem {
+  Saved { layout, ledger } = saving.decode(save) else fail :damaged_save
+  Factory { layout, ledger }
+}
 
 // Builds a source, which puts an item on one of its belts every `interval` ticks. If none has
 // room, it waits, and doesn't make up for the lost time.

@@ -74,14 +74,19 @@ pub fn Line.put(edit self, item: Item) {
   require @has_room()
   claim @items.items() == old @items.items() + [item]
 
+  @put_at(item, 0)
+}
+
+fn Line.put_at(edit self, item: Item, position: Int) {
+  steps = @last_position - @pace - position
   if @items.is_empty() {
-    @lead = @end_position()
-  } else if @last_position > @pace {
-    @gaps.push_back(Gap { item_number: @first_number + @items.size, steps: @last_position - @pace })
+    @lead = @end_position() - position
+  } else if steps > 0 {
+    @gaps.push_back(Gap { item_number: @first_number + @items.size, steps })
   }
 
   @items.push_back(item)
-  @last_position = 0
+  @last_position = position
 }
 
 // Takes off the item that's waiting at the end.
@@ -114,4 +119,31 @@ pub fn Line.riders(self) -> List<Rider> {
   }
 
   riders
+}
+
+// A save has positions and not gaps, so that it doesn't depend on how they're kept.
+pub data SavedLine { length: Length, pace: Pace, riders: List<Rider> }
+
+pub Line is StandIn {
+  fn stand_in(self) -> SavedLine {
+    SavedLine { length: @length, pace: @pace, riders: @riders() }
+  }
+
+  rejection = "must have items that fit on the belt and don't overlap"
+
+  fn from_stand_in(take saved: SavedLine) -> Line? {
+    var line = Line.new(saved.length, saved.pace)
+    for rider in saved.riders {
+      limit = if line.items.is_empty() {
+        line.end_position()
+      } else {
+        line.last_position - line.pace
+      }
+
+      if line.is_full() or not 0 <= rider.position <= limit { return none }
+      line.put_at(rider.item, rider.position)
+    }
+
+    line
+  }
 }

@@ -3,6 +3,7 @@
 // A batch's ingredients stay in stock until the tick when it's finished. So there's never a
 // half-made item to account for, and a machine that's emptied gives back all that it was given.
 
+import bytes { Bytes }
 import ./items { Item, Stack }
 import ./layout { Ticks }
 import ./ledger { Ledger }
@@ -29,6 +30,8 @@ pub type Machine {
   pub readonly tray: List<Amount> = [],
 }
 
+pub Machine is Bytes
+
 // Returns an ingredient that's listed twice, if there is one.
 pub fn Recipe.repeated_ingredient(self) -> Item? {
   var seen = Set<Item>()
@@ -52,10 +55,10 @@ pub fn Machine.new(recipe: Recipe) -> Machine {
 // product of each batch.
 pub fn Machine.is_blocked(self) -> Bool { @tray.size > @products.size }
 
+fn Machine.can_start(self) -> Bool { not @is_blocked() and not @bins.any(bin => bin.is_short()) }
+
 // Only finishing a batch empties a bin or fills the tray, so nothing can interrupt one.
-pub fn Machine.is_working(self) -> Bool {
-  @progress > 0 or not (@is_blocked() or @bins.any(bin => bin.is_short()))
-}
+pub fn Machine.is_working(self) -> Bool { @progress > 0 or @can_start() }
 
 // Does a tick's work, and returns whether that finished a batch.
 pub fn Machine.work(edit self, edit ledger: Ledger) -> Bool {
@@ -103,3 +106,11 @@ pub fn Machine.unsent(self) -> List<Stack> {
 }
 
 pub fn Machine.contents(self) -> List<Stack> { @stock() + @unsent() }
+
+// Whether a machine that was loaded from a save is in a state that the rest of this module allows.
+pub fn Machine.is_sound(self) -> Bool {
+  Set.of(@bins.map(bin => bin.item)).size == @bins.size
+    and @bins.all(bin => bin.per_batch >= 1 and bin.room() >= 0)
+    and @progress < @ticks
+    and (@progress == 0 or @can_start())
+}

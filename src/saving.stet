@@ -1,0 +1,98 @@
+// Turns a factory into bytes and back. A save is the encoded state, and then its CRC-32.
+//
+// The checksum catches accidents. Players also edit and swap their saves, so loading checks
+// everything that the rest of the library takes for granted.
+
+import bytes { Bytes }
+import crc
+import ./items { Item }
+import ./layout { BeltId, Layout, Station, StationId }
+import ./ledger { Ledger, Totals }
+
+pub data Saved is Bytes { layout: Layout, ledger: Ledger }
+
+const checksum_size = 4
+
+// No game gets a count this high, and from here no game can make one overflow.
+const max_count = 1 << 62
+
+pub fn encode(saved: Saved) -> List<u8> {
+  var save = bytes.encode(saved)
+  save.put_le32(crc.crc32(0, save))
+  save
+}
+
+pub fn decode(save: [u8]) -> Saved? {
+  body = try save.slice(0, save.size - checksum_size)
+  if save.le32(body.size) != crc.crc32(0, body) { return none }
+  saved = try bytes.try_decode<Saved>(body)
+  is_sound = has_matching_ends(saved.layout)
+    and saved.layout.stations.values.all(is_sound_station)
+    and is_balanced(saved.layout, saved.ledger)
+
+  if is_sound { saved } else { none }
+}
+
+// Whether the stations list exactly the ends that the belts have, once each.
+fn has_matching_ends(layout: Layout) -> Bool {
+  var starts = Map<BeltId, StationId>(), ends = Map<BeltId, StationId>()
+  for position, station in layout.stations.values {
+    id = StationId(layout.stations.id_at(position).number())
+    if not list_ends(edit starts, station.outputs, id) { return false }
+    if not list_ends(edit ends, station.inputs, id) { return false }
+  }
+
+  for position, belt in layout.belts.values {
+    id = BeltId(layout.belts.id_at(position).number())
+    if starts.swap_remove(id) != belt.start or ends.swap_remove(id) != belt.end { return false }
+  }
+
+  starts.is_empty() and ends.is_empty()
+}
+
+// Returns false if one of the belts has been listed before.
+fn list_ends(edit ends: Map<BeltId, StationId>, belts: [BeltId], station: StationId) -> Bool {
+  for belt in belts {
+    if ends.has(belt) { return false }
+    ends[belt] = station
+  }
+
+  true
+}
+
+fn is_sound_station(station: Station) -> Bool {
+  is_sound_role = match station.role {
+    :source(source) => source.ticks_left <= source.interval
+    :machine(machine) => machine.is_sound()
+    :sink | :junction => true
+  }
+
+  is_sound_role
+    and (station.role.has_inputs() or station.inputs.is_empty())
+    and (station.role.has_outputs() or station.outputs.is_empty())
+    and station.counts.all((_, count) => 0 <= count <= max_count)
+}
+
+// Whether the ledger accounts for exactly the items that are in the factory.
+fn is_balanced(layout: Layout, ledger: Ledger) -> Bool {
+  var missing = Map<Item, i128>()
+  for item, totals in ledger.totals {
+    Totals { supplied, made, used, sunk, returned } = totals
+    if not [supplied, made, used, sunk, returned].all(count => 0 <= count <= max_count) {
+      return false
+    }
+
+    missing[item] = i128(supplied) + made - used - sunk - returned
+  }
+
+  for belt in layout.belts.values {
+    for item in belt.line.items { missing.get_or_insert(item, 0) -= 1 }
+  }
+
+  for station in layout.stations.values {
+    :machine(machine) = station.role else continue
+    for stack in machine.contents() { missing.get_or_insert(stack.item, 0) -= stack.count }
+  }
+
+  missing.all((_, count) => count == 0)
+}

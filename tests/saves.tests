@@ -1,0 +1,87 @@
+import bytes
+import crc
+import ../belts { Factory }
+import ../src/layout { StationId }
+import ../src/saving { Saved }
+import ./helpers { coal, feed, ore, smelting }
+import ./player { Player }
+
+test "a loaded factory goes on exactly as the original does" (seed: u64) {
+  var player = Player.new(seed)
+  for _ in 0..4 {
+    player.factory.advance(u32(player.rng.below(30)))
+    player.change()
+  }
+
+  var twin = Player { ..player, factory: Factory.load(player.factory.save()) }
+  for tick in 0..60 {
+    for id, _ in player.belts {
+      expect twin.factory.items_on(id) == player.factory.items_on(id)
+    }
+
+    expect twin.factory.save() == player.factory.save()
+    if tick % 10 == 9 {
+      player.change()
+      twin.change()
+    }
+
+    player.factory.advance(1)
+    twin.factory.advance(1)
+  }
+}
+
+// Has every kind of station, gaps on a belt, and a batch under way.
+fn sample_save() -> List<u8> {
+  var factory = Factory.new()
+  (merge, furnace) = (factory.add_junction(), factory.add_machine(smelting()))
+  for item in [ore, ore, coal] { _ = feed(edit factory, item, merge) }
+  _ = factory.dismantle_belt(factory.add_belt(none, none, 1, 1))
+  _ = factory.add_belt(merge, furnace, 4, 2)
+  _ = factory.add_belt(furnace, factory.add_sink(), 9, 3)
+  factory.advance(65)
+  factory.save()
+}
+
+test "a save that's cut short or has a wrong byte is refused" {
+  save = sample_save()
+  _ = Factory.load(save)
+  for at in 0..save.size {
+    var damaged = copy save
+    damaged[at] ^= 1
+    expect Factory.load(damaged) fails :damaged_save
+    expect Factory.load(save[..at]) fails :damaged_save
+  }
+}
+
+test "an edited save with a good checksum is refused, or else runs" {
+  set_time_limit(120s)
+  save = sample_save()
+  original = bytes.try_decode<Saved>(save[..save.size - 4]) else panic("it was just saved")
+  for at in 0..save.size - 4 {
+    for byte in [0, 1, 2, 23, save[at] +% 1, save[at] -% 1] {
+      var edited = copy save[..save.size - 4]
+      edited[at] = byte
+      edited.put_le32(crc.crc32(0, edited))
+      var factory = Factory.load(edited) catch :damaged_save { continue }
+      factory.advance(40)
+      for id in original.layout.stations.ids() {
+        _ = factory.why_idle(StationId(id.number())) catch _ { none }
+      }
+
+      expect Factory.load(factory.save()).save() == factory.save()
+    }
+  }
+}
+
+test "a save is refused if its items don't add up or its ends don't match" {
+  var saved = saving.decode(sample_save()) else panic("it was just saved")
+  merge = saved.layout.stations.id_at(0)
+  match each(0..4) {
+    0 => saved.ledger.of(ore).supplied += 1
+    1 => saved.layout.belts.at(saved.layout.belts.id_at(0)).end = none
+    2 => saved.layout.stations.at(merge).inputs.push(saved.layout.stations.at(merge).inputs[0])
+    else => saved.layout.stations.at(merge).role = :sink
+  }
+
+  expect Factory.load(saving.encode(saved)) fails :damaged_save
+}
