@@ -1,0 +1,26 @@
+use std::process::Command;
+
+#[test]
+fn the_demo_traces_a_shortage_and_a_blockage() {
+    let output = Command::new(env!("CARGO_BIN_EXE_workshop")).output().unwrap();
+    assert!(output.status.success());
+
+    let text = String::from_utf8(output.stdout).unwrap();
+    let shortage = "  The press is stopped:
+    the press is short of iron
+      by the iron belt
+    the furnace is short of coal
+      by the coal belt
+    nothing feeds the coal belt
+";
+    let blockage = "  The furnace is stopped:
+    the furnace can't unload
+      onto the iron belt
+    the press can't unload
+      onto the gear belt
+    the gear belt leads nowhere
+";
+    for expected in [shortage, "the coal is on its way", blockage, "returns 24 gears"] {
+        assert!(text.contains(expected), "{expected} isn't in {text}");
+    }
+}

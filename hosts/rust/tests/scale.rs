@@ -1,0 +1,134 @@
+//! Runs large factories, and checks their results. With `--nocapture`, it prints the timings.
+
+use std::time::Instant;
+use stet_belts::{Amount, BeltId, Cause, Factory, Item, Recipe, StationId};
+
+type Outcome<T = ()> = Result<T, Box<dyn std::error::Error>>;
+
+const ORE: Item = Item(1);
+const IRON: Item = Item(2);
+
+fn timed<T>(what: &str, times: u32, work: impl FnOnce() -> T) -> T {
+    let start = Instant::now();
+    let result = work();
+    println!("{what}: {:.1?}", start.elapsed() / times);
+    result
+}
+
+fn one_for_one(from: Item, to: Item, ticks: u32) -> Recipe {
+    let one = |item| vec![Amount { item, count: 1 }];
+    Recipe { ingredients: one(from), products: one(to), ticks }
+}
+
+/// Lays belts of 20 items from `start` to `end`, with junctions between them.
+fn lay_line(factory: &mut Factory, ends: [StationId; 2], belts: usize) -> Outcome<Vec<BeltId>> {
+    let mut stops = vec![ends[0]];
+    for _ in 1..belts {
+        stops.push(factory.add_junction()?);
+    }
+    stops.push(ends[1]);
+    stops
+        .windows(2)
+        .map(|pair| Ok(factory.add_belt(Some(pair[0]), Some(pair[1]), 20, 4)?))
+        .collect()
+}
+
+#[test]
+fn a_hundred_thousand_belts() -> Outcome {
+    let mut factory = Factory::new()?;
+    let depot = factory.add_sink()?;
+    let mut belts = vec![];
+    for line in 0..10_000 {
+        let mine = factory.add_source(ORE, 1)?;
+        let furnace = factory.add_machine(&one_for_one(ORE, IRON, 4 + line % 5))?;
+        belts.extend(lay_line(&mut factory, [mine, furnace], 5)?);
+        belts.extend(lay_line(&mut factory, [furnace, depot], 5)?);
+    }
+
+    factory.advance(1000)?;
+    let before = factory.totals(IRON)?.sunk;
+    timed("a tick of 100,000 belts", 840, || factory.advance(840))?;
+    assert_eq!(factory.totals(IRON)?.sunk - before, 2000 * (210 + 168 + 140 + 120 + 105));
+
+    let mut items = 0;
+    timed("listing their items", 1, || -> Outcome {
+        for &belt in &belts {
+            items += factory.items_on(belt)?.len();
+        }
+        Ok(())
+    })?;
+    let save = timed("saving them", 1, || factory.save())?;
+    let loaded = timed("loading them", 1, || Factory::load(&save))?;
+    println!("{items} items, in a save of {} bytes", save.len());
+    assert!(loaded.save()? == save);
+    Ok(())
+}
+
+#[test]
+fn a_belt_of_a_million_items_that_stops_and_starts() -> Outcome {
+    let mut factory = Factory::new()?;
+    let mine = factory.add_source(ORE, 1)?;
+    let furnace = factory.add_machine(&Recipe { products: vec![], ..one_for_one(ORE, IRON, 5) })?;
+    let belt = factory.add_belt(Some(mine), Some(furnace), 1_000_000, 1)?;
+
+    factory.advance(2_000_001)?;
+    timed("a tick of a million items", 1_000_000, || factory.advance(1_000_000))?;
+    assert_eq!(factory.totals(ORE)?.used, 400_000);
+    assert_eq!(factory.dismantle_belt(belt)?.len(), 1_000_000);
+    Ok(())
+}
+
+#[test]
+fn a_full_circle_of_fifty_thousand_belts() -> Outcome {
+    let mut factory = Factory::new()?;
+    let junctions = (0..50_000).map(|_| factory.add_junction()).collect::<Result<Vec<_>, _>>()?;
+    let mut belts = vec![];
+    for number in 0..50_000 {
+        let mine = factory.add_source(Item(number), 1)?;
+        belts.push((factory.add_belt(Some(mine), None, 1, 1)?, mine));
+    }
+
+    factory.advance(1)?;
+    for (at, &(belt, mine)) in belts.iter().enumerate() {
+        factory.dismantle_station(mine)?;
+        factory.reconnect(belt, Some(junctions[at]), Some(junctions[(at + 1) % 50_000]))?;
+    }
+
+    timed("a tick of a circle of 50,000 belts", 100, || factory.advance(100))?;
+    assert_eq!(factory.items_on(belts[100].0)?[0].item, Item(0));
+    Ok(())
+}
+
+#[test]
+fn a_trace_through_twenty_thousand_machines() -> Outcome {
+    let mut factory = Factory::new()?;
+    let dead_end = factory.add_junction()?;
+    let mut last = dead_end;
+    for _ in 0..20_000 {
+        let machine = factory.add_machine(&one_for_one(ORE, ORE, 1))?;
+        lay_line(&mut factory, [last, machine], 5)?;
+        last = machine;
+    }
+
+    let stall =
+        timed("a trace of 100,000 belts", 1, || factory.why_idle(last))?.ok_or("it's idle")?;
+    assert_eq!((stall.chain.len(), stall.cause), (120_000, Cause::NoInput(dead_end)));
+    Ok(())
+}
+
+#[test]
+fn a_trace_of_two_thousand_machines_that_share_one_junction() -> Outcome {
+    let mut factory = Factory::new()?;
+    let hub = factory.add_junction()?;
+    let mut last = hub;
+    for _ in 0..2000 {
+        last = factory.add_machine(&one_for_one(ORE, ORE, 1))?;
+        lay_line(&mut factory, [hub, last], 1)?;
+        lay_line(&mut factory, [last, hub], 1)?;
+    }
+
+    let stall =
+        timed("a trace of a shared deadlock", 1, || factory.why_idle(last))?.ok_or("it's idle")?;
+    assert!(matches!(stall.cause, Cause::Deadlock(_)));
+    Ok(())
+}
