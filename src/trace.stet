@@ -67,16 +67,21 @@ fn follow_hope(layout: Layout, hopeful: Hopes, machine: StationId) -> Trail {
 
 // Goes from one stopped machine to the next, each time by a need that will never be met.
 fn follow_fault(layout: Layout, hopeful: Hopes, first: StationId) -> Trail {
-  var questions = List<Question>(), passed = Set<StationId>(), machine = first
+  var questions = List<Question>(), machine = first
+  var passed = Set<StationId>(), sighted = Set.of([first])
   while not passed.has(machine) {
     passed.add(machine)
     need = parts(layout, :works(machine)).first_where(need => not hopeful.has(need))
       else panic("a machine with no hope has a need with none")
 
     visits = search(layout, need)
-    culprit = choose_culprit(layout, visits, passed) else {
+    culprit = choose_culprit(layout, visits, passed, sighted) else {
       rest = without_culprit(layout, need)
       return Trail { questions: questions + rest.questions, cause: rest.cause }
+    }
+
+    for visit in visits {
+      if visit.question is :works(other) { sighted.add(other) }
     }
 
     questions.append(route_to(visits, culprit))
@@ -126,10 +131,18 @@ fn route_to(visits: [Visit], last: Int) -> List<Question> {
 
 // Every way of meeting the need is stopped, so this picks the one that was most likely meant to
 // work. A line to another machine comes before a loose belt, which may just be unfinished.
-fn choose_culprit(layout: Layout, visits: [Visit], passed: Set<StationId>) -> Int? {
+// Machines that an earlier search has sighted come last, or a chain would tour all those that share
+// a line before it admitted to a deadlock.
+fn choose_culprit(
+  layout: Layout,
+  visits: [Visit],
+  passed: Set<StationId>,
+  sighted: Set<StationId>,
+) -> Int? {
   visits.find_where(visit => is_clogged_supply(layout, visit.question))
-    else visits.find_where(visit => visit.question is :works(machine) and not passed.has(machine))
+    else visits.find_where(visit => visit.question is :works(machine) and not sighted.has(machine))
     else visits.find_where(visit => is_dead_end(layout, visit.question))
+    else visits.find_where(visit => visit.question is :works(machine) and passed.has(machine))
     else visits.find_where(visit => visit.question is :works(_))
 }
 

@@ -115,6 +115,28 @@ test "two machines that wait for each other are a deadlock" {
     == lasting([:short(a, slag), :upstream(back), :short(b, sand), :upstream(there)], :deadlock(a))
 }
 
+test "machines that share a line are a deadlock with a short chain" {
+  var factory = Factory.new()
+  hub = factory.add_junction()
+  machines = List.filled_by(9, _ => factory.add_machine(recipe([(ore, 1)], [(ore, 1)], 1)))
+  for machine in machines {
+    _ = factory.add_belt(hub, machine, 1, 1)
+    _ = factory.add_belt(machine, hub, 1, 1)
+  }
+
+  stall = stall_of(edit factory, machines[8]) else panic("it has no ore")
+  expect stall.cause == :deadlock(machines[0]) and stall.chain.size == 6
+}
+
+test "a machine that feeds itself is traced to its outside supply" {
+  var factory = Factory.new()
+  breeder = factory.add_machine(recipe([(ore, 1)], [(ore, 2)], 1))
+  _ = factory.add_belt(breeder, breeder, 1, 1)
+  expect stall_of(edit factory, breeder)?.cause == :deadlock(breeder)
+  outside = factory.add_belt(none, breeder, 1, 1)
+  expect stall_of(edit factory, breeder)?.cause == :loose_start(outside)
+}
+
 test "a slow supply isn't lasting, even beside a cut one" {
   var factory = Factory.new()
   mill = factory.add_machine(recipe([(ore, 1)], [], 1))

@@ -130,5 +130,6 @@ fn a_trace_of_two_thousand_machines_that_share_one_junction() -> Outcome {
     let stall =
         timed("a trace of a shared deadlock", 1, || factory.why_idle(last))?.ok_or("it's idle")?;
     assert!(matches!(stall.cause, Cause::Deadlock(_)));
+    assert_eq!(stall.chain.len(), 6);
     Ok(())
 }
