@@ -1,6 +1,6 @@
 // Conveyor belts, junctions and recipe machines for a building game.
 
-import ./src/items { Item, Stack }
+import ./src/items { Item, Stack, count_in }
 import ./src/layout { BeltId, Layout, Source, StationId, Ticks }
 import ./src/ledger { Ledger, Totals }
 import ./src/line { Length, Line, Pace, Rider }
@@ -46,8 +46,22 @@ pub data MachineState {
 
 // Everything that a player has built, and the items in it.
 pub type Factory { layout: Layout, ledger: Ledger }
+  // No call makes an item appear or vanish without its being counted.
+  claim every method {
+    every kind: Item { @unaccounted(kind) == (old self).unaccounted(kind) }
+  }
+  // A call that's refused changes nothing.
+  claim every method {
+    if fails { identical(self, old self) }
+  }
 
-export fn Factory.new() -> Factory { Factory { layout: Layout {}, ledger: Ledger {} } }
+spec fn Factory.unaccounted(self, kind: Item) -> Int { @layout.held(kind) - @ledger.expected(kind) }
+
+export fn Factory.new() -> Factory {
+  claim every kind: Item { result.unaccounted(kind) == 0 }
+
+  Factory { layout: Layout {}, ledger: Ledger {} }
+}
 
 // Returns the whole factory as bytes, for the game to keep in its save file.
 export fn Factory.save(self) -> List<u8> {
@@ -83,6 +97,13 @@ export fn Factory.add_machine(edit self, recipe: Recipe) -> StationId fails Prob
 // Empties a machine and gives it a new recipe. Returns everything that was in it.
 export fn Factory.set_recipe(edit self, station: StationId, recipe: Recipe) -> List<Stack>
     fails Problem {
+  claim if succeeds {
+    every kind: Item {
+      count_in(result, kind) == old @layout.station(station).held(kind)
+        and @layout.held(kind) == old @layout.held(kind) - count_in(result, kind)
+    }
+  }
+
   @check_machine(station)
   check_recipe(recipe)
   contents = @layout.machine(station).contents()
@@ -116,14 +137,30 @@ export fn Factory.reconnect(edit self, belt: BeltId, start: StationId?, end: Sta
 
 // Removes a belt, and returns every item on it, starting from its end.
 export fn Factory.dismantle_belt(edit self, belt: BeltId) -> List<Item> fails Problem {
+  claim fails == not old @layout.belts.has(belt.key())
+  claim if succeeds { result == old @layout.belt(belt).line.items.items() }
+  claim if succeeds {
+    every kind: Item {
+      @layout.held(kind) == old @layout.held(kind) - result.count(item => item == kind)
+    }
+  }
+
   @check_belt(belt)
   items = @layout.remove_belt(belt)
-  for item in items { @ledger.of(item).returned += 1 }
+  @ledger.record_return(items.map(item => Stack { item, count: 1 }))
   items
 }
 
 // Removes a station, and returns everything in it. Its belts stay, with loose ends.
 export fn Factory.dismantle_station(edit self, station: StationId) -> List<Stack> fails Problem {
+  claim fails == not old @layout.stations.has(station.key())
+  claim if succeeds {
+    every kind: Item {
+      count_in(result, kind) == old @layout.station(station).held(kind)
+        and @layout.held(kind) == old @layout.held(kind) - count_in(result, kind)
+    }
+  }
+
   @check_station(station)
   contents = @layout.remove_station(station)
   @ledger.record_return(contents)

@@ -14,6 +14,8 @@ import ./layout { BeltId, Layout, StationId, end_turn }
 type Crossing { junction: Int, place: Int }
 
 pub fn run(edit layout: Layout) {
+  claim every kind: Item { layout.held(kind) == old layout.held(kind) }
+
   full = full_belts(layout)
 
   // Junctions are in one group if full belts lead from each to the other. Groups that are
@@ -53,6 +55,8 @@ fn junction_at(layout: Layout, end: StationId?) -> Int? {
 // Passes an item if there's room for it. That may make room for a junction in the same group that
 // has already looked for some, so this carries on upstream.
 fn fill_room(edit layout: Layout, first: Int, group_of: [u32], edit is_done: [Bool]) {
+  claim every kind: Item { layout.held(kind) == old layout.held(kind) }
+
   var junction = first
   while not is_done[junction] and group_of[junction] == group_of[first] {
     station = layout.stations.values[junction]
@@ -109,6 +113,7 @@ fn next_on_circle(layout: Layout, junction: Int, group_of: [u32]) -> (Int, Int)?
 // Passes an item at each junction of a circle. The first is held back until there's room for it.
 fn turn_circle(edit layout: Layout, circle: [Crossing]) {
   require not circle.is_empty()
+  claim every kind: Item { layout.held(kind) == old layout.held(kind) }
 
   first = circle[0]
   var emptied = layout.stations.values[first.junction].inputs[first.place]
@@ -128,6 +133,10 @@ fn place_of_output(layout: Layout, junction: Int, belt: BeltId) -> Int {
 }
 
 fn take_from(edit layout: Layout, junction: Int, place: Int) -> Item {
+  claim every kind: Item {
+    layout.held(kind) == old layout.held(kind) - Int(result == kind)
+  }
+
   edit inputs = layout.stations.at(layout.stations.id_at(junction)).inputs
   item = layout.belts.at(inputs[place].key()).line.remove_first()
   end_turn(edit inputs, place)
@@ -135,6 +144,10 @@ fn take_from(edit layout: Layout, junction: Int, place: Int) -> Item {
 }
 
 fn put_on(edit layout: Layout, junction: Int, place: Int, item: Item) {
+  claim every kind: Item {
+    layout.held(kind) == old layout.held(kind) + Int(item == kind)
+  }
+
   edit outputs = layout.stations.at(layout.stations.id_at(junction)).outputs
   layout.belts.at(outputs[place].key()).line.put(item)
   end_turn(edit outputs, place)

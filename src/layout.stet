@@ -2,7 +2,7 @@
 // anything that isn't a belt.
 
 import idmap { Id, IdMap }
-import ./items { Item, Stack }
+import ./items { Item, Stack, count_in }
 import ./line { Line }
 import ./machine { Machine }
 
@@ -30,6 +30,19 @@ pub data Station {
 }
 
 pub data Layout { belts: IdMap<Belt> = IdMap.new(), stations: IdMap<Station> = IdMap.new() }
+
+pub spec fn on_belts(belts: IdMap<Belt>, kind: Item) -> Int {
+  belts.values.sum(belt => belt.line.held(kind))
+}
+
+pub spec fn Station.held(self, kind: Item) -> Int {
+  if @role is :machine(machine) { machine.held(kind) } else { 0 }
+}
+
+// How many items of a kind are on the belts and in the machines.
+pub spec fn Layout.held(self, kind: Item) -> Int {
+  on_belts(@belts, kind) + @stations.values.sum(station => station.held(kind))
+}
 
 pub fn BeltId.key(self) -> Id<Belt> { Id.from_number(u64(self)) }
 pub fn StationId.key(self) -> Id<Station> { Id.from_number(u64(self)) }
@@ -70,6 +83,8 @@ pub fn Layout.add_belt(edit self, take line: Line) -> BeltId {
 
 // Moves a belt's ends. An end that stays where it was keeps its place in the queue.
 pub fn Layout.connect(edit self, id: BeltId, start: StationId?, end: StationId?) {
+  claim every kind: Item { @held(kind) == old @held(kind) }
+
   old_start = replace(edit @belt(id).start, start)
   if old_start != start {
     if old_start is some(station) { @station(station).outputs.retain(other => other != id) }
@@ -85,6 +100,10 @@ pub fn Layout.connect(edit self, id: BeltId, start: StationId?, end: StationId?)
 
 // Removes a belt, and returns its items.
 pub fn Layout.remove_belt(edit self, id: BeltId) -> List<Item> {
+  claim every kind: Item {
+    @held(kind) == old @held(kind) - result.count(item => item == kind)
+  }
+
   @connect(id, none, none)
   belt = @belts.remove(id.key()) else panic("the caller has checked the id")
   belt.line.items.into_list()
@@ -92,6 +111,8 @@ pub fn Layout.remove_belt(edit self, id: BeltId) -> List<Item> {
 
 // Removes a station, and returns what was in it. Its belts are left with loose ends.
 pub fn Layout.remove_station(edit self, id: StationId) -> List<Stack> {
+  claim every kind: Item { @held(kind) == old @held(kind) - count_in(result, kind) }
+
   station = @stations.remove(id.key()) else panic("the caller has checked the id")
   for input in station.inputs { @belt(input).end = none }
   for output in station.outputs { @belt(output).start = none }

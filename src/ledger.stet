@@ -1,6 +1,6 @@
 // Counts every item that enters or leaves a factory.
 
-import ./items { Item, Stack }
+import ./items { Item, Stack, count_in }
 
 // What has become of one kind of item since the factory was new.
 pub data Totals {
@@ -18,8 +18,18 @@ pub data Totals {
 
 pub data Ledger { totals: Map<Item, Totals> = Map() }
 
+// How many items of a kind the factory should hold.
+pub spec fn Ledger.expected(self, kind: Item) -> Int {
+  totals = @totals.get(kind) else return 0
+  totals.supplied + totals.made - totals.used - totals.sunk - totals.returned
+}
+
 pub fn Ledger.of(edit self, item: Item) -> edit Totals { @totals.get_or_insert(item, Totals {}) }
 
 pub fn Ledger.record_return(edit self, stacks: [Stack]) {
+  claim every kind: Item {
+    @expected(kind) == old @expected(kind) - count_in(stacks, kind)
+  }
+
   for stack in stacks { @of(stack.item).returned += stack.count }
 }

@@ -42,6 +42,8 @@ pub fn Line.new(length: Length, pace: Pace) -> Line {
   Line { length, pace }
 }
 
+pub spec fn Line.held(self, kind: Item) -> Int { @items.items().count(item => item == kind) }
+
 fn Line.end_position(self) -> Int { Int(@length) * Int(@pace) }
 
 pub fn Line.is_full(self) -> Bool { @items.size >= @length }
@@ -72,6 +74,7 @@ pub fn Line.advance(edit self) {
 // Puts an item on at the start.
 pub fn Line.put(edit self, item: Item) {
   require @has_room()
+  claim every kind: Item { @held(kind) == old @held(kind) + Int(item == kind) }
   claim @items.items() == old @items.items() + [item]
 
   @put_at(item, 0)
@@ -92,6 +95,7 @@ fn Line.put_at(edit self, item: Item, position: Int) {
 // Takes off the item that's waiting at the end.
 pub fn Line.remove_first(edit self) -> Item {
   require @is_waiting()
+  claim every kind: Item { @held(kind) == old @held(kind) - Int(result == kind) }
   claim [result] + @items.items() == old @items.items()
 
   item = @items.pop_front() else panic("a waiting line has an item")

@@ -4,7 +4,7 @@
 // half-made item to account for, and a machine that's emptied gives back all that it was given.
 
 import bytes { Bytes }
-import ./items { Item, Stack }
+import ./items { Item, Stack, count_in }
 import ./layout { Ticks }
 import ./ledger { Ledger }
 
@@ -46,7 +46,19 @@ pub fn Recipe.repeated_ingredient(self) -> Item? {
 pub fn Bin.is_short(self) -> Bool { @count < @per_batch }
 pub fn Bin.room(self) -> Int { batches_in_stock * Int(@per_batch) - @count }
 
+pub spec fn Machine.held(self, kind: Item) -> Int {
+  @bins.sum(bin => if bin.item == kind { bin.count } else { 0 })
+    + @tray.sum(amount => if amount.item == kind { amount.count } else { 0 })
+}
+
+spec fn Machine.gain_per_batch(self, kind: Item) -> Int {
+  @products.sum(amount => if amount.item == kind { amount.count } else { 0 })
+    - @bins.sum(bin => if bin.item == kind { bin.per_batch } else { 0 })
+}
+
 pub fn Machine.new(recipe: Recipe) -> Machine {
+  claim every kind: Item { result.held(kind) == 0 }
+
   bins = recipe.ingredients.map(amount => Bin { item: amount.item, per_batch: amount.count })
   Machine { bins, products: recipe.products, ticks: recipe.ticks }
 }
@@ -62,6 +74,15 @@ pub fn Machine.is_working(self) -> Bool { @progress > 0 or @can_start() }
 
 // Does a tick's work, and returns whether that finished a batch.
 pub fn Machine.work(edit self, edit ledger: Ledger) -> Bool {
+  // A batch swaps its ingredients for its products, and nothing changes until it's finished.
+  claim every kind: Item {
+    @held(kind) == old @held(kind) + if result { (old self).gain_per_batch(kind) } else { 0 }
+  }
+
+  claim every kind: Item {
+    @held(kind) - ledger.expected(kind) == old (@held(kind) - ledger.expected(kind))
+  }
+
   if not @is_working() { return false }
   @progress += 1
   if @progress < @ticks { return false }
@@ -82,6 +103,10 @@ pub fn Machine.work(edit self, edit ledger: Ledger) -> Bool {
 
 // Adds an item to the stock, if it's an ingredient that there's room for.
 pub fn Machine.accept(edit self, item: Item) -> Bool {
+  claim every kind: Item {
+    @held(kind) == old @held(kind) + Int(result and item == kind)
+  }
+
   edit bin = @bins.first_where(bin => bin.item == item) else return false
   if bin.room() <= 0 { return false }
   bin.count += 1
@@ -91,6 +116,7 @@ pub fn Machine.accept(edit self, item: Item) -> Bool {
 // Takes the oldest product out of the tray.
 pub fn Machine.remove_product(edit self) -> Item {
   require not @tray.is_empty()
+  claim every kind: Item { @held(kind) == old @held(kind) - Int(result == kind) }
 
   oldest = @tray[0]
   if oldest.count == 1 { @tray.remove(0) } else { @tray[0].count -= 1 }
@@ -105,7 +131,11 @@ pub fn Machine.unsent(self) -> List<Stack> {
   @tray.map(amount => Stack { item: amount.item, count: amount.count })
 }
 
-pub fn Machine.contents(self) -> List<Stack> { @stock() + @unsent() }
+pub fn Machine.contents(self) -> List<Stack> {
+  claim every kind: Item { count_in(result, kind) == @held(kind) }
+
+  @stock() + @unsent()
+}
 
 // Whether a machine that was loaded from a save is in a state that the rest of this module allows.
 pub fn Machine.is_sound(self) -> Bool {

@@ -1,13 +1,18 @@
 // One tick of the factory.
 
 import idmap { IdMap }
+import ./items { Item }
 import ./junctions
-import ./layout { Belt, BeltId, Layout, Station, end_turn }
+import ./layout { Belt, BeltId, Layout, Station, end_turn, on_belts }
 import ./ledger { Ledger }
 import ./machine { Machine }
 
 // Items leave belts before others enter them, so that a packed belt can run with no gaps.
 pub fn run(edit layout: Layout, edit ledger: Ledger) {
+  claim every kind: Item {
+    layout.held(kind) - ledger.expected(kind) == old (layout.held(kind) - ledger.expected(kind))
+  }
+
   layout.belts.each((_, edit belt) => belt.line.advance())
   layout.stations.each((_, edit station) => take_in(edit station, edit layout.belts, edit ledger))
   junctions.run(edit layout)
@@ -15,6 +20,11 @@ pub fn run(edit layout: Layout, edit ledger: Ledger) {
 }
 
 fn take_in(edit station: Station, edit belts: IdMap<Belt>, edit ledger: Ledger) {
+  claim every kind: Item {
+    station.held(kind) + on_belts(belts, kind) - ledger.expected(kind)
+      == old (station.held(kind) + on_belts(belts, kind) - ledger.expected(kind))
+  }
+
   match edit station.role {
     :source(_) | :junction => {}
     :sink => {
@@ -39,6 +49,11 @@ fn take_in(edit station: Station, edit belts: IdMap<Belt>, edit ledger: Ledger) 
 }
 
 fn give_out(edit station: Station, edit belts: IdMap<Belt>, edit ledger: Ledger) {
+  claim every kind: Item {
+    station.held(kind) + on_belts(belts, kind) - ledger.expected(kind)
+      == old (station.held(kind) + on_belts(belts, kind) - ledger.expected(kind))
+  }
+
   match edit station.role {
     :sink | :junction => {}
     :machine(machine) => unload(edit machine, edit station.outputs, edit belts)
@@ -57,6 +72,10 @@ fn give_out(edit station: Station, edit belts: IdMap<Belt>, edit ledger: Ledger)
 
 // Offers a machine the waiting item of each of its belts, in the order of their turns.
 fn load(edit machine: Machine, edit inputs: [BeltId], edit belts: IdMap<Belt>) {
+  claim every kind: Item {
+    machine.held(kind) + on_belts(belts, kind) == old (machine.held(kind) + on_belts(belts, kind))
+  }
+
   var place = 0
   for _ in 0..inputs.size {
     edit line = belts.at(inputs[place].key()).line
@@ -71,6 +90,10 @@ fn load(edit machine: Machine, edit inputs: [BeltId], edit belts: IdMap<Belt>) {
 
 // Puts a product on each of a machine's belts that has room, in the order of their turns.
 fn unload(edit machine: Machine, edit outputs: [BeltId], edit belts: IdMap<Belt>) {
+  claim every kind: Item {
+    machine.held(kind) + on_belts(belts, kind) == old (machine.held(kind) + on_belts(belts, kind))
+  }
+
   var place = 0
   for _ in 0..outputs.size {
     if machine.tray.is_empty() { return }
