@@ -59,16 +59,50 @@ fn fill_room(edit layout: Layout, first: Int, group_of: [u32], edit is_done: [Bo
 
   var junction = first
   while not is_done[junction] and group_of[junction] == group_of[first] {
-    station = layout.stations.values[junction]
-    if station.role is not :junction { return }
-    from = station.inputs.find_where(id => layout.belt(id).line.is_waiting()) else return
-    to = station.outputs.find_where(id => layout.belt(id).line.has_room()) else return
-    upstream = junction_at(layout, layout.belt(station.inputs[from]).start)
-    item = take_from(edit layout, junction, from)
-    put_on(edit layout, junction, to, item)
+    if layout.stations.values[junction].role is not :junction { return }
+    input = pass(edit layout, junction) else return
     is_done[junction] = true
-    junction = upstream else return
+    junction = junction_at(layout, layout.belt(input).start) else return
   }
+}
+
+spec fn is_waiting(layout: Layout, id: BeltId) -> Bool {
+  layout.belts.get(id.key()) is some(belt) and belt.line.is_waiting()
+}
+
+spec fn has_room(layout: Layout, id: BeltId) -> Bool {
+  layout.belts.get(id.key()) is some(belt) and belt.line.has_room()
+}
+
+// Moves an item across a junction, if one is waiting and there's room for it. Returns the belt
+// that it came from.
+fn pass(edit layout: Layout, junction: Int) -> BeltId? {
+  spec before = old layout
+  spec inputs = before.stations.values[junction].inputs
+  spec outputs = before.stations.values[junction].outputs
+
+  claim (result is not none)
+    == (inputs.any(id => is_waiting(before, id)) and outputs.any(id => has_room(before, id)))
+
+  // No waiting belt is passed over, and the one that's served goes behind all the others.
+  claim if result is some(served) {
+    place = inputs.find(served) else inputs.size
+    place < inputs.size
+      and is_waiting(before, served)
+      and every ahead in inputs[..place] { not is_waiting(before, ahead) }
+      and layout.stations.values[junction].inputs
+        == inputs[..place] + inputs[place + 1..] + [served]
+  }
+
+  claim every kind: Item { layout.held(kind) == old layout.held(kind) }
+
+  station = layout.stations.values[junction]
+  from = try station.inputs.find_where(id => layout.belt(id).line.is_waiting())
+  to = try station.outputs.find_where(id => layout.belt(id).line.has_room())
+  input = station.inputs[from]
+  item = take_from(edit layout, junction, from)
+  put_on(edit layout, junction, to, item)
+  input
 }
 
 // Goes upstream from a junction, by the belts whose turn it is, and returns the circle that they
