@@ -66,3 +66,13 @@ test "a backed-up line of belts starts as one, and leaves no gaps" {
   factory.advance(100)
   expect count_at(factory, depot, ore) == 50
 }
+
+test "a slow belt doesn't hold up a fast one" {
+  var factory = Factory.new()
+  (merge, depot) = (factory.add_junction(), factory.add_sink())
+  _ = factory.add_belt(factory.add_source(ore, 1), merge, 10, 1)
+  _ = factory.add_belt(factory.add_source(coal, 1), merge, 10, 8)
+  _ = factory.add_belt(merge, depot, 10, 2)
+  factory.advance(12_000)
+  expect count_at(factory, depot, ore) == 4497 and count_at(factory, depot, coal) == 1488
+}

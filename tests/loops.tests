@@ -1,0 +1,110 @@
+// Furnaces that unload onto a loop, and share the places that its exit frees.
+
+import ../belts { Factory }
+import ../src/layout { BeltId, StationId }
+import ./helpers { count_at, iron, positions, recipe }
+
+data Works {
+  factory: Factory,
+  junctions: List<StationId>,
+  belts: List<BeltId>,
+  furnaces: List<StationId> = [],
+}
+
+// Builds a loop with a belt for each pace, and a furnace at each junction but the last.
+fn Works.new(paces: [u16]) -> Works {
+  var factory = Factory.new()
+  junctions = paces.map(_ => factory.add_junction())
+  belts = List.filled_by(paces.size, at => {
+    factory.add_belt(junctions[at], junctions[(at + 1) % paces.size], 10, paces[at])
+  })
+
+  var works = Works { factory, junctions, belts }
+  for at in 0..paces.size - 1 { works.add_furnace(at) }
+  works
+}
+
+// The furnace is as fast as its belt.
+fn Works.add_furnace(edit self, junction: Int, pace: u16 = 4) {
+  furnace = @factory.add_machine(recipe([], [(iron, 1)], pace))
+  _ = @factory.add_belt(furnace, @junctions[junction], 5, pace)
+  @furnaces.push(furnace)
+}
+
+fn Works.add_lab(edit self, ticks: u32, batch: u32 = 1, pace: u16 = 4) {
+  lab = @factory.add_machine(recipe([(iron, batch)], [], ticks))
+  _ = @factory.add_belt(@junctions[@junctions.size - 1], lab, 5, pace)
+}
+
+fn settled(paces: [u16], lab_ticks: u32) -> Works {
+  var works = Works(paces)
+  works.add_lab(lab_ticks)
+  works.factory.advance(5000)
+  works
+}
+
+// Returns what each furnace makes in the next 24,000 ticks.
+fn Works.output(edit self) -> List<Int> {
+  before = @furnaces.map(furnace => count_at(@factory, furnace, iron))
+  @factory.advance(24_000)
+  List.filled_by(before.size, at => count_at(@factory, @furnaces[at], iron) - before[at])
+}
+
+fn is_about(counts: [Int], shares: [Int]) -> Bool {
+  counts.size == shares.size and every at in 0..counts.size { (counts[at] - shares[at]).abs() <= 2 }
+}
+
+test "a furnace that's farther from the exit gets half as many places" {
+  var works = settled([4, 4, 4], 8)
+  expect is_about(works.output(), [1000, 2000])
+}
+
+test "each junction of a longer loop passes half of its places back" {
+  var works = settled([4, 4, 4, 4, 4], 20)
+  expect is_about(works.output(), [80, 160, 320, 640])
+}
+
+test "a loop whose exit keeps up is shared in the same way" {
+  var works = settled([4, 4, 4], 4)
+  expect is_about(works.output(), [1500, 3000])
+}
+
+test "every furnace gets places on a loop with different paces" {
+  var works = settled([8, 2, 2], 16)
+  counts = works.output()
+  expect is_about([counts.sum()], [1500]) and counts.all(count => count >= 250)
+}
+
+test "a loop is still shared after it's saved and loaded" {
+  var works = settled([4, 4, 4], 8)
+  works.factory = Factory.load(works.factory.save())
+  expect is_about(works.output(), [1000, 2000])
+}
+
+// This is settled([4, 4, 4], 8) as the first version saved it, with one furnace starved.
+const first_version_save: [u8] = embed "first_version_loop.save"
+
+test "a starved furnace in an older save gets its share" {
+  var works = Works([4, 4, 4])
+  works.factory = Factory.load(first_version_save)
+  expect is_about(works.output(), [1000, 2000])
+}
+
+test "a loop with no exit keeps moving, and its furnaces are stopped for good" {
+  var works = Works([4, 4, 4])
+  works.factory.advance(5000)
+  expect works.output() == [0, 0]
+  for _ in 0..20 {
+    before = works.belts.map(belt => positions(works.factory, belt))
+    works.factory.advance(1)
+    for at, belt in works.belts {
+      expect before[at].size == 10
+      expect every place, now in positions(works.factory, belt) { now != before[at][place] }
+    }
+  }
+
+  for furnace in works.furnaces {
+    stall = works.factory.why_idle(furnace) else panic("it's blocked")
+    expect stall.is_lasting and stall.cause is :full_circle(_)
+  }
+}
