@@ -147,6 +147,12 @@ fn next_on_circle(layout: Layout, junction: Int, group_of: [u32]) -> (Int, Int)?
 // Passes an item at each junction of a circle. The first is held back until there's room for it.
 fn turn_circle(edit layout: Layout, circle: [Crossing]) {
   require not circle.is_empty()
+
+  // Going round frees no place, so no belt gains or loses a turn for one.
+  claim every junction in 0..layout.stations.values.size {
+    layout.stations.values[junction].inputs == (old layout).stations.values[junction].inputs
+  }
+
   claim every kind: Item { layout.held(kind) == old layout.held(kind) }
 
   first = circle[0]

@@ -3,11 +3,12 @@
 import ../src/layout { BeltId, StationId }
 import ../src/line { Rider }
 import ../src/trace { Holdup, Stall }
-import ./player { Player }
+import ./helpers { count_at }
+import ./player { Player, kinds }
 
 // Builds a factory, and changes it while it runs.
 fn played(seed: u64) -> Player {
-  var player = Player.new(seed)
+  var player = Player.of_each_kind(seed)
   for _ in 0..player.rng.below(8) {
     player.factory.advance(u32(player.rng.below(40)))
     player.change()
@@ -27,6 +28,42 @@ test "a machine that's said to be stopped for good never works again" (seed: u64
     }
 
     player.factory.advance(1)
+  }
+}
+
+// Shares shrink at each junction, so this is far longer than the smallest takes to come round.
+const patience = 50_000
+
+test "a wait that isn't lasting ends, or comes to be called lasting" (seed: u64) {
+  var player = played(seed)
+  player.factory.advance(500)
+  for machine in player.machines() {
+    var waited = 0
+    while player.factory.why_idle(machine)?.is_lasting == false {
+      expect waited < patience
+      player.factory.advance(1)
+      waited += 1
+    }
+  }
+}
+
+test "while items leave a loop, every belt that joins it gets some on" (seed: u64) {
+  var player = Player.with_loop(seed)
+  for _ in 0..3 {
+    player.factory.advance(500)
+    for _, track in player.belts {
+      start = track.start else panic("it has no loose belts")
+      if player.stations[start] is :junction { continue }
+
+      // The furnace has to make more than its tray and its belt can hold.
+      var waited = 0
+      goal = count_at(player.factory, start, kinds[0]) + track.length + 3
+      while count_at(player.factory, start, kinds[0]) < goal {
+        expect waited < patience
+        player.factory.advance(10)
+        waited += 10
+      }
+    }
   }
 }
 

@@ -33,10 +33,53 @@ pub data Player {
 // Builds a small factory. Some are mostly junctions, and so have many circles.
 pub fn Player.new(seed: u64) -> Player {
   var player = Player { factory: Factory.new(), rng: random.new(seed) }
-  for _ in 0..2 + player.rng.below(5) { player.add_station(player.any_plan()) }
-  for _ in 0..player.rng.below(4) { player.add_station(:junction) }
+  for _ in 0..2 + player.rng.below(5) { _ = player.add_station(player.any_plan()) }
+  for _ in 0..player.rng.below(4) { _ = player.add_station(:junction) }
   for _ in 0..3 + player.rng.below(12) { player.add_belt() }
   player
+}
+
+// Builds a loop that fills up, with furnaces that unload onto it and slow labs at its exits. Some
+// loops have shortcuts, which make circles that share junctions.
+pub fn Player.with_loop(seed: u64) -> Player {
+  var player = Player { factory: Factory.new(), rng: random.new(seed) }
+  junctions = List.filled_by(player.up_to(4), _ => player.add_station(:junction))
+  pace = player.up_to(4)
+  is_even = player.rng.below(2) == 0
+  for at in 0..junctions.size + player.rng.below(3) {
+    next = if at < junctions.size { at + 1 } else { player.rng.below(junctions.size) }
+    (start, end) = (junctions[at % junctions.size], junctions[next % junctions.size])
+    player.lay_belt(start, end, if is_even { pace } else { player.up_to(8) })
+  }
+
+  one = [Amount { item: kinds[0], count: 1 }]
+  for _ in 0..1 + player.up_to(4) {
+    furnace = player.add_station(:machine(Recipe {
+      ingredients: [],
+      products: one,
+      ticks: player.up_to(3),
+    }))
+
+    player.lay_belt(furnace, junctions[player.rng.below(junctions.size)], player.up_to(4))
+  }
+
+  for _ in 0..player.up_to(2) {
+    batch = [Amount { item: kinds[0], count: player.up_to(2) }]
+    lab = player.add_station(:machine(Recipe {
+      ingredients: batch,
+      products: [],
+      ticks: player.up_to(24),
+    }))
+
+    player.lay_belt(junctions[player.rng.below(junctions.size)], lab, player.up_to(4))
+  }
+
+  player
+}
+
+// A test that calls this is run with both kinds of factory.
+pub fn Player.of_each_kind(seed: u64) -> Player {
+  if each(false, true) { Player.with_loop(seed) } else { Player.new(seed) }
 }
 
 pub fn Player.now(edit self) -> Int {
@@ -49,7 +92,7 @@ pub fn Player.change(edit self) {
   belt = @rng.choice(@belts.keys())
   station = @rng.choice(@stations.keys())
   match @rng.below(7) {
-    0 => @add_station(@any_plan())
+    0 => _ = @add_station(@any_plan())
     1 | 2 => @add_belt()
     3 => if belt is some(id) { @reconnect(id) }
     4 => if belt is some(id) { @dismantle_belt(id) }
@@ -83,7 +126,7 @@ fn Player.any_plan(edit self) -> Plan {
   }
 }
 
-fn Player.add_station(edit self, plan: Plan) {
+fn Player.add_station(edit self, plan: Plan) -> StationId {
   id = match plan {
     :source(item, interval) => @factory.add_source(item, interval)
     :sink => @factory.add_sink()
@@ -92,6 +135,7 @@ fn Player.add_station(edit self, plan: Plan) {
   }
 
   @stations[id] = plan
+  id
 }
 
 fn Player.any_ends(edit self) -> (StationId?, StationId?) {
@@ -102,9 +146,12 @@ fn Player.any_ends(edit self) -> (StationId?, StationId?) {
 
 fn Player.add_belt(edit self) {
   (start, end) = @any_ends()
-  (length, pace) = (@up_to(3), u16(@up_to(3)))
-  now = @now()
-  id = @factory.add_belt(start, end, length, pace)
+  @lay_belt(start, end, @up_to(3))
+}
+
+fn Player.lay_belt(edit self, start: StationId?, end: StationId?, pace: u32) {
+  (length, now) = (@up_to(3), @now())
+  id = @factory.add_belt(start, end, length, u16(pace))
   @belts[id] = Track { start, end, length, pace, start_since: now, end_since: now }
 }
 
