@@ -1,9 +1,7 @@
 # Notes
 
 ## Open questions
-- **Strict turns or a moving circle?** When a backed-up belt joins a circle that's full, the two rules collide: it's that belt's turn, but its item has nowhere to go. The circle keeps moving, and the joining belt keeps its turn for the first free place that reaches its junction. If several belts join one circle, the one that a free place reaches first can take them all.
-- **Is a slow belt backed up while its next item is still coming?** Here it isn't. Turns are among the belts that have an item waiting, so a slow belt never holds up a fast one.
-- **How do the products of one recipe get sorted?** The spec has no filters, so a machine puts any of its products on any of its belts.
+None.
 
 ## Rules that must always hold
 1. Items appear or vanish only through sources, recipes and sinks.
@@ -13,13 +11,18 @@
 5. Items on a belt never overlap or overtake, and never stand still with room ahead.
 6. When I'm told that a machine is stopped for good, it is, and the chain leads from it to the reason.
 7. A game that I save and load goes on exactly as it would have.
+8. While items keep leaving a loop, no backed-up belt that joins it waits for ever.
+9. A blocked machine whose wait is called not lasting either works again, or is in time called stopped for good.
 
 ## Other rules
+- Turns at a junction are among the belts that have an item waiting, so a slow belt doesn't hold up a fast one. The only exception is a full circle's belt, below.
+- A full circle moves past a joining belt when there's no free place, and that uses up nobody's turn. Free places go round the circle's belt and the backed-up belts that join it, in order. One that the circle's belt takes is then free for the junction before, so shares shrink with each junction from the exit.
+- A belt that last moved by going round keeps its turn while its next item comes to the end. The junction keeps the free place for it, for at most that belt's pace in ticks.
 - A junction passes at most one item a tick, however many belts it has. So it limits them only if they bring more than that between them.
 - A junction's item goes to the output that was served longest ago, among those with room, unless a full circle is making the room by its own movement. Sources' and machines' belts take turns in the same way, and a newly connected belt goes last.
-- A full circle moves at the speed of its slowest belt. Full circles that share a junction take turns there. A loop through a machine isn't a circle, and can deadlock.
+- A full circle moves at the speed of its slowest belt. Full circles that share a junction take turns there to go round, apart from their turns for free places. A loop through a machine isn't a circle, and can deadlock.
 - A machine stocks up to two batches of each ingredient, including the batch that it's working on. It takes only the first item of a belt, so an item that it can't take holds up those behind.
-- A machine starts no batch while more than one batch's products are waiting to leave. They leave in the recipe's order.
+- A machine starts no batch while more than one batch's products are waiting to leave. They leave in the recipe's order, on any of its belts, with no sorting.
 - A recipe may have no ingredients or no products, but can't list an ingredient twice. Setting a recipe always empties the machine, even if it's the same one.
 - A belt can't be cut or lengthened, and the game can't put items on one. A game that lets players remove part of a line lays it as several belts.
 - A wait that isn't lasting may become so, as when the last items of a cut line are still arriving.

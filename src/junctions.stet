@@ -4,13 +4,16 @@
 // output until the junctions at the ends of its full outputs have chosen, and they go first. On a
 // full circle none of them can go first, so they all pass an item at once.
 //
+// A circle that goes round uses up no turn for a free place. But its belt has just moved, and may
+// have no item waiting when a place comes, so the junction then keeps the place for it.
+//
 // Junctions are named here by their positions in the layout's list of stations.
 
 import graph { Graph }
 import ./items { Item }
 import ./layout { BeltId, Layout, StationId, end_turn }
 
-// A junction on a circle, with the place in its queue of the belt that it's to take from.
+// A junction on a circle, with the place in its circle queue of the belt that it's to take from.
 type Crossing { junction: Int, place: Int }
 
 pub fn run(edit layout: Layout) {
@@ -70,26 +73,36 @@ spec fn is_waiting(layout: Layout, id: BeltId) -> Bool {
   layout.belts.get(id.key()) is some(belt) and belt.line.is_waiting()
 }
 
+spec fn is_kept_for(layout: Layout, id: BeltId) -> Bool {
+  layout.belts.get(id.key()) is some(belt) and belt.keeps_turn and belt.line.is_full()
+}
+
 spec fn has_room(layout: Layout, id: BeltId) -> Bool {
   layout.belts.get(id.key()) is some(belt) and belt.line.has_room()
 }
 
-// Moves an item across a junction, if one is waiting and there's room for it. Returns the belt
-// that it came from.
+// Moves an item across a junction, if the belt whose turn it is has one waiting and there's room
+// for it. Returns the belt that it came from.
 fn pass(edit layout: Layout, junction: Int) -> BeltId? {
   spec before = old layout
   spec inputs = before.stations.values[junction].inputs
   spec outputs = before.stations.values[junction].outputs
+  spec due = inputs.find_where(id => is_waiting(before, id) or is_kept_for(before, id))
 
   claim (result is not none)
-    == (inputs.any(id => is_waiting(before, id)) and outputs.any(id => has_room(before, id)))
+    == (due is some(at)
+      and is_waiting(before, inputs[at])
+      and outputs.any(id => has_room(before, id)))
 
-  // No waiting belt is passed over, and the one that's served goes behind all the others.
+  // No belt that's waiting or keeping its turn is passed over, and the one that's served goes
+  // behind all the others.
   claim if result is some(served) {
     place = inputs.find(served) else inputs.size
     place < inputs.size
       and is_waiting(before, served)
-      and every ahead in inputs[..place] { not is_waiting(before, ahead) }
+      and every ahead in inputs[..place] {
+        not is_waiting(before, ahead) and not is_kept_for(before, ahead)
+      }
       and layout.stations.values[junction].inputs
         == inputs[..place] + inputs[place + 1..] + [served]
   }
@@ -97,9 +110,10 @@ fn pass(edit layout: Layout, junction: Int) -> BeltId? {
   claim every kind: Item { layout.held(kind) == old layout.held(kind) }
 
   station = layout.stations.values[junction]
-  from = try station.inputs.find_where(id => layout.belt(id).line.is_waiting())
-  to = try station.outputs.find_where(id => layout.belt(id).line.has_room())
+  from = try station.inputs.find_where(id => layout.belt(id).wants_turn())
   input = station.inputs[from]
+  if not layout.belt(input).line.is_waiting() { return none }
+  to = try station.outputs.find_where(id => layout.belt(id).line.has_room())
   item = take_from(edit layout, junction, from)
   put_on(edit layout, junction, to, item)
   input
@@ -123,18 +137,18 @@ fn find_circle(
 
   start = path.find_where(crossing => crossing.junction == junction) else return []
   path.remove_range(0, start)
-  is_ready = path.all(crossing => {
-    input = layout.stations.values[crossing.junction].inputs[crossing.place]
-    layout.belt(input).line.is_start_clear()
-  })
-
+  is_ready = path.all(crossing => layout.belt(input_at(layout, crossing)).line.is_start_clear())
   if is_ready { path } else { [] }
+}
+
+fn input_at(layout: Layout, crossing: Crossing) -> BeltId {
+  layout.stations.values[crossing.junction].circle_queue()[crossing.place]
 }
 
 // Returns the place of the first waiting input that's on a full circle, and the junction at its
 // start. Other inputs are passed over, since a circle has no room for one more item.
 fn next_on_circle(layout: Layout, junction: Int, group_of: [u32]) -> (Int, Int)? {
-  for place, input in layout.stations.values[junction].inputs {
+  for place, input in layout.stations.values[junction].circle_queue() {
     belt = layout.belt(input)
     if not belt.line.is_waiting() or not belt.line.is_full() { continue }
     upstream = junction_at(layout, belt.start) else continue
@@ -156,12 +170,12 @@ fn turn_circle(edit layout: Layout, circle: [Crossing]) {
   claim every kind: Item { layout.held(kind) == old layout.held(kind) }
 
   first = circle[0]
-  var emptied = layout.stations.values[first.junction].inputs[first.place]
-  held = take_from(edit layout, first.junction, first.place)
+  var emptied = input_at(layout, first)
+  held = take_round(edit layout, first)
   for crossing in circle[1..] {
     to = place_of_output(layout, crossing.junction, emptied)
-    emptied = layout.stations.values[crossing.junction].inputs[crossing.place]
-    item = take_from(edit layout, crossing.junction, crossing.place)
+    emptied = input_at(layout, crossing)
+    item = take_round(edit layout, crossing)
     put_on(edit layout, crossing.junction, to, item)
   }
 
@@ -172,15 +186,31 @@ fn place_of_output(layout: Layout, junction: Int, belt: BeltId) -> Int {
   layout.stations.values[junction].outputs.find(belt) else panic("a belt's start lists it")
 }
 
+// Takes an item for a free place.
 fn take_from(edit layout: Layout, junction: Int, place: Int) -> Item {
   claim every kind: Item {
     layout.held(kind) == old layout.held(kind) - Int(result == kind)
   }
 
   edit inputs = layout.stations.at(layout.stations.id_at(junction)).inputs
-  item = layout.belts.at(inputs[place].key()).line.remove_first()
+  edit belt = layout.belts.at(inputs[place].key())
+  belt.keeps_turn = false
   end_turn(edit inputs, place)
-  item
+  belt.line.remove_first()
+}
+
+// Takes an item that's going round a full circle.
+fn take_round(edit layout: Layout, crossing: Crossing) -> Item {
+  claim every kind: Item {
+    layout.held(kind) == old layout.held(kind) - Int(result == kind)
+  }
+
+  edit station = layout.stations.at(layout.stations.id_at(crossing.junction))
+  if station.circle_turns.is_empty() { station.circle_turns = station.inputs }
+  edit belt = layout.belts.at(station.circle_turns[crossing.place].key())
+  belt.keeps_turn = true
+  end_turn(edit station.circle_turns, crossing.place)
+  belt.line.remove_first()
 }
 
 fn put_on(edit layout: Layout, junction: Int, place: Int, item: Item) {

@@ -14,7 +14,14 @@ pub type StationId = distinct u64
 pub type Ticks = u32 where it >= 1
 
 // Either end may be loose.
-pub data Belt { line: Line, start: StationId? = none, end: StationId? = none }
+pub data Belt {
+  line: Line,
+  start: StationId? = none,
+  end: StationId? = none,
+  // Whether the junction at its end keeps a free place for it, if its turn comes before its next
+  // item does. A full circle sets this, and taking a free place clears it.
+  keeps_turn: Bool = false,
+}
 
 // A source holds nothing. Its item comes into being when a belt takes it.
 pub data Source { item: Item, interval: Ticks, ticks_left: u32 = 0 }
@@ -27,6 +34,9 @@ pub data Station {
   inputs: List<BeltId> = [],
   outputs: List<BeltId> = [],
   counts: Map<Item, Int> = Map(),
+  // The inputs again, in the order of their turns to go round on a full circle. It's empty until
+  // one has. Going round frees no place, so it mustn't use up a turn in `inputs`.
+  circle_turns: List<BeltId> = [],
 }
 
 pub data Layout { belts: IdMap<Belt> = IdMap.new(), stations: IdMap<Station> = IdMap.new() }
@@ -64,6 +74,25 @@ pub fn end_turn(edit queue: [BeltId], place: Int) {
   queue[place..].rotate_left(1)
 }
 
+// Whether a free place goes to this belt, if it's first in the queue. A full belt's next item is
+// at most one item's length from the end, so the place isn't kept for long.
+pub fn Belt.wants_turn(self) -> Bool { @line.is_waiting() or (@keeps_turn and @line.is_full()) }
+
+// The inputs, in the order that full circles take turns here.
+pub fn Station.circle_queue(self) -> [BeltId] {
+  if @circle_turns.is_empty() { @inputs } else { @circle_turns }
+}
+
+fn Station.add_input(edit self, id: BeltId) {
+  @inputs.push(id)
+  if not @circle_turns.is_empty() { @circle_turns.push(id) }
+}
+
+fn Station.remove_input(edit self, id: BeltId) {
+  @inputs.retain(other => other != id)
+  @circle_turns.retain(other => other != id)
+}
+
 pub fn Layout.belt(self, id: BeltId) -> edit Belt { @belts.at(id.key()) }
 pub fn Layout.station(self, id: StationId) -> edit Station { @stations.at(id.key()) }
 
@@ -93,8 +122,9 @@ pub fn Layout.connect(edit self, id: BeltId, start: StationId?, end: StationId?)
 
   old_end = replace(edit @belt(id).end, end)
   if old_end != end {
-    if old_end is some(station) { @station(station).inputs.retain(other => other != id) }
-    if end is some(station) { @station(station).inputs.push(id) }
+    @belt(id).keeps_turn = false
+    if old_end is some(station) { @station(station).remove_input(id) }
+    if end is some(station) { @station(station).add_input(id) }
   }
 }
 

@@ -70,6 +70,8 @@ fn is_sound_station(station: Station) -> Bool {
   is_sound_role
     and (station.role.has_inputs() or station.inputs.is_empty())
     and (station.role.has_outputs() or station.outputs.is_empty())
+    and (station.circle_turns.is_empty()
+      or station.circle_turns.sorted() == station.inputs.sorted())
     and station.counts.all((_, count) => 0 <= count <= max_count)
 }
 

@@ -49,7 +49,7 @@ test "a full circle of several belts moves at the speed of the slowest" {
   }
 }
 
-test "a full circle moves past a backed-up belt, which gets the first free place" {
+test "a full circle moves past a backed-up belt, and then they share the free places" {
   var factory = Factory.new()
   (a, b) = (packed(edit factory, [ore], 2), packed(edit factory, [coal], 2))
   (merge, split) = (factory.add_junction(), factory.add_junction())
@@ -61,9 +61,14 @@ test "a full circle moves past a backed-up belt, which gets the first free place
     expect load_of(factory, a) == [[coal, ore][round % 2]]
   }
 
+  // The circle's belt was connected first, and going round hasn't used up its turn.
   exit = factory.add_belt(split, none, 1, 2)
   factory.advance(1)
-  expect load_of(factory, exit) == [ore] and load_of(factory, a) == [sand]
+  expect load_of(factory, exit) == [ore] and load_of(factory, a) == [coal]
+
+  // That place goes back round the circle, and comes to the merge again.
+  factory.advance(2)
+  expect load_of(factory, b) == [coal] and load_of(factory, a) == [sand]
 }
 
 test "a circle that's fed until it's full keeps moving" {

@@ -3,7 +3,7 @@
 import ../src/layout { BeltId, StationId }
 import ../src/line { Rider }
 import ../src/trace { Holdup, Stall }
-import ./helpers { count_at }
+import ./helpers { count_at, positions }
 import ./player { Player, kinds }
 
 // Builds a factory, and changes it while it runs.
@@ -63,6 +63,27 @@ test "while items leave a loop, every belt that joins it gets some on" (seed: u6
         player.factory.advance(10)
         waited += 10
       }
+    }
+  }
+}
+
+test "every belt of a loop keeps moving, whether or not items leave" (seed: u64) {
+  var player = Player.with_loop(seed)
+  player.factory.advance(200)
+  if each(false, true) {
+    labs = player.stations.filter((_, plan) => plan is :machine(work) and work.products.is_empty())
+    for lab, _ in labs { _ = player.factory.dismantle_station(lab) }
+  }
+
+  player.factory.advance(500)
+  for id, track in player.belts {
+    ends = [track.start, track.end].filter_map(end => end)
+    if not ends.all(end => player.stations[end] is :junction) { continue }
+    var waited = 0
+    while not positions(player.factory, id).has(0) {
+      expect waited < patience
+      player.factory.advance(1)
+      waited += 1
     }
   }
 }

@@ -11,7 +11,8 @@ pub const kinds = [Item(0), Item(1), Item(2)]
 
 pub type Plan = source(item: Item, interval: u32) | sink | junction | machine(Recipe)
 
-// `start_since` and `end_since` say when each end was last connected or served.
+// `start_since` and `end_since` say when each end was last connected or served. An item that goes
+// round a full circle counts for `round_since`, and not for `end_since`.
 pub data Track {
   start: StationId?,
   end: StationId?,
@@ -19,6 +20,8 @@ pub data Track {
   pace: Int,
   start_since: Int,
   end_since: Int,
+  round_since: Int? = none,
+  keeps_turn: Bool = false,
 }
 
 pub data Player {
@@ -164,7 +167,9 @@ fn Player.reconnect(edit self, id: BeltId) {
   now = @now()
   edit track = @belts[id]
   if replace(edit track.start, start) != start { track.start_since = now }
-  if replace(edit track.end, end) != end { track.end_since = now }
+  if replace(edit track.end, end) != end {
+    (track.end_since, track.round_since, track.keeps_turn) = (now, none, false)
+  }
 }
 
 fn Player.dismantle_belt(edit self, id: BeltId) {

@@ -40,6 +40,18 @@ test "random factories keep the rules on every tick" (seed: u64) {
   }
 }
 
+// A belt's share halves at each junction that it's behind, so it may stand for longer here.
+// forecasts.tests checks that it always moves again.
+test "random loops keep the rules on every tick" (seed: u64) {
+  set_time_limit(120s)
+  var player = Player.with_loop(seed)
+  for tick in 0..200 {
+    if tick >= 120 and player.rng.below(12) == 0 { player.change() }
+    _ = watch_tick(edit player)
+    check_totals(player)
+  }
+}
+
 fn watch_tick(edit player: Player) -> List<Move> {
   before = copy player.factory
   player.factory.advance(1)
@@ -74,7 +86,11 @@ fn watch_tick(edit player: Player) -> List<Move> {
 
   for move in moves.sorted_by(move => move.track.end_since) {
     now = player.now()
-    if move.left is not none { player.belts[move.id].end_since = now }
+    if move.left is none { continue }
+    has_gone_round = went_round(player, moves, move)
+    edit track = player.belts[move.id]
+    track.keeps_turn = has_gone_round
+    if has_gone_round { track.round_since = now } else { track.end_since = now }
   }
 
   for move in moves.sorted_by(move => move.track.start_since) {
@@ -125,18 +141,43 @@ fn check_junction(player: Player, moves: [Move], inputs: [Move], outputs: [Move]
   passed = inputs.filter_map(move => move.left)
   expect passed.size <= 1 and passed == outputs.filter_map(move => move.entered)
 
-  due_in = inputs.first_where(move => move.waiting is not none) else return
+  due_in = inputs.first_where(move => move.waiting is not none or move.track.keeps_turn) else return
   due_out = outputs.first_where(move => move.had_room)
-  expect passed.is_empty() == (due_out is none)
+  if due_in.waiting is not none { expect passed.is_empty() == (due_out is none) }
   from = inputs.first_where(move => move.left is not none) else return
   to = outputs.first_where(move => move.entered is not none) else return
 
   // A turn is only passed over where the room is made by a full circle's own movement.
-  if from.id != due_in.id {
-    expect [from, to].all(move => is_on_full_circle(player, moves, move))
+  if not went_round(player, moves, from) {
+    expect from.id == due_in.id
+  } else if from.track.round_since is some(last) {
+    // No other circle that's waiting here has gone longer without going round.
+    for other in inputs {
+      if other.waiting is none or not is_on_full_circle(player, moves, other) { continue }
+      expect (other.track.round_since else other.track.end_since) >= last
+    }
   }
 
-  if due_out is some(due) and due.id != to.id { expect is_on_full_circle(player, moves, due) }
+  if due_in.waiting is not none and due_out is some(due) and due.id != to.id {
+    expect is_on_full_circle(player, moves, due)
+  }
+}
+
+// Whether a belt's item left as one of a circle of full belts that all passed an item on together.
+fn went_round(player: Player, moves: [Move], first: Move) -> Bool {
+  var move = first
+  for _ in moves {
+    end = move.track.end else return false
+    if not move.was_full or move.left is none or player.stations[end] is not :junction {
+      return false
+    }
+
+    move = moves.first_where(next => next.track.start == end and next.entered is not none)
+      else return false
+    if move.id == first.id { return true }
+  }
+
+  false
 }
 
 fn is_on_full_circle(player: Player, moves: [Move], first: Move) -> Bool {

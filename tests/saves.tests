@@ -7,7 +7,7 @@ import ./helpers { coal, feed, ore, smelting }
 import ./player { Player }
 
 test "a loaded factory goes on exactly as the original does" (seed: u64) {
-  var player = Player.new(seed)
+  var player = Player.of_each_kind(seed)
   for _ in 0..4 {
     player.factory.advance(u32(player.rng.below(30)))
     player.change()
@@ -76,10 +76,11 @@ test "an edited save with a good checksum is refused, or else runs" {
 test "a save is refused if its items don't add up or its ends don't match" {
   var saved = saving.decode(sample_save()) else panic("it was just saved")
   merge = saved.layout.stations.id_at(0)
-  match each(0..4) {
+  match each(0..5) {
     0 => saved.ledger.of(ore).supplied += 1
     1 => saved.layout.belts.at(saved.layout.belts.id_at(0)).end = none
     2 => saved.layout.stations.at(merge).inputs.push(saved.layout.stations.at(merge).inputs[0])
+    3 => saved.layout.stations.at(merge).circle_turns = saved.layout.stations.at(merge).outputs
     else => saved.layout.stations.at(merge).role = :sink
   }
 
