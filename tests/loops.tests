@@ -108,3 +108,33 @@ test "a loop with no exit keeps moving, and its furnaces are stopped for good" {
     expect stall.is_lasting and stall.cause is :full_circle(_)
   }
 }
+
+test "belts that join at one junction go round in order with the loop's" {
+  var works = Works([4, 4, 4])
+  works.add_furnace(1)
+  works.add_lab(each(8, 10))
+  works.factory.advance(5000)
+  counts = works.output()
+  total = counts.sum()
+  expect total > 2000 and is_about(counts, [total / 5, 2 * total / 5, 2 * total / 5])
+}
+
+test "a fast belt that joins at the exit takes no more than its turn when places come in a burst" {
+  var works = Works([4, 4, 4])
+  works.add_furnace(2, pace: 1)
+  works.add_lab(100, batch: each(2, 3, 5), pace: 1)
+  works.factory.advance(5000)
+  counts = works.output()
+  total = counts.sum()
+  expect total > 400 and is_about(counts, [total / 7, 2 * total / 7, 4 * total / 7])
+}
+
+test "a slow belt that's never had to go round doesn't hold up a fast line on its loop" {
+  var works = Works([1, 8])
+  works.add_furnace(0, pace: 1)
+  works.add_lab(1, pace: 1)
+  works.factory.advance(5000)
+
+  // The slow belt has one tick in eight, and the furnaces have the rest.
+  expect works.output().sum() >= 21_000
+}
