@@ -1,5 +1,6 @@
 // Furnaces that unload onto a loop, and share the places that its exit frees.
 
+import random
 import ../belts { Factory }
 import ../src/layout { BeltId, StationId }
 import ./helpers { count_at, iron, positions, recipe }
@@ -12,7 +13,7 @@ data Works {
 }
 
 // Builds a loop with a belt for each pace, and a furnace at each junction but the last.
-fn Works.new(paces: [u16]) -> Works {
+fn Works.new(paces: [u16], furnace_pace: u16 = 4) -> Works {
   var factory = Factory.new()
   junctions = paces.map(_ => factory.add_junction())
   belts = List.filled_by(paces.size, at => {
@@ -20,7 +21,7 @@ fn Works.new(paces: [u16]) -> Works {
   })
 
   var works = Works { factory, junctions, belts }
-  for at in 0..paces.size - 1 { works.add_furnace(at) }
+  for at in 0..paces.size - 1 { works.add_furnace(at, furnace_pace) }
   works
 }
 
@@ -137,4 +138,38 @@ test "a slow belt that's never had to go round doesn't hold up a fast line on it
 
   // The slow belt has one tick in eight, and the furnaces have the rest.
   expect works.output().sum() >= 21_000
+}
+
+test "a loop with one pace shares its places exactly, whatever its exit is like" (seed: u64) {
+  set_time_limit(120s)
+  var rng = random.new(seed)
+
+  // The furnaces' belts are fast enough to have an item waiting whenever it's their turn.
+  var works = Works(List.filled(2 + rng.below(3), u16(1 + rng.below(8))), furnace_pace: 1)
+
+  // This has each furnace's junction.
+  var joins_at = List.filled_by(works.furnaces.size, at => at)
+  for _ in 0..1 + rng.below(3) {
+    at = rng.below(works.junctions.size)
+    works.add_furnace(at, pace: 1)
+    joins_at.push(at)
+  }
+
+  batch = u32(1 + rng.below(4))
+  works.add_lab(batch * u32(8 + rng.below(16)), batch, pace: u16(1 + rng.below(8)))
+  works.factory.advance(5000)
+  counts = works.output()
+
+  // Each junction splits its places evenly, so a furnace gets as many as the loop's belt beside it,
+  // and that belt's are split at the junction before.
+  for furnace, at in joins_at {
+    for other, other_at in joins_at {
+      if other_at > at { continue }
+      var share = counts[furnace]
+      for between in reverse other_at..at { share /= 1 + joins_at.count(join => join == between) }
+      expect is_about([counts[other]], [share])
+    }
+  }
+
+  expect counts.sum() >= 1000
 }
