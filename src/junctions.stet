@@ -27,11 +27,13 @@ pub fn run(edit layout: Layout) {
   var is_done = List.filled(layout.stations.size(), false)
   for group in 0..groups.count {
     members = groups.members(group)
+    has_circle = full.is_on_cycle(groups, members[0])
+    if has_circle { keep_turns_if_even(edit layout, members, groups.labels) }
     for junction in members {
       fill_room(edit layout, junction, groups.labels, edit is_done)
     }
 
-    if not full.is_on_cycle(groups, members[0]) { continue }
+    if not has_circle { continue }
     for junction in members {
       circle = find_circle(layout, junction, groups.labels, edit is_done)
       if not circle.is_empty() { turn_circle(edit layout, circle) }
@@ -53,6 +55,31 @@ fn full_belts(layout: Layout) -> Graph {
 fn junction_at(layout: Layout, end: StationId?) -> Int? {
   position = layout.stations.position_of((try end).key())
   if layout.stations.values[position].role is :junction { position } else { none }
+}
+
+// On a full circle with one pace, turns are strict however fast the free places come. With several
+// paces that would hold the fast belts to the speed of the slowest.
+fn keep_turns_if_even(edit layout: Layout, members: [u32], group_of: [u32]) {
+  claim every kind: Item { layout.held(kind) == old layout.held(kind) }
+
+  var belts = List<BeltId>()
+  for junction in members {
+    for input in layout.stations.values[junction].inputs {
+      if upstream_on_circle(layout, input, junction, group_of) is not none { belts.push(input) }
+    }
+  }
+
+  pace = layout.belt(belts[0]).line.pace
+  if belts.any(id => layout.belt(id).line.pace != pace) { return }
+  for id in belts { layout.belt(id).keeps_turn = true }
+}
+
+// Returns the junction at the start of a junction's input, if that belt is on a full circle.
+fn upstream_on_circle(layout: Layout, input: BeltId, junction: Int, group_of: [u32]) -> Int? {
+  belt = layout.belt(input)
+  if not belt.line.is_full() { return none }
+  upstream = try junction_at(layout, belt.start)
+  if group_of[upstream] == group_of[junction] { upstream } else { none }
 }
 
 // Passes an item if there's room for it. That may make room for a junction in the same group that
@@ -149,10 +176,9 @@ fn input_at(layout: Layout, crossing: Crossing) -> BeltId {
 // start. Other inputs are passed over, since a circle has no room for one more item.
 fn next_on_circle(layout: Layout, junction: Int, group_of: [u32]) -> (Int, Int)? {
   for place, input in layout.stations.values[junction].circle_queue() {
-    belt = layout.belt(input)
-    if not belt.line.is_waiting() or not belt.line.is_full() { continue }
-    upstream = junction_at(layout, belt.start) else continue
-    if group_of[upstream] == group_of[junction] { return (place, upstream) }
+    if not layout.belt(input).line.is_waiting() { continue }
+    upstream = upstream_on_circle(layout, input, junction, group_of) else continue
+    return (place, upstream)
   }
 
   none

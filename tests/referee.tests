@@ -59,6 +59,10 @@ fn watch_tick(edit player: Player) -> List<Move> {
     (id, track) => watch_belt(id, track, before.items_on(id), player.factory.items_on(id))
   )
 
+  for move in moves {
+    if is_on_even_circle(player, moves, move) { player.belts[move.id].keeps_turn = true }
+  }
+
   for id, plan in player.stations {
     inputs = moves.filter(move => move.track.end == id).sorted_by(move => move.track.end_since)
     outputs = moves.filter(move => move.track.start == id).sorted_by(move => move.track.start_since)
@@ -141,7 +145,8 @@ fn check_junction(player: Player, moves: [Move], inputs: [Move], outputs: [Move]
   passed = inputs.filter_map(move => move.left)
   expect passed.size <= 1 and passed == outputs.filter_map(move => move.entered)
 
-  due_in = inputs.first_where(move => move.waiting is not none or move.track.keeps_turn) else return
+  due_in = inputs.first_where(move => move.waiting is not none or player.belts[move.id].keeps_turn)
+    else return
   due_out = outputs.first_where(move => move.had_room)
   if due_in.waiting is not none { expect passed.is_empty() == (due_out is none) }
   from = inputs.first_where(move => move.left is not none) else return
@@ -181,13 +186,26 @@ fn went_round(player: Player, moves: [Move], first: Move) -> Bool {
 }
 
 fn is_on_full_circle(player: Player, moves: [Move], first: Move) -> Bool {
+  leads_to(player, moves, first, first)
+}
+
+// Whether a belt is on a full circle, and all the full circles that are joined to it have its pace.
+fn is_on_even_circle(player: Player, moves: [Move], first: Move) -> Bool {
+  is_on_full_circle(player, moves, first) and moves.all(other => {
+    other.track.pace == first.track.pace
+      or not (leads_to(player, moves, first, other) and leads_to(player, moves, other, first))
+  })
+}
+
+// Whether full belts lead from one to another through junctions.
+fn leads_to(player: Player, moves: [Move], first: Move, last: Move) -> Bool {
   if not first.was_full { return false }
   var reached = [first.track.end].filter_map(end => end), at = 0
   while at < reached.size {
     station = reached[at]
     at += 1
     if player.stations[station] is not :junction { continue }
-    if first.track.start == station { return true }
+    if last.track.start == station { return true }
     for move in moves {
       if move.was_full and move.track.start == station and move.track.end is some(end) {
         _ = reached.push_unique(end)
