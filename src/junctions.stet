@@ -134,6 +134,8 @@ fn pass(edit layout: Layout, junction: Int) -> BeltId? {
         == inputs[..place] + inputs[place + 1..] + [served]
   }
 
+  // A belt that has had its place can't hold on to the next.
+  claim if result is some(served) { not is_kept_for(layout, served) }
   claim every kind: Item { layout.held(kind) == old layout.held(kind) }
 
   station = layout.stations.values[junction]
