@@ -15,9 +15,8 @@
 9. A blocked machine whose wait is called not lasting either works again, or is in time called stopped for good.
 
 ## Other rules
-- Turns at a junction are among the belts that have an item waiting, so a slow belt doesn't hold up a fast one. The only exception is a full circle's belt, below.
-- A full circle moves past a joining belt when there's no free place, and that uses up nobody's turn. Free places go round the circle's belt and the backed-up belts that join it, in order. One that the circle's belt takes is then free for the junction before, so shares shrink with each junction from the exit.
-- A junction keeps a free place for a belt whose turn it is, while its next item comes to the end, if the belt has gone round since it last took one, or been on a full circle whose belts all have one pace. That takes at most the belt's pace in ticks. Full circles that share a junction count as one here. A place is never kept for a joining belt that's on no circle.
+- Turns at a junction are among the belts that have an item waiting, so a slow belt doesn't hold up a fast one. The only exception is the next rule.
+- A junction keeps a free place for a belt whose turn it is, while its next item comes to the end, if the belt has gone round since it last took one, or been on a full circle whose belts all have one pace. That takes at most the belt's pace in ticks. Full circles that share a junction must all have that one pace. A place is never kept for a joining belt that's on no circle.
 - A junction passes at most one item a tick, however many belts it has. So it limits them only if they bring more than that between them.
 - A junction's item goes to the output that was served longest ago, among those with room, unless a full circle is making the room by its own movement. Sources' and machines' belts take turns in the same way, and a newly connected belt goes last.
 - A full circle moves at the speed of its slowest belt. Full circles that share a junction take turns there to go round, apart from their turns for free places. A loop through a machine isn't a circle, and can deadlock.
