@@ -32,6 +32,31 @@ test "a source serves its belts in turn" {
   expect positions(factory, left) == [6, 2] and positions(factory, right) == [4, 0]
 }
 
+test "a source that had no room supplies as soon as there is some, and doesn't catch up" {
+  var factory = Factory.new()
+  mine = factory.add_source(ore, 10)
+  _ = factory.add_belt(mine, none, 1, 1)
+  factory.advance(u32(each(40..50)))
+  belt = factory.add_belt(mine, none, 30, 1)
+  factory.advance(21)
+  expect positions(factory, belt) == [20, 10, 0]
+}
+
+test "a source's belt that had no room is first when it has some" {
+  var factory = Factory.new()
+  mine = factory.add_source(ore, 2)
+  (slow, left, right) = (
+    factory.add_belt(mine, none, 9, 7),
+    factory.add_belt(mine, none, 20, 1),
+    factory.add_belt(mine, none, 20, 1),
+  )
+
+  // The items come in ticks 1, 3, 5 and so on, and the slow belt has no room in tick 7.
+  factory.advance(11)
+  expect positions(factory, slow) == [10, 2]
+  expect positions(factory, left) == [8, 4] and positions(factory, right) == [6, 0]
+}
+
 test "a dismantled belt returns everything on it" {
   var factory = Factory.new()
   belt = factory.add_belt(factory.add_source(ore, 1), none, 5, 2)

@@ -31,6 +31,9 @@ pub data Player {
   belts: Map<BeltId, Track> = Map(),
   pocket: List<Stack> = [],
   clock: Int = 0,
+  // The ticks that the referee has watched, and the one in which each source last supplied an item.
+  tick: Int = 0,
+  supplied_at: Map<StationId, Int> = Map(),
 }
 
 // Builds a small factory. Some are mostly junctions, and so have many circles.

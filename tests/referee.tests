@@ -55,6 +55,7 @@ test "random loops keep the rules on every tick" (seed: u64) {
 fn watch_tick(edit player: Player) -> List<Move> {
   before = copy player.factory
   player.factory.advance(1)
+  player.tick += 1
   moves = player.belts.map(
     (id, track) => watch_belt(id, track, before.items_on(id), player.factory.items_on(id))
   )
@@ -68,9 +69,10 @@ fn watch_tick(edit player: Player) -> List<Move> {
     outputs = moves.filter(move => move.track.start == id).sorted_by(move => move.track.start_since)
     var counted = List<Stack>()
     match plan {
-      :source(item, _) => {
-        expect outputs.all(move => move.entered is none or move.entered == item)
-        counted = singles(outputs.filter_map(move => move.entered))
+      :source(item, interval) => {
+        is_due = player.supplied_at.get(id).map(last => player.tick - last >= interval) else true
+        counted = check_source(item, is_due, outputs)
+        if not counted.is_empty() { player.supplied_at[id] = player.tick }
       }
       :sink => {
         expect inputs.all(move => move.left == move.waiting)
@@ -138,6 +140,16 @@ fn watch_belt(id: BeltId, track: Track, take riders: List<Rider>, after: [Rider]
     had_room,
     entered,
   }
+}
+
+// A source that's due gives one item to the first belt with room, and this returns what it gave.
+fn check_source(item: Item, is_due: Bool, outputs: [Move]) -> List<Stack> {
+  served = outputs.first_where(move => is_due and move.had_room)?.id
+  for move in outputs {
+    expect move.entered == if move.id == served { item } else { none }
+  }
+
+  singles(outputs.filter_map(move => move.entered))
 }
 
 // The belts are in the order of their turns.
