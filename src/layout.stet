@@ -112,6 +112,11 @@ pub fn Layout.add_belt(edit self, take line: Line) -> BeltId {
 
 // Moves a belt's ends. An end that stays where it was keeps its place in the queue.
 pub fn Layout.connect(edit self, id: BeltId, start: StationId?, end: StationId?) {
+  spec was = old @belt(id)
+
+  // A turn is kept at one junction, and doesn't follow the belt to another.
+  claim @belt(id).keeps_turn == (was.keeps_turn and was.end == end)
+  claim @belt(id).start == start and @belt(id).end == end and identical(@belt(id).line, was.line)
   claim every kind: Item { @held(kind) == old @held(kind) }
 
   old_start = replace(edit @belt(id).start, start)

@@ -84,6 +84,38 @@ test "a circle that's fed until it's full keeps moving" {
   }
 }
 
+// Returns a full belt that has just gone round, so that its next item is 8 ticks from the end.
+fn just_gone_round(edit factory: Factory) -> (BeltId, StationId) {
+  belt = packed(edit factory, [ore, ore], 8)
+  junction = close_circle(edit factory, [belt])
+  factory.advance(1)
+  (belt, junction)
+}
+
+test "a belt stops keeping its turn when its end is moved to another junction" {
+  var factory = Factory.new()
+  line = packed(edit factory, [coal, coal], 1)
+  (belt, old_end) = just_gone_round(edit factory)
+  if each(false, true) { _ = factory.dismantle_station(old_end) }
+  merge = factory.add_junction()
+  for input in [belt, line] { factory.reconnect(input, none, merge) }
+  out = factory.add_belt(merge, none, 20, 1)
+  factory.advance(2)
+  expect load_of(factory, out) == [coal, coal]
+}
+
+test "a belt goes on keeping its turn when only its start is moved" {
+  var factory = Factory.new()
+  line = packed(edit factory, [coal, coal], 1)
+  (belt, merge) = just_gone_round(edit factory)
+  for input in [belt, line] { factory.reconnect(input, none, merge) }
+  out = factory.add_belt(merge, none, 20, 1)
+  factory.advance(7)
+  expect load_of(factory, out).is_empty()
+  factory.advance(3)
+  expect load_of(factory, out) == [ore, coal, coal]
+}
+
 test "two full circles that share a belt take strict turns on it" {
   var factory = Factory.new()
   shared = packed(edit factory, [sand], 2)
