@@ -2,12 +2,13 @@
 
 ## Open questions
 - **Should a slow full circle hold up a fast line that crosses it?** If a fast belt joins and a fast exit leaves at the same junction of a full circle with one pace, strict turns give the line one item for each of the circle's. Turns on a loop are to be strict, so that's what happens. With different paces on the circle, the line is only held up after the circle has gone round.
+- **Is a long stand on a loop with a busy exit still "moving"?** While an exit takes every item, a full loop never has to go round, and each belt moves only for its share of the free places. With 12 furnaces on a loop of pace 4 and a lab of 4 ticks, the first belt moves by one item in 8,192 ticks. That follows from strict turns, so it stands. To go round as well, it would have to carry items past an exit that has room.
 
 ## Rules that must always hold
 1. Items appear or vanish only through sources, recipes and sinks.
 2. A belt or a machine that I dismantle gives me back everything in it.
 3. Two backed-up belts entering a junction take strict turns.
-4. A full circular belt keeps moving.
+4. A full circular belt keeps moving. On a loop with no shortcuts, a full belt waits at most the loop's slowest pace, multiplied by the number of belts that end at each of its junctions, to move by an item. Circles that share a junction have no stated limit.
 5. Items on a belt never overlap or overtake, and never stand still with room ahead.
 6. When I'm told that a machine is stopped for good, it is, and the chain leads from it to the reason.
 7. A game that I save and load goes on exactly as it would have.
@@ -19,7 +20,8 @@
 - A junction keeps a free place for a belt whose turn it is, while its next item comes to the end, if the belt has gone round since it last took one, or been on a full circle whose belts all have one pace. That takes at most the belt's pace in ticks. Full circles that share a junction must all have that one pace. A place is never kept for a joining belt that's on no circle.
 - A junction passes at most one item a tick, however many belts it has. So it limits them only if they bring more than that between them.
 - A junction's item goes to the output that was served longest ago, among those with room, unless a full circle is making the room by its own movement. Sources' and machines' belts take turns in the same way, and a newly connected belt goes last.
-- A full circle moves at the speed of its slowest belt. Full circles that share a junction take turns there to go round, apart from their turns for free places. A loop through a machine isn't a circle, and can deadlock.
+- A full circle that nothing leaves moves at the speed of its slowest belt. It only goes round in a tick when none of its junctions passes an item into free room, so while items leave, its belts may be as slow as rule 4 allows.
+- Full circles that share a junction take turns there to go round, apart from their turns for free places. A loop through a machine isn't a circle, and can deadlock.
 - A machine stocks up to two batches of each ingredient, including the batch that it's working on. It takes only the first item of a belt, so an item that it can't take holds up those behind.
 - A machine starts no batch while more than one batch's products are waiting to leave. They leave in the recipe's order, on any of its belts, with no sorting.
 - A recipe may have no ingredients or no products, but can't list an ingredient twice. Setting a recipe always empties the machine, even if it's the same one.

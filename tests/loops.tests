@@ -1,6 +1,6 @@
 // Furnaces that unload onto a loop, and share the places that its exit frees.
 
-import random
+import random { Rng }
 import ../belts { Factory }
 import ../src/layout { BeltId, StationId }
 import ./helpers { count_at, iron, positions, recipe }
@@ -172,4 +172,71 @@ test "a loop with one pace shares its places exactly, whatever its exit is like"
   }
 
   expect counts.sum() >= 1000
+}
+
+// Runs on, and returns the longest that each of the loop's belts stays full with no new item.
+fn Works.longest_waits(edit self, ticks: Int) -> List<Int> {
+  var last_moved = @belts.map(_ => 0), longest = @belts.map(_ => 0)
+  for tick in 1..=ticks {
+    @factory.advance(1)
+    for at, belt in @belts {
+      longest[at] = max(longest[at], tick - last_moved[at])
+      now = positions(@factory, belt)
+      if now.size < 10 or now.has(0) { last_moved[at] = tick }
+    }
+  }
+
+  longest
+}
+
+test "where the exit takes every item, a belt waits twice as long for each furnace ahead of it" {
+  set_time_limit(120s)
+  var works = settled(List.filled(13, u16(4)), 4)
+  expect works.belts[..12].all(belt => positions(works.factory, belt).size == 10)
+  expect works.longest_waits(17_000)[..12] == List.filled_by(12, at => 8192 >> at)
+}
+
+// Builds a loop with any paces, and furnaces anywhere. Also returns its paces, and how many
+// belts end at each junction.
+fn any_loop(edit rng: Rng) -> (Works, List<u16>, List<Int>) {
+  size = 1 + rng.below(4)
+  paces = if rng.below(2) == 0 {
+    List.filled(size, u16(1 + rng.below(6)))
+  } else {
+    List.filled_by(size, _ => u16(1 + rng.below(6)))
+  }
+
+  var works = Works(paces, furnace_pace: u16(1 + rng.below(4)))
+  var inputs = List.filled_by(size, at => if at < size - 1 { 2 } else { 1 })
+  for _ in 0..1 + rng.below(3) {
+    at = rng.below(size)
+    works.add_furnace(at, pace: u16(1 + rng.below(4)))
+    inputs[at] += 1
+  }
+
+  (works, paces, inputs)
+}
+
+test "a full loop that nothing leaves moves at exactly the speed of its slowest belt" (seed: u64) {
+  var rng = random.new(seed)
+  var (works, paces, _) = any_loop(edit rng)
+  works.factory.advance(1000)
+  expect works.longest_waits(100).all(wait => wait == paces.max())
+}
+
+test "a full belt waits at most the slowest pace times each junction's inputs" (seed: u64) {
+  set_time_limit(120s)
+  var rng = random.new(seed)
+  var (works, paces, inputs) = any_loop(edit rng)
+  for _ in 0..1 + rng.below(3) {
+    lab = works.factory.add_machine(
+      recipe([(iron, u32(1 + rng.below(3)))], [], u32(1 + rng.below(24)))
+    )
+    exit = works.junctions[rng.below(paces.size)]
+    _ = works.factory.add_belt(exit, lab, 2, u16(1 + rng.below(8)))
+  }
+
+  var limit = Int(paces.max() else panic("a loop has a belt"))
+  for count in inputs { limit *= count }
+  expect works.longest_waits(1500).all(wait => wait <= limit)
 }
