@@ -6,6 +6,8 @@
 
 import ./items { Item }
 
+part proofs/line
+
 // How many items fit on a belt.
 pub type Length = u32 where it >= 1
 
@@ -35,6 +37,40 @@ pub type Line {
   gaps: Deque<Gap> = Deque(),
   last_position: Int = 0,
 }
+  claim @is_consistent()
+
+// Whether the fields describe a row of items that fits on the belt.
+spec fn Line.is_consistent(self) -> Bool {
+  gaps = @gaps.items()
+  @items.size <= @length
+    and @lead >= 0
+    and every gap in gaps {
+      gap.steps > 0 and @first_number < gap.item_number < @first_number + @items.size
+    }
+    and every later in 0..gaps.size {
+      every earlier in 0..later { gaps[earlier].item_number < gaps[later].item_number }
+    }
+    and if @items.is_empty() {
+      @lead == 0
+    } else {
+      0 <= @last_position == @position(@items.size - 1)
+    }
+}
+
+// The free steps between the first item and the one with this number.
+spec fn steps_before(gaps: [Gap], item_number: Int) -> Int {
+  gaps.sum(gap => if gap.item_number <= item_number { gap.steps } else { 0 })
+}
+
+// Where an item is. The one that's nearest the end has index 0.
+pub spec fn Line.position(self, index: Int) -> Int {
+  @end_position() - @lead - index * @pace - steps_before(@gaps.items(), @first_number + index)
+}
+
+// How far an item may go before it meets the one ahead, or the belt's end.
+spec fn Line.limit(self, index: Int) -> Int {
+  if index == 0 { @end_position() } else { @position(index - 1) - @pace }
+}
 
 pub fn Line.new(length: Length, pace: Pace) -> Line {
   claim result.items.is_empty()
@@ -51,21 +87,34 @@ pub fn Line.is_full(self) -> Bool { @items.size >= @length }
 // Whether the last item has moved far enough for another to follow it.
 pub fn Line.is_start_clear(self) -> Bool { @items.is_empty() or @last_position >= @pace }
 
-pub fn Line.has_room(self) -> Bool { @is_start_clear() and not @is_full() }
+pub fn Line.has_room(self) -> Bool {
+  claim result == (@items.size < @length and @limit(@items.size) >= 0)
+
+  @is_start_clear() and not @is_full()
+}
 
 // Whether an item has reached the end.
-pub fn Line.is_waiting(self) -> Bool { @lead == 0 and not @items.is_empty() }
+pub fn Line.is_waiting(self) -> Bool {
+  claim result == (@items.size > 0 and @position(0) == @length * @pace)
+
+  @lead == 0 and not @items.is_empty()
+}
 
 // Moves each item that isn't held up by one step.
 pub fn Line.advance(edit self) {
   claim identical(@items, old @items)
+  claim every index in 0..@items.size {
+    @position(index) == min((old self).position(index) + 1, @limit(index))
+  }
 
   if @lead > 0 {
     @lead -= 1
   } else {
+    spec before = @gaps.items()
     edit gap = @gaps.first() else return
     gap.steps -= 1
     if gap.steps == 0 { @gaps.pop_front() }
+    proof first_gap_shrinks(before, @gaps.items())
   }
 
   @last_position += 1
@@ -76,11 +125,17 @@ pub fn Line.put(edit self, item: Item) {
   require @has_room()
   claim every kind: Item { @held(kind) == old @held(kind) + Int(item == kind) }
   claim @items.items() == old @items.items() + [item]
+  claim @position(@items.size - 1) == 0
+  claim every index in 0..old @items.size { @position(index) == (old self).position(index) }
 
   @put_at(item, 0)
 }
 
 fn Line.put_at(edit self, item: Item, position: Int) {
+  proved require not @is_full() and 0 <= position <= @limit(@items.size)
+  claim @position(@items.size - 1) == position
+  claim every index in 0..old @items.size { @position(index) == (old self).position(index) }
+
   steps = @last_position - @pace - position
   if @items.is_empty() {
     @lead = @end_position() - position
@@ -97,6 +152,7 @@ pub fn Line.remove_first(edit self) -> Item {
   require @is_waiting()
   claim every kind: Item { @held(kind) == old @held(kind) - Int(result == kind) }
   claim [result] + @items.items() == old @items.items()
+  claim every index in 0..@items.size { @position(index) == (old self).position(index + 1) }
 
   item = @items.pop_front() else panic("a waiting line has an item")
   @first_number += 1
@@ -111,13 +167,32 @@ pub fn Line.remove_first(edit self) -> Item {
 
 // Returns the items with their positions, starting from the end.
 pub fn Line.riders(self) -> List<Rider> {
+  claim result.size == @items.size
+  claim every index, rider in result {
+    rider.item == @items[index] and rider.position == @position(index)
+  }
+
   var riders = List<Rider>(), position = @end_position() - @lead, next_gap = 0
   for index, item in @items {
+    spec gaps = @gaps.items()
+
+    invariant riders.size == index and 0 <= next_gap <= gaps.size
+    invariant every at in 0..gaps.size {
+      (at < next_gap) == (gaps[at].item_number < @first_number + index)
+    }
+
+    invariant position
+      == @end_position() - @lead - index * @pace - gaps[..next_gap].sum(gap => gap.steps)
+    invariant every at, rider in riders {
+      rider.item == @items[at] and rider.position == @position(at)
+    }
+
     if @gaps.get(next_gap) is some(gap) and gap.item_number == @first_number + index {
       position -= gap.steps
       next_gap += 1
     }
 
+    proof steps_before_are_a_prefix(gaps, next_gap, @first_number + index)
     riders.push(Rider { item, position })
     position -= @pace
   }
@@ -149,5 +224,13 @@ pub Line is StandIn {
     }
 
     line
+  }
+}
+
+// On any belt, each item is on the belt, and is at least an item's size behind the one ahead.
+pub proof fn items_never_overlap(line: Line) {
+  claim every index in 0..line.items.size { 0 <= line.position(index) <= line.length * line.pace }
+  claim every index in 1..line.items.size {
+    line.position(index) + line.pace <= line.position(index - 1)
   }
 }

@@ -79,6 +79,20 @@ fn a_belt_of_a_million_items_that_stops_and_starts() -> Outcome {
 }
 
 #[test]
+fn a_save_of_a_belt_with_a_million_gaps() -> Outcome {
+    let mut factory = Factory::new()?;
+    let mine = factory.add_source(ORE, 3)?;
+    let belt = factory.add_belt(Some(mine), None, 3_000_000, 1)?;
+    factory.advance(3_000_000)?;
+
+    let save = factory.save()?;
+    let loaded = timed("loading a million gaps", 1, || Factory::load(&save))?;
+    assert_eq!(loaded.items_on(belt)?.len(), 1_000_000);
+    assert!(loaded.items_on(belt)? == factory.items_on(belt)?);
+    Ok(())
+}
+
+#[test]
 fn a_full_circle_of_fifty_thousand_belts() -> Outcome {
     let mut factory = Factory::new()?;
     let junctions = (0..50_000).map(|_| factory.add_junction()).collect::<Result<Vec<_>, _>>()?;
