@@ -133,6 +133,7 @@ pub fn Line.put(edit self, item: Item) {
 
 fn Line.put_at(edit self, item: Item, position: Int) {
   proved require not @is_full() and 0 <= position <= @limit(@items.size)
+  claim @items.items() == old @items.items() + [item]
   claim @position(@items.size - 1) == position
   claim every index in 0..old @items.size { @position(index) == (old self).position(index) }
 
@@ -203,16 +204,53 @@ pub fn Line.riders(self) -> List<Rider> {
 // A save has positions and not gaps, so that it doesn't depend on how they're kept.
 pub data SavedLine { length: Length, pace: Pace, riders: List<Rider> }
 
+spec fn SavedLine.fits(self) -> Bool {
+  every at in 0..@riders.size { @has_place_for(at) }
+}
+
+spec fn SavedLine.has_place_for(self, at: Int) -> Bool {
+  if not 0 <= at < min(@riders.size, @length) { return false }
+  limit = if at == 0 { @length * @pace } else { @riders[at - 1].position - @pace }
+  0 <= @riders[at].position <= limit
+}
+
+// Whether a save has just this line's items, in their places.
+spec fn Line.matches(self, saved: SavedLine) -> Bool {
+  saved.length == @length
+    and saved.pace == @pace
+    and saved.riders.size == @items.size
+    and every at, rider in saved.riders {
+      rider.item == @items[at] and rider.position == @position(at)
+    }
+}
+
 pub Line is StandIn {
   fn stand_in(self) -> SavedLine {
+    claim @matches(result) and result.fits()
+
+    proof items_never_overlap(self)
     SavedLine { length: @length, pace: @pace, riders: @riders() }
   }
 
   rejection = "must have items that fit on the belt and don't overlap"
 
   fn from_stand_in(take saved: SavedLine) -> Line? {
+    claim (result is not none) == (old saved).fits()
+    claim if result is some(line) { line.matches(old saved) }
+
     var line = Line.new(saved.length, saved.pace)
     for rider in saved.riders {
+      spec done = line.items.size
+
+      invariant line.length == saved.length and line.pace == saved.pace
+      invariant every at in 0..done {
+        saved.riders[at].item == line.items[at] and saved.riders[at].position == line.position(at)
+      }
+
+      invariant every at in 0..done { saved.has_place_for(at) }
+
+      prove saved.has_place_for(done)
+        == (not line.is_full() and 0 <= rider.position <= line.limit(done))
       limit = if line.items.is_empty() {
         line.end_position()
       } else {
