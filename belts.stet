@@ -1,7 +1,7 @@
 // Conveyor belts, junctions and recipe machines for a building game.
 
 import ./src/items { Item, Stack, count_in }
-import ./src/layout { BeltId, Layout, Source, StationId, Ticks }
+import ./src/layout { BeltId, Layout, Source, StationId, Ticks, stays_wired }
 import ./src/ledger { Ledger, Totals }
 import ./src/line { Length, Line, Pace, Rider }
 import ./src/machine { Machine, Recipe }
@@ -46,6 +46,8 @@ pub data MachineState {
 
 // Everything that a player has built, and the items in it.
 pub type Factory { layout: Layout, ledger: Ledger }
+  // Each belt has one place in the queues of the stations at its ends, and none in any other.
+  claim @layout.is_wired()
   // No call makes an item appear or vanish without its being counted.
   claim every method {
     every kind: Item { @unaccounted(kind) == (old self).unaccounted(kind) }
@@ -169,7 +171,13 @@ export fn Factory.dismantle_station(edit self, station: StationId) -> List<Stack
 
 // Runs the factory for some ticks.
 export fn Factory.advance(edit self, ticks: u32) {
-  for _ in 0..ticks { tick.run(edit @layout, edit @ledger) }
+  for _ in 0..ticks {
+    invariant @layout.is_wired()
+
+    spec before = @layout
+    tick.run(edit @layout, edit @ledger)
+    proof stays_wired(before, @layout)
+  }
 }
 
 // Returns the items on a belt and where they are, starting from its end.

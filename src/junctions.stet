@@ -17,6 +17,7 @@ import ./layout { BeltId, Layout, StationId, end_turn }
 type Crossing { junction: Int, place: Int }
 
 pub fn run(edit layout: Layout) {
+  claim layout.is_built_like(old layout)
   claim every kind: Item { layout.held(kind) == old layout.held(kind) }
 
   full = full_belts(layout)
@@ -60,6 +61,7 @@ fn junction_at(layout: Layout, end: StationId?) -> Int? {
 // On a full circle with one pace, turns are strict however fast the free places come. With several
 // paces that would hold the fast belts to the speed of the slowest.
 fn keep_turns_if_even(edit layout: Layout, members: [u32], group_of: [u32]) {
+  claim layout.is_built_like(old layout)
   claim every kind: Item { layout.held(kind) == old layout.held(kind) }
 
   var belts = List<BeltId>()
@@ -85,6 +87,7 @@ fn upstream_on_circle(layout: Layout, input: BeltId, junction: Int, group_of: [u
 // Passes an item if there's room for it. That may make room for a junction in the same group that
 // has already looked for some, so this carries on upstream.
 fn fill_room(edit layout: Layout, first: Int, group_of: [u32], edit is_done: [Bool]) {
+  claim layout.is_built_like(old layout)
   claim every kind: Item { layout.held(kind) == old layout.held(kind) }
 
   var junction = first
@@ -136,6 +139,7 @@ fn pass(edit layout: Layout, junction: Int) -> BeltId? {
 
   // A belt that has had its place can't hold on to the next.
   claim if result is some(served) { not is_kept_for(layout, served) }
+  claim layout.is_built_like(old layout)
   claim every kind: Item { layout.held(kind) == old layout.held(kind) }
 
   station = layout.stations.values[junction]
@@ -195,6 +199,7 @@ fn turn_circle(edit layout: Layout, circle: [Crossing]) {
     layout.stations.values[junction].inputs == (old layout).stations.values[junction].inputs
   }
 
+  claim layout.is_built_like(old layout)
   claim every kind: Item { layout.held(kind) == old layout.held(kind) }
 
   first = circle[0]
@@ -216,6 +221,7 @@ fn place_of_output(layout: Layout, junction: Int, belt: BeltId) -> Int {
 
 // Takes an item for a free place.
 fn take_from(edit layout: Layout, junction: Int, place: Int) -> Item {
+  claim layout.is_built_like(old layout)
   claim every kind: Item {
     layout.held(kind) == old layout.held(kind) - Int(result == kind)
   }
@@ -229,6 +235,7 @@ fn take_from(edit layout: Layout, junction: Int, place: Int) -> Item {
 
 // Takes an item that's going round a full circle.
 fn take_round(edit layout: Layout, crossing: Crossing) -> Item {
+  claim layout.is_built_like(old layout)
   claim every kind: Item {
     layout.held(kind) == old layout.held(kind) - Int(result == kind)
   }
@@ -242,6 +249,7 @@ fn take_round(edit layout: Layout, crossing: Crossing) -> Item {
 }
 
 fn put_on(edit layout: Layout, junction: Int, place: Int, item: Item) {
+  claim layout.is_built_like(old layout)
   claim every kind: Item {
     layout.held(kind) == old layout.held(kind) + Int(item == kind)
   }

@@ -6,6 +6,8 @@ import ./items { Item, Stack, count_in }
 import ./line { Line }
 import ./machine { Machine }
 
+part proofs/layout
+
 // An id is never used again after its belt or station has been dismantled.
 pub type BeltId = distinct u64
 pub type StationId = distinct u64
@@ -54,6 +56,70 @@ pub spec fn Layout.held(self, kind: Item) -> Int {
   on_belts(@belts, kind) + @stations.values.sum(station => station.held(kind))
 }
 
+// Whether each station's queues list just the belts that start or end there, once each.
+pub spec fn Layout.is_wired(self) -> Bool {
+  every belt: BeltId {
+    every id: StationId { @lists_rightly(id, belt) }
+  }
+}
+
+spec fn Layout.lists_rightly(self, id: StationId, belt: BeltId) -> Bool {
+  (starts, ends) = (Int(@start_of(belt) == id), Int(@end_of(belt) == id))
+  @outputs_of(id).count_of(belt) == starts
+    and @inputs_of(id).count_of(belt) == ends
+    and @circle_queue_of(id).count_of(belt) == ends
+}
+
+// Whether two layouts have the same connections, whatever their items and turns are.
+pub spec fn Layout.is_built_like(self, other: Layout) -> Bool {
+  has_same_belts(@belts, other.belts)
+    and @stations.values.size == other.stations.values.size
+    and every key: Id<Station> {
+      @stations.has(key) == other.stations.has(key)
+        and if @stations.has(key) {
+          @stations.position_of(key) == other.stations.position_of(key)
+        }
+    }
+    and every at, station in @stations.values { station.is_built_like(other.stations.values[at]) }
+}
+
+pub spec fn has_same_belts(belts: IdMap<Belt>, others: IdMap<Belt>) -> Bool {
+  every id: BeltId {
+    belts.has(id.key()) == others.has(id.key())
+      and if belts.has(id.key()) { belts.at(id.key()).is_built_like(others.at(id.key())) }
+  }
+}
+
+spec fn Belt.is_built_like(self, other: Belt) -> Bool {
+  @start == other.start and @end == other.end and @line.length == other.line.length
+}
+
+pub spec fn Station.is_built_like(self, other: Station) -> Bool {
+  (@role is :junction) == (other.role is :junction)
+    and has_same_ids(@inputs, other.inputs)
+    and has_same_ids(@outputs, other.outputs)
+    and has_same_ids(@circle_queue(), other.circle_queue())
+}
+
+pub spec fn has_same_ids(queue: [BeltId], other: [BeltId]) -> Bool {
+  every id: BeltId { queue.count_of(id) == other.count_of(id) }
+}
+
+pub spec fn Layout.inputs_of(self, id: StationId) -> [BeltId] {
+  if @stations.get(id.key()) is some(station) { station.inputs } else { [] }
+}
+
+pub spec fn Layout.outputs_of(self, id: StationId) -> [BeltId] {
+  if @stations.get(id.key()) is some(station) { station.outputs } else { [] }
+}
+
+pub spec fn Layout.circle_queue_of(self, id: StationId) -> [BeltId] {
+  if @stations.get(id.key()) is some(station) { station.circle_queue() } else { [] }
+}
+
+pub spec fn Layout.start_of(self, id: BeltId) -> StationId? { (try @belts.get(id.key())).start }
+pub spec fn Layout.end_of(self, id: BeltId) -> StationId? { (try @belts.get(id.key())).end }
+
 pub fn BeltId.key(self) -> Id<Belt> { Id.from_number(u64(self)) }
 pub fn StationId.key(self) -> Id<Station> { Id.from_number(u64(self)) }
 
@@ -70,6 +136,8 @@ pub table Role.has_outputs(self) -> Bool {
 // Sends the belt that has just had its turn to the back of the queue.
 pub fn end_turn(edit queue: [BeltId], place: Int) {
   require 0 <= place < queue.size
+  claim queue == (old queue)[..place] + (old queue)[place + 1..] + [(old queue)[place]]
+  claim has_same_ids(queue, old queue)
 
   queue[place..].rotate_left(1)
 }
@@ -102,17 +170,26 @@ pub fn Layout.machine(self, id: StationId) -> read Machine {
 }
 
 pub fn Layout.add_station(edit self, take role: Role) -> StationId {
+  proved require @is_wired()
+  claim @is_wired()
+
   StationId(@stations.add(Station { role }).number())
 }
 
 // Adds a belt with both ends loose.
 pub fn Layout.add_belt(edit self, take line: Line) -> BeltId {
+  proved require @is_wired()
+  claim @is_wired()
+
   BeltId(@belts.add(Belt { line }).number())
 }
 
 // Moves a belt's ends. An end that stays where it was keeps its place in the queue.
 pub fn Layout.connect(edit self, id: BeltId, start: StationId?, end: StationId?) {
   spec was = old @belt(id)
+
+  proved require @is_wired()
+  claim @is_wired()
 
   // A turn is kept at one junction, and doesn't follow the belt to another.
   claim @belt(id).keeps_turn == (was.keeps_turn and was.end == end)
@@ -135,6 +212,8 @@ pub fn Layout.connect(edit self, id: BeltId, start: StationId?, end: StationId?)
 
 // Removes a belt, and returns its items.
 pub fn Layout.remove_belt(edit self, id: BeltId) -> List<Item> {
+  proved require @is_wired()
+  claim @is_wired()
   claim every kind: Item {
     @held(kind) == old @held(kind) - result.count(item => item == kind)
   }
@@ -146,10 +225,46 @@ pub fn Layout.remove_belt(edit self, id: BeltId) -> List<Item> {
 
 // Removes a station, and returns what was in it. Its belts are left with loose ends.
 pub fn Layout.remove_station(edit self, id: StationId) -> List<Stack> {
+  proved require @is_wired()
+  claim @is_wired()
   claim every kind: Item { @held(kind) == old @held(kind) - count_in(result, kind) }
 
   station = @stations.remove(id.key()) else panic("the caller has checked the id")
-  for input in station.inputs { @belt(input).end = none }
-  for output in station.outputs { @belt(output).start = none }
+  prove every belt: BeltId { (old self).lists_rightly(id, belt) }
+  for done, input in station.inputs {
+    invariant every belt: BeltId {
+      @start_of(belt) == (old self).start_of(belt)
+        and @end_of(belt)
+          == if station.inputs[..done].has(belt) { none } else { (old self).end_of(belt) }
+    }
+
+    @belt(input).end = none
+  }
+
+  prove every belt: BeltId {
+    @end_of(belt) == if (old self).end_of(belt) == id { none } else { (old self).end_of(belt) }
+  }
+
+  for done, output in station.outputs {
+    invariant every belt: BeltId {
+      @end_of(belt) == (if (old self).end_of(belt) == id { none } else { (old self).end_of(belt) })
+        and @start_of(belt)
+          == if station.outputs[..done].has(belt) { none } else { (old self).start_of(belt) }
+    }
+
+    @belt(output).start = none
+  }
+
+  prove every belt: BeltId {
+    @start_of(belt)
+      == if (old self).start_of(belt) == id { none } else { (old self).start_of(belt) }
+  }
+
+  prove every belt: BeltId {
+    every other: StationId { @lists_rightly(other, belt) }
+  } by {
+    prove (old self).lists_rightly(other, belt)
+  }
+
   if station.role is :machine(machine) { machine.contents() } else { [] }
 }

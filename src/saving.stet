@@ -23,6 +23,8 @@ pub fn encode(saved: Saved) -> List<u8> {
 }
 
 pub fn decode(save: [u8]) -> Saved? {
+  claim if result is some(saved) { saved.layout.is_wired() }
+
   body = try save.slice(0, save.size - checksum_size)
   if save.le32(body.size) != crc.crc32(0, body) { return none }
   saved = try bytes.try_decode<Saved>(body)
@@ -35,14 +37,45 @@ pub fn decode(save: [u8]) -> Saved? {
 
 // Whether the stations list exactly the ends that the belts have, once each.
 fn has_matching_ends(layout: Layout) -> Bool {
+  claim if result {
+    every belt: BeltId {
+      every id: StationId {
+        layout.outputs_of(id).count_of(belt) == Int(layout.start_of(belt) == id)
+          and layout.inputs_of(id).count_of(belt) == Int(layout.end_of(belt) == id)
+      }
+    }
+  }
+
   var starts = Map<BeltId, StationId>(), ends = Map<BeltId, StationId>()
   for position, station in layout.stations.values {
+    invariant every belt: BeltId {
+      every other: StationId {
+        is_done =
+          layout.stations.has(other.key()) and layout.stations.position_of(other.key()) < position
+        Int(starts.get(belt) == other)
+            == (if is_done { layout.outputs_of(other).count_of(belt) } else { 0 })
+          and Int(ends.get(belt) == other)
+            == (if is_done { layout.inputs_of(other).count_of(belt) } else { 0 })
+      }
+    }
+
     id = StationId(layout.stations.id_at(position).number())
     if not list_ends(edit starts, station.outputs, id) { return false }
     if not list_ends(edit ends, station.inputs, id) { return false }
   }
 
+  spec all_starts = starts
+  spec all_ends = ends
   for position, belt in layout.belts.values {
+    invariant every other: BeltId {
+      if layout.belts.has(other.key()) and layout.belts.position_of(other.key()) < position {
+        all_starts.get(other) == layout.start_of(other)
+          and all_ends.get(other) == layout.end_of(other)
+      } else {
+        all_starts.get(other) == starts.get(other) and all_ends.get(other) == ends.get(other)
+      }
+    }
+
     id = BeltId(layout.belts.id_at(position).number())
     if starts.swap_remove(id) != belt.start or ends.swap_remove(id) != belt.end { return false }
   }
@@ -50,9 +83,29 @@ fn has_matching_ends(layout: Layout) -> Bool {
   starts.is_empty() and ends.is_empty()
 }
 
+spec fn is_listed(
+  before: Map<BeltId, StationId>,
+  after: Map<BeltId, StationId>,
+  belts: [BeltId],
+  id: BeltId,
+  station: StationId,
+) -> Bool {
+  if belts.count_of(id) == 0 {
+    after.get(id) == before.get(id)
+  } else {
+    belts.count_of(id) == 1 and not before.has(id) and after.get(id) == station
+  }
+}
+
 // Returns false if one of the belts has been listed before.
 fn list_ends(edit ends: Map<BeltId, StationId>, belts: [BeltId], station: StationId) -> Bool {
-  for belt in belts {
+  claim if result {
+    every id: BeltId { is_listed(old ends, ends, belts, id, station) }
+  }
+
+  for done, belt in belts {
+    invariant every id: BeltId { is_listed(old ends, ends, belts[..done], id, station) }
+
     if ends.has(belt) { return false }
     ends[belt] = station
   }

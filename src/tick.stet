@@ -3,12 +3,13 @@
 import idmap { IdMap }
 import ./items { Item }
 import ./junctions
-import ./layout { Belt, BeltId, Layout, Station, end_turn, on_belts }
+import ./layout { Belt, BeltId, Layout, Station, end_turn, has_same_belts, has_same_ids, on_belts }
 import ./ledger { Ledger }
 import ./machine { Machine }
 
 // Items leave belts before others enter them, so that a packed belt can run with no gaps.
 pub fn run(edit layout: Layout, edit ledger: Ledger) {
+  claim layout.is_built_like(old layout)
   claim every kind: Item {
     layout.held(kind) - ledger.expected(kind) == old (layout.held(kind) - ledger.expected(kind))
   }
@@ -20,6 +21,7 @@ pub fn run(edit layout: Layout, edit ledger: Ledger) {
 }
 
 fn take_in(edit station: Station, edit belts: IdMap<Belt>, edit ledger: Ledger) {
+  claim station.is_built_like(old station) and has_same_belts(belts, old belts)
   claim every kind: Item {
     station.held(kind) + on_belts(belts, kind) - ledger.expected(kind)
       == old (station.held(kind) + on_belts(belts, kind) - ledger.expected(kind))
@@ -49,6 +51,7 @@ fn take_in(edit station: Station, edit belts: IdMap<Belt>, edit ledger: Ledger) 
 }
 
 fn give_out(edit station: Station, edit belts: IdMap<Belt>, edit ledger: Ledger) {
+  claim station.is_built_like(old station) and has_same_belts(belts, old belts)
   claim every kind: Item {
     station.held(kind) + on_belts(belts, kind) - ledger.expected(kind)
       == old (station.held(kind) + on_belts(belts, kind) - ledger.expected(kind))
@@ -72,6 +75,7 @@ fn give_out(edit station: Station, edit belts: IdMap<Belt>, edit ledger: Ledger)
 
 // Offers a machine the waiting item of each of its belts, in the order of their turns.
 fn load(edit machine: Machine, edit inputs: [BeltId], edit belts: IdMap<Belt>) {
+  claim has_same_ids(inputs, old inputs) and has_same_belts(belts, old belts)
   claim every kind: Item {
     machine.held(kind) + on_belts(belts, kind) == old (machine.held(kind) + on_belts(belts, kind))
   }
@@ -90,6 +94,7 @@ fn load(edit machine: Machine, edit inputs: [BeltId], edit belts: IdMap<Belt>) {
 
 // Puts a product on each of a machine's belts that has room, in the order of their turns.
 fn unload(edit machine: Machine, edit outputs: [BeltId], edit belts: IdMap<Belt>) {
+  claim has_same_ids(outputs, old outputs) and has_same_belts(belts, old belts)
   claim every kind: Item {
     machine.held(kind) + on_belts(belts, kind) == old (machine.held(kind) + on_belts(belts, kind))
   }
