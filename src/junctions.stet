@@ -12,11 +12,24 @@
 import graph { Graph }
 import ./items { Item }
 import ./layout { BeltId, Layout, StationId, end_turn }
+import ./turns {
+  end_at, entered, has_room, is_fair, is_full, is_kept_for, is_start_clear, is_untouched,
+  is_waiting, left, start_at,
+}
+
+part proofs/junctions
 
 // A junction on a circle, with the place in its circle queue of the belt that it's to take from.
 type Crossing { junction: Int, place: Int }
 
 pub fn run(edit layout: Layout) {
+  proved require layout.is_wired()
+  claim turns.goes_on(old layout, layout)
+  claim every junction in 0..layout.stations.values.size {
+    turns.served_first(old layout, layout, junction)
+      or turns.used_no_turn(old layout, layout, junction)
+  }
+
   claim layout.is_built_like(old layout)
   claim every kind: Item { layout.held(kind) == old layout.held(kind) }
 
@@ -26,19 +39,54 @@ pub fn run(edit layout: Layout) {
   // downstream come first.
   groups = full.strongly_connected_components()
   var is_done = List.filled(layout.stations.size(), false)
+  spec none_done = is_done
+  proof turns.doing_nothing_is_fair(layout, is_done)
   for group in 0..groups.count {
+    invariant is_fair(old layout, layout, none_done, is_done)
+
+    spec before = layout
+    spec was_done = is_done
     members = groups.members(group)
     has_circle = full.is_on_cycle(groups, members[0])
-    if has_circle { keep_turns_if_even(edit layout, members, groups.labels) }
-    for junction in members {
-      fill_room(edit layout, junction, groups.labels, edit is_done)
-    }
+    run_group(edit layout, members, has_circle, groups.labels, edit is_done)
+    proof turns.fair_steps_add_up(old layout, before, layout, none_done, was_done, is_done)
+  }
+}
 
-    if not has_circle { continue }
-    for junction in members {
-      circle = find_circle(layout, junction, groups.labels, edit is_done)
-      if not circle.is_empty() { turn_circle(edit layout, circle) }
-    }
+// Fills the free room at a group's junctions, and then moves its full circles round.
+fn run_group(
+  edit layout: Layout,
+  members: [u32],
+  has_circle: Bool,
+  group_of: [u32],
+  edit is_done: [Bool],
+) {
+  proved require layout.is_wired() and is_done.size == layout.stations.values.size
+  claim is_fair(old layout, layout, old is_done, is_done)
+  claim layout.is_built_like(old layout)
+  claim every kind: Item { layout.held(kind) == old layout.held(kind) }
+
+  if has_circle { keep_turns_if_even(edit layout, members, group_of) }
+  proof turns.keeping_turns_is_fair(old layout, layout, is_done)
+  for junction in members {
+    invariant is_fair(old layout, layout, old is_done, is_done)
+
+    spec before = layout
+    spec was_done = is_done
+    fill_room(edit layout, junction, group_of, edit is_done)
+    proof turns.fair_steps_add_up(old layout, before, layout, old is_done, was_done, is_done)
+  }
+
+  if not has_circle { return }
+  for junction in members {
+    invariant is_fair(old layout, layout, old is_done, is_done)
+
+    spec before = layout
+    spec was_done = is_done
+    circle = find_circle(layout, junction, group_of, edit is_done)
+    if not circle.is_empty() { turn_circle(edit layout, circle) }
+    proof going_round_is_fair(before, layout, was_done, is_done, circle)
+    proof turns.fair_steps_add_up(old layout, before, layout, old is_done, was_done, is_done)
   }
 }
 
@@ -61,6 +109,7 @@ fn junction_at(layout: Layout, end: StationId?) -> Int? {
 // On a full circle with one pace, turns are strict however fast the free places come. With several
 // paces that would hold the fast belts to the speed of the slowest.
 fn keep_turns_if_even(edit layout: Layout, members: [u32], group_of: [u32]) {
+  claim turns.only_keeps_turns(old layout, layout)
   claim layout.is_built_like(old layout)
   claim every kind: Item { layout.held(kind) == old layout.held(kind) }
 
@@ -87,28 +136,25 @@ fn upstream_on_circle(layout: Layout, input: BeltId, junction: Int, group_of: [u
 // Passes an item if there's room for it. That may make room for a junction in the same group that
 // has already looked for some, so this carries on upstream.
 fn fill_room(edit layout: Layout, first: Int, group_of: [u32], edit is_done: [Bool]) {
+  proved require layout.is_wired() and is_done.size == layout.stations.values.size
+  claim is_fair(old layout, layout, old is_done, is_done)
   claim layout.is_built_like(old layout)
   claim every kind: Item { layout.held(kind) == old layout.held(kind) }
 
+  proof turns.doing_nothing_is_fair(layout, is_done)
   var junction = first
   while not is_done[junction] and group_of[junction] == group_of[first] {
+    invariant is_fair(old layout, layout, old is_done, is_done)
+
+    spec before = layout
+    spec was_done = is_done
     if layout.stations.values[junction].role is not :junction { return }
     input = pass(edit layout, junction) else return
     is_done[junction] = true
+    proof turns.one_turn_is_fair(before, layout, was_done, is_done, junction)
+    proof turns.fair_steps_add_up(old layout, before, layout, old is_done, was_done, is_done)
     junction = junction_at(layout, layout.belt(input).start) else return
   }
-}
-
-spec fn is_waiting(layout: Layout, id: BeltId) -> Bool {
-  layout.belts.get(id.key()) is some(belt) and belt.line.is_waiting()
-}
-
-spec fn is_kept_for(layout: Layout, id: BeltId) -> Bool {
-  layout.belts.get(id.key()) is some(belt) and belt.keeps_turn and belt.line.is_full()
-}
-
-spec fn has_room(layout: Layout, id: BeltId) -> Bool {
-  layout.belts.get(id.key()) is some(belt) and belt.line.has_room()
 }
 
 // Moves an item across a junction, if the belt whose turn it is has one waiting and there's room
@@ -118,6 +164,13 @@ fn pass(edit layout: Layout, junction: Int) -> BeltId? {
   spec inputs = before.stations.values[junction].inputs
   spec outputs = before.stations.values[junction].outputs
   spec due = inputs.find_where(id => is_waiting(before, id) or is_kept_for(before, id))
+
+  proved require layout.is_wired()
+  claim if result is none {
+    identical(layout, before)
+  } else {
+    turns.is_only_turn(before, layout, junction)
+  }
 
   claim (result is not none)
     == (due is some(at)
@@ -149,6 +202,24 @@ fn pass(edit layout: Layout, junction: Int) -> BeltId? {
   to = try station.outputs.find_where(id => layout.belt(id).line.has_room())
   item = take_from(edit layout, junction, from)
   put_on(edit layout, junction, to, item)
+  proof turns.all_are_listed(before)
+  proof turns.ends_stay(before, layout)
+  prove end_at(before, input) == junction and start_at(before, outputs[to]) == junction
+  prove every id: BeltId {
+    left(before, layout, id) == Int(id == input)
+      and entered(before, layout, id) == Int(id == outputs[to])
+  }
+
+  prove every id: BeltId { id == input or turns.is_end_untouched(before, layout, id) }
+  prove every id: BeltId {
+    id == outputs[to] or turns.is_start_untouched(before, layout, id)
+  }
+
+  prove every at in 0..before.stations.values.size {
+    at == junction or turns.queue_at(layout, at) == turns.queue_at(before, at)
+  }
+
+  prove turns.served(before, layout, junction, from)
   input
 }
 
@@ -160,8 +231,34 @@ fn find_circle(
   group_of: [u32],
   edit is_done: [Bool],
 ) -> List<Crossing> {
+  proved require layout.is_wired() and is_done.size == layout.stations.values.size
+  claim is_ready_circle(layout, result)
+  claim every at in 0..is_done.size {
+    if (old is_done)[at] { is_done[at] }
+  }
+
+  claim every crossing in result {
+    is_done[crossing.junction] and not (old is_done)[crossing.junction]
+  }
+
   var path = List<Crossing>(), junction = first
   while not is_done[junction] {
+    invariant every at in 0..is_done.size {
+      if (old is_done)[at] { is_done[at] }
+    }
+
+    invariant every crossing in path {
+      can_cross(layout, crossing)
+        and is_done[crossing.junction]
+        and not (old is_done)[crossing.junction]
+    }
+
+    invariant visits_once(path)
+    invariant every at, crossing in path {
+      start_at(layout, belt_at(layout, crossing))
+        == if at + 1 == path.size { junction } else { path[at + 1].junction }
+    }
+
     is_done[junction] = true
     (place, upstream) = next_on_circle(layout, junction, group_of) else return []
     path.push(Crossing { junction, place })
@@ -169,7 +266,9 @@ fn find_circle(
   }
 
   start = path.find_where(crossing => crossing.junction == junction) else return []
+  spec whole = path
   path.remove_range(0, start)
+  prove every at, crossing in path { crossing == whole[start + at] }
   is_ready = path.all(crossing => layout.belt(input_at(layout, crossing)).line.is_start_clear())
   if is_ready { path } else { [] }
 }
@@ -181,6 +280,11 @@ fn input_at(layout: Layout, crossing: Crossing) -> BeltId {
 // Returns the place of the first waiting input that's on a full circle, and the junction at its
 // start. Other inputs are passed over, since a circle has no room for one more item.
 fn next_on_circle(layout: Layout, junction: Int, group_of: [u32]) -> (Int, Int)? {
+  claim if result is some((place, upstream)) {
+    can_cross(layout, Crossing { junction, place })
+      and start_at(layout, belt_at(layout, Crossing { junction, place })) == upstream
+  }
+
   for place, input in layout.stations.values[junction].circle_queue() {
     if not layout.belt(input).line.is_waiting() { continue }
     upstream = upstream_on_circle(layout, input, junction, group_of) else continue
@@ -192,7 +296,12 @@ fn next_on_circle(layout: Layout, junction: Int, group_of: [u32]) -> (Int, Int)?
 
 // Passes an item at each junction of a circle. The first is held back until there's room for it.
 fn turn_circle(edit layout: Layout, circle: [Crossing]) {
+  spec before = old layout
+  spec belts = belts_of(before, circle)
+
   require not circle.is_empty()
+  proved require layout.is_wired() and is_ready_circle(layout, circle)
+  claim has_moved(before, layout, belts, belts)
 
   // Going round frees no place, so no belt gains or loses a turn for one.
   claim every junction in 0..layout.stations.values.size {
@@ -205,7 +314,13 @@ fn turn_circle(edit layout: Layout, circle: [Crossing]) {
   first = circle[0]
   var emptied = input_at(layout, first)
   held = take_round(edit layout, first)
-  for crossing in circle[1..] {
+  proof circle_is_full(before, circle)
+  for done, crossing in circle[1..] {
+    invariant emptied == belts[done] and has_moved(before, layout, belts[..done + 1], belts[..done])
+    invariant every at in done + 1..circle.size { belt_at(layout, circle[at]) == belts[at] }
+    invariant layout.is_built_like(before)
+    invariant every kind: Item { layout.held(kind) == before.held(kind) - Int(held == kind) }
+
     to = place_of_output(layout, crossing.junction, emptied)
     emptied = input_at(layout, crossing)
     item = take_round(edit layout, crossing)

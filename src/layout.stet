@@ -63,7 +63,7 @@ pub spec fn Layout.is_wired(self) -> Bool {
   }
 }
 
-spec fn Layout.lists_rightly(self, id: StationId, belt: BeltId) -> Bool {
+pub spec fn Layout.lists_rightly(self, id: StationId, belt: BeltId) -> Bool {
   (starts, ends) = (Int(@start_of(belt) == id), Int(@end_of(belt) == id))
   @outputs_of(id).count_of(belt) == starts
     and @inputs_of(id).count_of(belt) == ends

@@ -80,6 +80,9 @@ pub fn Line.new(length: Length, pace: Pace) -> Line {
 
 pub spec fn Line.held(self, kind: Item) -> Int { @items.items().count(item => item == kind) }
 
+// How many items have left the end.
+pub spec fn Line.departures(self) -> Int { @first_number }
+
 fn Line.end_position(self) -> Int { Int(@length) * Int(@pace) }
 
 pub fn Line.is_full(self) -> Bool { @items.size >= @length }
@@ -100,9 +103,15 @@ pub fn Line.is_waiting(self) -> Bool {
   @lead == 0 and not @items.is_empty()
 }
 
+// Whether an item has reached the end, or is one step from it.
+pub spec fn Line.is_arriving(self) -> Bool {
+  @items.size > 0 and @position(0) + 1 >= @length * @pace
+}
+
 // Moves each item that isn't held up by one step.
 pub fn Line.advance(edit self) {
-  claim identical(@items, old @items)
+  claim identical(@items, old @items) and @departures() == old @departures()
+  claim @is_waiting() == old @is_arriving()
   claim every index in 0..@items.size {
     @position(index) == min((old self).position(index) + 1, @limit(index))
   }
@@ -125,6 +134,7 @@ pub fn Line.put(edit self, item: Item) {
   require @has_room()
   claim every kind: Item { @held(kind) == old @held(kind) + Int(item == kind) }
   claim @items.items() == old @items.items() + [item]
+  claim @departures() == old @departures() and @is_waiting() == old @is_waiting()
   claim @position(@items.size - 1) == 0
   claim every index in 0..old @items.size { @position(index) == (old self).position(index) }
 
@@ -153,6 +163,7 @@ pub fn Line.remove_first(edit self) -> Item {
   require @is_waiting()
   claim every kind: Item { @held(kind) == old @held(kind) - Int(result == kind) }
   claim [result] + @items.items() == old @items.items()
+  claim @departures() == old @departures() + 1
   claim every index in 0..@items.size { @position(index) == (old self).position(index + 1) }
 
   item = @items.pop_front() else panic("a waiting line has an item")

@@ -6,22 +6,81 @@ import ./junctions
 import ./layout { Belt, BeltId, Layout, Station, end_turn, has_same_belts, has_same_ids, on_belts }
 import ./ledger { Ledger }
 import ./machine { Machine }
+import ./turns {
+  arrivals, departures, end_at, entered, is_junction, left, queue_at, start_at, takes_turns,
+}
+
+part proofs/tick
 
 // Items leave belts before others enter them, so that a packed belt can run with no gaps.
 pub fn run(edit layout: Layout, edit ledger: Ledger) {
+  proved require layout.is_wired()
+  claim layout.is_wired()
+  claim every at in 0..layout.stations.values.size {
+    if is_junction(old layout, at) { takes_turns(old layout, layout, at) }
+  }
+
+  claim every kind: Item {
+    layout.held(kind) - ledger.expected(kind) == old (layout.held(kind) - ledger.expected(kind))
+  }
+
+  move_belts(edit layout)
+  spec moved = layout
+  proof turns.ends_stay(old layout, moved)
+  take_all_in(edit layout, edit ledger)
+  spec taken = layout
+  proof turns.ends_stay(moved, taken)
+  junctions.run(edit layout)
+  spec crossed = layout
+  give_all_out(edit layout, edit ledger)
+  proof turns.ends_stay(crossed, layout)
+  proof phases_surround(old layout, moved, taken, crossed, layout)
+  prove every at in 0..layout.stations.values.size {
+    if is_junction(old layout, at) { takes_turns(old layout, layout, at) }
+  } by {
+    tick_takes_turns(old layout, taken, crossed, layout, at)
+  }
+}
+
+fn move_belts(edit layout: Layout) {
+  claim has_moved(old layout, layout)
+  claim layout.is_built_like(old layout)
+  claim every kind: Item { layout.held(kind) == old layout.held(kind) }
+
+  layout.belts.each((_, edit belt) => belt.line.advance())
+}
+
+fn take_all_in(edit layout: Layout, edit ledger: Ledger) {
+  proved require layout.is_wired()
+  claim has_taken_in(old layout, layout)
   claim layout.is_built_like(old layout)
   claim every kind: Item {
     layout.held(kind) - ledger.expected(kind) == old (layout.held(kind) - ledger.expected(kind))
   }
 
-  layout.belts.each((_, edit belt) => belt.line.advance())
+  proof turns.all_are_listed(layout)
   layout.stations.each((_, edit station) => take_in(edit station, edit layout.belts, edit ledger))
-  junctions.run(edit layout)
+}
+
+fn give_all_out(edit layout: Layout, edit ledger: Ledger) {
+  proved require layout.is_wired()
+  claim has_given_out(old layout, layout)
+  claim layout.is_built_like(old layout)
+  claim every kind: Item {
+    layout.held(kind) - ledger.expected(kind) == old (layout.held(kind) - ledger.expected(kind))
+  }
+
+  proof turns.all_are_listed(layout)
   layout.stations.each((_, edit station) => give_out(edit station, edit layout.belts, edit ledger))
 }
 
 fn take_in(edit station: Station, edit belts: IdMap<Belt>, edit ledger: Ledger) {
   claim station.is_built_like(old station) and has_same_belts(belts, old belts)
+  claim if (old station).role is :junction {
+    identical(station, old station) and identical(belts, old belts)
+  }
+
+  claim only_takes_from(old belts, belts, (old station).inputs)
   claim every kind: Item {
     station.held(kind) + on_belts(belts, kind) - ledger.expected(kind)
       == old (station.held(kind) + on_belts(belts, kind) - ledger.expected(kind))
@@ -52,6 +111,11 @@ fn take_in(edit station: Station, edit belts: IdMap<Belt>, edit ledger: Ledger) 
 
 fn give_out(edit station: Station, edit belts: IdMap<Belt>, edit ledger: Ledger) {
   claim station.is_built_like(old station) and has_same_belts(belts, old belts)
+  claim if (old station).role is :junction {
+    identical(station, old station) and identical(belts, old belts)
+  }
+
+  claim only_puts_on(old belts, belts, (old station).outputs)
   claim every kind: Item {
     station.held(kind) + on_belts(belts, kind) - ledger.expected(kind)
       == old (station.held(kind) + on_belts(belts, kind) - ledger.expected(kind))
@@ -76,6 +140,7 @@ fn give_out(edit station: Station, edit belts: IdMap<Belt>, edit ledger: Ledger)
 // Offers a machine the waiting item of each of its belts, in the order of their turns.
 fn load(edit machine: Machine, edit inputs: [BeltId], edit belts: IdMap<Belt>) {
   claim has_same_ids(inputs, old inputs) and has_same_belts(belts, old belts)
+  claim only_takes_from(old belts, belts, old inputs)
   claim every kind: Item {
     machine.held(kind) + on_belts(belts, kind) == old (machine.held(kind) + on_belts(belts, kind))
   }
@@ -95,6 +160,7 @@ fn load(edit machine: Machine, edit inputs: [BeltId], edit belts: IdMap<Belt>) {
 // Puts a product on each of a machine's belts that has room, in the order of their turns.
 fn unload(edit machine: Machine, edit outputs: [BeltId], edit belts: IdMap<Belt>) {
   claim has_same_ids(outputs, old outputs) and has_same_belts(belts, old belts)
+  claim only_puts_on(old belts, belts, old outputs)
   claim every kind: Item {
     machine.held(kind) + on_belts(belts, kind) == old (machine.held(kind) + on_belts(belts, kind))
   }

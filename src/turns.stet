@@ -1,0 +1,128 @@
+// What a junction may do in a tick, in words for claims. Nothing here runs.
+//
+// Junctions are named by their positions in the layout's list of stations.
+
+import idmap { IdMap }
+import ./layout { Belt, BeltId, Layout, StationId, stays_wired }
+
+part proofs/turns
+
+// Whether a junction kept to strict turns in a tick. Either the first belt in its queue that had an
+// item at its end gave that up and went to the back, or no belt's turn was used.
+pub spec fn takes_turns(before: Layout, after: Layout, junction: Int) -> Bool {
+  queue = queue_at(before, junction)
+  used_no_turn(before, after, junction) or any place in 0..queue.size {
+    took_turn(before, after, junction, place) and every ahead in queue[..place] {
+      not is_arriving(before, ahead) and not is_kept_for(before, ahead)
+    }
+  }
+}
+
+// How many items left a belt's end between two layouts.
+pub spec fn left(before: Layout, after: Layout, id: BeltId) -> Int {
+  departures(after.belts, id) - departures(before.belts, id)
+}
+
+// How many items were put on its start.
+pub spec fn entered(before: Layout, after: Layout, id: BeltId) -> Int {
+  arrivals(after.belts, id) - arrivals(before.belts, id)
+}
+
+pub spec fn departures(belts: IdMap<Belt>, id: BeltId) -> Int {
+  if belts.get(id.key()) is some(belt) { belt.line.departures() } else { 0 }
+}
+
+pub spec fn arrivals(belts: IdMap<Belt>, id: BeltId) -> Int {
+  if belts.get(id.key()) is some(belt) { belt.line.departures() + belt.line.items.size } else { 0 }
+}
+
+pub spec fn is_waiting(layout: Layout, id: BeltId) -> Bool {
+  layout.belts.get(id.key()) is some(belt) and belt.line.is_waiting()
+}
+
+// Whether a belt has an item that's at its end, or will be after one more step.
+pub spec fn is_arriving(layout: Layout, id: BeltId) -> Bool {
+  layout.belts.get(id.key()) is some(belt) and belt.line.is_arriving()
+}
+
+pub spec fn is_full(layout: Layout, id: BeltId) -> Bool {
+  layout.belts.get(id.key()) is some(belt) and belt.line.is_full()
+}
+
+pub spec fn is_kept_for(layout: Layout, id: BeltId) -> Bool {
+  layout.belts.get(id.key()) is some(belt) and belt.keeps_turn and belt.line.is_full()
+}
+
+pub spec fn is_start_clear(layout: Layout, id: BeltId) -> Bool {
+  layout.belts.get(id.key()) is some(belt) and belt.line.is_start_clear()
+}
+
+pub spec fn has_room(layout: Layout, id: BeltId) -> Bool {
+  layout.belts.get(id.key()) is some(belt) and belt.line.has_room()
+}
+
+pub spec fn is_junction(layout: Layout, at: Int) -> Bool {
+  0 <= at < layout.stations.values.size and layout.stations.values[at].role is :junction
+}
+
+pub spec fn queue_at(layout: Layout, at: Int) -> [BeltId] {
+  if 0 <= at < layout.stations.values.size { layout.stations.values[at].inputs } else { [] }
+}
+
+// The station at a belt's start, or -1 if it's loose.
+pub spec fn start_at(layout: Layout, id: BeltId) -> Int { position_of(layout, layout.start_of(id)) }
+
+pub spec fn end_at(layout: Layout, id: BeltId) -> Int { position_of(layout, layout.end_of(id)) }
+
+spec fn position_of(layout: Layout, station: StationId?) -> Int {
+  if station is some(id) and layout.stations.has(id.key()) {
+    layout.stations.position_of(id.key())
+  } else {
+    -1
+  }
+}
+
+// The place after this one, in a circle of that size.
+pub spec fn next_place(place: Int, size: Int) -> Int {
+  if place + 1 == size { 0 } else { place + 1 }
+}
+
+// Whether these belts are all full, and each starts at the junction where the next one ends.
+pub spec fn is_full_circle(layout: Layout, circle: [BeltId]) -> Bool {
+  every place, id in circle {
+    is_full(layout, id)
+      and is_junction(layout, end_at(layout, id))
+      and start_at(layout, id) == end_at(layout, circle[next_place(place, circle.size)])
+  }
+}
+
+// Whether each belt of a full circle gave up one item and took one.
+pub spec fn has_turned(before: Layout, after: Layout, circle: [BeltId]) -> Bool {
+  is_full_circle(before, circle) and every id in circle {
+    left(before, after, id) == 1 and entered(before, after, id) == 1
+  }
+}
+
+pub spec fn went_round(before: Layout, after: Layout, id: BeltId) -> Bool {
+  opaque
+  any circle: List<BeltId> { circle.has(id) and has_turned(before, after, circle) }
+}
+
+// Whether just the belt at this place in a junction's queue gave up an item, and went to the back.
+pub spec fn took_turn(before: Layout, after: Layout, junction: Int, place: Int) -> Bool {
+  queue = queue_at(before, junction)
+  0 <= place < queue.size
+    and queue_at(after, junction) == queue[..place] + queue[place + 1..] + [queue[place]]
+    and every id: BeltId {
+      if end_at(before, id) == junction { left(before, after, id) == Int(id == queue[place]) }
+    }
+}
+
+// Whether a junction's queue is as it was, and nothing left its belts but to go round a circle.
+pub spec fn used_no_turn(before: Layout, after: Layout, junction: Int) -> Bool {
+  queue_at(after, junction) == queue_at(before, junction) and every id: BeltId {
+    if end_at(before, id) == junction {
+      left(before, after, id) == 0 or went_round(before, after, id)
+    }
+  }
+}
