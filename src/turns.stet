@@ -126,3 +126,46 @@ pub spec fn used_no_turn(before: Layout, after: Layout, junction: Int) -> Bool {
     }
   }
 }
+
+// Whether one belt is before another in a junction's queue.
+spec fn is_ahead(queue: [BeltId], first: BeltId, second: BeltId) -> Bool {
+  any later in 0..queue.size {
+    queue[later] == second and any earlier in 0..later { queue[earlier] == first }
+  }
+}
+
+// While a belt has an item at a junction, no belt behind it gets a free place. It stays ahead until
+// it has had one itself, and is then behind. So neither gets two while the other is waiting.
+pub proof fn backed_up_belts_alternate(
+  before: Layout,
+  after: Layout,
+  junction: Int,
+  first: BeltId,
+  second: BeltId,
+) {
+  require before.is_wired() and takes_turns(before, after, junction)
+  require is_ahead(queue_at(before, junction), first, second) and is_arriving(before, first)
+  claim left(before, after, second) == 0 or went_round(before, after, second)
+  claim if left(before, after, first) == 0 { is_ahead(queue_at(after, junction), first, second) }
+  claim if left(before, after, first) != 0 and not went_round(before, after, first) {
+    is_ahead(queue_at(after, junction), second, first)
+  }
+
+  queue = queue_at(before, junction)
+  all_are_listed(before)
+  prove is_listed(before, junction, first) and is_listed(before, junction, second)
+  prove end_at(before, first) == junction and end_at(before, second) == junction
+  none_is_listed_twice(before, junction)
+  prove every place in 0..queue.size {
+    if took_turn(before, after, junction, place) and not queue[..place].has(first) {
+      queue[place] != second
+        and if queue[place] == first {
+          is_ahead(queue_at(after, junction), second, first)
+        } else {
+          is_ahead(queue_at(after, junction), first, second)
+        }
+    }
+  } by {
+    order_after_turn(queue, queue_at(after, junction), place, first, second)
+  }
+}

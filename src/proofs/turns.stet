@@ -251,3 +251,53 @@ pub proof fn one_turn_is_fair(
   require not was_done[junction] and is_done == was_done.with_item_at(junction, true)
   claim is_fair(before, after, was_done, is_done)
 }
+
+proof fn none_is_listed_twice(layout: Layout, at: Int) {
+  spec queue = queue_at(layout, at)
+
+  require layout.is_wired() and 0 <= at < layout.stations.values.size
+
+  claim every later in 0..queue.size {
+    every earlier in 0..later { queue[earlier] != queue[later] }
+  }
+
+  station = StationId(layout.stations.id_at(at).number())
+  prove station.key() == layout.stations.id_at(at)
+  prove every later in 0..queue.size {
+    every earlier in 0..later { queue[earlier] != queue[later] }
+  } by {
+    prove layout.lists_rightly(station, queue[later])
+    prove queue.count_of(queue[later]) <= 1
+    prove queue == queue[..later] + queue[later..]
+    count_of_concat(queue[..later], queue[later..], queue[later])
+    prove queue[later..].count_of(queue[later]) >= 1
+    prove queue[..later].count_of(queue[earlier]) >= 1
+  }
+}
+
+proof fn order_after_turn(
+  queue: [BeltId],
+  after: [BeltId],
+  place: Int,
+  first: BeltId,
+  second: BeltId,
+) {
+  require every later in 0..queue.size {
+    every earlier in 0..later { queue[earlier] != queue[later] }
+  }
+
+  require 0 <= place < queue.size and after == queue[..place] + queue[place + 1..] + [queue[place]]
+  require is_ahead(queue, first, second) and not queue[..place].has(first)
+  claim queue[place] != second
+  claim if queue[place] == first {
+    is_ahead(after, second, first)
+  } else {
+    is_ahead(after, first, second)
+  }
+
+  if queue.find(first) is some(earlier) and queue.find(second) is some(later) {
+    prove place <= earlier < later
+    prove after[later - 1] == second
+    prove after[if place == earlier { queue.size - 1 } else { earlier - 1 }] == first
+  }
+}
