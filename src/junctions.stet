@@ -12,6 +12,7 @@
 import graph { Graph }
 import ./items { Item }
 import ./layout { BeltId, Layout, StationId, end_turn }
+import ./line { full_line_packs }
 import ./turns {
   end_at, entered, has_room, is_fair, is_full, is_kept_for, is_start_clear, is_untouched,
   is_waiting, left, start_at,
@@ -61,15 +62,30 @@ fn run_group(
   group_of: [u32],
   edit is_done: [Bool],
 ) {
-  proved require layout.is_wired() and is_done.size == layout.stations.values.size
+  spec group = Int(group_of[members[0]])
+  spec is_due = has_circle
+    and is_fresh_group(members, group_of, old is_done)
+    and turns.is_packed(old layout, group_of, group)
+
+  proved require layout.is_wired() and is_done.size == group_of.size == layout.stations.values.size
+  proved require members.size > 0 and every junction in members { junction < group_of.size }
   claim is_fair(old layout, layout, old is_done, is_done)
+
+  // Full circles that have no other way to move always go round.
+  claim if is_due { turns.has_gone_round(old layout, layout, group_of, group) }
   claim layout.is_built_like(old layout)
   claim every kind: Item { layout.held(kind) == old layout.held(kind) }
 
   if has_circle { keep_turns_if_even(edit layout, members, group_of) }
   proof turns.keeping_turns_is_fair(old layout, layout, is_done)
+  spec kept = layout
+  prove if is_due { turns.is_packed(kept, group_of, group) } by {
+    turns.stays_packed(old layout, kept, group_of, group)
+  }
+
   for junction in members {
     invariant is_fair(old layout, layout, old is_done, is_done)
+    invariant if is_due { identical(layout, kept) and is_done == old is_done }
 
     spec before = layout
     spec was_done = is_done
@@ -78,14 +94,40 @@ fn run_group(
   }
 
   if not has_circle { return }
-  for junction in members {
+  for tried, junction in members {
     invariant is_fair(old layout, layout, old is_done, is_done)
+    invariant if is_due {
+      if tried == 0 {
+        identical(layout, kept) and is_done == old is_done
+      } else {
+        turns.has_gone_round(old layout, layout, group_of, group)
+      }
+    }
 
     spec before = layout
     spec was_done = is_done
     circle = find_circle(layout, junction, group_of, edit is_done)
     if not circle.is_empty() { turn_circle(edit layout, circle) }
     proof going_round_is_fair(before, layout, was_done, is_done, circle)
+    prove if is_due { turns.has_gone_round(old layout, layout, group_of, group) } by {
+      if tried == 0 {
+        prove circle.size > 0 and group_of[circle[0].junction] == group
+        prove turns.went_round(before, layout, belts_of(before, circle)[0])
+        prove turns.has_gone_round(before, layout, group_of, group)
+      }
+
+      turns.has_still_gone_round(
+        old layout,
+        before,
+        layout,
+        old is_done,
+        was_done,
+        is_done,
+        group_of,
+        group,
+      )
+    }
+
     proof turns.fair_steps_add_up(old layout, before, layout, old is_done, was_done, is_done)
   }
 }
@@ -136,15 +178,24 @@ fn upstream_on_circle(layout: Layout, input: BeltId, junction: Int, group_of: [u
 // Passes an item if there's room for it. That may make room for a junction in the same group that
 // has already looked for some, so this carries on upstream.
 fn fill_room(edit layout: Layout, first: Int, group_of: [u32], edit is_done: [Bool]) {
+  spec is_blocked = every id: BeltId {
+    if start_at(old layout, id) == first { not has_room(old layout, id) }
+  }
+
   proved require layout.is_wired() and is_done.size == layout.stations.values.size
   claim is_fair(old layout, layout, old is_done, is_done)
+  claim if is_blocked { identical(layout, old layout) and is_done == old is_done }
   claim layout.is_built_like(old layout)
   claim every kind: Item { layout.held(kind) == old layout.held(kind) }
 
   proof turns.doing_nothing_is_fair(layout, is_done)
+  proof turns.all_are_listed(layout)
   var junction = first
   while not is_done[junction] and group_of[junction] == group_of[first] {
     invariant is_fair(old layout, layout, old is_done, is_done)
+    invariant if is_blocked {
+      junction == first and identical(layout, old layout) and is_done == old is_done
+    }
 
     spec before = layout
     spec was_done = is_done
@@ -231,7 +282,15 @@ fn find_circle(
   group_of: [u32],
   edit is_done: [Bool],
 ) -> List<Crossing> {
-  proved require layout.is_wired() and is_done.size == layout.stations.values.size
+  spec group = Int(group_of[first])
+  spec is_due =
+    turns.is_packed(layout, group_of, group) and is_all_to_do(group_of, group, old is_done)
+
+  proved require layout.is_wired()
+    and 0 <= first < is_done.size
+    and is_done.size == group_of.size == layout.stations.values.size
+  claim if is_due { result.size > 0 }
+  claim every crossing in result { group_of[crossing.junction] == group }
   claim is_ready_circle(layout, result)
   claim every at in 0..is_done.size {
     if (old is_done)[at] { is_done[at] }
@@ -254,12 +313,32 @@ fn find_circle(
     }
 
     invariant visits_once(path)
+    invariant turns.is_in(group_of, group, junction) and every crossing in path {
+      turns.is_inside(layout, group_of, group, belt_at(layout, crossing))
+        and group_of[crossing.junction] == group
+    }
+
+    invariant every at in 0..is_done.size {
+      if is_done[at] and not (old is_done)[at] {
+        any crossing in path { crossing.junction == at }
+      }
+    }
+
     invariant every at, crossing in path {
       start_at(layout, belt_at(layout, crossing))
         == if at + 1 == path.size { junction } else { path[at + 1].junction }
     }
 
     is_done[junction] = true
+    proof turns.all_are_listed(layout)
+    prove if is_due {
+      any id in layout.stations.values[junction].circle_queue() {
+        is_waiting(layout, id) and turns.is_inside(layout, group_of, group, id)
+      }
+    } by {
+      packed_junction_can_cross(layout, group_of, group, junction)
+    }
+
     (place, upstream) = next_on_circle(layout, junction, group_of) else return []
     path.push(Crossing { junction, place })
     junction = upstream
@@ -280,9 +359,26 @@ fn input_at(layout: Layout, crossing: Crossing) -> BeltId {
 // Returns the place of the first waiting input that's on a full circle, and the junction at its
 // start. Other inputs are passed over, since a circle has no room for one more item.
 fn next_on_circle(layout: Layout, junction: Int, group_of: [u32]) -> (Int, Int)? {
+  spec group = Int(group_of[junction])
+  spec queue = layout.stations.values[junction].circle_queue()
+
+  proved require layout.is_wired() and 0 <= junction < group_of.size == layout.stations.values.size
+  claim if result is some((place, _)) {
+    turns.is_inside(layout, group_of, group, queue[place])
+  } else {
+    every id in queue {
+      not (is_waiting(layout, id) and turns.is_inside(layout, group_of, group, id))
+    }
+  }
+
   claim if result is some((place, upstream)) {
     can_cross(layout, Crossing { junction, place })
       and start_at(layout, belt_at(layout, Crossing { junction, place })) == upstream
+  }
+
+  proof turns.all_are_listed(layout)
+  prove every id in queue { end_at(layout, id) == junction } by {
+    prove turns.is_listed(layout, junction, id)
   }
 
   for place, input in layout.stations.values[junction].circle_queue() {

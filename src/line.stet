@@ -112,10 +112,17 @@ pub spec fn Line.is_arriving(self) -> Bool {
 pub fn Line.advance(edit self) {
   claim identical(@items, old @items) and @departures() == old @departures()
   claim @is_waiting() == old @is_arriving()
+
+  // A full belt moves on every tick until its start is clear, which takes at most its pace.
+  claim if @is_full() {
+    @position(@length - 1) == min((old self).position(@length - 1) + 1, @pace)
+  }
+
   claim every index in 0..@items.size {
     @position(index) == min((old self).position(index) + 1, @limit(index))
   }
 
+  proof full_line_packs(self)
   if @lead > 0 {
     @lead -= 1
   } else {
@@ -281,5 +288,13 @@ pub proof fn items_never_overlap(line: Line) {
   claim every index in 0..line.items.size { 0 <= line.position(index) <= line.length * line.pace }
   claim every index in 1..line.items.size {
     line.position(index) + line.pace <= line.position(index - 1)
+  }
+}
+
+// A full belt's start is clear just when all its items have closed up against its end.
+pub proof fn full_line_packs(line: Line) {
+  claim if line.is_full() {
+    line.last_position <= line.pace
+      and line.is_start_clear() == (line.is_waiting() and line.gaps.is_empty())
   }
 }

@@ -127,6 +127,39 @@ pub spec fn used_no_turn(before: Layout, after: Layout, junction: Int) -> Bool {
   }
 }
 
+// Whether a belt is full, and runs between two junctions of this group.
+pub spec fn is_inside(layout: Layout, group_of: [u32], group: Int, id: BeltId) -> Bool {
+  is_full(layout, id)
+    and is_junction(layout, start_at(layout, id))
+    and is_in(group_of, group, start_at(layout, id))
+    and is_in(group_of, group, end_at(layout, id))
+}
+
+pub spec fn is_in(group_of: [u32], group: Int, at: Int) -> Bool {
+  0 <= at < group_of.size and group_of[at] == group
+}
+
+// Whether a group of junctions is joined by full circles that have moved as far as they can
+// without going round, and no belt that leaves them has room.
+pub spec fn is_packed(layout: Layout, group_of: [u32], group: Int) -> Bool {
+  every at in 0..group_of.size {
+    if group_of[at] == group {
+      any id in queue_at(layout, at) { is_inside(layout, group_of, group, id) }
+    }
+  }
+    and every id: BeltId {
+      (if is_inside(layout, group_of, group, id) { is_start_clear(layout, id) })
+        and if is_in(group_of, group, start_at(layout, id)) { not has_room(layout, id) }
+    }
+}
+
+// Whether one of a group's full circles went round.
+pub spec fn has_gone_round(before: Layout, after: Layout, group_of: [u32], group: Int) -> Bool {
+  any id: BeltId {
+    is_in(group_of, group, end_at(before, id)) and went_round(before, after, id)
+  }
+}
+
 // Whether one belt is before another in a junction's queue.
 spec fn is_ahead(queue: [BeltId], first: BeltId, second: BeltId) -> Bool {
   any later in 0..queue.size {

@@ -91,6 +91,9 @@ proof fn going_round_is_fair(
   }
 
   claim is_fair(before, after, was_done, is_done)
+  claim every at, id in belts {
+    turns.went_round(before, after, id) and end_at(before, id) == circle[at].junction
+  }
 
   turns.ends_stay(before, after)
   circle_is_full(before, circle)
@@ -104,5 +107,37 @@ proof fn going_round_is_fair(
   prove every at in 0..is_done.size { turns.used_no_turn(before, after, at) }
   prove every at in 0..is_done.size {
     if was_done[at] == is_done[at] { is_untouched(before, after, at) }
+  }
+}
+
+spec fn is_all_to_do(group_of: [u32], group: Int, is_done: [Bool]) -> Bool {
+  every at, done in is_done {
+    if turns.is_in(group_of, group, at) { not done }
+  }
+}
+
+// Whether these junctions are all in one group, in which none is done yet.
+spec fn is_fresh_group(members: [u32], group_of: [u32], is_done: [Bool]) -> Bool {
+  first = members.first() else return false
+  group = group_of.get(first) else return false
+  is_all_to_do(group_of, group, is_done)
+    and every junction in members { turns.is_in(group_of, group, junction) }
+}
+
+proof fn packed_junction_can_cross(layout: Layout, group_of: [u32], group: Int, junction: Int) {
+  require layout.is_wired() and group_of.size == layout.stations.values.size
+  require turns.is_packed(layout, group_of, group) and turns.is_in(group_of, group, junction)
+  claim any id in layout.stations.values[junction].circle_queue() {
+    is_waiting(layout, id) and turns.is_inside(layout, group_of, group, id)
+  }
+
+  turns.all_are_listed(layout)
+  if turns.queue_at(layout, junction)
+        .first_where(id => turns.is_inside(layout, group_of, group, id))
+      is some(id) {
+    prove turns.is_listed(layout, junction, id)
+    prove is_start_clear(layout, id)
+    full_line_packs(layout.belt(id).line)
+    prove is_waiting(layout, id)
   }
 }

@@ -138,6 +138,9 @@ pub proof fn fair_steps_add_up(
 ) {
   require is_fair(a, b, done_a, done_b) and is_fair(b, c, done_b, done_c)
   claim is_fair(a, c, done_a, done_c)
+  claim every id: BeltId {
+    if went_round(a, b, id) or went_round(b, c, id) { went_round(a, c, id) }
+  }
 
   all_are_listed(a)
   prove has_same_ends(a, c)
@@ -218,7 +221,10 @@ proof fn circle_turns_once(
 // Whether the only change is that some belts have begun to keep their turns.
 pub spec fn only_keeps_turns(before: Layout, after: Layout) -> Bool {
   after.is_built_like(before) and identical(after.stations, before.stations) and every id: BeltId {
-    is_end_untouched(before, after, id) and is_start_untouched(before, after, id)
+    is_end_untouched(before, after, id)
+      and is_start_untouched(before, after, id)
+      and has_room(after, id) == has_room(before, id)
+      and is_full(after, id) == is_full(before, id)
   }
 }
 
@@ -300,4 +306,36 @@ proof fn order_after_turn(
     prove after[later - 1] == second
     prove after[if place == earlier { queue.size - 1 } else { earlier - 1 }] == first
   }
+}
+
+pub proof fn stays_packed(before: Layout, after: Layout, group_of: [u32], group: Int) {
+  require before.is_wired()
+    and only_keeps_turns(before, after)
+    and is_packed(before, group_of, group)
+  claim is_packed(after, group_of, group)
+
+  ends_stay(before, after)
+  prove every id: BeltId {
+    is_inside(after, group_of, group, id) == is_inside(before, group_of, group, id)
+  }
+
+  prove every at in 0..group_of.size { queue_at(after, at) == queue_at(before, at) }
+}
+
+pub proof fn has_still_gone_round(
+  a: Layout,
+  b: Layout,
+  c: Layout,
+  done_a: [Bool],
+  done_b: [Bool],
+  done_c: [Bool],
+  group_of: [u32],
+  group: Int,
+) {
+  require is_fair(a, b, done_a, done_b) and is_fair(b, c, done_b, done_c)
+  require has_gone_round(a, b, group_of, group) or has_gone_round(b, c, group_of, group)
+  claim has_gone_round(a, c, group_of, group)
+
+  fair_steps_add_up(a, b, c, done_a, done_b, done_c)
+  prove has_same_ends(a, b)
 }
