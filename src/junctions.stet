@@ -14,8 +14,8 @@ import ./items { Item }
 import ./layout { BeltId, Layout, StationId, end_turn }
 import ./line { full_line_packs }
 import ./turns {
-  end_at, entered, has_room, is_fair, is_full, is_kept_for, is_start_clear, is_untouched,
-  is_waiting, left, start_at,
+  end_at, entered, has_had_chance, has_room, is_fair, is_full, is_kept_for, is_start_clear,
+  is_untouched, is_waiting, left, start_at,
 }
 
 part proofs/junctions
@@ -71,6 +71,11 @@ fn run_group(
   proved require members.size > 0 and every junction in members { junction < group_of.size }
   claim is_fair(old layout, layout, old is_done, is_done)
 
+  // No junction stands idle with an item waiting and room for it.
+  claim every junction in members {
+    (old is_done)[junction] or has_had_chance(old layout, layout, junction)
+  }
+
   // Full circles that have no other way to move always go round.
   claim if is_due { turns.has_gone_round(old layout, layout, group_of, group) }
   claim layout.is_built_like(old layout)
@@ -83,19 +88,29 @@ fn run_group(
     turns.stays_packed(old layout, kept, group_of, group)
   }
 
-  for junction in members {
+  for tried, junction in members {
     invariant is_fair(old layout, layout, old is_done, is_done)
+    invariant every at in 0..is_done.size {
+      (old is_done)[at] or not is_done[at] or has_had_chance(old layout, layout, at)
+    }
+
+    invariant every at in members[..tried] {
+      (old is_done)[at] or has_had_chance(old layout, layout, at)
+    }
+
     invariant if is_due { identical(layout, kept) and is_done == old is_done }
 
     spec before = layout
     spec was_done = is_done
     fill_room(edit layout, junction, group_of, edit is_done)
+    proof turns.chances_add_up(old layout, before, layout, old is_done, was_done, is_done)
     proof turns.fair_steps_add_up(old layout, before, layout, old is_done, was_done, is_done)
   }
 
   if not has_circle { return }
   for tried, junction in members {
     invariant is_fair(old layout, layout, old is_done, is_done)
+    invariant every at in members { (old is_done)[at] or has_had_chance(old layout, layout, at) }
     invariant if is_due {
       if tried == 0 {
         identical(layout, kept) and is_done == old is_done
@@ -109,6 +124,7 @@ fn run_group(
     circle = find_circle(layout, junction, group_of, edit is_done)
     if not circle.is_empty() { turn_circle(edit layout, circle) }
     proof going_round_is_fair(before, layout, was_done, is_done, circle)
+    proof turns.chances_add_up(old layout, before, layout, old is_done, was_done, is_done)
     prove if is_due { turns.has_gone_round(old layout, layout, group_of, group) } by {
       if tried == 0 {
         prove circle.size > 0 and group_of[circle[0].junction] == group
@@ -184,6 +200,12 @@ fn fill_room(edit layout: Layout, first: Int, group_of: [u32], edit is_done: [Bo
 
   proved require layout.is_wired() and is_done.size == layout.stations.values.size
   claim is_fair(old layout, layout, old is_done, is_done)
+  claim every at in 0..is_done.size {
+    if (at == first or is_done[at]) and not (old is_done)[at] {
+      has_had_chance(old layout, layout, at)
+    }
+  }
+
   claim if is_blocked { identical(layout, old layout) and is_done == old is_done }
   claim layout.is_built_like(old layout)
   claim every kind: Item { layout.held(kind) == old layout.held(kind) }
@@ -193,6 +215,11 @@ fn fill_room(edit layout: Layout, first: Int, group_of: [u32], edit is_done: [Bo
   var junction = first
   while not is_done[junction] and group_of[junction] == group_of[first] {
     invariant is_fair(old layout, layout, old is_done, is_done)
+    invariant (junction == first and identical(layout, old layout)) or is_done[first]
+    invariant every at in 0..is_done.size {
+      (old is_done)[at] or not is_done[at] or has_had_chance(old layout, layout, at)
+    }
+
     invariant if is_blocked {
       junction == first and identical(layout, old layout) and is_done == old is_done
     }
@@ -203,6 +230,7 @@ fn fill_room(edit layout: Layout, first: Int, group_of: [u32], edit is_done: [Bo
     input = pass(edit layout, junction) else return
     is_done[junction] = true
     proof turns.one_turn_is_fair(before, layout, was_done, is_done, junction)
+    proof turns.chances_add_up(old layout, before, layout, old is_done, was_done, is_done)
     proof turns.fair_steps_add_up(old layout, before, layout, old is_done, was_done, is_done)
     junction = junction_at(layout, layout.belt(input).start) else return
   }
@@ -223,6 +251,7 @@ fn pass(edit layout: Layout, junction: Int) -> BeltId? {
     turns.is_only_turn(before, layout, junction)
   }
 
+  claim has_had_chance(before, layout, junction)
   claim (result is not none)
     == (due is some(at)
       and is_waiting(before, inputs[at])
@@ -246,6 +275,8 @@ fn pass(edit layout: Layout, junction: Int) -> BeltId? {
   claim layout.is_built_like(old layout)
   claim every kind: Item { layout.held(kind) == old layout.held(kind) }
 
+  proof turns.all_are_listed(before)
+  prove every id: BeltId { turns.is_listed(before, junction, id) }
   station = layout.stations.values[junction]
   from = try station.inputs.find_where(id => layout.belt(id).wants_turn())
   input = station.inputs[from]
@@ -253,7 +284,6 @@ fn pass(edit layout: Layout, junction: Int) -> BeltId? {
   to = try station.outputs.find_where(id => layout.belt(id).line.has_room())
   item = take_from(edit layout, junction, from)
   put_on(edit layout, junction, to, item)
-  proof turns.all_are_listed(before)
   proof turns.ends_stay(before, layout)
   prove end_at(before, input) == junction and start_at(before, outputs[to]) == junction
   prove every id: BeltId {

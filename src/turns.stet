@@ -127,6 +127,22 @@ pub spec fn used_no_turn(before: Layout, after: Layout, junction: Int) -> Bool {
   }
 }
 
+// Whether a junction that had an item waiting, and room for it, passed one. The only excuse is a
+// full belt that's keeping its turn while its next item comes to the end.
+pub spec fn has_had_chance(before: Layout, after: Layout, junction: Int) -> Bool {
+  opaque
+  queue = queue_at(before, junction)
+  if is_junction(before, junction)
+      and (any id in queue { is_waiting(before, id) })
+      and (any id: BeltId { start_at(before, id) == junction and has_room(before, id) }) {
+    any id in queue {
+      left(before, after, id) > 0 or (is_kept_for(after, id) and not is_waiting(before, id))
+    }
+  } else {
+    true
+  }
+}
+
 // Whether a belt is full, and runs between two junctions of this group.
 pub spec fn is_inside(layout: Layout, group_of: [u32], group: Int, id: BeltId) -> Bool {
   is_full(layout, id)

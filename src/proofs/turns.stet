@@ -104,7 +104,9 @@ proof fn station_stays(before: Layout, after: Layout, id: StationId) {
 
 pub spec fn goes_on(before: Layout, after: Layout) -> Bool {
   before.is_wired() and after.is_wired() and has_same_ends(before, after) and every id: BeltId {
-    left(before, after, id) >= 0 and entered(before, after, id) >= 0
+    left(before, after, id) >= 0
+      and entered(before, after, id) >= 0
+      and if left(before, after, id) == 0 and is_kept_for(before, id) { is_kept_for(after, id) }
   }
 }
 
@@ -338,4 +340,44 @@ pub proof fn has_still_gone_round(
 
   fair_steps_add_up(a, b, c, done_a, done_b, done_c)
   prove has_same_ends(a, b)
+}
+
+// A junction that has had its chance in one step has had it in the two together.
+pub proof fn chances_add_up(
+  a: Layout,
+  b: Layout,
+  c: Layout,
+  done_a: [Bool],
+  done_b: [Bool],
+  done_c: [Bool],
+) {
+  require is_fair(a, b, done_a, done_b) and is_fair(b, c, done_b, done_c)
+  claim every at in 0..done_a.size {
+    if has_had_chance(a, b, at) or (not done_b[at] and has_had_chance(b, c, at)) {
+      has_had_chance(a, c, at)
+    }
+  } by {
+    prove goes_on(a, b) and goes_on(b, c)
+    prove done_b[at] or is_untouched(a, b, at)
+    chance_is_kept(a, b, c, at)
+  }
+}
+
+proof fn chance_is_kept(a: Layout, b: Layout, c: Layout, at: Int) {
+  require goes_on(a, b) and goes_on(b, c) and 0 <= at < a.stations.values.size
+  require has_had_chance(a, b, at) or (is_untouched(a, b, at) and has_had_chance(b, c, at))
+  claim has_had_chance(a, c, at)
+
+  if not has_had_chance(a, b, at) {
+    all_are_listed(a)
+    prove every id in queue_at(a, at) { is_end_untouched(a, b, id) } by {
+      prove is_listed(a, at, id)
+    }
+
+    prove every id: BeltId {
+      if start_at(a, id) == at and has_room(a, id) { start_at(b, id) == at and has_room(b, id) }
+    }
+
+    prove any id in queue_at(b, at) { is_waiting(b, id) }
+  }
 }
