@@ -24,7 +24,18 @@ part proofs/junctions
 type Crossing { junction: Int, place: Int }
 
 pub fn run(edit layout: Layout) {
+  // The graph library doesn't claim that each station is in just one group, so that's supposed.
+  spec found = full_belts(old layout).strongly_connected_components()
+  spec is_grouped = (every at, label in found.labels { found.members(label).has(u32(at)) })
+    and every label in 0..found.count {
+      every at in found.members(label) { found.labels[at] == label }
+    }
+
   proved require layout.is_wired()
+  claim if is_grouped {
+    every at in 0..layout.stations.values.size { has_had_chance(old layout, layout, at) }
+  }
+
   claim turns.goes_on(old layout, layout)
   claim every junction in 0..layout.stations.values.size {
     turns.served_first(old layout, layout, junction)
@@ -44,6 +55,11 @@ pub fn run(edit layout: Layout) {
   proof turns.doing_nothing_is_fair(layout, is_done)
   for group in 0..groups.count {
     invariant is_fair(old layout, layout, none_done, is_done)
+    invariant if is_grouped {
+      every at, label in groups.labels {
+        if label < group { has_had_chance(old layout, layout, at) } else { not is_done[at] }
+      }
+    }
 
     spec before = layout
     spec was_done = is_done
@@ -51,6 +67,7 @@ pub fn run(edit layout: Layout) {
     has_circle = full.is_on_cycle(groups, members[0])
     run_group(edit layout, members, has_circle, groups.labels, edit is_done)
     proof turns.fair_steps_add_up(old layout, before, layout, none_done, was_done, is_done)
+    proof turns.chances_add_up(old layout, before, layout, none_done, was_done, is_done)
   }
 }
 
@@ -70,6 +87,10 @@ fn run_group(
   proved require layout.is_wired() and is_done.size == group_of.size == layout.stations.values.size
   proved require members.size > 0 and every junction in members { junction < group_of.size }
   claim is_fair(old layout, layout, old is_done, is_done)
+
+  claim if is_fresh_group(members, group_of, old is_done) {
+    marks_only(group_of, group, old is_done, is_done)
+  }
 
   // No junction stands idle with an item waiting and room for it.
   claim every junction in members {
@@ -94,6 +115,10 @@ fn run_group(
       (old is_done)[at] or not is_done[at] or has_had_chance(old layout, layout, at)
     }
 
+    invariant if is_fresh_group(members, group_of, old is_done) {
+      marks_only(group_of, group, old is_done, is_done)
+    }
+
     invariant every at in members[..tried] {
       (old is_done)[at] or has_had_chance(old layout, layout, at)
     }
@@ -110,6 +135,10 @@ fn run_group(
   if not has_circle { return }
   for tried, junction in members {
     invariant is_fair(old layout, layout, old is_done, is_done)
+    invariant if is_fresh_group(members, group_of, old is_done) {
+      marks_only(group_of, group, old is_done, is_done)
+    }
+
     invariant every at in members { (old is_done)[at] or has_had_chance(old layout, layout, at) }
     invariant if is_due {
       if tried == 0 {
@@ -199,6 +228,7 @@ fn fill_room(edit layout: Layout, first: Int, group_of: [u32], edit is_done: [Bo
   }
 
   proved require layout.is_wired() and is_done.size == layout.stations.values.size
+  proved require 0 <= first < group_of.size
   claim is_fair(old layout, layout, old is_done, is_done)
   claim every at in 0..is_done.size {
     if (at == first or is_done[at]) and not (old is_done)[at] {
@@ -206,6 +236,7 @@ fn fill_room(edit layout: Layout, first: Int, group_of: [u32], edit is_done: [Bo
     }
   }
 
+  claim marks_only(group_of, group_of[first], old is_done, is_done)
   claim if is_blocked { identical(layout, old layout) and is_done == old is_done }
   claim layout.is_built_like(old layout)
   claim every kind: Item { layout.held(kind) == old layout.held(kind) }
@@ -320,6 +351,7 @@ fn find_circle(
     and 0 <= first < is_done.size
     and is_done.size == group_of.size == layout.stations.values.size
   claim if is_due { result.size > 0 }
+  claim marks_only(group_of, group, old is_done, is_done)
   claim every crossing in result { group_of[crossing.junction] == group }
   claim is_ready_circle(layout, result)
   claim every at in 0..is_done.size {

@@ -141,3 +141,8 @@ proof fn packed_junction_can_cross(layout: Layout, group_of: [u32], group: Int, 
     prove is_waiting(layout, id)
   }
 }
+
+spec fn marks_only(group_of: [u32], group: Int, was_done: [Bool], is_done: [Bool]) -> Bool {
+  is_done.size == was_done.size
+    and every at, done in is_done { done == was_done[at] or turns.is_in(group_of, group, at) }
+}
