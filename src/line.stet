@@ -108,6 +108,13 @@ pub spec fn Line.is_arriving(self) -> Bool {
   @items.size > 0 and @position(0) + 1 >= @length * @pace
 }
 
+// Whether each item has moved on by a step, unless it's against the end or the item ahead.
+pub spec fn Line.is_one_step_after(self, before: Line) -> Bool {
+  @items.items() == before.items.items() and every index in 0..@items.size {
+    @position(index) == min(before.position(index) + 1, @limit(index))
+  }
+}
+
 // Moves each item that isn't held up by one step.
 pub fn Line.advance(edit self) {
   claim identical(@items, old @items) and @departures() == old @departures()
@@ -118,9 +125,7 @@ pub fn Line.advance(edit self) {
     @position(@length - 1) == min((old self).position(@length - 1) + 1, @pace)
   }
 
-  claim every index in 0..@items.size {
-    @position(index) == min((old self).position(index) + 1, @limit(index))
-  }
+  claim @is_one_step_after(old self)
 
   proof full_line_packs(self)
   if @lead > 0 {

@@ -43,6 +43,10 @@ pub fn run(edit layout: Layout, edit ledger: Ledger) {
 }
 
 fn move_belts(edit layout: Layout) {
+  claim every at, belt in layout.belts.values {
+    belt.line.is_one_step_after((old layout).belts.values[at].line)
+  }
+
   claim has_moved(old layout, layout)
   claim layout.is_built_like(old layout)
   claim every kind: Item { layout.held(kind) == old layout.held(kind) }
@@ -116,6 +120,29 @@ fn give_out(edit station: Station, edit belts: IdMap<Belt>, edit ledger: Ledger)
   }
 
   claim only_puts_on(old belts, belts, (old station).outputs)
+
+  // A source that's due gives one item to its first belt with room, and then waits out its
+  // interval. If none has room, it stays due.
+  claim if (old station).role is :source(was) {
+    due = (old station).outputs.find_where(
+      id => (old belts).get(id.key()) is some(belt) and belt.line.has_room()
+    )
+    served = if was.ticks_left <= 1 and due is some(at) {
+      some((old station).outputs[at])
+    } else {
+      none
+    }
+
+    station.role is :source(now)
+      and now.item == was.item
+      and now.interval == was.interval
+      and now.ticks_left == (if served is none { max(was.ticks_left - 1, 0) } else { was.interval })
+      and every id: BeltId {
+        arrivals(belts, id) == arrivals(old belts, id) + Int(served == id)
+      }
+      and (served is none or station.outputs.last() == served)
+  }
+
   claim every kind: Item {
     station.held(kind) + on_belts(belts, kind) - ledger.expected(kind)
       == old (station.held(kind) + on_belts(belts, kind) - ledger.expected(kind))
