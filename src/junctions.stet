@@ -7,7 +7,9 @@
 // A circle that goes round uses up no turn for a free place. But its belt has just moved, and may
 // have no item waiting when a place comes, so the junction then keeps the place for it.
 //
-// Junctions are named here by their positions in the layout's list of stations.
+// Junctions are named here by their positions in the layout's list of stations. src/turns.stet has
+// the words that the claims use, and `stet doc src/junctions.stet --code` prints the code without
+// them.
 
 import graph { Graph }
 import ./items { Item }
@@ -52,7 +54,6 @@ pub fn run(edit layout: Layout) {
   groups = full.strongly_connected_components()
   var is_done = List.filled(layout.stations.size(), false)
   spec none_done = is_done
-  proof turns.doing_nothing_is_fair(layout, is_done)
   for group in 0..groups.count {
     invariant is_fair(old layout, layout, none_done, is_done)
     invariant if is_grouped {
@@ -105,18 +106,11 @@ fn run_group(
   if has_circle { keep_turns_if_even(edit layout, members, group_of) }
   proof turns.keeping_turns_is_fair(old layout, layout, is_done)
   spec kept = layout
-  prove if is_due { turns.is_packed(kept, group_of, group) } by {
-    turns.stays_packed(old layout, kept, group_of, group)
-  }
+  prove if is_due { turns.is_packed(kept, group_of, group) }
 
   for tried, junction in members {
-    invariant is_fair(old layout, layout, old is_done, is_done)
     invariant every at in 0..is_done.size {
       (old is_done)[at] or not is_done[at] or has_had_chance(old layout, layout, at)
-    }
-
-    invariant if is_fresh_group(members, group_of, old is_done) {
-      marks_only(group_of, group, old is_done, is_done)
     }
 
     invariant every at in members[..tried] {
@@ -134,12 +128,6 @@ fn run_group(
 
   if not has_circle { return }
   for tried, junction in members {
-    invariant is_fair(old layout, layout, old is_done, is_done)
-    invariant if is_fresh_group(members, group_of, old is_done) {
-      marks_only(group_of, group, old is_done, is_done)
-    }
-
-    invariant every at in members { (old is_done)[at] or has_had_chance(old layout, layout, at) }
     invariant if is_due {
       if tried == 0 {
         identical(layout, kept) and is_done == old is_done
@@ -153,12 +141,11 @@ fn run_group(
     circle = find_circle(layout, junction, group_of, edit is_done)
     if not circle.is_empty() { turn_circle(edit layout, circle) }
     proof going_round_is_fair(before, layout, was_done, is_done, circle)
-    proof turns.chances_add_up(old layout, before, layout, old is_done, was_done, is_done)
+
+    // In a packed group, the very first search finds a circle.
     prove if is_due { turns.has_gone_round(old layout, layout, group_of, group) } by {
       if tried == 0 {
         prove circle.size > 0 and group_of[circle[0].junction] == group
-        prove turns.went_round(before, layout, belts_of(before, circle)[0])
-        prove turns.has_gone_round(before, layout, group_of, group)
       }
 
       turns.has_still_gone_round(
@@ -241,15 +228,11 @@ fn fill_room(edit layout: Layout, first: Int, group_of: [u32], edit is_done: [Bo
   claim layout.is_built_like(old layout)
   claim every kind: Item { layout.held(kind) == old layout.held(kind) }
 
-  proof turns.doing_nothing_is_fair(layout, is_done)
   proof turns.all_are_listed(layout)
   var junction = first
   while not is_done[junction] and group_of[junction] == group_of[first] {
     invariant is_fair(old layout, layout, old is_done, is_done)
     invariant (junction == first and identical(layout, old layout)) or is_done[first]
-    invariant every at in 0..is_done.size {
-      (old is_done)[at] or not is_done[at] or has_had_chance(old layout, layout, at)
-    }
 
     invariant if is_blocked {
       junction == first and identical(layout, old layout) and is_done == old is_done
@@ -260,7 +243,6 @@ fn fill_room(edit layout: Layout, first: Int, group_of: [u32], edit is_done: [Bo
     if layout.stations.values[junction].role is not :junction { return }
     input = pass(edit layout, junction) else return
     is_done[junction] = true
-    proof turns.one_turn_is_fair(before, layout, was_done, is_done, junction)
     proof turns.chances_add_up(old layout, before, layout, old is_done, was_done, is_done)
     proof turns.fair_steps_add_up(old layout, before, layout, old is_done, was_done, is_done)
     junction = junction_at(layout, layout.belt(input).start) else return
@@ -315,6 +297,8 @@ fn pass(edit layout: Layout, junction: Int) -> BeltId? {
   to = try station.outputs.find_where(id => layout.belt(id).line.has_room())
   item = take_from(edit layout, junction, from)
   put_on(edit layout, junction, to, item)
+
+  // Just one belt's end and one belt's start have changed, and both are at this junction.
   proof turns.ends_stay(before, layout)
   prove end_at(before, input) == junction and start_at(before, outputs[to]) == junction
   prove every id: BeltId {
@@ -439,10 +423,6 @@ fn next_on_circle(layout: Layout, junction: Int, group_of: [u32]) -> (Int, Int)?
   }
 
   proof turns.all_are_listed(layout)
-  prove every id in queue { end_at(layout, id) == junction } by {
-    prove turns.is_listed(layout, junction, id)
-  }
-
   for place, input in layout.stations.values[junction].circle_queue() {
     if not layout.belt(input).line.is_waiting() { continue }
     upstream = upstream_on_circle(layout, input, junction, group_of) else continue

@@ -6,8 +6,6 @@ import ./items { Item, Stack, count_in }
 import ./line { Line }
 import ./machine { Machine }
 
-part proofs/layout
-
 // An id is never used again after its belt or station has been dismantled.
 pub type BeltId = distinct u64
 pub type StationId = distinct u64
@@ -219,7 +217,20 @@ pub fn Layout.remove_belt(edit self, id: BeltId) -> List<Item> {
   }
 
   @connect(id, none, none)
+  spec loose = self
   belt = @belts.remove(id.key()) else panic("the caller has checked the id")
+
+  // No queue lists a loose belt, so none is left with one that's gone.
+  prove every other: BeltId {
+    @start_of(other) == loose.start_of(other) and @end_of(other) == loose.end_of(other)
+  }
+
+  prove every other: BeltId {
+    every station: StationId { @lists_rightly(station, other) }
+  } by {
+    prove loose.lists_rightly(station, other)
+  }
+
   belt.line.items.into_list()
 }
 
@@ -253,11 +264,6 @@ pub fn Layout.remove_station(edit self, id: StationId) -> List<Stack> {
     }
 
     @belt(output).start = none
-  }
-
-  prove every belt: BeltId {
-    @start_of(belt)
-      == if (old self).start_of(belt) == id { none } else { (old self).start_of(belt) }
   }
 
   prove every belt: BeltId {

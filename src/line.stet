@@ -127,7 +127,6 @@ pub fn Line.advance(edit self) {
 
   claim @is_one_step_after(old self)
 
-  proof full_line_packs(self)
   if @lead > 0 {
     @lead -= 1
   } else {
@@ -207,9 +206,6 @@ pub fn Line.riders(self) -> List<Rider> {
 
     invariant position
       == @end_position() - @lead - index * @pace - gaps[..next_gap].sum(gap => gap.steps)
-    invariant every at, rider in riders {
-      rider.item == @items[at] and rider.position == @position(at)
-    }
 
     if @gaps.get(next_gap) is some(gap) and gap.item_number == @first_number + index {
       position -= gap.steps
@@ -251,7 +247,6 @@ pub Line is StandIn {
   fn stand_in(self) -> SavedLine {
     claim @matches(result) and result.fits()
 
-    proof items_never_overlap(self)
     SavedLine { length: @length, pace: @pace, riders: @riders() }
   }
 
@@ -265,15 +260,10 @@ pub Line is StandIn {
     for rider in saved.riders {
       spec done = line.items.size
 
-      invariant line.length == saved.length and line.pace == saved.pace
       invariant every at in 0..done {
         saved.riders[at].item == line.items[at] and saved.riders[at].position == line.position(at)
       }
 
-      invariant every at in 0..done { saved.has_place_for(at) }
-
-      prove saved.has_place_for(done)
-        == (not line.is_full() and 0 <= rider.position <= line.limit(done))
       limit = if line.items.is_empty() {
         line.end_position()
       } else {

@@ -103,9 +103,7 @@ fn list_ends(edit ends: Map<BeltId, StationId>, belts: [BeltId], station: Statio
     every id: BeltId { is_listed(old ends, ends, belts, id, station) }
   }
 
-  for done, belt in belts {
-    invariant every id: BeltId { is_listed(old ends, ends, belts[..done], id, station) }
-
+  for belt in belts {
     if ends.has(belt) { return false }
     ends[belt] = station
   }

@@ -29,11 +29,9 @@ pub fn run(edit layout: Layout, edit ledger: Ledger) {
   proof turns.ends_stay(old layout, moved)
   take_all_in(edit layout, edit ledger)
   spec taken = layout
-  proof turns.ends_stay(moved, taken)
   junctions.run(edit layout)
   spec crossed = layout
   give_all_out(edit layout, edit ledger)
-  proof turns.ends_stay(crossed, layout)
   proof phases_surround(old layout, moved, taken, crossed, layout)
   prove every at in 0..layout.stations.values.size {
     if is_junction(old layout, at) { takes_turns(old layout, layout, at) }

@@ -3,7 +3,7 @@
 // Junctions are named by their positions in the layout's list of stations.
 
 import idmap { IdMap }
-import ./layout { Belt, BeltId, Layout, StationId, stays_wired }
+import ./layout { Belt, BeltId, Layout, StationId }
 
 part proofs/turns
 
@@ -200,21 +200,7 @@ pub proof fn backed_up_belts_alternate(
     is_ahead(queue_at(after, junction), second, first)
   }
 
-  queue = queue_at(before, junction)
   all_are_listed(before)
   prove is_listed(before, junction, first) and is_listed(before, junction, second)
-  prove end_at(before, first) == junction and end_at(before, second) == junction
   none_is_listed_twice(before, junction)
-  prove every place in 0..queue.size {
-    if took_turn(before, after, junction, place) and not queue[..place].has(first) {
-      queue[place] != second
-        and if queue[place] == first {
-          is_ahead(queue_at(after, junction), second, first)
-        } else {
-          is_ahead(queue_at(after, junction), first, second)
-        }
-    }
-  } by {
-    order_after_turn(queue, queue_at(after, junction), place, first, second)
-  }
 }

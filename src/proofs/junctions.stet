@@ -57,9 +57,6 @@ proof fn circle_is_full(layout: Layout, circle: [Crossing]) {
   claim turns.is_full_circle(layout, belts)
 
   turns.all_are_listed(layout)
-  prove every at, id in belts { end_at(layout, id) == circle[at].junction } by {
-    prove turns.is_listed(layout, circle[at].junction, id)
-  }
 
   prove every at, crossing in circle { turns.is_junction(layout, crossing.junction) } by {
     prove can_cross(layout, circle[if at == 0 { circle.size - 1 } else { at - 1 }])
@@ -98,15 +95,9 @@ proof fn going_round_is_fair(
   turns.ends_stay(before, after)
   circle_is_full(before, circle)
   prove turns.has_turned(before, after, belts)
-  prove every id in belts { turns.went_round(before, after, id) }
   prove every id in belts {
     was_done[end_at(before, id)] != is_done[end_at(before, id)]
       and was_done[start_at(before, id)] != is_done[start_at(before, id)]
-  }
-
-  prove every at in 0..is_done.size { turns.used_no_turn(before, after, at) }
-  prove every at in 0..is_done.size {
-    if was_done[at] == is_done[at] { is_untouched(before, after, at) }
   }
 }
 
@@ -135,10 +126,7 @@ proof fn packed_junction_can_cross(layout: Layout, group_of: [u32], group: Int, 
   if turns.queue_at(layout, junction)
         .first_where(id => turns.is_inside(layout, group_of, group, id))
       is some(id) {
-    prove turns.is_listed(layout, junction, id)
-    prove is_start_clear(layout, id)
     full_line_packs(layout.belt(id).line)
-    prove is_waiting(layout, id)
   }
 }
 

@@ -93,9 +93,7 @@ proof fn tick_takes_turns(first: Layout, taken: Layout, crossed: Layout, last: L
   claim takes_turns(first, last, at)
 
   turns.all_are_listed(first)
-  prove every id in queue_at(first, at) { end_at(first, id) == at } by {
-    prove turns.is_listed(first, at, id)
-  }
+  prove every id in queue_at(first, at) { end_at(first, id) == at }
 
   if turns.used_no_turn(taken, crossed, at) {
     prove every id: BeltId {
@@ -109,8 +107,6 @@ proof fn tick_takes_turns(first: Layout, taken: Layout, crossed: Layout, last: L
         circle_turns_in_tick(first, taken, crossed, last, circle)
       }
     }
-
-    prove turns.used_no_turn(first, last, at)
   } else {
     prove every place in 0..queue_at(first, at).size {
       if turns.served(taken, crossed, at, place) { takes_turns(first, last, at) }
@@ -129,7 +125,4 @@ proof fn circle_turns_in_tick(
 ) {
   require surrounds(first, taken, crossed, last) and turns.has_turned(taken, crossed, circle)
   claim turns.has_turned(first, last, circle)
-
-  prove every id in circle { is_junction(first, end_at(first, id)) }
-  prove every id in circle { is_junction(first, start_at(first, id)) }
 }

@@ -54,10 +54,7 @@ proof fn one_is_listed(layout: Layout, at: Int, id: BeltId) {
   claim is_listed(layout, at, id)
 
   station = StationId(layout.stations.id_at(at).number())
-  prove station.key() == layout.stations.id_at(at)
   prove layout.lists_rightly(station, id)
-  prove (end_at(layout, id) == at) == (layout.end_of(id) == station)
-  prove (start_at(layout, id) == at) == (layout.start_of(id) == station)
 }
 
 // The part of `is_built_like` that turns depend on.
@@ -82,11 +79,6 @@ pub proof fn ends_stay(before: Layout, after: Layout) {
   require before.is_wired() and after.is_built_like(before)
   claim after.is_wired() and has_same_ends(before, after)
 
-  stays_wired(before, after)
-  prove every id: BeltId {
-    after.start_of(id) == before.start_of(id) and after.end_of(id) == before.end_of(id)
-  }
-
   prove every id: StationId { position_of(after, id) == position_of(before, id) } by {
     station_stays(before, after, id)
   }
@@ -96,7 +88,6 @@ proof fn station_stays(before: Layout, after: Layout, id: StationId) {
   require after.is_built_like(before)
   claim position_of(after, id) == position_of(before, id)
 
-  prove after.stations.has(id.key()) == before.stations.has(id.key())
   prove if before.stations.has(id.key()) {
     after.stations.position_of(id.key()) == before.stations.position_of(id.key())
   }
@@ -145,7 +136,6 @@ pub proof fn fair_steps_add_up(
   }
 
   all_are_listed(a)
-  prove has_same_ends(a, c)
   prove every id: BeltId {
     if went_round(a, b, id) or went_round(b, c, id) { went_round(a, c, id) }
   } by {
@@ -235,8 +225,6 @@ pub proof fn keeping_turns_is_fair(before: Layout, after: Layout, is_done: [Bool
     and is_done.size == before.stations.values.size
     and only_keeps_turns(before, after)
   claim is_fair(before, after, is_done, is_done)
-
-  ends_stay(before, after)
 }
 
 pub spec fn is_only_turn(before: Layout, after: Layout, junction: Int) -> Bool {
@@ -270,43 +258,10 @@ proof fn none_is_listed_twice(layout: Layout, at: Int) {
   }
 
   station = StationId(layout.stations.id_at(at).number())
-  prove station.key() == layout.stations.id_at(at)
   prove every later in 0..queue.size {
     every earlier in 0..later { queue[earlier] != queue[later] }
   } by {
     prove layout.lists_rightly(station, queue[later])
-    prove queue.count_of(queue[later]) <= 1
-    prove queue == queue[..later] + queue[later..]
-    count_of_concat(queue[..later], queue[later..], queue[later])
-    prove queue[later..].count_of(queue[later]) >= 1
-    prove queue[..later].count_of(queue[earlier]) >= 1
-  }
-}
-
-proof fn order_after_turn(
-  queue: [BeltId],
-  after: [BeltId],
-  place: Int,
-  first: BeltId,
-  second: BeltId,
-) {
-  require every later in 0..queue.size {
-    every earlier in 0..later { queue[earlier] != queue[later] }
-  }
-
-  require 0 <= place < queue.size and after == queue[..place] + queue[place + 1..] + [queue[place]]
-  require is_ahead(queue, first, second) and not queue[..place].has(first)
-  claim queue[place] != second
-  claim if queue[place] == first {
-    is_ahead(after, second, first)
-  } else {
-    is_ahead(after, first, second)
-  }
-
-  if queue.find(first) is some(earlier) and queue.find(second) is some(later) {
-    prove place <= earlier < later
-    prove after[later - 1] == second
-    prove after[if place == earlier { queue.size - 1 } else { earlier - 1 }] == first
   }
 }
 
@@ -317,11 +272,6 @@ pub proof fn stays_packed(before: Layout, after: Layout, group_of: [u32], group:
   claim is_packed(after, group_of, group)
 
   ends_stay(before, after)
-  prove every id: BeltId {
-    is_inside(after, group_of, group, id) == is_inside(before, group_of, group, id)
-  }
-
-  prove every at in 0..group_of.size { queue_at(after, at) == queue_at(before, at) }
 }
 
 pub proof fn has_still_gone_round(
@@ -339,7 +289,6 @@ pub proof fn has_still_gone_round(
   claim has_gone_round(a, c, group_of, group)
 
   fair_steps_add_up(a, b, c, done_a, done_b, done_c)
-  prove has_same_ends(a, b)
 }
 
 // A junction that has had its chance in one step has had it in the two together.
@@ -357,8 +306,6 @@ pub proof fn chances_add_up(
       has_had_chance(a, c, at)
     }
   } by {
-    prove goes_on(a, b) and goes_on(b, c)
-    prove done_b[at] or is_untouched(a, b, at)
     chance_is_kept(a, b, c, at)
   }
 }
@@ -370,14 +317,6 @@ proof fn chance_is_kept(a: Layout, b: Layout, c: Layout, at: Int) {
 
   if not has_had_chance(a, b, at) {
     all_are_listed(a)
-    prove every id in queue_at(a, at) { is_end_untouched(a, b, id) } by {
-      prove is_listed(a, at, id)
-    }
-
-    prove every id: BeltId {
-      if start_at(a, id) == at and has_room(a, id) { start_at(b, id) == at and has_room(b, id) }
-    }
-
-    prove any id in queue_at(b, at) { is_waiting(b, id) }
+    prove every id in queue_at(a, at) { is_end_untouched(a, b, id) }
   }
 }
