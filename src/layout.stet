@@ -189,6 +189,16 @@ pub fn Layout.connect(edit self, id: BeltId, start: StationId?, end: StationId?)
   proved require @is_wired()
   claim @is_wired()
 
+  // A belt that's new to a station waits behind all those that were there.
+  claim if start is some(station) and was.start != start {
+    @outputs_of(station) == old @outputs_of(station) + [id]
+  }
+
+  claim if end is some(station) and was.end != end {
+    @inputs_of(station) == old @inputs_of(station) + [id]
+      and @circle_queue_of(station) == old @circle_queue_of(station) + [id]
+  }
+
   // A turn is kept at one junction, and doesn't follow the belt to another.
   claim @belt(id).keeps_turn == (was.keeps_turn and was.end == end)
   claim @belt(id).start == start and @belt(id).end == end and identical(@belt(id).line, was.line)

@@ -95,3 +95,16 @@ test "a change that makes no sense is refused" {
   expect factory.dismantle_belt(belt) fails :unknown_belt(_)
   expect factory.add_belt(mine, depot, 1, 1) fails :unknown_station(_)
 }
+
+test "a belt can't be moved to an end that it couldn't be laid at" {
+  var factory = Factory.new()
+  (mine, depot, gone) = (factory.add_source(ore, 1), factory.add_sink(), factory.add_junction())
+  belt = factory.add_belt(mine, depot, 1, 1)
+  _ = factory.dismantle_station(gone)
+  expect factory.reconnect(belt, depot, none) fails :gives_no_items(_)
+  expect factory.reconnect(belt, none, mine) fails :takes_no_items(_)
+  expect factory.reconnect(belt, gone, none) fails :unknown_station(_)
+  expect factory.reconnect(belt, none, gone) fails :unknown_station(_)
+  _ = factory.dismantle_belt(belt)
+  expect factory.reconnect(belt, none, none) fails :unknown_belt(_)
+}

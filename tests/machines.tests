@@ -68,5 +68,10 @@ test "a machine that's emptied partway through a batch returns its ingredients" 
 test "a recipe is refused if it repeats an ingredient, or isn't for a machine" {
   var factory = Factory.new()
   expect factory.add_machine(recipe([(ore, 1), (ore, 2)], [], 1)) fails :repeated_ingredient(_)
+  furnace = factory.add_machine(smelting())
+  expect factory.set_recipe(
+    furnace,
+    recipe([(ore, 1), (coal, 1), (ore, 2)], [], 1),
+  ) fails :repeated_ingredient(_)
   expect factory.set_recipe(factory.add_sink(), smelting()) fails :not_a_machine(_)
 }

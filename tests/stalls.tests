@@ -158,3 +158,61 @@ test "a slow machine or belt downstream isn't lasting" {
   factory.reconnect(belt, pit, factory.add_sink())
   expect stall_of(edit factory, pit) == passing(chain, :draining(belt))
 }
+
+test "a machine that's waiting to unload is stopped for good if an ingredient can't come" {
+  var factory = Factory.new()
+  mill = factory.add_machine(recipe([(ore, 1)], [(sand, 1)], 1))
+  supply = factory.add_belt(factory.add_source(ore, 10), mill, 1, 1)
+  factory.advance(15)
+  factory.reconnect(supply, none, mill)
+  _ = factory.add_belt(mill, factory.add_sink(), 5, 2)
+
+  // It has made two batches, so it's blocked until the next tick.
+  expect factory.machine_state(mill).unsent.size == 2
+  expect factory.why_idle(mill)
+    == lasting([:short(mill, ore), :upstream(supply)], :loose_start(supply))
+}
+
+test "an ingredient is on its way only if the machine has room for all that's ahead of it" {
+  ahead = each(4, 5)
+  var factory = Factory.new()
+  furnace = factory.add_machine(smelting())
+  belt = factory.add_belt(factory.add_source(ore, 1), furnace, 20, 1)
+  factory.advance(u32(ahead))
+  factory.reconnect(belt, factory.add_source(coal, 1), furnace)
+  factory.advance(1)
+  stall = factory.why_idle(furnace) else panic("nothing has arrived")
+  expect stall.cause == if ahead == 4 { :on_its_way(belt, coal) } else { :surplus(belt, ore) }
+  factory.advance(100)
+  expect factory.totals(iron).made == if ahead == 4 { 2 } else { 0 }
+}
+
+test "a product that a stopped machine still holds is on its way" {
+  var factory = Factory.new()
+  mill = factory.add_machine(recipe([(ore, 1)], [(sand, 1)], 1))
+  kiln = factory.add_machine(recipe([(sand, 1)], [], 5))
+  supply = factory.add_belt(factory.add_source(ore, 100), mill, 1, 1)
+  factory.advance(10)
+  _ = factory.dismantle_belt(supply)
+  belt = factory.add_belt(mill, kiln, 3, 2)
+  expect factory.why_idle(kiln)
+    == passing([:short(kiln, sand), :upstream(belt)], :busy_machine(mill))
+  expect stall_of(edit factory, kiln)?.cause == :no_supplier(mill, ore)
+}
+
+test "a source of something else is no supplier" {
+  var factory = Factory.new()
+  stove = factory.add_machine(recipe([(coal, 1)], [], 1))
+  _ = factory.add_belt(factory.add_source(each(ore, sand), 1), stove, 3, 2)
+  expect factory.why_idle(stove) == lasting([:short(stove, coal)], :no_supplier(stove, coal))
+}
+
+test "a blockage isn't lasting while the machine downstream has room for one more" {
+  var factory = Factory.new()
+  pit = factory.add_machine(recipe([], [(coal, 1)], 1))
+  furnace = factory.add_machine(smelting())
+  belt = factory.add_belt(pit, furnace, 1, 50)
+  factory.advance(60)
+  expect factory.why_idle(pit) == passing([:blocked(pit), :downstream(belt)], :draining(belt))
+  expect stall_of(edit factory, pit)?.cause == :no_supplier(furnace, ore)
+}
