@@ -72,6 +72,10 @@ export fn Factory.save(self) -> List<u8> {
 
 // Restores a saved factory, with the same ids. It goes on exactly as the original would have.
 export fn Factory.load(save: [u8]) -> Factory fails Problem {
+  claim if succeeds {
+    every kind: Item { result.unaccounted(kind) == 0 }
+  }
+
   Saved { layout, ledger } = saving.decode(save) else fail :damaged_save
   Factory { layout, ledger }
 }

@@ -5,8 +5,8 @@
 
 import bytes { Bytes }
 import crc
-import ./items { Item }
-import ./layout { BeltId, Layout, Station, StationId }
+import ./items { Item, count_in }
+import ./layout { BeltId, Layout, Station, StationId, on_belts }
 import ./ledger { Ledger, Totals }
 
 pub data Saved is Bytes { layout: Layout, ledger: Ledger }
@@ -23,7 +23,10 @@ pub fn encode(saved: Saved) -> List<u8> {
 }
 
 pub fn decode(save: [u8]) -> Saved? {
-  claim if result is some(saved) { saved.layout.is_wired() }
+  claim if result is some(saved) {
+    saved.layout.is_wired()
+      and every kind: Item { saved.layout.held(kind) == saved.ledger.expected(kind) }
+  }
 
   body = try save.slice(0, save.size - checksum_size)
   if save.le32(body.size) != crc.crc32(0, body) { return none }
@@ -126,8 +129,14 @@ fn is_sound_station(station: Station) -> Bool {
     and station.counts.all((_, count) => 0 <= count <= max_count)
 }
 
+spec fn count_for(counts: Map<Item, i128>, kind: Item) -> Int { counts.get(kind) else 0 }
+
 // Whether the ledger accounts for exactly the items that are in the factory.
 fn is_balanced(layout: Layout, ledger: Ledger) -> Bool {
+  claim if result {
+    every kind: Item { layout.held(kind) == ledger.expected(kind) }
+  }
+
   var missing = Map<Item, i128>()
   for item, totals in ledger.totals {
     Totals { supplied, made, used, sunk, returned } = totals
@@ -138,13 +147,41 @@ fn is_balanced(layout: Layout, ledger: Ledger) -> Bool {
     missing[item] = i128(supplied) + made - used - sunk - returned
   }
 
-  for belt in layout.belts.values {
-    for item in belt.line.items { missing.get_or_insert(item, 0) -= 1 }
+  for done, belt in layout.belts.values {
+    invariant every kind: Item {
+      count_for(missing, kind)
+        == ledger.expected(kind) - layout.belts.values[..done].sum(other => other.line.held(kind))
+    }
+
+    spec before = missing
+    for at, item in belt.line.items {
+      invariant every kind: Item {
+        count_for(missing, kind)
+          == count_for(before, kind) - belt.line.items.items()[..at].count(other => other == kind)
+      }
+
+      missing.get_or_insert(item, 0) -= 1
+    }
   }
 
-  for station in layout.stations.values {
+  for done, station in layout.stations.values {
+    invariant every kind: Item {
+      count_for(missing, kind)
+        == ledger.expected(kind)
+          - on_belts(layout.belts, kind)
+          - layout.stations.values[..done].sum(other => other.held(kind))
+    }
+
     :machine(machine) = station.role else continue
-    for stack in machine.contents() { missing.get_or_insert(stack.item, 0) -= stack.count }
+    spec before = missing
+    contents = machine.contents()
+    for at, stack in contents {
+      invariant every kind: Item {
+        count_for(missing, kind) == count_for(before, kind) - count_in(contents[..at], kind)
+      }
+
+      missing.get_or_insert(stack.item, 0) -= stack.count
+    }
   }
 
   missing.all((_, count) => count == 0)

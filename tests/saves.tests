@@ -1,9 +1,10 @@
 import bytes
 import crc
 import ../belts { Factory }
-import ../src/layout { StationId }
+import ../src/layout { Source, StationId }
+import ../src/ledger { Totals }
 import ../src/saving { Saved }
-import ./helpers { coal, feed, ore, smelting }
+import ./helpers { coal, feed, ore, sand, smelting }
 import ./player { Player }
 
 test "a loaded factory goes on exactly as the original does" (seed: u64) {
@@ -82,6 +83,24 @@ test "a save is refused if its items don't add up or its ends don't match" {
     2 => saved.layout.stations.at(merge).inputs.push(saved.layout.stations.at(merge).inputs[0])
     3 => saved.layout.stations.at(merge).circle_turns = saved.layout.stations.at(merge).outputs
     else => saved.layout.stations.at(merge).role = :sink
+  }
+
+  expect Factory.load(saving.encode(saved)) fails :damaged_save
+}
+
+test "a save is refused if it has extra items, an impossible count or an impossible source" {
+  var saved = saving.decode(sample_save()) else panic("it was just saved")
+  (merge, mine) = (saved.layout.stations.id_at(0), saved.layout.stations.id_at(2))
+  too_many = (1 << 62) + 1
+  match each(0..7) {
+    0 => saved.ledger.of(ore).supplied -= 1
+    1 => saved.ledger.totals[sand] = Totals { supplied: too_many, sunk: too_many }
+    2 => saved.ledger.totals[sand] = Totals { supplied: -1, sunk: -1 }
+    3 => saved.layout.stations.at(mine).counts[ore] = too_many
+    4 => saved.layout.stations.at(mine).counts[ore] = -1
+    5 => saved.layout.stations.at(mine).role =
+      :source(Source { item: ore, interval: 1, ticks_left: 2 })
+    else => saved.layout.stations.at(merge).role = :source(Source { item: ore, interval: 1 })
   }
 
   expect Factory.load(saving.encode(saved)) fails :damaged_save
