@@ -3,7 +3,7 @@
 import ./src/items { Item, Stack, count_in }
 import ./src/layout { BeltId, Layout, Source, StationId, Ticks }
 import ./src/ledger { Ledger, Totals }
-import ./src/line { Length, Line, Pace, Rider }
+import ./src/line { Length, Line, Pace, Rider, items_never_overlap }
 import ./src/machine { Machine, Recipe }
 import ./src/saving { Saved }
 import ./src/tick
@@ -180,7 +180,16 @@ export fn Factory.advance(edit self, ticks: u32) {
 
 // Returns the items on a belt and where they are, starting from its end.
 export fn Factory.items_on(self, belt: BeltId) -> List<Rider> fails Problem {
+  // The game is never told to draw an item off its belt, or on top of another.
+  claim if succeeds {
+    line = @layout.belt(belt).line
+    result.size == line.items.size
+      and every rider in result { 0 <= rider.position <= line.length * line.pace }
+      and every at in 1..result.size { result[at].position + line.pace <= result[at - 1].position }
+  }
+
   @check_belt(belt)
+  proof items_never_overlap(@layout.belt(belt).line)
   @layout.belt(belt).line.riders()
 }
 
