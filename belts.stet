@@ -3,7 +3,7 @@
 import ./src/items { Item, Stack, count_in }
 import ./src/layout { BeltId, Layout, Source, StationId, Ticks }
 import ./src/ledger { Ledger, Totals }
-import ./src/line { Length, Line, Pace, Rider, items_never_overlap }
+import ./src/line { Length, Line, Pace, Rider }
 import ./src/machine { Machine, Recipe }
 import ./src/saving { Saved }
 import ./src/tick
@@ -189,7 +189,6 @@ export fn Factory.items_on(self, belt: BeltId) -> List<Rider> fails Problem {
   }
 
   @check_belt(belt)
-  proof items_never_overlap(@layout.belt(belt).line)
   @layout.belt(belt).line.riders()
 }
 

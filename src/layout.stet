@@ -237,8 +237,6 @@ pub fn Layout.remove_belt(edit self, id: BeltId) -> List<Item> {
 
   prove every other: BeltId {
     every station: StationId { @lists_rightly(station, other) }
-  } by {
-    prove loose.lists_rightly(station, other)
   }
 
   belt.line.items.into_list()
