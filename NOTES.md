@@ -22,6 +22,7 @@
 - A junction's item goes to the output that was served longest ago, among those with room, unless a full circle is making the room by its own movement. Sources' and machines' belts take turns in the same way, and a newly connected belt goes last.
 - A full circle that nothing leaves moves at the speed of its slowest belt. It only goes round in a tick when none of its junctions passes an item into free room, so while items leave, its belts may be as slow as rule 4 allows.
 - Full circles that share a junction take turns there to go round, apart from their turns for free places. A loop through a machine isn't a circle, and can deadlock.
+- A source that has no room supplies in the first tick that it has some, and counts its next interval from then. It doesn't make up for the lost time.
 - A machine stocks up to two batches of each ingredient, including the batch that it's working on. It takes only the first item of a belt, so an item that it can't take holds up those behind.
 - A machine starts no batch while more than one batch's products are waiting to leave. They leave in the recipe's order, on any of its belts, with no sorting.
 - A recipe may have no ingredients or no products, but can't list an ingredient twice. Setting a recipe always empties the machine, even if it's the same one.
