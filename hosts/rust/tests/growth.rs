@@ -90,3 +90,62 @@ fn a_trace_of_machines_that_take_from_one_bus_and_unload_onto_it() -> Outcome {
     assert_eq!(stall.cause, Cause::NoSupplier { machine: furnace, item: ORE });
     Ok(())
 }
+
+struct Dice(u64);
+
+impl Dice {
+    fn below(&mut self, limit: usize) -> usize {
+        self.0 = self.0.wrapping_mul(6364136223846793005).wrapping_add(1442695040888963407);
+        (self.0 >> 33) as usize % limit
+    }
+
+    fn recipe(&mut self) -> Recipe {
+        let lists: [&[Item]; 4] = [&[IRON], &[IRON, ORE], &[ORE], &[]];
+        recipe(lists[self.below(3)], lists[self.below(4)])
+    }
+}
+
+/// Builds a row of copies of one random cell, as a player does with a blueprint. A cell's belts
+/// lead among its own stations, the last cell's, and a few that all the cells share. Also returns
+/// the shared machine, and those at the row's ends.
+fn row_of_cells(seed: u64) -> Outcome<(Factory, [StationId; 3])> {
+    let mut dice = Dice(seed);
+    let mut factory = Factory::new()?;
+    let shared = [factory.add_machine(&dice.recipe())?, factory.add_junction()?];
+    let (work, has_mine) = (dice.recipe(), dice.below(3) == 0);
+    let add_cell = |factory: &mut Factory| -> Outcome<[StationId; 3]> {
+        let cell = [factory.add_machine(&work)?, factory.add_junction()?, factory.add_junction()?];
+        if has_mine {
+            let mine = factory.add_source(ORE, 1)?;
+            join(factory, mine, cell[1])?;
+        }
+        Ok(cell)
+    };
+
+    let belts: Vec<_> = (0..3 + dice.below(6)).map(|_| (dice.below(8), dice.below(8))).collect();
+    let first = add_cell(&mut factory)?;
+    let mut last = first;
+    for _ in 0..1500 {
+        let cell = add_cell(&mut factory)?;
+        let stations = [&cell[..], &last, &shared].concat();
+        for &(start, end) in &belts {
+            join(&mut factory, stations[start], stations[end])?;
+        }
+        last = cell;
+    }
+
+    factory.advance(dice.below(2) as u32 * 12)?;
+    Ok((factory, [shared[0], first[0], last[0]]))
+}
+
+#[test]
+fn a_trace_of_any_row_of_cells() -> Outcome {
+    for seed in 0..300 {
+        let (mut factory, machines) = row_of_cells(seed)?;
+        for machine in machines {
+            expect_quick_trace(&format!("a trace with seed {seed}"), &mut factory, machine)?;
+        }
+    }
+
+    Ok(())
+}
