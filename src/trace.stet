@@ -66,22 +66,28 @@ fn follow_hope(layout: Layout, hopeful: Hopes, machine: StationId) -> Trail {
 }
 
 // Goes from one stopped machine to the next, each time by a need that will never be met.
+//
+// Many of them may share a bus, so a search leaves out what earlier ones have covered. It only goes
+// over that again if there's no new lead.
 fn follow_fault(layout: Layout, hopeful: Hopes, first: StationId) -> Trail {
   var questions = List<Question>(), machine = first
-  var passed = Set<StationId>(), sighted = Set.of([first])
+  var passed = Set<StationId>(), seen = Set<Question>(), barren = Set<Question>()
   while not passed.has(machine) {
     passed.add(machine)
     need = parts(layout, :works(machine)).first_where(need => not hopeful.has(need))
       else panic("a machine with no hope has a need with none")
 
-    visits = search(layout, need)
-    culprit = choose_culprit(layout, visits, passed, sighted) else {
-      rest = without_culprit(layout, need)
-      return Trail { questions: questions + rest.questions, cause: rest.cause }
+    var visits = search(layout, need, edit seen)
+    var found = find_new_lead(layout, visits, passed, edit barren)
+    if found is none {
+      seen = Set()
+      visits = search(layout, need, edit seen)
+      found = find_last_resort(layout, visits, passed)
     }
 
-    for visit in visits {
-      if visit.question is :works(other) { sighted.add(other) }
+    culprit = found else {
+      rest = without_culprit(layout, need)
+      return Trail { questions: questions + rest.questions, cause: rest.cause }
     }
 
     questions.append(route_to(visits, culprit))
@@ -101,9 +107,11 @@ fn parts(layout: Layout, question: Question) -> List<Question> {
   }
 }
 
-// Lists what a question depends on, nearest first, as far as the next machines.
-fn search(layout: Layout, first: Question) -> List<Visit> {
-  var visits: List<Visit> = [Visit { question: first, from: 0 }], seen = Set.of([first]), at = 0
+// Lists what a question depends on, nearest first, as far as the next machines. It leaves out those
+// that have been seen, and adds the others to them.
+fn search(layout: Layout, first: Question, edit seen: Set<Question>) -> List<Visit> {
+  var visits: List<Visit> = [Visit { question: first, from: 0 }], at = 0
+  seen.add(first)
   while at < visits.size {
     if visits[at].question is not :works(_) {
       for question in parts(layout, visits[at].question) {
@@ -131,26 +139,32 @@ fn route_to(visits: [Visit], last: Int) -> List<Question> {
 
 // Every way of meeting the need is stopped, so this picks the one that was most likely meant to
 // work. A line to another machine comes before a loose belt, which may just be unfinished.
-// Machines that an earlier search has sighted come last, or a chain would tour all those that share
-// a line before it admitted to a deadlock.
-fn choose_culprit(
+// Machines that an earlier search has seen aren't among these visits, or a chain would tour all
+// those that share a line before it admitted to a deadlock.
+fn find_new_lead(
   layout: Layout,
   visits: [Visit],
   passed: Set<StationId>,
-  sighted: Set<StationId>,
+  edit barren: Set<Question>,
 ) -> Int? {
-  visits.find_where(visit => is_clogged_supply(layout, visit.question))
-    else visits.find_where(visit => visit.question is :works(machine) and not sighted.has(machine))
-    else visits.find_where(visit => is_dead_end(layout, visit.question))
+  visits.find_where(visit => is_clogged_supply(layout, visit.question, edit barren))
+    else visits.find_where(visit => visit.question is :works(machine) and not passed.has(machine))
+}
+
+// Failing a dead end or a deadlock, this picks the farthest machine. On a bus that's the one at its
+// head, where the nearest would lead through all the others.
+fn find_last_resort(layout: Layout, visits: [Visit], passed: Set<StationId>) -> Int? {
+  visits.find_where(visit => is_dead_end(layout, visit.question))
     else visits.find_where(visit => visit.question is :works(machine) and passed.has(machine))
-    else visits.find_where(visit => visit.question is :works(_))
+    else visits.find_last_where(visit => visit.question is :works(_))
 }
 
 // A belt that's backed up with one ingredient is only to blame for the lack of another if that
-// could have come along it.
-fn is_clogged_supply(layout: Layout, question: Question) -> Bool {
+// could have come along it. A trace ends at the first such belt, so the earlier searches, which are
+// kept in `barren`, found no supply.
+fn is_clogged_supply(layout: Layout, question: Question, edit barren: Set<Question>) -> Bool {
   :delivers(belt, item) = question else return false
-  is_clog(layout, question) and search(layout, :brings(belt, item)).any(visit => {
+  is_clog(layout, question) and search(layout, :brings(belt, item), edit barren).any(visit => {
     visit.question is :works(_)
       or (answer(layout, visit.question) is :settled(cause) and not cause.is_lasting())
   })

@@ -128,6 +128,26 @@ test "machines that share a line are a deadlock with a short chain" {
   expect stall.cause == :deadlock(machines[0]) and stall.chain.size == 6
 }
 
+test "a shortage on a bus is traced to its head, and not through every machine on it" {
+  var factory = Factory.new()
+  furnace = factory.add_machine(recipe([(ore, 1)], [(iron, 1)], 1))
+  forges = List.filled_by(9, _ => factory.add_machine(recipe([(iron, 1)], [(iron, 1)], 1)))
+  var bus = furnace
+  for forge in forges {
+    (split, merge) = (factory.add_junction(), factory.add_junction())
+    for (start, end) in [(bus, split), (split, forge), (split, merge), (forge, merge)] {
+      _ = factory.add_belt(start, end, 1, 1)
+    }
+
+    bus = merge
+  }
+
+  stall = stall_of(edit factory, forges[8]) else panic("it has no iron")
+  expect stall.cause == :no_supplier(furnace, ore)
+  expect stall.chain.filter(link => link is :short(_, _))
+    == [:short(forges[8], iron), :short(forges[7], iron), :short(furnace, ore)]
+}
+
 test "a machine that feeds itself is traced to its outside supply" {
   var factory = Factory.new()
   breeder = factory.add_machine(recipe([(ore, 1)], [(ore, 2)], 1))
