@@ -91,6 +91,30 @@ fn a_trace_of_machines_that_take_from_one_bus_and_unload_onto_it() -> Outcome {
     Ok(())
 }
 
+fn expect_quick_ticks(what: &str, factory: &mut Factory) -> Outcome {
+    expect_cost(what, 3, factory, |factory| Ok(factory.advance(2)?))
+}
+
+/// Takes and makes so much at once that all its belts can be busy in every tick.
+fn warehouse() -> Recipe {
+    let plenty = vec![Amount { item: ORE, count: 1_000_000 }];
+    Recipe { ingredients: plenty.clone(), products: plenty, ticks: 1 }
+}
+
+#[test]
+fn a_tick_of_a_machine_that_many_belts_feed() -> Outcome {
+    let mut factory = Factory::new()?;
+    let machine = factory.add_machine(&warehouse())?;
+    for _ in 0..20_000 {
+        let mine = factory.add_source(ORE, 1)?;
+        join(&mut factory, mine, machine)?;
+    }
+
+    factory.advance(2)?;
+    assert_eq!(factory.machine_state(machine)?.stock[0].count, 20_000);
+    expect_quick_ticks("two ticks", &mut factory)
+}
+
 struct Dice(u64);
 
 impl Dice {
