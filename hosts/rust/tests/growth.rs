@@ -115,6 +115,45 @@ fn a_tick_of_a_machine_that_many_belts_feed() -> Outcome {
     expect_quick_ticks("two ticks", &mut factory)
 }
 
+#[test]
+fn a_tick_of_any_station_with_many_belts() -> Outcome {
+    let mut slow = vec![];
+    for kind in ["source", "sink", "junction", "machine"] {
+        for (has_inputs, has_outputs) in [(true, false), (false, true), (true, true)] {
+            let mut factory = Factory::new()?;
+            let hub = match kind {
+                "source" if !has_inputs => factory.add_source(ORE, 1)?,
+                "sink" if !has_outputs => factory.add_sink()?,
+                "junction" => factory.add_junction()?,
+                "machine" if has_inputs => factory.add_machine(&warehouse())?,
+                "machine" => factory.add_machine(&Recipe { ingredients: vec![], ..warehouse() })?,
+                _ => continue,
+            };
+
+            // The loose belts soon have nothing to do, so the station has to pass over them.
+            for _ in 0..20_000 {
+                if has_inputs {
+                    let mine = factory.add_source(ORE, 1)?;
+                    join(&mut factory, mine, hub)?;
+                    factory.add_belt(None, Some(hub), 1, 1)?;
+                }
+                if has_outputs {
+                    let depot = factory.add_sink()?;
+                    join(&mut factory, hub, depot)?;
+                    factory.add_belt(Some(hub), None, 1, 1)?;
+                }
+            }
+
+            factory.advance(2)?;
+            let what = format!("a {kind} (inputs: {has_inputs}, outputs: {has_outputs})");
+            slow.extend(expect_quick_ticks(&what, &mut factory).err());
+        }
+    }
+
+    assert!(slow.is_empty(), "{slow:#?}");
+    Ok(())
+}
+
 struct Dice(u64);
 
 impl Dice {
