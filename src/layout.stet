@@ -140,6 +140,24 @@ pub fn end_turn(edit queue: [BeltId], place: Int) {
   queue[place..].rotate_left(1)
 }
 
+// Does the same for several belts, in one pass. They have to be listed in the queue's order.
+pub fn end_turns(edit queue: [BeltId], served: [BeltId]) {
+  claim has_same_ids(queue, old queue)
+
+  var moved = 0
+  for at in 0..queue.size {
+    invariant 0 <= moved <= min(at, served.size) and queue[at..] == (old queue)[at..]
+    invariant every id: BeltId {
+      queue[..at - moved].count_of(id) + served[..moved].count_of(id)
+        == (old queue)[..at].count_of(id)
+    }
+
+    if served.get(moved) == queue[at] { moved += 1 } else { queue[at - moved] = queue[at] }
+  }
+
+  queue[queue.size - moved..].copy_from(served[..moved])
+}
+
 // Whether a free place goes to this belt, if it's first in the queue. A full belt's next item is
 // at most one item's length from the end, so the place isn't kept for long.
 pub fn Belt.wants_turn(self) -> Bool { @line.is_waiting() or (@keeps_turn and @line.is_full()) }

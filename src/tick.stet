@@ -3,7 +3,9 @@
 import idmap { IdMap }
 import ./items { Item }
 import ./junctions
-import ./layout { Belt, BeltId, Layout, Station, end_turn, has_same_belts, has_same_ids, on_belts }
+import ./layout {
+  Belt, BeltId, Layout, Station, end_turn, end_turns, has_same_belts, has_same_ids, on_belts,
+}
 import ./ledger { Ledger }
 import ./machine { Machine }
 import ./turns {
@@ -170,16 +172,16 @@ fn load(edit machine: Machine, edit inputs: [BeltId], edit belts: IdMap<Belt>) {
     machine.held(kind) + on_belts(belts, kind) == old (machine.held(kind) + on_belts(belts, kind))
   }
 
-  var place = 0
-  for _ in 0..inputs.size {
-    edit line = belts.at(inputs[place].key()).line
+  var served = List<BeltId>()
+  for input in inputs {
+    edit line = belts.at(input.key()).line
     if line.is_waiting() and machine.accept(line.items[0]) {
       _ = line.remove_first()
-      end_turn(edit inputs, place)
-    } else {
-      place += 1
+      served.push(input)
     }
   }
+
+  end_turns(edit inputs, served)
 }
 
 // Puts a product on each of a machine's belts that has room, in the order of their turns.
@@ -190,15 +192,15 @@ fn unload(edit machine: Machine, edit outputs: [BeltId], edit belts: IdMap<Belt>
     machine.held(kind) + on_belts(belts, kind) == old (machine.held(kind) + on_belts(belts, kind))
   }
 
-  var place = 0
-  for _ in 0..outputs.size {
-    if machine.tray.is_empty() { return }
-    edit line = belts.at(outputs[place].key()).line
+  var served = List<BeltId>()
+  for output in outputs {
+    if machine.tray.is_empty() { break }
+    edit line = belts.at(output.key()).line
     if line.has_room() {
       line.put(machine.remove_product())
-      end_turn(edit outputs, place)
-    } else {
-      place += 1
+      served.push(output)
     }
   }
+
+  end_turns(edit outputs, served)
 }
