@@ -284,7 +284,7 @@ fn pass(edit layout: Layout, junction: Int) -> BeltId? {
   }
 
   // A belt that has had its place can't hold on to the next.
-  claim if result is some(served) { not is_kept_for(layout, served) }
+  claim if result is some(served) { not layout.belt(served).keeps_turn }
   claim layout.is_built_like(old layout)
   claim every kind: Item { layout.held(kind) == old layout.held(kind) }
 
