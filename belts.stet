@@ -175,6 +175,8 @@ export fn Factory.dismantle_station(edit self, station: StationId) -> List<Stack
 
 // Runs the factory for some ticks.
 export fn Factory.advance(edit self, ticks: u32) {
+  claim tick.run.calls.size == ticks
+
   for _ in 0..ticks { tick.run(edit @layout, edit @ledger) }
 }
 

@@ -18,6 +18,13 @@ part proofs/tick
 pub fn run(edit layout: Layout, edit ledger: Ledger) {
   proved require layout.is_wired()
   claim layout.is_wired()
+
+  // No part of a tick is skipped or repeated, so what each part claims happens in every tick.
+  claim move_belts.calls.size == 1
+    and take_all_in.calls.size == 1
+    and junctions.run.calls.size == 1
+    and give_all_out.calls.size == 1
+
   claim every at in 0..layout.stations.values.size {
     if is_junction(old layout, at) { takes_turns(old layout, layout, at) }
   }
