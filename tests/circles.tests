@@ -1,7 +1,7 @@
 import ../belts { Factory }
 import ../src/items { Item }
 import ../src/layout { BeltId, StationId }
-import ./helpers { coal, count_at, feed, load_of, ore, positions, sand }
+import ./helpers { coal, count_at, feed, load_of, ore, positions, recipe, sand }
 
 // Lays a belt that's packed with `load`, with the first item waiting at the end.
 fn packed(edit factory: Factory, load: [Item], pace: u16) -> BeltId {
@@ -147,4 +147,27 @@ test "a full circle drains through an exit" {
   _ = factory.add_belt(close_circle(edit factory, belts), depot, 1, 2)
   factory.advance(40)
   expect count_at(factory, depot, ore) == 3
+}
+
+// NOTES.md asks the owner about this. If the belts simply alternated, one could get every free
+// place, and those that join it would starve.
+test "two full circles take turns for free places apart from their turns to go round" {
+  var factory = Factory.new()
+  (merge, split) = (factory.add_junction(), factory.add_junction())
+  _ = factory.add_belt(merge, split, 2, 2)
+  belts = [factory.add_belt(split, merge, 3, 2), factory.add_belt(split, merge, 3, 2)]
+  _ = factory.add_belt(factory.add_source(ore, 1), split, 2, 1)
+  _ = factory.add_belt(split, factory.add_machine(recipe([(ore, 1)], [], 5)), 2, 2)
+  factory.advance(2000)
+
+  var served = List<Int>()
+  while served.size < 24 {
+    before = belts.map(belt => positions(factory, belt)[0])
+    factory.advance(1)
+    for at, belt in belts {
+      if positions(factory, belt)[0] < before[at] { served.push(at) }
+    }
+  }
+
+  expect served == List.filled_by(24, at => [1, 0, 0, 1][at % 4])
 }
