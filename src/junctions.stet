@@ -377,6 +377,8 @@ fn find_circle(
 
     is_done[junction] = true
     proof turns.all_are_listed(layout)
+
+    // In a packed group every junction has a circle's belt waiting, so the search can go on.
     prove if is_due {
       any id in layout.stations.values[junction].circle_queue() {
         is_waiting(layout, id) and turns.is_inside(layout, group_of, group, id)
