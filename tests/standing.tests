@@ -1,14 +1,16 @@
 // Loops whose exits keep taking items, so that the belts far behind them get few free places.
 
+import random { Rng }
 import ../belts { Factory }
 import ../src/layout { BeltId, StationId }
 import ../src/line { Rider }
 import ./helpers { count_at, iron, recipe }
 
-// `belts` has only those that run between the junctions.
+// `belts` has only those that run between the junctions, which all have one length.
 data Ring {
   factory: Factory,
   junctions: List<StationId>,
+  length: u32,
   belts: List<BeltId> = [],
   furnaces: List<StationId> = [],
   sinks: List<StationId> = [],
@@ -18,13 +20,13 @@ data Ring {
 fn Ring.new(paces: [u16], length: u32 = 4) -> Ring {
   var factory = Factory.new()
   junctions = paces.map(_ => factory.add_junction())
-  var ring = Ring { factory, junctions }
-  for at, pace in paces { ring.add_belt(at, (at + 1) % paces.size, length, pace) }
+  var ring = Ring { factory, junctions, length }
+  for at, pace in paces { ring.add_belt(at, (at + 1) % paces.size, pace) }
   ring
 }
 
-fn Ring.add_belt(edit self, start: Int, end: Int, length: u32, pace: u16) {
-  @belts.push(@factory.add_belt(@junctions[start], @junctions[end], length, pace))
+fn Ring.add_belt(edit self, start: Int, end: Int, pace: u16) {
+  @belts.push(@factory.add_belt(@junctions[start], @junctions[end], @length, pace))
 }
 
 fn Ring.add_furnace(edit self, junction: Int, ticks: u32 = 4, pace: u16 = 4) {
@@ -120,4 +122,37 @@ test "a loop whose belts never stand for long loses nothing at its exit" {
   set_time_limit(120s)
   var ring = settled(fours(5), [(4, 4)])
   expect ring.watch() == Sighting { longest_stand: 55, sunk: [5625] }
+}
+
+// Builds a loop of any size, paces and lengths, with furnaces and exits anywhere. Also returns its
+// slowest pace.
+fn any_ring(edit rng: Rng) -> (Ring, Int) {
+  (size, slowest, is_even) = (1 + rng.below(14), 1 + rng.below(5), rng.below(2) == 0)
+  var paces = List.filled_by(size, _ => u16(if is_even { slowest } else { 1 + rng.below(slowest) }))
+  paces[rng.below(size)] = u16(slowest)
+  var ring = Ring(paces, length: u32(1 + rng.below(3)))
+  for _ in 0..2 * size + rng.below(40) {
+    ring.add_furnace(rng.below(size), u32(1 + rng.below(8)), u16(1 + rng.below(4)))
+  }
+
+  for _ in 0..1 + rng.below(3) { ring.add_exit(rng.below(size), u16(1 + rng.below(6))) }
+  (ring, slowest)
+}
+
+test "while a loop stays full, no belt stands for more than 32 times its slowest pace" (seed: u64) {
+  set_time_limit(120s)
+  var rng = random.new(seed)
+  var (ring, slowest) = any_ring(edit rng)
+  var stands = ring.belts.map(_ => 0), before = ring.riders()
+  for _ in 0..120 * slowest {
+    ring.factory.advance(1)
+    after = ring.riders()
+    is_full = after.all(riders => riders.size == ring.length)
+    for at, edit stand in stands {
+      stand = if is_full and has_stood(before[at], after[at]) { stand + 1 } else { 0 }
+      expect stand <= 32 * slowest
+    }
+
+    before = after
+  }
 }
