@@ -2,7 +2,6 @@
 
 ## Open questions
 - **Should a slow full circle hold up a fast line that crosses it?** If a fast belt joins and a fast exit leaves at the same junction of a full circle with one pace, strict turns give the line one item for each of the circle's. So a circle of pace 60 cuts a line of pace 1 to 100 items in 6,000 ticks. Turns on a loop are to be strict, so that's what happens. With different paces on the circle, the line is only held up after the circle has gone round.
-- **Is a long stand on a loop with a busy exit still "moving"?** While an exit takes every item, a full loop never has to go round, and each belt moves only for its share of the free places. With 12 furnaces on a loop of pace 4 and a lab of 4 ticks, the first belt moves by one item in 8,192 ticks. Each further furnace doubles that, so with 20 it didn't move at all in 216,000 ticks, which is an hour at 60 a second. That follows from strict turns, so it stands. To go round as well, it would have to carry items past an exit that has room, and the furnaces would make less.
 - **Should a furnace with a tiny share be told that its wait isn't lasting?** Shares halve at each junction, with a slow exit too. Of 30 furnaces on one loop, about half made nothing in 216,000 ticks, and `why_idle` said that the wait would pass. It will, but maybe not in the player's lifetime. Equal shares would need junctions that don't take strict turns. Or `why_idle` could have a new cause for a belt that's crowded out.
 - **May two full circles that meet at a junction each be served twice in a row?** They alternate for free places, and separately for going round, so a player can see A, A, B, B. Simple alternation could give one circle every free place, and starve the belts that join the other.
 
@@ -10,7 +9,7 @@
 1. Items appear or vanish only through sources, recipes and sinks.
 2. A belt or a machine that I dismantle gives me back everything in it.
 3. Two backed-up belts entering a junction take strict turns for its free places. A full circle that goes round takes none.
-4. A full circular belt keeps moving. On a loop with no shortcuts, a full belt waits at most the loop's slowest pace, multiplied by the number of belts that end at each of its junctions, to move by an item. Circles that share a junction have no stated limit.
+4. A full circular belt keeps moving. While a circle stays full and shares no junction with another, none of its belts stands for more than 32 times its slowest pace, however many belts join it or leave it. Full circles that share a junction have no limit, but their exits are never shut off.
 5. Items on a belt never overlap or overtake, and never stand still with room ahead.
 6. When I'm told that a machine is stopped for good, it is, and the chain leads from it to the reason.
 7. A game that I save and load goes on exactly as it would have.
@@ -18,11 +17,13 @@
 9. A blocked machine whose wait is called not lasting either works again, or is in time called stopped for good.
 
 ## Other rules
-- Turns at a junction are among the belts that have an item waiting, so a slow belt doesn't hold up a fast one. The only exception is the next rule.
+- Turns at a junction are among the belts that have an item waiting, so a slow belt doesn't hold up a fast one. The only exceptions are the next rule, and a circle that's overdue.
 - A junction keeps a free place for a belt whose turn it is, while its next item comes to the end, if the belt has gone round since it last took one, or been on a full circle whose belts all have one pace. That takes at most the belt's pace in ticks. Full circles that share a junction must all have that one pace. A belt whose circle has just been broken may still have that one place kept. Otherwise none is kept for a belt that's on no circle.
 - A junction passes at most one item a tick, however many belts it has. So it limits them only if they bring more than that between them.
 - A junction's item goes to the output that was served longest ago, among those with room, unless a full circle is making the room by its own movement. Sources' and machines' belts take turns in the same way, and a newly connected belt goes last.
-- A full circle that nothing leaves moves at the speed of its slowest belt. It only goes round in a tick when none of its junctions passes an item into free room, so while items leave, its belts may be as slow as rule 4 allows.
+- A full circle that nothing leaves moves at the speed of its slowest belt. Unless it's overdue, it only goes round in a tick when none of its junctions passes an item into free room.
+- A full circle is overdue once one of its belts has stood for 30 times its slowest pace, even if it wasn't full all that time. Its junctions then pass nothing until its belts have closed up, which takes at most that pace, and it goes round by one item, even if its exits have room. A belt stands in a tick if none of its items changes position.
+- Full circles that share junctions are overdue together, by the slowest pace of them all. All their junctions wait for all their belts, and the circles whose turn it is go round. A belt that was left standing then counts its 30 paces afresh, unless its circle comes to share no junction.
 - Full circles that share a junction take turns there to go round, apart from their turns for free places. A loop through a machine isn't a circle, and can deadlock.
 - A source that has no room supplies in the first tick that it has some, and counts its next interval from then. It doesn't make up for the lost time.
 - A machine stocks up to two batches of each ingredient, including the batch that it's working on. It takes only the first item of a belt, so an item that it can't take holds up those behind.

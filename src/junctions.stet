@@ -7,6 +7,9 @@
 // A circle that goes round uses up no turn for a free place. But its belt has just moved, and may
 // have no item waiting when a place comes, so the junction then keeps the place for it.
 //
+// Exits that keep taking items would never let a circle go round, and its far belts get few free
+// places. So once one has stood for too long, the junctions fill no room until it has gone round.
+//
 // Junctions are named here by their positions in the layout's list of stations. src/turns.stet has
 // the words that the claims use, and `stet doc src/junctions.stet --code` prints the code without
 // them.
@@ -21,6 +24,9 @@ import ./turns {
 }
 
 part proofs/junctions
+
+// How many times its slowest pace a circle lets one of its belts stand.
+const paces_to_stand = 30
 
 // A junction on a circle, with the place in its circle queue of the belt that it's to take from.
 type Crossing { junction: Int, place: Int }
@@ -72,7 +78,8 @@ pub fn run(edit layout: Layout) {
   }
 }
 
-// Fills the free room at a group's junctions, and then moves its full circles round.
+// Fills the free room at a group's junctions, and then moves its full circles round. If they're
+// overdue, it leaves the room, and waits for all their belts to close up.
 fn run_group(
   edit layout: Layout,
   members: [u32],
@@ -103,10 +110,39 @@ fn run_group(
   claim layout.is_built_like(old layout)
   claim every kind: Item { layout.held(kind) == old layout.held(kind) }
 
-  if has_circle { keep_turns_if_even(edit layout, members, group_of) }
-  proof turns.keeping_turns_is_fair(old layout, layout, is_done)
-  spec kept = layout
-  prove if is_due { turns.is_packed(kept, group_of, group) }
+  if not has_circle {
+    fill_group(edit layout, members, group_of, edit is_done)
+    return
+  }
+
+  belts = belts_on_circles(layout, members, group_of)
+  keep_turns_if_even(edit layout, belts)
+  if is_overdue(layout, belts, is_lone: belts.size == members.size) {
+    if not belts.all(id => layout.belt(id).line.is_start_clear()) { return }
+    excuse_stands(edit layout, belts)
+  } else {
+    fill_group(edit layout, members, group_of, edit is_done)
+  }
+
+  turn_group(edit layout, members, group_of, edit is_done)
+}
+
+fn fill_group(edit layout: Layout, members: [u32], group_of: [u32], edit is_done: [Bool]) {
+  spec group = Int(group_of[members[0]])
+  spec is_fresh = is_fresh_group(members, group_of, old is_done)
+  spec is_blocked = is_fresh and turns.is_packed(old layout, group_of, group)
+
+  proved require layout.is_wired() and is_done.size == group_of.size == layout.stations.values.size
+  proved require members.size > 0 and every junction in members { junction < group_of.size }
+  claim is_fair(old layout, layout, old is_done, is_done)
+  claim if is_fresh { marks_only(group_of, group, old is_done, is_done) }
+  claim every junction in members {
+    (old is_done)[junction] or has_had_chance(old layout, layout, junction)
+  }
+
+  claim if is_blocked { identical(layout, old layout) and is_done == old is_done }
+  claim layout.is_built_like(old layout)
+  claim every kind: Item { layout.held(kind) == old layout.held(kind) }
 
   for tried, junction in members {
     invariant every at in 0..is_done.size {
@@ -117,7 +153,7 @@ fn run_group(
       (old is_done)[at] or has_had_chance(old layout, layout, at)
     }
 
-    invariant if is_due { identical(layout, kept) and is_done == old is_done }
+    invariant if is_blocked { identical(layout, old layout) and is_done == old is_done }
 
     spec before = layout
     spec was_done = is_done
@@ -125,12 +161,28 @@ fn run_group(
     proof turns.chances_add_up(old layout, before, layout, old is_done, was_done, is_done)
     proof turns.fair_steps_add_up(old layout, before, layout, old is_done, was_done, is_done)
   }
+}
 
-  if not has_circle { return }
+fn turn_group(edit layout: Layout, members: [u32], group_of: [u32], edit is_done: [Bool]) {
+  spec group = Int(group_of[members[0]])
+  spec is_fresh = is_fresh_group(members, group_of, old is_done)
+  spec is_due = is_fresh and turns.is_packed(old layout, group_of, group)
+
+  proved require layout.is_wired() and is_done.size == group_of.size == layout.stations.values.size
+  proved require members.size > 0 and every junction in members { junction < group_of.size }
+  claim is_fair(old layout, layout, old is_done, is_done)
+  claim if every junction in members { group_of[junction] == group } {
+    marks_only(group_of, group, old is_done, is_done)
+  }
+
+  claim if is_due { turns.has_gone_round(old layout, layout, group_of, group) }
+  claim layout.is_built_like(old layout)
+  claim every kind: Item { layout.held(kind) == old layout.held(kind) }
+
   for tried, junction in members {
     invariant if is_due {
       if tried == 0 {
-        identical(layout, kept) and is_done == old is_done
+        identical(layout, old layout) and is_done == old is_done
       } else {
         turns.has_gone_round(old layout, layout, group_of, group)
       }
@@ -180,13 +232,7 @@ fn junction_at(layout: Layout, end: StationId?) -> Int? {
   if layout.stations.values[position].role is :junction { position } else { none }
 }
 
-// On a full circle with one pace, turns are strict however fast the free places come. With several
-// paces that would hold the fast belts to the speed of the slowest.
-fn keep_turns_if_even(edit layout: Layout, members: [u32], group_of: [u32]) {
-  claim turns.only_keeps_turns(old layout, layout)
-  claim layout.is_built_like(old layout)
-  claim every kind: Item { layout.held(kind) == old layout.held(kind) }
-
+fn belts_on_circles(layout: Layout, members: [u32], group_of: [u32]) -> List<BeltId> {
   var belts = List<BeltId>()
   for junction in members {
     for input in layout.stations.values[junction].inputs {
@@ -194,9 +240,41 @@ fn keep_turns_if_even(edit layout: Layout, members: [u32], group_of: [u32]) {
     }
   }
 
+  belts
+}
+
+// On a full circle with one pace, turns are strict however fast the free places come. With several
+// paces that would hold the fast belts to the speed of the slowest.
+fn keep_turns_if_even(edit layout: Layout, belts: [BeltId]) {
+  claim turns.only_keeps_turns(old layout, layout)
+  claim layout.is_built_like(old layout)
+  claim every kind: Item { layout.held(kind) == old layout.held(kind) }
+
   pace = layout.belt(belts[0]).line.pace
   if belts.any(id => layout.belt(id).line.pace != pace) { return }
   for id in belts { layout.belt(id).keeps_turn = true }
+}
+
+// Whether one of the belts on a group's circles had stood for too long when this tick began.
+//
+// Circles that share a junction take turns, so the one that goes round may not be the one that has
+// stood. Its belts then count afresh, or the exits would be shut for as long as any was waiting.
+fn is_overdue(layout: Layout, belts: [BeltId], is_lone: Bool) -> Bool {
+  var slowest = 0, longest = 0
+  for id in belts {
+    belt = layout.belt(id)
+    slowest = max(slowest, belt.line.pace)
+    longest = max(longest, belt.stood_ticks - if is_lone { 0 } else { belt.excused_ticks })
+  }
+
+  longest > paces_to_stand * slowest
+}
+
+fn excuse_stands(edit layout: Layout, belts: [BeltId]) {
+  for id in belts {
+    edit belt = layout.belt(id)
+    belt.excused_ticks = belt.stood_ticks
+  }
 }
 
 // Returns the junction at the start of a junction's input, if that belt is on a full circle.

@@ -21,6 +21,10 @@ pub data Belt {
   // Whether the junction at its end keeps a free place for it, if its turn comes before its next
   // item does. A full circle sets this, and taking a free place clears it.
   keeps_turn: Bool = false,
+  // The ticks in a row in which none of its items has moved. It includes the one that's under way.
+  stood_ticks: Int = 0,
+  // How many of those had passed when its junctions last waited for their circles to go round.
+  excused_ticks: Int = 0,
 }
 
 // A source holds nothing. Its item comes into being when a belt takes it.
@@ -156,6 +160,12 @@ pub fn end_turns(edit queue: [BeltId], served: [BeltId]) {
   }
 
   queue[queue.size - moved..].copy_from(served[..moved])
+}
+
+// Moves a belt's items by a step, or counts a tick of standing if none can move.
+pub fn Belt.advance(edit self) {
+  if @line.is_standing() { @stood_ticks += 1 } else { (@stood_ticks, @excused_ticks) = (0, 0) }
+  @line.advance()
 }
 
 // Whether a free place goes to this belt, if it's first in the queue. A full belt's next item is

@@ -103,6 +103,9 @@ pub fn Line.is_waiting(self) -> Bool {
   @lead == 0 and not @items.is_empty()
 }
 
+// Whether every item is against the end or the item ahead.
+pub fn Line.is_standing(self) -> Bool { @lead == 0 and @gaps.is_empty() }
+
 // Whether an item has reached the end, or is one step from it.
 pub spec fn Line.is_arriving(self) -> Bool {
   @items.size > 0 and @position(0) + 1 >= @length * @pace

@@ -6,7 +6,7 @@
 import bytes { Bytes }
 import crc
 import ./items { Item, count_in }
-import ./layout { BeltId, Layout, Station, StationId, on_belts }
+import ./layout { Belt, BeltId, Layout, Station, StationId, on_belts }
 import ./ledger { Ledger, Totals }
 
 pub data Saved is Bytes { layout: Layout, ledger: Ledger }
@@ -32,6 +32,7 @@ pub fn decode(save: [u8]) -> Saved? {
   if save.le32(body.size) != crc.crc32(0, body) { return none }
   saved = try bytes.try_decode<Saved>(body)
   is_sound = has_matching_ends(saved.layout)
+    and saved.layout.belts.values.all(is_sound_belt)
     and saved.layout.stations.values.all(is_sound_station)
     and is_balanced(saved.layout, saved.ledger)
 
@@ -113,6 +114,8 @@ fn list_ends(edit ends: Map<BeltId, StationId>, belts: [BeltId], station: Statio
 
   true
 }
+
+fn is_sound_belt(belt: Belt) -> Bool { 0 <= belt.excused_ticks <= belt.stood_ticks <= max_count }
 
 fn is_sound_station(station: Station) -> Bool {
   is_sound_role = match station.role {

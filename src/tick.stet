@@ -58,7 +58,7 @@ fn move_belts(edit layout: Layout) {
   claim layout.is_built_like(old layout)
   claim every kind: Item { layout.held(kind) == old layout.held(kind) }
 
-  layout.belts.each((_, edit belt) => belt.line.advance())
+  layout.belts.each((_, edit belt) => belt.advance())
 }
 
 fn take_all_in(edit layout: Layout, edit ledger: Ledger) {

@@ -189,11 +189,11 @@ fn Works.longest_waits(edit self, ticks: Int) -> List<Int> {
   longest
 }
 
-test "where the exit takes every item, a belt waits twice as long for each furnace ahead of it" {
+test "where the exit takes every item, a belt's wait doubles with each furnace up to 32 paces" {
   set_time_limit(120s)
   var works = settled(List.filled(13, u16(4)), 4)
   expect works.belts[..12].all(belt => positions(works.factory, belt).size == 10)
-  expect works.longest_waits(17_000)[..12] == List.filled_by(12, at => 8192 >> at)
+  expect works.longest_waits(17_000)[..12] == List.filled_by(12, at => min(8192 >> at, 128))
 }
 
 // Builds a loop with any paces, and furnaces anywhere. Also returns its paces, and how many

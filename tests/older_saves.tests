@@ -2,6 +2,7 @@
 
 import ../belts { Factory }
 import ../src/layout { BeltId, StationId }
+import ../src/saving
 import ./helpers { coal, count_at, feed, iron, ore, recipe, sand, slag }
 
 // These are workshop() as the first version saved it, before and after carry_on.
@@ -56,6 +57,13 @@ fn Workshop.carry_on(edit self) {
   @factory.advance(500)
 }
 
+// Saves a factory without the times that older versions didn't keep.
+fn untimed_save(factory: Factory) -> List<u8> {
+  var saved = saving.decode(factory.save()) else panic("it was just saved")
+  saved.layout.belts.each((_, edit belt) => { (belt.stood_ticks, belt.excused_ticks) = (0, 0) })
+  saving.encode(saved)
+}
+
 test "a save from the first version has all that was in its factory" {
   built = workshop()
   loaded = Factory.load(first_workshop)
@@ -67,13 +75,13 @@ test "a save from the first version has all that was in its factory" {
   expect loaded.totals(coal).returned == 4 and loaded.totals(sand).returned > 0
 
   // This covers what the calls don't show, such as turns and a source's time.
-  expect loaded.save() == built.factory.save()
+  expect loaded.save() == untimed_save(built.factory)
 }
 
 test "a save from the first version goes on as it did in that version" {
   var works = Workshop { ..workshop(), factory: Factory.load(first_workshop) }
   works.carry_on()
-  expect works.factory.save() == Factory.load(first_workshop_later).save()
+  expect untimed_save(works.factory) == Factory.load(first_workshop_later).save()
 }
 
 test "what was dismantled before an older save stays unknown" {
@@ -95,5 +103,5 @@ fn crossing_circles() -> Factory {
 }
 
 test "a save from the second version has its circles' turns" {
-  expect Factory.load(second_circles).save() == crossing_circles().save()
+  expect Factory.load(second_circles).save() == untimed_save(crossing_circles())
 }

@@ -88,6 +88,13 @@ test "a save is refused if its items don't add up or its ends don't match" {
   expect Factory.load(saving.encode(saved)) fails :damaged_save
 }
 
+test "a save is refused if a belt has stood for an impossible time" {
+  var saved = saving.decode(sample_save()) else panic("it was just saved")
+  edit belt = saved.layout.belts.at(saved.layout.belts.id_at(0))
+  (belt.stood_ticks, belt.excused_ticks) = each((-1, 0), (5, -1), (5, 6), ((1 << 62) + 1, 0))
+  expect Factory.load(saving.encode(saved)) fails :damaged_save
+}
+
 test "a save is refused if it has extra items, an impossible count or an impossible source" {
   var saved = saving.decode(sample_save()) else panic("it was just saved")
   (merge, mine) = (saved.layout.stations.id_at(0), saved.layout.stations.id_at(2))
