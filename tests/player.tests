@@ -22,6 +22,9 @@ pub data Track {
   end_since: Int,
   round_since: Int? = none,
   keeps_turn: Bool = false,
+  // The last tick in which it moved, and the last in which its circles were made to go round.
+  moved_at: Int = 0,
+  excused_at: Int = 0,
 }
 
 pub data Player {
@@ -80,6 +83,16 @@ pub fn Player.with_loop(seed: u64) -> Player {
     player.lay_belt(junctions[player.rng.below(junctions.size)], lab, player.up_to(4))
   }
 
+  player
+}
+
+// Builds such a loop with a fast exit, and so many sources that its belts get very few places.
+pub fn Player.with_crowded_loop(seed: u64) -> Player {
+  var player = Player.with_loop(seed)
+  junctions = player.stations.filter((_, plan) => plan is :junction).keys()
+  source = player.add_station(:source(kinds[0], 1))
+  for _ in 0..12 { player.lay_belt(source, junctions[player.rng.below(junctions.size)], 1) }
+  player.lay_belt(junctions[0], player.add_station(:sink), 1)
   player
 }
 

@@ -15,6 +15,9 @@ data Move {
   track: Track,
   waiting: Item?,
   was_full: Bool,
+  has_stood: Bool,
+  // Whether all its items were against the end or the one ahead, when they had taken their step.
+  was_closed_up: Bool,
   left: Item?,
   // Whether an item could have entered, given what left.
   had_room: Bool,
@@ -52,6 +55,15 @@ test "random loops keep the rules on every tick" (seed: u64) {
   }
 }
 
+test "random crowded loops keep the rules on every tick" (seed: u64) {
+  set_time_limit(120s)
+  var player = Player.with_crowded_loop(seed)
+  for tick in 0..300 {
+    if tick >= 200 and player.rng.below(20) == 0 { player.change() }
+    _ = watch_tick(edit player)
+  }
+}
+
 fn watch_tick(edit player: Player) -> List<Move> {
   before = copy player.factory
   player.factory.advance(1)
@@ -63,6 +75,11 @@ fn watch_tick(edit player: Player) -> List<Move> {
   for move in moves {
     if is_on_even_circle(player, moves, move) { player.belts[move.id].keeps_turn = true }
   }
+
+  overdue = moves
+    .filter(move => is_overdue(player, moves, move))
+    .map(move => joined_circles(player, moves, move))
+  for circles in overdue { check_overdue(edit player, moves, circles) }
 
   for id, plan in player.stations {
     inputs = moves.filter(move => move.track.end == id).sorted_by(move => move.track.end_since)
@@ -78,7 +95,10 @@ fn watch_tick(edit player: Player) -> List<Move> {
         expect inputs.all(move => move.left == move.waiting)
         counted = singles(inputs.filter_map(move => move.left))
       }
-      :junction => check_junction(player, moves, inputs, outputs)
+      :junction => {
+        is_held = overdue.any(circles => circles.any(move => move.track.end == id))
+        check_junction(player, moves, inputs, outputs, is_held)
+      }
       :machine(recipe) => {
         after = player.factory.machine_state(id)
         counted = check_machine(recipe, before.machine_state(id), after, inputs, outputs)
@@ -102,6 +122,7 @@ fn watch_tick(edit player: Player) -> List<Move> {
   for move in moves.sorted_by(move => move.track.start_since) {
     now = player.now()
     if move.entered is not none { player.belts[move.id].start_since = now }
+    if not move.has_stood { player.belts[move.id].moved_at = player.tick }
   }
 
   moves
@@ -109,6 +130,7 @@ fn watch_tick(edit player: Player) -> List<Move> {
 
 fn watch_belt(id: BeltId, track: Track, take riders: List<Rider>, after: [Rider]) -> Move {
   end = track.length * track.pace
+  has_stood = after == riders and after.all(rider => rider.position > 0)
   var limit = end
   for edit rider in riders {
     rider.position = min(rider.position + 1, limit)
@@ -117,6 +139,7 @@ fn watch_belt(id: BeltId, track: Track, take riders: List<Rider>, after: [Rider]
 
   waiting = riders.first_where(rider => rider.position == end)?.item
   was_full = riders.size == track.length
+  was_closed_up = every at, rider in riders { rider.position == end - at * track.pace }
   entered = after.first_where(rider => rider.position == 0)?.item
   has_left = after.size - Int(entered is not none) < riders.size
   if has_left {
@@ -136,6 +159,8 @@ fn watch_belt(id: BeltId, track: Track, take riders: List<Rider>, after: [Rider]
     track,
     waiting,
     was_full,
+    has_stood,
+    was_closed_up,
     left: if has_left { waiting } else { none },
     had_room,
     entered,
@@ -152,15 +177,37 @@ fn check_source(item: Item, is_due: Bool, outputs: [Move]) -> List<Stack> {
   singles(outputs.filter_map(move => move.entered))
 }
 
-// The belts are in the order of their turns.
-fn check_junction(player: Player, moves: [Move], inputs: [Move], outputs: [Move]) {
+// Whether this belt had stood for so long that its circles had to go round.
+fn is_overdue(player: Player, moves: [Move], move: Move) -> Bool {
+  if player.tick - 1 - move.track.moved_at < 30 * move.track.pace { return false }
+  circles = joined_circles(player, moves, move)
+  slowest = circles.map(other => other.track.pace).max() else return false
+  is_shared = circles.any(a => circles.any(b => a.id != b.id and a.track.end == b.track.end))
+  since = max(move.track.moved_at, if is_shared { move.track.excused_at } else { 0 })
+  player.tick - 1 - since >= 30 * slowest
+}
+
+// Nothing crosses the junctions until all the belts have closed up, and then a circle goes round.
+fn check_overdue(edit player: Player, moves: [Move], circles: [Move]) {
+  is_ready = circles.all(move => move.was_closed_up)
+  crossed = moves.filter(
+    move => move.left is not none and circles.any(other => other.track.end == move.track.end)
+  )
+  expect crossed.is_empty() != is_ready and crossed.all(move => went_round(player, moves, move))
+  if is_ready {
+    for move in circles { player.belts[move.id].excused_at = player.tick }
+  }
+}
+
+// The belts are in the order of their turns. A junction that's held may leave its room unfilled.
+fn check_junction(player: Player, moves: [Move], inputs: [Move], outputs: [Move], is_held: Bool) {
   passed = inputs.filter_map(move => move.left)
   expect passed.size <= 1 and passed == outputs.filter_map(move => move.entered)
 
   due_in = inputs.first_where(move => move.waiting is not none or player.belts[move.id].keeps_turn)
     else return
   due_out = outputs.first_where(move => move.had_room)
-  if due_in.waiting is not none { expect passed.is_empty() == (due_out is none) }
+  if due_in.waiting is not none and not is_held { expect passed.is_empty() == (due_out is none) }
   from = inputs.first_where(move => move.left is not none) else return
   to = outputs.first_where(move => move.entered is not none) else return
 
@@ -175,7 +222,7 @@ fn check_junction(player: Player, moves: [Move], inputs: [Move], outputs: [Move]
     }
   }
 
-  if due_in.waiting is not none and due_out is some(due) and due.id != to.id {
+  if due_in.waiting is not none and due_out is some(due) and due.id != to.id and not is_held {
     expect is_on_full_circle(player, moves, due)
   }
 }
@@ -203,10 +250,15 @@ fn is_on_full_circle(player: Player, moves: [Move], first: Move) -> Bool {
 
 // Whether a belt is on a full circle, and all the full circles that are joined to it have its pace.
 fn is_on_even_circle(player: Player, moves: [Move], first: Move) -> Bool {
-  is_on_full_circle(player, moves, first) and moves.all(other => {
-    other.track.pace == first.track.pace
-      or not (leads_to(player, moves, first, other) and leads_to(player, moves, other, first))
-  })
+  is_on_full_circle(player, moves, first)
+    and joined_circles(player, moves, first).all(other => other.track.pace == first.track.pace)
+}
+
+// Returns the belts of the full circles that a belt is on, and of those that are joined to them.
+fn joined_circles(player: Player, moves: [Move], first: Move) -> List<Move> {
+  moves.filter(
+    other => leads_to(player, moves, first, other) and leads_to(player, moves, other, first)
+  )
 }
 
 // Whether full belts lead from one to another through junctions.
