@@ -2,6 +2,7 @@ import ../belts { Factory }
 import ../src/items { Item }
 import ../src/layout { BeltId, StationId }
 import ../src/machine { Amount, Recipe }
+import ../src/saving
 
 pub const ore = Item(1)
 pub const coal = Item(2)
@@ -19,6 +20,13 @@ pub fn count_at(factory: Factory, station: StationId, item: Item) -> Int {
 
 pub fn load_of(factory: Factory, belt: BeltId) -> List<Item> {
   factory.items_on(belt).map(rider => rider.item)
+}
+
+// Saves a factory without the times that older versions didn't keep.
+pub fn untimed_save(factory: Factory) -> List<u8> {
+  var saved = saving.decode(factory.save()) else panic("it was just saved")
+  saved.layout.belts.each((_, edit belt) => { (belt.stood_ticks, belt.excused_ticks) = (0, 0) })
+  saving.encode(saved)
 }
 
 // Builds a source that never runs short, with a belt from it to `end`.

@@ -2,8 +2,7 @@
 
 import ../belts { Factory }
 import ../src/layout { BeltId, StationId }
-import ../src/saving
-import ./helpers { coal, count_at, feed, iron, ore, recipe, sand, slag }
+import ./helpers { coal, count_at, feed, iron, ore, recipe, sand, slag, untimed_save }
 
 // These are workshop() as the first version saved it, before and after carry_on.
 const first_workshop: [u8] = embed "first_version_workshop.save"
@@ -55,13 +54,6 @@ fn Workshop.carry_on(edit self) {
   _ = feed(edit @factory, coal, @factory.add_sink())
   @factory.reconnect(@belts[0], @mine, @depot)
   @factory.advance(500)
-}
-
-// Saves a factory without the times that older versions didn't keep.
-fn untimed_save(factory: Factory) -> List<u8> {
-  var saved = saving.decode(factory.save()) else panic("it was just saved")
-  saved.layout.belts.each((_, edit belt) => { (belt.stood_ticks, belt.excused_ticks) = (0, 0) })
-  saving.encode(saved)
 }
 
 test "a save from the first version has all that was in its factory" {

@@ -91,7 +91,10 @@ pub fn Player.with_crowded_loop(seed: u64) -> Player {
   var player = Player.with_loop(seed)
   junctions = player.stations.filter((_, plan) => plan is :junction).keys()
   source = player.add_station(:source(kinds[0], 1))
-  for _ in 0..12 { player.lay_belt(source, junctions[player.rng.below(junctions.size)], 1) }
+  for _ in 0..12 {
+    player.lay_belt(source, junctions[player.rng.below(junctions.size)], 1)
+  }
+
   player.lay_belt(junctions[0], player.add_station(:sink), 1)
   player
 }

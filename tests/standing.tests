@@ -4,7 +4,7 @@ import random { Rng }
 import ../belts { Factory }
 import ../src/layout { BeltId, StationId }
 import ../src/line { Rider }
-import ./helpers { count_at, iron, recipe }
+import ./helpers { count_at, iron, recipe, untimed_save }
 
 // `belts` has only those that run between the junctions, which all have one length.
 data Ring {
@@ -155,4 +155,100 @@ test "while a loop stays full, no belt stands for more than 32 times its slowest
 
     before = after
   }
+}
+
+// This is settled(fours(21), [(20, 4)]) as the second version saved it, with its first belt stuck.
+const second_version_save: [u8] = embed "second_version_long_loop.save"
+
+// Runs on until the first belt moves, and returns how long it stood until then.
+fn Ring.first_stand(edit self) -> Int {
+  var stand = 0
+  loop {
+    before = @factory.items_on(@belts[0])
+    @factory.advance(1)
+    if not has_stood(before, @factory.items_on(@belts[0])) { return stand }
+    stand += 1
+    expect stand < 10_000
+  }
+}
+
+test "a belt that's standing in an older save is counted from the loading" {
+  var ring = Ring { ..Ring(fours(21)), factory: Factory.load(second_version_save) }
+  expect 120 <= ring.first_stand() <= 124
+}
+
+test "a circle goes round as soon as it's full, if one of its belts has already stood too long" {
+  var ring = settled(fours(21), [(20, 4)])
+  ring.factory.reconnect(ring.belts[20], ring.junctions[20], none)
+  ring.factory.advance(u32(each(1000..1004)))
+  ring.factory.reconnect(ring.belts[20], ring.junctions[20], ring.junctions[0])
+  expect ring.first_stand() <= 4
+}
+
+test "a circle that was passed over goes round at once when it's left alone" {
+  var ring = settled(fours(21), [(20, 4)])
+
+  // This takes turns with the first belt, and the next turn is its own.
+  ring.add_belt(0, 1, 4)
+  ring.factory.advance(20_000)
+  _ = ring.first_stand()
+  ring.factory.advance(140)
+  _ = ring.factory.dismantle_belt(ring.belts[21])
+  expect ring.first_stand() <= 4
+}
+
+// Returns what the first sink would take if no circle were ever overdue. Every 100 ticks, which is
+// less than 30 paces of 4, the belts forget how long they've stood.
+fn Ring.unhindered(self, ticks: Int) -> Int {
+  var twin = copy self
+  for _ in 0..ticks / 100 {
+    twin.factory = Factory.load(untimed_save(twin.factory))
+    twin.factory.advance(100)
+  }
+
+  twin.sunk()[0] - @sunk()[0]
+}
+
+test "a loop takes turns to go round with a small circle at one of its junctions" {
+  set_time_limit(120s)
+  var ring = Ring(fours(21))
+  junction = each(0, 10, 20)
+  ring.add_belt(junction, junction, each(1, 4))
+  for at in 0..20 { ring.add_furnace(at) }
+  ring.add_exit(20)
+  ring.factory.advance(2000)
+  most = ring.unhindered(2400)
+  seen = ring.watch(2400)
+  expect seen.longest_stand <= 2 * 128 and seen.sunk[0] * 100 >= most * 95
+}
+
+test "the exit of a busy belt that 40 circles share stays open while they take turns" {
+  set_time_limit(120s)
+  var ring = Ring(fours(2))
+  for _ in 1..40 { ring.add_belt(1, 0, 4) }
+  for _ in 0..40 { ring.add_furnace(0) }
+  ring.add_furnace(1)
+  ring.factory.advance(2000)
+  ring.add_exit(1)
+  ring.factory.advance(200)
+  most = ring.unhindered(6000)
+  seen = ring.watch(6000)
+  expect seen.longest_stand <= 40 * 128 and seen.sunk[0] * 100 >= most * 95
+}
+
+test "a loop with any shortcuts keeps moving, and its exit stays open" (seed: u64) {
+  set_time_limit(120s)
+  var rng = random.new(seed)
+  size = 8 + rng.below(6)
+  var ring = Ring(fours(size), length: 2)
+  for _ in 0..1 + rng.below(2) { ring.add_belt(rng.below(size), rng.below(size), 4) }
+  for at in 0..3 * size { ring.add_furnace(at % size) }
+  ring.factory.advance(100)
+  ring.add_exit(rng.below(size))
+  ring.factory.advance(100)
+  most = ring.unhindered(800)
+  seen = ring.watch(800)
+
+  // Each shortcut may halve a circle's turns.
+  expect seen.longest_stand <= 4 * 128 and seen.sunk[0] * 100 >= most * 90
 }
