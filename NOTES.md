@@ -1,10 +1,5 @@
 # Notes
 
-## Open questions
-- **Should a slow full circle hold up a fast line that crosses it?** If a fast belt joins and a fast exit leaves at the same junction of a full circle with one pace, strict turns give the line one item for each of the circle's. So a circle of pace 60 cuts a line of pace 1 to 100 items in 6,000 ticks. Turns on a loop are to be strict, so that's what happens. With different paces on the circle, the line is only held up after the circle has gone round.
-- **Should a furnace with a tiny share be told that its wait isn't lasting?** Shares halve at each junction, with a slow exit too. Of 30 furnaces on one loop, about half made nothing in 216,000 ticks, and `why_idle` said that the wait would pass. It will, but maybe not in the player's lifetime. Equal shares would need junctions that don't take strict turns. Or `why_idle` could have a new cause for a belt that's crowded out.
-- **May two full circles that meet at a junction each be served twice in a row?** They alternate for free places, and separately for going round, so a player can see A, A, B, B. Simple alternation could give one circle every free place, and starve the belts that join the other.
-
 ## Rules that must always hold
 1. Items appear or vanish only through sources, recipes and sinks.
 2. A belt or a machine that I dismantle gives me back everything in it.
@@ -15,16 +10,20 @@
 7. A game that I save and load goes on exactly as it would have.
 8. While items keep leaving a loop, no backed-up belt that joins it waits for ever.
 9. A blocked machine whose wait is called not lasting either works again, or is in time called stopped for good.
+10. The idle time that I'm told is exactly the number of ticks since the machine last worked, was built or was given a recipe.
 
 ## Other rules
 - Turns at a junction are among the belts that have an item waiting, so a slow belt doesn't hold up a fast one. The only exceptions are the next rule, and a circle that's overdue.
 - A junction keeps a free place for a belt whose turn it is, while its next item comes to the end, if the belt has gone round since it last took one, or been on a full circle whose belts all have one pace. That takes at most the belt's pace in ticks. Full circles that share a junction must all have that one pace. A belt whose circle has just been broken may still have that one place kept. Otherwise none is kept for a belt that's on no circle.
+- Turns for free places are strict, so shares halve at each junction where one belt joins, on a loop as on a straight line. A furnace that's far back may make nothing for hours, though its wait isn't lasting.
+- For the same reason, a slow full circle may hold up a fast line that crosses it. If the circle has one pace, a line that joins and leaves at one of its junctions gets one item for each of the circle's.
+- Where a fast belt feeds a slow one, an item can run into the back of the one that has just crossed the junction.
 - A junction passes at most one item a tick, however many belts it has. So it limits them only if they bring more than that between them.
 - A junction's item goes to the output that was served longest ago, among those with room, unless a full circle is making the room by its own movement. Sources' and machines' belts take turns in the same way, and a newly connected belt goes last.
 - A full circle that nothing leaves moves at the speed of its slowest belt. Unless it's overdue, it only goes round in a tick when none of its junctions passes an item into free room.
 - A full circle is overdue once one of its belts has stood for 30 times its slowest pace, even if it wasn't full all that time. Its junctions then pass nothing until its belts have closed up, which takes at most that pace, and it goes round by one item, even if its exits have room. A belt stands in a tick if none of its items changes position.
 - Full circles that share junctions are overdue together, by the slowest pace of them all. All their junctions wait for all their belts, and the circles whose turn it is go round. A belt that was left standing then counts its 30 paces afresh, unless its circle comes to share no junction.
-- Full circles that share a junction take turns there to go round, apart from their turns for free places. A loop through a machine isn't a circle, and can deadlock.
+- Full circles that share a junction take turns there to go round, apart from their turns for free places. So two may be served A, A, B, B. A loop through a machine isn't a circle, and can deadlock.
 - A source that has no room supplies in the first tick that it has some, and counts its next interval from then. It doesn't make up for the lost time.
 - A machine stocks up to two batches of each ingredient, including the batch that it's working on. It takes only the first item of a belt, so an item that it can't take holds up those behind.
 - A machine starts no batch while more than one batch's products are waiting to leave. They leave in the recipe's order, on any of its belts, with no sorting.
@@ -32,5 +31,6 @@
 - A belt can't be cut or lengthened, and the game can't put items on one. A game that lets players remove part of a line lays it as several belts.
 - Where several faults each stop a machine for good, `why_idle` names one, and no rule fixes which.
 - A wait that isn't lasting may become so, as when the last items of a cut line are still arriving.
+- Rebuilding the belts around a machine doesn't reset its idle time, and nor does saving and loading. In a save from before those times were kept, idle machines and standing belts are counted from the loading.
 - A belt's or station's id is never used again. An id means something only in its own factory and that factory's saves.
 - A save that's damaged, or whose items don't add up, is refused.
