@@ -206,8 +206,8 @@ export fn Factory.machine_state(self, station: StationId) -> MachineState fails 
   }
 }
 
-// Returns the chain of shortages or blockages behind a machine, or none if it's working. If there
-// are several, it's one that won't clear by itself, where there is one.
+// Returns the chain of shortages or blockages behind a machine and how long it has been idle, or
+// none if it's working. Of several chains, it's one that won't clear by itself, if there is one.
 export fn Factory.why_idle(self, machine: StationId) -> Stall? fails Problem {
   @check_machine(machine)
   trace.why_idle(@layout, machine)

@@ -28,6 +28,8 @@ pub type Machine {
   pub readonly progress: u32 = 0,
   // Products that haven't left yet, oldest first.
   pub readonly tray: List<Amount> = [],
+  // The ticks since the last one in which it worked, or since it was given its recipe.
+  pub readonly idle_ticks: Int = 0,
 }
 
 pub Machine is Bytes
@@ -83,7 +85,12 @@ pub fn Machine.work(edit self, edit ledger: Ledger) -> Bool {
     @held(kind) - ledger.expected(kind) == old (@held(kind) - ledger.expected(kind))
   }
 
-  if not @is_working() { return false }
+  if not @is_working() {
+    @idle_ticks += 1
+    return false
+  }
+
+  @idle_ticks = 0
   @progress += 1
   if @progress < @ticks { return false }
 

@@ -120,7 +120,7 @@ fn is_sound_belt(belt: Belt) -> Bool { 0 <= belt.excused_ticks <= belt.stood_tic
 fn is_sound_station(station: Station) -> Bool {
   is_sound_role = match station.role {
     :source(source) => source.ticks_left <= source.interval
-    :machine(machine) => machine.is_sound()
+    :machine(machine) => machine.is_sound() and 0 <= machine.idle_ticks <= max_count
     :sink | :junction => true
   }
 

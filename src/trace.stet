@@ -23,6 +23,9 @@ pub data Stall {
   cause: Cause,
   // If true, the machine won't work again until something is built, moved or changed.
   is_lasting: Bool,
+  // The ticks since the last one in which the machine worked, or since it was built or given a
+  // recipe, if that's later. A wait that isn't lasting can still be very long, and this shows it.
+  idle_ticks: Int,
 }
 
 // Questions that each depend on the next, and what settles the last.
@@ -41,7 +44,8 @@ pub fn why_idle(layout: Layout, machine: StationId) -> Stall? {
   }
 
   chain = trail.questions.filter_map(question => holdup(layout, question))
-  Stall { chain, cause: trail.cause, is_lasting: trail.cause.is_lasting() }
+  idle_ticks = layout.machine(machine).idle_ticks
+  Stall { chain, cause: trail.cause, is_lasting: trail.cause.is_lasting(), idle_ticks }
 }
 
 fn holdup(layout: Layout, question: Question) -> Holdup? {

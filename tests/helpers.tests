@@ -1,7 +1,7 @@
 import ../belts { Factory }
 import ../src/items { Item }
 import ../src/layout { BeltId, StationId }
-import ../src/machine { Amount, Recipe }
+import ../src/machine { Amount, Recipe, set_idle_ticks }
 import ../src/saving
 
 pub const ore = Item(1)
@@ -26,6 +26,10 @@ pub fn load_of(factory: Factory, belt: BeltId) -> List<Item> {
 pub fn untimed_save(factory: Factory) -> List<u8> {
   var saved = saving.decode(factory.save()) else panic("it was just saved")
   saved.layout.belts.each((_, edit belt) => { (belt.stood_ticks, belt.excused_ticks) = (0, 0) })
+  saved.layout.stations.each((_, edit station) => {
+    if edit station.role is :machine(machine) { set_idle_ticks(edit machine, 0) }
+  })
+
   saving.encode(saved)
 }
 

@@ -37,6 +37,8 @@ pub data Player {
   // The ticks that the referee has watched, and the one in which each source last supplied an item.
   tick: Int = 0,
   supplied_at: Map<StationId, Int> = Map(),
+  // The last tick in which each machine worked, or after which it was built or given a recipe.
+  idle_since: Map<StationId, Int> = Map(),
 }
 
 // Builds a small factory. Some are mostly junctions, and so have many circles.
@@ -157,6 +159,7 @@ fn Player.add_station(edit self, plan: Plan) -> StationId {
   }
 
   @stations[id] = plan
+  if plan is :machine(_) { @idle_since[id] = @tick }
   id
 }
 
@@ -214,6 +217,7 @@ fn Player.change_recipe(edit self, id: StationId) {
   expect @factory.set_recipe(id, recipe) == contents
   @pocket.append(contents)
   @stations[id] = :machine(recipe)
+  @idle_since[id] = @tick
 }
 
 pub fn Player.contents(self, id: StationId) -> List<Stack> {

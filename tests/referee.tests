@@ -102,6 +102,10 @@ fn watch_tick(edit player: Player) -> List<Move> {
       :machine(recipe) => {
         after = player.factory.machine_state(id)
         counted = check_machine(recipe, before.machine_state(id), after, inputs, outputs)
+        if before.machine_state(id).is_working { player.idle_since[id] = player.tick }
+        if player.factory.why_idle(id) is some(stall) {
+          expect stall.idle_ticks == player.tick - player.idle_since[id]
+        }
       }
     }
 

@@ -3,6 +3,7 @@ import crc
 import ../belts { Factory }
 import ../src/layout { Source, StationId }
 import ../src/ledger { Totals }
+import ../src/machine { set_idle_ticks }
 import ../src/saving { Saved }
 import ./helpers { coal, feed, ore, sand, smelting }
 import ./player { Player }
@@ -18,6 +19,10 @@ test "a loaded factory goes on exactly as the original does" (seed: u64) {
   for tick in 0..60 {
     for id, _ in player.belts {
       expect twin.factory.items_on(id) == player.factory.items_on(id)
+    }
+
+    for id in player.machines() {
+      expect twin.factory.why_idle(id) == player.factory.why_idle(id)
     }
 
     expect twin.factory.save() == player.factory.save()
@@ -92,6 +97,14 @@ test "a save is refused if a belt has stood for an impossible time" {
   var saved = saving.decode(sample_save()) else panic("it was just saved")
   edit belt = saved.layout.belts.at(saved.layout.belts.id_at(0))
   (belt.stood_ticks, belt.excused_ticks) = each((-1, 0), (5, -1), (5, 6), ((1 << 62) + 1, 0))
+  expect Factory.load(saving.encode(saved)) fails :damaged_save
+}
+
+test "a save is refused if a machine has been idle for an impossible time" {
+  var saved = saving.decode(sample_save()) else panic("it was just saved")
+  :machine(machine) = edit saved.layout.stations.at(saved.layout.stations.id_at(1)).role
+    else panic("the second station is the furnace")
+  set_idle_ticks(edit machine, each(-1, (1 << 62) + 1))
   expect Factory.load(saving.encode(saved)) fails :damaged_save
 }
 

@@ -1,21 +1,29 @@
 import ../belts { Factory }
 import ../src/layout { StationId }
 import ../src/questions { Cause }
-import ../src/trace { Holdup, Stall }
+import ../src/trace { Holdup }
 import ./helpers { coal, feed, iron, ore, recipe, sand, slag, smelting }
 
+// All of a stall but its idle time, which idle.tests covers.
+data Verdict { chain: List<Holdup>, cause: Cause, is_lasting: Bool }
+
+fn verdict(factory: Factory, machine: StationId) -> Verdict? {
+  stall = try factory.why_idle(machine)
+  Verdict { chain: stall.chain, cause: stall.cause, is_lasting: stall.is_lasting }
+}
+
 // Lets the factory settle, and returns why the machine is then idle.
-fn stall_of(edit factory: Factory, machine: StationId) -> Stall? {
+fn stall_of(edit factory: Factory, machine: StationId) -> Verdict? {
   factory.advance(300)
-  factory.why_idle(machine)
+  verdict(factory, machine)
 }
 
-fn lasting(take chain: List<Holdup>, cause: Cause) -> Stall {
-  Stall { chain, cause, is_lasting: true }
+fn lasting(take chain: List<Holdup>, cause: Cause) -> Verdict {
+  Verdict { chain, cause, is_lasting: true }
 }
 
-fn passing(take chain: List<Holdup>, cause: Cause) -> Stall {
-  Stall { chain, cause, is_lasting: false }
+fn passing(take chain: List<Holdup>, cause: Cause) -> Verdict {
+  Verdict { chain, cause, is_lasting: false }
 }
 
 test "a working machine has no stall, and other stations aren't asked" {
@@ -189,7 +197,7 @@ test "a machine that's waiting to unload is stopped for good if an ingredient ca
 
   // It has made two batches, so it's blocked until the next tick.
   expect factory.machine_state(mill).unsent.size == 2
-  expect factory.why_idle(mill)
+  expect verdict(factory, mill)
     == lasting([:short(mill, ore), :upstream(supply)], :loose_start(supply))
 }
 
@@ -201,7 +209,7 @@ test "an ingredient is on its way only if the machine has room for all that's ah
   factory.advance(u32(ahead))
   factory.reconnect(belt, factory.add_source(coal, 1), furnace)
   factory.advance(1)
-  stall = factory.why_idle(furnace) else panic("nothing has arrived")
+  stall = verdict(factory, furnace) else panic("nothing has arrived")
   expect stall.cause == if ahead == 4 { :on_its_way(belt, coal) } else { :surplus(belt, ore) }
   factory.advance(100)
   expect factory.totals(iron).made == if ahead == 4 { 2 } else { 0 }
@@ -215,7 +223,7 @@ test "a product that a stopped machine still holds is on its way" {
   factory.advance(10)
   _ = factory.dismantle_belt(supply)
   belt = factory.add_belt(mill, kiln, 3, 2)
-  expect factory.why_idle(kiln)
+  expect verdict(factory, kiln)
     == passing([:short(kiln, sand), :upstream(belt)], :busy_machine(mill))
   expect stall_of(edit factory, kiln)?.cause == :no_supplier(mill, ore)
 }
@@ -224,7 +232,7 @@ test "a source of something else is no supplier" {
   var factory = Factory.new()
   stove = factory.add_machine(recipe([(coal, 1)], [], 1))
   _ = factory.add_belt(factory.add_source(each(ore, sand), 1), stove, 3, 2)
-  expect factory.why_idle(stove) == lasting([:short(stove, coal)], :no_supplier(stove, coal))
+  expect verdict(factory, stove) == lasting([:short(stove, coal)], :no_supplier(stove, coal))
 }
 
 test "a blockage isn't lasting while the machine downstream has room for one more" {
@@ -233,6 +241,6 @@ test "a blockage isn't lasting while the machine downstream has room for one mor
   furnace = factory.add_machine(smelting())
   belt = factory.add_belt(pit, furnace, 1, 50)
   factory.advance(60)
-  expect factory.why_idle(pit) == passing([:blocked(pit), :downstream(belt)], :draining(belt))
+  expect verdict(factory, pit) == passing([:blocked(pit), :downstream(belt)], :draining(belt))
   expect stall_of(edit factory, pit)?.cause == :no_supplier(furnace, ore)
 }

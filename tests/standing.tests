@@ -62,6 +62,10 @@ fn fours(count: Size) -> List<u16> { List.filled(count, u16(4)) }
 fn Ring.riders(self) -> List<List<Rider>> { @belts.map(belt => @factory.items_on(belt)) }
 fn Ring.sunk(self) -> List<Int> { @sinks.map(sink => count_at(@factory, sink, iron)) }
 
+fn Ring.idle_times(self) -> List<Int?> {
+  @furnaces.map(furnace => @factory.why_idle(furnace)?.idle_ticks)
+}
+
 // An item at the start has just come on, so a belt of pace 1 has moved even if it looks the same.
 fn has_stood(before: [Rider], after: [Rider]) -> Bool {
   after == before and after.all(rider => rider.position > 0)
@@ -175,6 +179,33 @@ fn Ring.first_stand(edit self) -> Int {
 test "a belt that's standing in an older save is counted from the loading" {
   var ring = Ring { ..Ring(fours(21)), factory: Factory.load(second_version_save) }
   expect 120 <= ring.first_stand() <= 124
+}
+
+test "a furnace that's idle in an older save is counted from the loading" {
+  var ring = Ring(fours(21))
+  ring.add_furnace(0)
+  ring.factory = Factory.load(second_version_save)
+  expect ring.idle_times() == [0]
+  ring.factory.advance(300)
+  expect ring.idle_times() == [300]
+}
+
+test "a loop that's saved and loaded every 50 ticks has the same positions and idle times" {
+  set_time_limit(120s)
+  var ring = settled(fours(21), [(20, 4)])
+  var twin = copy ring
+  for tick in 1..=24_000 {
+    ring.factory.advance(1)
+    twin.factory.advance(1)
+    expect twin.riders() == ring.riders()
+    if tick % 50 == 0 {
+      twin.factory = Factory.load(twin.factory.save())
+      expect twin.idle_times() == ring.idle_times()
+    }
+  }
+
+  stall = twin.factory.why_idle(twin.furnaces[0]) else panic("it's blocked")
+  expect not stall.is_lasting and stall.idle_ticks > 70_000
 }
 
 test "a circle goes round as soon as it's full, if one of its belts has already stood too long" {

@@ -67,7 +67,8 @@ impl Game {
             return Ok(());
         };
 
-        println!("  The {name} is {}:", if stall.is_lasting { "stopped" } else { "waiting" });
+        let state = if stall.is_lasting { "stopped" } else { "waiting" };
+        println!("  The {name} is {state}, and has been idle for {} ticks:", stall.idle_ticks);
         for link in stall.chain {
             let words = match link {
                 Holdup::Short { machine, item } => {
