@@ -20,7 +20,7 @@ import ./layout { BeltId, Layout, StationId, end_turn }
 import ./line { full_line_packs }
 import ./turns {
   end_at, entered, has_had_chance, has_room, is_fair, is_full, is_kept_for, is_start_clear,
-  is_untouched, is_waiting, left, start_at,
+  is_untouched, is_waiting, keeps_times, left, start_at,
 }
 
 part proofs/junctions
@@ -41,7 +41,10 @@ pub fn run(edit layout: Layout) {
 
   proved require layout.is_wired()
   claim if is_grouped {
-    every at in 0..layout.stations.values.size { has_had_chance(old layout, layout, at) }
+    every at in 0..layout.stations.values.size {
+      has_had_chance(old layout, layout, at)
+        or turns.has_stood_too_long(old layout, found.labels, found.labels[at])
+    }
   }
 
   claim turns.goes_on(old layout, layout)
@@ -50,7 +53,7 @@ pub fn run(edit layout: Layout) {
       or turns.used_no_turn(old layout, layout, junction)
   }
 
-  claim layout.is_built_like(old layout)
+  claim layout.is_built_like(old layout) and keeps_times(old layout, layout)
   claim every kind: Item { layout.held(kind) == old layout.held(kind) }
 
   full = full_belts(layout)
@@ -61,10 +64,15 @@ pub fn run(edit layout: Layout) {
   var is_done = List.filled(layout.stations.size(), false)
   spec none_done = is_done
   for group in 0..groups.count {
-    invariant is_fair(old layout, layout, none_done, is_done)
+    invariant is_fair(old layout, layout, none_done, is_done) and keeps_times(old layout, layout)
     invariant if is_grouped {
       every at, label in groups.labels {
-        if label < group { has_had_chance(old layout, layout, at) } else { not is_done[at] }
+        if label < group {
+          has_had_chance(old layout, layout, at)
+            or turns.has_stood_too_long(old layout, groups.labels, label)
+        } else {
+          not is_done[at]
+        }
       }
     }
 
@@ -72,6 +80,13 @@ pub fn run(edit layout: Layout) {
     spec was_done = is_done
     members = groups.members(group)
     has_circle = full.is_on_cycle(groups, members[0])
+    prove if is_grouped and turns.has_stood_too_long(layout, groups.labels, group) {
+      turns.has_stood_too_long(old layout, groups.labels, group)
+    } by {
+      turns.stand_is_kept(old layout, layout, none_done, is_done, groups.labels, group)
+    }
+
+    prove if is_grouped { is_whole_group(members, groups.labels, is_done) }
     run_group(edit layout, members, has_circle, groups.labels, edit is_done)
     proof turns.fair_steps_add_up(old layout, before, layout, none_done, was_done, is_done)
     proof turns.chances_add_up(old layout, before, layout, none_done, was_done, is_done)
@@ -91,6 +106,7 @@ fn run_group(
   spec is_due = has_circle
     and is_fresh_group(members, group_of, old is_done)
     and turns.is_packed(old layout, group_of, group)
+  spec is_whole = is_whole_group(members, group_of, old is_done)
 
   proved require layout.is_wired() and is_done.size == group_of.size == layout.stations.values.size
   proved require members.size > 0 and every junction in members { junction < group_of.size }
@@ -100,14 +116,14 @@ fn run_group(
     marks_only(group_of, group, old is_done, is_done)
   }
 
-  // No junction stands idle with an item waiting and room for it.
-  claim every junction in members {
-    (old is_done)[junction] or has_had_chance(old layout, layout, junction)
+  // No junction stands idle with an item waiting and room for it, unless a belt has stood too long.
+  claim if is_whole and not turns.has_stood_too_long(old layout, group_of, group) {
+    every junction in members { has_had_chance(old layout, layout, junction) }
   }
 
   // Full circles that have no other way to move always go round.
   claim if is_due { turns.has_gone_round(old layout, layout, group_of, group) }
-  claim layout.is_built_like(old layout)
+  claim layout.is_built_like(old layout) and keeps_times(old layout, layout)
   claim every kind: Item { layout.held(kind) == old layout.held(kind) }
 
   if not has_circle {
@@ -116,15 +132,28 @@ fn run_group(
   }
 
   belts = belts_on_circles(layout, members, group_of)
+  is_held = is_overdue(layout, belts, is_lone: belts.size == members.size)
+  prove if is_whole and is_held { turns.has_stood_too_long(layout, group_of, group) }
   keep_turns_if_even(edit layout, belts)
-  if is_overdue(layout, belts, is_lone: belts.size == members.size) {
+  proof turns.keeping_turns_is_fair(old layout, layout, is_done)
+  proof turns.stays_packed(old layout, layout, group_of, group)
+  spec kept = layout
+  if is_held {
     if not belts.all(id => layout.belt(id).line.is_start_clear()) { return }
     excuse_stands(edit layout, belts)
+    proof turns.keeping_turns_is_fair(kept, layout, is_done)
+    proof turns.stays_packed(kept, layout, group_of, group)
   } else {
     fill_group(edit layout, members, group_of, edit is_done)
   }
 
+  proof turns.chances_add_up(old layout, kept, layout, old is_done, old is_done, is_done)
+  proof turns.fair_steps_add_up(old layout, kept, layout, old is_done, old is_done, is_done)
+  spec before = layout
+  spec was_done = is_done
   turn_group(edit layout, members, group_of, edit is_done)
+  proof turns.chances_add_up(old layout, before, layout, old is_done, was_done, is_done)
+  proof turns.fair_steps_add_up(old layout, before, layout, old is_done, was_done, is_done)
 }
 
 fn fill_group(edit layout: Layout, members: [u32], group_of: [u32], edit is_done: [Bool]) {
@@ -141,7 +170,7 @@ fn fill_group(edit layout: Layout, members: [u32], group_of: [u32], edit is_done
   }
 
   claim if is_blocked { identical(layout, old layout) and is_done == old is_done }
-  claim layout.is_built_like(old layout)
+  claim layout.is_built_like(old layout) and keeps_times(old layout, layout)
   claim every kind: Item { layout.held(kind) == old layout.held(kind) }
 
   for tried, junction in members {
@@ -166,7 +195,7 @@ fn fill_group(edit layout: Layout, members: [u32], group_of: [u32], edit is_done
 fn turn_group(edit layout: Layout, members: [u32], group_of: [u32], edit is_done: [Bool]) {
   spec group = Int(group_of[members[0]])
   spec is_fresh = is_fresh_group(members, group_of, old is_done)
-  spec is_due = is_fresh and turns.is_packed(old layout, group_of, group)
+  spec is_due = is_fresh and turns.is_closed_up(old layout, group_of, group)
 
   proved require layout.is_wired() and is_done.size == group_of.size == layout.stations.values.size
   proved require members.size > 0 and every junction in members { junction < group_of.size }
@@ -176,7 +205,7 @@ fn turn_group(edit layout: Layout, members: [u32], group_of: [u32], edit is_done
   }
 
   claim if is_due { turns.has_gone_round(old layout, layout, group_of, group) }
-  claim layout.is_built_like(old layout)
+  claim layout.is_built_like(old layout) and keeps_times(old layout, layout)
   claim every kind: Item { layout.held(kind) == old layout.held(kind) }
 
   for tried, junction in members {
@@ -194,7 +223,7 @@ fn turn_group(edit layout: Layout, members: [u32], group_of: [u32], edit is_done
     if not circle.is_empty() { turn_circle(edit layout, circle) }
     proof going_round_is_fair(before, layout, was_done, is_done, circle)
 
-    // In a packed group, the very first search finds a circle.
+    // In a group that has closed up, the very first search finds a circle.
     prove if is_due { turns.has_gone_round(old layout, layout, group_of, group) } by {
       if tried == 0 {
         prove circle.size > 0 and group_of[circle[0].junction] == group
@@ -233,9 +262,26 @@ fn junction_at(layout: Layout, end: StationId?) -> Int? {
 }
 
 fn belts_on_circles(layout: Layout, members: [u32], group_of: [u32]) -> List<BeltId> {
+  proved require layout.is_wired() and group_of.size == layout.stations.values.size
+  proved require every junction in members { junction < group_of.size }
+  claim every id: BeltId { result.has(id) == ends_inside(layout, members, group_of, id) }
+
+  proof turns.all_are_listed(layout)
   var belts = List<BeltId>()
-  for junction in members {
-    for input in layout.stations.values[junction].inputs {
+  for done, junction in members {
+    invariant every id: BeltId {
+      belts.has(id) == ends_inside(layout, members[..done], group_of, id)
+    }
+
+    spec earlier = belts
+    inputs = layout.stations.values[junction].inputs
+    for at, input in inputs {
+      invariant every id: BeltId {
+        belts.has(id)
+          == (earlier.has(id)
+            or (inputs[..at].has(id) and turns.is_inside(layout, group_of, group_of[junction], id)))
+      }
+
       if upstream_on_circle(layout, input, junction, group_of) is not none { belts.push(input) }
     }
   }
@@ -247,7 +293,7 @@ fn belts_on_circles(layout: Layout, members: [u32], group_of: [u32]) -> List<Bel
 // paces that would hold the fast belts to the speed of the slowest.
 fn keep_turns_if_even(edit layout: Layout, belts: [BeltId]) {
   claim turns.only_keeps_turns(old layout, layout)
-  claim layout.is_built_like(old layout)
+  claim layout.is_built_like(old layout) and keeps_times(old layout, layout)
   claim every kind: Item { layout.held(kind) == old layout.held(kind) }
 
   pace = layout.belt(belts[0]).line.pace
@@ -260,17 +306,37 @@ fn keep_turns_if_even(edit layout: Layout, belts: [BeltId]) {
 // Circles that share a junction take turns, so the one that goes round may not be the one that has
 // stood. Its belts then count afresh, or the exits would be shut for as long as any was waiting.
 fn is_overdue(layout: Layout, belts: [BeltId], is_lone: Bool) -> Bool {
-  var slowest = 0, longest = 0
-  for id in belts {
-    belt = layout.belt(id)
-    slowest = max(slowest, belt.line.pace)
-    longest = max(longest, belt.stood_ticks - if is_lone { 0 } else { belt.excused_ticks })
+  claim result == any id in belts {
+    every other in belts {
+      limit = 30 * turns.pace_of(layout, other)
+      stood = turns.stood_ticks(layout, id)
+      stood > limit and (is_lone or stood - turns.excused_ticks(layout, id) > limit)
+    }
   }
 
-  longest > paces_to_stand * slowest
+  var limit = 0
+  for done, id in belts {
+    invariant every other in belts[..done] { limit >= 30 * turns.pace_of(layout, other) }
+    invariant if done == 0 {
+      limit == 0
+    } else {
+      any other in belts[..done] { limit == 30 * turns.pace_of(layout, other) }
+    }
+
+    limit = max(limit, paces_to_stand * Int(layout.belt(id).line.pace))
+  }
+
+  belts.any(id => {
+    belt = layout.belt(id)
+    belt.stood_ticks > limit and (is_lone or belt.stood_ticks - belt.excused_ticks > limit)
+  })
 }
 
 fn excuse_stands(edit layout: Layout, belts: [BeltId]) {
+  claim turns.only_keeps_turns(old layout, layout)
+  claim layout.is_built_like(old layout) and keeps_times(old layout, layout)
+  claim every kind: Item { layout.held(kind) == old layout.held(kind) }
+
   for id in belts {
     edit belt = layout.belt(id)
     belt.excused_ticks = belt.stood_ticks
@@ -303,7 +369,7 @@ fn fill_room(edit layout: Layout, first: Int, group_of: [u32], edit is_done: [Bo
 
   claim marks_only(group_of, group_of[first], old is_done, is_done)
   claim if is_blocked { identical(layout, old layout) and is_done == old is_done }
-  claim layout.is_built_like(old layout)
+  claim layout.is_built_like(old layout) and keeps_times(old layout, layout)
   claim every kind: Item { layout.held(kind) == old layout.held(kind) }
 
   proof turns.all_are_listed(layout)
@@ -363,7 +429,7 @@ fn pass(edit layout: Layout, junction: Int) -> BeltId? {
 
   // A belt that has had its place can't hold on to the next.
   claim if result is some(served) { not layout.belt(served).keeps_turn }
-  claim layout.is_built_like(old layout)
+  claim layout.is_built_like(old layout) and keeps_times(old layout, layout)
   claim every kind: Item { layout.held(kind) == old layout.held(kind) }
 
   proof turns.all_are_listed(before)
@@ -407,7 +473,7 @@ fn find_circle(
 ) -> List<Crossing> {
   spec group = Int(group_of[first])
   spec is_due =
-    turns.is_packed(layout, group_of, group) and is_all_to_do(group_of, group, old is_done)
+    turns.is_closed_up(layout, group_of, group) and is_all_to_do(group_of, group, old is_done)
 
   proved require layout.is_wired()
     and 0 <= first < is_done.size
@@ -456,7 +522,7 @@ fn find_circle(
     is_done[junction] = true
     proof turns.all_are_listed(layout)
 
-    // In a packed group every junction has a circle's belt waiting, so the search can go on.
+    // Once a group has closed up, each junction has a circle's belt waiting, so the search goes on.
     prove if is_due {
       any id in layout.stations.values[junction].circle_queue() {
         is_waiting(layout, id) and turns.is_inside(layout, group_of, group, id)
@@ -526,7 +592,7 @@ fn turn_circle(edit layout: Layout, circle: [Crossing]) {
     layout.stations.values[junction].inputs == (old layout).stations.values[junction].inputs
   }
 
-  claim layout.is_built_like(old layout)
+  claim layout.is_built_like(old layout) and keeps_times(old layout, layout)
   claim every kind: Item { layout.held(kind) == old layout.held(kind) }
 
   first = circle[0]
@@ -536,7 +602,7 @@ fn turn_circle(edit layout: Layout, circle: [Crossing]) {
   for done, crossing in circle[1..] {
     invariant emptied == belts[done] and has_moved(before, layout, belts[..done + 1], belts[..done])
     invariant every at in done + 1..circle.size { belt_at(layout, circle[at]) == belts[at] }
-    invariant layout.is_built_like(before)
+    invariant layout.is_built_like(before) and keeps_times(before, layout)
     invariant every kind: Item { layout.held(kind) == before.held(kind) - Int(held == kind) }
 
     to = place_of_output(layout, crossing.junction, emptied)
@@ -554,7 +620,7 @@ fn place_of_output(layout: Layout, junction: Int, belt: BeltId) -> Int {
 
 // Takes an item for a free place.
 fn take_from(edit layout: Layout, junction: Int, place: Int) -> Item {
-  claim layout.is_built_like(old layout)
+  claim layout.is_built_like(old layout) and keeps_times(old layout, layout)
   claim every kind: Item {
     layout.held(kind) == old layout.held(kind) - Int(result == kind)
   }
@@ -568,7 +634,7 @@ fn take_from(edit layout: Layout, junction: Int, place: Int) -> Item {
 
 // Takes an item that's going round a full circle.
 fn take_round(edit layout: Layout, crossing: Crossing) -> Item {
-  claim layout.is_built_like(old layout)
+  claim layout.is_built_like(old layout) and keeps_times(old layout, layout)
   claim every kind: Item {
     layout.held(kind) == old layout.held(kind) - Int(result == kind)
   }
@@ -582,7 +648,7 @@ fn take_round(edit layout: Layout, crossing: Crossing) -> Item {
 }
 
 fn put_on(edit layout: Layout, junction: Int, place: Int, item: Item) {
-  claim layout.is_built_like(old layout)
+  claim layout.is_built_like(old layout) and keeps_times(old layout, layout)
   claim every kind: Item {
     layout.held(kind) == old layout.held(kind) + Int(item == kind)
   }

@@ -61,6 +61,18 @@ pub spec fn has_room(layout: Layout, id: BeltId) -> Bool {
   layout.belts.get(id.key()) is some(belt) and belt.line.has_room()
 }
 
+pub spec fn pace_of(layout: Layout, id: BeltId) -> Int {
+  if layout.belts.get(id.key()) is some(belt) { belt.line.pace } else { 0 }
+}
+
+pub spec fn stood_ticks(layout: Layout, id: BeltId) -> Int {
+  if layout.belts.get(id.key()) is some(belt) { belt.stood_ticks } else { 0 }
+}
+
+pub spec fn excused_ticks(layout: Layout, id: BeltId) -> Int {
+  if layout.belts.get(id.key()) is some(belt) { belt.excused_ticks } else { 0 }
+}
+
 pub spec fn is_junction(layout: Layout, at: Int) -> Bool {
   0 <= at < layout.stations.values.size and layout.stations.values[at].role is :junction
 }
@@ -156,17 +168,38 @@ pub spec fn is_in(group_of: [u32], group: Int, at: Int) -> Bool {
 }
 
 // Whether a group of junctions is joined by full circles that have moved as far as they can
-// without going round, and no belt that leaves them has room.
-pub spec fn is_packed(layout: Layout, group_of: [u32], group: Int) -> Bool {
+// without going round.
+pub spec fn is_closed_up(layout: Layout, group_of: [u32], group: Int) -> Bool {
   every at in 0..group_of.size {
     if group_of[at] == group {
       any id in queue_at(layout, at) { is_inside(layout, group_of, group, id) }
     }
   }
     and every id: BeltId {
-      (if is_inside(layout, group_of, group, id) { is_start_clear(layout, id) })
-        and if is_in(group_of, group, start_at(layout, id)) { not has_room(layout, id) }
+      if is_inside(layout, group_of, group, id) { is_start_clear(layout, id) }
     }
+}
+
+// Whether they have closed up, and no belt that leaves them has room.
+pub spec fn is_packed(layout: Layout, group_of: [u32], group: Int) -> Bool {
+  is_closed_up(layout, group_of, group) and every id: BeltId {
+    if is_in(group_of, group, start_at(layout, id)) { not has_room(layout, id) }
+  }
+}
+
+// Whether some ticks are more than 30 times the slowest pace of a group's circles.
+pub spec fn is_too_long(layout: Layout, group_of: [u32], group: Int, ticks: Int) -> Bool {
+  every id: BeltId {
+    if is_inside(layout, group_of, group, id) { ticks > 30 * pace_of(layout, id) }
+  }
+}
+
+// Whether a belt of a group's circles had stood for 30 of those paces when this tick began.
+pub spec fn has_stood_too_long(layout: Layout, group_of: [u32], group: Int) -> Bool {
+  any id: BeltId {
+    is_inside(layout, group_of, group, id)
+      and is_too_long(layout, group_of, group, stood_ticks(layout, id))
+  }
 }
 
 // Whether one of a group's full circles went round.

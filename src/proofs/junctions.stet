@@ -115,9 +115,27 @@ spec fn is_fresh_group(members: [u32], group_of: [u32], is_done: [Bool]) -> Bool
     and every junction in members { turns.is_in(group_of, group, junction) }
 }
 
+// Whether they're also all of that group.
+spec fn is_whole_group(members: [u32], group_of: [u32], is_done: [Bool]) -> Bool {
+  is_fresh_group(members, group_of, is_done) and every at, label in group_of {
+    if group_of.get(members[0]) == label {
+      any junction in members { junction == at }
+    }
+  }
+}
+
+// Whether a belt is on a full circle, and ends at one of these junctions.
+spec fn ends_inside(layout: Layout, junctions: [u32], group_of: [u32], id: BeltId) -> Bool {
+  any junction in junctions {
+    end_at(layout, id) == junction
+      and group_of.get(junction) is some(group)
+      and turns.is_inside(layout, group_of, group, id)
+  }
+}
+
 proof fn packed_junction_can_cross(layout: Layout, group_of: [u32], group: Int, junction: Int) {
   require layout.is_wired() and group_of.size == layout.stations.values.size
-  require turns.is_packed(layout, group_of, group) and turns.is_in(group_of, group, junction)
+  require turns.is_closed_up(layout, group_of, group) and turns.is_in(group_of, group, junction)
   claim any id in layout.stations.values[junction].circle_queue() {
     is_waiting(layout, id) and turns.is_inside(layout, group_of, group, id)
   }

@@ -210,7 +210,14 @@ proof fn circle_turns_once(
   }
 }
 
-// Whether the only change is that some belts have begun to keep their turns.
+// Whether each belt has the same pace, and has stood for as long.
+pub spec fn keeps_times(before: Layout, after: Layout) -> Bool {
+  every id: BeltId {
+    pace_of(after, id) == pace_of(before, id) and stood_ticks(after, id) == stood_ticks(before, id)
+  }
+}
+
+// Whether no item has moved, though some belts may have begun to keep their turns.
 pub spec fn only_keeps_turns(before: Layout, after: Layout) -> Bool {
   after.is_built_like(before) and identical(after.stations, before.stations) and every id: BeltId {
     is_end_untouched(before, after, id)
@@ -266,12 +273,40 @@ proof fn none_is_listed_twice(layout: Layout, at: Int) {
 }
 
 pub proof fn stays_packed(before: Layout, after: Layout, group_of: [u32], group: Int) {
-  require before.is_wired()
-    and only_keeps_turns(before, after)
-    and is_packed(before, group_of, group)
-  claim is_packed(after, group_of, group)
+  require before.is_wired() and only_keeps_turns(before, after)
+  claim if is_packed(before, group_of, group) { is_packed(after, group_of, group) }
+  claim if is_closed_up(before, group_of, group) { is_closed_up(after, group_of, group) }
 
   ends_stay(before, after)
+}
+
+// A group's belts are as they were until one of its own junctions is run.
+pub proof fn stand_is_kept(
+  before: Layout,
+  after: Layout,
+  was_done: [Bool],
+  is_done: [Bool],
+  group_of: [u32],
+  group: Int,
+) {
+  require is_fair(before, after, was_done, is_done) and keeps_times(before, after)
+  require group_of.size == is_done.size and every at, label in group_of {
+    if label == group { was_done[at] == is_done[at] }
+  }
+
+  claim if has_stood_too_long(after, group_of, group) {
+    has_stood_too_long(before, group_of, group)
+  }
+
+  prove every id: BeltId {
+    is_inside(after, group_of, group, id) == is_inside(before, group_of, group, id)
+  } by {
+    if is_in(group_of, group, start_at(before, id)) and is_in(group_of, group, end_at(before, id)) {
+      prove is_untouched(before, after, start_at(before, id))
+      prove is_untouched(before, after, end_at(before, id))
+      prove left(before, after, id) == 0 and entered(before, after, id) == 0
+    }
+  }
 }
 
 pub proof fn has_still_gone_round(
