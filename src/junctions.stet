@@ -20,7 +20,7 @@ import ./layout { BeltId, Layout, StationId, end_turn }
 import ./line { full_line_packs }
 import ./turns {
   end_at, entered, has_had_chance, has_room, is_fair, is_full, is_kept_for, is_start_clear,
-  is_untouched, is_waiting, keeps_times, left, start_at,
+  is_untouched, is_waiting, keeps_queues, keeps_times, left, start_at,
 }
 
 part proofs/junctions
@@ -107,6 +107,9 @@ fn run_group(
     and is_fresh_group(members, group_of, old is_done)
     and turns.is_packed(old layout, group_of, group)
   spec is_whole = is_whole_group(members, group_of, old is_done)
+  spec is_one_circle = belts_on_circles(old layout, members, group_of).size == members.size
+  spec is_late =
+    has_circle and is_whole and turns.must_go_round(old layout, group_of, group, is_one_circle)
 
   proved require layout.is_wired() and is_done.size == group_of.size == layout.stations.values.size
   proved require members.size > 0 and every junction in members { junction < group_of.size }
@@ -123,6 +126,18 @@ fn run_group(
 
   // Full circles that have no other way to move always go round.
   claim if is_due { turns.has_gone_round(old layout, layout, group_of, group) }
+
+  // So do those that are overdue, whatever room their exits have, as soon as they have closed up.
+  // Until then no item moves, so nothing can put that off. Neither uses anyone's turn.
+  claim if is_late and turns.is_closed_up(old layout, group_of, group) {
+    turns.has_gone_round(old layout, layout, group_of, group)
+  }
+
+  claim if is_late and turns.is_closing_up(old layout, group_of, group) {
+    turns.only_keeps_turns(old layout, layout)
+  }
+
+  claim if is_late { keeps_queues(old layout, layout) }
   claim layout.is_built_like(old layout) and keeps_times(old layout, layout)
   claim every kind: Item { layout.held(kind) == old layout.held(kind) }
 
@@ -134,10 +149,17 @@ fn run_group(
   belts = belts_on_circles(layout, members, group_of)
   is_held = is_overdue(layout, belts, is_lone: belts.size == members.size)
   prove if is_whole and is_held { turns.has_stood_too_long(layout, group_of, group) }
+  prove if is_late { is_held }
   keep_turns_if_even(edit layout, belts)
   proof turns.keeping_turns_is_fair(old layout, layout, is_done)
   proof turns.stays_packed(old layout, layout, group_of, group)
   spec kept = layout
+  prove if is_whole and turns.is_closed_up(old layout, group_of, group) {
+    every id in belts { is_start_clear(layout, id) }
+  } by {
+    prove every id in belts { turns.is_inside(old layout, group_of, group, id) }
+  }
+
   if is_held {
     if not belts.all(id => layout.belt(id).line.is_start_clear()) { return }
     excuse_stands(edit layout, belts)
@@ -205,6 +227,7 @@ fn turn_group(edit layout: Layout, members: [u32], group_of: [u32], edit is_done
   }
 
   claim if is_due { turns.has_gone_round(old layout, layout, group_of, group) }
+  claim keeps_queues(old layout, layout)
   claim layout.is_built_like(old layout) and keeps_times(old layout, layout)
   claim every kind: Item { layout.held(kind) == old layout.held(kind) }
 
@@ -588,10 +611,7 @@ fn turn_circle(edit layout: Layout, circle: [Crossing]) {
   claim has_moved(before, layout, belts, belts)
 
   // Going round frees no place, so no belt gains or loses a turn for one.
-  claim every junction in 0..layout.stations.values.size {
-    layout.stations.values[junction].inputs == (old layout).stations.values[junction].inputs
-  }
-
+  claim keeps_queues(before, layout)
   claim layout.is_built_like(old layout) and keeps_times(old layout, layout)
   claim every kind: Item { layout.held(kind) == old layout.held(kind) }
 

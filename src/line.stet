@@ -118,6 +118,10 @@ pub spec fn Line.is_one_step_after(self, before: Line) -> Bool {
   }
 }
 
+pub spec fn Line.has_same_positions(self, other: Line) -> Bool {
+  every index in 0..@items.size { @position(index) == other.position(index) }
+}
+
 // Moves each item that isn't held up by one step.
 pub fn Line.advance(edit self) {
   claim identical(@items, old @items) and @departures() == old @departures()
@@ -129,6 +133,7 @@ pub fn Line.advance(edit self) {
   }
 
   claim @is_one_step_after(old self)
+  claim (old self).is_standing() == @has_same_positions(old self)
 
   if @lead > 0 {
     @lead -= 1

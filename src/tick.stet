@@ -54,6 +54,16 @@ fn move_belts(edit layout: Layout) {
     belt.line.is_one_step_after((old layout).belts.values[at].line)
   }
 
+  // A belt's stand is counted from the last tick in which any of its items moved.
+  claim every at, belt in layout.belts.values {
+    was = (old layout).belts.values[at]
+    if belt.line.has_same_positions(was.line) {
+      belt.stood_ticks == was.stood_ticks + 1 and belt.excused_ticks == was.excused_ticks
+    } else {
+      belt.stood_ticks == 0 and belt.excused_ticks == 0
+    }
+  }
+
   claim has_moved(old layout, layout)
   claim layout.is_built_like(old layout)
   claim every kind: Item { layout.held(kind) == old layout.held(kind) }

@@ -180,6 +180,11 @@ pub spec fn is_closed_up(layout: Layout, group_of: [u32], group: Int) -> Bool {
     }
 }
 
+// Whether one of their belts still has some way to go.
+pub spec fn is_closing_up(layout: Layout, group_of: [u32], group: Int) -> Bool {
+  any id: BeltId { is_inside(layout, group_of, group, id) and not is_start_clear(layout, id) }
+}
+
 // Whether they have closed up, and no belt that leaves them has room.
 pub spec fn is_packed(layout: Layout, group_of: [u32], group: Int) -> Bool {
   is_closed_up(layout, group_of, group) and every id: BeltId {
@@ -200,6 +205,21 @@ pub spec fn has_stood_too_long(layout: Layout, group_of: [u32], group: Int) -> B
     is_inside(layout, group_of, group, id)
       and is_too_long(layout, group_of, group, stood_ticks(layout, id))
   }
+}
+
+// Whether one has, and that hasn't been excused. A circle that shares no junction has no excuse.
+pub spec fn must_go_round(layout: Layout, group_of: [u32], group: Int, is_lone: Bool) -> Bool {
+  any id: BeltId {
+    stood = stood_ticks(layout, id)
+    is_inside(layout, group_of, group, id)
+      and is_too_long(layout, group_of, group, stood)
+      and (is_lone or is_too_long(layout, group_of, group, stood - excused_ticks(layout, id)))
+  }
+}
+
+// Whether no belt has gained or lost a turn for a free place.
+pub spec fn keeps_queues(before: Layout, after: Layout) -> Bool {
+  every at in 0..before.stations.values.size { queue_at(after, at) == queue_at(before, at) }
 }
 
 // Whether one of a group's full circles went round.
