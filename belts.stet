@@ -52,6 +52,8 @@ pub type Factory { layout: Layout, ledger: Ledger }
   claim every method {
     every kind: Item { @unaccounted(kind) == (old self).unaccounted(kind) }
   }
+  // Only the clock and a new recipe change a machine's idle time.
+  claim every method except [advance, set_recipe] { @layout.has_idle_times_of((old self).layout) }
   // A call that's refused changes nothing.
   claim every method {
     if fails { identical(self, old self) }
@@ -96,6 +98,8 @@ export fn Factory.add_junction(edit self) -> StationId { @layout.add_station(:ju
 // Builds a machine. It takes ingredients from the belts that end at it, and puts its products on
 // those that start at it.
 export fn Factory.add_machine(edit self, recipe: Recipe) -> StationId fails Problem {
+  claim if succeeds { @layout.idle_ticks(result) == 0 }
+
   check_recipe(recipe)
   @layout.add_station(:machine(Machine.new(recipe)))
 }
@@ -107,6 +111,12 @@ export fn Factory.set_recipe(edit self, station: StationId, recipe: Recipe) -> L
     every kind: Item {
       count_in(result, kind) == old @layout.station(station).held(kind)
         and @layout.held(kind) == old @layout.held(kind) - count_in(result, kind)
+    }
+  }
+
+  claim if succeeds {
+    every id: StationId {
+      @layout.idle_ticks(id) == if id == station { 0 } else { old @layout.idle_ticks(id) }
     }
   }
 
@@ -209,6 +219,10 @@ export fn Factory.machine_state(self, station: StationId) -> MachineState fails 
 // Returns the chain of shortages or blockages behind a machine and how long it has been idle, or
 // none if it's working. Of several chains, it's one that won't clear by itself, if there is one.
 export fn Factory.why_idle(self, machine: StationId) -> Stall? fails Problem {
+  claim fails == (@layout.idle_ticks(machine) is none)
+  claim if succeeds { (result is none) == @layout.machine(machine).is_working() }
+  claim if succeeds and result is some(stall) { stall.idle_ticks == @layout.idle_ticks(machine) }
+
   @check_machine(machine)
   trace.why_idle(@layout, machine)
 }

@@ -53,6 +53,33 @@ pub spec fn Station.held(self, kind: Item) -> Int {
   if @role is :machine(machine) { machine.held(kind) } else { 0 }
 }
 
+// A machine's idle time. Other stations have none.
+pub spec fn Station.idle_ticks(self) -> Int? {
+  if @role is :machine(machine) { machine.idle_ticks } else { none }
+}
+
+// Whether a station's idle time has counted just one more tick, or begun again if it worked.
+pub spec fn Station.has_counted_tick(self, before: Station) -> Bool {
+  if before.role is :machine(was) {
+    @idle_ticks() is some(ticks) and ticks == was.next_idle_ticks()
+  } else {
+    @idle_ticks() is none
+  }
+}
+
+pub spec fn Layout.idle_ticks(self, id: StationId) -> Int? {
+  (try @stations.get(id.key())).idle_ticks()
+}
+
+// Whether each machine that's in both layouts has the same idle time.
+pub spec fn Layout.has_idle_times_of(self, other: Layout) -> Bool {
+  every id: StationId {
+    if @stations.has(id.key()) and other.stations.has(id.key()) {
+      @idle_ticks(id) == other.idle_ticks(id)
+    }
+  }
+}
+
 // How many items of a kind are on the belts and in the machines.
 pub spec fn Layout.held(self, kind: Item) -> Int {
   on_belts(@belts, kind) + @stations.values.sum(station => station.held(kind))

@@ -60,6 +60,7 @@ spec fn Machine.gain_per_batch(self, kind: Item) -> Int {
 
 pub fn Machine.new(recipe: Recipe) -> Machine {
   claim every kind: Item { result.held(kind) == 0 }
+  claim result.idle_ticks == 0
 
   bins = recipe.ingredients.map(amount => Bin { item: amount.item, per_batch: amount.count })
   Machine { bins, products: recipe.products, ticks: recipe.ticks }
@@ -74,6 +75,11 @@ fn Machine.can_start(self) -> Bool { not @is_blocked() and not @bins.any(bin => 
 // Only finishing a batch empties a bin or fills the tray, so nothing can interrupt one.
 pub fn Machine.is_working(self) -> Bool { @progress > 0 or @can_start() }
 
+// What its idle time has to be after one more tick.
+pub spec fn Machine.next_idle_ticks(self) -> Int {
+  if @is_working() { 0 } else { @idle_ticks + 1 }
+}
+
 // Does a tick's work, and returns whether that finished a batch.
 pub fn Machine.work(edit self, edit ledger: Ledger) -> Bool {
   // A batch swaps its ingredients for its products, and nothing changes until it's finished.
@@ -84,6 +90,10 @@ pub fn Machine.work(edit self, edit ledger: Ledger) -> Bool {
   claim every kind: Item {
     @held(kind) - ledger.expected(kind) == old (@held(kind) - ledger.expected(kind))
   }
+
+  // A tick is idle just if it did nothing toward a batch.
+  claim (result or @progress > old @progress) == (old self).is_working()
+  claim @idle_ticks == (old self).next_idle_ticks()
 
   if not @is_working() {
     @idle_ticks += 1

@@ -25,6 +25,11 @@ pub fn run(edit layout: Layout, edit ledger: Ledger) {
     and junctions.run.calls.size == 1
     and give_all_out.calls.size == 1
 
+  // A machine's idle time is 0 if it worked in this tick, and otherwise one more than it was.
+  claim every at, station in layout.stations.values {
+    station.has_counted_tick((old layout).stations.values[at])
+  }
+
   claim every at in 0..layout.stations.values.size {
     if is_junction(old layout, at) { takes_turns(old layout, layout, at) }
   }
@@ -74,6 +79,10 @@ fn move_belts(edit layout: Layout) {
 fn take_all_in(edit layout: Layout, edit ledger: Ledger) {
   proved require layout.is_wired()
   claim has_taken_in(old layout, layout)
+  claim every at, station in layout.stations.values {
+    station.has_counted_tick((old layout).stations.values[at])
+  }
+
   claim layout.is_built_like(old layout)
   claim every kind: Item {
     layout.held(kind) - ledger.expected(kind) == old (layout.held(kind) - ledger.expected(kind))
@@ -85,7 +94,7 @@ fn take_all_in(edit layout: Layout, edit ledger: Ledger) {
 
 fn give_all_out(edit layout: Layout, edit ledger: Ledger) {
   proved require layout.is_wired()
-  claim has_given_out(old layout, layout)
+  claim has_given_out(old layout, layout) and turns.keeps_idle_times(old layout, layout)
   claim layout.is_built_like(old layout)
   claim every kind: Item {
     layout.held(kind) - ledger.expected(kind) == old (layout.held(kind) - ledger.expected(kind))
@@ -102,6 +111,7 @@ fn take_in(edit station: Station, edit belts: IdMap<Belt>, edit ledger: Ledger) 
   }
 
   claim only_takes_from(old belts, belts, (old station).inputs)
+  claim station.has_counted_tick(old station)
   claim every kind: Item {
     station.held(kind) + on_belts(belts, kind) - ledger.expected(kind)
       == old (station.held(kind) + on_belts(belts, kind) - ledger.expected(kind))
@@ -137,6 +147,7 @@ fn give_out(edit station: Station, edit belts: IdMap<Belt>, edit ledger: Ledger)
   }
 
   claim only_puts_on(old belts, belts, (old station).outputs)
+  claim station.idle_ticks() == (old station).idle_ticks()
 
   // A source that's due gives one item to its first belt with room, and then waits out its
   // interval. If none has room, it stays due.

@@ -182,7 +182,9 @@ pub spec fn is_closed_up(layout: Layout, group_of: [u32], group: Int) -> Bool {
 
 // Whether one of their belts still has some way to go.
 pub spec fn is_closing_up(layout: Layout, group_of: [u32], group: Int) -> Bool {
-  any id: BeltId { is_inside(layout, group_of, group, id) and not is_start_clear(layout, id) }
+  any id: BeltId {
+    is_inside(layout, group_of, group, id) and not is_start_clear(layout, id)
+  }
 }
 
 // Whether they have closed up, and no belt that leaves them has room.

@@ -210,11 +210,19 @@ proof fn circle_turns_once(
   }
 }
 
-// Whether each belt has the same pace, and has stood for as long.
+// Whether each belt has the same pace and has stood for as long, and each machine's idle time is
+// the same.
 pub spec fn keeps_times(before: Layout, after: Layout) -> Bool {
   every id: BeltId {
     pace_of(after, id) == pace_of(before, id) and stood_ticks(after, id) == stood_ticks(before, id)
-  }
+  } and keeps_idle_times(before, after)
+}
+
+pub spec fn keeps_idle_times(before: Layout, after: Layout) -> Bool {
+  after.stations.values.size == before.stations.values.size
+    and every at, station in after.stations.values {
+      station.idle_ticks() == before.stations.values[at].idle_ticks()
+    }
 }
 
 // Whether no item has moved, though some belts may have begun to keep their turns.
