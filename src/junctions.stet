@@ -148,28 +148,27 @@ fn run_group(
 
   belts = belts_on_circles(layout, members, group_of)
   is_held = is_overdue(layout, belts, is_lone: belts.size == members.size)
+
+  // The junctions are held only after a long stand, and always after one that isn't excused.
   prove if is_whole and is_held { turns.has_stood_too_long(layout, group_of, group) }
   prove if is_late { is_held }
   keep_turns_if_even(edit layout, belts)
-  proof turns.keeping_turns_is_fair(old layout, layout, is_done)
   proof turns.stays_packed(old layout, layout, group_of, group)
   spec kept = layout
+
+  // The wait below ends as soon as the group has closed up.
   prove if is_whole and turns.is_closed_up(old layout, group_of, group) {
     every id in belts { is_start_clear(layout, id) }
-  } by {
-    prove every id in belts { turns.is_inside(old layout, group_of, group, id) }
   }
 
   if is_held {
     if not belts.all(id => layout.belt(id).line.is_start_clear()) { return }
     excuse_stands(edit layout, belts)
-    proof turns.keeping_turns_is_fair(kept, layout, is_done)
     proof turns.stays_packed(kept, layout, group_of, group)
   } else {
     fill_group(edit layout, members, group_of, edit is_done)
   }
 
-  proof turns.chances_add_up(old layout, kept, layout, old is_done, old is_done, is_done)
   proof turns.fair_steps_add_up(old layout, kept, layout, old is_done, old is_done, is_done)
   spec before = layout
   spec was_done = is_done
@@ -195,16 +194,10 @@ fn fill_group(edit layout: Layout, members: [u32], group_of: [u32], edit is_done
   claim layout.is_built_like(old layout) and keeps_times(old layout, layout)
   claim every kind: Item { layout.held(kind) == old layout.held(kind) }
 
-  for tried, junction in members {
+  for junction in members {
     invariant every at in 0..is_done.size {
       (old is_done)[at] or not is_done[at] or has_had_chance(old layout, layout, at)
     }
-
-    invariant every at in members[..tried] {
-      (old is_done)[at] or has_had_chance(old layout, layout, at)
-    }
-
-    invariant if is_blocked { identical(layout, old layout) and is_done == old is_done }
 
     spec before = layout
     spec was_done = is_done
@@ -291,11 +284,7 @@ fn belts_on_circles(layout: Layout, members: [u32], group_of: [u32]) -> List<Bel
 
   proof turns.all_are_listed(layout)
   var belts = List<BeltId>()
-  for done, junction in members {
-    invariant every id: BeltId {
-      belts.has(id) == ends_inside(layout, members[..done], group_of, id)
-    }
-
+  for junction in members {
     spec earlier = belts
     inputs = layout.stations.values[junction].inputs
     for at, input in inputs {
@@ -550,8 +539,6 @@ fn find_circle(
       any id in layout.stations.values[junction].circle_queue() {
         is_waiting(layout, id) and turns.is_inside(layout, group_of, group, id)
       }
-    } by {
-      packed_junction_can_cross(layout, group_of, group, junction)
     }
 
     (place, upstream) = next_on_circle(layout, junction, group_of) else return []
@@ -560,9 +547,7 @@ fn find_circle(
   }
 
   start = path.find_where(crossing => crossing.junction == junction) else return []
-  spec whole = path
   path.remove_range(0, start)
-  prove every at, crossing in path { crossing == whole[start + at] }
   is_ready = path.all(crossing => layout.belt(input_at(layout, crossing)).line.is_start_clear())
   if is_ready { path } else { [] }
 }

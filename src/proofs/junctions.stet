@@ -133,21 +133,6 @@ spec fn ends_inside(layout: Layout, junctions: [u32], group_of: [u32], id: BeltI
   }
 }
 
-proof fn packed_junction_can_cross(layout: Layout, group_of: [u32], group: Int, junction: Int) {
-  require layout.is_wired() and group_of.size == layout.stations.values.size
-  require turns.is_closed_up(layout, group_of, group) and turns.is_in(group_of, group, junction)
-  claim any id in layout.stations.values[junction].circle_queue() {
-    is_waiting(layout, id) and turns.is_inside(layout, group_of, group, id)
-  }
-
-  turns.all_are_listed(layout)
-  if turns.queue_at(layout, junction)
-        .first_where(id => turns.is_inside(layout, group_of, group, id))
-      is some(id) {
-    full_line_packs(layout.belt(id).line)
-  }
-}
-
 spec fn marks_only(group_of: [u32], group: Int, was_done: [Bool], is_done: [Bool]) -> Bool {
   is_done.size == was_done.size
     and every at, done in is_done { done == was_done[at] or turns.is_in(group_of, group, at) }

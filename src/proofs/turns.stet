@@ -308,12 +308,6 @@ pub proof fn stand_is_kept(
 
   prove every id: BeltId {
     is_inside(after, group_of, group, id) == is_inside(before, group_of, group, id)
-  } by {
-    if is_in(group_of, group, start_at(before, id)) and is_in(group_of, group, end_at(before, id)) {
-      prove is_untouched(before, after, start_at(before, id))
-      prove is_untouched(before, after, end_at(before, id))
-      prove left(before, after, id) == 0 and entered(before, after, id) == 0
-    }
   }
 }
 
