@@ -114,6 +114,58 @@ fn a_full_circle_of_fifty_thousand_belts() -> Outcome {
 }
 
 #[test]
+fn a_loop_of_fifty_thousand_belts_with_a_busy_exit() -> Outcome {
+    let mut factory = Factory::new()?;
+    let junctions = (0..50_000).map(|_| factory.add_junction()).collect::<Result<Vec<_>, _>>()?;
+    let mut belts = vec![];
+    for (at, &junction) in junctions.iter().enumerate() {
+        let mine = factory.add_source(ORE, 1)?;
+        factory.add_belt(Some(mine), Some(junction), 1, 1)?;
+        belts.push(factory.add_belt(Some(junction), Some(junctions[(at + 1) % 50_000]), 1, 1)?);
+    }
+
+    factory.advance(5)?;
+    let depot = factory.add_sink()?;
+    factory.add_belt(Some(junctions[0]), Some(depot), 1, 1)?;
+
+    // The first free place goes all the way back to the farthest belt, which then moves every 32
+    // ticks. It has just moved if it has an item at its start.
+    let mut moves = 0;
+    timed("a tick of a loop of 50,000 belts and as many sources", 128, || -> Outcome {
+        for _ in 0..128 {
+            factory.advance(1)?;
+            moves += i32::from(factory.items_on(belts[0])?.iter().any(|rider| rider.position == 0));
+        }
+        Ok(())
+    })?;
+    assert_eq!((moves, factory.totals(ORE)?.sunk), (4, 123));
+    Ok(())
+}
+
+#[test]
+fn a_trace_of_two_thousand_machines_beside_one_bus() -> Outcome {
+    for kinds in [1, 2000] {
+        let mut factory = Factory::new()?;
+        let dead_end = factory.add_junction()?;
+        let (mut bus, mut last) = (dead_end, dead_end);
+        for number in 0..2000 {
+            let tap = factory.add_junction()?;
+            let recipe = one_for_one(Item(number % kinds), Item((number + 1) % kinds), 1);
+            let machine = factory.add_machine(&recipe)?;
+            for ends in [[bus, tap], [tap, machine], [last, machine]] {
+                lay_line(&mut factory, ends, 1)?;
+            }
+            (bus, last) = (tap, machine);
+        }
+
+        let what = format!("a trace beside a bus, with {kinds} kinds");
+        assert!(timed(&what, 1, || factory.why_idle(last))?.ok_or("it's idle")?.is_lasting);
+    }
+
+    Ok(())
+}
+
+#[test]
 fn a_trace_through_twenty_thousand_machines() -> Outcome {
     let mut factory = Factory::new()?;
     let dead_end = factory.add_junction()?;
