@@ -17,7 +17,8 @@ pub type Pace = u16 where it >= 1
 // An item on a belt.
 pub data Rider {
   item: Item,
-  // The steps from the belt's start to the item's front, from 0 to length * pace.
+  // The steps from the belt's start to the item's front, from 0 to length * pace. Its back may
+  // still be on the belt before, and if that's faster, the next item there can overlap it.
   position: Int,
 }
 

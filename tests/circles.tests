@@ -149,8 +149,21 @@ test "a full circle drains through an exit" {
   expect count_at(factory, depot, ore) == 3
 }
 
-// NOTES.md asks the owner about this. If the belts simply alternated, one could get every free
-// place, and those that join it would starve.
+test "a slow full circle holds a fast line that crosses it to its own speed" {
+  var factory = Factory.new()
+  (crossing, depot) = (factory.add_junction(), factory.add_sink())
+  _ = factory.add_belt(crossing, crossing, 3, 60)
+  _ = feed(edit factory, ore, crossing, pace: 1)
+  factory.advance(600)
+  _ = factory.add_belt(crossing, depot, 3, 1)
+  factory.advance(600)
+  before = count_at(factory, depot, ore)
+  factory.advance(6000)
+  expect count_at(factory, depot, ore) - before == 100
+}
+
+// If the belts simply alternated, one could get every free place, and those that join the other
+// would starve.
 test "two full circles take turns for free places apart from their turns to go round" {
   var factory = Factory.new()
   (merge, split) = (factory.add_junction(), factory.add_junction())

@@ -48,3 +48,18 @@ test "a recipe that's refused doesn't reset the idle time, but the same one agai
   _ = factory.set_recipe(press, pressing)
   expect idle_ticks(factory, press) == 0
 }
+
+test "a wait that isn't lasting can be very long on a straight line, and the idle time shows it" {
+  var factory = Factory.new(), next = factory.add_sink(), furnaces = List<StationId>()
+  for _ in 0..20 {
+    (joint, furnace) = (factory.add_junction(), factory.add_machine(recipe([], [(iron, 1)], 4)))
+    _ = factory.add_belt(joint, next, 4, 4)
+    _ = factory.add_belt(furnace, joint, 2, 4)
+    furnaces.push(furnace)
+    next = joint
+  }
+
+  factory.advance(10_000)
+  stall = factory.why_idle(furnaces[19]) else panic("it's blocked")
+  expect not stall.is_lasting and stall.idle_ticks > 9000
+}

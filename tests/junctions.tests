@@ -76,3 +76,14 @@ test "a slow belt doesn't hold up a fast one" {
   factory.advance(12_000)
   expect count_at(factory, depot, ore) == 4497 and count_at(factory, depot, coal) == 1488
 }
+
+test "an item on a fast belt runs into the back of the one that has just crossed to a slow belt" {
+  var factory = Factory.new()
+  joint = factory.add_junction()
+  fast = feed(edit factory, ore, joint, pace: 1)
+  slow = factory.add_belt(joint, factory.add_sink(), 3, 8)
+  factory.advance(5)
+
+  // One is at the very end of the fast belt, and only an eighth of the other has left it.
+  expect positions(factory, fast)[0] == 3 and positions(factory, slow) == [1]
+}
