@@ -1,36 +1,46 @@
 # Notes
 
+## Open questions
+- Is a wait that sorting draws out for ever an exception to rule 9? The ticket says that a wait isn't lasting just because an overflow belt gets nothing, so a machine that's blocked behind such a wait is never called stopped for good. I took the same to hold where turns always happen to send a kind the other way. The idle time shows both.
+- Should a full figure of eight go round, if filters let it move only by crossing one junction twice at once? I kept to one item a tick at a junction, so it stands.
+
 ## Rules that must always hold
 1. Items appear or vanish only through sources, recipes and sinks.
 2. A belt or a machine that I dismantle gives me back everything in it.
-3. Two backed-up belts entering a junction take strict turns for its free places. A full circle that goes round takes none.
-4. A full circular belt keeps moving. While a circle stays full and shares no junction with another, none of its belts stands for more than 32 times its slowest pace, however many belts join it or leave it. Full circles that share a junction have no limit, but their exits are never shut off.
+3. Two backed-up belts entering a junction take strict turns for its free places, except that one whose first item can't take any belt just now is passed over, and keeps its place. A full circle that goes round takes none.
+4. A full circular belt keeps moving, unless one of its belts refuses the item that would come to it. While a circle stays full, refuses none and shares no junction with another, none of its belts stands for more than 32 times its slowest pace, however many belts join it or leave it. Full circles that share a junction have no limit, but their exits are never shut off.
 5. Items on a belt never overlap or overtake, and never stand still with room ahead.
-6. When I'm told that a machine is stopped for good, it is, and the chain leads from it to the reason.
+6. When I'm told that a machine is stopped for good, it is, and the chain leads from it to the reason. Once nothing in a factory can move or work again, I'm told that of every machine.
 7. A game that I save and load goes on exactly as it would have.
-8. While items keep leaving a loop, no backed-up belt that joins it waits for ever.
-9. A blocked machine whose wait is called not lasting either works again, or is in time called stopped for good.
+8. While items keep leaving a loop, no backed-up belt that joins it waits for ever, so long as the loop's belts allow all those items.
+9. A blocked machine whose wait is called not lasting either works again, or is in time called stopped for good, unless it's waiting on items that could come or go, but that overflow or turns keep sending another way.
 10. The idle time that I'm told is exactly the number of ticks since the machine last worked, was built or was given a recipe.
+11. No item ever enters a belt whose filter refuses it.
+12. Unless a full circle is going round, an overflow belt gets an item only when every ordinary belt that could have had it is full.
 
 ## Other rules
+- A filter is read back with each kind once, in the order that they were first listed.
 - Turns at a junction are among the belts that have an item waiting, so a slow belt doesn't hold up a fast one. The only exceptions are the next rule, and a circle that's overdue.
-- A junction keeps a free place for a belt whose turn it is, while its next item comes to the end, if the belt has gone round since it last took one, or been on a full circle whose belts all have one pace. That takes at most the belt's pace in ticks. Full circles that share a junction must all have that one pace. A belt whose circle has just been broken may still have that one place kept. Otherwise none is kept for a belt that's on no circle.
+- A junction keeps a free place for a belt whose turn it is, while its next item comes to the end, if the belt has gone round since it last took one, or been on a full circle whose belts all have one pace. That takes at most the belt's pace in ticks. Full circles that share a junction must all have that one pace. A belt whose circle has just been broken may still have that one place kept. Otherwise none is kept for a belt that's on no circle. None is kept if that item couldn't take any belt just now, but while one is, the belts behind it wait even if they want another output.
 - Turns for free places are strict, so shares halve at each junction where one belt joins, on a loop as on a straight line. A furnace that's far back may make nothing for hours, though its wait isn't lasting.
 - For the same reason, a slow full circle may hold up a fast line that crosses it. If the circle has one pace, a line that joins and leaves at one of its junctions gets one item for each of the circle's.
 - Where a fast belt feeds a slow one, an item can run into the back of the one that has just crossed the junction.
 - A junction passes at most one item a tick, however many belts it has. So it limits them only if they bring more than that between them.
-- A junction's item goes to the output that was served longest ago, among those with room, unless a full circle is making the room by its own movement. Sources' and machines' belts take turns in the same way, and a newly connected belt goes last.
+- A junction's item goes to the output that was served longest ago, among those that it can take, unless a full circle is making the room by its own movement. Sources' and machines' belts take turns in the same way, and a newly connected belt goes last.
+- A belt that's full no longer counts as full in the tick that its first item leaves. On a full circle, which has no first junction, an item may still overflow in that tick.
+- A circle crosses each of its junctions once. While one of its belts refuses the item that would come to it, it doesn't count as a full circle in any of these rules.
 - A full circle that nothing leaves moves at the speed of its slowest belt. Unless it's overdue, it only goes round in a tick when none of its junctions passes an item into free room.
 - A full circle is overdue once one of its belts has stood for 30 times its slowest pace, even if it wasn't full all that time. Its junctions then pass nothing until its belts have closed up, which takes at most that pace, and it goes round by one item, even if its exits have room. A belt stands in a tick if none of its items changes position.
 - Full circles that share junctions are overdue together, by the slowest pace of them all. All their junctions wait for all their belts, and the circles whose turn it is go round. A belt that was left standing then counts its 30 paces afresh, unless its circle comes to share no junction.
-- Full circles that share a junction take turns there to go round, apart from their turns for free places. So two may be served A, A, B, B. A loop through a machine isn't a circle, and can deadlock.
+- Full circles that share a junction take turns there to go round, apart from their turns for free places. So two may be served A, A, B, B. Where a filter refuses an item between the belts whose turn it is, the circle of the belt that has stood longest goes instead. A loop through a machine isn't a circle, and can deadlock.
 - A source that has no room supplies in the first tick that it has some, and counts its next interval from then. It doesn't make up for the lost time.
 - A machine stocks up to two batches of each ingredient, including the batch that it's working on. It takes only the first item of a belt, so an item that it can't take holds up those behind.
-- A machine starts no batch while more than one batch's products are waiting to leave. They leave in the recipe's order, on any of its belts, with no sorting.
+- A machine starts no batch while more items are waiting to leave than one batch makes, whatever their kinds. Within a batch, the recipe's first product counts as the oldest.
 - A recipe may have no ingredients or no products, but can't list an ingredient twice. Setting a recipe always empties the machine, even if it's the same one.
 - A belt can't be cut or lengthened, and the game can't put items on one. A game that lets players remove part of a line lays it as several belts.
 - Where several faults each stop a machine for good, `why_idle` names one, and no rule fixes which.
-- A wait that isn't lasting may become so, as when the last items of a cut line are still arriving.
+- A filter is only blamed if no open way leads to a machine that makes the item, and something before the filter has the item or makes it. That may be a machine which is itself stopped.
+- A wait that isn't lasting may become so, as when the last items of a cut line are still arriving, or a dead end is still filling up.
 - Rebuilding the belts around a machine doesn't reset its idle time, and nor does saving and loading. In a save from before those times were kept, idle machines and standing belts are counted from the loading.
 - A belt's or station's id is never used again. An id means something only in its own factory and that factory's saves.
 - A save that's damaged, or whose items don't add up, is refused.
