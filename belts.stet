@@ -1,5 +1,6 @@
 // Conveyor belts, junctions and recipe machines for a building game.
 
+import ./src/filters { Filter }
 import ./src/items { Item, Stack, count_in }
 import ./src/layout { BeltId, Layout, Source, StationId, Ticks }
 import ./src/ledger { Ledger, Totals }
@@ -129,7 +130,7 @@ export fn Factory.set_recipe(edit self, station: StationId, recipe: Recipe) -> L
 }
 
 // Lays a belt that holds `length` items, and moves by one item every `pace` ticks. Either end may
-// be left loose.
+// be left loose. It's an ordinary belt, and allows everything.
 export fn Factory.add_belt(
   edit self,
   start: StationId?,
@@ -149,6 +150,31 @@ export fn Factory.reconnect(edit self, belt: BeltId, start: StationId?, end: Sta
   @check_belt(belt)
   @check_ends(start, end)
   @layout.connect(belt, start, end)
+}
+
+// Says which kinds of item may enter a belt. Those that are already on it ride on.
+export fn Factory.set_filter(edit self, belt: BeltId, filter: Filter) fails Problem {
+  @check_belt(belt)
+  @layout.belt(belt).set_filter(filter)
+}
+
+// Returns a belt's filter, with each kind listed once.
+export fn Factory.filter_of(self, belt: BeltId) -> Filter fails Problem {
+  @check_belt(belt)
+  @layout.belt(belt).filter()
+}
+
+// Makes a belt an overflow belt, or an ordinary one. An overflow belt only gets an item while every
+// ordinary belt from its station that allows the item is full, or when a full circle goes round.
+export fn Factory.set_overflow(edit self, belt: BeltId, is_overflow: Bool) fails Problem {
+  @check_belt(belt)
+  @layout.belt(belt).is_overflow = is_overflow
+}
+
+// Returns whether a belt is an overflow belt.
+export fn Factory.is_overflow(self, belt: BeltId) -> Bool fails Problem {
+  @check_belt(belt)
+  @layout.belt(belt).is_overflow
 }
 
 // Removes a belt, and returns every item on it, starting from its end.

@@ -2,6 +2,7 @@
 // anything that isn't a belt.
 
 import idmap { Id, IdMap }
+import ./filters { Filter, Sieve }
 import ./items { Item, Stack, count_in }
 import ./line { Line }
 import ./machine { Machine }
@@ -25,6 +26,9 @@ pub data Belt {
   stood_ticks: Int = 0,
   // How many of those had passed when its junctions last waited for their circles to go round.
   excused_ticks: Int = 0,
+  // Its filter, if it has one. Most belts don't, and the box keeps them small.
+  sieve: Box<Sieve>? = none,
+  is_overflow: Bool = false,
 }
 
 // A source holds nothing. Its item comes into being when a belt takes it.
@@ -187,6 +191,18 @@ pub fn end_turns(edit queue: [BeltId], served: [BeltId]) {
   }
 
   queue[queue.size - moved..].copy_from(served[..moved])
+}
+
+pub fn Belt.filter(self) -> Filter {
+  if @sieve is some(sieve) { sieve.filter() } else { :all_but([]) }
+}
+
+pub fn Belt.set_filter(edit self, filter: Filter) {
+  @sieve = Sieve.of(filter).map(sieve => Box.of(sieve))
+}
+
+pub fn Belt.allows(self, item: Item) -> Bool {
+  if @sieve is some(sieve) { sieve.allows(item) } else { true }
 }
 
 // Moves a belt's items by a step, or counts a tick of standing if none can move.

@@ -76,6 +76,13 @@ test "a save from the first version goes on as it did in that version" {
   expect untimed_save(works.factory) == Factory.load(first_workshop_later).save()
 }
 
+test "the belts of an older save are ordinary, and allow everything" {
+  loaded = Factory.load(first_workshop)
+  for belt in workshop().belts {
+    expect loaded.filter_of(belt) == :all_but([]) and not loaded.is_overflow(belt)
+  }
+}
+
 test "what was dismantled before an older save stays unknown" {
   var works = Workshop { ..workshop(), factory: Factory.load(first_workshop) }
   if each(false, true) { works.carry_on() }
