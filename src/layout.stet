@@ -205,6 +205,9 @@ pub fn Belt.allows(self, item: Item) -> Bool {
   if @sieve is some(sieve) { sieve.allows(item) } else { true }
 }
 
+// Puts an item on at the start.
+pub fn Belt.put(edit self, item: Item) { @line.put(item) }
+
 // Moves a belt's items by a step, or counts a tick of standing if none can move.
 pub fn Belt.advance(edit self) {
   if @line.is_standing() { @stood_ticks += 1 } else { (@stood_ticks, @excused_ticks) = (0, 0) }

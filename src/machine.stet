@@ -66,9 +66,10 @@ pub fn Machine.new(recipe: Recipe) -> Machine {
   Machine { bins, products: recipe.products, ticks: recipe.ticks }
 }
 
-// Whether more than one batch's products are waiting to leave. The tray has an entry for each
-// product of each batch.
-pub fn Machine.is_blocked(self) -> Bool { @tray.size > @products.size }
+// Whether more items are waiting to leave than one batch makes.
+pub fn Machine.is_blocked(self) -> Bool { total(@tray) > total(@products) }
+
+fn total(amounts: [Amount]) -> Int { amounts.sum(amount => Int(amount.count)) }
 
 fn Machine.can_start(self) -> Bool { not @is_blocked() and not @bins.any(bin => bin.is_short()) }
 
@@ -130,14 +131,14 @@ pub fn Machine.accept(edit self, item: Item) -> Bool {
   true
 }
 
-// Takes the oldest product out of the tray.
-pub fn Machine.remove_product(edit self) -> Item {
-  require not @tray.is_empty()
+// Takes one product from this place in the tray.
+pub fn Machine.remove_product(edit self, place: Int) -> Item {
+  require 0 <= place < @tray.size
   claim every kind: Item { @held(kind) == old @held(kind) - Int(result == kind) }
 
-  oldest = @tray[0]
-  if oldest.count == 1 { @tray.remove(0) } else { @tray[0].count -= 1 }
-  oldest.item
+  amount = @tray[place]
+  if amount.count == 1 { @tray.remove(place) } else { @tray[place].count -= 1 }
+  amount.item
 }
 
 pub fn Machine.stock(self) -> List<Stack> {

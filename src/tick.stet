@@ -8,6 +8,7 @@ import ./layout {
 }
 import ./ledger { Ledger }
 import ./machine { Machine }
+import ./routing
 import ./turns {
   arrivals, departures, end_at, entered, is_junction, left, queue_at, start_at, takes_turns,
 }
@@ -182,8 +183,8 @@ fn give_out(edit station: Station, edit belts: IdMap<Belt>, edit ledger: Ledger)
     :source(source) => {
       if source.ticks_left > 0 { source.ticks_left -= 1 }
       if source.ticks_left > 0 { return }
-      place = station.outputs.find_where(id => belts.at(id.key()).line.has_room()) else return
-      belts.at(station.outputs[place].key()).line.put(source.item)
+      place = routing.outlet(belts, station.outputs, source.item) else return
+      belts.at(station.outputs[place].key()).put(source.item)
       end_turn(edit station.outputs, place)
       source.ticks_left = source.interval
       station.counts.increment(source.item)
@@ -212,8 +213,24 @@ fn load(edit machine: Machine, edit inputs: [BeltId], edit belts: IdMap<Belt>) {
   end_turns(edit inputs, served)
 }
 
-// Puts a product on each of a machine's belts that has room, in the order of their turns.
+// Serves a machine's ordinary belts, and then its overflow belts.
 fn unload(edit machine: Machine, edit outputs: [BeltId], edit belts: IdMap<Belt>) {
+  if machine.tray.is_empty() { return }
+  serve(edit machine, edit outputs, edit belts, surplus: none)
+  if machine.tray.is_empty() or not outputs.any(id => belts.at(id.key()).is_overflow) { return }
+  kinds = Set.of(machine.tray.map(amount => amount.item))
+  surplus = kinds.filter(item => routing.overflows(belts, outputs, item))
+  serve(edit machine, edit outputs, edit belts, surplus)
+}
+
+// Gives each ordinary belt in its turn the oldest product that can take it. If it's told which
+// kinds are surplus, it gives those to the overflow belts instead.
+fn serve(
+  edit machine: Machine,
+  edit outputs: [BeltId],
+  edit belts: IdMap<Belt>,
+  surplus: Set<Item>?,
+) {
   claim has_same_ids(outputs, old outputs) and has_same_belts(belts, old belts)
   claim only_puts_on(old belts, belts, old outputs)
   claim every kind: Item {
@@ -223,11 +240,13 @@ fn unload(edit machine: Machine, edit outputs: [BeltId], edit belts: IdMap<Belt>
   var served = List<BeltId>()
   for output in outputs {
     if machine.tray.is_empty() { break }
-    edit line = belts.at(output.key()).line
-    if line.has_room() {
-      line.put(machine.remove_product())
-      served.push(output)
-    }
+    edit belt = belts.at(output.key())
+    if not belt.line.has_room() or belt.is_overflow != (surplus is not none) { continue }
+    place = machine.tray.find_where(
+      amount => belt.allows(amount.item) and surplus?.has(amount.item) != false
+    ) else continue
+    belt.put(machine.remove_product(place))
+    served.push(output)
   }
 
   end_turns(edit outputs, served)

@@ -1,4 +1,5 @@
 import ../belts { Factory }
+import ../src/filters { Filter }
 import ../src/items { Item }
 import ../src/layout { BeltId, StationId }
 import ../src/machine { Amount, Recipe, set_idle_ticks }
@@ -9,6 +10,8 @@ pub const coal = Item(2)
 pub const sand = Item(3)
 pub const iron = Item(4)
 pub const slag = Item(5)
+pub const gas = Item(6)
+pub const oil = Item(7)
 
 pub fn positions(factory: Factory, belt: BeltId) -> List<Int> {
   factory.items_on(belt).map(rider => rider.position)
@@ -36,6 +39,25 @@ pub fn untimed_save(factory: Factory) -> List<u8> {
 // Builds a source that never runs short, with a belt from it to `end`.
 pub fn feed(edit factory: Factory, item: Item, end: StationId, pace: u16 = 2) -> BeltId {
   factory.add_belt(factory.add_source(item, 1), end, 3, pace)
+}
+
+// Lays a belt of length 5 and pace 2.
+pub fn lay(
+  edit factory: Factory,
+  start: StationId?,
+  end: StationId?,
+  filter: Filter = :all_but([]),
+  is_overflow: Bool = false,
+) -> BeltId {
+  belt = factory.add_belt(start, end, 5, 2)
+  factory.set_filter(belt, filter)
+  factory.set_overflow(belt, is_overflow)
+  belt
+}
+
+// Builds a machine that uses one item in so many ticks, and makes nothing.
+pub fn add_user(edit factory: Factory, item: Item, ticks: u32) -> StationId {
+  factory.add_machine(recipe([(item, 1)], [], ticks))
 }
 
 pub fn recipe(ingredients: [(Item, u32)], products: [(Item, u32)], ticks: u32) -> Recipe {

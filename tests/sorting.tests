@@ -1,0 +1,98 @@
+// Where items go, when belts have filters or are for overflow.
+
+import ../belts { Factory }
+import ../src/items { Stack }
+import ../src/layout { BeltId, StationId }
+import ./helpers { add_user, coal, count_at, gas, iron, lay, load_of, oil, ore, recipe, slag }
+
+pub data Refinery {
+  factory: Factory,
+  refinery: StationId,
+  burner: StationId,
+  gas_belt: BeltId,
+  oil_belt: BeltId,
+}
+
+// Has run for 1,000 ticks, with its gas going to a burner and its oil to a press.
+pub fn Refinery.new(has_filters: Bool = true) -> Refinery {
+  var factory = Factory.new()
+  refinery = factory.add_machine(recipe([], [(gas, 2), (oil, 1)], 10))
+  (burner, press) = (add_user(edit factory, gas, 5), add_user(edit factory, oil, 5))
+  (gas_belt, oil_belt) = (lay(edit factory, refinery, burner), lay(edit factory, refinery, press))
+  if has_filters {
+    factory.set_filter(gas_belt, :only([gas]))
+    factory.set_filter(oil_belt, :only([oil]))
+  }
+
+  factory.advance(1000)
+  Refinery { factory, refinery, burner, gas_belt, oil_belt }
+}
+
+fn Refinery.made(self) -> (Int, Int) { (@factory.totals(gas).made, @factory.totals(oil).made) }
+fn Refinery.used(self) -> (Int, Int) { (@factory.totals(gas).used, @factory.totals(oil).used) }
+
+test "a refinery keeps both its users going only if its belts have filters" {
+  expect Refinery().made() == (200, 100) and Refinery().used() == (196, 98)
+  expect Refinery(has_filters: false).made() == (10, 5)
+}
+
+test "a stuck product doesn't hold up another, until more than a batch is waiting" {
+  var works = Refinery()
+  works.factory.reconnect(works.oil_belt, works.refinery, none)
+  works.factory.advance(1000)
+  expect works.made() == (216, 108) and works.used().0 == 216
+  expect works.factory.machine_state(works.refinery).unsent
+    == List.filled(4, Stack { item: oil, count: 1 })
+}
+
+test "a machine's overflow belt gets nothing while its ordinary belt keeps up" {
+  var factory = Factory.new()
+  furnace = factory.add_machine(recipe([], [(iron, 3)], 12))
+  (spare, depot) = (factory.add_sink(), factory.add_sink())
+  _ = lay(edit factory, furnace, spare, is_overflow: true)
+  _ = lay(edit factory, furnace, depot)
+  factory.advance(1000)
+  expect count_at(factory, spare, iron) == 0 and count_at(factory, depot, iron) == 246
+}
+
+test "a machine's overflow belt gets what no ordinary belt allows, and the rest once that's full" {
+  var factory = Factory.new()
+  furnace = factory.add_machine(recipe([], [(iron, 2), (slag, 1)], 10))
+  spare = lay(edit factory, furnace, none, is_overflow: true)
+  main = lay(edit factory, furnace, none, :only([iron]))
+  factory.advance(100)
+  expect load_of(factory, main) == List.filled(5, iron)
+
+  // The fifth iron fills the ordinary belt, so the sixth overflows in the same tick.
+  expect load_of(factory, spare) == [slag, slag, iron, slag, iron]
+}
+
+test "a source passes over belts that refuse its item, and fills its overflow belt last" {
+  var factory = Factory.new()
+  mine = factory.add_source(ore, 1)
+  shut = lay(edit factory, mine, none, each(:only([]), :only([coal]), :all_but([ore])))
+  spare = lay(edit factory, mine, none, is_overflow: true)
+  main = lay(edit factory, mine, none)
+  factory.advance(9)
+  expect load_of(factory, main).size == 5 and load_of(factory, spare).is_empty()
+  factory.advance(1)
+  expect load_of(factory, spare) == [ore] and load_of(factory, shut).is_empty()
+}
+
+test "items that are on a belt ride on when its filter comes to refuse them" {
+  var factory = Factory.new()
+  furnace = add_user(edit factory, ore, 2)
+  belt = lay(edit factory, factory.add_source(ore, 2), furnace)
+  factory.advance(100)
+  expect factory.totals(ore).used == 44
+  factory.set_filter(belt, :only([coal]))
+  expect load_of(factory, belt) == List.filled(5, ore)
+  factory.advance(100)
+  expect factory.totals(ore).supplied == 50 and factory.totals(ore).used == 50
+
+  factory.set_filter(belt, :all_but([]))
+  factory.advance(10)
+  expect not factory.machine_state(furnace).is_working
+  factory.advance(1)
+  expect factory.machine_state(furnace).is_working
+}
