@@ -18,6 +18,7 @@ import graph { Graph }
 import ./items { Item }
 import ./layout { BeltId, Layout, StationId, end_turn }
 import ./line { full_line_packs }
+import ./routing
 import ./turns {
   end_at, entered, has_had_chance, has_room, is_fair, is_full, is_kept_for, is_start_clear,
   is_untouched, is_waiting, keeps_queues, keeps_times, left, start_at,
@@ -447,10 +448,9 @@ fn pass(edit layout: Layout, junction: Int) -> BeltId? {
   proof turns.all_are_listed(before)
   prove every id: BeltId { turns.is_listed(before, junction, id) }
   station = layout.stations.values[junction]
-  from = try station.inputs.find_where(id => layout.belt(id).wants_turn())
+  (from, to) = try routing.next_move(layout.belts, station.inputs, station.outputs)
   input = station.inputs[from]
   if not layout.belt(input).line.is_waiting() { return none }
-  to = try station.outputs.find_where(id => layout.belt(id).line.has_room())
   item = take_from(edit layout, junction, from)
   put_on(edit layout, junction, to, item)
 
@@ -549,7 +549,15 @@ fn find_circle(
   start = path.find_where(crossing => crossing.junction == junction) else return []
   path.remove_range(0, start)
   is_ready = path.all(crossing => layout.belt(input_at(layout, crossing)).line.is_start_clear())
-  if is_ready { path } else { [] }
+  if is_ready and allows_round(layout, path) { path } else { [] }
+}
+
+// Whether each belt of a circle allows the item that would come to it.
+fn allows_round(layout: Layout, circle: [Crossing]) -> Bool {
+  every at, crossing in circle {
+    behind = layout.belt(input_at(layout, circle[if at + 1 == circle.size { 0 } else { at + 1 }]))
+    layout.belt(input_at(layout, crossing)).allows(behind.first_item())
+  }
 }
 
 fn input_at(layout: Layout, crossing: Crossing) -> BeltId {
@@ -659,6 +667,6 @@ fn put_on(edit layout: Layout, junction: Int, place: Int, item: Item) {
   }
 
   edit outputs = layout.stations.at(layout.stations.id_at(junction)).outputs
-  layout.belts.at(outputs[place].key()).line.put(item)
+  layout.belts.at(outputs[place].key()).put(item)
   end_turn(edit outputs, place)
 }

@@ -205,6 +205,9 @@ pub fn Belt.allows(self, item: Item) -> Bool {
   if @sieve is some(sieve) { sieve.allows(item) } else { true }
 }
 
+// The item that's nearest the end.
+pub fn Belt.first_item(self) -> Item { @line.items[0] }
+
 // Puts an item on at the start.
 pub fn Belt.put(edit self, item: Item) { @line.put(item) }
 

@@ -3,7 +3,7 @@
 import ../belts { Factory }
 import ../src/items { Stack }
 import ../src/layout { BeltId, StationId }
-import ./helpers { add_user, coal, count_at, gas, iron, lay, load_of, oil, ore, recipe, slag }
+import ./helpers { add_user, coal, count_at, gas, iron, lay, load_of, oil, ore, recipe, sand, slag }
 
 pub data Refinery {
   factory: Factory,
@@ -95,4 +95,69 @@ test "items that are on a belt ride on when its filter comes to refuse them" {
   expect not factory.machine_state(furnace).is_working
   factory.advance(1)
   expect factory.machine_state(furnace).is_working
+}
+
+pub data Sorter {
+  factory: Factory,
+  split: StationId,
+  mixed: BeltId,
+  ore_belt: BeltId,
+  other_belt: BeltId,
+}
+
+// Merges ore and coal, and splits them again onto two belts with loose ends.
+pub fn Sorter.new() -> Sorter {
+  var factory = Factory.new()
+  (merge, split) = (factory.add_junction(), factory.add_junction())
+  for item in [ore, coal] { _ = lay(edit factory, factory.add_source(item, 4), merge) }
+  mixed = lay(edit factory, merge, split)
+  ore_belt = lay(edit factory, split, none, :only([ore]))
+  other_belt = lay(edit factory, split, none, :all_but([ore]))
+  Sorter { factory, split, mixed, ore_belt, other_belt }
+}
+
+test "a junction separates a mixed belt" {
+  var Sorter { factory, split, ore_belt, other_belt, .. } = Sorter()
+  (ore_depot, other_depot) = (factory.add_sink(), factory.add_sink())
+  factory.reconnect(ore_belt, split, ore_depot)
+  factory.reconnect(other_belt, split, other_depot)
+  factory.advance(1000)
+  expect factory.output_counts(ore_depot) == [Stack { item: ore, count: 243 }]
+  expect factory.output_counts(other_depot) == [Stack { item: coal, count: 242 }]
+}
+
+test "a belt whose item is refused is passed over, and keeps its place" {
+  var factory = Factory.new()
+  (merge, depot) = (factory.add_junction(), factory.add_sink())
+  for item in [coal, ore, sand] { _ = lay(edit factory, factory.add_source(item, 1), merge) }
+  out = lay(edit factory, merge, depot, :all_but([coal]))
+  factory.advance(1000)
+  expect load_of(factory, out) == [ore, sand, ore, sand, ore]
+  expect factory.output_counts(depot) == [ore, sand].map(item => Stack { item, count: 245 })
+  factory.set_filter(out, :all_but([]))
+  factory.advance(2)
+  expect load_of(factory, out).last() == coal
+}
+
+test "a junction's overflow belt gets only what the furnace can't use" {
+  (ticks, used, spilled) = each((10, 97, 387), (2, 489, 0))
+  var factory = Factory.new()
+  (split, depot) = (factory.add_junction(), factory.add_sink())
+  _ = lay(edit factory, factory.add_source(ore, 2), split)
+  _ = lay(edit factory, split, depot, is_overflow: true)
+  _ = lay(edit factory, split, add_user(edit factory, ore, u32(ticks)))
+  factory.advance(1000)
+  expect factory.totals(ore).used == used and count_at(factory, depot, ore) == spilled
+}
+
+test "an item waits for a slow ordinary belt that isn't full, and doesn't overflow" {
+  var factory = Factory.new()
+  split = factory.add_junction()
+  _ = lay(edit factory, factory.add_source(ore, 2), split)
+  spare = lay(edit factory, split, none, is_overflow: true)
+  slow = factory.add_belt(split, none, 3, 50)
+  factory.advance(111)
+  expect load_of(factory, slow).size == 3 and load_of(factory, spare).is_empty()
+  factory.advance(2)
+  expect load_of(factory, spare) == [ore]
 }
