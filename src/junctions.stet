@@ -10,11 +10,14 @@
 // Exits that keep taking items would never let a circle go round, and its far belts get few free
 // places. So once one has stood for too long, the junctions fill no room until it has gone round.
 //
+// A circle that a filter stops is left out of all that, and src/circles.stet finds the others.
+//
 // Junctions are named here by their positions in the layout's list of stations. src/turns.stet has
 // the words that the claims use, and `stet doc src/junctions.stet --code` prints the code without
 // them.
 
 import graph { Graph }
+import ./circles { Knot }
 import ./items { Item }
 import ./layout { BeltId, Layout, StationId, end_turn }
 import ./line { full_line_packs }
@@ -148,6 +151,11 @@ fn run_group(
   }
 
   belts = belts_on_circles(layout, members, group_of)
+  if circles.has_refusal(layout, belts) {
+    run_knots(edit layout, members, circles.knots(layout, belts), group_of, edit is_done)
+    return
+  }
+
   is_held = is_overdue(layout, belts, is_lone: belts.size == members.size)
 
   // The junctions are held only after a long stand, and always after one that isn't excused.
@@ -173,9 +181,42 @@ fn run_group(
   proof turns.fair_steps_add_up(old layout, kept, layout, old is_done, old is_done, is_done)
   spec before = layout
   spec was_done = is_done
-  turn_group(edit layout, members, group_of, edit is_done)
+  turn_group(edit layout, members, group_of, among: none, edit is_done)
   proof turns.chances_add_up(old layout, before, layout, old is_done, was_done, is_done)
   proof turns.fair_steps_add_up(old layout, before, layout, old is_done, was_done, is_done)
+}
+
+// Does the same for a group where filters refuse some items. Each knot is overdue by itself.
+fn run_knots(
+  edit layout: Layout,
+  members: [u32],
+  knots: [Knot],
+  group_of: [u32],
+  edit is_done: [Bool],
+) {
+  for knot in knots {
+    keep_turns_if_even(edit layout, knot.belts)
+    if not is_overdue(layout, knot.belts, knot.is_lone) { continue }
+    if knot.belts.all(id => layout.belt(id).line.is_start_clear()) {
+      excuse_stands(edit layout, knot.belts)
+      turn_knot(edit layout, knot, group_of, edit is_done)
+    } else {
+      for junction in ends_of(layout, knot.belts) { is_done[junction] = true }
+    }
+  }
+
+  fill_group(edit layout, members, group_of, edit is_done)
+  for knot in knots { turn_knot(edit layout, knot, group_of, edit is_done) }
+}
+
+fn turn_knot(edit layout: Layout, knot: Knot, group_of: [u32], edit is_done: [Bool]) {
+  for belts in knot.first_circles + [knot.belts] {
+    turn_group(edit layout, ends_of(layout, belts), group_of, Set.of(belts), edit is_done)
+  }
+}
+
+fn ends_of(layout: Layout, belts: [BeltId]) -> List<u32> {
+  belts.map(id => u32(junction_at(layout, layout.belt(id).end) else panic("it's on a circle")))
 }
 
 fn fill_group(edit layout: Layout, members: [u32], group_of: [u32], edit is_done: [Bool]) {
@@ -208,7 +249,14 @@ fn fill_group(edit layout: Layout, members: [u32], group_of: [u32], edit is_done
   }
 }
 
-fn turn_group(edit layout: Layout, members: [u32], group_of: [u32], edit is_done: [Bool]) {
+// Moves a group's circles round, or just those that are among some of its belts.
+fn turn_group(
+  edit layout: Layout,
+  members: [u32],
+  group_of: [u32],
+  among: Set<BeltId>?,
+  edit is_done: [Bool],
+) {
   spec group = Int(group_of[members[0]])
   spec is_fresh = is_fresh_group(members, group_of, old is_done)
   spec is_due = is_fresh and turns.is_closed_up(old layout, group_of, group)
@@ -236,7 +284,7 @@ fn turn_group(edit layout: Layout, members: [u32], group_of: [u32], edit is_done
 
     spec before = layout
     spec was_done = is_done
-    circle = find_circle(layout, junction, group_of, edit is_done)
+    circle = find_circle(layout, junction, group_of, among, edit is_done)
     if not circle.is_empty() { turn_circle(edit layout, circle) }
     proof going_round_is_fair(before, layout, was_done, is_done, circle)
 
@@ -481,6 +529,7 @@ fn find_circle(
   layout: Layout,
   first: Int,
   group_of: [u32],
+  among: Set<BeltId>?,
   edit is_done: [Bool],
 ) -> List<Crossing> {
   spec group = Int(group_of[first])
@@ -541,7 +590,7 @@ fn find_circle(
       }
     }
 
-    (place, upstream) = next_on_circle(layout, junction, group_of) else return []
+    (place, upstream) = next_on_circle(layout, junction, group_of, among) else return []
     path.push(Crossing { junction, place })
     junction = upstream
   }
@@ -566,7 +615,12 @@ fn input_at(layout: Layout, crossing: Crossing) -> BeltId {
 
 // Returns the place of the first waiting input that's on a full circle, and the junction at its
 // start. Other inputs are passed over, since a circle has no room for one more item.
-fn next_on_circle(layout: Layout, junction: Int, group_of: [u32]) -> (Int, Int)? {
+fn next_on_circle(
+  layout: Layout,
+  junction: Int,
+  group_of: [u32],
+  among: Set<BeltId>?,
+) -> (Int, Int)? {
   spec group = Int(group_of[junction])
   spec queue = layout.stations.values[junction].circle_queue()
 
@@ -586,7 +640,7 @@ fn next_on_circle(layout: Layout, junction: Int, group_of: [u32]) -> (Int, Int)?
 
   proof turns.all_are_listed(layout)
   for place, input in layout.stations.values[junction].circle_queue() {
-    if not layout.belt(input).line.is_waiting() { continue }
+    if not layout.belt(input).line.is_waiting() or among?.has(input) == false { continue }
     upstream = upstream_on_circle(layout, input, junction, group_of) else continue
     return (place, upstream)
   }

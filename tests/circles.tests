@@ -4,7 +4,7 @@ import ../src/layout { BeltId, StationId }
 import ./helpers { coal, count_at, feed, load_of, ore, positions, recipe, sand }
 
 // Lays a belt that's packed with `load`, with the first item waiting at the end.
-fn packed(edit factory: Factory, load: [Item], pace: u16) -> BeltId {
+pub fn packed(edit factory: Factory, load: [Item], pace: u16) -> BeltId {
   belt = factory.add_belt(none, none, u32(load.size), pace)
   for item in load {
     factory.reconnect(belt, factory.add_source(item, 1), none)

@@ -1,0 +1,147 @@
+// Finds the full circles that can go round, where filters refuse some of the items on them.
+//
+// A filter can stop one circle and let another through the same junctions, so these searches go
+// from belt to belt. The belts that they're given are all full, and run between junctions.
+
+import graph { Graph, UnionFind }
+import ./items { Item }
+import ./layout { BeltId, Layout, StationId }
+
+// Belts that each allow the first item of another, all the way round. `circle` is one of their
+// circles, and begins with the belt that has stood longest.
+pub data Circuit { belts: List<BeltId>, circle: List<BeltId> }
+
+// The belts of circles that can go round, and that share junctions.
+pub data Knot {
+  belts: List<BeltId>,
+  is_lone: Bool,
+  // The circles that go first, if filters keep the belts whose turn it is from making one.
+  first_circles: List<List<BeltId>>,
+}
+
+// Whether one of the belts refuses the first item of one that ends at its start.
+pub fn has_refusal(layout: Layout, belts: [BeltId]) -> Bool {
+  if belts.all(id => layout.belt(id).sieve is none) { return false }
+  var offered = Map<StationId?, Set<Item>>()
+  for id in belts {
+    belt = layout.belt(id)
+    offered.get_or_insert(belt.end, Set()).add(belt.first_item())
+  }
+
+  belts.any(id => {
+    belt = layout.belt(id)
+    offered.get(belt.start) is some(items) and items.any(item => not belt.allows(item))
+  })
+}
+
+pub fn knots(layout: Layout, belts: [BeltId]) -> List<Knot> {
+  found = circuits(layout, belts).sorted_by(circuit => -layout.belt(circuit.circle[0]).stood_ticks)
+  var joined = UnionFind.new(), first_at = Map<StationId?, Size>()
+  for at, circuit in found {
+    for id in circuit.belts {
+      _ = joined.union(at, first_at.get_or_insert(layout.belt(id).end, at))
+    }
+  }
+
+  labels = joined.labels(found.size)
+  var members = Map<Size, List<Circuit>>()
+  for at, circuit in found { members.get_or_insert(labels[at], []).push(circuit) }
+  members.map((_, some_circuits) => knot_of(layout, some_circuits))
+}
+
+fn knot_of(layout: Layout, members: [Circuit]) -> Knot {
+  belts = Set.of(members.flat_map(circuit => circuit.belts))
+  junctions = Set.of(belts.filter_map(id => layout.belt(id).end))
+  due = junctions.filter_map(junction => {
+    layout.station(junction)
+      .circle_queue()
+      .first_where(id => belts.has(id) and layout.belt(id).line.is_waiting())
+  })
+
+  first_circles = if has_refusal(layout, due) { members.map(circuit => circuit.circle) } else { [] }
+  Knot { belts: belts.keys(), is_lone: belts.size == junctions.size, first_circles }
+}
+
+// Leaves out the belts that no item could come round to.
+pub fn circuits(layout: Layout, belts: [BeltId]) -> List<Circuit> {
+  var found = List<Circuit>(), unsearched = round_trips(layout, belts, first_items(layout, belts))
+  while unsearched.pop() is some(trip) {
+    longest = trip.max_by(id => layout.belt(id).stood_ticks) else panic("a trip has a belt")
+    others = trip.filter(id => id != longest)
+    if circle_through(layout, longest, others) is some(circle) {
+      found.push(Circuit { belts: trip, circle })
+    } else {
+      unsearched.append(round_trips(layout, others, first_items(layout, others)))
+    }
+  }
+
+  found
+}
+
+// A junction passes one item in a tick, so a figure of eight isn't a circle. If the shortest way
+// round comes to a junction by two belts, this tries again without each of them.
+fn circle_through(layout: Layout, first: BeltId, others: [BeltId]) -> List<BeltId>? {
+  var tries: List<List<BeltId>> = [[first] + others]
+  while tries.pop() is some(belts) {
+    path = links(layout, belts, first_items(layout, belts)).shortest_path(0, node => node == 0)
+      else continue
+    circle = path[..path.size - 1].filter_map(node => belts.get(node))
+    clash = same_end(layout, circle) else return circle
+    for left_out in clash {
+      if left_out != first { tries.push(belts.filter(id => id != left_out)) }
+    }
+  }
+
+  none
+}
+
+fn same_end(layout: Layout, belts: [BeltId]) -> [BeltId; 2]? {
+  var first_at = Map<StationId?, BeltId>()
+  for id in belts {
+    other = first_at.get_or_insert(layout.belt(id).end, id)
+    if other != id { return [other, id] }
+  }
+
+  none
+}
+
+pub fn first_items(layout: Layout, belts: [BeltId]) -> List<List<Item>> {
+  belts.map(id => [layout.belt(id).first_item()])
+}
+
+// Returns the sets of belts that each lead to all the others, if these kinds come to their ends.
+pub fn round_trips(layout: Layout, belts: [BeltId], kinds: [List<Item>]) -> List<List<BeltId>> {
+  links(layout, belts, kinds)
+    .strongly_connected_components()
+    .to_lists()
+    .filter(nodes => nodes.size > 1)
+    .map(nodes => nodes.filter_map(node => belts.get(node)))
+}
+
+// Has a node for each belt, and then one for each kind that comes to each junction. A belt leads to
+// its kinds, and a kind to the belts that allow it, so that a hub doesn't link every pair of belts.
+fn links(layout: Layout, belts: [BeltId], kinds: [List<Item>]) -> Graph {
+  var graph = Graph.new(), offers = Map<(StationId?, Item), Int>()
+  var outputs = Map<StationId?, List<Int>>()
+  for at, id in belts {
+    belt = layout.belt(id)
+    outputs.get_or_insert(belt.start, []).push(at)
+    for item in kinds[at] {
+      graph.add(offers.get_or_insert((belt.end, item), belts.size + offers.size))
+    }
+
+    graph.end_node()
+  }
+
+  for (junction, item), _ in offers {
+    if outputs.get(junction) is some(places) {
+      for at in places {
+        if layout.belt(belts[at]).allows(item) { graph.add(at) }
+      }
+    }
+
+    graph.end_node()
+  }
+
+  graph
+}

@@ -1,0 +1,152 @@
+// Full circles whose belts have filters, or are for overflow.
+
+import ../belts { Factory }
+import ../src/filters { Filter }
+import ../src/items { Item }
+import ../src/layout { BeltId, StationId }
+import ./circles { packed }
+import ./helpers { add_user, coal, count_at, lay, load_of, ore, positions, sand }
+
+pub data CoalLoop {
+  factory: Factory,
+  junctions: List<StationId>,
+  belts: List<BeltId>,
+  furnace: StationId,
+  ore_exit: BeltId,
+}
+
+// A loop of three belts that has filled with coal, though its one exit is for only ore.
+pub fn CoalLoop.new() -> CoalLoop {
+  var factory = Factory.new()
+  junctions = List.filled_by(3, _ => factory.add_junction())
+  belts = List.filled_by(3, at => lay(edit factory, junctions[at], junctions[(at + 1) % 3]))
+  _ = lay(edit factory, factory.add_source(coal, 2), junctions[0])
+  furnace = add_user(edit factory, ore, 4)
+  ore_exit = lay(edit factory, junctions[2], furnace, :only([ore]))
+  factory.advance(200)
+  CoalLoop { factory, junctions, belts, furnace, ore_exit }
+}
+
+// Runs on, and returns how many items came onto each belt.
+fn arrivals(edit factory: Factory, belts: [BeltId], ticks: Int) -> List<Int> {
+  var counts = belts.map(_ => 0)
+  for _ in 0..ticks {
+    factory.advance(1)
+    for at, belt in belts { counts[at] += Int(positions(factory, belt).has(0)) }
+  }
+
+  counts
+}
+
+// Lays a packed belt of pace 1 between two junctions.
+fn link(
+  edit factory: Factory,
+  ends: (StationId, StationId),
+  load: [Item],
+  filter: Filter = :all_but([]),
+) -> BeltId {
+  belt = packed(edit factory, load, 1)
+  factory.set_filter(belt, filter)
+  factory.reconnect(belt, ends.0, ends.1)
+  belt
+}
+
+test "a full loop moves past an exit that refuses its items, and nothing joins until one leaves" {
+  var CoalLoop { factory, junctions, belts, .. } = CoalLoop()
+  _ = lay(edit factory, factory.add_source(ore, 4), junctions[1])
+  for _ in 0..1000 {
+    before = belts.map(belt => positions(factory, belt))
+    factory.advance(1)
+    for at, belt in belts {
+      expect positions(factory, belt) != before[at]
+      expect load_of(factory, belt) == List.filled(5, coal)
+    }
+  }
+
+  _ = lay(edit factory, junctions[2], factory.add_sink(), :only([coal]))
+  factory.advance(1000)
+  expect factory.totals(ore).used >= 200
+}
+
+test "a circle that a filter stops stands, and its exit stays open" {
+  var CoalLoop { factory, junctions, belts, .. } = CoalLoop()
+  factory.set_filter(belts[2], :all_but([coal]))
+  expect arrivals(edit factory, belts, 1000)[2] == 0
+  for belt in belts { expect positions(factory, belt) == [10, 8, 6, 4, 2] }
+
+  depot = factory.add_sink()
+  exit = lay(edit factory, junctions[2], depot)
+  factory.advance(1)
+  expect load_of(factory, exit) == [coal]
+  factory.advance(999)
+  expect count_at(factory, depot, coal) == 495 and load_of(factory, belts[2]).is_empty()
+}
+
+test "a circle that a filter stops is never overdue, so a line that crosses it loses nothing" {
+  var factory = Factory.new()
+  crossing = factory.add_junction()
+  stopped = link(edit factory, (crossing, crossing), [coal, coal], :only([]))
+  _ = factory.add_belt(factory.add_source(ore, 1), crossing, 2, 1)
+  out = factory.add_belt(crossing, factory.add_sink(), 2, 1)
+  factory.set_filter(out, :only([ore]))
+  factory.advance(2)
+  expect arrivals(edit factory, [stopped, out], 200) == [0, 200]
+}
+
+test "going round pays no heed to overflow" {
+  var CoalLoop { factory, junctions, belts, .. } = CoalLoop()
+
+  // This takes one item, and then has no room though it isn't full.
+  slow = factory.add_belt(junctions[2], none, 2, 1000)
+  factory.advance(20)
+  factory.set_overflow(belts[2], true)
+  expect arrivals(edit factory, belts + [slow], 100) == [50, 50, 50, 0]
+}
+
+test "a circle goes on at full speed past a shortcut that refuses its items" {
+  var CoalLoop { factory, junctions, belts, .. } = CoalLoop()
+  shortcut = link(edit factory, (junctions[each(0..3)], junctions[1]), [coal], :only([ore]))
+  expect arrivals(edit factory, belts + [shortcut], 400) == [200, 200, 200, 0]
+}
+
+test "a circle for ore and a circle for coal take turns at the junction that they share" {
+  var factory = Factory.new()
+  junctions = List.filled_by(3, _ => factory.add_junction())
+  shared = junctions[each(0..3)]
+  var belts = List<BeltId>()
+  for at, far in junctions.filter(junction => junction != shared) {
+    item = [ore, coal][at]
+    for ends in [(shared, far), (far, shared)] {
+      belts.push(link(edit factory, ends, [item], :only([item])))
+    }
+  }
+
+  expect arrivals(edit factory, belts, 100) == [50, 50, 50, 50]
+}
+
+test "two lanes that share every junction take turns, whichever belts were connected first" {
+  var factory = Factory.new()
+  (a, b) = (factory.add_junction(), factory.add_junction())
+  var belts = List<BeltId>()
+  for (ends, item) in [((a, b), ore), ((a, b), coal), ((b, a), coal), ((b, a), ore)] {
+    belts.push(link(edit factory, ends, [item], :only([item])))
+  }
+
+  expect arrivals(edit factory, belts, 100) == [50, 50, 50, 50]
+}
+
+test "a figure of eight stands, and doesn't stop a longer circle that shares one of its belts" {
+  var factory = Factory.new()
+  [a, b, c, d] = List.filled_by(4, _ => factory.add_junction()) else panic("there are four")
+  shared = link(edit factory, (a, b), [ore])
+  spur = link(edit factory, (b, b), [sand], :only([ore]))
+  back = link(edit factory, (b, a), [ore], :only([sand]))
+  expect arrivals(edit factory, [shared, spur, back], 100) == [0, 0, 0]
+
+  var circle: List<BeltId> = [shared]
+  for ends in [(b, c), (c, d), (d, a)] {
+    circle.push(link(edit factory, ends, [ore], :only([ore])))
+  }
+
+  expect arrivals(edit factory, circle + [spur, back], 100) == [100, 100, 100, 100, 0, 0]
+}
