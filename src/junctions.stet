@@ -175,7 +175,7 @@ fn run_group(
     excuse_stands(edit layout, belts)
     proof turns.stays_packed(kept, layout, group_of, group)
   } else {
-    fill_group(edit layout, members, group_of, edit is_done)
+    fill_group(edit layout, overflow_last(layout, members), group_of, edit is_done)
   }
 
   proof turns.fair_steps_add_up(old layout, kept, layout, old is_done, old is_done, is_done)
@@ -205,7 +205,7 @@ fn run_knots(
     }
   }
 
-  fill_group(edit layout, members, group_of, edit is_done)
+  fill_group(edit layout, overflow_last(layout, members), group_of, edit is_done)
   for knot in knots { turn_knot(edit layout, knot, group_of, edit is_done) }
 }
 
@@ -217,6 +217,19 @@ fn turn_knot(edit layout: Layout, knot: Knot, group_of: [u32], edit is_done: [Bo
 
 fn ends_of(layout: Layout, belts: [BeltId]) -> List<u32> {
   belts.map(id => u32(junction_at(layout, layout.belt(id).end) else panic("it's on a circle")))
+}
+
+// A junction that's about to overflow goes after the others, which may make room on its full belt.
+fn overflow_last(layout: Layout, members: [u32]) -> List<u32> {
+  members.filter(junction => not would_overflow(layout, junction))
+    + members.filter(junction => would_overflow(layout, junction))
+}
+
+fn would_overflow(layout: Layout, junction: Int) -> Bool {
+  station = layout.stations.values[junction]
+  station.outputs.any(id => layout.belt(id).is_overflow)
+    and routing.next_move(layout.belts, station.inputs, station.outputs) is some((_, to))
+    and layout.belt(station.outputs[to]).is_overflow
 }
 
 fn fill_group(edit layout: Layout, members: [u32], group_of: [u32], edit is_done: [Bool]) {

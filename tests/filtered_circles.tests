@@ -150,3 +150,17 @@ test "a figure of eight stands, and doesn't stop a longer circle that shares one
 
   expect arrivals(edit factory, circle + [spur, back], 100) == [100, 100, 100, 100, 0, 0]
 }
+
+test "a packed line doesn't overflow because a stopped belt leads back to its start" {
+  var factory = Factory.new()
+  (a, b) = (factory.add_junction(), factory.add_junction())
+  (split, joint) = each((a, b), (b, a))
+  _ = link(edit factory, (joint, split), [coal], :only([]))
+  _ = factory.add_belt(factory.add_source(ore, 1), split, 2, 1)
+  (line, spare) = (factory.add_belt(split, joint, 2, 1), factory.add_belt(split, none, 9, 1))
+  _ = factory.add_belt(joint, factory.add_sink(), 2, 1)
+  for belt in [line, spare] { factory.set_filter(belt, :only([ore])) }
+  factory.set_overflow(spare, true)
+  factory.advance(2)
+  expect arrivals(edit factory, [line, spare], 100) == [100, 0]
+}
