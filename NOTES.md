@@ -28,7 +28,7 @@
 - A junction passes at most one item a tick, however many belts it has. So it limits them only if they bring more than that between them.
 - A junction's item goes to the output that was served longest ago, among those that it can take, unless a full circle is making the room by its own movement. Sources' and machines' belts take turns in the same way, and a newly connected belt goes last.
 - A belt that's full no longer counts as full in the tick that its first item leaves. On a full circle, which has no first junction, an item may still overflow in that tick.
-- A circle crosses each of its junctions once. While one of its belts refuses the item that would come to it, it doesn't count as a full circle in any of these rules.
+- A circle crosses each of its junctions once. While one of its belts refuses the item that would come to it, it doesn't count as a full circle in any of these rules. A figure of eight that shares belts with a circle may count toward its paces and turns for a time, though it never moves.
 - A full circle that nothing leaves moves at the speed of its slowest belt. Unless it's overdue, it only goes round in a tick when none of its junctions passes an item into free room.
 - A full circle is overdue once one of its belts has stood for 30 times its slowest pace, even if it wasn't full all that time. Its junctions then pass nothing until its belts have closed up, which takes at most that pace, and it goes round by one item, even if its exits have room. A belt stands in a tick if none of its items changes position.
 - Full circles that share junctions are overdue together, by the slowest pace of them all. All their junctions wait for all their belts, and the circles whose turn it is go round. A belt that was left standing then counts its 30 paces afresh, unless its circle comes to share no junction.

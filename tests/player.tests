@@ -2,6 +2,7 @@
 
 import random { Rng }
 import ../belts { Factory }
+import ../src/filters { Filter }
 import ../src/items { Item, Stack }
 import ../src/layout { BeltId, StationId }
 import ../src/machine { Amount, Recipe }
@@ -25,6 +26,15 @@ pub data Track {
   // The last tick in which it moved, and the last in which its circles were made to go round.
   moved_at: Int = 0,
   excused_at: Int = 0,
+  filter: Filter = :all_but([]),
+  is_overflow: Bool = false,
+}
+
+pub fn Track.allows(self, item: Item) -> Bool {
+  match @filter {
+    :only(listed) => listed.has(item)
+    :all_but(listed) => not listed.has(item)
+  }
 }
 
 pub data Player {
@@ -39,6 +49,10 @@ pub data Player {
   supplied_at: Map<StationId, Int> = Map(),
   // The last tick in which each machine worked, or after which it was built or given a recipe.
   idle_since: Map<StationId, Int> = Map(),
+  // Whether the player uses filters and overflow belts.
+  sorts: Bool = false,
+  // Whether the referee has seen a full figure of eight, which may count as a circle for a time.
+  has_had_eight: Bool = false,
 }
 
 // Builds a small factory. Some are mostly junctions, and so have many circles.
@@ -101,6 +115,46 @@ pub fn Player.with_crowded_loop(seed: u64) -> Player {
   player
 }
 
+// Builds a loop with shortcuts, which every kind of item joins, and which has exits for some.
+pub fn Player.with_mixed_loop(seed: u64) -> Player {
+  var player = Player { factory: Factory.new(), rng: random.new(seed) }
+  junctions = List.filled_by(player.up_to(4), _ => player.add_station(:junction))
+  (pace, is_even) = (player.up_to(2), player.rng.below(2) == 0)
+  for at in 0..junctions.size + player.rng.below(5) {
+    next = if at < junctions.size { at + 1 } else { player.rng.below(junctions.size) }
+    (start, end) = (junctions[at % junctions.size], junctions[next % junctions.size])
+    player.lay_belt(start, end, if is_even { pace } else { player.up_to(3) })
+  }
+
+  for _ in 0..1 + player.up_to(4) {
+    one = [Amount { item: player.any_kind(), count: 1 }]
+    maker = player.add_station(:machine(Recipe { ingredients: [], products: one, ticks: 1 }))
+    player.lay_belt(maker, junctions[player.rng.below(junctions.size)], player.up_to(2))
+  }
+
+  for _ in 0..player.rng.below(3) {
+    item = player.any_kind()
+    recipe = Recipe {
+      ingredients: [Amount { item, count: 1 }],
+      products: [],
+      ticks: player.up_to(4),
+    }
+
+    user = player.add_station(:machine(recipe))
+    player.lay_belt(junctions[player.rng.below(junctions.size)], user, player.up_to(2))
+    player.set(player.belts.keys()[player.belts.size - 1], :only([item]), player.rng.below(4) == 0)
+  }
+
+  player
+}
+
+// Gives some of the belts filters or overflow, and goes on changing those along with the rest.
+pub fn Player.sorting(take self) -> Player {
+  var player = Player { ..self, sorts: true }
+  for _ in 0..player.rng.below(player.belts.size) { player.change_setting() }
+  player
+}
+
 // A test that calls this is run with both kinds of factory.
 pub fn Player.of_each_kind(seed: u64) -> Player {
   if each(false, true) { Player.with_loop(seed) } else { Player.new(seed) }
@@ -113,6 +167,7 @@ pub fn Player.now(edit self) -> Int {
 
 // Makes one construction change.
 pub fn Player.change(edit self) {
+  if @sorts and @rng.below(2) == 0 { return @change_setting() }
   belt = @rng.choice(@belts.keys())
   station = @rng.choice(@stations.keys())
   match @rng.below(7) {
@@ -123,6 +178,20 @@ pub fn Player.change(edit self) {
     5 => if station is some(id) { @dismantle_station(id) }
     else => if station is some(id) and @stations[id] is :machine(_) { @change_recipe(id) }
   }
+}
+
+pub fn Player.change_setting(edit self) {
+  id = @rng.choice(@belts.keys()) else return
+  listed = List.filled_by(@rng.below(4), _ => @any_kind())
+  filter: Filter = if @rng.below(2) == 0 { :only(listed) } else { :all_but(listed.first_items(1)) }
+  @set(id, filter, @rng.below(4) == 0)
+}
+
+fn Player.set(edit self, id: BeltId, filter: Filter, is_overflow: Bool) {
+  @factory.set_filter(id, filter)
+  @factory.set_overflow(id, is_overflow)
+  @belts[id].filter = filter
+  @belts[id].is_overflow = is_overflow
 }
 
 fn Player.any_kind(edit self) -> Item { kinds[@rng.below(kinds.size)] }

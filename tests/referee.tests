@@ -13,6 +13,8 @@ import ./player { Player, Track, kinds }
 data Move {
   id: BeltId,
   track: Track,
+  // The item that's nearest the end, and the same if it's there.
+  first: Item?,
   waiting: Item?,
   was_full: Bool,
   has_stood: Bool,
@@ -22,11 +24,21 @@ data Move {
   // Whether an item could have entered, given what left.
   had_room: Bool,
   entered: Item?,
+  is_full: Bool,
 }
 
 test "random factories keep the rules on every tick" (seed: u64) {
   set_time_limit(120s)
-  var player = Player.new(seed), last_moved = Map<BeltId, Int>()
+  watch_changes(Player.new(seed))
+}
+
+test "random factories that sort keep the rules on every tick" (seed: u64) {
+  set_time_limit(120s)
+  watch_changes(Player.new(seed).sorting())
+}
+
+fn watch_changes(take player: Player) {
+  var last_moved = Map<BeltId, Int>()
   for tick in 0..200 {
     if tick < 120 and player.rng.below(12) == 0 { player.change() }
     moves = watch_tick(edit player)
@@ -64,6 +76,38 @@ test "random crowded loops keep the rules on every tick" (seed: u64) {
   }
 }
 
+// Filters that are set once a loop has filled stop some of its circles, and leave others.
+test "random loops that sort keep the rules on every tick" (seed: u64) {
+  set_time_limit(120s)
+  var player = Player.with_mixed_loop(seed)
+  for tick in 0..250 {
+    if tick == 40 { player = player.sorting() }
+    if tick > 40 and player.rng.below(30) == 0 { player.change_setting() }
+    _ = watch_tick(edit player)
+  }
+
+  // Circles that share junctions have no limit on a stand, but none that can go round is left out.
+  var standing = Set.of(player.belts.keys())
+  while not standing.is_empty() {
+    expect player.tick < 5000
+    moves = watch_tick(edit player)
+    for move in moves {
+      if move.left is not none or not is_on_full_circle(player, moves, move) {
+        _ = standing.swap_remove(move.id)
+      }
+    }
+  }
+}
+
+test "random crowded loops that sort keep the rules on every tick" (seed: u64) {
+  set_time_limit(120s)
+  var player = Player.with_crowded_loop(seed)
+  for tick in 0..250 {
+    if tick >= 30 and player.rng.below(20) == 0 { player.change_setting() }
+    _ = watch_tick(edit player)
+  }
+}
+
 fn watch_tick(edit player: Player) -> List<Move> {
   before = copy player.factory
   player.factory.advance(1)
@@ -72,12 +116,13 @@ fn watch_tick(edit player: Player) -> List<Move> {
     (id, track) => watch_belt(id, track, before.items_on(id), player.factory.items_on(id))
   )
 
+  if has_eight(player, moves) { player.has_had_eight = true }
   for move in moves {
     if is_on_even_circle(player, moves, move) { player.belts[move.id].keeps_turn = true }
   }
 
   overdue = moves
-    .filter(move => is_overdue(player, moves, move))
+    .filter(move => not player.has_had_eight and is_overdue(player, moves, move))
     .map(move => joined_circles(player, moves, move))
   for circles in overdue { check_overdue(edit player, moves, circles) }
 
@@ -123,7 +168,8 @@ fn watch_tick(edit player: Player) -> List<Move> {
     if has_gone_round { track.round_since = now } else { track.end_since = now }
   }
 
-  for move in moves.sorted_by(move => move.track.start_since) {
+  // A machine serves its ordinary belts first.
+  for move in moves.sorted_by(move => (move.track.is_overflow, move.track.start_since)) {
     now = player.now()
     if move.entered is not none { player.belts[move.id].start_since = now }
     if not move.has_stood { player.belts[move.id].moved_at = player.tick }
@@ -141,6 +187,7 @@ fn watch_belt(id: BeltId, track: Track, take riders: List<Rider>, after: [Rider]
     limit = rider.position - track.pace
   }
 
+  first = riders.first()?.item
   waiting = riders.first_where(rider => rider.position == end)?.item
   was_full = riders.size == track.length
   was_closed_up = every at, rider in riders { rider.position == end - at * track.pace }
@@ -153,7 +200,7 @@ fn watch_belt(id: BeltId, track: Track, take riders: List<Rider>, after: [Rider]
 
   had_room = riders.size < track.length and riders.all(rider => rider.position >= track.pace)
   if entered is some(item) {
-    expect had_room and track.start is not none
+    expect had_room and track.start is not none and track.allows(item)
     riders.push(Rider { item, position: 0 })
   }
 
@@ -161,6 +208,7 @@ fn watch_belt(id: BeltId, track: Track, take riders: List<Rider>, after: [Rider]
   Move {
     id,
     track,
+    first,
     waiting,
     was_full,
     has_stood,
@@ -168,12 +216,27 @@ fn watch_belt(id: BeltId, track: Track, take riders: List<Rider>, after: [Rider]
     left: if has_left { waiting } else { none },
     had_room,
     entered,
+    is_full: after.size == track.length,
   }
 }
 
-// A source that's due gives one item to the first belt with room, and this returns what it gave.
+// Whether an item could take one of a station's belts, once the others' first items had left.
+fn can_take(item: Item, to: Move, outputs: [Move]) -> Bool {
+  to.had_room
+    and to.track.allows(item)
+    and (not to.track.is_overflow or outputs.all(other => {
+      other.track.is_overflow or not other.track.allows(item) or other.stayed_full()
+    }))
+}
+
+fn Move.stayed_full(self) -> Bool { @was_full and @left is none }
+
+// The move as it was before its first item left.
+fn Move.still_full(self) -> Move { Move { ..self, left: none, had_room: false } }
+
+// A source that's due gives one item to the first belt that it can take. This returns what it gave.
 fn check_source(item: Item, is_due: Bool, outputs: [Move]) -> List<Stack> {
-  served = outputs.first_where(move => is_due and move.had_room)?.id
+  served = outputs.first_where(move => is_due and can_take(item, move, outputs))?.id
   for move in outputs {
     expect move.entered == if move.id == served { item } else { none }
   }
@@ -208,27 +271,55 @@ fn check_junction(player: Player, moves: [Move], inputs: [Move], outputs: [Move]
   passed = inputs.filter_map(move => move.left)
   expect passed.size <= 1 and passed == outputs.filter_map(move => move.entered)
 
-  due_in = inputs.first_where(move => move.waiting is not none or player.belts[move.id].keeps_turn)
-    else return
-  due_out = outputs.first_where(move => move.had_room)
-  if due_in.waiting is not none and not is_held { expect passed.is_empty() == (due_out is none) }
-  from = inputs.first_where(move => move.left is not none) else return
-  to = outputs.first_where(move => move.entered is not none) else return
+  queue = inputs.filter(move => move.waiting is not none or player.belts[move.id].keeps_turn)
+  from = inputs.first_where(move => move.left is not none) else {
+    expect player.has_had_eight or is_held or due_in(queue, outputs)?.waiting is none
+    return
+  }
 
-  // A turn is only passed over where the room is made by a full circle's own movement.
-  if not went_round(player, moves, from) {
-    expect from.id == due_in.id
-  } else if from.track.round_since is some(last) {
-    // No other circle that's waiting here has gone longer without going round.
+  to = outputs.first_where(move => move.entered is not none) else panic("an item passed")
+  if went_round(player, moves, from) {
+    if player.has_had_eight { return }
+
+    // A turn is only passed over where the room is made by a full circle's own movement.
+    before = outputs.map(move => if move.id == to.id { move.still_full() } else { move })
+    expect is_held or due_in(queue, before)?.waiting is none
+
+    // No other circle that's waiting here has gone longer without going round, unless a filter
+    // keeps the belts whose turn it is from making one.
+    last = from.track.round_since else return
+    if has_refusal(joined_circles(player, moves, from)) { return }
     for other in inputs {
       if other.waiting is none or not is_on_full_circle(player, moves, other) { continue }
       expect (other.track.round_since else other.track.end_since) >= last
     }
+
+    return
   }
 
-  if due_in.waiting is not none and due_out is some(due) and due.id != to.id and not is_held {
-    expect is_on_full_circle(player, moves, due)
+  // A loop of full belts has no first junction, so this one may have chosen before they had room.
+  early = outputs.map(move => {
+    is_late = move.id != to.id and is_on_full_loop(player, moves, move)
+    if is_late { move.still_full() } else { move }
+  })
+
+  item = passed[0]
+  expect early.first_where(move => can_take(item, move, early))?.id == to.id
+  for ahead in queue {
+    if ahead.id == from.id { break }
+    if player.has_had_eight and ahead.waiting is none { continue }
+
+    // Room that this one saw on an ordinary belt can only have kept an item from overflowing.
+    other = ahead.first else panic("it's waiting, or is full")
+    expect not early.any(move => can_take(other, move, outputs))
   }
+}
+
+// Returns the first belt in a junction's queue whose item could take one of its outputs.
+fn due_in(queue: [Move], outputs: [Move]) -> Move? {
+  queue.first_where(move => {
+    move.first is some(item) and outputs.any(to => can_take(item, to, outputs))
+  })
 }
 
 // Whether a belt's item left as one of a circle of full belts that all passed an item on together.
@@ -248,9 +339,55 @@ fn went_round(player: Player, moves: [Move], first: Move) -> Bool {
   false
 }
 
-fn is_on_full_circle(player: Player, moves: [Move], first: Move) -> Bool {
+// Whether full belts lead from a belt back to it, whatever their filters are.
+fn is_on_full_loop(player: Player, moves: [Move], first: Move) -> Bool {
   leads_to(player, moves, first, first)
 }
+
+// Whether they do so by a circle that crosses each junction once, and refuses none of its items.
+fn is_on_full_circle(player: Player, moves: [Move], first: Move) -> Bool {
+  is_on_full_loop(player, moves, first) and closes(player, moves, [first])
+}
+
+fn closes(player: Player, moves: [Move], path: [Move]) -> Bool {
+  last = path[path.size - 1]
+  if not (last.track.end is some(end) and player.stations[end] is :junction) { return false }
+  if last.track.end == path[0].track.start { return not refuses(path[0], last) }
+  not path.any(move => move.track.start == last.track.end) and moves.any(next => {
+    next.track.start == last.track.end
+      and next.was_full
+      and not refuses(next, last)
+      and closes(player, moves, path + [next])
+  })
+}
+
+// Whether a belt is on no circle, but items could come round to it by crossing a junction twice.
+fn has_eight(player: Player, moves: [Move]) -> Bool {
+  if moves.all(move => move.track.filter == :all_but([])) { return false }
+  full = moves.filter(move => is_on_full_loop(player, moves, move))
+  full.any(first => not is_on_full_circle(player, moves, first) and comes_back(full, first))
+}
+
+fn comes_back(full: [Move], first: Move) -> Bool {
+  var reached: List<Move> = [first], at = 0
+  while at < reached.size {
+    for next in full {
+      if next.track.start != reached[at].track.end or refuses(next, reached[at]) { continue }
+      if next.id == first.id { return true }
+      if not reached.any(move => move.id == next.id) { reached.push(next) }
+    }
+
+    at += 1
+  }
+
+  false
+}
+
+fn refuses(next: Move, last: Move) -> Bool {
+  next.track.start == last.track.end and last.first is some(item) and not next.track.allows(item)
+}
+
+fn has_refusal(moves: [Move]) -> Bool { moves.any(next => moves.any(last => refuses(next, last))) }
 
 // Whether a belt is on a full circle, and all the full circles that are joined to it have its pace.
 fn is_on_even_circle(player: Player, moves: [Move], first: Move) -> Bool {
@@ -260,8 +397,10 @@ fn is_on_even_circle(player: Player, moves: [Move], first: Move) -> Bool {
 
 // Returns the belts of the full circles that a belt is on, and of those that are joined to them.
 fn joined_circles(player: Player, moves: [Move], first: Move) -> List<Move> {
-  moves.filter(
-    other => leads_to(player, moves, first, other) and leads_to(player, moves, other, first)
+  if not is_on_full_circle(player, moves, first) { return [] }
+  open = moves.filter(move => is_on_full_circle(player, moves, move))
+  open.filter(
+    other => leads_to(player, open, first, other) and leads_to(player, open, other, first)
   )
 }
 
@@ -318,9 +457,12 @@ fn check_machine(
     if is_wanted { stock.push(item) }
   }
 
-  for move in outputs {
-    expect move.entered == if move.had_room { unsent.first() } else { none }
-    if move.entered is not none { _ = unsent.remove(0) }
+  var seen = outputs.sorted_by(move => move.track.is_overflow)
+  for at in 0..seen.size {
+    move = copy seen[at]
+    oldest = unsent.find_where(item => can_take(item, move, seen))
+    expect move.entered == oldest.map(place => unsent.remove(place))
+    if move.is_full { (seen[at].was_full, seen[at].left) = (true, none) }
   }
 
   expect after.progress == progress and one_by_one(after.unsent) == unsent
