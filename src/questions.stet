@@ -31,12 +31,15 @@ pub type Cause =
   | full_circle(BeltId)
   // This machine is earlier in the chain, so it's waiting for itself.
   | deadlock(StationId)
+  // This belt's filter keeps out the item, which could otherwise have come.
+  | filtered_out(belt: BeltId, item: Item)
 
 // Whether it takes a construction change to end the wait.
 pub table Cause.is_lasting(self) -> Bool {
-  :on_its_way(_, _) or :slow_source(_) or :busy_machine(_) or :draining(_)                => false
+  :on_its_way(_, _) or :slow_source(_) or :busy_machine(_) or :draining(_) => false
   :no_supplier(_, _) or :loose_start(_) or :loose_end(_) or :no_input(_) or :no_output(_) => true
-  :wrong_item(_, _) or :surplus(_, _) or :full_circle(_) or :deadlock(_)                  => true
+  :wrong_item(_, _) or :surplus(_, _) or :full_circle(_) or :deadlock(_) => true
+  :filtered_out(_, _) => true
 }
 
 pub type Question =
@@ -106,6 +109,7 @@ fn clog(layout: Layout, id: BeltId, wanted: Item) -> Cause? {
 fn brings(layout: Layout, id: BeltId, item: Item) -> Answer {
   belt = layout.belt(id)
   if belt.line.items.has(item) { return :settled(:on_its_way(id, item)) }
+  if not belt.allows(item) { return :settled(:filtered_out(id, item)) }
   start = belt.start else return :settled(:loose_start(id))
   :any_of([:supplies(start, item)])
 }

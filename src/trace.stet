@@ -81,11 +81,15 @@ fn follow_fault(layout: Layout, hopeful: Hopes, first: StationId) -> Trail {
     need = parts(layout, :works(machine)).first_where(need => not hopeful.has(need))
       else panic("a machine with no hope has a need with none")
 
-    var visits = search(layout, need, edit seen)
+    var visits = search(need, edit seen, question => parts(layout, question))
     var found = find_new_lead(layout, visits, passed, edit barren)
     if found is none {
       seen = Set()
-      visits = search(layout, need, edit seen)
+      visits = search(need, edit seen, question => parts(layout, question))
+      if find_filter(layout, need, seen) is some(rest) {
+        return Trail { questions: questions + rest.questions, cause: rest.cause }
+      }
+
       found = find_last_resort(layout, visits, passed)
     }
 
@@ -113,12 +117,16 @@ fn parts(layout: Layout, question: Question) -> List<Question> {
 
 // Lists what a question depends on, nearest first, as far as the next machines. It leaves out those
 // that have been seen, and adds the others to them.
-fn search(layout: Layout, first: Question, edit seen: Set<Question>) -> List<Visit> {
+fn search(
+  first: Question,
+  edit seen: Set<Question>,
+  next: fn(Question) -> List<Question>,
+) -> List<Visit> {
   var visits: List<Visit> = [Visit { question: first, from: 0 }], at = 0
   seen.add(first)
   while at < visits.size {
     if visits[at].question is not :works(_) {
-      for question in parts(layout, visits[at].question) {
+      for question in next(visits[at].question) {
         if seen.has(question) { continue }
         seen.add(question)
         visits.push(Visit { question, from: at })
@@ -168,10 +176,44 @@ fn find_last_resort(layout: Layout, visits: [Visit], passed: Set<StationId>) -> 
 // kept in `barren`, found no supply.
 fn is_clogged_supply(layout: Layout, question: Question, edit barren: Set<Question>) -> Bool {
   :delivers(belt, item) = question else return false
-  is_clog(layout, question) and search(layout, :brings(belt, item), edit barren).any(visit => {
-    visit.question is :works(_)
-      or (answer(layout, visit.question) is :settled(cause) and not cause.is_lasting())
-  })
+  is_clog(layout, question)
+    and search(:brings(belt, item), edit barren, other => parts(layout, other))
+      .any(visit => is_supply(layout, visit.question))
+}
+
+fn is_supply(layout: Layout, question: Question) -> Bool {
+  question is :works(_) or (answer(layout, question) is :settled(cause) and not cause.is_lasting())
+}
+
+// A filter is only to blame if there's a supply behind it that no open way leads to. Of several in
+// a row, this picks the one that the item would come to first.
+fn find_filter(layout: Layout, need: Question, open: Set<Question>) -> Trail? {
+  var seen = Set<Question>()
+  visits = search(need, edit seen, question => parts_past_filters(layout, question))
+  supply = try visits.find_where(
+    visit => not open.has(visit.question) and is_supply(layout, visit.question)
+  )
+
+  var questions = route_to(visits, visits[supply].from)
+  while questions.last() is some(last) {
+    if last is :delivers(belt, item) | :brings(belt, item) and not layout.belt(belt).allows(item) {
+      return Trail { questions, cause: :filtered_out(belt, item) }
+    }
+
+    _ = questions.pop()
+  }
+
+  none
+}
+
+// This looks past a clog too, since what a filter lets through may have backed up.
+fn parts_past_filters(layout: Layout, question: Question) -> List<Question> {
+  if question is :delivers(belt, item) | :brings(belt, item)
+      and layout.belt(belt).start is some(start) {
+    return [:supplies(start, item)]
+  }
+
+  parts(layout, question)
 }
 
 fn is_clog(layout: Layout, question: Question) -> Bool {
@@ -180,7 +222,9 @@ fn is_clog(layout: Layout, question: Question) -> Bool {
 }
 
 fn is_dead_end(layout: Layout, question: Question) -> Bool {
-  answer(layout, question) is :settled(_) and not is_clog(layout, question)
+  answer(layout, question) is :settled(cause)
+    and cause is not :filtered_out(_, _)
+    and not is_clog(layout, question)
 }
 
 // Either no belt leads to the ingredient, or every way out goes round in a circle.

@@ -161,6 +161,7 @@ fn check_chain(player: Player, machine: StationId, stall: Stall) {
     :no_input(id) => expect at == id and not player.belts.any((_, track) => track.end == id)
     :no_output(id) => expect at == id and not player.belts.any((_, track) => track.start == id)
     :full_circle(id) => expect stall.chain.has(:downstream(id)) and player.belts[id].start == at
+    :filtered_out(id, item) => expect last_belt == id and not player.belts[id].allows(item)
     :deadlock(id) => {
       expect at == id
         and stall.chain.any(link => link is :short(other, _) | :blocked(other) and other == id)

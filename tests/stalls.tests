@@ -5,24 +5,24 @@ import ../src/trace { Holdup }
 import ./helpers { coal, feed, iron, ore, recipe, sand, slag, smelting }
 
 // All of a stall but its idle time, which idle.tests covers.
-data Verdict { chain: List<Holdup>, cause: Cause, is_lasting: Bool }
+pub data Verdict { chain: List<Holdup>, cause: Cause, is_lasting: Bool }
 
-fn verdict(factory: Factory, machine: StationId) -> Verdict? {
+pub fn verdict(factory: Factory, machine: StationId) -> Verdict? {
   stall = try factory.why_idle(machine)
   Verdict { chain: stall.chain, cause: stall.cause, is_lasting: stall.is_lasting }
 }
 
 // Lets the factory settle, and returns why the machine is then idle.
-fn stall_of(edit factory: Factory, machine: StationId) -> Verdict? {
+pub fn stall_of(edit factory: Factory, machine: StationId) -> Verdict? {
   factory.advance(300)
   verdict(factory, machine)
 }
 
-fn lasting(take chain: List<Holdup>, cause: Cause) -> Verdict {
+pub fn lasting(take chain: List<Holdup>, cause: Cause) -> Verdict {
   Verdict { chain, cause, is_lasting: true }
 }
 
-fn passing(take chain: List<Holdup>, cause: Cause) -> Verdict {
+pub fn passing(take chain: List<Holdup>, cause: Cause) -> Verdict {
   Verdict { chain, cause, is_lasting: false }
 }
 

@@ -1,0 +1,77 @@
+// Why a machine is idle, where belts have filters or are for overflow.
+
+import ../belts { Factory }
+import ./helpers { add_user, coal, gas, lay, oil, ore, recipe, sand, smelting }
+import ./stalls { lasting, stall_of, verdict }
+
+test "a filter that keeps out an ingredient is the cause, after saving and loading too" {
+  var factory = Factory.new()
+  furnace = add_user(edit factory, ore, 2)
+  belt = lay(edit factory, factory.add_source(ore, 2), furnace)
+  factory.advance(100)
+  factory.set_filter(belt, :only([coal]))
+  factory.advance(100)
+  expect verdict(factory, furnace)
+    == lasting([:short(furnace, ore), :upstream(belt)], :filtered_out(belt, ore))
+
+  loaded = Factory.load(factory.save())
+  expect loaded.filter_of(belt) == :only([coal])
+  expect loaded.why_idle(furnace) == factory.why_idle(furnace)
+}
+
+test "a filter isn't blamed for an item that wouldn't have come anyway" {
+  var factory = Factory.new()
+  furnace = factory.add_machine(smelting())
+  _ = lay(edit factory, each(none, some(factory.add_source(ore, 1))), furnace, :only([ore]))
+  _ = lay(edit factory, factory.add_source(ore, 1), furnace)
+  expect stall_of(edit factory, furnace)
+    == lasting([:short(furnace, coal)], :no_supplier(furnace, coal))
+
+  cut = lay(edit factory, none, furnace)
+  expect verdict(factory, furnace)?.cause == :loose_start(cut)
+}
+
+test "of two filters in a row, the one that the item comes to first is blamed" {
+  var factory = Factory.new()
+  (joint, furnace) = (factory.add_junction(), add_user(edit factory, ore, 2))
+  far = lay(edit factory, factory.add_source(ore, 1), joint, :only([]))
+  near = lay(edit factory, joint, furnace, :all_but([ore]))
+  expect verdict(factory, furnace)
+    == lasting([:short(furnace, ore), :upstream(near), :upstream(far)], :filtered_out(far, ore))
+}
+
+test "a filter is still the cause once what it lets through has backed up" {
+  var factory = Factory.new()
+  (merge, joint) = (factory.add_junction(), factory.add_junction())
+  furnace = factory.add_machine(smelting())
+  for item in [ore, coal] { _ = lay(edit factory, factory.add_source(item, 1), merge) }
+  belts = [lay(edit factory, merge, joint), lay(edit factory, joint, furnace)]
+  belt = belts[each(0, 1)]
+  factory.set_filter(belt, :only([coal]))
+  expect stall_of(edit factory, furnace)?.cause == :filtered_out(belt, ore)
+}
+
+test "a filter isn't blamed if the item has another belt from the same stopped machine" {
+  var factory = Factory.new()
+  refinery = factory.add_machine(recipe([(sand, 1)], [(gas, 1), (oil, 1)], 1))
+  plant = factory.add_machine(recipe([(gas, 1), (oil, 1)], [(sand, 1)], 1))
+  for item in [oil, gas] { _ = lay(edit factory, refinery, plant, :only([item])) }
+  expect verdict(factory, plant)?.cause == :no_supplier(refinery, sand)
+  _ = lay(edit factory, plant, refinery)
+  for machine in [plant, refinery] {
+    expect verdict(factory, machine)?.cause == :deadlock(machine)
+  }
+
+  outside = lay(edit factory, factory.add_source(sand, 1), refinery, :only([]))
+  expect verdict(factory, plant)?.cause == :filtered_out(outside, sand)
+}
+
+test "a wait isn't lasting just because an overflow belt gets nothing" {
+  var factory = Factory.new()
+  (mine, furnace) = (factory.add_source(ore, 2), add_user(edit factory, ore, 2))
+  _ = lay(edit factory, mine, furnace, is_overflow: true)
+  _ = lay(edit factory, mine, factory.add_sink())
+  factory.advance(1000)
+  stall = factory.why_idle(furnace) else panic("it has had no ore")
+  expect not stall.is_lasting and stall.idle_ticks == 1000
+}
