@@ -4,8 +4,8 @@
 // depends on are hopeful. Hope only spreads from such causes, so questions that just depend on
 // each other get none, which is how deadlocks and full circles are found.
 
-import ./layout { Layout }
 import ./questions { Question, answer }
+import ./survey { Survey }
 
 // Has each hopeful question that `first` leads to. Unless it's settled, its value is the question
 // that made it hopeful. Following those always ends at a settled one.
@@ -14,7 +14,7 @@ pub type Hopes = Map<Question, Question?>
 // `needed` is how many more hopeful questions it takes to make this one hopeful.
 type Node { question: Question, needed: Int = 1, askers: List<Int> = [] }
 
-pub fn hopes(layout: Layout, first: Question) -> Hopes {
+pub fn hopes(edit survey: Survey, first: Question) -> Hopes {
   var nodes = List<Node>(), numbers = Map<Question, Int>(), hopeful = List<Int>(), found = Hopes()
   nodes.push(Node { question: first })
   numbers[first] = 0
@@ -23,7 +23,7 @@ pub fn hopes(layout: Layout, first: Question) -> Hopes {
   while at < nodes.size {
     question = nodes[at].question
     var next = List<Question>()
-    match take answer(layout, question) {
+    match take answer(edit survey, question) {
       :settled(cause) => if not cause.is_lasting() {
         hopeful.push(at)
         found[question] = none

@@ -4,6 +4,7 @@
 import ./items { Item }
 import ./layout { BeltId, Layout, StationId }
 import ./machine { Machine }
+import ./survey { Survey }
 
 // What a chain of holdups ends in.
 pub type Cause =
@@ -27,19 +28,22 @@ pub type Cause =
   | wrong_item(belt: BeltId, item: Item)
   // This belt is clogged by an ingredient that its machine has no more room for.
   | surplus(belt: BeltId, item: Item)
-  // This belt is on a full circle that has no way out.
+  // This belt is on a full circle that has no way out for any of its items.
   | full_circle(BeltId)
   // This machine is earlier in the chain, so it's waiting for itself.
   | deadlock(StationId)
   // This belt's filter keeps out the item, which could otherwise have come.
   | filtered_out(belt: BeltId, item: Item)
+  // This junction or machine has belts out, but none of them allows this item, which is stuck
+  // there.
+  | no_belt_allows(station: StationId, item: Item)
 
 // Whether it takes a construction change to end the wait.
 pub table Cause.is_lasting(self) -> Bool {
   :on_its_way(_, _) or :slow_source(_) or :busy_machine(_) or :draining(_) => false
   :no_supplier(_, _) or :loose_start(_) or :loose_end(_) or :no_input(_) or :no_output(_) => true
-  :wrong_item(_, _) or :surplus(_, _) or :full_circle(_) or :deadlock(_) => true
-  :filtered_out(_, _) => true
+  :wrong_item(_, _) or :surplus(_, _) or :full_circle(_) or :deadlock(_)   => true
+  :filtered_out(_, _) or :no_belt_allows(_, _)                             => true
 }
 
 pub type Question =
@@ -51,16 +55,23 @@ pub type Question =
   | delivers(BeltId, Item)
   // Can the item come along this belt, supposing that what's ahead of it leaves?
   | brings(BeltId, Item)
+  // Can the item get to the junction at this belt's end, where filters may hold up what's ahead?
+  | reaches(BeltId, Item)
+  // Can all that's ahead of the item leave this belt at that junction?
+  | clears(BeltId, Item)
   // Can the item come out of this station, supposing that there's room for it?
   | supplies(StationId, Item)
   // Can this machine or junction get rid of an item?
   | unloads(StationId)
+  // Can it get rid of this kind, by a belt that allows it? An overflow belt counts like any other.
+  | sends(StationId, Item)
   // Can this belt take one more item than it has?
   | accepts(BeltId)
 
 pub type Answer = settled(Cause) | all_of(List<Question>) | any_of(List<Question>)
 
-pub fn answer(layout: Layout, question: Question) -> Answer {
+pub fn answer(edit survey: Survey, question: Question) -> Answer {
+  layout = survey.layout
   match question {
     :works(id) => works(id, layout.machine(id))
     :gets(id, item) => :any_of(layout.station(id).inputs.map(belt => :delivers(belt, item)))
@@ -69,13 +80,22 @@ pub fn answer(layout: Layout, question: Question) -> Answer {
       :settled(cause)
     }
     :brings(id, item) => brings(layout, id, item)
-    :supplies(id, item) => supplies(layout, id, item)
-    :unloads(id) => {
-      outputs = layout.station(id).outputs
-      if outputs.is_empty() { return :settled(:no_output(id)) }
+    :reaches(id, item) => {
+      if survey.first_kinds(id).has(item) or layout.belt(id).line.items.is_empty() {
+        return :any_of([:brings(id, item)])
+      }
+
+      :all_of([:brings(id, item), :clears(id, item)])
+    }
+    :clears(id, item) => clears(layout, id, item)
+    :supplies(id, item) => supplies(edit survey, id, item)
+    :unloads(id) => unloads(edit survey, id)
+    :sends(id, item) => {
+      outputs = layout.station(id).outputs.filter(belt => layout.belt(belt).allows(item))
+      if outputs.is_empty() { return :settled(:no_belt_allows(id, item)) }
       :any_of(outputs.map(belt => :accepts(belt)))
     }
-    :accepts(id) => accepts(layout, id)
+    :accepts(id) => accepts(edit survey, id)
   }
 }
 
@@ -114,8 +134,21 @@ fn brings(layout: Layout, id: BeltId, item: Item) -> Answer {
   :any_of([:supplies(start, item)])
 }
 
-fn supplies(layout: Layout, id: StationId, item: Item) -> Answer {
-  station = layout.station(id)
+fn clears(layout: Layout, id: BeltId, wanted: Item) -> Answer {
+  belt = layout.belt(id)
+  junction = belt.end else panic("only a junction's inputs are asked about")
+  var ahead = Set<Item>()
+  for item in belt.line.items {
+    if item == wanted { break }
+    ahead.add(item)
+  }
+
+  :all_of(ahead.map(item => :sends(junction, item)))
+}
+
+// Where a junction has no filters, what's ahead of the item can leave by the belt that's asking.
+fn supplies(edit survey: Survey, id: StationId, item: Item) -> Answer {
+  station = survey.layout.station(id)
   match station.role {
     :source(source) if source.item == item => :settled(:slow_source(id))
     :machine(machine) if machine.tray.any(amount => amount.item == item) =>
@@ -123,17 +156,30 @@ fn supplies(layout: Layout, id: StationId, item: Item) -> Answer {
     :machine(machine) if machine.products.any(amount => amount.item == item) =>
       :any_of([:works(id)])
     :junction if station.inputs.is_empty() => :settled(:no_input(id))
+    :junction if survey.sorts(id) => :any_of(station.inputs.map(belt => :reaches(belt, item)))
     :junction => :any_of(station.inputs.map(belt => :brings(belt, item)))
     :source(_) | :machine(_) | :sink => :any_of([])
   }
 }
 
-fn accepts(layout: Layout, id: BeltId) -> Answer {
+fn unloads(edit survey: Survey, id: StationId) -> Answer {
+  station = survey.layout.station(id)
+  if station.outputs.is_empty() { return :settled(:no_output(id)) }
+  if station.role is :machine(machine) and survey.sorts(id) {
+    return :any_of(Set.of(machine.tray.map(amount => amount.item)).map(item => :sends(id, item)))
+  }
+
+  :any_of(station.outputs.map(belt => :accepts(belt)))
+}
+
+fn accepts(edit survey: Survey, id: BeltId) -> Answer {
+  layout = survey.layout
   belt = layout.belt(id)
   if not belt.line.is_full() { return :settled(:draining(id)) }
   end = belt.end else return :settled(:loose_end(id))
   match layout.station(end).role {
     :sink => :settled(:draining(id))
+    :junction if survey.sorts(end) => :any_of(survey.first_kinds(id).map(item => :sends(end, item)))
     :junction => :any_of([:unloads(end)])
     :machine(machine) => {
       item = belt.line.items[0]

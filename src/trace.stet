@@ -4,6 +4,7 @@ import ./items { Item }
 import ./layout { BeltId, Layout, StationId }
 import ./outlook { Hopes, hopes }
 import ./questions { Cause, Question, answer }
+import ./survey { Survey }
 
 // One link in the chain behind an idle machine.
 pub type Holdup =
@@ -13,7 +14,8 @@ pub type Holdup =
   | blocked(StationId)
   // The missing item would come along this belt.
   | upstream(BeltId)
-  // The items that are in the way would leave along this belt.
+  // The items that are in the way would leave along this belt. After an upstream belt, they're
+  // on that one, and this starts at the junction where it ends.
   | downstream(BeltId)
 
 // Why a machine is idle.
@@ -36,11 +38,12 @@ type Visit { question: Question, from: Int }
 
 pub fn why_idle(layout: Layout, machine: StationId) -> Stall? {
   if layout.machine(machine).is_working() { return none }
-  hopeful = hopes(layout, :works(machine))
+  var survey = Survey.new(layout)
+  hopeful = hopes(edit survey, :works(machine))
   trail = if hopeful.has(:works(machine)) {
-    follow_hope(layout, hopeful, machine)
+    follow_hope(edit survey, hopeful, machine)
   } else {
-    follow_fault(layout, hopeful, machine)
+    follow_fault(edit survey, hopeful, machine)
   }
 
   chain = trail.questions.filter_map(question => holdup(layout, question))
@@ -52,71 +55,73 @@ fn holdup(layout: Layout, question: Question) -> Holdup? {
   match question {
     :gets(machine, item) => :short(machine, item)
     :unloads(station) if layout.station(station).role is :machine(_) => :blocked(station)
-    :delivers(belt, _) | :brings(belt, _) => :upstream(belt)
+    :delivers(belt, _) | :brings(belt, _) | :clears(belt, _) => :upstream(belt)
     :accepts(belt) => :downstream(belt)
-    :works(_) | :supplies(_, _) | :unloads(_) => none
+    :works(_) | :reaches(_, _) | :supplies(_, _) | :unloads(_) | :sends(_, _) => none
   }
 }
 
-fn follow_hope(layout: Layout, hopeful: Hopes, machine: StationId) -> Trail {
+fn follow_hope(edit survey: Survey, hopeful: Hopes, machine: StationId) -> Trail {
   var questions = List<Question>(), last = Question.works(machine)
   while hopeful[last] is some(reason) {
-    questions.push(reason)
-    last = reason
+    // What's ahead of the item will clear, so the chain keeps to the item.
+    last = if reason is :clears(belt, item) { :brings(belt, item) } else { reason }
+    questions.push(last)
   }
 
-  :settled(cause) = answer(layout, last) else panic("hope begins at a settled question")
+  :settled(cause) = answer(edit survey, last) else panic("hope begins at a settled question")
   Trail { questions, cause }
 }
 
-// Goes from one stopped machine to the next, each time by a need that will never be met.
+// Goes from one stopped machine or jam to the next, each time by a need that will never be met.
 //
 // Many of them may share a bus, so a search leaves out what earlier ones have covered. It only goes
 // over that again if there's no new lead.
-fn follow_fault(layout: Layout, hopeful: Hopes, first: StationId) -> Trail {
-  var questions = List<Question>(), machine = first
+fn follow_fault(edit survey: Survey, hopeful: Hopes, first: StationId) -> Trail {
+  var questions = List<Question>(), last = Question.works(first)
   var passed = Set<StationId>(), seen = Set<Question>(), barren = Set<Question>()
-  while not passed.has(machine) {
-    passed.add(machine)
-    need = parts(layout, :works(machine)).first_where(need => not hopeful.has(need))
-      else panic("a machine with no hope has a need with none")
+  loop {
+    if last is :works(machine) and not passed.add(machine) {
+      return Trail { questions, cause: :deadlock(machine) }
+    }
 
-    var visits = search(need, edit seen, question => parts(layout, question))
-    var found = find_new_lead(layout, visits, passed, edit barren)
+    need = faults(edit survey, hopeful, last).first() else panic("it has a need with no hope")
+    var visits = search(need, edit seen, question => faults(edit survey, hopeful, question))
+    var found = find_new_lead(edit survey, hopeful, visits, passed, edit barren)
     if found is none {
       seen = Set()
-      visits = search(need, edit seen, question => parts(layout, question))
-      if find_filter(layout, need, seen) is some(rest) {
+      visits = search(need, edit seen, question => faults(edit survey, hopeful, question))
+      if find_filter(edit survey, need, seen) is some(rest) {
         return Trail { questions: questions + rest.questions, cause: rest.cause }
       }
 
-      found = find_last_resort(layout, visits, passed)
+      found = find_last_resort(edit survey, hopeful, visits, passed)
     }
 
     culprit = found else {
-      rest = without_culprit(layout, need)
+      rest = without_culprit(edit survey, need)
       return Trail { questions: questions + rest.questions, cause: rest.cause }
     }
 
     questions.append(route_to(visits, culprit))
     last = visits[culprit].question
-    if answer(layout, last) is :settled(cause) { return Trail { questions, cause } }
-    :works(next) = last else panic("a culprit is settled, or is a machine")
-    machine = next
+    if answer(edit survey, last) is :settled(cause) { return Trail { questions, cause } }
   }
-
-  Trail { questions, cause: :deadlock(machine) }
 }
 
-fn parts(layout: Layout, question: Question) -> List<Question> {
-  match take answer(layout, question) {
+fn faults(edit survey: Survey, hopeful: Hopes, question: Question) -> List<Question> {
+  parts(edit survey, question).filter(part => not hopeful.has(part))
+}
+
+fn parts(edit survey: Survey, question: Question) -> List<Question> {
+  match take answer(edit survey, question) {
     :settled(_) => []
     :all_of(parts) | :any_of(parts) => parts
   }
 }
 
-// Lists what a question depends on, nearest first, as far as the next machines. It leaves out those
-// that have been seen, and adds the others to them.
+// Lists what a question depends on, nearest first, as far as the next machines and jams. It leaves
+// out those that have been seen, and adds the others to them.
 fn search(
   first: Question,
   edit seen: Set<Question>,
@@ -125,7 +130,7 @@ fn search(
   var visits: List<Visit> = [Visit { question: first, from: 0 }], at = 0
   seen.add(first)
   while at < visits.size {
-    if visits[at].question is not :works(_) {
+    if visits[at].question is not :works(_) | :clears(_, _) {
       for question in next(visits[at].question) {
         if seen.has(question) { continue }
         seen.add(question)
@@ -154,49 +159,64 @@ fn route_to(visits: [Visit], last: Int) -> List<Question> {
 // Machines that an earlier search has seen aren't among these visits, or a chain would tour all
 // those that share a line before it admitted to a deadlock.
 fn find_new_lead(
-  layout: Layout,
+  edit survey: Survey,
+  hopeful: Hopes,
   visits: [Visit],
   passed: Set<StationId>,
   edit barren: Set<Question>,
 ) -> Int? {
-  visits.find_where(visit => is_clogged_supply(layout, visit.question, edit barren))
-    else visits.find_where(visit => visit.question is :works(machine) and not passed.has(machine))
+  visits.find_where(visit => {
+    is_jam(hopeful, visit.question) or is_clogged_supply(edit survey, visit.question, edit barren)
+  }) else visits.find_where(visit => visit.question is :works(machine) and not passed.has(machine))
 }
 
 // Failing a dead end or a deadlock, this picks the farthest machine. On a bus that's the one at its
 // head, where the nearest would lead through all the others.
-fn find_last_resort(layout: Layout, visits: [Visit], passed: Set<StationId>) -> Int? {
-  visits.find_where(visit => is_dead_end(layout, visit.question))
+fn find_last_resort(
+  edit survey: Survey,
+  hopeful: Hopes,
+  visits: [Visit],
+  passed: Set<StationId>,
+) -> Int? {
+  visits.find_where(visit => is_dead_end(edit survey, visit.question))
     else visits.find_where(visit => visit.question is :works(machine) and passed.has(machine))
     else visits.find_last_where(visit => visit.question is :works(_))
+    else visits.find_where(visit => is_jam(hopeful, visit.question))
+}
+
+// Items that can never leave a belt are only to blame if what's needed could come behind them.
+fn is_jam(hopeful: Hopes, question: Question) -> Bool {
+  question is :clears(belt, item) and hopeful.has(:brings(belt, item))
 }
 
 // A belt that's backed up with one ingredient is only to blame for the lack of another if that
 // could have come along it. A trace ends at the first such belt, so the earlier searches, which are
 // kept in `barren`, found no supply.
-fn is_clogged_supply(layout: Layout, question: Question, edit barren: Set<Question>) -> Bool {
+fn is_clogged_supply(edit survey: Survey, question: Question, edit barren: Set<Question>) -> Bool {
   :delivers(belt, item) = question else return false
-  is_clog(layout, question)
-    and search(:brings(belt, item), edit barren, other => parts(layout, other))
-      .any(visit => is_supply(layout, visit.question))
+  is_clog(edit survey, question)
+    and search(:brings(belt, item), edit barren, other => parts(edit survey, other))
+      .any(visit => is_supply(edit survey, visit.question))
 }
 
-fn is_supply(layout: Layout, question: Question) -> Bool {
-  question is :works(_) or (answer(layout, question) is :settled(cause) and not cause.is_lasting())
+fn is_supply(edit survey: Survey, question: Question) -> Bool {
+  question is :works(_)
+    or (answer(edit survey, question) is :settled(cause) and not cause.is_lasting())
 }
 
 // A filter is only to blame if there's a supply behind it that no open way leads to. Of several in
 // a row, this picks the one that the item would come to first.
-fn find_filter(layout: Layout, need: Question, open: Set<Question>) -> Trail? {
+fn find_filter(edit survey: Survey, need: Question, open: Set<Question>) -> Trail? {
   var seen = Set<Question>()
-  visits = search(need, edit seen, question => parts_past_filters(layout, question))
+  visits = search(need, edit seen, question => parts_past_filters(edit survey, question))
   supply = try visits.find_where(
-    visit => not open.has(visit.question) and is_supply(layout, visit.question)
+    visit => not open.has(visit.question) and is_supply(edit survey, visit.question)
   )
 
   var questions = route_to(visits, visits[supply].from)
   while questions.last() is some(last) {
-    if last is :delivers(belt, item) | :brings(belt, item) and not layout.belt(belt).allows(item) {
+    if last is :delivers(belt, item) | :brings(belt, item)
+        and not survey.layout.belt(belt).allows(item) {
       return Trail { questions, cause: :filtered_out(belt, item) }
     }
 
@@ -207,28 +227,28 @@ fn find_filter(layout: Layout, need: Question, open: Set<Question>) -> Trail? {
 }
 
 // This looks past a clog too, since what a filter lets through may have backed up.
-fn parts_past_filters(layout: Layout, question: Question) -> List<Question> {
+fn parts_past_filters(edit survey: Survey, question: Question) -> List<Question> {
   if question is :delivers(belt, item) | :brings(belt, item)
-      and layout.belt(belt).start is some(start) {
+      and survey.layout.belt(belt).start is some(start) {
     return [:supplies(start, item)]
   }
 
-  parts(layout, question)
+  parts(edit survey, question)
 }
 
-fn is_clog(layout: Layout, question: Question) -> Bool {
+fn is_clog(edit survey: Survey, question: Question) -> Bool {
   question is :delivers(_, _)
-    and answer(layout, question) is :settled(:wrong_item(_, _) | :surplus(_, _))
+    and answer(edit survey, question) is :settled(:wrong_item(_, _) | :surplus(_, _))
 }
 
-fn is_dead_end(layout: Layout, question: Question) -> Bool {
-  answer(layout, question) is :settled(cause)
+fn is_dead_end(edit survey: Survey, question: Question) -> Bool {
+  answer(edit survey, question) is :settled(cause)
     and cause is not :filtered_out(_, _)
-    and not is_clog(layout, question)
+    and not is_clog(edit survey, question)
 }
 
 // Either no belt leads to the ingredient, or every way out goes round in a circle.
-fn without_culprit(layout: Layout, need: Question) -> Trail {
+fn without_culprit(edit survey: Survey, need: Question) -> Trail {
   if need is :gets(machine, item) {
     return Trail { questions: [need], cause: :no_supplier(machine, item) }
   }
@@ -236,7 +256,7 @@ fn without_culprit(layout: Layout, need: Question) -> Trail {
   var route = Set<Question>(), last = need
   while last is not :accepts(_) or not route.has(last) {
     route.add(last)
-    last = parts(layout, last)[0]
+    last = parts(edit survey, last)[0]
   }
 
   :accepts(belt) = last else panic("the loop ends at a belt")

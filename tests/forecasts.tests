@@ -162,6 +162,10 @@ fn check_chain(player: Player, machine: StationId, stall: Stall) {
     :no_output(id) => expect at == id and not player.belts.any((_, track) => track.start == id)
     :full_circle(id) => expect stall.chain.has(:downstream(id)) and player.belts[id].start == at
     :filtered_out(id, item) => expect last_belt == id and not player.belts[id].allows(item)
+    :no_belt_allows(id, item) => {
+      outputs = player.belts.filter((_, track) => track.start == id)
+      expect not outputs.is_empty() and not outputs.any((_, track) => track.allows(item))
+    }
     :deadlock(id) => {
       expect at == id
         and stall.chain.any(link => link is :short(other, _) | :blocked(other) and other == id)

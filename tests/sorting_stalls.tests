@@ -1,8 +1,11 @@
 // Why a machine is idle, where belts have filters or are for overflow.
 
 import ../belts { Factory }
-import ./helpers { add_user, coal, gas, lay, oil, ore, recipe, sand, smelting }
-import ./stalls { lasting, stall_of, verdict }
+import ../src/items { Stack }
+import ../src/trace { Holdup }
+import ./helpers { add_user, coal, gas, lay, load_of, oil, ore, recipe, sand, smelting }
+import ./sorting { Refinery, Sorter }
+import ./stalls { lasting, passing, stall_of, verdict }
 
 test "a filter that keeps out an ingredient is the cause, after saving and loading too" {
   var factory = Factory.new()
@@ -74,4 +77,68 @@ test "a wait isn't lasting just because an overflow belt gets nothing" {
   factory.advance(1000)
   stall = factory.why_idle(furnace) else panic("it has had no ore")
   expect not stall.is_lasting and stall.idle_ticks == 1000
+}
+
+test "a shortage of one product is traced to the blockage of another" {
+  var Refinery { factory, refinery, burner, gas_belt, oil_belt } = Refinery()
+  factory.reconnect(oil_belt, refinery, none)
+  factory.advance(1000)
+  chain: List<Holdup> = [:short(burner, gas), :upstream(gas_belt), :blocked(refinery)]
+  expect verdict(factory, burner) == lasting(chain + [:downstream(oil_belt)], :loose_end(oil_belt))
+
+  _ = factory.dismantle_belt(oil_belt)
+  expect verdict(factory, burner) == lasting(chain, :no_belt_allows(refinery, oil))
+}
+
+test "ore that's stuck behind coal is traced up to the jam, and down the way that's blocked" {
+  var Sorter { factory, split, mixed, ore_belt, other_belt } = Sorter()
+  furnace = add_user(edit factory, ore, 4)
+  factory.reconnect(ore_belt, split, furnace)
+  factory.advance(1000)
+  expect factory.totals(ore).used == 6 and load_of(factory, mixed).has(ore)
+  chain: List<Holdup> = [:short(furnace, ore), :upstream(ore_belt), :upstream(mixed)]
+  expect verdict(factory, furnace)
+    == lasting(chain + [:downstream(other_belt)], :loose_end(other_belt))
+
+  expect factory.dismantle_belt(other_belt) == List.filled(5, coal)
+  expect verdict(factory, furnace) == lasting(chain, :no_belt_allows(split, coal))
+
+  depot = factory.add_sink()
+  _ = lay(edit factory, split, depot, is_overflow: true)
+  expect verdict(factory, furnace) == passing(chain, :on_its_way(mixed, ore))
+  factory.advance(1000)
+  expect factory.totals(ore).used == 252
+  expect factory.output_counts(depot) == [Stack { item: coal, count: 248 }]
+}
+
+test "a jam is traced on through the machine that causes it" {
+  var Sorter { factory, split, mixed, ore_belt, other_belt } = Sorter()
+  furnace = add_user(edit factory, ore, 4)
+  kiln = factory.add_machine(recipe([(coal, 1), (sand, 1)], [], 1))
+  factory.reconnect(ore_belt, split, furnace)
+  factory.reconnect(other_belt, split, kiln)
+  chain: List<Holdup> = [
+    :short(furnace, ore),
+    :upstream(ore_belt),
+    :upstream(mixed),
+    :downstream(other_belt),
+  ]
+  expect stall_of(edit factory, furnace)
+    == lasting(chain + [:short(kiln, sand)], :no_supplier(kiln, sand))
+}
+
+test "a machine whose own surplus jams its sorter is waiting for itself" {
+  var Sorter { factory, split, ore_belt, other_belt, .. } = Sorter()
+  furnace = factory.add_machine(recipe([(ore, 2), (coal, 1)], [], 10))
+  for belt in [ore_belt, other_belt] { factory.reconnect(belt, split, furnace) }
+  expect stall_of(edit factory, furnace)?.cause == :deadlock(furnace)
+}
+
+test "a jam isn't blamed for an item that isn't behind it" {
+  var factory = Factory.new()
+  (split, furnace) = (factory.add_junction(), add_user(edit factory, ore, 4))
+  _ = lay(edit factory, factory.add_source(coal, 1), split)
+  _ = lay(edit factory, split, furnace, :only([ore]))
+  expect stall_of(edit factory, furnace)
+    == lasting([:short(furnace, ore)], :no_supplier(furnace, ore))
 }
