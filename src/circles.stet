@@ -105,7 +105,7 @@ fn same_end(layout: Layout, belts: [BeltId]) -> [BeltId; 2]? {
   none
 }
 
-pub fn first_items(layout: Layout, belts: [BeltId]) -> List<List<Item>> {
+fn first_items(layout: Layout, belts: [BeltId]) -> List<List<Item>> {
   belts.map(id => [layout.belt(id).first_item()])
 }
 

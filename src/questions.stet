@@ -179,7 +179,15 @@ fn accepts(edit survey: Survey, id: BeltId) -> Answer {
   end = belt.end else return :settled(:loose_end(id))
   match layout.station(end).role {
     :sink => :settled(:draining(id))
-    :junction if survey.sorts(end) => :any_of(survey.first_kinds(id).map(item => :sends(end, item)))
+    :junction if survey.sorts(end) => {
+      // A kind that may only come round later isn't stuck here yet.
+      kinds = survey.first_kinds(id).filter(item => {
+        item == belt.first_item()
+          or layout.station(end).outputs.any(output => layout.belt(output).allows(item))
+      })
+
+      :any_of(kinds.map(item => :sends(end, item)))
+    }
     :junction => :any_of([:unloads(end)])
     :machine(machine) => {
       item = belt.line.items[0]

@@ -1,9 +1,16 @@
 // What a trace has found out about the filters in a layout, so that it looks at each part once.
 
+import ./circles { circuits, round_trips }
 import ./items { Item }
 import ./layout { BeltId, Layout, StationId }
 
-pub type Survey { pub readonly layout: read Layout, has_filters: Map<StationId, Bool> = Map() }
+pub type Survey {
+  pub readonly layout: read Layout,
+  has_filters: Map<StationId, Bool> = Map(),
+  // The junctions whose full belts have been followed, and what going round could do on those.
+  followed: Set<StationId> = Set(),
+  coming_round: Map<BeltId, Set<Item>> = Map(),
+}
 
 pub fn Survey.new(layout: read Layout) -> Survey { Survey { layout } }
 
@@ -15,7 +22,88 @@ pub fn Survey.sorts(edit self, id: StationId) -> Bool {
   })
 }
 
-// Returns the kinds that can get to the end of a belt while none of them has a free place.
-pub fn Survey.first_kinds(self, id: BeltId) -> Set<Item> {
-  if @layout.belt(id).line.items.first() is some(item) { Set.of([item]) } else { Set() }
+// Returns the kinds that can get to the end of a belt though no item gets a free place. They're its
+// first item, and then those that full circles may bring there by going round.
+pub fn Survey.first_kinds(edit self, id: BeltId) -> Set<Item> {
+  layout = @layout
+  belt = layout.belt(id)
+  if belt.line.is_full() and belt.end is some(junction) and not @followed.has(junction) {
+    for other, kinds in come_round(layout, @follow_full_belts(junction)) {
+      @coming_round[other] = kinds
+    }
+  }
+
+  if belt.line.items.is_empty() { return Set() }
+  @coming_round.get(id) else Set.of([belt.first_item()])
+}
+
+// Returns the full belts between junctions that this one leads to, apart from those found before.
+fn Survey.follow_full_belts(edit self, first: StationId) -> List<BeltId> {
+  layout = @layout
+  var belts = List<BeltId>(), at = @followed.size
+  @followed.add(first)
+  while at < @followed.size {
+    for id in layout.station(@followed.key_at(at)).outputs {
+      belt = layout.belt(id)
+      if belt.line.is_full() and belt.end is some(end) and layout.station(end).role is :junction {
+        belts.push(id)
+        @followed.add(end)
+      }
+    }
+
+    at += 1
+  }
+
+  belts
+}
+
+// A circle that goes round brings other kinds to its junctions, which may let other circles go
+// round. Nothing says which way each item is sent, so this supposes that it may go any way it can.
+fn come_round(layout: Layout, belts: [BeltId]) -> Map<BeltId, Set<Item>> {
+  moving = Set.of(circuits(layout, belts).map(circuit => circuit.circle[0]))
+  var kinds = Map.of(belts, id => (id, Set.of([layout.belt(id).first_item()])))
+  loop {
+    known = belts.sum(id => kinds[id].size)
+    for trip in round_trips(layout, belts, belts.map(id => kinds[id].keys())) {
+      if trip.any(id => moving.has(id)) { carry_round(layout, trip, edit kinds) }
+    }
+
+    if belts.sum(id => kinds[id].size) == known { return kinds }
+  }
+}
+
+// Adds the kinds that could come to the ends of these belts by moving along just them.
+fn carry_round(layout: Layout, belts: [BeltId], edit kinds: Map<BeltId, Set<Item>>) {
+  outputs = belts.group_by(id => layout.belt(id).start)
+  var goes_on = Map<(StationId?, Item), Bool>(), offers = Set<(StationId?, Item)>()
+
+  // Nothing gets past an item that can't go on.
+  var stopped = Set<BeltId>()
+  for id in belts {
+    end = layout.belt(id).end
+    for item in layout.belt(id).line.items {
+      kinds[id].add(item)
+      offers.add((end, item))
+      is_allowed = goes_on.get_or_insert_by((end, item), () => {
+        outputs[end].any(next => layout.belt(next).allows(item))
+      })
+
+      if not is_allowed {
+        stopped.add(id)
+        break
+      }
+    }
+  }
+
+  var at = 0
+  while at < offers.size {
+    (junction, item) = offers.key_at(at)
+    for id in outputs[junction] {
+      if stopped.has(id) or not layout.belt(id).allows(item) { continue }
+      kinds[id].add(item)
+      offers.add((layout.belt(id).end, item))
+    }
+
+    at += 1
+  }
 }

@@ -39,7 +39,7 @@ fn arrivals(edit factory: Factory, belts: [BeltId], ticks: Int) -> List<Int> {
 }
 
 // Lays a packed belt of pace 1 between two junctions.
-fn link(
+pub fn link(
   edit factory: Factory,
   ends: (StationId, StationId),
   load: [Item],

@@ -1,14 +1,16 @@
 // Compares what's said about idle machines in random factories with what then happens.
 
+import ../src/items { Item }
 import ../src/layout { BeltId, StationId }
 import ../src/line { Rider }
 import ../src/trace { Holdup, Stall }
-import ./helpers { count_at, positions }
+import ./helpers { count_at, load_of, positions }
 import ./player { Player, kinds }
 
 // Builds a factory, and changes it while it runs.
-fn played(seed: u64) -> Player {
-  var player = Player.of_each_kind(seed)
+fn played(seed: u64) -> Player { played_on(Player.of_each_kind(seed)) }
+
+fn played_on(take player: Player) -> Player {
   for _ in 0..player.rng.below(8) {
     player.factory.advance(u32(player.rng.below(40)))
     player.change()
@@ -35,7 +37,21 @@ test "a machine that's said to be stopped for good never works again" (seed: u64
 const patience = 50_000
 
 test "a wait that isn't lasting ends, or comes to be called lasting" (seed: u64) {
-  var player = played(seed)
+  var player = played_on(Player.that_never_sorts(seed))
+  player.factory.advance(500)
+  for machine in player.machines() {
+    var waited = 0
+    while player.factory.why_idle(machine)?.is_lasting == false {
+      expect waited < patience
+      player.factory.advance(1)
+      waited += 1
+    }
+  }
+}
+
+test "so does a wait among filters, if no station has a choice of belts for an item" (seed: u64) {
+  var player = played_on(Player.that_sorts(seed))
+  player.shut_second_ways()
   player.factory.advance(500)
   for machine in player.machines() {
     var waited = 0
@@ -126,8 +142,17 @@ test "each link of a chain is true, and is connected to the next" (seed: u64) {
 fn check_chain(player: Player, machine: StationId, stall: Stall) {
   // This is the station that the chain has got to.
   var at: StationId? = machine, last_belt: BeltId? = none
+
+  // The belt that the chain has just gone up, which may be where it turns at a jam.
+  var jammed: BeltId? = none
   expect stall.chain[0] is :short(_, _) | :blocked(_)
   for link in stall.chain {
+    if link is :downstream(_) and jammed is some(id) {
+      at = player.belts[id].end
+      expect stall.is_lasting and not player.factory.items_on(id).is_empty()
+    }
+
+    jammed = if link is :upstream(id) { id } else { none }
     match link {
       :short(id, item) => {
         :machine(recipe) = player.stations[id] else panic("only a machine can be short")
@@ -157,13 +182,27 @@ fn check_chain(player: Player, machine: StationId, stall: Stall) {
     :draining(id) => expect last_belt == id
     :slow_source(id) => expect at == id and player.stations[id] is :source(_, _)
     :busy_machine(id) => expect at == id and player.stations[id] is :machine(_)
-    :no_supplier(id, item) => expect stall.chain.last() == Holdup.short(id, item)
+    :no_supplier(id, item) => {
+      expect stall.chain.last() == Holdup.short(id, item) and not has_supply(player, id, item)
+    }
     :no_input(id) => expect at == id and not player.belts.any((_, track) => track.end == id)
     :no_output(id) => expect at == id and not player.belts.any((_, track) => track.start == id)
     :full_circle(id) => expect stall.chain.has(:downstream(id)) and player.belts[id].start == at
-    :filtered_out(id, item) => expect last_belt == id and not player.belts[id].allows(item)
+    :filtered_out(id, item) => {
+      expect last_belt == id and not player.belts[id].allows(item)
+      expect at is some(start) and (gives(player, start, item) or has_supply(player, start, item))
+    }
     :no_belt_allows(id, item) => {
+      stuck = if stall.chain.last() == Holdup.blocked(id) {
+        player.factory.machine_state(id).unsent.map(stack => stack.item)
+      } else {
+        belt = last_belt else panic("the chain has come to a junction")
+        expect player.belts[belt].end == id
+        load_of(player.factory, belt)
+      }
+
       outputs = player.belts.filter((_, track) => track.start == id)
+      expect stuck.has(item)
       expect not outputs.is_empty() and not outputs.any((_, track) => track.allows(item))
     }
     :deadlock(id) => {
@@ -171,4 +210,30 @@ fn check_chain(player: Player, machine: StationId, stall: Stall) {
         and stall.chain.any(link => link is :short(other, _) | :blocked(other) and other == id)
     }
   }
+}
+
+fn gives(player: Player, station: StationId, item: Item) -> Bool {
+  match player.stations[station] {
+    :source(kind, _) => kind == item
+    :machine(recipe) => recipe.products.any(amount => amount.item == item)
+    :sink | :junction => false
+  }
+}
+
+// Whether anything that leads to a station has the item or makes it, whatever the filters are.
+fn has_supply(player: Player, station: StationId, item: Item) -> Bool {
+  var reached: List<StationId> = [station], at = 0
+  while at < reached.size {
+    for id, track in player.belts {
+      if track.end != reached[at] { continue }
+      if load_of(player.factory, id).has(item) { return true }
+      start = track.start else continue
+      if gives(player, start, item) { return true }
+      if player.stations[start] is :junction { _ = reached.push_unique(start) }
+    }
+
+    at += 1
+  }
+
+  false
 }

@@ -155,9 +155,20 @@ pub fn Player.sorting(take self) -> Player {
   player
 }
 
-// A test that calls this is run with both kinds of factory.
+// A test that calls this is run with each kind of factory.
 pub fn Player.of_each_kind(seed: u64) -> Player {
+  if each(false, true) { Player.that_sorts(seed) } else { Player.that_never_sorts(seed) }
+}
+
+pub fn Player.that_never_sorts(seed: u64) -> Player {
   if each(false, true) { Player.with_loop(seed) } else { Player.new(seed) }
+}
+
+pub fn Player.that_sorts(seed: u64) -> Player {
+  if each(true, false) { return Player.new(seed).sorting() }
+  var player = Player.with_mixed_loop(seed)
+  player.factory.advance(u32(player.rng.below(40)))
+  player.sorting()
 }
 
 pub fn Player.now(edit self) -> Int {
@@ -185,6 +196,18 @@ pub fn Player.change_setting(edit self) {
   listed = List.filled_by(@rng.below(4), _ => @any_kind())
   filter: Filter = if @rng.below(2) == 0 { :only(listed) } else { :all_but(listed.first_items(1)) }
   @set(id, filter, @rng.below(4) == 0)
+}
+
+// Narrows the filters, until no two belts from one station allow the same kind.
+pub fn Player.shut_second_ways(edit self) {
+  var taken = Set<(StationId?, Item)>()
+  for id, track in copy @belts {
+    @set(
+      id,
+      :only(kinds.filter(item => track.allows(item) and taken.add((track.start, item)))),
+      track.is_overflow,
+    )
+  }
 }
 
 fn Player.set(edit self, id: BeltId, filter: Filter, is_overflow: Bool) {

@@ -43,7 +43,7 @@ test "an unknown belt has no settings" {
 }
 
 test "changing the settings and changing them back leaves every item, turn and time" (seed: u64) {
-  var player = Player.of_each_kind(seed)
+  var player = Player.that_never_sorts(seed)
   player.factory.advance(100)
   before = player.factory.save()
   for belt, _ in player.belts {

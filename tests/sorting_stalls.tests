@@ -3,6 +3,7 @@
 import ../belts { Factory }
 import ../src/items { Stack }
 import ../src/trace { Holdup }
+import ./filtered_circles { CoalLoop, link }
 import ./helpers { add_user, coal, gas, lay, load_of, oil, ore, recipe, sand, smelting }
 import ./sorting { Refinery, Sorter }
 import ./stalls { lasting, passing, stall_of, verdict }
@@ -141,4 +142,45 @@ test "a jam isn't blamed for an item that isn't behind it" {
   _ = lay(edit factory, split, furnace, :only([ore]))
   expect stall_of(edit factory, furnace)
     == lasting([:short(furnace, ore)], :no_supplier(furnace, ore))
+}
+
+test "ore that can never join a full loop of coal is lacking for good, until coal can leave" {
+  var CoalLoop { factory, junctions, belts, furnace, ore_exit } = CoalLoop()
+  _ = lay(edit factory, factory.add_source(ore, 4), junctions[1])
+  chain: List<Holdup> = [:short(furnace, ore), :upstream(ore_exit), :upstream(belts[1])]
+  round = [belts[2], belts[0], belts[1]].map(belt => Holdup.downstream(belt))
+  for _ in 0..1000 {
+    expect verdict(factory, furnace) == lasting(chain + round, :full_circle(belts[2]))
+    factory.advance(1)
+  }
+
+  _ = lay(edit factory, junctions[2], factory.add_sink(), :only([coal]))
+  expect verdict(factory, furnace)?.is_lasting == false
+}
+
+test "a wait isn't lasting if a full loop will bring round an item that can leave" {
+  var factory = Factory.new()
+  (a, b, furnace) = (factory.add_junction(), factory.add_junction(), add_user(edit factory, ore, 4))
+  _ = link(edit factory, (a, b), [coal, coal])
+  _ = link(edit factory, (b, a), [coal, each(ore, sand)])
+  _ = lay(edit factory, factory.add_source(ore, 1), a)
+  _ = lay(edit factory, b, furnace, :only([ore]))
+  _ = lay(edit factory, b, factory.add_sink(), :only([sand]))
+  expect verdict(factory, furnace)?.is_lasting == false
+  factory.advance(100)
+  expect factory.totals(ore).used > 0
+}
+
+test "ore on a shortcut that a moving loop never feeds is stuck for good" {
+  var CoalLoop { factory, junctions, furnace, .. } = CoalLoop()
+  _ = link(edit factory, (junctions[0], junctions[1]), [ore], :only([ore]))
+  stall = verdict(factory, furnace) else panic("it has no ore")
+  expect stall.is_lasting and stall.cause is :full_circle(_)
+}
+
+test "a loop that a filter stops is traced to the junction where its item is refused" {
+  var CoalLoop { factory, junctions, belts, furnace, .. } = CoalLoop()
+  _ = lay(edit factory, factory.add_source(ore, 4), junctions[1])
+  factory.set_filter(belts[2], :all_but([coal]))
+  expect verdict(factory, furnace)?.cause == :no_belt_allows(junctions[2], coal)
 }
