@@ -3,7 +3,7 @@
 // A filter can stop one circle and let another through the same junctions, so these searches go
 // from belt to belt. The belts that they're given are all full, and run between junctions.
 
-import graph { Graph, UnionFind }
+import graph { Graph, Network, UnionFind }
 import ./items { Item }
 import ./layout { BeltId, Layout, StationId }
 
@@ -64,14 +64,15 @@ fn knot_of(layout: Layout, members: [Circuit]) -> Knot {
 
 // Leaves out the belts that no item could come round to.
 pub fn circuits(layout: Layout, belts: [BeltId]) -> List<Circuit> {
-  var found = List<Circuit>(), unsearched = round_trips(layout, belts, first_items(layout, belts))
+  var found = List<Circuit>()
+  var unsearched = round_trips(layout, belts, id => first_kinds(layout, id))
   while unsearched.pop() is some(trip) {
     longest = trip.max_by(id => layout.belt(id).stood_ticks) else panic("a trip has a belt")
     others = trip.filter(id => id != longest)
     if circle_through(layout, longest, others) is some(circle) {
       found.push(Circuit { belts: trip, circle })
     } else {
-      unsearched.append(round_trips(layout, others, first_items(layout, others)))
+      unsearched.append(round_trips(layout, others, id => first_kinds(layout, id)))
     }
   }
 
@@ -83,7 +84,7 @@ pub fn circuits(layout: Layout, belts: [BeltId]) -> List<Circuit> {
 fn circle_through(layout: Layout, first: BeltId, others: [BeltId]) -> List<BeltId>? {
   var tries: List<List<BeltId>> = [[first] + others]
   while tries.pop() is some(belts) {
-    path = links(layout, belts, first_items(layout, belts)).shortest_path(0, node => node == 0)
+    path = links(layout, belts, id => first_kinds(layout, id)).shortest_path(0, node => node == 0)
       else continue
     circle = path[..path.size - 1].filter_map(node => belts.get(node))
     clash = same_end(layout, circle) else return circle
@@ -105,28 +106,63 @@ fn same_end(layout: Layout, belts: [BeltId]) -> [BeltId; 2]? {
   none
 }
 
-fn first_items(layout: Layout, belts: [BeltId]) -> List<List<Item>> {
-  belts.map(id => [layout.belt(id).first_item()])
-}
+fn first_kinds(layout: Layout, id: BeltId) -> List<Item> { [layout.belt(id).first_item()] }
 
 // Returns the sets of belts that each lead to all the others, if these kinds come to their ends.
-pub fn round_trips(layout: Layout, belts: [BeltId], kinds: [List<Item>]) -> List<List<BeltId>> {
-  links(layout, belts, kinds)
-    .strongly_connected_components()
-    .to_lists()
-    .filter(nodes => nodes.size > 1)
-    .map(nodes => nodes.filter_map(node => belts.get(node)))
+// Every circle that could go round is inside one of them.
+pub fn round_trips(
+  layout: Layout,
+  belts: [BeltId],
+  kinds: fn(BeltId) -> List<Item>,
+) -> List<List<BeltId>> {
+  var trips = List<List<BeltId>>(), unsplit: List<List<BeltId>> = [belts]
+  while unsplit.pop() is some(part) {
+    for nodes in links(layout, part, kinds).strongly_connected_components().to_lists() {
+      if nodes.size == 1 { continue }
+      pieces = split_at_crossings(layout, nodes.filter_map(node => part.get(node)))
+      if pieces.size == 1 { trips.append(pieces) } else { unsplit.append(pieces) }
+    }
+  }
+
+  trips
+}
+
+// Parts loops that meet at just one junction, since a circle can't go through both. These are the
+// biconnected components. Each has a gate, which is on every way to its other junctions.
+fn split_at_crossings(layout: Layout, take belts: List<BeltId>) -> List<List<BeltId>> {
+  junctions = Set.of(belts.map(id => layout.belt(id).end))
+  if junctions.size == belts.size { return [belts] }
+  edges = belts.map(id => {
+    (start, end) =
+      (junctions.position(layout.belt(id).start), junctions.position(layout.belt(id).end))
+    (start else panic("the belts make a round trip"), end else panic("its end was listed"))
+  })
+
+  network = Network.undirected(junctions.size, edges) else panic("the edges are between its nodes")
+  gates = network.graph.dominators(0)
+  var joined = UnionFind.new(), pieces = Map<Int, List<BeltId>>()
+  for (a, b) in edges {
+    if gates.immediate_dominator(a) == gates.immediate_dominator(b) { _ = joined.union(a, b) }
+  }
+
+  for at, (a, b) in edges {
+    inner = if gates.immediate_dominator(a) == b { a } else { b }
+    piece = if a == b { junctions.size + at } else { joined.find(inner) }
+    pieces.get_or_insert(piece, []).push(belts[at])
+  }
+
+  pieces.values()
 }
 
 // Has a node for each belt, and then one for each kind that comes to each junction. A belt leads to
 // its kinds, and a kind to the belts that allow it, so that a hub doesn't link every pair of belts.
-fn links(layout: Layout, belts: [BeltId], kinds: [List<Item>]) -> Graph {
+fn links(layout: Layout, belts: [BeltId], kinds: fn(BeltId) -> List<Item>) -> Graph {
   var graph = Graph.new(), offers = Map<(StationId?, Item), Int>()
   var outputs = Map<StationId?, List<Int>>()
   for at, id in belts {
     belt = layout.belt(id)
     outputs.get_or_insert(belt.start, []).push(at)
-    for item in kinds[at] {
+    for item in kinds(id) {
       graph.add(offers.get_or_insert((belt.end, item), belts.size + offers.size))
     }
 

@@ -64,7 +64,7 @@ fn come_round(layout: Layout, belts: [BeltId]) -> Map<BeltId, Set<Item>> {
   var kinds = Map.of(belts, id => (id, Set.of([layout.belt(id).first_item()])))
   loop {
     known = belts.sum(id => kinds[id].size)
-    for trip in round_trips(layout, belts, belts.map(id => kinds[id].keys())) {
+    for trip in round_trips(layout, belts, id => kinds[id].keys()) {
       if trip.any(id => moving.has(id)) { carry_round(layout, trip, edit kinds) }
     }
 

@@ -164,3 +164,24 @@ test "a packed line doesn't overflow because a stopped belt leads back to its st
   factory.advance(2)
   expect arrivals(edit factory, [line, spare], 100) == [100, 0]
 }
+
+test "two lanes that swap their items stand, as they'd have to cross both junctions twice" {
+  var factory = Factory.new()
+  (a, b) = (factory.add_junction(), factory.add_junction())
+  var belts = List<BeltId>()
+  for at, ends in [(a, b), (b, a), (a, b), (b, a)] {
+    belts.push(link(edit factory, ends, [Item(u32(at))], :only([Item(u32((at + 3) % 4))])))
+  }
+
+  expect arrivals(edit factory, belts, 100) == [0, 0, 0, 0]
+
+  // This is the longer way round from the first belt, but it crosses each junction once.
+  var circle: List<BeltId> = [belts[0]], last = b
+  for next in [factory.add_junction(), factory.add_junction(), factory.add_junction(), a] {
+    circle.push(link(edit factory, (last, next), [Item(9)], :only([Item(0), Item(9)])))
+    last = next
+  }
+
+  factory.set_filter(belts[0], :only([Item(0), Item(3), Item(9)]))
+  expect arrivals(edit factory, circle + belts[1..], 1) == [1, 1, 1, 1, 1, 0, 0, 0]
+}

@@ -184,3 +184,11 @@ test "a loop that a filter stops is traced to the junction where its item is ref
   factory.set_filter(belts[2], :all_but([coal]))
   expect verdict(factory, furnace)?.cause == :no_belt_allows(junctions[2], coal)
 }
+
+test "ore never gets from one full loop to another that meets it at just one junction" {
+  var CoalLoop { factory, junctions, furnace, .. } = CoalLoop()
+  (shared, far) = (junctions[each(0, 1)], factory.add_junction())
+  for ends in [(shared, far), (far, shared)] { _ = link(edit factory, ends, [ore, ore]) }
+  stall = stall_of(edit factory, furnace) else panic("it has no ore")
+  expect factory.totals(ore).used == 0 and stall.is_lasting and stall.cause is :full_circle(_)
+}
