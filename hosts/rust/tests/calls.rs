@@ -1,6 +1,6 @@
 //! What only shows from Rust: how values, failures and bad arguments cross over.
 
-use stet_belts::{stet, Factory, Item, Problem, Rider, Stack};
+use stet_belts::{stet, Amount, Cause, Factory, Filter, Item, Problem, Recipe, Rider, Stack};
 
 type Outcome = Result<(), Box<dyn std::error::Error>>;
 
@@ -45,5 +45,28 @@ fn the_longest_and_slowest_belt_works() -> Outcome {
     factory.advance(65_536)?;
 
     assert_eq!(factory.items_on(belt)?, [65_535, 0].map(|position| Rider { item: ORE, position }));
+    Ok(())
+}
+
+#[test]
+fn settings_are_read_back_and_a_filter_is_named_as_a_cause() -> Outcome {
+    let mut factory = Factory::new()?;
+    let mine = factory.add_source(ORE, 1)?;
+    let ingredients = vec![Amount { item: ORE, count: 1 }];
+    let furnace = factory.add_machine(&Recipe { ingredients, products: vec![], ticks: 1 })?;
+    let belt = factory.add_belt(Some(mine), Some(furnace), 4, 3)?;
+    assert_eq!(
+        (factory.filter_of(belt)?, factory.is_overflow(belt)?),
+        (Filter::AllBut(vec![]), false)
+    );
+
+    factory.set_filter(belt, &Filter::AllBut(vec![ORE, ORE]))?;
+    factory.set_overflow(belt, true)?;
+    assert_eq!(
+        (factory.filter_of(belt)?, factory.is_overflow(belt)?),
+        (Filter::AllBut(vec![ORE]), true)
+    );
+    let stall = factory.why_idle(furnace)?.ok_or("it's idle")?;
+    assert_eq!(stall.cause, Cause::FilteredOut { belt, item: ORE });
     Ok(())
 }

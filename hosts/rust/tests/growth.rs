@@ -4,7 +4,7 @@
 //! tests don't depend on the machine's speed.
 
 use std::time::Instant;
-use stet_belts::{Amount, Cause, Factory, Item, Recipe, StationId};
+use stet_belts::{Amount, BeltId, Cause, Factory, Filter, Item, Recipe, StationId};
 
 type Outcome<T = ()> = Result<T, Box<dyn std::error::Error>>;
 
@@ -154,12 +154,49 @@ fn a_tick_of_any_station_with_many_belts() -> Outcome {
     Ok(())
 }
 
+fn join_for(factory: &mut Factory, ends: [StationId; 2], item: Item) -> Outcome<BeltId> {
+    let belt = factory.add_belt(Some(ends[0]), Some(ends[1]), 1, 1)?;
+    factory.set_filter(belt, &Filter::Only(vec![item]))?;
+    Ok(belt)
+}
+
+#[test]
+fn a_tick_of_a_station_that_sorts_onto_many_belts() -> Outcome {
+    for is_machine in [false, true] {
+        let mut factory = Factory::new()?;
+        let hub =
+            if is_machine { factory.add_machine(&warehouse())? } else { factory.add_junction()? };
+        for _ in 0..20_000 {
+            let (mine, depot) = (factory.add_source(ORE, 1)?, factory.add_sink()?);
+            join(&mut factory, mine, hub)?;
+            join_for(&mut factory, [hub, depot], IRON)?;
+            let spare = join_for(&mut factory, [hub, depot], if is_machine { ORE } else { IRON })?;
+            factory.set_overflow(spare, true)?;
+        }
+
+        // A junction has to pass over every input, and a machine's products all overflow.
+        factory.advance(60)?;
+        assert_eq!(factory.totals(ORE)?.sunk > 0, is_machine);
+        expect_quick_ticks("two ticks", &mut factory)?;
+    }
+
+    Ok(())
+}
+
 struct Dice(u64);
 
 impl Dice {
     fn below(&mut self, limit: usize) -> usize {
         self.0 = self.0.wrapping_mul(6364136223846793005).wrapping_add(1442695040888963407);
         (self.0 >> 33) as usize % limit
+    }
+
+    /// Returns a filter, and whether the belt is for overflow.
+    fn settings(&mut self) -> (Filter, bool) {
+        let lists: [&[Item]; 4] = [&[], &[], &[IRON], &[ORE]];
+        let kinds = lists[self.below(4)].to_vec();
+        let is_only = !kinds.is_empty() && self.below(2) == 0;
+        (if is_only { Filter::Only(kinds) } else { Filter::AllBut(kinds) }, self.below(5) == 0)
     }
 
     fn recipe(&mut self) -> Recipe {
@@ -205,6 +242,57 @@ fn row_of_cells(seed: u64) -> Outcome<(Factory, [StationId; 3])> {
 fn a_trace_of_any_row_of_cells() -> Outcome {
     for seed in 0..300 {
         let (mut factory, machines) = row_of_cells(seed)?;
+        for machine in machines {
+            expect_quick_trace(&format!("a trace with seed {seed}"), &mut factory, machine)?;
+        }
+    }
+
+    Ok(())
+}
+
+/// Builds a row of cells that are mostly junctions, lets it fill with two kinds, and then gives each
+/// cell's belts the same settings. Also returns the machines at the row's ends.
+fn sorting_row(seed: u64) -> Outcome<(Factory, [StationId; 2])> {
+    let mut dice = Dice(seed);
+    let mut factory = Factory::new()?;
+    let work = dice.recipe();
+    let plan: Vec<_> =
+        (0..4 + dice.below(8)).map(|_| (dice.below(8), dice.below(8), dice.settings())).collect();
+    let (mut cells, mut belts) = (Vec::<[StationId; 4]>::new(), vec![]);
+    for _ in 0..700 {
+        let machine = factory.add_machine(&work)?;
+        let cell =
+            [machine, factory.add_junction()?, factory.add_junction()?, factory.add_junction()?];
+        for (item, junction) in [(ORE, cell[1]), (IRON, cell[2])] {
+            let mine = factory.add_source(item, 1)?;
+            join(&mut factory, mine, junction)?;
+        }
+
+        let stations = [cell, *cells.last().unwrap_or(&cell)].concat();
+        for (start, end, settings) in &plan {
+            let belt = factory.add_belt(Some(stations[*start]), Some(stations[*end]), 1, 1)?;
+            belts.push((belt, settings));
+        }
+        cells.push(cell);
+    }
+
+    factory.advance(dice.below(2) as u32 * 20)?;
+    for (belt, (filter, is_overflow)) in belts {
+        factory.set_filter(belt, filter)?;
+        factory.set_overflow(belt, *is_overflow)?;
+    }
+
+    factory.advance(12)?;
+    Ok((factory, [cells[0][0], cells[cells.len() - 1][0]]))
+}
+
+#[test]
+fn ticks_and_traces_of_any_row_of_cells_that_sort() -> Outcome {
+    for seed in 0..300 {
+        let (mut factory, machines) = sorting_row(seed)?;
+        expect_cost(&format!("a tick with seed {seed}"), 5, &mut factory, |factory| {
+            Ok(factory.advance(1)?)
+        })?;
         for machine in machines {
             expect_quick_trace(&format!("a trace with seed {seed}"), &mut factory, machine)?;
         }

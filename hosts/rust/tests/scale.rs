@@ -1,7 +1,7 @@
 //! Runs large factories, and checks their results. With `--nocapture`, it prints the timings.
 
 use std::time::Instant;
-use stet_belts::{Amount, BeltId, Cause, Factory, Item, Recipe, StationId};
+use stet_belts::{Amount, BeltId, Cause, Factory, Filter, Item, Recipe, StationId};
 
 type Outcome<T = ()> = Result<T, Box<dyn std::error::Error>>;
 
@@ -139,6 +139,56 @@ fn a_loop_of_fifty_thousand_belts_with_a_busy_exit() -> Outcome {
         Ok(())
     })?;
     assert_eq!((moves, factory.totals(ORE)?.sunk), (4, 123));
+    Ok(())
+}
+
+#[test]
+fn a_full_loop_of_fifty_thousand_belts_with_a_shortcut_that_refuses() -> Outcome {
+    let mut factory = Factory::new()?;
+    let junctions = (0..50_000).map(|_| factory.add_junction()).collect::<Result<Vec<_>, _>>()?;
+    let mut belts = vec![];
+    for at in 0..=50_000 {
+        let mine = factory.add_source(ORE, 1)?;
+        let end = if at < 50_000 { (at + 1) % 50_000 } else { 25_000 };
+        belts.push((factory.add_belt(Some(mine), None, 1, 1)?, junctions[end]));
+    }
+
+    factory.advance(1)?;
+    for (at, &(belt, end)) in belts.iter().enumerate() {
+        factory.reconnect(belt, Some(junctions[at % 50_000]), Some(end))?;
+    }
+
+    let furnace = factory.add_machine(&one_for_one(IRON, ORE, 1))?;
+    let iron_mine = factory.add_source(IRON, 1)?;
+    lay_line(&mut factory, [iron_mine, junctions[1]], 1)?;
+    let exit = factory.add_belt(Some(junctions[0]), Some(furnace), 1, 1)?;
+    for belt in [exit, belts[50_000].0] {
+        factory.set_filter(belt, &Filter::Only(vec![IRON]))?;
+    }
+
+    timed("a tick of a loop of 50,000 belts that filters split", 50, || factory.advance(50))?;
+    assert_eq!(factory.items_on(belts[0].0)?[0].position, 0);
+    let stall = timed("a trace round it", 1, || factory.why_idle(furnace))?.ok_or("it's idle")?;
+    assert!(matches!(stall.cause, Cause::FullCircle(_)));
+    Ok(())
+}
+
+#[test]
+fn a_sorter_behind_a_belt_of_a_million_items() -> Outcome {
+    let mut factory = Factory::new()?;
+    let (mine, split) = (factory.add_source(ORE, 1)?, factory.add_junction()?);
+    factory.add_belt(Some(mine), Some(split), 1_000_000, 1)?;
+    let furnace = factory.add_machine(&Recipe { products: vec![], ..one_for_one(ORE, IRON, 5) })?;
+    let (main, depot) = (factory.add_belt(Some(split), Some(furnace), 5, 1)?, factory.add_sink()?);
+    let spare = factory.add_belt(Some(split), Some(depot), 5, 1)?;
+    factory.set_filter(main, &Filter::AllBut((2..1_000_000).map(Item).collect()))?;
+    factory.set_overflow(spare, true)?;
+
+    factory.advance(1_000_100)?;
+    let before = factory.totals(ORE)?;
+    timed("a tick of a sorter", 1_000_000, || factory.advance(1_000_000))?;
+    let after = factory.totals(ORE)?;
+    assert_eq!((after.used - before.used, after.sunk - before.sunk), (200_000, 800_000));
     Ok(())
 }
 
