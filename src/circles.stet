@@ -6,6 +6,7 @@
 import graph { Graph, Network, UnionFind }
 import ./items { Item }
 import ./layout { BeltId, Layout, StationId }
+import ./turns
 
 // Belts that each allow the first item of another, all the way round. `circle` is one of their
 // circles, and begins with the belt that has stood longest.
@@ -21,9 +22,28 @@ pub data Knot {
 
 // Whether one of the belts refuses the first item of one that ends at its start.
 pub fn has_refusal(layout: Layout, belts: [BeltId]) -> Bool {
+  claim if result {
+    any from in belts {
+      any to in belts {
+        layout.end_of(from) == layout.start_of(to)
+          and not turns.allows(layout, to, turns.first_of(layout, from))
+      }
+    }
+  }
+
   if belts.all(id => layout.belt(id).sieve is none) { return false }
   var offered = Map<StationId?, Set<Item>>()
-  for id in belts {
+  for done, id in belts {
+    invariant every junction: StationId? {
+      every item: Item {
+        if offered.get(junction) is some(items) and items.has(item) {
+          any from in belts[..done] {
+            layout.end_of(from) == junction and turns.first_of(layout, from) == item
+          }
+        }
+      }
+    }
+
     belt = layout.belt(id)
     offered.get_or_insert(belt.end, Set()).add(belt.first_item())
   }

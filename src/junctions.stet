@@ -48,6 +48,7 @@ pub fn run(edit layout: Layout) {
     every at in 0..layout.stations.values.size {
       has_had_chance(old layout, layout, at)
         or turns.has_stood_too_long(old layout, found.labels, found.labels[at])
+        or turns.has_refusal(old layout, found.labels, found.labels[at])
     }
   }
 
@@ -74,6 +75,7 @@ pub fn run(edit layout: Layout) {
         if label < group {
           has_had_chance(old layout, layout, at)
             or turns.has_stood_too_long(old layout, groups.labels, label)
+            or turns.has_refusal(old layout, groups.labels, label)
         } else {
           not is_done[at]
         }
@@ -84,8 +86,13 @@ pub fn run(edit layout: Layout) {
     spec was_done = is_done
     members = groups.members(group)
     has_circle = full.is_on_cycle(groups, members[0])
-    prove if is_grouped and turns.has_stood_too_long(layout, groups.labels, group) {
-      turns.has_stood_too_long(old layout, groups.labels, group)
+    prove if is_grouped {
+      (if turns.has_stood_too_long(layout, groups.labels, group) {
+        turns.has_stood_too_long(old layout, groups.labels, group)
+      })
+        and if turns.has_refusal(layout, groups.labels, group) {
+          turns.has_refusal(old layout, groups.labels, group)
+        }
     } by {
       turns.stand_is_kept(old layout, layout, none_done, is_done, groups.labels, group)
     }
@@ -107,10 +114,12 @@ fn run_group(
   edit is_done: [Bool],
 ) {
   spec group = Int(group_of[members[0]])
+  spec is_open = not turns.has_refusal(old layout, group_of, group)
   spec is_due = has_circle
+    and is_open
     and is_fresh_group(members, group_of, old is_done)
     and turns.is_packed(old layout, group_of, group)
-  spec is_whole = is_whole_group(members, group_of, old is_done)
+  spec is_whole = is_open and is_whole_group(members, group_of, old is_done)
   spec is_one_circle = belts_on_circles(old layout, members, group_of).size == members.size
   spec is_late =
     has_circle and is_whole and turns.must_go_round(old layout, group_of, group, is_one_circle)
@@ -152,6 +161,7 @@ fn run_group(
 
   belts = belts_on_circles(layout, members, group_of)
   if circles.has_refusal(layout, belts) {
+    prove if is_fresh_group(members, group_of, is_done) { not is_open }
     run_knots(edit layout, members, circles.knots(layout, belts), group_of, edit is_done)
     return
   }
@@ -194,35 +204,129 @@ fn run_knots(
   group_of: [u32],
   edit is_done: [Bool],
 ) {
+  proved require layout.is_wired() and is_done.size == group_of.size == layout.stations.values.size
+  proved require members.size > 0 and every junction in members { junction < group_of.size }
+  claim is_fair(old layout, layout, old is_done, is_done)
+  claim if every junction in members { group_of[junction] == group_of[members[0]] } {
+    marks_only(group_of, group_of[members[0]], old is_done, is_done)
+  }
+
+  claim layout.is_built_like(old layout) and keeps_times(old layout, layout)
+  claim every kind: Item { layout.held(kind) == old layout.held(kind) }
+
+  group = group_of[members[0]]
   for knot in knots {
-    keep_turns_if_even(edit layout, knot.belts)
-    if not is_overdue(layout, knot.belts, knot.is_lone) { continue }
-    if knot.belts.all(id => layout.belt(id).line.is_start_clear()) {
-      excuse_stands(edit layout, knot.belts)
-      turn_knot(edit layout, knot, group_of, edit is_done)
-    } else {
-      for junction in ends_of(layout, knot.belts) { is_done[junction] = true }
-    }
+    invariant is_fair(old layout, layout, old is_done, is_done)
+    invariant marks_only(group_of, group, old is_done, is_done)
+
+    spec before = layout
+    spec was_done = is_done
+    hold_if_overdue(edit layout, knot, group_of, group, edit is_done)
+    proof turns.fair_steps_add_up(old layout, before, layout, old is_done, was_done, is_done)
   }
 
+  spec held = layout
+  spec held_done = is_done
   fill_group(edit layout, overflow_last(layout, members), group_of, edit is_done)
-  for knot in knots { turn_knot(edit layout, knot, group_of, edit is_done) }
-}
+  proof turns.fair_steps_add_up(old layout, held, layout, old is_done, held_done, is_done)
+  spec filled_done = is_done
+  for knot in knots {
+    invariant is_fair(old layout, layout, old is_done, is_done)
+    invariant marks_only(group_of, group, filled_done, is_done)
 
-fn turn_knot(edit layout: Layout, knot: Knot, group_of: [u32], edit is_done: [Bool]) {
-  for belts in knot.first_circles + [knot.belts] {
-    turn_group(edit layout, ends_of(layout, belts), group_of, Set.of(belts), edit is_done)
+    spec before = layout
+    spec was_done = is_done
+    turn_knot(edit layout, knot, group_of, group, edit is_done)
+    proof turns.fair_steps_add_up(old layout, before, layout, old is_done, was_done, is_done)
   }
 }
 
-fn ends_of(layout: Layout, belts: [BeltId]) -> List<u32> {
-  belts.map(id => u32(junction_at(layout, layout.belt(id).end) else panic("it's on a circle")))
+// An overdue knot goes round if it has closed up. Either way, its junctions fill no room.
+fn hold_if_overdue(
+  edit layout: Layout,
+  knot: Knot,
+  group_of: [u32],
+  group: u32,
+  edit is_done: [Bool],
+) {
+  proved require layout.is_wired() and is_done.size == group_of.size == layout.stations.values.size
+  claim is_fair(old layout, layout, old is_done, is_done)
+  claim marks_only(group_of, group, old is_done, is_done)
+  claim layout.is_built_like(old layout) and keeps_times(old layout, layout)
+  claim every kind: Item { layout.held(kind) == old layout.held(kind) }
+
+  keep_turns_if_even(edit layout, knot.belts)
+  spec kept = layout
+  proof turns.keeping_turns_is_fair(old layout, kept, is_done)
+  if not is_overdue(layout, knot.belts, knot.is_lone) { return }
+  if not knot.belts.all(id => layout.belt(id).line.is_start_clear()) {
+    for junction in ends_of(layout, knot.belts, group_of, group) {
+      invariant marks_only(group_of, group, old is_done, is_done)
+      invariant every at, done in old is_done { not done or is_done[at] }
+
+      is_done[junction] = true
+    }
+
+    proof turns.waiting_is_fair(old layout, layout, old is_done, is_done)
+    return
+  }
+
+  excuse_stands(edit layout, knot.belts)
+  spec excused = layout
+  proof turns.keeping_turns_is_fair(kept, excused, is_done)
+  proof turns.fair_steps_add_up(old layout, kept, excused, is_done, is_done, is_done)
+  turn_knot(edit layout, knot, group_of, group, edit is_done)
+  proof turns.fair_steps_add_up(old layout, excused, layout, old is_done, old is_done, is_done)
+}
+
+fn turn_knot(edit layout: Layout, knot: Knot, group_of: [u32], group: u32, edit is_done: [Bool]) {
+  proved require layout.is_wired() and is_done.size == group_of.size == layout.stations.values.size
+  claim is_fair(old layout, layout, old is_done, is_done)
+  claim marks_only(group_of, group, old is_done, is_done)
+  claim layout.is_built_like(old layout) and keeps_times(old layout, layout)
+  claim every kind: Item { layout.held(kind) == old layout.held(kind) }
+
+  for belts in knot.first_circles + [knot.belts] {
+    invariant is_fair(old layout, layout, old is_done, is_done)
+    invariant marks_only(group_of, group, old is_done, is_done)
+
+    spec before = layout
+    spec was_done = is_done
+    junctions = ends_of(layout, belts, group_of, group)
+    turn_group(edit layout, junctions, group_of, Set.of(belts), edit is_done)
+    proof turns.fair_steps_add_up(old layout, before, layout, old is_done, was_done, is_done)
+  }
+}
+
+// Nothing is proved of the search for knots, so this checks that what it found is in the group.
+fn ends_of(layout: Layout, belts: [BeltId], group_of: [u32], group: u32) -> List<u32> {
+  claim result.size > 0 and every junction in result { turns.is_in(group_of, group, junction) }
+
+  ends = belts.filter_map(id => junction_at(layout, layout.belt(id).end)).map(at => u32(at))
+  if ends.is_empty() or ends.any(junction => group_of.get(junction) != group) {
+    panic("a knot is made of its group's belts")
+  }
+
+  ends
 }
 
 // A junction that's about to overflow goes after the others, which may make room on its full belt.
 fn overflow_last(layout: Layout, members: [u32]) -> List<u32> {
-  members.filter(junction => not would_overflow(layout, junction))
-    + members.filter(junction => would_overflow(layout, junction))
+  claim result.size == members.size
+  claim every junction in members { result.has(junction) }
+  claim every junction in result { members.has(junction) }
+
+  var early = List<u32>(), late = List<u32>()
+  for done, junction in members {
+    invariant early.size + late.size == done
+    invariant every other: u32 {
+      members[..done].has(other) == (early.has(other) or late.has(other))
+    }
+
+    if would_overflow(layout, junction) { late.push(junction) } else { early.push(junction) }
+  }
+
+  early + late
 }
 
 fn would_overflow(layout: Layout, junction: Int) -> Bool {
@@ -240,7 +344,10 @@ fn fill_group(edit layout: Layout, members: [u32], group_of: [u32], edit is_done
   proved require layout.is_wired() and is_done.size == group_of.size == layout.stations.values.size
   proved require members.size > 0 and every junction in members { junction < group_of.size }
   claim is_fair(old layout, layout, old is_done, is_done)
-  claim if is_fresh { marks_only(group_of, group, old is_done, is_done) }
+  claim if every junction in members { group_of[junction] == group } {
+    marks_only(group_of, group, old is_done, is_done)
+  }
+
   claim every junction in members {
     (old is_done)[junction] or has_had_chance(old layout, layout, junction)
   }
@@ -272,7 +379,10 @@ fn turn_group(
 ) {
   spec group = Int(group_of[members[0]])
   spec is_fresh = is_fresh_group(members, group_of, old is_done)
-  spec is_due = is_fresh and turns.is_closed_up(old layout, group_of, group)
+  spec is_due = is_fresh
+    and among is none
+    and turns.is_closed_up(old layout, group_of, group)
+    and not turns.has_refusal(old layout, group_of, group)
 
   proved require layout.is_wired() and is_done.size == group_of.size == layout.stations.values.size
   proved require members.size > 0 and every junction in members { junction < group_of.size }
@@ -473,7 +583,7 @@ fn pass(edit layout: Layout, junction: Int) -> BeltId? {
   spec before = old layout
   spec inputs = before.stations.values[junction].inputs
   spec outputs = before.stations.values[junction].outputs
-  spec due = inputs.find_where(id => is_waiting(before, id) or is_kept_for(before, id))
+  spec due = inputs.find_where(id => routing.is_due(before.belts, outputs, id))
 
   proved require layout.is_wired()
   claim if result is none {
@@ -483,22 +593,24 @@ fn pass(edit layout: Layout, junction: Int) -> BeltId? {
   }
 
   claim has_had_chance(before, layout, junction)
-  claim (result is not none)
-    == (due is some(at)
-      and is_waiting(before, inputs[at])
-      and outputs.any(id => has_room(before, id)))
+  claim (result is not none) == (due is some(at) and is_waiting(before, inputs[at]))
 
-  // No belt that's waiting or keeping its turn is passed over, and the one that's served goes
-  // behind all the others.
+  // A belt that's waiting or keeping its turn is only passed over if its item can't take any belt,
+  // and the one that's served goes behind all the others.
   claim if result is some(served) {
     place = inputs.find(served) else inputs.size
     place < inputs.size
       and is_waiting(before, served)
-      and every ahead in inputs[..place] {
-        not is_waiting(before, ahead) and not is_kept_for(before, ahead)
-      }
+      and every ahead in inputs[..place] { not routing.is_due(before.belts, outputs, ahead) }
       and layout.stations.values[junction].inputs
         == inputs[..place] + inputs[place + 1..] + [served]
+  }
+
+  // The item goes on a belt that it can take, so it overflows only if it has to.
+  claim if result is some(served) and turns.first_of(before, served) is some(item) {
+    every id: BeltId {
+      entered(before, layout, id) == 0 or routing.can_take(before.belts, outputs, id, item)
+    }
   }
 
   // A belt that has had its place can't hold on to the next.
@@ -532,6 +644,14 @@ fn pass(edit layout: Layout, junction: Int) -> BeltId? {
     at == junction or turns.queue_at(layout, at) == turns.queue_at(before, at)
   }
 
+  prove every ahead in inputs[..from] {
+    if is_waiting(before, ahead) or is_kept_for(before, ahead) {
+      turns.tells_apart(before, junction, turns.first_of(before, ahead), item)
+    }
+  } by {
+    passing_over_takes_a_filter(before, junction, ahead, outputs[to], item)
+  }
+
   prove turns.served(before, layout, junction, from)
   input
 }
@@ -546,8 +666,10 @@ fn find_circle(
   edit is_done: [Bool],
 ) -> List<Crossing> {
   spec group = Int(group_of[first])
-  spec is_due =
-    turns.is_closed_up(layout, group_of, group) and is_all_to_do(group_of, group, old is_done)
+  spec is_due = among is none
+    and turns.is_closed_up(layout, group_of, group)
+    and not turns.has_refusal(layout, group_of, group)
+    and is_all_to_do(group_of, group, old is_done)
 
   proved require layout.is_wired()
     and 0 <= first < is_done.size
@@ -555,7 +677,7 @@ fn find_circle(
   claim if is_due { result.size > 0 }
   claim marks_only(group_of, group, old is_done, is_done)
   claim every crossing in result { group_of[crossing.junction] == group }
-  claim is_ready_circle(layout, result)
+  claim is_ready_circle(layout, result) and is_allowed_round(layout, result)
   claim every at in 0..is_done.size {
     if (old is_done)[at] { is_done[at] }
   }
@@ -611,11 +733,15 @@ fn find_circle(
   start = path.find_where(crossing => crossing.junction == junction) else return []
   path.remove_range(0, start)
   is_ready = path.all(crossing => layout.belt(input_at(layout, crossing)).line.is_start_clear())
+  proof circle_is_full(layout, path)
+  prove if is_due { is_allowed_round(layout, path) }
   if is_ready and allows_round(layout, path) { path } else { [] }
 }
 
 // Whether each belt of a circle allows the item that would come to it.
 fn allows_round(layout: Layout, circle: [Crossing]) -> Bool {
+  claim result == is_allowed_round(layout, circle)
+
   every at, crossing in circle {
     behind = layout.belt(input_at(layout, circle[if at + 1 == circle.size { 0 } else { at + 1 }]))
     layout.belt(input_at(layout, crossing)).allows(behind.first_item())
@@ -640,7 +766,7 @@ fn next_on_circle(
   proved require layout.is_wired() and 0 <= junction < group_of.size == layout.stations.values.size
   claim if result is some((place, _)) {
     turns.is_inside(layout, group_of, group, queue[place])
-  } else {
+  } else if among is none {
     every id in queue {
       not (is_waiting(layout, id) and turns.is_inside(layout, group_of, group, id))
     }
@@ -668,6 +794,7 @@ fn turn_circle(edit layout: Layout, circle: [Crossing]) {
 
   require not circle.is_empty()
   proved require layout.is_wired() and is_ready_circle(layout, circle)
+  proved require is_allowed_round(layout, circle)
   claim has_moved(before, layout, belts, belts)
 
   // Going round frees no place, so no belt gains or loses a turn for one.

@@ -103,7 +103,7 @@ pub spec fn Layout.lists_rightly(self, id: StationId, belt: BeltId) -> Bool {
     and @circle_queue_of(id).count_of(belt) == ends
 }
 
-// Whether two layouts have the same connections, whatever their items and turns are.
+// Whether two layouts have the same connections and settings, whatever their items and turns are.
 pub spec fn Layout.is_built_like(self, other: Layout) -> Bool {
   has_same_belts(@belts, other.belts)
     and @stations.values.size == other.stations.values.size
@@ -124,7 +124,11 @@ pub spec fn has_same_belts(belts: IdMap<Belt>, others: IdMap<Belt>) -> Bool {
 }
 
 spec fn Belt.is_built_like(self, other: Belt) -> Bool {
-  @start == other.start and @end == other.end and @line.length == other.line.length
+  @start == other.start
+    and @end == other.end
+    and @line.length == other.line.length
+    and identical(@sieve, other.sieve)
+    and @is_overflow == other.is_overflow
 }
 
 pub spec fn Station.is_built_like(self, other: Station) -> Bool {

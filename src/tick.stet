@@ -150,11 +150,11 @@ fn give_out(edit station: Station, edit belts: IdMap<Belt>, edit ledger: Ledger)
   claim only_puts_on(old belts, belts, (old station).outputs)
   claim station.idle_ticks() == (old station).idle_ticks()
 
-  // A source that's due gives one item to its first belt with room, and then waits out its
-  // interval. If none has room, it stays due.
+  // A source that's due gives one item to the first belt that it can take, and then waits out
+  // its interval. If there's none, it stays due.
   claim if (old station).role is :source(was) {
     due = (old station).outputs.find_where(
-      id => (old belts).get(id.key()) is some(belt) and belt.line.has_room()
+      id => routing.can_take(old belts, (old station).outputs, id, was.item)
     )
     served = if was.ticks_left <= 1 and due is some(at) {
       some((old station).outputs[at])
@@ -215,6 +215,12 @@ fn load(edit machine: Machine, edit inputs: [BeltId], edit belts: IdMap<Belt>) {
 
 // Serves a machine's ordinary belts, and then its overflow belts.
 fn unload(edit machine: Machine, edit outputs: [BeltId], edit belts: IdMap<Belt>) {
+  claim has_same_ids(outputs, old outputs) and has_same_belts(belts, old belts)
+  claim only_puts_on(old belts, belts, old outputs)
+  claim every kind: Item {
+    machine.held(kind) + on_belts(belts, kind) == old (machine.held(kind) + on_belts(belts, kind))
+  }
+
   if machine.tray.is_empty() { return }
   serve(edit machine, edit outputs, edit belts, surplus: none)
   if machine.tray.is_empty() or not outputs.any(id => belts.at(id.key()).is_overflow) { return }

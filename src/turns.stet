@@ -3,19 +3,48 @@
 // Junctions are named by their positions in the layout's list of stations.
 
 import idmap { IdMap }
+import ./filters { Sieve }
+import ./items { Item }
 import ./layout { Belt, BeltId, Layout, StationId }
 
 part proofs/turns
 
 // Whether a junction kept to strict turns in a tick. Either the first belt in its queue that had an
-// item at its end gave that up and went to the back, or no belt's turn was used.
+// item at its end gave that up and went to the back, or no belt's turn was used. A belt may only be
+// passed over for one whose item the junction's filters treat differently.
 pub spec fn takes_turns(before: Layout, after: Layout, junction: Int) -> Bool {
   queue = queue_at(before, junction)
   used_no_turn(before, after, junction) or any place in 0..queue.size {
     took_turn(before, after, junction, place) and every ahead in queue[..place] {
-      not is_arriving(before, ahead) and not is_kept_for(before, ahead)
+      (not is_arriving(before, ahead) and not is_kept_for(before, ahead))
+        or tells_apart(before, junction, first_of(before, ahead), first_of(before, queue[place]))
     }
   }
+}
+
+// Whether one of a junction's belts out allows just one of two items.
+pub spec fn tells_apart(layout: Layout, junction: Int, a: Item?, b: Item?) -> Bool {
+  opaque
+  any id: BeltId {
+    start_at(layout, id) == junction and allows(layout, id, a) != allows(layout, id, b)
+  }
+}
+
+// The item that's nearest a belt's end.
+pub spec fn first_of(layout: Layout, id: BeltId) -> Item? {
+  (try layout.belts.get(id.key())).line.items.items().first()
+}
+
+pub spec fn sieve_of(layout: Layout, id: BeltId) -> Box<Sieve>? {
+  (try layout.belts.get(id.key())).sieve
+}
+
+pub spec fn allows(layout: Layout, id: BeltId, item: Item?) -> Bool {
+  item is some(kind) and if sieve_of(layout, id) is some(sieve) { sieve.allows(kind) }
+}
+
+pub spec fn is_overflow(layout: Layout, id: BeltId) -> Bool {
+  layout.belts.get(id.key()) is some(belt) and belt.is_overflow
 }
 
 // How many items left a belt's end between two layouts.
@@ -139,14 +168,25 @@ pub spec fn used_no_turn(before: Layout, after: Layout, junction: Int) -> Bool {
   }
 }
 
+// Whether an item is waiting on one belt, and another is an ordinary belt with room that allows it.
+pub spec fn can_pass(layout: Layout, from: BeltId, to: BeltId) -> Bool {
+  is_waiting(layout, from)
+    and has_room(layout, to)
+    and allows(layout, to, first_of(layout, from))
+    and not is_overflow(layout, to)
+}
+
 // Whether a junction that had an item waiting, and room for it, passed one. The only excuse is a
 // full belt that's keeping its turn while its next item comes to the end.
 pub spec fn has_had_chance(before: Layout, after: Layout, junction: Int) -> Bool {
   opaque
   queue = queue_at(before, junction)
   if is_junction(before, junction)
-      and (any id in queue { is_waiting(before, id) })
-      and (any id: BeltId { start_at(before, id) == junction and has_room(before, id) }) {
+      and (any from in queue {
+        any to: BeltId {
+          start_at(before, to) == junction and can_pass(before, from, to)
+        }
+      }) {
     any id in queue {
       left(before, after, id) > 0 or (is_kept_for(after, id) and not is_waiting(before, id))
     }
@@ -165,6 +205,18 @@ pub spec fn is_inside(layout: Layout, group_of: [u32], group: Int, id: BeltId) -
 
 pub spec fn is_in(group_of: [u32], group: Int, at: Int) -> Bool {
   0 <= at < group_of.size and group_of[at] == group
+}
+
+// Whether a belt of a group's circles refuses the first item of one that leads to it.
+pub spec fn has_refusal(layout: Layout, group_of: [u32], group: Int) -> Bool {
+  any from: BeltId {
+    any to: BeltId {
+      is_inside(layout, group_of, group, from)
+        and is_inside(layout, group_of, group, to)
+        and end_at(layout, from) == start_at(layout, to)
+        and not allows(layout, to, first_of(layout, from))
+    }
+  }
 }
 
 // Whether a group of junctions is joined by full circles that have moved as far as they can
@@ -238,8 +290,9 @@ spec fn is_ahead(queue: [BeltId], first: BeltId, second: BeltId) -> Bool {
   }
 }
 
-// While a belt has an item at a junction, no belt behind it gets a free place. It stays ahead until
-// it has had one itself, and is then behind. So neither gets two while the other is waiting.
+// While a belt has an item at a junction, no belt behind it gets a free place, unless filters tell
+// their items apart. It stays ahead until it has had one itself, and is then behind. So neither
+// gets two while the other is waiting.
 pub proof fn backed_up_belts_alternate(
   before: Layout,
   after: Layout,
@@ -249,7 +302,9 @@ pub proof fn backed_up_belts_alternate(
 ) {
   require before.is_wired() and takes_turns(before, after, junction)
   require is_ahead(queue_at(before, junction), first, second) and is_arriving(before, first)
-  claim left(before, after, second) == 0 or went_round(before, after, second)
+  claim left(before, after, second) == 0
+    or went_round(before, after, second)
+    or tells_apart(before, junction, first_of(before, first), first_of(before, second))
   claim if left(before, after, first) == 0 { is_ahead(queue_at(after, junction), first, second) }
   claim if left(before, after, first) != 0 and not went_round(before, after, first) {
     is_ahead(queue_at(after, junction), second, first)

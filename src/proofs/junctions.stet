@@ -23,6 +23,14 @@ spec fn can_cross(layout: Layout, crossing: Crossing) -> Bool {
     and turns.is_junction(layout, start_at(layout, id))
 }
 
+// Whether each belt of a circle allows the first item of the one behind it.
+spec fn is_allowed_round(layout: Layout, circle: [Crossing]) -> Bool {
+  every at, crossing in circle {
+    behind = belt_at(layout, circle[turns.next_place(at, circle.size)])
+    turns.allows(layout, belt_at(layout, crossing), turns.first_of(layout, behind))
+  }
+}
+
 spec fn visits_once(path: [Crossing]) -> Bool {
   every later in 0..path.size {
     every earlier in 0..later { path[earlier].junction != path[later].junction }
@@ -136,4 +144,28 @@ spec fn ends_inside(layout: Layout, junctions: [u32], group_of: [u32], id: BeltI
 spec fn marks_only(group_of: [u32], group: Int, was_done: [Bool], is_done: [Bool]) -> Bool {
   is_done.size == was_done.size
     and every at, done in is_done { done == was_done[at] or turns.is_in(group_of, group, at) }
+}
+
+// If one item can take a belt, so can another that all the junction's filters treat alike.
+proof fn passing_over_takes_a_filter(
+  layout: Layout,
+  junction: Int,
+  ahead: BeltId,
+  to: BeltId,
+  item: Item,
+) {
+  spec outputs = layout.stations.values[junction].outputs
+
+  require layout.is_wired() and 0 <= junction < layout.stations.values.size
+  require outputs.has(to) and routing.can_take(layout.belts, outputs, to, item)
+  require is_waiting(layout, ahead) or is_kept_for(layout, ahead)
+  require not routing.is_due(layout.belts, outputs, ahead)
+
+  claim turns.tells_apart(layout, junction, turns.first_of(layout, ahead), item)
+
+  turns.all_are_listed(layout)
+  prove every id in outputs { start_at(layout, id) == junction }
+  prove any id in outputs {
+    turns.allows(layout, id, turns.first_of(layout, ahead)) != turns.allows(layout, id, item)
+  }
 }

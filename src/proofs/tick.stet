@@ -33,6 +33,7 @@ spec fn has_moved(before: Layout, after: Layout) -> Bool {
       and turns.is_waiting(after, id) == turns.is_arriving(before, id)
       and turns.is_kept_for(after, id) == turns.is_kept_for(before, id)
       and turns.is_full(after, id) == turns.is_full(before, id)
+      and turns.first_of(after, id) == turns.first_of(before, id)
   }
 }
 
@@ -66,6 +67,7 @@ spec fn surrounds(first: Layout, taken: Layout, crossed: Layout, last: Layout) -
           and turns.is_waiting(taken, id) == turns.is_arriving(first, id)
           and turns.is_kept_for(taken, id) == turns.is_kept_for(first, id)
           and turns.is_full(taken, id) == turns.is_full(first, id)
+          and turns.first_of(taken, id) == turns.first_of(first, id)
       })
         and if is_junction(first, start_at(first, id)) {
           entered(first, last, id) == entered(taken, crossed, id)
@@ -108,6 +110,7 @@ proof fn tick_takes_turns(first: Layout, taken: Layout, crossed: Layout, last: L
       }
     }
   } else {
+    turns.sorts_alike(first, taken, at)
     prove every place in 0..queue_at(first, at).size {
       if turns.served(taken, crossed, at, place) { takes_turns(first, last, at) }
     } by {

@@ -9,14 +9,19 @@ pub spec fn served_first(before: Layout, after: Layout, junction: Int) -> Bool {
 }
 
 pub spec fn served(before: Layout, after: Layout, junction: Int, place: Int) -> Bool {
-  took_turn(before, after, junction, place) and every ahead in queue_at(before, junction)[..place] {
-    not is_waiting(before, ahead) and not is_kept_for(before, ahead)
-  }
+  queue = queue_at(before, junction)
+  took_turn(before, after, junction, place)
+    and is_waiting(before, queue[place])
+    and every ahead in queue[..place] {
+      (not is_waiting(before, ahead) and not is_kept_for(before, ahead))
+        or tells_apart(before, junction, first_of(before, ahead), first_of(before, queue[place]))
+    }
 }
 
 pub spec fn is_end_untouched(before: Layout, after: Layout, id: BeltId) -> Bool {
   left(before, after, id) == 0
     and is_waiting(after, id) == is_waiting(before, id)
+    and (first_of(before, id) is none or first_of(after, id) == first_of(before, id))
     and if is_kept_for(before, id) { is_kept_for(after, id) }
 }
 
@@ -67,7 +72,18 @@ pub spec fn has_same_ends(before: Layout, after: Layout) -> Bool {
       end_at(after, id) == end_at(before, id)
         and start_at(after, id) == start_at(before, id)
         and capacity(after, id) == capacity(before, id)
+        and identical(sieve_of(after, id), sieve_of(before, id))
+        and is_overflow(after, id) == is_overflow(before, id)
     }
+}
+
+pub proof fn sorts_alike(before: Layout, after: Layout, junction: Int) {
+  require has_same_ends(before, after)
+  claim every a: Item? {
+    every b: Item? {
+      tells_apart(after, junction, a, b) == tells_apart(before, junction, a, b)
+    }
+  }
 }
 
 // This is -1 for a belt that doesn't exist.
@@ -175,6 +191,7 @@ proof fn turn_is_kept(a: Layout, b: Layout, c: Layout, at: Int) {
     or (served_first(a, b, at) and is_untouched(b, c, at))
   claim served_first(a, c, at)
 
+  sorts_alike(a, b, at)
   prove every place in 0..queue_at(a, at).size {
     if (is_untouched(a, b, at) and served(b, c, at, place))
         or (served(a, b, at, place) and is_untouched(b, c, at)) {
@@ -242,6 +259,16 @@ pub proof fn keeping_turns_is_fair(before: Layout, after: Layout, is_done: [Bool
   claim is_fair(before, after, is_done, is_done)
 }
 
+// A junction that's marked as done with no item crossing it has used no turn.
+pub proof fn waiting_is_fair(before: Layout, after: Layout, was_done: [Bool], is_done: [Bool]) {
+  require before.is_wired() and only_keeps_turns(before, after)
+  require was_done.size == is_done.size == before.stations.values.size
+  require every at, done in was_done { not done or is_done[at] }
+  claim is_fair(before, after, was_done, is_done)
+
+  keeping_turns_is_fair(before, after, was_done)
+}
+
 pub spec fn is_only_turn(before: Layout, after: Layout, junction: Int) -> Bool {
   goes_on(before, after)
     and served_first(before, after, junction)
@@ -284,6 +311,7 @@ pub proof fn stays_packed(before: Layout, after: Layout, group_of: [u32], group:
   require before.is_wired() and only_keeps_turns(before, after)
   claim if is_packed(before, group_of, group) { is_packed(after, group_of, group) }
   claim if is_closed_up(before, group_of, group) { is_closed_up(after, group_of, group) }
+  claim if has_refusal(after, group_of, group) { has_refusal(before, group_of, group) }
 
   ends_stay(before, after)
 }
@@ -305,6 +333,8 @@ pub proof fn stand_is_kept(
   claim if has_stood_too_long(after, group_of, group) {
     has_stood_too_long(before, group_of, group)
   }
+
+  claim if has_refusal(after, group_of, group) { has_refusal(before, group_of, group) }
 
   prove every id: BeltId {
     is_inside(after, group_of, group, id) == is_inside(before, group_of, group, id)
