@@ -154,12 +154,27 @@ export fn Factory.reconnect(edit self, belt: BeltId, start: StationId?, end: Sta
 
 // Says which kinds of item may enter a belt. Those that are already on it ride on.
 export fn Factory.set_filter(edit self, belt: BeltId, filter: Filter) fails Problem {
+  claim fails == not old @layout.belts.has(belt.key())
+  claim if succeeds {
+    every item: Item { @layout.belt(belt).allows(item) == filter.allows(item) }
+  }
+
+  claim @layout.differs_only_in_settings(old @layout, belt)
+  claim if succeeds {
+    @layout.belt(belt).is_overflow == old @layout.belt(belt).is_overflow
+  }
+
   @check_belt(belt)
   @layout.belt(belt).set_filter(filter)
 }
 
 // Returns a belt's filter, with each kind listed once.
 export fn Factory.filter_of(self, belt: BeltId) -> Filter fails Problem {
+  claim fails == not @layout.belts.has(belt.key())
+  claim if succeeds {
+    every item: Item { result.allows(item) == @layout.belt(belt).allows(item) }
+  }
+
   @check_belt(belt)
   @layout.belt(belt).filter()
 }
@@ -167,6 +182,13 @@ export fn Factory.filter_of(self, belt: BeltId) -> Filter fails Problem {
 // Makes a belt an overflow belt, or an ordinary one. An overflow belt only gets an item while every
 // ordinary belt from its station that allows the item is full, or when a full circle goes round.
 export fn Factory.set_overflow(edit self, belt: BeltId, is_overflow: Bool) fails Problem {
+  claim fails == not old @layout.belts.has(belt.key())
+  claim if succeeds { @layout.belt(belt).is_overflow == is_overflow }
+  claim @layout.differs_only_in_settings(old @layout, belt)
+  claim if succeeds {
+    identical(@layout.belt(belt).sieve, old @layout.belt(belt).sieve)
+  }
+
   @check_belt(belt)
   @layout.belt(belt).is_overflow = is_overflow
 }

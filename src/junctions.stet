@@ -19,7 +19,7 @@
 import graph { Graph }
 import ./circles { Knot }
 import ./items { Item }
-import ./layout { BeltId, Layout, StationId, end_turn }
+import ./layout { Belt, BeltId, Layout, StationId, end_turn }
 import ./line { full_line_packs }
 import ./routing
 import ./turns {
@@ -52,6 +52,8 @@ pub fn run(edit layout: Layout) {
     }
   }
 
+  // An item crosses a junction only by `pass`, which obeys overflow, or by going round a circle.
+  claim never uses Belt.put except [pass, turn_circle]
   claim turns.goes_on(old layout, layout)
   claim every junction in 0..layout.stations.values.size {
     turns.served_first(old layout, layout, junction)
@@ -806,6 +808,8 @@ fn turn_circle(edit layout: Layout, circle: [Crossing]) {
   var emptied = input_at(layout, first)
   held = take_round(edit layout, first)
   proof circle_is_full(before, circle)
+  prove held == turns.first_of(before, belts[0])
+  prove turns.allows(before, belts[circle.size - 1], held)
   for done, crossing in circle[1..] {
     invariant emptied == belts[done] and has_moved(before, layout, belts[..done + 1], belts[..done])
     invariant every at in done + 1..circle.size { belt_at(layout, circle[at]) == belts[at] }
@@ -814,10 +818,18 @@ fn turn_circle(edit layout: Layout, circle: [Crossing]) {
 
     to = place_of_output(layout, crossing.junction, emptied)
     emptied = input_at(layout, crossing)
+    prove emptied == belts[done + 1] and turns.first_of(before, emptied) is not none
+    prove turns.first_of(layout, emptied) == turns.first_of(before, emptied)
     item = take_round(edit layout, crossing)
+    prove item == turns.first_of(before, belts[done + 1])
+    prove turns.allows(before, belts[done], item)
+    prove identical(turns.sieve_of(layout, belts[done]), turns.sieve_of(before, belts[done]))
+    prove layout.stations.values[crossing.junction].outputs[to] == belts[done]
     put_on(edit layout, crossing.junction, to, item)
   }
 
+  prove emptied == belts[circle.size - 1]
+  prove identical(turns.sieve_of(layout, emptied), turns.sieve_of(before, emptied))
   put_on(edit layout, first.junction, place_of_output(layout, first.junction, emptied), held)
 }
 
@@ -855,6 +867,8 @@ fn take_round(edit layout: Layout, crossing: Crossing) -> Item {
 }
 
 fn put_on(edit layout: Layout, junction: Int, place: Int, item: Item) {
+  proved require layout.stations.values.get(junction)?.outputs.get(place) is some(id)
+    and turns.allows(layout, id, item)
   claim layout.is_built_like(old layout) and keeps_times(old layout, layout)
   claim every kind: Item {
     layout.held(kind) == old layout.held(kind) + Int(item == kind)

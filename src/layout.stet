@@ -84,6 +84,19 @@ pub spec fn Layout.has_idle_times_of(self, other: Layout) -> Bool {
   }
 }
 
+// Whether two layouts have the same items, turns and times, and all but one belt the same settings.
+pub spec fn Layout.differs_only_in_settings(self, other: Layout, changed: BeltId) -> Bool {
+  identical(@stations, other.stations) and every id: BeltId {
+    if id == changed
+        and @belts.get(id.key()) is some(belt)
+        and other.belts.get(id.key()) is some(was) {
+      identical(belt, Belt { ..was, sieve: belt.sieve, is_overflow: belt.is_overflow })
+    } else {
+      identical(@belts.get(id.key()), other.belts.get(id.key()))
+    }
+  }
+}
+
 // How many items of a kind are on the belts and in the machines.
 pub spec fn Layout.held(self, kind: Item) -> Int {
   on_belts(@belts, kind) + @stations.values.sum(station => station.held(kind))
@@ -213,7 +226,11 @@ pub fn Belt.allows(self, item: Item) -> Bool {
 pub fn Belt.first_item(self) -> Item { @line.items[0] }
 
 // Puts an item on at the start.
-pub fn Belt.put(edit self, item: Item) { @line.put(item) }
+pub fn Belt.put(edit self, item: Item) {
+  proved require @allows(item)
+
+  @line.put(item)
+}
 
 // Moves a belt's items by a step, or counts a tick of standing if none can move.
 pub fn Belt.advance(edit self) {

@@ -88,3 +88,10 @@ pub fn overflows(belts: IdMap<Belt>, outputs: [BeltId], item: Item) -> Bool {
     belt.is_overflow or belt.line.is_full() or not belt.allows(item)
   })
 }
+
+// Puts an item on one of a station's belts.
+pub fn send(edit belts: IdMap<Belt>, outputs: [BeltId], id: BeltId, item: Item) {
+  proved require is_open_to(belts, outputs, id, item)
+
+  belts.at(id.key()).put(item)
+}

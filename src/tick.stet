@@ -7,6 +7,7 @@ import ./layout {
   Belt, BeltId, Layout, Station, end_turn, end_turns, has_same_belts, has_same_ids, on_belts,
 }
 import ./ledger { Ledger }
+import ./line { Line }
 import ./machine { Machine }
 import ./routing
 import ./turns {
@@ -25,6 +26,11 @@ pub fn run(edit layout: Layout, edit ledger: Ledger) {
     and take_all_in.calls.size == 1
     and junctions.run.calls.size == 1
     and give_all_out.calls.size == 1
+
+  // Every item that enters a belt goes by a function whose callers prove that its filter allows it,
+  // and for a source or a machine, that it overflows only if it has to.
+  claim never uses Line.put except [Belt.put]
+  claim never uses Belt.put except [routing.send, junctions.run]
 
   // A machine's idle time is 0 if it worked in this tick, and otherwise one more than it was.
   claim every at, station in layout.stations.values {
@@ -184,7 +190,7 @@ fn give_out(edit station: Station, edit belts: IdMap<Belt>, edit ledger: Ledger)
       if source.ticks_left > 0 { source.ticks_left -= 1 }
       if source.ticks_left > 0 { return }
       place = routing.outlet(belts, station.outputs, source.item) else return
-      belts.at(station.outputs[place].key()).put(source.item)
+      routing.send(edit belts, station.outputs, station.outputs[place], source.item)
       end_turn(edit station.outputs, place)
       source.ticks_left = source.interval
       station.counts.increment(source.item)
@@ -237,6 +243,7 @@ fn serve(
   edit belts: IdMap<Belt>,
   surplus: Set<Item>?,
 ) {
+  proved require are_surplus(belts, outputs, surplus)
   claim has_same_ids(outputs, old outputs) and has_same_belts(belts, old belts)
   claim only_puts_on(old belts, belts, old outputs)
   claim every kind: Item {
@@ -245,13 +252,15 @@ fn serve(
 
   var served = List<BeltId>()
   for output in outputs {
+    invariant are_surplus(belts, outputs, surplus)
+
     if machine.tray.is_empty() { break }
-    edit belt = belts.at(output.key())
+    belt = belts.at(output.key())
     if not belt.line.has_room() or belt.is_overflow != (surplus is not none) { continue }
     place = machine.tray.find_where(
       amount => belt.allows(amount.item) and surplus?.has(amount.item) != false
     ) else continue
-    belt.put(machine.remove_product(place))
+    routing.send(edit belts, outputs, output, machine.remove_product(place))
     served.push(output)
   }
 

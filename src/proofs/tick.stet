@@ -129,3 +129,9 @@ proof fn circle_turns_in_tick(
   require surrounds(first, taken, crossed, last) and turns.has_turned(taken, crossed, circle)
   claim turns.has_turned(first, last, circle)
 }
+
+spec fn are_surplus(belts: IdMap<Belt>, outputs: [BeltId], kinds: Set<Item>?) -> Bool {
+  every item: Item {
+    if kinds is some(listed) and listed.has(item) { routing.is_surplus(belts, outputs, item) }
+  }
+}
