@@ -185,3 +185,33 @@ test "two lanes that swap their items stand, as they'd have to cross both juncti
   factory.set_filter(belts[0], :only([Item(0), Item(3), Item(9)]))
   expect arrivals(edit factory, circle + belts[1..], 1) == [1, 1, 1, 1, 1, 0, 0, 0]
 }
+
+// Sources of ore and coal join a loop of 12 belts at every junction but one. Each kind has an exit
+// there, and a shortcut to it is full and shut.
+test "a loop whose belts allow all its items stands for at most 32 paces, and all can join it" {
+  set_time_limit(120s)
+  var factory = Factory.new()
+  junctions = List.filled_by(12, _ => factory.add_junction())
+  _ = link(edit factory, (junctions[5], junctions[0]), [sand], :only([]))
+  belts = List.filled_by(12, at => {
+    lay(edit factory, junctions[at], junctions[(at + 1) % 12], :only([ore, coal]))
+  })
+
+  ramps = List.filled_by(11, at => {
+    lay(edit factory, factory.add_source([ore, coal][at % 2], 1), junctions[at + 1])
+  })
+
+  factory.advance(200)
+  for item in [ore, coal] {
+    _ = lay(edit factory, junctions[0], factory.add_sink(), :only([item]))
+  }
+
+  var joined = ramps.map(_ => 0)
+  for _ in 0..100 {
+    counts = arrivals(edit factory, belts + ramps, 65)
+    for at, belt in belts { expect counts[at] > 0 or load_of(factory, belt).size < 5 }
+    for at, edit count in joined { count += counts[12 + at] }
+  }
+
+  expect joined.all(count => count > 0)
+}

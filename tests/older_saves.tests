@@ -3,6 +3,7 @@
 import ../belts { Factory }
 import ../src/layout { BeltId, StationId }
 import ./helpers { coal, count_at, feed, iron, ore, recipe, sand, slag, untimed_save }
+import ./sorting { Refinery }
 
 // These are workshop() as the first version saved it, before and after carry_on.
 const first_workshop: [u8] = embed "first_version_workshop.save"
@@ -10,6 +11,9 @@ const first_workshop_later: [u8] = embed "first_version_workshop_later.save"
 
 // This is crossing_circles() as the second version saved it.
 const second_circles: [u8] = embed "second_version_circles.save"
+
+// This is a Refinery with no filters, as the third version saved it.
+const third_refinery: [u8] = embed "third_version_refinery.save"
 
 data Workshop {
   factory: Factory,
@@ -103,4 +107,8 @@ fn crossing_circles() -> Factory {
 
 test "a save from the second version has its circles' turns" {
   expect Factory.load(second_circles).save() == untimed_save(crossing_circles())
+}
+
+test "a save from the third version has its blocked refinery, and its times" {
+  expect Factory.load(third_refinery).save() == Refinery(has_filters: false).factory.save()
 }

@@ -36,14 +36,14 @@ test "a loaded factory goes on exactly as the original does" (seed: u64) {
   }
 }
 
-// Has every kind of station, gaps on a belt, and a batch under way.
+// Has every kind of station, gaps on a belt, a batch under way, a filter and an overflow belt.
 fn sample_save() -> List<u8> {
   var factory = Factory.new()
   (merge, furnace) = (factory.add_junction(), factory.add_machine(smelting()))
   for item in [ore, ore, coal] { _ = feed(edit factory, item, merge) }
   _ = factory.dismantle_belt(factory.add_belt(none, none, 1, 1))
-  _ = factory.add_belt(merge, furnace, 4, 2)
-  _ = factory.add_belt(furnace, factory.add_sink(), 9, 3)
+  factory.set_filter(factory.add_belt(merge, furnace, 4, 2), :only([ore, coal]))
+  factory.set_overflow(factory.add_belt(furnace, factory.add_sink(), 9, 3), true)
   factory.advance(65)
   factory.save()
 }
