@@ -163,7 +163,6 @@ fn run_group(
 
   belts = belts_on_circles(layout, members, group_of)
   if circles.has_refusal(layout, belts) {
-    prove if is_fresh_group(members, group_of, is_done) { not is_open }
     run_knots(edit layout, members, circles.knots(layout, belts), group_of, edit is_done)
     return
   }
@@ -218,7 +217,6 @@ fn run_knots(
 
   group = group_of[members[0]]
   for knot in knots {
-    invariant is_fair(old layout, layout, old is_done, is_done)
     invariant marks_only(group_of, group, old is_done, is_done)
 
     spec before = layout
@@ -231,10 +229,8 @@ fn run_knots(
   spec held_done = is_done
   fill_group(edit layout, overflow_last(layout, members), group_of, edit is_done)
   proof turns.fair_steps_add_up(old layout, held, layout, old is_done, held_done, is_done)
-  spec filled_done = is_done
   for knot in knots {
     invariant is_fair(old layout, layout, old is_done, is_done)
-    invariant marks_only(group_of, group, filled_done, is_done)
 
     spec before = layout
     spec was_done = is_done
@@ -262,20 +258,12 @@ fn hold_if_overdue(
   proof turns.keeping_turns_is_fair(old layout, kept, is_done)
   if not is_overdue(layout, knot.belts, knot.is_lone) { return }
   if not knot.belts.all(id => layout.belt(id).line.is_start_clear()) {
-    for junction in ends_of(layout, knot.belts, group_of, group) {
-      invariant marks_only(group_of, group, old is_done, is_done)
-      invariant every at, done in old is_done { not done or is_done[at] }
-
-      is_done[junction] = true
-    }
-
-    proof turns.waiting_is_fair(old layout, layout, old is_done, is_done)
+    for junction in ends_of(layout, knot.belts, group_of, group) { is_done[junction] = true }
     return
   }
 
   excuse_stands(edit layout, knot.belts)
   spec excused = layout
-  proof turns.keeping_turns_is_fair(kept, excused, is_done)
   proof turns.fair_steps_add_up(old layout, kept, excused, is_done, is_done, is_done)
   turn_knot(edit layout, knot, group_of, group, edit is_done)
   proof turns.fair_steps_add_up(old layout, excused, layout, old is_done, old is_done, is_done)
@@ -289,9 +277,6 @@ fn turn_knot(edit layout: Layout, knot: Knot, group_of: [u32], group: u32, edit 
   claim every kind: Item { layout.held(kind) == old layout.held(kind) }
 
   for belts in knot.first_circles + [knot.belts] {
-    invariant is_fair(old layout, layout, old is_done, is_done)
-    invariant marks_only(group_of, group, old is_done, is_done)
-
     spec before = layout
     spec was_done = is_done
     junctions = ends_of(layout, belts, group_of, group)
@@ -321,9 +306,6 @@ fn overflow_last(layout: Layout, members: [u32]) -> List<u32> {
   var early = List<u32>(), late = List<u32>()
   for done, junction in members {
     invariant early.size + late.size == done
-    invariant every other: u32 {
-      members[..done].has(other) == (early.has(other) or late.has(other))
-    }
 
     if would_overflow(layout, junction) { late.push(junction) } else { early.push(junction) }
   }

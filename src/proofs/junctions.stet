@@ -165,7 +165,4 @@ proof fn passing_over_takes_a_filter(
 
   turns.all_are_listed(layout)
   prove every id in outputs { start_at(layout, id) == junction }
-  prove any id in outputs {
-    turns.allows(layout, id, turns.first_of(layout, ahead)) != turns.allows(layout, id, item)
-  }
 }

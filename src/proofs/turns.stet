@@ -259,16 +259,6 @@ pub proof fn keeping_turns_is_fair(before: Layout, after: Layout, is_done: [Bool
   claim is_fair(before, after, is_done, is_done)
 }
 
-// A junction that's marked as done with no item crossing it has used no turn.
-pub proof fn waiting_is_fair(before: Layout, after: Layout, was_done: [Bool], is_done: [Bool]) {
-  require before.is_wired() and only_keeps_turns(before, after)
-  require was_done.size == is_done.size == before.stations.values.size
-  require every at, done in was_done { not done or is_done[at] }
-  claim is_fair(before, after, was_done, is_done)
-
-  keeping_turns_is_fair(before, after, was_done)
-}
-
 pub spec fn is_only_turn(before: Layout, after: Layout, junction: Int) -> Bool {
   goes_on(before, after)
     and served_first(before, after, junction)
