@@ -1,7 +1,7 @@
 # Notes
 
 ## Open questions
-- Is a wait that sorting draws out for ever an exception to rule 9? The ticket says that a wait isn't lasting just because an overflow belt gets nothing, so a machine that's blocked behind such a wait is never called stopped for good. I took the same to hold where turns always happen to send a kind the other way. The idle time shows both.
+- Is a wait that sorting draws out for ever an exception to rule 9? The ticket says that a wait isn't lasting just because an overflow belt gets nothing, so a machine that's blocked behind such a wait is never called stopped for good. I took the same to hold where turns always happen to send a kind the other way, as on full circles that share belts, since only running the factory could tell. The idle time shows both.
 - Should a full figure of eight go round, if filters let it move only by crossing one junction twice at once? I kept to one item a tick at a junction, so it stands.
 
 ## Rules that must always hold
@@ -39,7 +39,8 @@
 - A recipe may have no ingredients or no products, but can't list an ingredient twice. Setting a recipe always empties the machine, even if it's the same one.
 - A belt can't be cut or lengthened, and the game can't put items on one. A game that lets players remove part of a line lays it as several belts.
 - Where several faults each stop a machine for good, `why_idle` names one, and no rule fixes which.
-- A filter is only blamed if no open way leads to a machine that makes the item, and something before the filter has the item or makes it. That may be a machine which is itself stopped.
+- A filter is only blamed if something behind it has the item or makes it, and no open way leads there. That may be a machine which is itself stopped. Of several filters in a row, the one that the item would come to first is named.
+- A jam is only blamed if the needed item could come behind it. Otherwise the chain goes on upstream.
 - A wait that isn't lasting may become so, as when the last items of a cut line are still arriving, or a dead end is still filling up.
 - Rebuilding the belts around a machine doesn't reset its idle time, and nor does saving and loading. In a save from before those times were kept, idle machines and standing belts are counted from the loading.
 - A belt's or station's id is never used again. An id means something only in its own factory and that factory's saves.
