@@ -1,12 +1,11 @@
 # Notes
 
 ## Open questions
-- Is a wait that sorting draws out for ever an exception to rule 9? The ticket says that a wait isn't lasting just because an overflow belt gets nothing, so a machine that's blocked behind such a wait is never called stopped for good. I took the same to hold where turns always happen to send a kind the other way, as on full circles that share belts, since only running the factory could tell. The idle time shows both.
-- Should a full figure of eight go round, if filters let it move only by crossing one junction twice at once? I kept to one item a tick at a junction, so it stands.
+- What becomes of the items that a shortened belt has no place for? The ticket says that a belt's items stay put, but those can't, and rules 1 and 5 let them neither vanish nor pile up. I hand them back to the game, as dismantling does. Refusing the call would keep the rules too, but then a backed-up belt could never be shortened.
 
 ## Rules that must always hold
 1. Items appear or vanish only through sources, recipes and sinks.
-2. A belt or a machine that I dismantle gives me back everything in it.
+2. A belt or a machine that I dismantle gives me back everything in it. A belt that I shorten gives me back just the items that no longer fit, and the rest stay where they are.
 3. Two backed-up belts entering a junction take strict turns for its free places, except that one whose first item can't take any belt just now is passed over, and keeps its place. A full circle that goes round takes none.
 4. A full circular belt keeps moving, unless one of its belts refuses the item that would come to it. While a circle stays full, refuses none and shares no junction with another, none of its belts stands for more than 32 times its slowest pace, however many belts join it or leave it. Full circles that share a junction have no limit, but their exits are never shut off.
 5. Items on a belt never overlap or overtake, and never stand still with room ahead.
@@ -17,6 +16,10 @@
 10. The idle time that I'm told is exactly the number of ticks since the machine last worked, was built or was given a recipe.
 11. No item ever enters a belt whose filter refuses it.
 12. Unless a full circle is going round, an overflow belt gets an item only when every ordinary belt that could have had it is full.
+13. A wait isn't lasting just because overflow or turns keep sending the items another way.
+14. A full figure of eight that could only move by crossing one junction twice at once stands still.
+15. A belt with a new length carries items just as one that was laid at that length does.
+16. Changing a belt's length moves nothing on any other belt, and resets no place in a queue and no idle time.
 
 ## Other rules
 - A filter is read back with each kind once, in the order that they were first listed.
@@ -37,7 +40,8 @@
 - A machine stocks up to two batches of each ingredient, including the batch that it's working on. It takes only the first item of a belt, so an item that it can't take holds up those behind.
 - A machine starts no batch while more items are waiting to leave than one batch makes, whatever their kinds. Within a batch, the recipe's first product counts as the oldest.
 - A recipe may have no ingredients or no products, but can't list an ingredient twice. Setting a recipe always empties the machine, even if it's the same one.
-- A belt can't be cut or lengthened, and the game can't put items on one. A game that lets players remove part of a line lays it as several belts.
+- A belt only grows or shrinks at its end. It can't be cut in two, and the game can't put items on one. A game that lets players remove the middle of a line lays it as several belts.
+- A new length doesn't reset how long a belt has stood, or end a turn that it's keeping. But no place is kept for a lengthened belt until it's full again.
 - Where several faults each stop a machine for good, `why_idle` names one, and no rule fixes which.
 - A filter is only blamed if something behind it has the item or makes it, and no open way leads there. That may be a machine which is itself stopped. Of several filters in a row, the one that the item would come to first is named.
 - A jam is only blamed if the needed item could come behind it. Otherwise the chain goes on upstream.
