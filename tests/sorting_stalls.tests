@@ -80,6 +80,22 @@ test "a wait isn't lasting just because an overflow belt gets nothing" {
   expect not stall.is_lasting and stall.idle_ticks == 1000
 }
 
+test "a wait isn't lasting just because turns always send its kind the other way" {
+  var factory = Factory.new()
+  (merge, split, tap) = (factory.add_junction(), factory.add_junction(), factory.add_junction())
+  (furnace, depot) = (add_user(edit factory, ore, 2), factory.add_sink())
+  for item in [ore, coal] { _ = lay(edit factory, factory.add_source(item, 1), merge) }
+  _ = lay(edit factory, merge, split)
+
+  // The kinds alternate, and so do these belts, so the second gets all the coal and no ore.
+  for end in [depot, tap] { _ = lay(edit factory, split, end) }
+  _ = lay(edit factory, tap, furnace, :only([ore]))
+  _ = lay(edit factory, tap, depot, :only([coal]))
+  factory.advance(1000)
+  stall = factory.why_idle(furnace) else panic("it has had no ore")
+  expect not stall.is_lasting and stall.idle_ticks == 1000
+}
+
 test "a shortage of one product is traced to the blockage of another" {
   var Refinery { factory, refinery, burner, gas_belt, oil_belt } = Refinery()
   factory.reconnect(oil_belt, refinery, none)
