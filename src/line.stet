@@ -186,15 +186,34 @@ pub fn Line.remove_first(edit self) -> Item {
   claim @departures() == old @departures() + 1
   claim every index in 0..@items.size { @position(index) == (old self).position(index + 1) }
 
-  item = @items.pop_front() else panic("a waiting line has an item")
+  @pop_first()
+}
+
+fn Line.pop_first(edit self) -> Item {
+  item = @items.pop_front() else panic("the caller knows that there's an item")
   @first_number += 1
-  if not @items.is_empty() { @lead = @pace }
+  @lead = if @items.is_empty() { 0 } else { @lead + @pace }
   if @gaps.first() is some(gap) and gap.item_number == @first_number {
     @lead += gap.steps
     @gaps.pop_front()
   }
 
   item
+}
+
+// Moves the end, and no item. Takes off those that no longer fit, and returns them from the end.
+pub fn Line.set_length(edit self, length: Length) -> List<Item> {
+  growth = (Int(length) - @length) * @pace
+  var cut = List<Item>()
+
+  // An item at the very end has to go too, if another has just come on and would be one too many.
+  while not @items.is_empty() and (@lead + growth < 0 or @items.size > length) {
+    cut.push(@pop_first())
+  }
+
+  if not @items.is_empty() { @lead += growth }
+  @length = length
+  cut
 }
 
 // Returns the items with their positions, starting from the end.

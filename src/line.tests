@@ -21,6 +21,23 @@ test "items close up behind one that waits" {
   expect line.positions() == [8, 6, 4]
 }
 
+test "a shorter line keeps an item at its very end, unless that's one more than it holds" {
+  is_crowded = each(false, true)
+  var line = Line.new(9, 2)
+  for number in 0..3 {
+    line.put(Item(u32(number)))
+    for _ in 0..2 { line.advance() }
+  }
+
+  if is_crowded { line.put(Item(3)) }
+  cut = line.set_length(2)
+  if is_crowded {
+    expect cut == [Item(0), Item(1)] and line.positions() == [2, 0]
+  } else {
+    expect cut == [Item(0)] and line.positions() == [4, 2] and line.is_waiting()
+  }
+}
+
 // The plain version moves every item on every tick.
 fn advance_plainly(edit riders: List<Rider>, end: Int, pace: Int) {
   var limit = end
@@ -31,16 +48,25 @@ fn advance_plainly(edit riders: List<Rider>, end: Int, pace: Int) {
 }
 
 type Small = u16 where 1 <= it <= 6
-type Tick { removes: Bool, puts: Item?, repeats: Small }
+type Tick { removes: Bool, puts: Item?, repeats: Small, new_length: Small? }
 
 test "gaps give the same positions as moving each item" (
-  length: Small,
+  first_length: Small,
   pace: Small,
   ticks: [Tick],
 ) {
-  var line = Line.new(length, pace), plain = List<Rider>()
-  end = Int(length) * pace
+  var line = Line.new(first_length, pace), plain = List<Rider>(), length = first_length
+  is_dragged = each(false, true)
   for tick in ticks {
+    if is_dragged and tick.new_length is some(new_length) {
+      length = new_length
+      kept = copy plain.filter(rider => rider.position <= Int(length) * pace).last_items(length)
+      expect line.set_length(length) == plain[..plain.size - kept.size].map(rider => rider.item)
+      plain = kept
+      expect line.riders() == plain
+    }
+
+    end = Int(length) * pace
     for _ in 0..tick.repeats {
       line.advance()
       advance_plainly(edit plain, end, pace)
