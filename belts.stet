@@ -152,6 +152,15 @@ export fn Factory.reconnect(edit self, belt: BeltId, start: StationId?, end: Sta
   @layout.connect(belt, start, end)
 }
 
+// Makes a belt longer or shorter at its end. Returns the items that no longer fit, starting from
+// the end, and the rest stay where they are.
+export fn Factory.set_length(edit self, belt: BeltId, length: Length) -> List<Item> fails Problem {
+  @check_belt(belt)
+  items = @layout.belt(belt).line.set_length(length)
+  @ledger.record_return(items.map(item => Stack { item, count: 1 }))
+  items
+}
+
 // Says which kinds of item may enter a belt. Those that are already on it ride on.
 export fn Factory.set_filter(edit self, belt: BeltId, filter: Filter) fails Problem {
   claim fails == not old @layout.belts.has(belt.key())
