@@ -41,7 +41,7 @@
 - A machine starts no batch while more items are waiting to leave than one batch makes, whatever their kinds. Within a batch, the recipe's first product counts as the oldest.
 - A recipe may have no ingredients or no products, but can't list an ingredient twice. Setting a recipe always empties the machine, even if it's the same one.
 - A belt only grows or shrinks at its end. It can't be cut in two, and the game can't put items on one. A game that lets players remove the middle of a line lays it as several belts.
-- A new length doesn't reset how long a belt has stood, or end a turn that it's keeping. But no place is kept for a lengthened belt until it's full again.
+- A new length doesn't reset how long a belt has stood. If a lengthened belt isn't full when the next tick begins, its junction stops keeping a free place for it, though it stays where it was in the queue.
 - Where several faults each stop a machine for good, `why_idle` names one, and no rule fixes which.
 - A filter is only blamed if something behind it has the item or makes it, and no open way leads there. That may be a machine which is itself stopped. Of several filters in a row, the one that the item would come to first is named.
 - A jam is only blamed if the needed item could come behind it. Otherwise the chain goes on upstream.

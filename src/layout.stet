@@ -20,7 +20,8 @@ pub data Belt {
   start: StationId? = none,
   end: StationId? = none,
   // Whether the junction at its end keeps a free place for it, if its turn comes before its next
-  // item does. A full circle sets this, and taking a free place clears it.
+  // item does. A full circle sets this, and taking a free place clears it. So does a tick that
+  // finds the belt no longer full, because it was made longer.
   keeps_turn: Bool = false,
   // The ticks in a row in which none of its items has moved. It includes the one that's under way.
   stood_ticks: Int = 0,
@@ -234,6 +235,7 @@ pub fn Belt.put(edit self, item: Item) {
 
 // Moves a belt's items by a step, or counts a tick of standing if none can move.
 pub fn Belt.advance(edit self) {
+  if @keeps_turn and not @line.is_full() { @keeps_turn = false }
   if @line.is_standing() { @stood_ticks += 1 } else { (@stood_ticks, @excused_ticks) = (0, 0) }
   @line.advance()
 }

@@ -116,6 +116,31 @@ test "a belt goes on keeping its turn when only its start is moved" {
   expect load_of(factory, out) == [ore, coal, coal]
 }
 
+test "a junction doesn't wait for a belt that was keeping its turn, once it's made longer" {
+  var factory = Factory.new()
+  line = packed(edit factory, [coal, coal], 1)
+  (belt, merge) = just_gone_round(edit factory)
+  for input in [belt, line] { factory.reconnect(input, none, merge) }
+  out = factory.add_belt(merge, none, 20, 1)
+  _ = factory.set_length(belt, 1000)
+  factory.advance(2)
+  expect load_of(factory, out) == [coal, coal]
+}
+
+test "nor does it wait when that belt has filled up again, as one that was laid so long has" {
+  var factory = Factory.new()
+  line = packed(edit factory, [coal, coal], 1)
+  (belt, merge) = just_gone_round(edit factory)
+  factory.reconnect(belt, factory.add_source(ore, 1), merge)
+  factory.reconnect(line, none, merge)
+  _ = factory.set_length(belt, 4)
+  factory.advance(16)
+  expect positions(factory, belt) == [24, 16, 8, 0]
+  out = factory.add_belt(merge, none, 20, 1)
+  factory.advance(2)
+  expect load_of(factory, out) == [coal, coal]
+}
+
 test "two full circles that share a belt take strict turns on it" {
   var factory = Factory.new()
   shared = packed(edit factory, [sand], 2)

@@ -5,6 +5,7 @@ import ../src/layout { BeltId, StationId }
 import ./circles { packed }
 import ./filtered_circles { CoalLoop }
 import ./helpers { add_user, coal, count_at, iron, lay, load_of, ore, positions, recipe, sand }
+import ./player { Player }
 import ./stalls { verdict }
 
 // Changes a length, where every item still fits.
@@ -182,4 +183,13 @@ test "a belt that's shortened past all its items is empty, and its machine gets 
   expect verdict(factory, furnace)?.cause == :loose_start(belt)
   factory.advance(20)
   expect factory.totals(ore).used == 0
+}
+
+test "lengthening belts and shortening them again leaves every item, turn and time" (seed: u64) {
+  var player = Player.of_each_kind(seed)
+  player.factory.advance(u32(player.rng.below(200)))
+  before = player.factory.save()
+  for belt, _ in player.belts { drag(edit player.factory, belt, u32.max_value()) }
+  for belt, track in player.belts { drag(edit player.factory, belt, u32(track.length)) }
+  expect player.factory.save() == before
 }

@@ -181,12 +181,13 @@ pub fn Player.change(edit self) {
   if @sorts and @rng.below(2) == 0 { return @change_setting() }
   belt = @rng.choice(@belts.keys())
   station = @rng.choice(@stations.keys())
-  match @rng.below(7) {
+  match @rng.below(8) {
     0 => _ = @add_station(@any_plan())
     1 | 2 => @add_belt()
     3 => if belt is some(id) { @reconnect(id) }
     4 => if belt is some(id) { @dismantle_belt(id) }
     5 => if station is some(id) { @dismantle_station(id) }
+    6 => @change_length()
     else => if station is some(id) and @stations[id] is :machine(_) { @change_recipe(id) }
   }
 }
@@ -196,6 +197,23 @@ pub fn Player.change_setting(edit self) {
   listed = List.filled_by(@rng.below(4), _ => @any_kind())
   filter: Filter = if @rng.below(2) == 0 { :only(listed) } else { :all_but(listed.first_items(1)) }
   @set(id, filter, @rng.below(4) == 0)
+}
+
+// A belt keeps the items that are still on it, or as many as it holds, counted from its start.
+pub fn Player.change_length(edit self) {
+  id = @rng.choice(@belts.keys()) else return
+  (length, before) = (@up_to(4), copy @factory)
+  riders = before.items_on(id)
+  fitting = min(riders.count(rider => rider.position <= length * @belts[id].pace), length)
+  cut = riders[..riders.size - fitting].map(rider => rider.item)
+  expect @factory.set_length(id, length) == cut
+  for other, _ in @belts {
+    expected = if other == id { copy riders.last_items(fitting) } else { before.items_on(other) }
+    expect @factory.items_on(other) == expected
+  }
+
+  @pocket.append(cut.map(item => Stack { item, count: 1 }))
+  @belts[id].length = length
 }
 
 // Narrows the filters, until no two belts from one station allow the same kind.

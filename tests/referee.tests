@@ -108,6 +108,24 @@ test "random crowded loops that sort keep the rules on every tick" (seed: u64) {
   }
 }
 
+// A new length can fill a circle or break one, while its belts are standing or keeping their turns.
+test "random loops whose lengths change keep the rules on every tick" (seed: u64) {
+  set_time_limit(120s)
+  var player = match seed % 3 {
+    0 => Player.with_loop(seed)
+    1 => Player.with_crowded_loop(seed)
+    else => Player.with_mixed_loop(seed)
+  }
+
+  for tick in 0..250 {
+    if tick == 100 and player.rng.below(2) == 0 { player = player.sorting() }
+    if player.rng.below(5) == 0 { player.change_length() }
+    _ = watch_tick(edit player)
+  }
+
+  check_totals(player)
+}
+
 fn watch_tick(edit player: Player) -> List<Move> {
   before = copy player.factory
   player.factory.advance(1)
@@ -118,6 +136,7 @@ fn watch_tick(edit player: Player) -> List<Move> {
 
   if has_eight(player, moves) { player.has_had_eight = true }
   for move in moves {
+    if not move.was_full { player.belts[move.id].keeps_turn = false }
     if is_on_even_circle(player, moves, move) { player.belts[move.id].keeps_turn = true }
   }
 
