@@ -93,6 +93,24 @@ fn a_save_of_a_belt_with_a_million_gaps() -> Outcome {
 }
 
 #[test]
+fn a_belt_of_a_million_items_that_is_dragged() -> Outcome {
+    let mut factory = Factory::new()?;
+    let mine = factory.add_source(ORE, 2)?;
+    let belt = factory.add_belt(Some(mine), None, 2_000_000, 1)?;
+    factory.advance(2_000_000)?;
+
+    timed("a new length for a million items", 100_000, || -> Outcome {
+        for length in (2_000_000..2_100_000).rev() {
+            assert!(factory.set_length(belt, length)?.is_empty());
+        }
+        Ok(())
+    })?;
+    let cut = timed("cutting them off", 1, || factory.set_length(belt, 1))?;
+    assert_eq!((cut.len(), factory.items_on(belt)?.len()), (999_999, 1));
+    Ok(())
+}
+
+#[test]
 fn a_full_circle_of_fifty_thousand_belts() -> Outcome {
     let mut factory = Factory::new()?;
     let junctions = (0..50_000).map(|_| factory.add_junction()).collect::<Result<Vec<_>, _>>()?;
