@@ -155,6 +155,25 @@ export fn Factory.reconnect(edit self, belt: BeltId, start: StationId?, end: Sta
 // Makes a belt longer or shorter at its end. Returns the items that no longer fit, starting from
 // the end, and the rest stay where they are.
 export fn Factory.set_length(edit self, belt: BeltId, length: Length) -> List<Item> fails Problem {
+  claim fails == not old @layout.belts.has(belt.key())
+  claim @layout.differs_only_in_line(old @layout, belt)
+  claim if succeeds {
+    (line, was) = (@layout.belt(belt).line, old @layout.belt(belt).line)
+    line.length == length
+      and line.is_rest_of(was, result)
+      and every index in 0..result.size { not was.would_fit(index, length) }
+  }
+
+  // The player loses nothing: what leaves the factory is handed back, and only by a shorter belt.
+  claim if succeeds {
+    every kind: Item {
+      @layout.held(kind) == old @layout.held(kind) - result.count(item => item == kind)
+    }
+  }
+
+  claim if succeeds and length >= old @layout.belt(belt).line.length { result.is_empty() }
+  claim if succeeds and length == old @layout.belt(belt).line.length { identical(self, old self) }
+
   @check_belt(belt)
   items = @layout.belt(belt).line.set_length(length)
   @ledger.record_return(items.map(item => Stack { item, count: 1 }))

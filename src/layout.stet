@@ -98,6 +98,20 @@ pub spec fn Layout.differs_only_in_settings(self, other: Layout, changed: BeltId
   }
 }
 
+// Whether two layouts have the same ends, settings, turns and times, and all but one belt the same
+// length and items.
+pub spec fn Layout.differs_only_in_line(self, other: Layout, changed: BeltId) -> Bool {
+  identical(@stations, other.stations) and every id: BeltId {
+    if id == changed
+        and @belts.get(id.key()) is some(belt)
+        and other.belts.get(id.key()) is some(was) {
+      identical(belt, Belt { ..was, line: belt.line })
+    } else {
+      identical(@belts.get(id.key()), other.belts.get(id.key()))
+    }
+  }
+}
+
 // How many items of a kind are on the belts and in the machines.
 pub spec fn Layout.held(self, kind: Item) -> Int {
   on_belts(@belts, kind) + @stations.values.sum(station => station.held(kind))
@@ -235,6 +249,8 @@ pub fn Belt.put(edit self, item: Item) {
 
 // Moves a belt's items by a step, or counts a tick of standing if none can move.
 pub fn Belt.advance(edit self) {
+  claim @keeps_turn == (old @keeps_turn and @line.is_full())
+
   if @keeps_turn and not @line.is_full() { @keeps_turn = false }
   if @line.is_standing() { @stood_ticks += 1 } else { (@stood_ticks, @excused_ticks) = (0, 0) }
   @line.advance()

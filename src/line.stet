@@ -190,6 +190,10 @@ pub fn Line.remove_first(edit self) -> Item {
 }
 
 fn Line.pop_first(edit self) -> Item {
+  proved require not @items.is_empty()
+  claim [result] + @items.items() == old @items.items()
+  claim every index in 0..@items.size { @position(index) == (old self).position(index + 1) }
+
   item = @items.pop_front() else panic("the caller knows that there's an item")
   @first_number += 1
   @lead = if @items.is_empty() { 0 } else { @lead + @pace }
@@ -201,13 +205,37 @@ fn Line.pop_first(edit self) -> Item {
   item
 }
 
+// Whether a line has given up just these first items, and has all the others where they were.
+pub spec fn Line.is_rest_of(self, before: Line, cut: [Item]) -> Bool {
+  @pace == before.pace
+    and cut + @items.items() == before.items.items()
+    and every index in 0..@items.size { @position(index) == before.position(cut.size + index) }
+}
+
+// Whether an item would be on a belt of this length, and that could hold it and all those behind.
+pub spec fn Line.would_fit(self, index: Int, length: Int) -> Bool {
+  @position(index) <= length * @pace and @items.size - index <= length
+}
+
 // Moves the end, and no item. Takes off those that no longer fit, and returns them from the end.
 pub fn Line.set_length(edit self, length: Length) -> List<Item> {
+  claim @length == length and @is_rest_of(old self, result)
+  claim every index in 0..result.size { not (old self).would_fit(index, length) }
+  claim if length >= old @length { result.is_empty() }
+  claim if length == old @length { identical(self, old self) }
+  claim every kind: Item {
+    @held(kind) == old @held(kind) - result.count(item => item == kind)
+  }
+
   growth = (Int(length) - @length) * @pace
   var cut = List<Item>()
 
   // An item at the very end has to go too, if another has just come on and would be one too many.
   while not @items.is_empty() and (@lead + growth < 0 or @items.size > length) {
+    invariant @length == old @length and @is_rest_of(old self, cut)
+    invariant every index in 0..cut.size { not (old self).would_fit(index, length) }
+    invariant if length >= @length { cut.is_empty() and identical(self, old self) }
+
     cut.push(@pop_first())
   }
 
