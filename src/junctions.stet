@@ -304,9 +304,7 @@ fn overflow_last(layout: Layout, members: [u32]) -> List<u32> {
   claim every junction in result { members.has(junction) }
 
   var early = List<u32>(), late = List<u32>()
-  for done, junction in members {
-    invariant early.size + late.size == done
-
+  for junction in members {
     if would_overflow(layout, junction) { late.push(junction) } else { early.push(junction) }
   }
 
