@@ -1,0 +1,100 @@
+// Loops of machines, which are only called a deadlock if no loose belt or filter explains the stop.
+
+import ../belts { Factory }
+import ../src/items { Item }
+import ../src/layout { BeltId, StationId }
+import ../src/trace { Holdup }
+import ./helpers { coal, count_at, iron, lay, ore, recipe }
+import ./stalls { lasting, verdict }
+
+const gear = Item(8)
+
+test "a furnace that gets some of its ore back is told why the rest has stopped coming" {
+  var factory = Factory.new()
+  mine = factory.add_source(ore, 4)
+  furnace = factory.add_machine(recipe([(ore, 2)], [(iron, 1)], 4))
+  press = factory.add_machine(recipe([(iron, 2)], [(gear, 1), (ore, 1)], 4))
+  depot = factory.add_sink()
+  (supply, iron_belt) = (lay(edit factory, mine, furnace), lay(edit factory, furnace, press))
+  _ = lay(edit factory, press, furnace, :only([ore]))
+  _ = lay(edit factory, press, depot, :only([gear]))
+  factory.advance(1000)
+  expect count_at(factory, depot, gear) == 79
+
+  fault = each("cut", "dismantled", "filtered")
+  match fault {
+    "cut" => factory.reconnect(supply, none, furnace)
+    "dismantled" => _ = factory.dismantle_station(mine)
+    else => factory.set_filter(supply, :all_but([ore]))
+  }
+
+  factory.advance(1000)
+  chain: List<Holdup> = [:short(furnace, ore), :upstream(supply)]
+  told = lasting(
+    chain,
+    if fault == "filtered" { :filtered_out(supply, ore) } else { :loose_start(supply) },
+  )
+
+  expect verdict(factory, furnace) == told and factory.why_idle(furnace)?.idle_ticks == 965
+  lead_in: List<Holdup> = [:short(press, iron), :upstream(iron_belt)]
+  expect verdict(factory, press) == lasting(lead_in + chain, told.cause)
+}
+
+// Builds a furnace that makes iron from ore, and a mill that makes it back into ore.
+fn add_pair(edit factory: Factory) -> (StationId, StationId) {
+  furnace = factory.add_machine(recipe([(ore, 1)], [(iron, 1)], 4))
+  (furnace, factory.add_machine(recipe([(iron, 1)], [(ore, 1)], 4)))
+}
+
+data Recycler {
+  factory: Factory,
+  furnace: StationId,
+  mill: StationId,
+  split: StationId,
+  depot: StationId,
+  exit: BeltId,
+}
+
+// Has run for 1,000 ticks, with the mill's ore shared between the furnace and a sink.
+fn Recycler.new() -> Recycler {
+  var factory = Factory.new()
+  (mine, split) = (factory.add_source(ore, 40), factory.add_junction())
+  (furnace, mill) = add_pair(edit factory)
+  depot = factory.add_sink()
+  for (start, end) in [(mine, furnace), (furnace, mill), (mill, split), (split, furnace)] {
+    _ = lay(edit factory, start, end)
+  }
+
+  exit = lay(edit factory, split, depot)
+  factory.advance(1000)
+  Recycler { factory, furnace, mill, split, depot, exit }
+}
+
+test "a loop that has backed up is told of its cut exit, and works again once that's mended" {
+  var Recycler { factory, furnace, mill, split, depot, exit } = Recycler()
+  expect count_at(factory, depot, ore) == 23
+  factory.reconnect(exit, split, none)
+  factory.advance(5000)
+  for machine in [furnace, mill] {
+    stall = verdict(factory, machine) else panic("it's blocked")
+    expect stall.is_lasting and stall.cause == :loose_end(exit)
+  }
+
+  before = count_at(factory, depot, ore)
+  factory.reconnect(exit, split, depot)
+  factory.advance(1000)
+  expect count_at(factory, depot, ore) - before == 56
+}
+
+test "a loose belt only explains a loop's stop if it allows the missing item" {
+  var factory = Factory.new()
+  (furnace, mill) = add_pair(edit factory)
+  for (start, end) in [(furnace, mill), (mill, furnace)] { _ = lay(edit factory, start, end) }
+  factory.advance(100)
+  machine = each(furnace, mill)
+  expect verdict(factory, machine)?.cause == :deadlock(machine)
+  loose = lay(edit factory, none, furnace, :only([coal]))
+  expect verdict(factory, machine)?.cause == :deadlock(machine)
+  factory.set_filter(loose, :all_but([]))
+  expect verdict(factory, machine)?.cause == :loose_start(loose)
+}
