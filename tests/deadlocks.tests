@@ -4,7 +4,9 @@ import ../belts { Factory }
 import ../src/items { Item }
 import ../src/layout { BeltId, StationId }
 import ../src/trace { Holdup }
+import ./forecasts { check_chain }
 import ./helpers { coal, count_at, iron, lay, ore, recipe }
+import ./player { Player, kinds }
 import ./stalls { lasting, verdict }
 
 const gear = Item(8)
@@ -97,4 +99,66 @@ test "a loose belt only explains a loop's stop if it allows the missing item" {
   expect verdict(factory, machine)?.cause == :deadlock(machine)
   factory.set_filter(loose, :all_but([]))
   expect verdict(factory, machine)?.cause == :loose_start(loose)
+}
+
+// Builds loops of machines from a seed, and runs them with some filters and changes.
+fn stalled_loops(seed: u64) -> List<Player> {
+  List.filled_by(20, number => {
+    var player = Player.with_machine_loop(seed +% u64(number) *% 7919)
+    player.factory.advance(u32(player.rng.below(2) * 40))
+    if number % 4 < 2 { player.shut_sources() }
+    if number % 2 == 0 { player = player.sorting() }
+    if number % 3 == 0 { player.change() }
+    player.factory.advance(u32(player.rng.below(100)))
+    player
+  })
+}
+
+fn deadlocked(player: Player) -> List<StationId> {
+  player.machines().filter(id => player.factory.why_idle(id)?.cause is some(:deadlock(_)))
+}
+
+test "each link of a chain through a loop of machines is true" (seed: u64) {
+  for player in stalled_loops(seed) {
+    for machine in player.machines() {
+      if player.factory.why_idle(machine) is some(stall) { check_chain(player, machine, stall) }
+    }
+  }
+}
+
+test "connecting every loose belt gives no hope to a machine that's told of a deadlock" (
+  seed: u64,
+) {
+  for player in stalled_loops(seed) {
+    var mended = copy player.factory
+    (plenty, depot) = (mended.add_junction(), mended.add_sink())
+    for item in kinds { _ = lay(edit mended, mended.add_source(item, 1), plenty) }
+    for id, track in player.belts {
+      mended.reconnect(id, track.start else plenty, track.end else depot)
+    }
+
+    for machine in deadlocked(player) { expect mended.why_idle(machine)?.is_lasting == true }
+  }
+}
+
+test "nor would its missing item come by a belt that refuses it now" (seed: u64) {
+  for player in stalled_loops(seed) {
+    machines = deadlocked(player)
+    for id, track in player.belts {
+      for item in kinds.filter(item => not track.allows(item)) {
+        var mended = copy player.factory
+        mended.set_filter(id, :only(kinds.filter(kind => kind == item or track.allows(kind))))
+        for machine in machines {
+          stall = mended.why_idle(machine) else panic("it's still idle")
+          expect stall.is_lasting or wanted_along(stall.chain, id) != item
+        }
+      }
+    }
+  }
+}
+
+// Returns the item that a chain goes up a belt for.
+fn wanted_along(chain: [Holdup], belt: BeltId) -> Item? {
+  at = try chain.find(:upstream(belt))
+  chain[..at].filter_map(link => if link is :short(_, item) { item } else { none }).last()
 }

@@ -139,7 +139,7 @@ test "each link of a chain is true, and is connected to the next" (seed: u64) {
   }
 }
 
-fn check_chain(player: Player, machine: StationId, stall: Stall) {
+pub fn check_chain(player: Player, machine: StationId, stall: Stall) {
   // This is the station that the chain has got to.
   var at: StationId? = machine, last_belt: BeltId? = none
 

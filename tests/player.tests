@@ -148,6 +148,36 @@ pub fn Player.with_mixed_loop(seed: u64) -> Player {
   player
 }
 
+// Builds a loop of machines that each use what the one before makes, with other belts anywhere.
+// Some of the belts that join the loop or leave it have a loose end.
+pub fn Player.with_machine_loop(seed: u64) -> Player {
+  var player = Player { factory: Factory.new(), rng: random.new(seed) }
+  links = List.filled_by(player.up_to(4), _ => player.any_kind())
+  var stops = List<StationId>()
+  for at, item in links {
+    ingredients = player.amounts_with(item)
+    products = player.amounts_with(links[(at + 1) % links.size])
+    stops.push(player.add_station(:machine(Recipe { ingredients, products, ticks: 1 })))
+    if player.rng.below(2) == 0 { stops.push(player.add_station(:junction)) }
+  }
+
+  for at, stop in stops { player.lay_belt(stop, stops[(at + 1) % stops.size], 1) }
+  for _ in 0..player.rng.below(4) {
+    source = player.add_station(:source(player.any_kind(), player.up_to(3)))
+    start = if player.rng.below(4) == 0 { none } else { some(source) }
+    player.lay_belt(start, player.rng.choice(stops), 1)
+  }
+
+  for _ in 0..player.rng.below(3) {
+    end = if player.rng.below(2) == 0 { none } else { some(player.add_station(:sink)) }
+    player.lay_belt(player.rng.choice(stops), end, 1)
+  }
+
+  for _ in 0..player.rng.below(3) { _ = player.add_station(player.any_plan()) }
+  for _ in 0..player.rng.below(4) { player.add_belt() }
+  player
+}
+
 // Gives some of the belts filters or overflow, and goes on changing those along with the rest.
 pub fn Player.sorting(take self) -> Player {
   var player = Player { ..self, sorts: true }
@@ -216,6 +246,15 @@ pub fn Player.change_length(edit self) {
   @belts[id].length = length
 }
 
+// Makes each source's belts refuse its item.
+pub fn Player.shut_sources(edit self) {
+  for id, track in copy @belts {
+    if track.start is some(start) and @stations[start] is :source(item, _) {
+      @set(id, :all_but([item]), track.is_overflow)
+    }
+  }
+}
+
 // Narrows the filters, until no two belts from one station allow the same kind.
 pub fn Player.shut_second_ways(edit self) {
   var taken = Set<(StationId?, Item)>()
@@ -245,6 +284,16 @@ fn Player.any_amounts(edit self) -> List<Amount> {
   }
 
   amounts
+}
+
+// This is mostly just the one kind.
+fn Player.amounts_with(edit self, item: Item) -> List<Amount> {
+  others = @any_amounts().filter(amount => amount.item != item and @rng.below(3) == 0)
+  if @rng.below(2) == 0 {
+    others + [Amount { item, count: 1 }]
+  } else {
+    [Amount { item, count: @up_to(2) }] + others
+  }
 }
 
 fn Player.any_recipe(edit self) -> Recipe {
