@@ -20,6 +20,7 @@
 14. A full figure of eight that could only move by crossing one junction twice at once stands still.
 15. A belt with a new length carries items just as one that was laid at that length does.
 16. Changing a belt's length moves nothing on any other belt, and resets no place in a queue and no idle time.
+17. I'm sent to a deadlock only when no loose belt or filter explains the stop.
 
 ## Other rules
 - A filter is read back with each kind once, in the order that they were first listed.
@@ -42,8 +43,9 @@
 - A recipe may have no ingredients or no products, but can't list an ingredient twice. Setting a recipe always empties the machine, even if it's the same one.
 - A belt only grows or shrinks at its end. It can't be cut in two, and the game can't put items on one. A game that lets players remove the middle of a line lays it as several belts.
 - A new length doesn't reset how long a belt has stood. If a lengthened belt isn't full when the next tick begins, its junction stops keeping a free place for it, though it stays where it was in the queue.
-- Where several faults each stop a machine for good, `why_idle` names one, and no rule fixes which.
-- A filter is only blamed if something behind it has the item or makes it, and no open way leads there. That may be a machine which is itself stopped. Of several filters in a row, the one that the item would come to first is named.
+- Where several faults each stop a machine for good, `why_idle` names one. Only rule 17 and the lines below fix which.
+- Before a deadlock is named, every stopped machine that's being waited for is looked at, for all that it lacks or can't unload. The loop's own come first, and then those between it and the machine that was asked. A loose belt that's clogged wouldn't let the item in, so it doesn't count.
+- A filter is only blamed if something behind it has the item or makes it, and no open way leads there. That may be a machine which is itself stopped, though a deadlock may be named instead if that machine has an open way to another that's waiting in it. Of several filters in a row, the one that the item would come to first is named.
 - A jam is only blamed if the needed item could come behind it. Otherwise the chain goes on upstream.
 - A wait that isn't lasting may become so, as when the last items of a cut line are still arriving, or a dead end is still filling up.
 - Rebuilding the belts around a machine doesn't reset its idle time, and nor does saving and loading. In a save from before those times were kept, idle machines and standing belts are counted from the loading.

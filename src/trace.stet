@@ -33,6 +33,10 @@ pub data Stall {
 // Questions that each depend on the next, and what settles the last.
 type Trail { questions: List<Question>, cause: Cause }
 
+fn Trail.after(self, earlier: [Question]) -> Trail {
+  Trail { questions: earlier + @questions, cause: @cause }
+}
+
 // A question that a search has reached, and the position of the one that it came from.
 type Visit { question: Question, from: Int }
 
@@ -43,7 +47,7 @@ pub fn why_idle(layout: Layout, machine: StationId) -> Stall? {
   trail = if hopeful.has(:works(machine)) {
     follow_hope(edit survey, hopeful, machine)
   } else {
-    follow_fault(edit survey, hopeful, machine)
+    explain_stop(edit survey, hopeful, machine)
   }
 
   chain = trail.questions.filter_map(question => holdup(layout, question))
@@ -73,12 +77,17 @@ fn follow_hope(edit survey: Survey, hopeful: Hopes, machine: StationId) -> Trail
   Trail { questions, cause }
 }
 
+fn explain_stop(edit survey: Survey, hopeful: Hopes, machine: StationId) -> Trail {
+  trail = follow_fault(edit survey, hopeful, machine)
+  look_past_deadlock(edit survey, hopeful, trail) else trail
+}
+
 // Goes from one stopped machine or jam to the next, each time by a need that will never be met.
 //
 // Many of them may share a bus, so a search leaves out what earlier ones have covered. It only goes
 // over that again if there's no new lead.
 fn follow_fault(edit survey: Survey, hopeful: Hopes, first: StationId) -> Trail {
-  var questions = List<Question>(), last = Question.works(first)
+  var last = Question.works(first), questions: List<Question> = [last]
   var passed = Set<StationId>(), seen = Set<Question>(), barren = Set<Question>()
   loop {
     if last is :works(machine) and not passed.add(machine) {
@@ -91,22 +100,52 @@ fn follow_fault(edit survey: Survey, hopeful: Hopes, first: StationId) -> Trail 
     if found is none {
       seen = Set()
       visits = search(need, edit seen, question => faults(edit survey, hopeful, question))
-      if find_filter(edit survey, need, seen) is some(rest) {
-        return Trail { questions: questions + rest.questions, cause: rest.cause }
-      }
-
+      if find_filter(edit survey, visits, seen) is some(rest) { return rest.after(questions) }
       found = find_last_resort(edit survey, hopeful, visits, passed)
     }
 
-    culprit = found else {
-      rest = without_culprit(edit survey, need)
-      return Trail { questions: questions + rest.questions, cause: rest.cause }
-    }
-
+    culprit = found else return without_culprit(edit survey, need).after(questions)
     questions.append(route_to(visits, culprit))
     last = visits[culprit].question
     if answer(edit survey, last) is :settled(cause) { return Trail { questions, cause } }
   }
+}
+
+// A loop may only have run dry or backed up because a belt was cut. So this searches all that it's
+// waiting for, by every need. The machines that the trail came by are left for last.
+fn look_past_deadlock(edit survey: Survey, hopeful: Hopes, trail: Trail) -> Trail? {
+  :deadlock(machine) = trail.cause else return none
+  lead_in = trail.questions[..trail.questions.find(:works(machine)) else panic("it was passed")]
+  var seen = Set.of(lead_in.filter(question => question is :works(_)))
+  if find_cut(edit survey, hopeful, :works(machine), edit seen) is some(rest) {
+    return rest.after(lead_in)
+  }
+
+  for question in lead_in { _ = seen.swap_remove(question) }
+  find_cut(edit survey, hopeful, try lead_in.first(), edit seen)
+}
+
+// Finds a filter or a loose belt that a machine is waiting for, by way of any others.
+fn find_cut(
+  edit survey: Survey,
+  hopeful: Hopes,
+  first: Question,
+  edit seen: Set<Question>,
+) -> Trail? {
+  visits = search_far(first, edit seen, question => {
+    if question is :clears(_, _) and not is_jam(hopeful, question) { return [] }
+    faults(edit survey, hopeful, question)
+  })
+
+  if find_filter(edit survey, visits, seen) is some(trail) { return trail }
+  for at, visit in visits {
+    if answer(edit survey, visit.question) is :settled(cause)
+        and cause is :loose_start(_) | :loose_end(_) | :no_belt_allows(_, _) {
+      return Trail { questions: route_to(visits, at), cause }
+    }
+  }
+
+  none
 }
 
 fn faults(edit survey: Survey, hopeful: Hopes, question: Question) -> List<Question> {
@@ -120,9 +159,9 @@ fn parts(edit survey: Survey, question: Question) -> List<Question> {
   }
 }
 
-// Lists what a question depends on, nearest first, as far as the next machines and jams. It leaves
-// out those that have been seen, and adds the others to them.
-fn search(
+// Lists what a question depends on, nearest first. It leaves out those that have been seen, and
+// adds the others to them.
+fn search_far(
   first: Question,
   edit seen: Set<Question>,
   next: fn(Question) -> List<Question>,
@@ -130,18 +169,27 @@ fn search(
   var visits: List<Visit> = [Visit { question: first, from: 0 }], at = 0
   seen.add(first)
   while at < visits.size {
-    if visits[at].question is not :works(_) | :clears(_, _) {
-      for question in next(visits[at].question) {
-        if seen.has(question) { continue }
-        seen.add(question)
-        visits.push(Visit { question, from: at })
-      }
+    for question in next(visits[at].question) {
+      if seen.add(question) { visits.push(Visit { question, from: at }) }
     }
 
     at += 1
   }
 
   visits
+}
+
+// Does the same, as far as the next machines and jams.
+fn search(
+  first: Question,
+  edit seen: Set<Question>,
+  next: fn(Question) -> List<Question>,
+) -> List<Visit> {
+  search_far(first, edit seen, question => if question is :works(_) | :clears(_, _) {
+    []
+  } else {
+    next(question)
+  })
 }
 
 fn route_to(visits: [Visit], last: Int) -> List<Question> {
@@ -200,27 +248,36 @@ fn is_clogged_supply(edit survey: Survey, question: Question, edit barren: Set<Q
 }
 
 fn is_supply(edit survey: Survey, question: Question) -> Bool {
-  question is :works(_)
-    or (answer(edit survey, question) is :settled(cause) and not cause.is_lasting())
+  match answer(edit survey, question) {
+    :settled(cause) => not cause.is_lasting()
+    :any_of(parts) => question is :supplies(_, _) and parts.first() is some(:works(_))
+    :all_of(_) => false
+  }
 }
 
-// A filter is only to blame if there's a supply behind it that no open way leads to. Of several in
-// a row, this picks the one that the item would come to first.
-fn find_filter(edit survey: Survey, need: Question, open: Set<Question>) -> Trail? {
-  var seen = Set<Question>()
-  visits = search(need, edit seen, question => parts_past_filters(edit survey, question))
-  supply = try visits.find_where(
-    visit => not open.has(visit.question) and is_supply(edit survey, visit.question)
-  )
+// A filter or a clog is only to blame if there's a supply behind it that no open way leads to. Of
+// several filters in a row, this picks the one that the item would come to first.
+fn find_filter(edit survey: Survey, visits: [Visit], open: Set<Question>) -> Trail? {
+  var barren = Set<Question>()
+  for at, visit in visits {
+    if visit.question is not :delivers(_, _) | :brings(_, _) { continue }
+    :settled(cause) = answer(edit survey, visit.question) else continue
+    behind = search(visit.question, edit barren, question => {
+      parts_past_filters(edit survey, question).filter(part => not open.has(part))
+    })
 
-  var questions = route_to(visits, visits[supply].from)
-  while questions.last() is some(last) {
-    if last is :delivers(belt, item) | :brings(belt, item)
-        and not survey.layout.belt(belt).allows(item) {
-      return Trail { questions, cause: :filtered_out(belt, item) }
+    supply = behind.find_where(other => is_supply(edit survey, other.question)) else continue
+    var questions = route_to(visits, at) + route_to(behind, behind[supply].from)[1..]
+    while questions.last() is some(last) {
+      if last is :delivers(belt, item) | :brings(belt, item)
+          and not survey.layout.belt(belt).allows(item) {
+        return Trail { questions, cause: :filtered_out(belt, item) }
+      }
+
+      _ = questions.pop()
     }
 
-    _ = questions.pop()
+    return Trail { questions: route_to(visits, at), cause }
   }
 
   none
