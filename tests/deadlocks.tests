@@ -88,6 +88,26 @@ test "a loop that has backed up is told of its cut exit, and works again once th
   expect count_at(factory, depot, ore) - before == 56
 }
 
+test "a loop that has backed up is told of a filter that shuts its exit" {
+  var Recycler { factory, furnace, mill, exit, .. } = Recycler()
+  factory.set_filter(exit, each(:only([]), :only([iron]), :all_but([ore])))
+  factory.advance(5000)
+  for machine in [furnace, mill] {
+    stall = verdict(factory, machine) else panic("it's blocked")
+    expect stall.cause == :filtered_out(exit, ore) and stall.chain.last() == Holdup.downstream(exit)
+  }
+}
+
+test "an exit that's for another kind which comes there isn't blamed" {
+  var Recycler { factory, furnace, mill, split, exit, .. } = Recycler()
+  factory.set_filter(exit, :only([coal]))
+  _ = lay(edit factory, factory.add_source(coal, 5000), split)
+  factory.advance(4000)
+  for machine in [furnace, mill] {
+    expect verdict(factory, machine)?.cause == :deadlock(machine)
+  }
+}
+
 test "a loose belt only explains a loop's stop if it allows the missing item" {
   var factory = Factory.new()
   (furnace, mill) = add_pair(edit factory)
