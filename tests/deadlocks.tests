@@ -177,6 +177,22 @@ test "nor would its missing item come by a belt that refuses it now" (seed: u64)
   }
 }
 
+test "nor would its stuck item leave by an exit that allows nothing now" (seed: u64) {
+  for player in take stalled_loops(seed) {
+    var shut = player
+    shut.shut_sinks()
+    shut.factory.advance(100)
+    var mended = copy shut.factory
+    for id, track in shut.belts {
+      if track.end is some(end) and shut.stations[end] is :sink {
+        mended.set_filter(id, :only(kinds))
+      }
+    }
+
+    for machine in deadlocked(shut) { expect mended.why_idle(machine)?.is_lasting == true }
+  }
+}
+
 // Returns the item that a chain goes up a belt for.
 fn wanted_along(chain: [Holdup], belt: BeltId) -> Item? {
   at = try chain.find(:upstream(belt))

@@ -255,6 +255,13 @@ pub fn Player.shut_sources(edit self) {
   }
 }
 
+// Makes each belt to a sink refuse everything.
+pub fn Player.shut_sinks(edit self) {
+  for id, track in copy @belts {
+    if track.end is some(end) and @stations[end] is :sink { @set(id, :only([]), track.is_overflow) }
+  }
+}
+
 // Narrows the filters, until no two belts from one station allow the same kind.
 pub fn Player.shut_second_ways(edit self) {
   var taken = Set<(StationId?, Item)>()
