@@ -2,6 +2,7 @@
 
 ## Open questions
 - What becomes of the items that a shortened belt has no place for? The ticket says that a belt's items stay put, but those can't, and rules 1 and 5 let them neither vanish nor pile up. I hand them back to the game, as dismantling does. Refusing the call would keep the rules too, but then a backed-up belt could never be shortened.
+- Does a sorter's exit explain a deadlock, since opening it would let the stuck item out? That's so of nearly every sorter, and a sound filter mustn't be blamed. So I only blame an exit that allows nothing which comes to it. One that has lost just one of its kinds still gives a deadlock.
 
 ## Rules that must always hold
 1. Items appear or vanish only through sources, recipes and sinks.
@@ -46,6 +47,7 @@
 - Where several faults each stop a machine for good, `why_idle` names one. Only rule 17 and the lines below fix which.
 - Before a deadlock is named, every stopped machine that's being waited for is looked at, for all that it lacks or can't unload. The loop's own come first, and then those between it and the machine that was asked. A loose belt that's clogged wouldn't let the item in, so it doesn't count.
 - A filter is only blamed if something behind it has the item or makes it, and no open way leads there. That may be a machine which is itself stopped, though a deadlock may be named instead if that machine has an open way to another that's waiting in it. Of several filters in a row, the one that the item would come to first is named.
+- A filter that keeps a stuck item from leaving is only named in place of a deadlock, and only if its belt allows no kind that comes to its station. The belt has to have room, and lead out of the deadlock to a sink, a junction or a machine that uses the item.
 - A jam is only blamed if the needed item could come behind it. Otherwise the chain goes on upstream.
 - A wait that isn't lasting may become so, as when the last items of a cut line are still arriving, or a dead end is still filling up.
 - Rebuilding the belts around a machine doesn't reset its idle time, and nor does saving and loading. In a save from before those times were kept, idle machines and standing belts are counted from the loading.

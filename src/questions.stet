@@ -32,7 +32,7 @@ pub type Cause =
   | full_circle(BeltId)
   // This machine is earlier in the chain, so it's waiting for itself.
   | deadlock(StationId)
-  // This belt's filter keeps out the item, which could otherwise have come.
+  // This belt's filter keeps out the item, which could otherwise have come or left.
   | filtered_out(belt: BeltId, item: Item)
   // This junction or machine has belts out, but none of them allows this item, which is stuck
   // there.

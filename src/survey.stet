@@ -1,5 +1,6 @@
 // What a trace has found out about the filters in a layout, so that it looks at each part once.
 
+import graph
 import ./circles { circuits, round_trips }
 import ./items { Item }
 import ./layout { BeltId, Layout, StationId }
@@ -105,5 +106,48 @@ fn carry_round(layout: Layout, belts: [BeltId], edit kinds: Map<BeltId, Set<Item
     }
 
     at += 1
+  }
+}
+
+// Returns the belts from these stations, and from those behind them, that allow something which
+// could come to their starts.
+pub fn belts_in_use(layout: Layout, stations: [StationId]) -> Set<BeltId> {
+  behind = graph.reachable(stations, id => {
+    station = layout.station(id)
+    if station.role is not :junction { return [] }
+    station.inputs.filter_map(belt => layout.belt(belt).start)
+  })
+
+  var in_use = Set<BeltId>(), offers = Set<(StationId, Item)>(), at = 0
+  for id in behind {
+    for item in kinds_at(layout, id) { offers.add((id, item)) }
+  }
+
+  while at < offers.size {
+    (station, item) = offers.key_at(at)
+    for id in layout.station(station).outputs {
+      if not layout.belt(id).allows(item) { continue }
+      in_use.add(id)
+      if layout.belt(id).end is some(end)
+          and behind.has(end)
+          and layout.station(end).role is :junction {
+        offers.add((end, item))
+      }
+    }
+
+    at += 1
+  }
+
+  in_use
+}
+
+// Returns the kinds that a station supplies or makes, or that are on their way to a junction.
+fn kinds_at(layout: Layout, id: StationId) -> List<Item> {
+  station = layout.station(id)
+  match station.role {
+    :source(source) => [source.item]
+    :machine(machine) => machine.products.map(amount => amount.item)
+    :junction => station.inputs.flat_map(belt => layout.belt(belt).line.items.map(item => item))
+    :sink => []
   }
 }

@@ -4,7 +4,7 @@ import ./items { Item }
 import ./layout { BeltId, Layout, StationId }
 import ./outlook { Hopes, hopes }
 import ./questions { Cause, Question, answer }
-import ./survey { Survey }
+import ./survey { Survey, belts_in_use }
 
 // One link in the chain behind an idle machine.
 pub type Holdup =
@@ -145,7 +145,37 @@ fn find_cut(
     }
   }
 
+  find_shut_exit(edit survey, visits, seen)
+}
+
+// A belt that refuses a stuck item is meant to, if it takes another kind that comes to its station.
+fn find_shut_exit(edit survey: Survey, visits: [Visit], stopped: Set<Question>) -> Trail? {
+  layout = survey.layout
+  stations = visits.filter_map(visit => if visit.question is :sends(id, _) { id } else { none })
+  in_use = belts_in_use(layout, stations)
+  for at, visit in visits {
+    :sends(station, item) = visit.question else continue
+    for belt in layout.station(station).outputs {
+      if in_use.has(belt) or not leads_out(layout, belt, item, stopped) { continue }
+      if answer(edit survey, :accepts(belt)) is not :settled(:draining(_)) { continue }
+      questions = route_to(visits, at) + [Question.accepts(belt)]
+      return Trail { questions, cause: :filtered_out(belt, item) }
+    }
+  }
+
   none
+}
+
+// Whether a belt ends at a station that has a use for an item, and isn't one of those that are
+// stopped.
+fn leads_out(layout: Layout, belt: BeltId, item: Item, stopped: Set<Question>) -> Bool {
+  end = layout.belt(belt).end else return false
+  match layout.station(end).role {
+    :sink => true
+    :junction => not stopped.has(:unloads(end)) and not stopped.has(:sends(end, item))
+    :machine(machine) => not stopped.has(:works(end)) and machine.bins.any(bin => bin.item == item)
+    :source(_) => panic("no belt ends at a source")
+  }
 }
 
 fn faults(edit survey: Survey, hopeful: Hopes, question: Question) -> List<Question> {

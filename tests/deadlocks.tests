@@ -5,7 +5,7 @@ import ../src/items { Item }
 import ../src/layout { BeltId, StationId }
 import ../src/trace { Holdup }
 import ./forecasts { check_chain }
-import ./helpers { coal, count_at, iron, lay, ore, recipe }
+import ./helpers { add_user, coal, count_at, iron, lay, ore, recipe }
 import ./player { Player, kinds }
 import ./stalls { lasting, verdict }
 
@@ -103,6 +103,20 @@ test "an exit that's for another kind which comes there isn't blamed" {
   factory.set_filter(exit, :only([coal]))
   _ = lay(edit factory, factory.add_source(coal, 5000), split)
   factory.advance(4000)
+  for machine in [furnace, mill] {
+    expect verdict(factory, machine)?.cause == :deadlock(machine)
+  }
+}
+
+test "nor is a belt that wouldn't take the stuck item out of the loop" {
+  var Recycler { factory, furnace, mill, split, exit, .. } = Recycler()
+  factory.set_filter(exit, :only([coal]))
+  factory.reconnect(
+    exit,
+    split,
+    each(none, some(furnace), some(split), some(add_user(edit factory, coal, 4))),
+  )
+  factory.advance(5000)
   for machine in [furnace, mill] {
     expect verdict(factory, machine)?.cause == :deadlock(machine)
   }

@@ -167,7 +167,7 @@ pub fn check_chain(player: Player, machine: StationId, stall: Stall) {
       }
       :downstream(id) => {
         expect player.belts[id].start == at
-        expect stall.cause == :draining(id)
+        expect (stall.cause is :draining(last) | :filtered_out(last, _) and last == id)
           or player.factory.items_on(id).size == player.belts[id].length
         (at, last_belt) = (player.belts[id].end, id)
       }
@@ -190,7 +190,20 @@ pub fn check_chain(player: Player, machine: StationId, stall: Stall) {
     :full_circle(id) => expect stall.chain.has(:downstream(id)) and player.belts[id].start == at
     :filtered_out(id, item) => {
       expect last_belt == id and not player.belts[id].allows(item)
-      expect at is some(start) and (gives(player, start, item) or has_supply(player, start, item))
+      start = player.belts[id].start else panic("nothing is kept out of a loose belt")
+      expect gives(player, start, item) or has_supply(player, start, item)
+
+      // An exit is only blamed if it takes nothing that's made at its station or is waiting there.
+      if stall.chain.last() == Holdup.downstream(id) {
+        waiting = player.belts
+          .filter((_, track) => track.end == start and player.stations[start] is :junction)
+          .keys()
+          .flat_map(input => load_of(player.factory, input))
+        expect not kinds.any(
+          kind => player.belts[id].allows(kind)
+            and (gives(player, start, kind) or waiting.has(kind))
+        )
+      }
     }
     :no_belt_allows(id, item) => {
       stuck = if stall.chain.last() == Holdup.blocked(id) {
