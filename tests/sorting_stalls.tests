@@ -70,6 +70,32 @@ test "a filter isn't blamed if the item has another belt from the same stopped m
   expect verdict(factory, plant)?.cause == :filtered_out(outside, sand)
 }
 
+test "a machine's own cut belt is named ahead of the filter on its other belt" {
+  var factory = Factory.new()
+  refinery = factory.add_machine(recipe([], [(gas, 1), (oil, 1)], 4))
+  plant = factory.add_machine(recipe([(gas, 1), (oil, 1)], [], 4))
+  belts = Map.of(
+    each([gas, oil], [oil, gas]),
+    item => (item, lay(edit factory, refinery, plant, :only([item]))),
+  )
+  factory.advance(1000)
+  factory.reconnect(belts[gas], none, plant)
+  factory.advance(1000)
+  expect verdict(factory, plant)
+    == lasting([:short(plant, gas), :upstream(belts[gas])], :loose_start(belts[gas]))
+  expect factory.why_idle(plant)?.idle_ticks == 986
+}
+
+test "a loose belt that's further away doesn't hide a wrong filter" {
+  var factory = Factory.new()
+  (mine, joint) = (factory.add_source(ore, 4), factory.add_junction())
+  furnace = add_user(edit factory, ore, 4)
+  for start in [some(mine), none] { _ = lay(edit factory, start, joint) }
+  belt = lay(edit factory, joint, furnace, :only([coal]))
+  factory.advance(100)
+  expect verdict(factory, furnace)?.cause == :filtered_out(belt, ore)
+}
+
 test "a wait isn't lasting just because an overflow belt gets nothing" {
   var factory = Factory.new()
   (mine, furnace) = (factory.add_source(ore, 2), add_user(edit factory, ore, 2))
