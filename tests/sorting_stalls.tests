@@ -1,5 +1,6 @@
 // Why a machine is idle, where belts have filters or are for overflow.
 
+import random
 import ../belts { Factory }
 import ../src/items { Stack }
 import ../src/trace { Holdup }
@@ -84,6 +85,36 @@ test "a machine's own cut belt is named ahead of the filter on its other belt" {
   expect verdict(factory, plant)
     == lasting([:short(plant, gas), :upstream(belts[gas])], :loose_start(belts[gas]))
   expect factory.why_idle(plant)?.idle_ticks == 986
+}
+
+// The kinds go straight from the refinery or by some junctions, and then by a belt for each.
+test "a working plant with a belt cut is sent to that belt, if it lacks what came by it" (
+  seed: u64,
+) {
+  var rng = random.new(seed), factory = Factory.new()
+  var amounts = [gas, oil, sand][..2 + rng.below(2)].map(item => (item, u32(1 + rng.below(2))))
+  var last = factory.add_machine(recipe([], amounts, 12))
+  for _ in 0..rng.below(3) {
+    junction = factory.add_junction()
+    _ = lay(edit factory, replace(edit last, junction), junction)
+  }
+
+  rng.shuffle(edit amounts)
+  plant = factory.add_machine(recipe(amounts, [], 4))
+  rng.shuffle(edit amounts)
+  belts = amounts.map(((item, _)) => lay(edit factory, last, plant, :only([item])))
+  factory.advance(u32(100 + rng.below(12)))
+  expect factory.totals(gas).used > 0
+
+  at = rng.below(belts.size)
+  factory.reconnect(belts[at], none, plant)
+  factory.advance(300)
+  (item, count) = amounts[at]
+  stall = verdict(factory, plant) else panic("it has stopped")
+  is_short =
+    not factory.machine_state(plant).stock.any(stack => stack.item == item and stack.count >= count)
+  expect stall.is_lasting and stall.cause is not :filtered_out(_, _)
+  expect stall.cause == :loose_start(belts[at]) or not is_short
 }
 
 test "a loose belt that's further away doesn't hide a wrong filter" {
