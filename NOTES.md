@@ -46,6 +46,7 @@
 - A new length doesn't reset how long a belt has stood. If a lengthened belt isn't full when the next tick begins, its junction stops keeping a free place for it, though it stays where it was in the queue.
 - Where several faults each stop a machine for good, `why_idle` names one. Only rule 17 and the lines below fix which.
 - Before a deadlock is named, every stopped machine that's being waited for is looked at, for all that it lacks or can't unload. The loop's own come first, and then those between it and the machine that was asked. A loose belt that's clogged wouldn't let the item in, so it doesn't count.
+- A belt that ends at a machine in the chain, has a loose start and allows an item which that machine lacks is named ahead of any filter that keeps that same item out or holds it up. No other loose belt hides a wrong filter that's in the same item's way.
 - A filter is only blamed if something behind it has the item or makes it, and no open way leads there. That may be a machine which is itself stopped, though a deadlock may be named instead if that machine has an open way to another that's waiting in it. Of several filters in a row, the one that the item would come to first is named.
 - A filter that keeps a stuck item from leaving is only named in place of a deadlock, and only if its belt allows no kind that comes to its station. The belt has to have room, and lead out of the deadlock to a sink, a junction or a machine that uses the item.
 - A jam is only blamed if the needed item could come behind it. Otherwise the chain goes on upstream.

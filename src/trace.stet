@@ -78,8 +78,9 @@ fn follow_hope(edit survey: Survey, hopeful: Hopes, machine: StationId) -> Trail
 }
 
 fn explain_stop(edit survey: Survey, hopeful: Hopes, machine: StationId) -> Trail {
-  trail = follow_fault(edit survey, hopeful, machine)
-  look_past_deadlock(edit survey, hopeful, trail) else trail
+  var trail = follow_fault(edit survey, hopeful, machine)
+  if look_past_deadlock(edit survey, hopeful, trail) is some(better) { trail = better }
+  look_past_filter(edit survey, hopeful, trail) else trail
 }
 
 // Goes from one stopped machine or jam to the next, each time by a need that will never be met.
@@ -176,6 +177,27 @@ fn leads_out(layout: Layout, belt: BeltId, item: Item, stopped: Set<Question>) -
     :machine(machine) => not stopped.has(:works(end)) and machine.bins.any(bin => bin.item == item)
     :source(_) => panic("no belt ends at a source")
   }
+}
+
+// A filter may be meant to refuse the item, if a machine that lacks it has a loose belt for it.
+fn look_past_filter(edit survey: Survey, hopeful: Hopes, trail: Trail) -> Trail? {
+  if trail.cause is not :filtered_out(_, item) | :no_belt_allows(_, item) { return none }
+  layout = survey.layout
+  for at, question in reverse trail.questions {
+    :works(machine) = question else continue
+    if not faults(edit survey, hopeful, question).has(:gets(machine, item)) { continue }
+    cut = layout.station(machine).inputs
+        .first_where(id => layout.belt(id).start is none and layout.belt(id).allows(item))
+      else continue
+    rest = Trail {
+      questions: [:gets(machine, item), :delivers(cut, item)],
+      cause: :loose_start(cut),
+    }
+
+    return rest.after(trail.questions[..at + 1])
+  }
+
+  none
 }
 
 fn faults(edit survey: Survey, hopeful: Hopes, question: Question) -> List<Question> {
