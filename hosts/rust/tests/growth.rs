@@ -91,6 +91,25 @@ fn a_trace_of_machines_that_take_from_one_bus_and_unload_onto_it() -> Outcome {
     Ok(())
 }
 
+#[test]
+fn a_trace_of_a_line_of_machines_that_share_a_junction() -> Outcome {
+    let mut factory = Factory::new()?;
+    let hub = factory.add_junction()?;
+    let work = Recipe { ticks: 4, ..recipe(&[ORE], &[ORE]) };
+    let machines =
+        (0..20_000).map(|_| factory.add_machine(&work)).collect::<Result<Vec<_>, _>>()?;
+    let line = machines.windows(2).map(|pair| (pair[0], pair[1]));
+    let spurs = machines.iter().step_by(2).flat_map(|&machine| [(hub, machine), (machine, hub)]);
+    for (start, end) in line.chain(spurs) {
+        factory.add_belt(Some(start), Some(end), 5, 2)?;
+    }
+
+    expect_quick_trace("a trace", &mut factory, machines[19_999])?;
+    let stall = factory.why_idle(machines[19_999])?.ok_or("it's idle")?;
+    assert!(stall.is_lasting && matches!(stall.cause, Cause::Deadlock(_)));
+    Ok(())
+}
+
 fn expect_quick_ticks(what: &str, factory: &mut Factory) -> Outcome {
     expect_cost(what, 3, factory, |factory| Ok(factory.advance(2)?))
 }
