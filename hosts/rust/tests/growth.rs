@@ -269,6 +269,61 @@ fn a_trace_of_any_row_of_cells() -> Outcome {
     Ok(())
 }
 
+/// Builds a line of machines that each wait for the one before, and may close it into a ring. Every
+/// few machines repeat the same belts, to and from two hubs and the taps of a long bus. Also returns
+/// the last machines.
+fn line_with_hubs(seed: u64) -> Outcome<(Factory, Vec<StationId>)> {
+    let mut dice = Dice(seed);
+    let mut factory = Factory::new()?;
+    let hubs = [factory.add_junction()?, factory.add_junction()?];
+    let (period, sorts) = (2 + dice.below(3), dice.below(2) == 0);
+    let plan: Vec<_> = (0..2 + dice.below(7))
+        .map(|_| (dice.below(period), dice.below(3), dice.below(2) == 0, dice.settings().0))
+        .collect();
+
+    // A bus that begins at a source of something else has no dead end to stop a search.
+    let mut bus = if dice.below(2) == 0 { factory.add_source(Item(9), 1)? } else { hubs[0] };
+    let mut machines = vec![];
+    for number in 0..2400 {
+        let (machine, tap) =
+            (factory.add_machine(&recipe(&[ORE], &[ORE]))?, factory.add_junction()?);
+        join(&mut factory, bus, tap)?;
+        if let Some(&last) = machines.last() {
+            join(&mut factory, last, machine)?;
+        }
+        for (_, shared, is_input, filter) in plan.iter().filter(|belt| belt.0 == number % period) {
+            let other = [hubs[0], hubs[1], tap][*shared];
+            let (start, end) = if *is_input { (other, machine) } else { (machine, other) };
+            let belt = factory.add_belt(Some(start), Some(end), 1, 1)?;
+            if sorts {
+                factory.set_filter(belt, filter)?;
+            }
+        }
+        machines.push(machine);
+        bus = tap;
+    }
+
+    if dice.below(2) == 0 {
+        join(&mut factory, bus, hubs[1])?;
+    }
+    if dice.below(2) == 0 {
+        join(&mut factory, machines[machines.len() - 1], machines[0])?;
+    }
+    Ok((factory, machines.split_off(machines.len() - 2)))
+}
+
+#[test]
+fn a_trace_of_any_line_of_machines_with_hubs() -> Outcome {
+    for seed in 0..300 {
+        let (mut factory, machines) = line_with_hubs(seed)?;
+        for machine in machines {
+            expect_quick_trace(&format!("a trace with seed {seed}"), &mut factory, machine)?;
+        }
+    }
+
+    Ok(())
+}
+
 /// Builds a row of cells that are mostly junctions, lets it fill with two kinds, and then gives each
 /// cell's belts the same settings. Also returns the machines at the row's ends.
 fn sorting_row(seed: u64) -> Outcome<(Factory, [StationId; 2])> {
