@@ -85,21 +85,29 @@ fn explain_stop(edit survey: Survey, hopeful: Hopes, machine: StationId) -> Trai
 
 // Goes from one stopped machine or jam to the next, each time by a need that will never be met.
 //
-// Many of them may share a bus, so a search leaves out what earlier ones have covered. It only goes
-// over that again if there's no new lead.
+// Many of them may share a bus, so a search leaves out what earlier ones have covered. The first
+// time that there's no new lead, it starts afresh. After that it takes any machine that it hasn't
+// passed, and only starts afresh when there's none left to take, which ends the trail.
 fn follow_fault(edit survey: Survey, hopeful: Hopes, first: StationId) -> Trail {
   var last = Question.works(first), questions: List<Question> = [last]
-  var passed = Set<StationId>(), seen = Set<Question>(), barren = Set<Question>()
+  var passed = Set<Question>(), seen = Set<Question>(), barren = Set<Question>()
+  var has_restarted = false, dived = Set<Question>()
   loop {
-    if last is :works(machine) and not passed.add(machine) {
+    is_new = passed.add(last)
+    if last is :works(machine) and not is_new {
       return Trail { questions, cause: :deadlock(machine) }
     }
 
     need = faults(edit survey, hopeful, last).first() else panic("it has a need with no hope")
     var visits = search(need, edit seen, question => faults(edit survey, hopeful, question))
     var found = find_new_lead(edit survey, hopeful, visits, passed, edit barren)
+    if found is none and has_restarted and is_new {
+      visits = dive(edit survey, hopeful, need, passed, edit dived)
+      found = visits.find_where(visit => is_lead(hopeful, visit.question, passed))
+    }
+
     if found is none {
-      seen = Set()
+      (seen, has_restarted) = (Set(), true)
       visits = search(need, edit seen, question => faults(edit survey, hopeful, question))
       if find_filter(edit survey, visits, seen) is some(rest) { return rest.after(questions) }
       found = find_last_resort(edit survey, hopeful, visits, passed)
@@ -244,6 +252,34 @@ fn search(
   })
 }
 
+// Searches depth first for a machine or a jam that hasn't been passed, and stops there. So all that
+// it adds to `seen` is either fully searched or on the way to that one, and needn't be searched
+// again.
+fn dive(
+  edit survey: Survey,
+  hopeful: Hopes,
+  first: Question,
+  passed: Set<Question>,
+  edit seen: Set<Question>,
+) -> List<Visit> {
+  var visits = List<Visit>(), waiting: List<Visit> = [Visit { question: first, from: 0 }]
+  while waiting.pop() is some(visit) {
+    if not seen.add(visit.question) { continue }
+    visits.push(visit)
+    if is_lead(hopeful, visit.question, passed) { break }
+    if visit.question is :works(_) | :clears(_, _) { continue }
+    for question in reverse faults(edit survey, hopeful, visit.question) {
+      waiting.push(Visit { question, from: visits.size - 1 })
+    }
+  }
+
+  visits
+}
+
+fn is_lead(hopeful: Hopes, question: Question, passed: Set<Question>) -> Bool {
+  (question is :works(_) or is_jam(hopeful, question)) and not passed.has(question)
+}
+
 fn route_to(visits: [Visit], last: Int) -> List<Question> {
   var route: List<Question> = [visits[last].question], at = last
   while at > 0 {
@@ -262,12 +298,12 @@ fn find_new_lead(
   edit survey: Survey,
   hopeful: Hopes,
   visits: [Visit],
-  passed: Set<StationId>,
+  passed: Set<Question>,
   edit barren: Set<Question>,
 ) -> Int? {
   visits.find_where(visit => {
     is_jam(hopeful, visit.question) or is_clogged_supply(edit survey, visit.question, edit barren)
-  }) else visits.find_where(visit => visit.question is :works(machine) and not passed.has(machine))
+  }) else visits.find_where(visit => is_lead(hopeful, visit.question, passed))
 }
 
 // Failing a dead end or a deadlock, this picks the farthest machine. On a bus that's the one at its
@@ -276,10 +312,10 @@ fn find_last_resort(
   edit survey: Survey,
   hopeful: Hopes,
   visits: [Visit],
-  passed: Set<StationId>,
+  passed: Set<Question>,
 ) -> Int? {
   visits.find_where(visit => is_dead_end(edit survey, visit.question))
-    else visits.find_where(visit => visit.question is :works(machine) and passed.has(machine))
+    else visits.find_where(visit => passed.has(visit.question))
     else visits.find_last_where(visit => visit.question is :works(_))
     else visits.find_where(visit => is_jam(hopeful, visit.question))
 }
