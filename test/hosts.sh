@@ -13,6 +13,6 @@ cargo_test --no-run
 cargo_test --test scale &
 scale=$!
 status=0
-cargo_test --test calls --test demo --test growth || status=$?
+cargo_test --test calls --test demo --test freezes --test growth || status=$?
 wait $scale
 exit $status
