@@ -1,7 +1,7 @@
 //! Checks that no factory of a few hundred belts takes a tenth of a second for a tick or a trace.
 
 use std::time::{Duration, Instant};
-use stet_belts::{BeltId, Factory, Filter, Item, StationId};
+use stet_belts::{Amount, BeltId, Factory, Filter, Item, Recipe, StationId};
 
 type Outcome<T = ()> = Result<T, Box<dyn std::error::Error>>;
 
@@ -133,5 +133,114 @@ fn a_ring_of_pairs_that_is_given_filters_once_it_has_filled() -> Outcome {
         twin = Factory::load(&twin.save()?)?;
     }
     assert!(twin.save()? == factory.save()?);
+    Ok(())
+}
+
+struct Dice(u64);
+
+impl Dice {
+    fn below(&mut self, limit: usize) -> usize {
+        self.0 = self.0.wrapping_mul(6364136223846793005).wrapping_add(1442695040888963407);
+        (self.0 >> 33) as usize % limit
+    }
+
+    /// Returns a belt from one of so many junctions to one that's a little way on, with its filter.
+    fn belt(&mut self, junctions: usize) -> (usize, usize, Option<Item>) {
+        let start = self.below(junctions);
+        (start, start + self.below(4), [None, Some(ORE), Some(COAL)][self.below(3)])
+    }
+}
+
+/// Repeats a random blueprint round a ring, with a few extra belts, and may let it fill before it has
+/// filters. Also returns a machine that's waiting for what the ring carries.
+fn ring_of_blueprints(seed: u64) -> Outcome<(Factory, StationId)> {
+    let mut dice = Dice(seed);
+    let mut factory = Factory::new()?;
+    let ring = add_junctions(&mut factory, 60)?;
+    let width = 1 + dice.below(3);
+    let blueprint: Vec<_> = (0..width * (3 + dice.below(3))).map(|_| dice.belt(width)).collect();
+    let mut plan: Vec<_> = (0..dice.below(4)).map(|_| dice.belt(60)).collect();
+    for at in (0..60).step_by(width) {
+        plan.extend(blueprint.iter().map(|&(start, end, only)| (at + start, at + end, only)));
+    }
+
+    let mut belts = vec![];
+    for (start, end, only) in plan {
+        belts.push((factory.add_belt(Some(ring[start]), Some(ring[end % 60]), 1, 1)?, only));
+    }
+
+    feed(&mut factory, &ring, 1)?;
+    factory.advance(dice.below(2) as u32 * 40)?;
+    allow_only(&mut factory, &belts)?;
+    let stove = add_stove(&mut factory, ring[0])?;
+    Ok((factory, stove))
+}
+
+/// Builds a ring of full lanes, each for its own kind, which share all their junctions. Where the ring
+/// closes, each lane holds the next one's kind, so a way round has to go by all of them.
+fn twisted_ring(seed: u64, size: usize) -> Outcome<(Factory, StationId)> {
+    let mut dice = Dice(seed);
+    let mut factory = Factory::new()?;
+    let (ring, lanes) = (add_junctions(&mut factory, size)?, 2 + dice.below(2) as u32);
+    let mut belts = vec![];
+    for (start, lane) in (0..size).flat_map(|at| (0..lanes).map(move |lane| (at, lane))) {
+        for extra in 0..1 + dice.below(3) {
+            let end = start + 1 + extra * dice.below(2);
+            let load = Item(if end < size { lane } else { (lane + 1) % lanes });
+            let mine = factory.add_source(load, 1)?;
+            let belt = factory.add_belt(Some(mine), None, 1 + dice.below(8) as u32, 1)?;
+            belts.push((belt, ring[start], ring[end % size], Item(lane)));
+        }
+    }
+
+    factory.advance(dice.below(3) as u32 + 9)?;
+    for (belt, start, end, item) in belts {
+        factory.reconnect(belt, Some(start), Some(end))?;
+        factory.set_filter(belt, &Filter::Only(vec![item]))?;
+    }
+
+    let stove = add_stove(&mut factory, ring[0])?;
+    Ok((factory, stove))
+}
+
+/// Builds a machine that wants far more coal than a junction will ever bring it.
+fn add_stove(factory: &mut Factory, junction: StationId) -> Outcome<StationId> {
+    let ingredients = vec![Amount { item: COAL, count: 1000 }];
+    let stove = factory.add_machine(&Recipe { ingredients, products: vec![], ticks: 1 })?;
+    let belt = factory.add_belt(Some(junction), Some(stove), 1, 8)?;
+    factory.set_filter(belt, &Filter::Only(vec![COAL]))?;
+    Ok(stove)
+}
+
+fn expect_quick_trace(factory: &mut Factory, machine: StationId) -> Outcome {
+    expect_quick("a trace", factory, |factory| Ok(factory.why_idle(machine).map(drop)?))
+}
+
+fn expect_quick_play(what: &str, (mut factory, machine): (Factory, StationId)) -> Outcome {
+    for _ in 0..3 {
+        expect_quick_trace(&mut factory, machine)
+            .and_then(|()| expect_quick_ticks(&mut factory, 10))
+            .map_err(|error| format!("{what}: {error}"))?;
+    }
+
+    Ok(())
+}
+
+#[test]
+fn any_ring_of_blueprints() -> Outcome {
+    (0..200)
+        .try_for_each(|seed| expect_quick_play(&format!("seed {seed}"), ring_of_blueprints(seed)?))
+}
+
+/// The sizes grow slowly, so that a cost which multiplies is caught before it takes hours.
+#[test]
+fn any_twisted_ring() -> Outcome {
+    for size in 2..80 {
+        for seed in 0..3 {
+            let ring = twisted_ring(seed * 100 + size as u64, size)?;
+            expect_quick_play(&format!("{size} junctions and seed {seed}"), ring)?;
+        }
+    }
+
     Ok(())
 }
