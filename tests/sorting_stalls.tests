@@ -258,6 +258,33 @@ test "a loop that a filter stops is traced to the junction where its item is ref
   expect verdict(factory, furnace)?.cause == :no_belt_allows(junctions[2], coal)
 }
 
+test "machines that feed a tangle of loops work again, or are stopped for good" {
+  set_time_limit(120s)
+  var factory = Factory.new()
+  [a, b, c] = List.filled_by(3, _ => factory.add_junction()) else panic("there are three")
+  machines = [ore, coal].map(item => factory.add_machine(recipe([], [(item, 1)], 3)))
+  ends = [
+    (a, b),
+    (b, c),
+    (c, a),
+    (b, a),
+    (c, b),
+    (machines[0], b),
+    (machines[1], c),
+    (a, factory.add_sink()),
+  ]
+  length: u32 = each(5, 1, 8)
+  belts = ends.map(((start, end)) => factory.add_belt(start, end, length, 2))
+  factory.set_filter(belts[1], :only([ore]))
+  factory.set_filter(belts[7], :only([coal]))
+  factory.advance(100_000)
+  for machine in machines {
+    if factory.why_idle(machine) is some(stall) {
+      expect stall.is_lasting or stall.idle_ticks < 1000
+    }
+  }
+}
+
 test "ore never gets from one full loop to another that meets it at just one junction" {
   var CoalLoop { factory, junctions, furnace, .. } = CoalLoop()
   (shared, far) = (junctions[each(0, 1)], factory.add_junction())
