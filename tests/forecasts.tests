@@ -1,8 +1,10 @@
 // Compares what's said about idle machines in random factories with what then happens.
 
+import ../src/circles { round_trips }
 import ../src/items { Item }
 import ../src/layout { BeltId, StationId }
 import ../src/line { Rider }
+import ../src/saving { Saved }
 import ../src/trace { Holdup, Stall }
 import ./helpers { count_at, load_of, positions }
 import ./player { Player, kinds }
@@ -20,7 +22,13 @@ fn played_on(take player: Player) -> Player {
 }
 
 test "a machine that's said to be stopped for good never works again" (seed: u64) {
-  var player = played(seed), stopped = Set<StationId>()
+  watch_stops(played(seed))
+}
+
+test "nor does one that feeds a tangle" (seed: u64) { watch_stops(Player.with_tangle(seed)) }
+
+fn watch_stops(take player: Player) {
+  var stopped = Set<StationId>()
   for _ in 0..150 {
     for machine in player.machines() {
       stall = player.factory.why_idle(machine)
@@ -61,6 +69,33 @@ test "so does a wait among filters, if no station has a choice of belts for an i
       waited += 1
     }
   }
+}
+
+test "every belt of a tangle that a trace counts on to go round does move" (seed: u64) {
+  for number in 0..10 {
+    var player = Player.with_tangle(seed +% u64(number) *% 7919)
+    player.factory.advance(50)
+    var standing = counted_on(player), waited = 0
+    while not standing.is_empty() {
+      expect waited < 1000
+      player.factory.advance(1)
+      waited += 1
+      still = counted_on(player)
+      standing.retain(id => still.has(id) and not positions(player.factory, id).has(0))
+    }
+  }
+}
+
+// Returns the belts that a trace supposes can go round as they are now.
+fn counted_on(player: Player) -> List<BeltId> {
+  Saved { layout, .. } = saving.decode(player.factory.save()) else panic("it was just saved")
+  full = player.belts.filter((id, track) => {
+    [track.start, track.end].all(
+      end => end is some(station) and player.stations[station] is :junction
+    ) and layout.belt(id).line.is_full()
+  })
+
+  round_trips(layout, full.keys(), id => [layout.belt(id).first_item()]).flat_map(trip => trip)
 }
 
 test "while items leave a loop, every belt that joins it gets some on" (seed: u64) {

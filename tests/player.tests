@@ -148,6 +148,35 @@ pub fn Player.with_mixed_loop(seed: u64) -> Player {
   player
 }
 
+// Builds a mesh of a few junctions, lets it fill with every kind, and then gives most of its belts a
+// filter. Each of its exits takes one kind.
+pub fn Player.with_tangle(seed: u64) -> Player {
+  var player = Player { factory: Factory.new(), rng: random.new(seed), sorts: true }
+  junctions = List.filled_by(1 + player.up_to(3), _ => player.add_station(:junction))
+  for at in 0..junctions.size + 2 + player.rng.below(4) {
+    next = if at < junctions.size { at + 1 } else { player.rng.below(junctions.size) }
+    player.lay_belt(junctions[at % junctions.size], junctions[next % junctions.size], 1)
+  }
+
+  mesh = player.belts.keys()
+  for item in kinds {
+    maker = player.add_station(:machine(Recipe { ingredients: [], products: [Amount { item, count: 1 }], ticks: 1 }))
+    player.lay_belt(maker, player.rng.choice(junctions), 1)
+  }
+
+  player.factory.advance(40)
+  for id in mesh {
+    if player.rng.below(4) > 0 { player.set(id, :all_but([player.any_kind()]), false) }
+  }
+
+  for _ in 0..player.rng.below(2) {
+    player.lay_belt(player.rng.choice(junctions), player.add_station(:sink), 1)
+    player.set(player.belts.keys()[player.belts.size - 1], :only([player.any_kind()]), false)
+  }
+
+  player
+}
+
 // Builds a loop of machines that each use what the one before makes, with other belts anywhere.
 // Some of the belts that join the loop or leave it have a loose end.
 pub fn Player.with_machine_loop(seed: u64) -> Player {
