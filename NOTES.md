@@ -13,15 +13,16 @@
 6. When I'm told that a machine is stopped for good, it is, and the chain leads from it to the reason. Once nothing in a factory can move or work again, I'm told that of every machine.
 7. A game that I save and load goes on exactly as it would have.
 8. While items keep leaving a loop, no backed-up belt that joins it waits for ever, so long as the loop's belts allow all those items.
-9. A blocked machine whose wait is called not lasting either works again, or is in time called stopped for good, unless it's waiting on items that could come or go, but that overflow or turns keep sending another way.
+9. A blocked machine whose wait is called not lasting either works again, or is in time called stopped for good, unless it's waiting on items that could come or go, but that overflow, turns or a tangle's shortest ways round keep sending another way.
 10. The idle time that I'm told is exactly the number of ticks since the machine last worked, was built or was given a recipe.
 11. No item ever enters a belt whose filter refuses it.
 12. Unless a full circle is going round, an overflow belt gets an item only when every ordinary belt that could have had it is full.
 13. A wait isn't lasting just because overflow or turns keep sending the items another way.
-14. A full figure of eight that could only move by crossing one junction twice at once stands still.
+14. A full figure of eight that could only move by crossing one junction twice at once stands still, unless it's in a tangle, where it may go round. README.md says what a tangle is.
 15. A belt with a new length carries items just as one that was laid at that length does.
 16. Changing a belt's length moves nothing on any other belt, and resets no place in a queue and no idle time.
 17. I'm sent to a deadlock only when no loose belt or filter explains the stop.
+18. Nothing that I can build from a few hundred belts freezes the game.
 
 ## Other rules
 - A filter is read back with each kind once, in the order that they were first listed.
@@ -30,14 +31,14 @@
 - Turns for free places are strict, so shares halve at each junction where one belt joins, on a loop as on a straight line. A furnace that's far back may make nothing for hours, though its wait isn't lasting.
 - For the same reason, a slow full circle may hold up a fast line that crosses it. If the circle has one pace, a line that joins and leaves at one of its junctions gets one item for each of the circle's.
 - Where a fast belt feeds a slow one, an item can run into the back of the one that has just crossed the junction.
-- A junction passes at most one item a tick, however many belts it has. So it limits them only if they bring more than that between them.
+- A junction passes at most one item a tick, however many belts it has, unless a figure of eight goes round. So it limits them only if they bring more than that between them.
 - A junction's item goes to the output that was served longest ago, among those that it can take, unless a full circle is making the room by its own movement. Sources' and machines' belts take turns in the same way, and a newly connected belt goes last.
 - A belt that's full no longer counts as full in the tick that its first item leaves. On a full circle, which has no first junction, an item may still overflow in that tick.
-- A circle crosses each of its junctions once. While one of its belts refuses the item that would come to it, it doesn't count as a full circle in any of these rules. A figure of eight that shares belts with a circle may count toward its paces and turns for a time, though it never moves.
+- A circle crosses each of its junctions once, but a tangle's figure of eight counts as a circle too. While one of its belts refuses the item that would come to it, it doesn't count as a full circle in any of these rules. No rule orders the turns of belts that crossed one junction in the same tick.
 - A full circle that nothing leaves moves at the speed of its slowest belt. Unless it's overdue, it only goes round in a tick when none of its junctions passes an item into free room.
 - A full circle is overdue once one of its belts has stood for 30 times its slowest pace, even if it wasn't full all that time. Its junctions then pass nothing until its belts have closed up, which takes at most that pace, and it goes round by one item, even if its exits have room. A belt stands in a tick if none of its items changes position.
 - Full circles that share junctions are overdue together, by the slowest pace of them all. All their junctions wait for all their belts, and the circles whose turn it is go round. A belt that was left standing then counts its 30 paces afresh, unless its circle comes to share no junction.
-- Full circles that share a junction take turns there to go round, apart from their turns for free places. So two may be served A, A, B, B. Where a filter refuses an item between the belts whose turn it is, the circle of the belt that has stood longest goes instead. A loop through a machine isn't a circle, and can deadlock.
+- Full circles that share a junction take turns there to go round, apart from their turns for free places. So two may be served A, A, B, B. Where a filter refuses an item between the belts whose turn it is, the shortest circle of the belt that has stood longest goes instead. A loop through a machine isn't a circle, and can deadlock.
 - A source that has no room supplies in the first tick that it has some, and counts its next interval from then. It doesn't make up for the lost time.
 - A machine stocks up to two batches of each ingredient, including the batch that it's working on. It takes only the first item of a belt, so an item that it can't take holds up those behind.
 - A machine starts no batch while more items are waiting to leave than one batch makes, whatever their kinds. Within a batch, the recipe's first product counts as the oldest.

@@ -93,7 +93,8 @@ export fn Factory.add_source(edit self, item: Item, interval: Ticks) -> StationI
 export fn Factory.add_sink(edit self) -> StationId { @layout.add_station(:sink) }
 
 // Builds a junction, which joins, merges or splits any number of belts. It holds nothing, and
-// passes at most one item in a tick. Its inputs take turns, and so do its outputs.
+// passes at most one item in a tick, unless a figure of eight goes round in a tangle of full loops.
+// Its inputs take turns, and so do its outputs.
 export fn Factory.add_junction(edit self) -> StationId { @layout.add_station(:junction) }
 
 // Builds a machine. It takes ingredients from the belts that end at it, and puts its products on

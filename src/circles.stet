@@ -1,7 +1,8 @@
 // Finds the full circles that can go round, where filters refuse some of the items on them.
 //
 // A filter can stop one circle and let another through the same junctions, so these searches go
-// from belt to belt. The belts that they're given are all full, and run between junctions.
+// from belt to belt. The belts that they're given are all full, and run between junctions. Where
+// loops meet at more than one junction, a figure of eight counts as a circle.
 
 import graph { Graph, Network, UnionFind }
 import ./items { Item }
@@ -83,47 +84,20 @@ fn knot_of(layout: Layout, members: [Circuit]) -> Knot {
 }
 
 // Leaves out the belts that no item could come round to.
-pub fn circuits(layout: Layout, belts: [BeltId]) -> List<Circuit> {
-  var found = List<Circuit>()
-  var unsearched = round_trips(layout, belts, id => first_kinds(layout, id))
-  while unsearched.pop() is some(trip) {
-    longest = trip.max_by(id => layout.belt(id).stood_ticks) else panic("a trip has a belt")
-    others = trip.filter(id => id != longest)
-    if circle_through(layout, longest, others) is some(circle) {
-      found.push(Circuit { belts: trip, circle })
-    } else {
-      unsearched.append(round_trips(layout, others, id => first_kinds(layout, id)))
-    }
-  }
-
-  found
+fn circuits(layout: Layout, belts: [BeltId]) -> List<Circuit> {
+  round_trips(layout, belts, id => first_kinds(layout, id))
+    .reversed()
+    .map(trip => Circuit { belts: trip, circle: shortest_circle(layout, trip) })
 }
 
-// A junction passes one item in a tick, so a figure of eight isn't a circle. If the shortest way
-// round comes to a junction by two belts, this tries again without each of them.
-fn circle_through(layout: Layout, first: BeltId, others: [BeltId]) -> List<BeltId>? {
-  var tries: List<List<BeltId>> = [[first] + others]
-  while tries.pop() is some(belts) {
-    path = links(layout, belts, id => first_kinds(layout, id)).shortest_path(0, node => node == 0)
-      else continue
-    circle = path[..path.size - 1].filter_map(node => belts.get(node))
-    clash = same_end(layout, circle) else return circle
-    for left_out in clash {
-      if left_out != first { tries.push(belts.filter(id => id != left_out)) }
-    }
-  }
-
-  none
-}
-
-fn same_end(layout: Layout, belts: [BeltId]) -> [BeltId; 2]? {
-  var first_at = Map<StationId?, BeltId>()
-  for id in belts {
-    other = first_at.get_or_insert(layout.belt(id).end, id)
-    if other != id { return [other, id] }
-  }
-
-  none
+// This may be a figure of eight. No quick search can tell whether there's also a way round that
+// crosses each junction just once.
+fn shortest_circle(layout: Layout, trip: [BeltId]) -> List<BeltId> {
+  longest = trip.max_by(id => layout.belt(id).stood_ticks) else panic("a trip has a belt")
+  belts = [longest] + trip.filter(id => id != longest)
+  path = links(layout, belts, id => first_kinds(layout, id)).shortest_path(0, node => node == 0)
+    else panic("each belt of a trip leads back to itself")
+  path[..path.size - 1].filter_map(node => belts.get(node))
 }
 
 fn first_kinds(layout: Layout, id: BeltId) -> List<Item> { [layout.belt(id).first_item()] }
@@ -147,7 +121,7 @@ pub fn round_trips(
   trips
 }
 
-// Parts loops that meet at just one junction, since a circle can't go through both. These are the
+// Parts loops that meet at just one junction, since no circle goes through both. These are the
 // biconnected components. Each has a gate, which is on every way to its other junctions.
 fn split_at_crossings(layout: Layout, take belts: List<BeltId>) -> List<List<BeltId>> {
   junctions = Set.of(belts.map(id => layout.belt(id).end))

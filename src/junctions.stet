@@ -32,8 +32,8 @@ part proofs/junctions
 // How many times its slowest pace a circle lets one of its belts stand.
 const paces_to_stand = 30
 
-// A junction on a circle, with the place in its circle queue of the belt that it's to take from.
-type Crossing { junction: Int, place: Int }
+// A junction on a circle, with the belt that it's to take from.
+type Crossing { junction: Int, belt: BeltId }
 
 pub fn run(edit layout: Layout) {
   // The graph library doesn't claim that each station is in just one group, so that's supposed.
@@ -276,13 +276,77 @@ fn turn_knot(edit layout: Layout, knot: Knot, group_of: [u32], group: u32, edit 
   claim layout.is_built_like(old layout) and keeps_times(old layout, layout)
   claim every kind: Item { layout.held(kind) == old layout.held(kind) }
 
-  for belts in knot.first_circles + [knot.belts] {
+  for belts in knot.first_circles {
     spec before = layout
     spec was_done = is_done
-    junctions = ends_of(layout, belts, group_of, group)
-    turn_group(edit layout, junctions, group_of, Set.of(belts), edit is_done)
+    turn_if_ready(edit layout, belts, group_of, group, edit is_done)
     proof turns.fair_steps_add_up(old layout, before, layout, old is_done, was_done, is_done)
   }
+
+  spec turned = layout
+  spec turned_done = is_done
+  junctions = ends_of(layout, knot.belts, group_of, group)
+  turn_group(edit layout, junctions, group_of, Set.of(knot.belts), edit is_done)
+  proof turns.fair_steps_add_up(old layout, turned, layout, old is_done, turned_done, is_done)
+}
+
+// Moves one circle round, which may be a figure of eight. If it can't go yet, its junctions wait.
+fn turn_if_ready(
+  edit layout: Layout,
+  belts: [BeltId],
+  group_of: [u32],
+  group: u32,
+  edit is_done: [Bool],
+) {
+  proved require layout.is_wired() and is_done.size == group_of.size == layout.stations.values.size
+  claim is_fair(old layout, layout, old is_done, is_done)
+  claim marks_only(group_of, group, old is_done, is_done)
+  claim layout.is_built_like(old layout) and keeps_times(old layout, layout)
+  claim every kind: Item { layout.held(kind) == old layout.held(kind) }
+
+  circle = crossings_of(layout, belts, group_of, group)
+  is_ready = circle.all(crossing => {
+    line = layout.belt(crossing.belt).line
+    not is_done[crossing.junction]
+      and line.is_full()
+      and line.is_waiting()
+      and line.is_start_clear()
+  }) and allows_round(layout, circle)
+
+  for crossing in circle { is_done[crossing.junction] = true }
+  if is_ready { turn_circle(edit layout, circle) }
+  proof going_round_is_fair(
+    old layout,
+    layout,
+    old is_done,
+    is_done,
+    if is_ready { circle } else { [] },
+  )
+}
+
+// Lists a circle's crossings, going upstream. This too checks what the search has found.
+fn crossings_of(layout: Layout, belts: [BeltId], group_of: [u32], group: u32) -> List<Crossing> {
+  claim result.size > 0 and is_circle(layout, result)
+  claim every crossing in result { turns.is_in(group_of, group, crossing.junction) }
+
+  circle = belts.reversed().map(belt => {
+    junction =
+      junction_at(layout, layout.belt(belt).end) else panic("a circle's belts end at junctions")
+    Crossing { junction, belt }
+  })
+
+  var listed = Set<BeltId>()
+  for at, crossing in circle {
+    behind = circle[if at + 1 == circle.size { 0 } else { at + 1 }]
+    if not listed.add(crossing.belt)
+        or group_of.get(crossing.junction) != group
+        or junction_at(layout, layout.belt(crossing.belt).start) != behind.junction {
+      panic("a circle goes round within its group, and by each belt once")
+    }
+  }
+
+  if circle.is_empty() { panic("a circle has a belt") }
+  circle
 }
 
 // Nothing is proved of the search for knots, so this checks that what it found is in the group.
@@ -682,7 +746,7 @@ fn find_circle(
 
     invariant visits_once(path)
     invariant turns.is_in(group_of, group, junction) and every crossing in path {
-      turns.is_inside(layout, group_of, group, belt_at(layout, crossing))
+      turns.is_inside(layout, group_of, group, crossing.belt)
         and group_of[crossing.junction] == group
     }
 
@@ -693,7 +757,7 @@ fn find_circle(
     }
 
     invariant every at, crossing in path {
-      start_at(layout, belt_at(layout, crossing))
+      start_at(layout, crossing.belt)
         == if at + 1 == path.size { junction } else { path[at + 1].junction }
     }
 
@@ -707,14 +771,14 @@ fn find_circle(
       }
     }
 
-    (place, upstream) = next_on_circle(layout, junction, group_of, among) else return []
-    path.push(Crossing { junction, place })
+    (belt, upstream) = next_on_circle(layout, junction, group_of, among) else return []
+    path.push(Crossing { junction, belt })
     junction = upstream
   }
 
   start = path.find_where(crossing => crossing.junction == junction) else return []
   path.remove_range(0, start)
-  is_ready = path.all(crossing => layout.belt(input_at(layout, crossing)).line.is_start_clear())
+  is_ready = path.all(crossing => layout.belt(crossing.belt).line.is_start_clear())
   proof circle_is_full(layout, path)
   prove if is_due { is_allowed_round(layout, path) }
   if is_ready and allows_round(layout, path) { path } else { [] }
@@ -725,54 +789,49 @@ fn allows_round(layout: Layout, circle: [Crossing]) -> Bool {
   claim result == is_allowed_round(layout, circle)
 
   every at, crossing in circle {
-    behind = layout.belt(input_at(layout, circle[if at + 1 == circle.size { 0 } else { at + 1 }]))
-    layout.belt(input_at(layout, crossing)).allows(behind.first_item())
+    behind = layout.belt(circle[if at + 1 == circle.size { 0 } else { at + 1 }].belt)
+    layout.belt(crossing.belt).allows(behind.first_item())
   }
 }
 
-fn input_at(layout: Layout, crossing: Crossing) -> BeltId {
-  layout.stations.values[crossing.junction].circle_queue()[crossing.place]
-}
-
-// Returns the place of the first waiting input that's on a full circle, and the junction at its
+// Returns the first waiting input that's on a full circle, and the junction at its
 // start. Other inputs are passed over, since a circle has no room for one more item.
 fn next_on_circle(
   layout: Layout,
   junction: Int,
   group_of: [u32],
   among: Set<BeltId>?,
-) -> (Int, Int)? {
+) -> (BeltId, Int)? {
   spec group = Int(group_of[junction])
   spec queue = layout.stations.values[junction].circle_queue()
 
   proved require layout.is_wired() and 0 <= junction < group_of.size == layout.stations.values.size
-  claim if result is some((place, _)) {
-    turns.is_inside(layout, group_of, group, queue[place])
+  claim if result is some((belt, _)) {
+    turns.is_inside(layout, group_of, group, belt)
   } else if among is none {
     every id in queue {
       not (is_waiting(layout, id) and turns.is_inside(layout, group_of, group, id))
     }
   }
 
-  claim if result is some((place, upstream)) {
-    can_cross(layout, Crossing { junction, place })
-      and start_at(layout, belt_at(layout, Crossing { junction, place })) == upstream
+  claim if result is some((belt, upstream)) {
+    can_cross(layout, Crossing { junction, belt }) and start_at(layout, belt) == upstream
   }
 
   proof turns.all_are_listed(layout)
-  for place, input in layout.stations.values[junction].circle_queue() {
+  for input in layout.stations.values[junction].circle_queue() {
     if not layout.belt(input).line.is_waiting() or among?.has(input) == false { continue }
     upstream = upstream_on_circle(layout, input, junction, group_of) else continue
-    return (place, upstream)
+    return (input, upstream)
   }
 
   none
 }
 
-// Passes an item at each junction of a circle. The first is held back until there's room for it.
+// Passes an item at each crossing of a circle. The first is held back until there's room for it.
 fn turn_circle(edit layout: Layout, circle: [Crossing]) {
   spec before = old layout
-  spec belts = belts_of(before, circle)
+  spec belts = belts_of(circle)
 
   require not circle.is_empty()
   proved require layout.is_wired() and is_ready_circle(layout, circle)
@@ -785,19 +844,18 @@ fn turn_circle(edit layout: Layout, circle: [Crossing]) {
   claim every kind: Item { layout.held(kind) == old layout.held(kind) }
 
   first = circle[0]
-  var emptied = input_at(layout, first)
+  var emptied = first.belt
   held = take_round(edit layout, first)
   proof circle_is_full(before, circle)
   prove held == turns.first_of(before, belts[0])
   prove turns.allows(before, belts[circle.size - 1], held)
   for done, crossing in circle[1..] {
     invariant emptied == belts[done] and has_moved(before, layout, belts[..done + 1], belts[..done])
-    invariant every at in done + 1..circle.size { belt_at(layout, circle[at]) == belts[at] }
     invariant layout.is_built_like(before) and keeps_times(before, layout)
     invariant every kind: Item { layout.held(kind) == before.held(kind) - Int(held == kind) }
 
     to = place_of_output(layout, crossing.junction, emptied)
-    emptied = input_at(layout, crossing)
+    emptied = crossing.belt
     prove emptied == belts[done + 1] and turns.first_of(before, emptied) is not none
     prove turns.first_of(layout, emptied) == turns.first_of(before, emptied)
     item = take_round(edit layout, crossing)
@@ -840,9 +898,10 @@ fn take_round(edit layout: Layout, crossing: Crossing) -> Item {
 
   edit station = layout.stations.at(layout.stations.id_at(crossing.junction))
   if station.circle_turns.is_empty() { station.circle_turns = station.inputs }
-  edit belt = layout.belts.at(station.circle_turns[crossing.place].key())
+  place = station.circle_turns.find(crossing.belt) else panic("a belt's end lists it")
+  end_turn(edit station.circle_turns, place)
+  edit belt = layout.belts.at(crossing.belt.key())
   belt.keeps_turn = true
-  end_turn(edit station.circle_turns, crossing.place)
   belt.line.remove_first()
 }
 

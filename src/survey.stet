@@ -1,7 +1,7 @@
 // What a trace has found out about the filters in a layout, so that it looks at each part once.
 
 import graph
-import ./circles { circuits, round_trips }
+import ./circles { round_trips }
 import ./items { Item }
 import ./layout { BeltId, Layout, StationId }
 
@@ -61,15 +61,17 @@ fn Survey.follow_full_belts(edit self, first: StationId) -> List<BeltId> {
 // A circle that goes round brings other kinds to its junctions, which may let other circles go
 // round. Nothing says which way each item is sent, so this supposes that it may go any way it can.
 fn come_round(layout: Layout, belts: [BeltId]) -> Map<BeltId, Set<Item>> {
-  moving = Set.of(circuits(layout, belts).map(circuit => circuit.circle[0]))
   var kinds = Map.of(belts, id => (id, Set.of([layout.belt(id).first_item()])))
+  var trips = round_trips(layout, belts, id => kinds[id].keys())
+  moving = Set.of(trips.map(trip => trip[0]))
   loop {
     known = belts.sum(id => kinds[id].size)
-    for trip in round_trips(layout, belts, id => kinds[id].keys()) {
+    for trip in trips {
       if trip.any(id => moving.has(id)) { carry_round(layout, trip, edit kinds) }
     }
 
     if belts.sum(id => kinds[id].size) == known { return kinds }
+    trips = round_trips(layout, belts, id => kinds[id].keys())
   }
 }
 

@@ -165,25 +165,45 @@ test "a packed line doesn't overflow because a stopped belt leads back to its st
   expect arrivals(edit factory, [line, spare], 100) == [100, 0]
 }
 
-test "two lanes that swap their items stand, as they'd have to cross both junctions twice" {
+test "two lanes that swap their items go round, and cross both junctions twice" {
   var factory = Factory.new()
   (a, b) = (factory.add_junction(), factory.add_junction())
   var belts = List<BeltId>()
   for at, ends in [(a, b), (b, a), (a, b), (b, a)] {
-    belts.push(link(edit factory, ends, [Item(u32(at))], :only([Item(u32((at + 3) % 4))])))
+    belts.push(
+      link(
+        edit factory,
+        ends,
+        [Item(u32(at))],
+        :only(if at == 0 { [] } else { [Item(u32(at - 1))] }),
+      )
+    )
   }
 
-  expect arrivals(edit factory, belts, 100) == [0, 0, 0, 0]
-
-  // This is the longer way round from the first belt, but it crosses each junction once.
-  var circle: List<BeltId> = [belts[0]], last = b
+  // The first belt's other way round crosses each junction once, but it's longer.
+  var last = b
   for next in [factory.add_junction(), factory.add_junction(), factory.add_junction(), a] {
-    circle.push(link(edit factory, (last, next), [Item(9)], :only([Item(0), Item(9)])))
+    belts.push(link(edit factory, (last, next), [Item(9)], :only([Item(0), Item(9)])))
     last = next
   }
 
   factory.set_filter(belts[0], :only([Item(0), Item(3), Item(9)]))
-  expect arrivals(edit factory, circle + belts[1..], 1) == [1, 1, 1, 1, 1, 0, 0, 0]
+  expect arrivals(edit factory, belts, 1) == [1, 1, 1, 1, 0, 0, 0, 0]
+  expect belts[..4].flat_map(belt => load_of(factory, belt)) == [Item(3), Item(0), Item(1), Item(2)]
+}
+
+test "a figure of eight whose loops meet nowhere else stands" {
+  var factory = Factory.new()
+  shared = factory.add_junction()
+  var belts = List<BeltId>()
+  for (own, other) in [(ore, coal), (coal, ore)] {
+    far = factory.add_junction()
+    for ends in [(shared, far), (far, shared)] {
+      belts.push(link(edit factory, ends, [own], :only([if ends.0 == far { own } else { other }])))
+    }
+  }
+
+  expect arrivals(edit factory, belts, 100) == [0, 0, 0, 0]
 }
 
 // Sources of ore and coal join a loop of 12 belts at every junction but one. Each kind has an exit

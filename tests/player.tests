@@ -148,9 +148,8 @@ pub fn Player.with_mixed_loop(seed: u64) -> Player {
   player
 }
 
-// Builds a mesh of a few junctions, lets it fill with every kind, and then gives most of its belts a
-// filter. Each of its exits takes one kind.
-pub fn Player.with_tangle(seed: u64) -> Player {
+// Builds a mesh of a few junctions, which every kind of item joins.
+pub fn Player.with_mesh(seed: u64) -> Player {
   var player = Player { factory: Factory.new(), rng: random.new(seed), sorts: true }
   junctions = List.filled_by(1 + player.up_to(3), _ => player.add_station(:junction))
   for at in 0..junctions.size + 2 + player.rng.below(4) {
@@ -158,22 +157,37 @@ pub fn Player.with_tangle(seed: u64) -> Player {
     player.lay_belt(junctions[at % junctions.size], junctions[next % junctions.size], 1)
   }
 
-  mesh = player.belts.keys()
   for item in kinds {
-    maker = player.add_station(:machine(Recipe { ingredients: [], products: [Amount { item, count: 1 }], ticks: 1 }))
+    maker = player.add_station(:machine(Recipe {
+      ingredients: [],
+      products: [Amount { item, count: 1 }],
+      ticks: 1,
+    }))
+
     player.lay_belt(maker, player.rng.choice(junctions), 1)
   }
 
+  player
+}
+
+// Gives most of the belts between junctions a filter, and may add an exit for one kind.
+pub fn Player.tangle(edit self) {
+  junctions = @stations.filter((_, plan) => plan is :junction).keys()
+  for id, track in copy @belts {
+    is_inside = track.start is some(start) and junctions.has(start)
+    if is_inside and @rng.below(4) > 0 { @set(id, :all_but([@any_kind()]), false) }
+  }
+
+  if @rng.below(2) == 0 {
+    @lay_belt(@rng.choice(junctions), @add_station(:sink), 1)
+    @set(@belts.keys()[@belts.size - 1], :only([@any_kind()]), false)
+  }
+}
+
+pub fn Player.with_tangle(seed: u64) -> Player {
+  var player = Player.with_mesh(seed)
   player.factory.advance(40)
-  for id in mesh {
-    if player.rng.below(4) > 0 { player.set(id, :all_but([player.any_kind()]), false) }
-  }
-
-  for _ in 0..player.rng.below(2) {
-    player.lay_belt(player.rng.choice(junctions), player.add_station(:sink), 1)
-    player.set(player.belts.keys()[player.belts.size - 1], :only([player.any_kind()]), false)
-  }
-
+  player.tangle()
   player
 }
 

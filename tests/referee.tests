@@ -108,6 +108,17 @@ test "random crowded loops that sort keep the rules on every tick" (seed: u64) {
   }
 }
 
+test "random tangles keep the rules on every tick" (seed: u64) {
+  set_time_limit(120s)
+  var player = Player.with_mesh(seed)
+  for tick in 0..100 {
+    if tick == 40 { player.tangle() }
+    _ = watch_tick(edit player)
+  }
+
+  check_totals(player)
+}
+
 // A new length can fill a circle or break one, while its belts are standing or keeping their turns.
 test "random loops whose lengths change keep the rules on every tick" (seed: u64) {
   set_time_limit(120s)
@@ -178,19 +189,29 @@ fn watch_tick(edit player: Player) -> List<Move> {
     }
   }
 
+  // No rule orders the belts that a figure of eight uses at one junction, so they get the same
+  // time.
+  crossed_at = player.now()
   for move in moves.sorted_by(move => move.track.end_since) {
     now = player.now()
     if move.left is none { continue }
     has_gone_round = went_round(player, moves, move)
     edit track = player.belts[move.id]
     track.keeps_turn = has_gone_round
-    if has_gone_round { track.round_since = now } else { track.end_since = now }
+    if has_gone_round { track.round_since = crossed_at } else { track.end_since = now }
   }
 
   // A machine serves its ordinary belts first.
   for move in moves.sorted_by(move => (move.track.is_overflow, move.track.start_since)) {
     now = player.now()
-    if move.entered is not none { player.belts[move.id].start_since = now }
+    if move.entered is not none and move.track.start is some(start) {
+      player.belts[move.id].start_since = if player.stations[start] is :junction {
+        crossed_at
+      } else {
+        now
+      }
+    }
+
     if not move.has_stood { player.belts[move.id].moved_at = player.tick }
   }
 
@@ -288,7 +309,8 @@ fn check_overdue(edit player: Player, moves: [Move], circles: [Move]) {
 // The belts are in the order of their turns. A junction that's held may leave its room unfilled.
 fn check_junction(player: Player, moves: [Move], inputs: [Move], outputs: [Move], is_held: Bool) {
   passed = inputs.filter_map(move => move.left)
-  expect passed.size <= 1 and passed == outputs.filter_map(move => move.entered)
+  expect passed.sorted() == outputs.filter_map(move => move.entered).sorted()
+  if passed.size > 1 { return check_eight(player, moves, inputs, outputs) }
 
   queue = inputs.filter(move => move.waiting is not none or player.belts[move.id].keeps_turn)
   from = inputs.first_where(move => move.left is not none) else {
@@ -323,7 +345,8 @@ fn check_junction(player: Player, moves: [Move], inputs: [Move], outputs: [Move]
   })
 
   item = passed[0]
-  expect early.first_where(move => can_take(item, move, early))?.id == to.id
+  expect early.first_where(move => can_take(item, move, early))?.track.start_since
+    == to.track.start_since
   for ahead in queue {
     if ahead.id == from.id { break }
     if player.has_had_eight and ahead.waiting is none { continue }
@@ -332,6 +355,15 @@ fn check_junction(player: Player, moves: [Move], inputs: [Move], outputs: [Move]
     other = ahead.first else panic("it's waiting, or is full")
     expect not early.any(move => can_take(other, move, outputs))
   }
+}
+
+// Several items only cross a junction at once by going round a figure of eight, which a filter
+// there has made of them. Each is of a different kind.
+fn check_eight(player: Player, moves: [Move], inputs: [Move], outputs: [Move]) {
+  givers = inputs.filter(move => move.left is not none)
+  expect givers.all(move => went_round(player, moves, move))
+  expect Set.of(givers.map(move => move.left)).size == givers.size
+  expect outputs.any(to => to.entered is not none and givers.any(from => refuses(to, from)))
 }
 
 // Returns the first belt in a junction's queue whose item could take one of its outputs.
@@ -350,7 +382,7 @@ fn went_round(player: Player, moves: [Move], first: Move) -> Bool {
       return false
     }
 
-    move = moves.first_where(next => next.track.start == end and next.entered is not none)
+    move = moves.first_where(next => next.track.start == end and next.entered == move.left)
       else return false
     if move.id == first.id { return true }
   }

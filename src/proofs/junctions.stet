@@ -2,47 +2,49 @@
 
 part of junctions
 
-spec fn belt_at(layout: Layout, crossing: Crossing) -> BeltId {
-  station = layout.stations.values.get(crossing.junction) else return BeltId(0)
-  station.circle_queue().get(crossing.place) else BeltId(0)
+spec fn belts_of(circle: [Crossing]) -> [BeltId] {
+  claim result.size == circle.size and every at, id in result { id == circle[at].belt }
+
+  circle.map(crossing => crossing.belt)
 }
 
-spec fn belts_of(layout: Layout, circle: [Crossing]) -> [BeltId] {
-  claim result.size == circle.size and every at, id in result { id == belt_at(layout, circle[at]) }
-
-  circle.map(crossing => belt_at(layout, crossing))
-}
-
-// Whether a crossing names a full belt that comes from a junction, and has an item waiting.
+// Whether a crossing names a full belt that comes to it from a junction, and has an item waiting.
 spec fn can_cross(layout: Layout, crossing: Crossing) -> Bool {
-  id = belt_at(layout, crossing)
+  is_joined(layout, crossing)
+    and is_full(layout, crossing.belt)
+    and is_waiting(layout, crossing.belt)
+}
+
+spec fn is_joined(layout: Layout, crossing: Crossing) -> Bool {
   0 <= crossing.junction < layout.stations.values.size
-    and 0 <= crossing.place < layout.stations.values[crossing.junction].circle_queue().size
-    and is_full(layout, id)
-    and is_waiting(layout, id)
-    and turns.is_junction(layout, start_at(layout, id))
+    and end_at(layout, crossing.belt) == crossing.junction
+    and turns.is_junction(layout, start_at(layout, crossing.belt))
 }
 
 // Whether each belt of a circle allows the first item of the one behind it.
 spec fn is_allowed_round(layout: Layout, circle: [Crossing]) -> Bool {
   every at, crossing in circle {
-    behind = belt_at(layout, circle[turns.next_place(at, circle.size)])
-    turns.allows(layout, belt_at(layout, crossing), turns.first_of(layout, behind))
+    behind = circle[turns.next_place(at, circle.size)].belt
+    turns.allows(layout, crossing.belt, turns.first_of(layout, behind))
   }
 }
 
+// Whether no belt comes twice. A junction may, in a figure of eight.
 spec fn visits_once(path: [Crossing]) -> Bool {
   every later in 0..path.size {
-    every earlier in 0..later { path[earlier].junction != path[later].junction }
+    every earlier in 0..later { path[earlier].belt != path[later].belt }
+  }
+}
+
+spec fn is_circle(layout: Layout, circle: [Crossing]) -> Bool {
+  visits_once(circle) and every at, crossing in circle {
+    is_joined(layout, crossing)
+      and start_at(layout, crossing.belt) == circle[turns.next_place(at, circle.size)].junction
   }
 }
 
 spec fn is_ready_circle(layout: Layout, circle: [Crossing]) -> Bool {
-  visits_once(circle) and every at, crossing in circle {
-    can_cross(layout, crossing)
-      and start_at(layout, belt_at(layout, crossing))
-        == circle[turns.next_place(at, circle.size)].junction
-  }
+  is_circle(layout, circle) and every crossing in circle { can_cross(layout, crossing) }
 }
 
 // Whether some belts each gave up an item, some each took one, and no others changed.
@@ -56,7 +58,7 @@ spec fn has_moved(before: Layout, after: Layout, givers: [BeltId], takers: [Belt
 }
 
 proof fn circle_is_full(layout: Layout, circle: [Crossing]) {
-  spec belts = belts_of(layout, circle)
+  spec belts = belts_of(circle)
 
   require layout.is_wired() and is_ready_circle(layout, circle)
 
@@ -78,7 +80,7 @@ proof fn going_round_is_fair(
   is_done: [Bool],
   circle: List<Crossing>,
 ) {
-  spec belts = belts_of(before, circle)
+  spec belts = belts_of(circle)
 
   require before.is_wired() and after.is_built_like(before) and is_ready_circle(before, circle)
   require was_done.size == is_done.size == before.stations.values.size
