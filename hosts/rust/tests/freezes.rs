@@ -244,3 +244,55 @@ fn any_twisted_ring() -> Outcome {
 
     Ok(())
 }
+
+fn one_each(kinds: impl Iterator<Item = u32>) -> Vec<Amount> {
+    kinds.map(|kind| Amount { item: Item(kind), count: 1 }).collect()
+}
+
+#[test]
+fn a_machine_with_a_belt_for_each_of_hundreds_of_ingredients() -> Outcome {
+    let mut factory = Factory::new()?;
+    let recipe = Recipe { ingredients: one_each(0..300), products: vec![], ticks: 1 };
+    let machine = factory.add_machine(&recipe)?;
+    for kind in 0..300 {
+        let mine = factory.add_source(Item(kind), 1)?;
+        lay(&mut factory, mine, machine)?;
+    }
+
+    expect_quick_trace(&mut factory, machine)
+}
+
+/// Builds a full loop of 200 belts that each carry so many kinds, and have a filter. Also returns a
+/// machine that needs so many others, which are waiting to join the loop.
+fn loaded_loop(length: u32, carried: u32, needed: u32) -> Outcome<(Factory, StationId)> {
+    let mut factory = Factory::new()?;
+    let ring = add_junctions(&mut factory, 200)?;
+    let mut belts = vec![];
+    for _ in &ring {
+        let products = one_each(0..carried);
+        let maker = factory.add_machine(&Recipe { ingredients: vec![], products, ticks: 1 })?;
+        belts.push(factory.add_belt(Some(maker), None, length, 1)?);
+    }
+
+    factory.advance(length + 2)?;
+    for (at, &belt) in belts.iter().enumerate() {
+        factory.reconnect(belt, Some(ring[at]), Some(ring[(at + 1) % 200]))?;
+        factory.set_filter(belt, &Filter::AllBut(vec![Item(u32::MAX)]))?;
+    }
+
+    let others = one_each(carried..carried + needed);
+    let maker =
+        factory.add_machine(&Recipe { ingredients: vec![], products: others.clone(), ticks: 1 })?;
+    lay(&mut factory, maker, ring[1])?;
+    let filter = Filter::Only(others.iter().map(|amount| amount.item).collect());
+    let user = factory.add_machine(&Recipe { ingredients: others, products: vec![], ticks: 1 })?;
+    let exit = lay(&mut factory, ring[0], user)?;
+    factory.set_filter(exit, &filter)?;
+    Ok((factory, user))
+}
+
+#[test]
+fn a_loop_of_long_belts() -> Outcome {
+    let (mut factory, user) = loaded_loop(50_000, 2, 1)?;
+    expect_quick_trace(&mut factory, user)
+}
