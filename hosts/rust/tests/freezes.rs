@@ -296,3 +296,15 @@ fn a_loop_of_long_belts() -> Outcome {
     let (mut factory, user) = loaded_loop(50_000, 2, 1)?;
     expect_quick_trace(&mut factory, user)
 }
+
+#[test]
+fn a_loop_with_any_mix_of_kinds() -> Outcome {
+    for length in [1, 100, 5000] {
+        for (carried, needed) in [(1, 1), (1, 100), (100, 1), (20, 20), (100, 100)] {
+            let what = format!("length {length}, with {carried} kinds carried and {needed} needed");
+            expect_quick_play(&what, loaded_loop(length, carried, needed)?)?;
+        }
+    }
+
+    Ok(())
+}
