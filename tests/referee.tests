@@ -17,6 +17,7 @@ data Move {
   first: Item?,
   waiting: Item?,
   was_full: Bool,
+  // Whether no item took a step. One that leaves or enters keeps its place as it crosses.
   has_stood: Bool,
   // Whether all its items were against the end or the one ahead, when they had taken their step.
   was_closed_up: Bool,
@@ -122,6 +123,14 @@ test "random tangles keep the rules on every tick" (seed: u64) {
 // A new length can fill a circle or break one, while its belts are standing or keeping their turns.
 test "random loops whose lengths change keep the rules on every tick" (seed: u64) {
   set_time_limit(120s)
+  watch_lengths(seed)
+}
+
+test "a belt that's shortened just as its first item has left goes on counting its stand" {
+  watch_lengths(1855)
+}
+
+fn watch_lengths(seed: u64) {
   var player = match seed % 3 {
     0 => Player.with_loop(seed)
     1 => Player.with_crowded_loop(seed)
@@ -220,9 +229,9 @@ fn watch_tick(edit player: Player) -> List<Move> {
 
 fn watch_belt(id: BeltId, track: Track, take riders: List<Rider>, after: [Rider]) -> Move {
   end = track.length * track.pace
-  has_stood = after == riders and after.all(rider => rider.position > 0)
-  var limit = end
+  var limit = end, has_stood = true
   for edit rider in riders {
+    if rider.position < limit { has_stood = false }
     rider.position = min(rider.position + 1, limit)
     limit = rider.position - track.pace
   }
@@ -286,7 +295,10 @@ fn check_source(item: Item, is_due: Bool, outputs: [Move]) -> List<Stack> {
 
 // Whether this belt had stood for so long that its circles had to go round.
 fn is_overdue(player: Player, moves: [Move], move: Move) -> Bool {
-  if player.tick - 1 - move.track.moved_at < 30 * move.track.pace { return false }
+  if not move.has_stood or player.tick - 1 - move.track.moved_at < 30 * move.track.pace {
+    return false
+  }
+
   circles = joined_circles(player, moves, move)
   slowest = circles.map(other => other.track.pace).max() else return false
   is_shared = circles.any(a => circles.any(b => a.id != b.id and a.track.end == b.track.end))
