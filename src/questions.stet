@@ -59,6 +59,8 @@ pub type Question =
   | reaches(BeltId, Item)
   // Can all that's ahead of the item leave this belt at that junction?
   | clears(BeltId, Item)
+  // Can the first so many kinds on this belt all leave it there?
+  | sheds(BeltId, Int)
   // Can the item come out of this station, supposing that there's room for it?
   | supplies(StationId, Item)
   // Can this machine or junction get rid of an item?
@@ -76,18 +78,22 @@ pub fn answer(edit survey: Survey, question: Question) -> Answer {
     :works(id) => works(id, layout.machine(id))
     :gets(id, item) => :any_of(layout.station(id).inputs.map(belt => :delivers(belt, item)))
     :delivers(id, item) => {
-      cause = clog(layout, id, item) else return brings(layout, id, item)
-      :settled(cause)
+      (first, is_ingredient) = survey.clog(id, item) else return brings(edit survey, id, item)
+      :settled(if is_ingredient { :surplus(id, first) } else { :wrong_item(id, first) })
     }
-    :brings(id, item) => brings(layout, id, item)
+    :brings(id, item) => brings(edit survey, id, item)
     :reaches(id, item) => {
-      if survey.first_kinds(id).has(item) or layout.belt(id).line.items.is_empty() {
+      if layout.belt(id).line.items.is_empty() or survey.first_kinds(id).has(item) {
         return :any_of([:brings(id, item)])
       }
 
       :all_of([:brings(id, item), :clears(id, item)])
     }
-    :clears(id, item) => clears(layout, id, item)
+    :clears(id, item) => {
+      count = survey.load(id).position(item) else survey.load(id).size
+      sheds(edit survey, id, count)
+    }
+    :sheds(id, count) => sheds(edit survey, id, count)
     :supplies(id, item) => supplies(edit survey, id, item)
     :unloads(id) => unloads(edit survey, id)
     :sends(id, item) => {
@@ -110,40 +116,23 @@ fn works(id: StationId, machine: Machine) -> Answer {
   :all_of(needs)
 }
 
-// Finds the first item ahead of `wanted` that the belt's machine won't take. The machine can't
-// work until it has `wanted`, so its bins only get fuller.
-fn clog(layout: Layout, id: BeltId, wanted: Item) -> Cause? {
+fn brings(edit survey: Survey, id: BeltId, item: Item) -> Answer {
+  layout = survey.layout
   belt = layout.belt(id)
-  machine = layout.machine(belt.end else panic("only a machine's inputs are asked about"))
-  var room = Map.of(machine.bins, bin => (bin.item, bin.room()))
-  for item in belt.line.items {
-    if item == wanted { break }
-    edit left = room.get(item) else return :wrong_item(id, item)
-    if left == 0 { return :surplus(id, item) }
-    left -= 1
+  if not belt.line.items.is_empty() and survey.load(id).has(item) {
+    return :settled(:on_its_way(id, item))
   }
 
-  none
-}
-
-fn brings(layout: Layout, id: BeltId, item: Item) -> Answer {
-  belt = layout.belt(id)
-  if belt.line.items.has(item) { return :settled(:on_its_way(id, item)) }
   if not belt.allows(item) { return :settled(:filtered_out(id, item)) }
   start = belt.start else return :settled(:loose_start(id))
   :any_of([:supplies(start, item)])
 }
 
-fn clears(layout: Layout, id: BeltId, wanted: Item) -> Answer {
-  belt = layout.belt(id)
-  junction = belt.end else panic("only a junction's inputs are asked about")
-  var ahead = Set<Item>()
-  for item in belt.line.items {
-    if item == wanted { break }
-    ahead.add(item)
-  }
-
-  :all_of(ahead.map(item => :sends(junction, item)))
+// Each count asks about the one before, so that the kinds behind can share the answers.
+fn sheds(edit survey: Survey, id: BeltId, count: Int) -> Answer {
+  junction = survey.layout.belt(id).end else panic("only a junction's inputs are asked about")
+  last = Question.sends(junction, survey.load(id).key_at(count - 1))
+  :all_of(if count == 1 { [last] } else { [:sheds(id, count - 1), last] })
 }
 
 // Where a junction has no filters, what's ahead of the item can leave by the belt that's asking.

@@ -1,4 +1,5 @@
-// What a trace has found out about the filters in a layout, so that it looks at each part once.
+// What a trace has found out about a layout's filters and items, so that it looks at each part
+// once.
 
 import graph
 import ./circles { round_trips }
@@ -11,7 +12,12 @@ pub type Survey {
   // The junctions whose full belts have been followed, and what going round could do on those.
   followed: Set<StationId> = Set(),
   coming_round: Map<BeltId, Set<Item>> = Map(),
+  loads: Map<BeltId, Set<Item>> = Map(),
+  clogs: Map<BeltId, Clog?> = Map(),
 }
+
+// The first item on a belt that its machine won't take, and the kinds that come no later.
+type Clog { item: Item, is_ingredient: Bool, kinds: Set<Item> }
 
 pub fn Survey.new(layout: read Layout) -> Survey { Survey { layout } }
 
@@ -23,19 +29,53 @@ pub fn Survey.sorts(edit self, id: StationId) -> Bool {
   })
 }
 
+// Returns the kinds on a belt, in the order that they'll first come to its end.
+pub fn Survey.load(edit self, id: BeltId) -> edit Set<Item> {
+  layout = @layout
+  @loads.get_or_insert_by(id, () => {
+    // A long belt has few kinds, and this spares a look in the set for nearly all its items.
+    var kinds = Set<Item>(), recent: [Item?; 64] = [none; 64]
+    for item in layout.belt(id).line.items {
+      if replace(edit recent[u32(item) % 64], item) != item { kinds.add(item) }
+    }
+
+    kinds
+  })
+}
+
+// Finds the first item ahead of `wanted` that the belt's machine won't take, and whether it's an
+// ingredient. The machine can't work until it has `wanted`, so its bins only get fuller.
+pub fn Survey.clog(edit self, id: BeltId, wanted: Item) -> (Item, Bool)? {
+  layout = @layout
+  if layout.belt(id).line.items.is_empty() { return none }
+  clog = try @clogs.get_or_insert_by(id, () => first_clog(layout, id))
+  if clog.kinds.has(wanted) { none } else { (clog.item, clog.is_ingredient) }
+}
+
+fn first_clog(layout: Layout, id: BeltId) -> Clog? {
+  belt = layout.belt(id)
+  machine = layout.machine(belt.end else panic("only a machine's inputs are asked about"))
+  var room = Map.of(machine.bins, bin => (bin.item, bin.room())), kinds = Set<Item>()
+  for item in belt.line.items {
+    kinds.add(item)
+    edit left = room.get(item) else return Clog { item, is_ingredient: false, kinds }
+    if left == 0 { return Clog { item, is_ingredient: true, kinds } }
+    left -= 1
+  }
+
+  none
+}
+
 // Returns the kinds that can get to the end of a belt though no item gets a free place. They're its
 // first item, and then those that full circles may bring there by going round.
-pub fn Survey.first_kinds(edit self, id: BeltId) -> Set<Item> {
+pub fn Survey.first_kinds(edit self, id: BeltId) -> edit Set<Item> {
   layout = @layout
   belt = layout.belt(id)
   if belt.line.is_full() and belt.end is some(junction) and not @followed.has(junction) {
-    for other, kinds in come_round(layout, @follow_full_belts(junction)) {
-      @coming_round[other] = kinds
-    }
+    for other, kinds in @come_round(@follow_full_belts(junction)) { @coming_round[other] = kinds }
   }
 
-  if belt.line.items.is_empty() { return Set() }
-  @coming_round.get(id) else Set.of([belt.first_item()])
+  @coming_round.get_or_insert_by(id, () => Set.of([belt.first_item()]))
 }
 
 // Returns the full belts between junctions that this one leads to, apart from those found before.
@@ -60,14 +100,15 @@ fn Survey.follow_full_belts(edit self, first: StationId) -> List<BeltId> {
 
 // A circle that goes round brings other kinds to its junctions, which may let other circles go
 // round. Nothing says which way each item is sent, so this supposes that it may go any way it can.
-fn come_round(layout: Layout, belts: [BeltId]) -> Map<BeltId, Set<Item>> {
+fn Survey.come_round(edit self, belts: [BeltId]) -> Map<BeltId, Set<Item>> {
+  layout = @layout
   var kinds = Map.of(belts, id => (id, Set.of([layout.belt(id).first_item()])))
   var trips = round_trips(layout, belts, id => kinds[id].keys())
   moving = Set.of(trips.map(trip => trip[0]))
   loop {
     known = belts.sum(id => kinds[id].size)
     for trip in trips {
-      if trip.any(id => moving.has(id)) { carry_round(layout, trip, edit kinds) }
+      if trip.any(id => moving.has(id)) { @carry_round(trip, edit kinds) }
     }
 
     if belts.sum(id => kinds[id].size) == known { return kinds }
@@ -76,7 +117,8 @@ fn come_round(layout: Layout, belts: [BeltId]) -> Map<BeltId, Set<Item>> {
 }
 
 // Adds the kinds that could come to the ends of these belts by moving along just them.
-fn carry_round(layout: Layout, belts: [BeltId], edit kinds: Map<BeltId, Set<Item>>) {
+fn Survey.carry_round(edit self, belts: [BeltId], edit kinds: Map<BeltId, Set<Item>>) {
+  layout = @layout
   outputs = belts.group_by(id => layout.belt(id).start)
   var goes_on = Map<(StationId?, Item), Bool>(), offers = Set<(StationId?, Item)>()
 
@@ -84,7 +126,7 @@ fn carry_round(layout: Layout, belts: [BeltId], edit kinds: Map<BeltId, Set<Item
   var stopped = Set<BeltId>()
   for id in belts {
     end = layout.belt(id).end
-    for item in layout.belt(id).line.items {
+    for item in @load(id) {
       kinds[id].add(item)
       offers.add((end, item))
       is_allowed = goes_on.get_or_insert_by((end, item), () => {
@@ -113,7 +155,8 @@ fn carry_round(layout: Layout, belts: [BeltId], edit kinds: Map<BeltId, Set<Item
 
 // Returns the belts from these stations, and from those behind them, that allow something which
 // could come to their starts.
-pub fn belts_in_use(layout: Layout, stations: [StationId]) -> Set<BeltId> {
+pub fn Survey.belts_in_use(edit self, stations: [StationId]) -> Set<BeltId> {
+  layout = @layout
   behind = graph.reachable(stations, id => {
     station = layout.station(id)
     if station.role is not :junction { return [] }
@@ -122,7 +165,7 @@ pub fn belts_in_use(layout: Layout, stations: [StationId]) -> Set<BeltId> {
 
   var in_use = Set<BeltId>(), offers = Set<(StationId, Item)>(), at = 0
   for id in behind {
-    for item in kinds_at(layout, id) { offers.add((id, item)) }
+    for item in @kinds_at(id) { offers.add((id, item)) }
   }
 
   while at < offers.size {
@@ -144,12 +187,13 @@ pub fn belts_in_use(layout: Layout, stations: [StationId]) -> Set<BeltId> {
 }
 
 // Returns the kinds that a station supplies or makes, or that are on their way to a junction.
-fn kinds_at(layout: Layout, id: StationId) -> List<Item> {
+fn Survey.kinds_at(edit self, id: StationId) -> List<Item> {
+  layout = @layout
   station = layout.station(id)
   match station.role {
     :source(source) => [source.item]
     :machine(machine) => machine.products.map(amount => amount.item)
-    :junction => station.inputs.flat_map(belt => layout.belt(belt).line.items.map(item => item))
+    :junction => station.inputs.flat_map(belt => @load(belt).keys())
     :sink => []
   }
 }

@@ -4,7 +4,7 @@ import ./items { Item }
 import ./layout { BeltId, Layout, StationId }
 import ./outlook { Hopes, hopes }
 import ./questions { Cause, Question, answer }
-import ./survey { Survey, belts_in_use }
+import ./survey { Survey }
 
 // One link in the chain behind an idle machine.
 pub type Holdup =
@@ -61,7 +61,7 @@ fn holdup(layout: Layout, question: Question) -> Holdup? {
     :unloads(station) if layout.station(station).role is :machine(_) => :blocked(station)
     :delivers(belt, _) | :brings(belt, _) | :clears(belt, _) => :upstream(belt)
     :accepts(belt) => :downstream(belt)
-    :works(_) | :reaches(_, _) | :supplies(_, _) | :unloads(_) | :sends(_, _) => none
+    :works(_) | :reaches(_, _) | :sheds(_, _) | :supplies(_, _) | :unloads(_) | :sends(_, _) => none
   }
 }
 
@@ -98,7 +98,7 @@ fn follow_fault(edit survey: Survey, hopeful: Hopes, first: StationId) -> Trail 
       return Trail { questions, cause: :deadlock(machine) }
     }
 
-    need = faults(edit survey, hopeful, last).first() else panic("it has a need with no hope")
+    need = first_need(edit survey, hopeful, last)
     var visits = search(need, edit seen, question => faults(edit survey, hopeful, question))
     var found = find_new_lead(edit survey, hopeful, visits, passed, edit barren)
     if found is none and has_restarted and is_new {
@@ -161,7 +161,7 @@ fn find_cut(
 fn find_shut_exit(edit survey: Survey, visits: [Visit], stopped: Set<Question>) -> Trail? {
   layout = survey.layout
   stations = visits.filter_map(visit => if visit.question is :sends(id, _) { id } else { none })
-  in_use = belts_in_use(layout, stations)
+  in_use = survey.belts_in_use(stations)
   for at, visit in visits {
     :sends(station, item) = visit.question else continue
     for belt in layout.station(station).outputs {
@@ -206,6 +206,16 @@ fn look_past_filter(edit survey: Survey, hopeful: Hopes, trail: Trail) -> Trail?
   }
 
   none
+}
+
+// Returns the first thing that a stopped machine lacks, or the first kind that's stuck in a jam.
+fn first_need(edit survey: Survey, hopeful: Hopes, stop: Question) -> Question {
+  var need = stop
+  while need is :works(_) | :clears(_, _) | :sheds(_, _) {
+    need = faults(edit survey, hopeful, need).first() else panic("it has a need with no hope")
+  }
+
+  need
 }
 
 fn faults(edit survey: Survey, hopeful: Hopes, question: Question) -> List<Question> {
