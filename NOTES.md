@@ -1,7 +1,6 @@
 # Notes
 
 ## Open questions
-- What becomes of the items that a shortened belt has no place for? The ticket says that a belt's items stay put, but those can't, and rules 1 and 5 let them neither vanish nor pile up. I hand them back to the game, as dismantling does. Refusing the call would keep the rules too, but then a backed-up belt could never be shortened.
 - Does a sorter's exit explain a deadlock, since opening it would let the stuck item out? That's so of nearly every sorter, and a sound filter mustn't be blamed. So I only blame an exit that allows nothing which comes to it. One that has lost just one of its kinds still gives a deadlock.
 
 ## Rules that must always hold
@@ -26,16 +25,16 @@
 
 ## Other rules
 - A filter is read back with each kind once, in the order that they were first listed.
-- Turns at a junction are among the belts that have an item waiting, so a slow belt doesn't hold up a fast one. The only exceptions are the next rule, and a circle that's overdue.
+- Turns at a junction are among the belts that have an item waiting, so a junction doesn't wait for a slow belt. The only exceptions are the next rule, and a circle that's overdue.
 - A junction keeps a free place for a belt whose turn it is, while its next item comes to the end, if the belt has gone round since it last took one, or been on a full circle whose belts all have one pace. That takes at most the belt's pace in ticks. Full circles that share a junction must all have that one pace. A belt whose circle has just been broken may still have that one place kept. Otherwise none is kept for a belt that's on no circle. None is kept if that item couldn't take any belt just now, but while one is, the belts behind it wait even if they want another output.
 - Turns for free places are strict, so shares halve at each junction where one belt joins, on a loop as on a straight line. A furnace that's far back may make nothing for hours, though its wait isn't lasting.
-- For the same reason, a slow full circle may hold up a fast line that crosses it. If the circle has one pace, a line that joins and leaves at one of its junctions gets one item for each of the circle's.
+- For the same reason, a slow full circle may hold up a fast line that crosses it. If the circle has one pace, a line that joins and leaves at one of its junctions, and whose way out allows the circle's items, gets one item for each of the circle's.
 - Where a fast belt feeds a slow one, an item can run into the back of the one that has just crossed the junction.
-- A junction passes at most one item a tick, however many belts it has, unless a figure of eight goes round. So it limits them only if they bring more than that between them.
+- A junction passes at most one item a tick, however many belts it has, unless a figure of eight goes round. A belt that runs at capacity can't make up a tick that it loses there, so belts may be slowed though they bring less than one a tick between them. Those of pace 2 and 3 may merge at 2,000 items each in 6,000 ticks.
 - A junction's item goes to the output that was served longest ago, among those that it can take, unless a full circle is making the room by its own movement. Sources' and machines' belts take turns in the same way, and a newly connected belt goes last.
 - A belt that's full no longer counts as full in the tick that its first item leaves. On a full circle, which has no first junction, an item may still overflow in that tick.
 - A circle crosses each of its junctions once, but a tangle's figure of eight counts as a circle too. While one of its belts refuses the item that would come to it, it doesn't count as a full circle in any of these rules. No rule orders the turns of belts that crossed one junction in the same tick.
-- A full circle that nothing leaves moves at the speed of its slowest belt. Unless it's overdue, it only goes round in a tick when none of its junctions passes an item into free room.
+- A full circle that nothing leaves or crosses moves at the speed of its slowest belt. Unless it's overdue, it only goes round in a tick when none of its junctions passes an item into free room. So a line that keeps one of them busy may leave it moving only when it's overdue.
 - A full circle is overdue once one of its belts has stood for 30 times its slowest pace, even if it wasn't full all that time. Its junctions then pass nothing until its belts have closed up, which takes at most that pace, and it goes round by one item, even if its exits have room. A belt stands in a tick if none of its items changes position.
 - Full circles that share junctions are overdue together, by the slowest pace of them all. All their junctions wait for all their belts, and the circles whose turn it is go round. A belt that was left standing then counts its 30 paces afresh, unless its circle comes to share no junction.
 - Full circles that share a junction take turns there to go round, apart from their turns for free places. So two may be served A, A, B, B. Where a filter refuses an item between the belts whose turn it is, the shortest circle of the belt that has stood longest goes instead. A loop through a machine isn't a circle, and can deadlock.

@@ -93,6 +93,20 @@ test "a circle that a filter stops is never overdue, so a line that crosses it l
   expect arrivals(edit factory, [stopped, out], 200) == [0, 200]
 }
 
+test "a line that keeps a full circle's junction busy leaves it moving only when it's overdue" {
+  var factory = Factory.new()
+  (a, b) = (factory.add_junction(), factory.add_junction())
+  circle = [lay(edit factory, a, b), lay(edit factory, b, a)]
+  ramp = lay(edit factory, factory.add_source(coal, 1), a)
+  factory.advance(200)
+  _ = factory.dismantle_belt(ramp)
+  _ = factory.add_belt(factory.add_source(ore, 1), a, 5, 1)
+  out = factory.add_belt(a, factory.add_sink(), 5, 1)
+  factory.set_filter(out, :only([ore]))
+  factory.advance(1000)
+  expect arrivals(edit factory, [circle[0], out], 6000) == [96, 6000 - 96]
+}
+
 test "going round pays no heed to overflow" {
   var CoalLoop { factory, junctions, belts, .. } = CoalLoop()
 

@@ -77,6 +77,21 @@ test "a slow belt doesn't hold up a fast one" {
   expect count_at(factory, depot, ore) == 4497 and count_at(factory, depot, coal) == 1488
 }
 
+test "a belt that runs at capacity can't make up a tick that it loses at a junction" {
+  var factory = Factory.new()
+  (merge, depot) = (factory.add_junction(), factory.add_sink())
+  for (item, pace) in [(ore, u16(2)), (coal, u16(3))] {
+    _ = factory.add_belt(factory.add_source(item, pace), merge, 5, pace)
+  }
+
+  _ = factory.add_belt(merge, depot, 5, 1)
+  factory.advance(6000)
+  before = (count_at(factory, depot, ore), count_at(factory, depot, coal))
+  factory.advance(6000)
+  expect (count_at(factory, depot, ore), count_at(factory, depot, coal))
+    == (before.0 + 2000, before.1 + 2000)
+}
+
 test "an item on a fast belt runs into the back of the one that has just crossed to a slow belt" {
   var factory = Factory.new()
   joint = factory.add_junction()

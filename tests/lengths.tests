@@ -172,6 +172,15 @@ test "the items past a shorter belt's end are returned and counted, and the rest
   expect Factory.load(factory.save()).items_on(belt) == factory.items_on(belt)
 }
 
+test "an item at the very end is returned if it's one too many, and lengthening doesn't undo that" {
+  var factory = Factory.new()
+  belt = factory.add_belt(factory.add_source(ore, 2), none, 20, 2)
+  factory.advance(11)
+  expect positions(factory, belt) == [10, 8, 6, 4, 2, 0]
+  expect factory.set_length(belt, 5) == [ore] and factory.set_length(belt, 20).is_empty()
+  expect positions(factory, belt) == [8, 6, 4, 2, 0]
+}
+
 test "a belt that's shortened past all its items is empty, and its machine gets none of them" {
   var factory = Factory.new()
   (belt, furnace) = (packed(edit factory, [ore, ore], 2), add_user(edit factory, ore, 4))
