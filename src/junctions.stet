@@ -10,7 +10,9 @@
 // Exits that keep taking items would never let a circle go round, and its far belts get few free
 // places. So once one has stood for too long, the junctions fill no room until it has gone round.
 //
-// A circle that a filter stops is left out of all that, and src/circles.stet finds the others.
+// A circle that a filter stops is left out of all that, and src/circles.stet finds the others. One
+// of those may be a figure of eight, which is the only way that a junction passes two items at
+// once.
 //
 // Junctions are named here by their positions in the layout's list of stations. src/turns.stet has
 // the words that the claims use, and `stet doc src/junctions.stet --code` prints the code without

@@ -211,7 +211,7 @@ fn look_past_filter(edit survey: Survey, hopeful: Hopes, trail: Trail) -> Trail?
 // Returns the first thing that a stopped machine lacks, or the first kind that's stuck in a jam.
 fn first_need(edit survey: Survey, hopeful: Hopes, stop: Question) -> Question {
   var need = stop
-  while need is :works(_) | :clears(_, _) | :sheds(_, _) {
+  while is_stop(need) or need is :sheds(_, _) {
     need = faults(edit survey, hopeful, need).first() else panic("it has a need with no hope")
   }
 
@@ -255,16 +255,13 @@ fn search(
   edit seen: Set<Question>,
   next: fn(Question) -> List<Question>,
 ) -> List<Visit> {
-  search_far(first, edit seen, question => if question is :works(_) | :clears(_, _) {
-    []
-  } else {
-    next(question)
-  })
+  search_far(first, edit seen, question => if is_stop(question) { [] } else { next(question) })
 }
 
-// Searches depth first for a machine or a jam that hasn't been passed, and stops there. So all that
-// it adds to `seen` is either fully searched or on the way to that one, and needn't be searched
-// again.
+fn is_stop(question: Question) -> Bool { question is :works(_) | :clears(_, _) }
+
+// Searches depth first, as far as a machine or a jam that hasn't been passed. All that it adds to
+// `seen` is then either fully searched or on the way to that one, so no later dive needs it.
 fn dive(
   edit survey: Survey,
   hopeful: Hopes,
@@ -277,7 +274,7 @@ fn dive(
     if not seen.add(visit.question) { continue }
     visits.push(visit)
     if is_lead(hopeful, visit.question, passed) { break }
-    if visit.question is :works(_) | :clears(_, _) { continue }
+    if is_stop(visit.question) { continue }
     for question in reverse faults(edit survey, hopeful, visit.question) {
       waiting.push(Visit { question, from: visits.size - 1 })
     }
