@@ -66,8 +66,6 @@ proof fn circle_is_full(layout: Layout, circle: [Crossing]) {
   claim every later in 0..belts.size { not belts[..later].has(belts[later]) }
   claim turns.is_full_circle(layout, belts)
 
-  turns.all_are_listed(layout)
-
   prove every at, crossing in circle { turns.is_junction(layout, crossing.junction) } by {
     prove can_cross(layout, circle[if at == 0 { circle.size - 1 } else { at - 1 }])
   }
