@@ -13,6 +13,9 @@ cargo_test --no-run
 cargo_test --test scale &
 scale=$!
 status=0
-cargo_test --test calls --test demo --test freezes --test growth || status=$?
+cargo_test --test calls --test demo --test growth || status=$?
 wait $scale
+
+# These go by the clock, so they have the machine to themselves.
+cargo_test --test freezes -- --test-threads 1
 exit $status

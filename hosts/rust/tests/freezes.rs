@@ -17,7 +17,7 @@ fn expect_quick(
     work: impl Fn(&mut Factory) -> Outcome,
 ) -> Outcome {
     let (save, mut time) = (factory.save()?, Duration::ZERO);
-    for _ in 0..3 {
+    for _ in 0..5 {
         let start = Instant::now();
         work(factory)?;
         time = start.elapsed();
