@@ -726,6 +726,7 @@ fn find_circle(
   claim marks_only(group_of, group, old is_done, is_done)
   claim every crossing in result { group_of[crossing.junction] == group }
   claim is_ready_circle(layout, result) and is_allowed_round(layout, result)
+  claim crosses_once(result)
   claim every at in 0..is_done.size {
     if (old is_done)[at] { is_done[at] }
   }
@@ -746,7 +747,7 @@ fn find_circle(
         and not (old is_done)[crossing.junction]
     }
 
-    invariant visits_once(path)
+    invariant visits_once(path) and crosses_once(path)
     invariant turns.is_in(group_of, group, junction) and every crossing in path {
       turns.is_inside(layout, group_of, group, crossing.belt)
         and group_of[crossing.junction] == group

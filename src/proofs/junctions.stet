@@ -36,6 +36,12 @@ spec fn visits_once(path: [Crossing]) -> Bool {
   }
 }
 
+spec fn crosses_once(path: [Crossing]) -> Bool {
+  every later in 0..path.size {
+    every earlier in 0..later { path[earlier].junction != path[later].junction }
+  }
+}
+
 spec fn is_circle(layout: Layout, circle: [Crossing]) -> Bool {
   visits_once(circle) and every at, crossing in circle {
     is_joined(layout, crossing)
