@@ -1,10 +1,5 @@
 # Notes
 
-## Open questions
-- Does a sorter's exit explain a deadlock, since opening it would let the stuck item out? That's so of nearly every sorter, and a sound filter mustn't be blamed. So I only blame an exit that allows nothing which comes to it. One that has lost just one of its kinds still gives a deadlock.
-- Does a machine's own loose belt come ahead of a filter that keeps a different item from another machine, further up its chain? I name the filter, as before, since the loose belt may only be unfinished.
-- Does the tenth of a second hold however many kinds of item there are? A trace's work grows with the kinds, and nothing limits those. It holds for about a hundred, and README.md gives the times for more.
-
 ## Rules that must always hold
 1. Items appear or vanish only through sources, recipes and sinks.
 2. A belt or a machine that I dismantle gives me back everything in it. A belt that I shorten gives me back just the items that no longer fit, and the rest stay where they are.
@@ -23,7 +18,7 @@
 15. A belt with a new length carries items just as one that was laid at that length does.
 16. Changing a belt's length moves nothing on any other belt, and resets no place in a queue and no idle time.
 17. I'm sent to a deadlock only when no loose belt or filter explains the stop.
-18. Nothing that I can build from a few hundred belts freezes the game. No tick or trace of it takes over a tenth of a second, within the limits that README.md gives.
+18. Nothing that I can build from a few hundred belts freezes the game. No tick or trace of it takes over a tenth of a second, with up to about a hundred kinds of item and some tens of millions of items.
 
 ## Other rules
 - A filter is read back with each kind once, in the order that they were first listed.
@@ -48,9 +43,9 @@
 - A new length doesn't reset how long a belt has stood. If a lengthened belt isn't full when the next tick begins, its junction stops keeping a free place for it, though it stays where it was in the queue.
 - Where several faults each stop a machine for good, `why_idle` names one. Only rule 17 and the lines below fix which.
 - Before a deadlock is named, every stopped machine that's being waited for is looked at, for all that it lacks or can't unload. What the loop waits for comes first, and then the machines between it and the one that was asked. A loose belt that's clogged wouldn't let the item in, so it doesn't count, but a clog with a supply behind it does.
-- A belt that ends at a machine in the chain, has a loose start and allows an item which that machine lacks is named ahead of any filter that keeps that same item out or holds it up. No other loose belt hides a wrong filter that's in the same item's way.
+- A belt that ends at a machine in the chain, has a loose start and allows an item which that machine lacks is named ahead of any filter that keeps that same item out or holds it up. It doesn't come ahead of a filter on a different item further up the chain, and no other loose belt hides a wrong filter that's in the same item's way.
 - A filter is only blamed if something behind it has the item or makes it, and no open way leads there. That may be a machine which is itself stopped, though a deadlock may be named instead if that machine has an open way to another that's waiting in it. Of several filters in a row, the one that the item would come to first is named.
-- A filter that keeps a stuck item from leaving is only named in place of a deadlock, and only if its belt allows no kind that comes to its station. The belt has to have room, and lead out of the deadlock to a sink, a junction or a machine that uses the item.
+- A filter that keeps a stuck item from leaving is only named in place of a deadlock, and only if its belt allows no kind that comes to its station. So an exit that has lost just one of its kinds isn't blamed. The belt has to have room, and lead out of the deadlock to a sink, a junction or a machine that uses the item.
 - A jam is only blamed if the needed item could come behind it. Otherwise the chain goes on upstream.
 - A wait that isn't lasting may become so, as when the last items of a cut line are still arriving, or a dead end is still filling up.
 - Rebuilding the belts around a machine doesn't reset its idle time, and nor does saving and loading. In a save from before those times were kept, idle machines and standing belts are counted from the loading.
