@@ -135,6 +135,37 @@ test "a loose belt only explains a loop's stop if it allows the missing item" {
   expect verdict(factory, machine)?.cause == :loose_start(loose)
 }
 
+test "a machine that waits for a deadlock is told of its own loose belt, though the loop isn't" {
+  var factory = Factory.new()
+  (furnace, mill) = add_pair(edit factory)
+  for (start, end) in [(furnace, mill), (mill, furnace)] { _ = lay(edit factory, start, end) }
+  press = factory.add_machine(recipe([(iron, 1), (coal, 1)], [], 4))
+  _ = lay(edit factory, furnace, press)
+  loose = lay(edit factory, none, press, :only([coal]))
+  factory.advance(100)
+  for machine in [furnace, mill] {
+    expect verdict(factory, machine)?.cause == :deadlock(machine)
+  }
+
+  expect verdict(factory, press)
+    == lasting([:short(press, coal), :upstream(loose)], :loose_start(loose))
+}
+
+test "a clogged belt only explains a loop's stop once there's a supply behind it" {
+  var factory = Factory.new()
+  (furnace, mill) = add_pair(edit factory)
+  for (start, end) in [(furnace, mill), (mill, furnace)] { _ = lay(edit factory, start, end) }
+  clogged = lay(edit factory, factory.add_source(coal, 4), furnace)
+  factory.advance(100)
+  factory.reconnect(clogged, none, furnace)
+  machine = each(furnace, mill)
+  expect verdict(factory, machine)?.cause == :deadlock(machine)
+
+  factory.reconnect(clogged, factory.add_source(ore, 4), furnace)
+  stall = verdict(factory, machine) else panic("no time has passed")
+  expect stall.is_lasting and stall.cause == :wrong_item(clogged, coal)
+}
+
 // Builds loops of machines from a seed, and runs them with some filters and changes.
 fn stalled_loops(seed: u64) -> List<Player> {
   List.filled_by(20, number => {

@@ -107,6 +107,32 @@ test "a line that keeps a full circle's junction busy leaves it moving only when
   expect arrivals(edit factory, [circle[0], out], 6000) == [96, 6000 - 96]
 }
 
+test "a circle beside a shut belt still goes round each time that it's overdue" {
+  var factory = Factory.new()
+  (a, b) = (factory.add_junction(), factory.add_junction())
+  belts = [(a, b), (b, a), (a, b)].map(((start, end)) => lay(edit factory, start, end))
+  ramp = lay(edit factory, factory.add_source(coal, 1), a)
+  factory.advance(200)
+  _ = factory.dismantle_belt(ramp)
+  factory.set_filter(belts[2], :only([]))
+  _ = factory.add_belt(factory.add_source(ore, 1), a, 5, 1)
+  depot = factory.add_sink()
+  factory.set_filter(factory.add_belt(a, depot, 5, 1), :only([ore]))
+  factory.advance(1000)
+
+  sunk_before = count_at(factory, depot, ore)
+  var moved_at = List<Int>()
+  for tick in 0..6300 {
+    factory.advance(1)
+    if positions(factory, belts[0]).has(0) { moved_at.push(tick) }
+    expect positions(factory, belts[2]) == [10, 8, 6, 4, 2]
+    expect load_of(factory, belts[2]) == List.filled(5, coal)
+  }
+
+  expect moved_at == List.filled_by(100, round => moved_at[0] + 63 * round)
+  expect count_at(factory, depot, ore) - sunk_before == 6200
+}
+
 test "going round pays no heed to overflow" {
   var CoalLoop { factory, junctions, belts, .. } = CoalLoop()
 
@@ -204,6 +230,24 @@ test "two lanes that swap their items go round, and cross both junctions twice" 
   factory.set_filter(belts[0], :only([Item(0), Item(3), Item(9)]))
   expect arrivals(edit factory, belts, 1) == [1, 1, 1, 1, 0, 0, 0, 0]
   expect belts[..4].flat_map(belt => load_of(factory, belt)) == [Item(3), Item(0), Item(1), Item(2)]
+}
+
+test "three items cross each junction at once, if a tangle's only way round needs them to" {
+  var factory = Factory.new()
+  (a, b) = (factory.add_junction(), factory.add_junction())
+  kinds = List.filled_by(6, at => Item(u32(at)))
+  belts = kinds.map(item => packed(edit factory, [item], 1))
+  behind = List.filled_by(6, at => kinds[(at + 5) % 6])
+  for at, belt in belts {
+    (start, end) = if at % 2 == 0 { (a, b) } else { (b, a) }
+    factory.reconnect(belt, start, end)
+    factory.set_filter(belt, :only([behind[at]]))
+  }
+
+  for ticks in [1, 1000] {
+    factory.advance(u32(ticks))
+    expect belts.flat_map(belt => load_of(factory, belt)) == behind
+  }
 }
 
 test "a figure of eight whose loops meet nowhere else stands" {

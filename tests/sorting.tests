@@ -67,6 +67,19 @@ test "a machine's overflow belt gets what no ordinary belt allows, and the rest 
   expect load_of(factory, spare) == [slag, slag, iron, slag, iron]
 }
 
+test "a machine's overflow belts share only the kinds that their filters allow" {
+  var factory = Factory.new()
+  furnace = factory.add_machine(recipe([], [(iron, 1), (slag, 1)], 4))
+  (heap, depot) = (factory.add_sink(), factory.add_sink())
+  main = lay(edit factory, furnace, none, :only([iron]))
+  _ = lay(edit factory, furnace, heap, :only([slag]), is_overflow: true)
+  _ = lay(edit factory, furnace, depot, is_overflow: true)
+  factory.advance(1000)
+  expect load_of(factory, main) == List.filled(5, iron)
+  expect factory.output_counts(heap) == [Stack { item: slag, count: 245 }]
+  expect count_at(factory, depot, slag) == 2 and count_at(factory, depot, iron) == 242
+}
+
 test "a source passes over belts that refuse its item, and fills its overflow belt last" {
   var factory = Factory.new()
   mine = factory.add_source(ore, 1)

@@ -5,7 +5,7 @@ import ../belts { Factory }
 import ../src/items { Stack }
 import ../src/trace { Holdup }
 import ./filtered_circles { CoalLoop, link }
-import ./helpers { add_user, coal, gas, lay, load_of, oil, ore, recipe, sand, smelting }
+import ./helpers { add_user, coal, gas, iron, lay, load_of, oil, ore, recipe, sand, smelting }
 import ./sorting { Refinery, Sorter }
 import ./stalls { lasting, passing, stall_of, verdict }
 
@@ -125,6 +125,21 @@ test "a loose belt that's further away doesn't hide a wrong filter" {
   belt = lay(edit factory, joint, furnace, :only([coal]))
   factory.advance(100)
   expect verdict(factory, furnace)?.cause == :filtered_out(belt, ore)
+}
+
+test "a machine's own loose belt doesn't hide a filter on a different item further up its chain" {
+  var factory = Factory.new()
+  mine = factory.add_source(ore, 4)
+  furnace = factory.add_machine(recipe([(ore, 1)], [(iron, 1)], 4))
+  press = add_user(edit factory, iron, 4)
+  ore_belt = lay(edit factory, mine, furnace, :only([coal]))
+  iron_belt = lay(edit factory, furnace, press)
+  _ = lay(edit factory, none, press)
+  factory.advance(100)
+  expect verdict(factory, press) == lasting(
+    [:short(press, iron), :upstream(iron_belt), :short(furnace, ore), :upstream(ore_belt)],
+    :filtered_out(ore_belt, ore),
+  )
 }
 
 test "a wait isn't lasting just because an overflow belt gets nothing" {
