@@ -1,10 +1,9 @@
 // Traces an idle machine back to what's holding it up.
 
+import ./inquiry { Inquiry, is_stop }
 import ./items { Item }
 import ./layout { BeltId, Layout, StationId }
-import ./outlook { Hopes, hopes }
-import ./questions { Cause, Question, answer }
-import ./survey { Survey }
+import ./questions { Cause, Question }
 
 // One link in the chain behind an idle machine.
 pub type Holdup =
@@ -42,12 +41,11 @@ type Visit { question: Question, from: Int }
 
 pub fn why_idle(layout: Layout, machine: StationId) -> Stall? {
   if layout.machine(machine).is_working() { return none }
-  var survey = Survey.new(layout)
-  hopeful = hopes(edit survey, :works(machine))
-  trail = if hopeful.has(:works(machine)) {
-    follow_hope(edit survey, hopeful, machine)
+  var inquiry = Inquiry.new(layout, machine)
+  trail = if inquiry.hopeful.has(:works(machine)) {
+    follow_hope(edit inquiry, machine)
   } else {
-    explain_stop(edit survey, hopeful, machine)
+    explain_stop(edit inquiry, machine)
   }
 
   chain = trail.questions.filter_map(question => holdup(layout, question))
@@ -65,22 +63,22 @@ fn holdup(layout: Layout, question: Question) -> Holdup? {
   }
 }
 
-fn follow_hope(edit survey: Survey, hopeful: Hopes, machine: StationId) -> Trail {
+fn follow_hope(edit inquiry: Inquiry, machine: StationId) -> Trail {
   var questions = List<Question>(), last = Question.works(machine)
-  while hopeful[last] is some(reason) {
+  while inquiry.hopeful[last] is some(reason) {
     // What's ahead of the item will clear, so the chain keeps to the item.
     last = if reason is :clears(belt, item) { :brings(belt, item) } else { reason }
     questions.push(last)
   }
 
-  :settled(cause) = answer(edit survey, last) else panic("hope begins at a settled question")
+  cause = inquiry.cause(last) else panic("hope begins at a settled question")
   Trail { questions, cause }
 }
 
-fn explain_stop(edit survey: Survey, hopeful: Hopes, machine: StationId) -> Trail {
-  var trail = follow_fault(edit survey, hopeful, machine)
-  if look_past_deadlock(edit survey, hopeful, trail) is some(better) { trail = better }
-  look_past_filter(edit survey, hopeful, trail) else trail
+fn explain_stop(edit inquiry: Inquiry, machine: StationId) -> Trail {
+  var trail = follow_fault(edit inquiry, machine)
+  if look_past_deadlock(edit inquiry, trail) is some(better) { trail = better }
+  look_past_filter(edit inquiry, trail) else trail
 }
 
 // Goes from one stopped machine or jam to the next, each time by a need that will never be met.
@@ -88,7 +86,7 @@ fn explain_stop(edit survey: Survey, hopeful: Hopes, machine: StationId) -> Trai
 // Many of them may share a bus, so a search leaves out what earlier ones have covered. The first
 // time that there's no new lead, it starts afresh. After that it takes any machine that it hasn't
 // passed, and only starts afresh when there's none left to take, which ends the trail.
-fn follow_fault(edit survey: Survey, hopeful: Hopes, first: StationId) -> Trail {
+fn follow_fault(edit inquiry: Inquiry, first: StationId) -> Trail {
   var last = Question.works(first), questions: List<Question> = [last]
   var passed = Set<Question>(), seen = Set<Question>(), barren = Set<Question>()
   var has_restarted = false, dived = Set<Question>()
@@ -98,75 +96,68 @@ fn follow_fault(edit survey: Survey, hopeful: Hopes, first: StationId) -> Trail 
       return Trail { questions, cause: :deadlock(machine) }
     }
 
-    need = first_need(edit survey, hopeful, last)
-    var visits = search(need, edit seen, question => faults(edit survey, hopeful, question))
-    var found = find_new_lead(edit survey, hopeful, visits, passed, edit barren)
+    need = inquiry.first_need(last)
+    var visits = search(need, edit seen, question => inquiry.hopeless_parts(question))
+    var found = find_new_lead(edit inquiry, visits, passed, edit barren)
     if found is none and has_restarted and is_new {
-      visits = dive(edit survey, hopeful, need, passed, edit dived)
-      found = visits.find_where(visit => is_lead(hopeful, visit.question, passed))
+      visits = dive(edit inquiry, need, passed, edit dived)
+      found = visits.find_where(visit => is_lead(inquiry, visit.question, passed))
     }
 
     if found is none {
       (seen, has_restarted) = (Set(), true)
-      visits = search(need, edit seen, question => faults(edit survey, hopeful, question))
-      if find_filter(edit survey, visits, seen) is some(rest) { return rest.after(questions) }
-      found = find_last_resort(edit survey, hopeful, visits, passed)
+      visits = search(need, edit seen, question => inquiry.hopeless_parts(question))
+      if find_filter(edit inquiry, visits, seen) is some(rest) { return rest.after(questions) }
+      found = find_last_resort(edit inquiry, visits, passed)
     }
 
-    culprit = found else return without_culprit(edit survey, need).after(questions)
+    culprit = found else return without_culprit(edit inquiry, need).after(questions)
     questions.append(route_to(visits, culprit))
     last = visits[culprit].question
-    if answer(edit survey, last) is :settled(cause) { return Trail { questions, cause } }
+    if inquiry.cause(last) is some(cause) { return Trail { questions, cause } }
   }
 }
 
 // A loop may only have run dry or backed up because a belt was cut. So this searches all that it's
 // waiting for, by every need. The machines that the trail came by are left for last.
-fn look_past_deadlock(edit survey: Survey, hopeful: Hopes, trail: Trail) -> Trail? {
+fn look_past_deadlock(edit inquiry: Inquiry, trail: Trail) -> Trail? {
   :deadlock(machine) = trail.cause else return none
   lead_in = trail.questions[..trail.questions.find(:works(machine)) else panic("it was passed")]
   var seen = Set.of(lead_in.filter(question => question is :works(_)))
-  if find_cut(edit survey, hopeful, :works(machine), edit seen) is some(rest) {
-    return rest.after(lead_in)
-  }
+  if find_cut(edit inquiry, :works(machine), edit seen) is some(rest) { return rest.after(lead_in) }
 
   for question in lead_in { _ = seen.swap_remove(question) }
-  find_cut(edit survey, hopeful, try lead_in.first(), edit seen)
+  find_cut(edit inquiry, try lead_in.first(), edit seen)
 }
 
 // Finds a filter or a loose belt that a machine is waiting for, by way of any others.
-fn find_cut(
-  edit survey: Survey,
-  hopeful: Hopes,
-  first: Question,
-  edit seen: Set<Question>,
-) -> Trail? {
+fn find_cut(edit inquiry: Inquiry, first: Question, edit seen: Set<Question>) -> Trail? {
   visits = search_far(first, edit seen, question => {
-    if question is :clears(_, _) and not is_jam(hopeful, question) { return [] }
-    faults(edit survey, hopeful, question)
+    if question is :clears(_, _) and not inquiry.is_jam(question) { return [] }
+    inquiry.hopeless_parts(question)
   })
 
-  if find_filter(edit survey, visits, seen) is some(trail) { return trail }
+  if find_filter(edit inquiry, visits, seen) is some(trail) { return trail }
   for at, visit in visits {
-    if answer(edit survey, visit.question) is :settled(cause)
+    if inquiry.cause(visit.question) is some(cause)
         and cause is :loose_start(_) | :loose_end(_) | :no_belt_allows(_, _) {
       return Trail { questions: route_to(visits, at), cause }
     }
   }
 
-  find_shut_exit(edit survey, visits, seen)
+  find_shut_exit(edit inquiry, visits, seen)
 }
 
 // A belt that refuses a stuck item is meant to, if it takes another kind that comes to its station.
-fn find_shut_exit(edit survey: Survey, visits: [Visit], stopped: Set<Question>) -> Trail? {
-  layout = survey.layout
+fn find_shut_exit(edit inquiry: Inquiry, visits: [Visit], stopped: Set<Question>) -> Trail? {
+  layout = inquiry.survey.layout
   stations = visits.filter_map(visit => if visit.question is :sends(id, _) { id } else { none })
-  in_use = survey.belts_in_use(stations)
+  in_use = inquiry.survey.belts_in_use(stations)
   for at, visit in visits {
     :sends(station, item) = visit.question else continue
     for belt in layout.station(station).outputs {
       if in_use.has(belt) or not leads_out(layout, belt, item, stopped) { continue }
-      if answer(edit survey, :accepts(belt)) is not :settled(:draining(_)) { continue }
+      if inquiry.cause(:accepts(belt)) is not some(:draining(_)) { continue }
       questions = route_to(visits, at) + [Question.accepts(belt)]
       return Trail { questions, cause: :filtered_out(belt, item) }
     }
@@ -188,12 +179,12 @@ fn leads_out(layout: Layout, belt: BeltId, item: Item, stopped: Set<Question>) -
 }
 
 // A filter may be meant to refuse the item, if a machine that lacks it has a loose belt for it.
-fn look_past_filter(edit survey: Survey, hopeful: Hopes, trail: Trail) -> Trail? {
+fn look_past_filter(edit inquiry: Inquiry, trail: Trail) -> Trail? {
   if trail.cause is not :filtered_out(_, item) | :no_belt_allows(_, item) { return none }
-  layout = survey.layout
+  layout = inquiry.survey.layout
   for at, question in reverse trail.questions {
     :works(machine) = question else continue
-    if not faults(edit survey, hopeful, question).has(:gets(machine, item)) { continue }
+    if not inquiry.hopeless_parts(question).has(:gets(machine, item)) { continue }
     cut = layout.station(machine).inputs
         .first_where(id => layout.belt(id).start is none and layout.belt(id).allows(item))
       else continue
@@ -206,27 +197,6 @@ fn look_past_filter(edit survey: Survey, hopeful: Hopes, trail: Trail) -> Trail?
   }
 
   none
-}
-
-// Returns the first thing that a stopped machine lacks, or the first kind that's stuck in a jam.
-fn first_need(edit survey: Survey, hopeful: Hopes, stop: Question) -> Question {
-  var need = stop
-  while is_stop(need) or need is :sheds(_, _) {
-    need = faults(edit survey, hopeful, need).first() else panic("it has a need with no hope")
-  }
-
-  need
-}
-
-fn faults(edit survey: Survey, hopeful: Hopes, question: Question) -> List<Question> {
-  parts(edit survey, question).filter(part => not hopeful.has(part))
-}
-
-fn parts(edit survey: Survey, question: Question) -> List<Question> {
-  match take answer(edit survey, question) {
-    :settled(_) => []
-    :all_of(parts) | :any_of(parts) => parts
-  }
 }
 
 // Lists what a question depends on, nearest first. It leaves out those that have been seen, and
@@ -258,13 +228,10 @@ fn search(
   search_far(first, edit seen, question => if is_stop(question) { [] } else { next(question) })
 }
 
-fn is_stop(question: Question) -> Bool { question is :works(_) | :clears(_, _) }
-
 // Searches depth first, as far as a machine or a jam that hasn't been passed. All that it adds to
 // `seen` is then either fully searched or on the way to that one, so no later dive needs it.
 fn dive(
-  edit survey: Survey,
-  hopeful: Hopes,
+  edit inquiry: Inquiry,
   first: Question,
   passed: Set<Question>,
   edit seen: Set<Question>,
@@ -273,9 +240,9 @@ fn dive(
   while waiting.pop() is some(visit) {
     if not seen.add(visit.question) { continue }
     visits.push(visit)
-    if is_lead(hopeful, visit.question, passed) { break }
+    if is_lead(inquiry, visit.question, passed) { break }
     if is_stop(visit.question) { continue }
-    for question in reverse faults(edit survey, hopeful, visit.question) {
+    for question in reverse inquiry.hopeless_parts(visit.question) {
       waiting.push(Visit { question, from: visits.size - 1 })
     }
   }
@@ -283,8 +250,8 @@ fn dive(
   visits
 }
 
-fn is_lead(hopeful: Hopes, question: Question, passed: Set<Question>) -> Bool {
-  (question is :works(_) or is_jam(hopeful, question)) and not passed.has(question)
+fn is_lead(inquiry: Inquiry, question: Question, passed: Set<Question>) -> Bool {
+  (question is :works(_) or inquiry.is_jam(question)) and not passed.has(question)
 }
 
 fn route_to(visits: [Visit], last: Int) -> List<Question> {
@@ -302,70 +269,55 @@ fn route_to(visits: [Visit], last: Int) -> List<Question> {
 // Machines that an earlier search has seen aren't among these visits, or a chain would tour all
 // those that share a line before it admitted to a deadlock.
 fn find_new_lead(
-  edit survey: Survey,
-  hopeful: Hopes,
+  edit inquiry: Inquiry,
   visits: [Visit],
   passed: Set<Question>,
   edit barren: Set<Question>,
 ) -> Int? {
   visits.find_where(visit => {
-    is_jam(hopeful, visit.question) or is_clogged_supply(edit survey, visit.question, edit barren)
-  }) else visits.find_where(visit => is_lead(hopeful, visit.question, passed))
+    inquiry.is_jam(visit.question) or is_clogged_supply(edit inquiry, visit.question, edit barren)
+  }) else visits.find_where(visit => is_lead(inquiry, visit.question, passed))
 }
 
 // Failing a dead end or a deadlock, this picks the farthest machine. On a bus that's the one at its
 // head, where the nearest would lead through all the others.
-fn find_last_resort(
-  edit survey: Survey,
-  hopeful: Hopes,
-  visits: [Visit],
-  passed: Set<Question>,
-) -> Int? {
-  visits.find_where(visit => is_dead_end(edit survey, visit.question))
+fn find_last_resort(edit inquiry: Inquiry, visits: [Visit], passed: Set<Question>) -> Int? {
+  visits.find_where(visit => inquiry.is_dead_end(visit.question))
     else visits.find_where(visit => passed.has(visit.question))
     else visits.find_last_where(visit => visit.question is :works(_))
-    else visits.find_where(visit => is_jam(hopeful, visit.question))
-}
-
-// Items that can never leave a belt are only to blame if what's needed could come behind them.
-fn is_jam(hopeful: Hopes, question: Question) -> Bool {
-  question is :clears(belt, item) and hopeful.has(:brings(belt, item))
+    else visits.find_where(visit => inquiry.is_jam(visit.question))
 }
 
 // A belt that's backed up with one ingredient is only to blame for the lack of another if that
 // could have come along it. A trace ends at the first such belt, so the earlier searches, which are
 // kept in `barren`, found no supply.
-fn is_clogged_supply(edit survey: Survey, question: Question, edit barren: Set<Question>) -> Bool {
+fn is_clogged_supply(
+  edit inquiry: Inquiry,
+  question: Question,
+  edit barren: Set<Question>,
+) -> Bool {
   :delivers(belt, item) = question else return false
-  is_clog(edit survey, question)
-    and search(:brings(belt, item), edit barren, other => parts(edit survey, other))
-      .any(visit => is_supply(edit survey, visit.question))
-}
-
-fn is_supply(edit survey: Survey, question: Question) -> Bool {
-  match answer(edit survey, question) {
-    :settled(cause) => not cause.is_lasting()
-    :any_of(parts) => question is :supplies(_, _) and parts.first() is some(:works(_))
-    :all_of(_) => false
-  }
+  inquiry.is_clog(question)
+    and search(:brings(belt, item), edit barren, other => inquiry.parts(other))
+      .any(visit => inquiry.is_supply(visit.question))
 }
 
 // A filter or a clog is only to blame if there's a supply behind it that no open way leads to. Of
 // several filters in a row, this picks the one that the item would come to first.
-fn find_filter(edit survey: Survey, visits: [Visit], open: Set<Question>) -> Trail? {
+fn find_filter(edit inquiry: Inquiry, visits: [Visit], open: Set<Question>) -> Trail? {
   var barren = Set<Question>()
   for at, visit in visits {
     if visit.question is not :delivers(_, _) | :brings(_, _) { continue }
-    :settled(cause) = answer(edit survey, visit.question) else continue
+    cause = inquiry.cause(visit.question) else continue
     behind = search(visit.question, edit barren, question => {
-      parts_past_filters(edit survey, question).filter(part => not open.has(part))
+      parts_past_filters(edit inquiry, question).filter(part => not open.has(part))
     })
 
-    supply = behind.find_where(other => is_supply(edit survey, other.question)) else continue
+    supply = behind.find_where(other => inquiry.is_supply(other.question)) else continue
     var questions = route_to(visits, at) + route_to(behind, behind[supply].from)[1..]
     while questions.last() is some(last) {
       if last is :delivers(belt, item) | :brings(belt, item)
-          and not survey.layout.belt(belt).allows(item) {
+          and not inquiry.survey.layout.belt(belt).allows(item) {
         return Trail { questions, cause: :filtered_out(belt, item) }
       }
 
@@ -379,28 +331,17 @@ fn find_filter(edit survey: Survey, visits: [Visit], open: Set<Question>) -> Tra
 }
 
 // This looks past a clog too, since what a filter lets through may have backed up.
-fn parts_past_filters(edit survey: Survey, question: Question) -> List<Question> {
+fn parts_past_filters(edit inquiry: Inquiry, question: Question) -> List<Question> {
   if question is :delivers(belt, item) | :brings(belt, item)
-      and survey.layout.belt(belt).start is some(start) {
+      and inquiry.survey.layout.belt(belt).start is some(start) {
     return [:supplies(start, item)]
   }
 
-  parts(edit survey, question)
-}
-
-fn is_clog(edit survey: Survey, question: Question) -> Bool {
-  question is :delivers(_, _)
-    and answer(edit survey, question) is :settled(:wrong_item(_, _) | :surplus(_, _))
-}
-
-fn is_dead_end(edit survey: Survey, question: Question) -> Bool {
-  answer(edit survey, question) is :settled(cause)
-    and cause is not :filtered_out(_, _)
-    and not is_clog(edit survey, question)
+  inquiry.parts(question)
 }
 
 // Either no belt leads to the ingredient, or every way out goes round in a circle.
-fn without_culprit(edit survey: Survey, need: Question) -> Trail {
+fn without_culprit(edit inquiry: Inquiry, need: Question) -> Trail {
   if need is :gets(machine, item) {
     return Trail { questions: [need], cause: :no_supplier(machine, item) }
   }
@@ -408,7 +349,7 @@ fn without_culprit(edit survey: Survey, need: Question) -> Trail {
   var route = Set<Question>(), last = need
   while last is not :accepts(_) or not route.has(last) {
     route.add(last)
-    last = parts(edit survey, last)[0]
+    last = inquiry.parts(last)[0]
   }
 
   :accepts(belt) = last else panic("the loop ends at a belt")
