@@ -50,6 +50,11 @@ pub fn Inquiry.is_jam(self, question: Question) -> Bool {
   question is :clears(belt, item) and @hopeful.has(:brings(belt, item))
 }
 
+// Whether a stop is worth following, as a machine or a jam is.
+pub fn Inquiry.is_lead(self, question: Question) -> Bool {
+  question is :works(_) or @is_jam(question)
+}
+
 // Whether a belt's machine won't take something that's ahead of the item.
 pub fn Inquiry.is_clog(edit self, question: Question) -> Bool {
   question is :delivers(_, _) and @cause(question) is some(:wrong_item(_, _) | :surplus(_, _))

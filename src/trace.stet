@@ -1,9 +1,10 @@
 // Traces an idle machine back to what's holding it up.
 
-import ./inquiry { Inquiry, is_stop }
+import ./inquiry { Inquiry }
 import ./items { Item }
 import ./layout { BeltId, Layout, StationId }
 import ./questions { Cause, Question }
+import ./search { Route, Search, dive }
 
 // One link in the chain behind an idle machine.
 pub type Holdup =
@@ -35,9 +36,6 @@ type Trail { questions: List<Question>, cause: Cause }
 fn Trail.after(self, earlier: [Question]) -> Trail {
   Trail { questions: earlier + @questions, cause: @cause }
 }
-
-// A question that a search has reached, and the position of the one that it came from.
-type Visit { question: Question, from: Int }
 
 pub fn why_idle(layout: Layout, machine: StationId) -> Stall? {
   if layout.machine(machine).is_working() { return none }
@@ -97,23 +95,22 @@ fn follow_fault(edit inquiry: Inquiry, first: StationId) -> Trail {
     }
 
     need = inquiry.first_need(last)
-    var visits = search(need, edit seen, question => inquiry.hopeless_parts(question))
-    var found = find_new_lead(edit inquiry, visits, passed, edit barren)
+    var search = Search.up_to_stops(need, edit seen, question => inquiry.hopeless_parts(question))
+    var found = find_new_lead(edit inquiry, search, passed, edit barren)
     if found is none and has_restarted and is_new {
-      visits = dive(edit inquiry, need, passed, edit dived)
-      found = visits.find_where(visit => is_lead(inquiry, visit.question, passed))
+      found = dive(edit inquiry, need, passed, edit dived)
     }
 
     if found is none {
       (seen, has_restarted) = (Set(), true)
-      visits = search(need, edit seen, question => inquiry.hopeless_parts(question))
-      if find_filter(edit inquiry, visits, seen) is some(rest) { return rest.after(questions) }
-      found = find_last_resort(edit inquiry, visits, passed)
+      search = Search.up_to_stops(need, edit seen, question => inquiry.hopeless_parts(question))
+      if find_filter(edit inquiry, search, seen) is some(rest) { return rest.after(questions) }
+      found = find_last_resort(edit inquiry, search, passed)
     }
 
-    culprit = found else return without_culprit(edit inquiry, need).after(questions)
-    questions.append(route_to(visits, culprit))
-    last = visits[culprit].question
+    route = found else return without_culprit(edit inquiry, need).after(questions)
+    questions.extend(route)
+    last = route[route.size - 1]
     if inquiry.cause(last) is some(cause) { return Trail { questions, cause } }
   }
 }
@@ -132,33 +129,34 @@ fn look_past_deadlock(edit inquiry: Inquiry, trail: Trail) -> Trail? {
 
 // Finds a filter or a loose belt that a machine is waiting for, by way of any others.
 fn find_cut(edit inquiry: Inquiry, first: Question, edit seen: Set<Question>) -> Trail? {
-  visits = search_far(first, edit seen, question => {
+  search = Search.through_stops(first, edit seen, question => {
     if question is :clears(_, _) and not inquiry.is_jam(question) { return [] }
     inquiry.hopeless_parts(question)
   })
 
-  if find_filter(edit inquiry, visits, seen) is some(trail) { return trail }
-  for at, visit in visits {
+  if find_filter(edit inquiry, search, seen) is some(trail) { return trail }
+  for at, visit in search.visits {
     if inquiry.cause(visit.question) is some(cause)
         and cause is :loose_start(_) | :loose_end(_) | :no_belt_allows(_, _) {
-      return Trail { questions: route_to(visits, at), cause }
+      return Trail { questions: search.route_to(at), cause }
     }
   }
 
-  find_shut_exit(edit inquiry, visits, seen)
+  find_shut_exit(edit inquiry, search, seen)
 }
 
 // A belt that refuses a stuck item is meant to, if it takes another kind that comes to its station.
-fn find_shut_exit(edit inquiry: Inquiry, visits: [Visit], stopped: Set<Question>) -> Trail? {
+fn find_shut_exit(edit inquiry: Inquiry, search: Search, stopped: Set<Question>) -> Trail? {
   layout = inquiry.survey.layout
-  stations = visits.filter_map(visit => if visit.question is :sends(id, _) { id } else { none })
+  stations =
+    search.visits.filter_map(visit => if visit.question is :sends(id, _) { id } else { none })
   in_use = inquiry.survey.belts_in_use(stations)
-  for at, visit in visits {
+  for at, visit in search.visits {
     :sends(station, item) = visit.question else continue
     for belt in layout.station(station).outputs {
       if in_use.has(belt) or not leads_out(layout, belt, item, stopped) { continue }
       if inquiry.cause(:accepts(belt)) is not some(:draining(_)) { continue }
-      questions = route_to(visits, at) + [Question.accepts(belt)]
+      questions = search.route_to(at) + [Question.accepts(belt)]
       return Trail { questions, cause: :filtered_out(belt, item) }
     }
   }
@@ -199,93 +197,28 @@ fn look_past_filter(edit inquiry: Inquiry, trail: Trail) -> Trail? {
   none
 }
 
-// Lists what a question depends on, nearest first. It leaves out those that have been seen, and
-// adds the others to them.
-fn search_far(
-  first: Question,
-  edit seen: Set<Question>,
-  next: fn(Question) -> List<Question>,
-) -> List<Visit> {
-  var visits: List<Visit> = [Visit { question: first, from: 0 }], at = 0
-  seen.add(first)
-  while at < visits.size {
-    for question in next(visits[at].question) {
-      if seen.add(question) { visits.push(Visit { question, from: at }) }
-    }
-
-    at += 1
-  }
-
-  visits
-}
-
-// Does the same, as far as the next machines and jams.
-fn search(
-  first: Question,
-  edit seen: Set<Question>,
-  next: fn(Question) -> List<Question>,
-) -> List<Visit> {
-  search_far(first, edit seen, question => if is_stop(question) { [] } else { next(question) })
-}
-
-// Searches depth first, as far as a machine or a jam that hasn't been passed. All that it adds to
-// `seen` is then either fully searched or on the way to that one, so no later dive needs it.
-fn dive(
-  edit inquiry: Inquiry,
-  first: Question,
-  passed: Set<Question>,
-  edit seen: Set<Question>,
-) -> List<Visit> {
-  var visits = List<Visit>(), waiting: List<Visit> = [Visit { question: first, from: 0 }]
-  while waiting.pop() is some(visit) {
-    if not seen.add(visit.question) { continue }
-    visits.push(visit)
-    if is_lead(inquiry, visit.question, passed) { break }
-    if is_stop(visit.question) { continue }
-    for question in reverse inquiry.hopeless_parts(visit.question) {
-      waiting.push(Visit { question, from: visits.size - 1 })
-    }
-  }
-
-  visits
-}
-
-fn is_lead(inquiry: Inquiry, question: Question, passed: Set<Question>) -> Bool {
-  (question is :works(_) or inquiry.is_jam(question)) and not passed.has(question)
-}
-
-fn route_to(visits: [Visit], last: Int) -> List<Question> {
-  var route: List<Question> = [visits[last].question], at = last
-  while at > 0 {
-    at = visits[at].from
-    route.push(visits[at].question)
-  }
-
-  route.reversed()
-}
-
 // Every way of meeting the need is stopped, so this picks the one that was most likely meant to
 // work. A line to another machine comes before a loose belt, which may just be unfinished.
 // Machines that an earlier search has seen aren't among these visits, or a chain would tour all
 // those that share a line before it admitted to a deadlock.
 fn find_new_lead(
   edit inquiry: Inquiry,
-  visits: [Visit],
+  search: Search,
   passed: Set<Question>,
   edit barren: Set<Question>,
-) -> Int? {
-  visits.find_where(visit => {
-    inquiry.is_jam(visit.question) or is_clogged_supply(edit inquiry, visit.question, edit barren)
-  }) else visits.find_where(visit => is_lead(inquiry, visit.question, passed))
+) -> Route? {
+  search.nearest(question => {
+    inquiry.is_jam(question) or is_clogged_supply(edit inquiry, question, edit barren)
+  }) else search.nearest(question => inquiry.is_lead(question) and not passed.has(question))
 }
 
 // Failing a dead end or a deadlock, this picks the farthest machine. On a bus that's the one at its
 // head, where the nearest would lead through all the others.
-fn find_last_resort(edit inquiry: Inquiry, visits: [Visit], passed: Set<Question>) -> Int? {
-  visits.find_where(visit => inquiry.is_dead_end(visit.question))
-    else visits.find_where(visit => passed.has(visit.question))
-    else visits.find_last_where(visit => visit.question is :works(_))
-    else visits.find_where(visit => inquiry.is_jam(visit.question))
+fn find_last_resort(edit inquiry: Inquiry, search: Search, passed: Set<Question>) -> Route? {
+  search.nearest(question => inquiry.is_dead_end(question))
+    else search.nearest(question => passed.has(question))
+    else search.farthest(question => question is :works(_))
+    else search.nearest(question => inquiry.is_jam(question))
 }
 
 // A belt that's backed up with one ingredient is only to blame for the lack of another if that
@@ -298,23 +231,24 @@ fn is_clogged_supply(
 ) -> Bool {
   :delivers(belt, item) = question else return false
   inquiry.is_clog(question)
-    and search(:brings(belt, item), edit barren, other => inquiry.parts(other))
+    and Search
+      .up_to_stops(:brings(belt, item), edit barren, other => inquiry.parts(other)).visits
       .any(visit => inquiry.is_supply(visit.question))
 }
 
 // A filter or a clog is only to blame if there's a supply behind it that no open way leads to. Of
 // several filters in a row, this picks the one that the item would come to first.
-fn find_filter(edit inquiry: Inquiry, visits: [Visit], open: Set<Question>) -> Trail? {
+fn find_filter(edit inquiry: Inquiry, search: Search, open: Set<Question>) -> Trail? {
   var barren = Set<Question>()
-  for at, visit in visits {
+  for at, visit in search.visits {
     if visit.question is not :delivers(_, _) | :brings(_, _) { continue }
     cause = inquiry.cause(visit.question) else continue
-    behind = search(visit.question, edit barren, question => {
+    behind = Search.up_to_stops(visit.question, edit barren, question => {
       parts_past_filters(edit inquiry, question).filter(part => not open.has(part))
     })
 
-    supply = behind.find_where(other => inquiry.is_supply(other.question)) else continue
-    var questions = route_to(visits, at) + route_to(behind, behind[supply].from)[1..]
+    to_supply = behind.nearest(question => inquiry.is_supply(question)) else continue
+    var questions = search.route_to(at) + to_supply[1..to_supply.size - 1]
     while questions.last() is some(last) {
       if last is :delivers(belt, item) | :brings(belt, item)
           and not inquiry.survey.layout.belt(belt).allows(item) {
@@ -324,7 +258,7 @@ fn find_filter(edit inquiry: Inquiry, visits: [Visit], open: Set<Question>) -> T
       _ = questions.pop()
     }
 
-    return Trail { questions: route_to(visits, at), cause }
+    return Trail { questions: search.route_to(at), cause }
   }
 
   none
