@@ -278,7 +278,7 @@ fn turn_knot(edit layout: Layout, knot: Knot, group_of: [u32], group: u32, edit 
   claim layout.is_built_like(old layout) and keeps_times(old layout, layout)
   claim every kind: Item { layout.held(kind) == old layout.held(kind) }
 
-  for belts in knot.first_circles {
+  for belts in knot.shortest_circles {
     spec before = layout
     spec was_done = is_done
     turn_if_ready(edit layout, belts, group_of, group, edit is_done)
@@ -726,7 +726,7 @@ fn find_circle(
   claim marks_only(group_of, group, old is_done, is_done)
   claim every crossing in result { group_of[crossing.junction] == group }
   claim is_ready_circle(layout, result) and is_allowed_round(layout, result)
-  claim crosses_once(result)
+  claim has_no_junction_twice(result)
   claim every at in 0..is_done.size {
     if (old is_done)[at] { is_done[at] }
   }
@@ -747,7 +747,7 @@ fn find_circle(
         and not (old is_done)[crossing.junction]
     }
 
-    invariant visits_once(path) and crosses_once(path)
+    invariant has_no_belt_twice(path) and has_no_junction_twice(path)
     invariant turns.is_in(group_of, group, junction) and every crossing in path {
       turns.is_inside(layout, group_of, group, crossing.belt)
         and group_of[crossing.junction] == group

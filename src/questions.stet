@@ -83,7 +83,7 @@ pub fn answer(edit survey: Survey, question: Question) -> Answer {
     }
     :brings(id, item) => brings(edit survey, id, item)
     :reaches(id, item) => {
-      if layout.belt(id).line.items.is_empty() or survey.first_kinds(id).has(item) {
+      if layout.belt(id).line.items.is_empty() or survey.kinds_reaching_end(id).has(item) {
         return :any_of([:brings(id, item)])
       }
 
@@ -170,7 +170,7 @@ fn accepts(edit survey: Survey, id: BeltId) -> Answer {
     :sink => :settled(:draining(id))
     :junction if survey.sorts(end) => {
       // A kind that may only come round later isn't stuck here yet.
-      kinds = survey.first_kinds(id).filter(item => {
+      kinds = survey.kinds_reaching_end(id).filter(item => {
         item == belt.first_item()
           or layout.station(end).outputs.any(output => layout.belt(output).allows(item))
       })

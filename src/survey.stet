@@ -2,7 +2,7 @@
 // once.
 
 import graph
-import ./circles { round_trips }
+import ./circles
 import ./items { Item }
 import ./layout { BeltId, Layout, StationId }
 
@@ -68,7 +68,7 @@ fn first_clog(layout: Layout, id: BeltId) -> Clog? {
 
 // Returns the kinds that can get to the end of a belt though no item gets a free place. They're its
 // first item, and then those that full circles may bring there by going round.
-pub fn Survey.first_kinds(edit self, id: BeltId) -> edit Set<Item> {
+pub fn Survey.kinds_reaching_end(edit self, id: BeltId) -> edit Set<Item> {
   layout = @layout
   belt = layout.belt(id)
   if belt.line.is_full() and belt.end is some(junction) and not @followed.has(junction) {
@@ -103,16 +103,16 @@ fn Survey.follow_full_belts(edit self, first: StationId) -> List<BeltId> {
 fn Survey.come_round(edit self, belts: [BeltId]) -> Map<BeltId, Set<Item>> {
   layout = @layout
   var kinds = Map.of(belts, id => (id, Set.of([layout.belt(id).first_item()])))
-  var trips = round_trips(layout, belts, id => kinds[id].keys())
-  moving = Set.of(trips.map(trip => trip[0]))
+  var tangles = circles.tangles(layout, belts, id => kinds[id].keys())
+  moving = Set.of(tangles.map(tangle => tangle[0]))
   loop {
     known = belts.sum(id => kinds[id].size)
-    for trip in trips {
-      if trip.any(id => moving.has(id)) { @carry_round(trip, edit kinds) }
+    for tangle in tangles {
+      if tangle.any(id => moving.has(id)) { @carry_round(tangle, edit kinds) }
     }
 
     if belts.sum(id => kinds[id].size) == known { return kinds }
-    trips = round_trips(layout, belts, id => kinds[id].keys())
+    tangles = circles.tangles(layout, belts, id => kinds[id].keys())
   }
 }
 

@@ -1,6 +1,6 @@
 // Compares what's said about idle machines in random factories with what then happens.
 
-import ../src/circles { round_trips }
+import ../src/circles { tangles }
 import ../src/items { Item }
 import ../src/layout { BeltId, StationId }
 import ../src/line { Rider }
@@ -95,7 +95,7 @@ fn counted_on(player: Player) -> List<BeltId> {
     ) and layout.belt(id).line.is_full()
   })
 
-  round_trips(layout, full.keys(), id => [layout.belt(id).first_item()]).flat_map(trip => trip)
+  tangles(layout, full.keys(), id => [layout.belt(id).first_item()]).flat_map(tangle => tangle)
 }
 
 test "while items leave a loop, every belt that joins it gets some on" (seed: u64) {

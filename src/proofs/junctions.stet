@@ -29,21 +29,21 @@ spec fn is_allowed_round(layout: Layout, circle: [Crossing]) -> Bool {
   }
 }
 
-// Whether no belt comes twice. A junction may, in a figure of eight.
-spec fn visits_once(path: [Crossing]) -> Bool {
+// A junction may still come twice, in a figure of eight.
+spec fn has_no_belt_twice(path: [Crossing]) -> Bool {
   every later in 0..path.size {
     every earlier in 0..later { path[earlier].belt != path[later].belt }
   }
 }
 
-spec fn crosses_once(path: [Crossing]) -> Bool {
+spec fn has_no_junction_twice(path: [Crossing]) -> Bool {
   every later in 0..path.size {
     every earlier in 0..later { path[earlier].junction != path[later].junction }
   }
 }
 
 spec fn is_circle(layout: Layout, circle: [Crossing]) -> Bool {
-  visits_once(circle) and every at, crossing in circle {
+  has_no_belt_twice(circle) and every at, crossing in circle {
     is_joined(layout, crossing)
       and start_at(layout, crossing.belt) == circle[turns.next_place(at, circle.size)].junction
   }
