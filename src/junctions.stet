@@ -18,15 +18,17 @@
 // the words that the claims use, and `stet doc src/junctions.stet --code` prints the code without
 // them.
 
-import graph { Graph }
 import ./circles { Knot }
+import ./groups {
+  belts_on_circles, full_belts, is_all_to_do, is_fresh_group, is_whole_group, junction_at,
+  marks_only, upstream_on_circle,
+}
 import ./items { Item }
-import ./layout { Belt, BeltId, Layout, StationId, end_turn }
-import ./line { full_line_packs }
-import ./routing
+import ./layout { Belt, BeltId, Layout, end_turn }
+import ./passing { fill_group, overflow_last, put_on }
 import ./turns {
-  end_at, entered, has_had_chance, has_room, is_fair, is_full, is_kept_for, is_start_clear,
-  is_untouched, is_waiting, keeps_queues, keeps_times, left, start_at,
+  end_at, entered, has_had_chance, is_fair, is_full, is_start_clear, is_waiting, keeps_queues,
+  keeps_times, left, start_at,
 }
 
 part proofs/junctions
@@ -55,7 +57,7 @@ pub fn run(edit layout: Layout) {
   }
 
   // An item crosses a junction only by `pass`, which obeys overflow, or by going round a circle.
-  claim never uses Belt.put except [pass, turn_circle]
+  claim never uses Belt.put except [passing.pass, turn_circle]
   claim turns.goes_on(old layout, layout)
   claim every junction in 0..layout.stations.values.size {
     turns.served_first(old layout, layout, junction)
@@ -363,60 +365,6 @@ fn ends_of(layout: Layout, belts: [BeltId], group_of: [u32], group: u32) -> List
   ends
 }
 
-// A junction that's about to overflow goes after the others, which may make room on its full belt.
-fn overflow_last(layout: Layout, members: [u32]) -> List<u32> {
-  claim result.size == members.size
-  claim every junction in members { result.has(junction) }
-  claim every junction in result { members.has(junction) }
-
-  var early = List<u32>(), late = List<u32>()
-  for junction in members {
-    if would_overflow(layout, junction) { late.push(junction) } else { early.push(junction) }
-  }
-
-  early + late
-}
-
-fn would_overflow(layout: Layout, junction: Int) -> Bool {
-  station = layout.stations.values[junction]
-  station.outputs.any(id => layout.belt(id).is_overflow)
-    and routing.next_move(layout.belts, station.inputs, station.outputs) is some((_, to))
-    and layout.belt(station.outputs[to]).is_overflow
-}
-
-fn fill_group(edit layout: Layout, members: [u32], group_of: [u32], edit is_done: [Bool]) {
-  spec group = Int(group_of[members[0]])
-  spec is_fresh = is_fresh_group(members, group_of, old is_done)
-  spec is_blocked = is_fresh and turns.is_packed(old layout, group_of, group)
-
-  proved require layout.is_wired() and is_done.size == group_of.size == layout.stations.values.size
-  proved require members.size > 0 and every junction in members { junction < group_of.size }
-  claim is_fair(old layout, layout, old is_done, is_done)
-  claim if every junction in members { group_of[junction] == group } {
-    marks_only(group_of, group, old is_done, is_done)
-  }
-
-  claim every junction in members {
-    (old is_done)[junction] or has_had_chance(old layout, layout, junction)
-  }
-
-  claim if is_blocked { identical(layout, old layout) and is_done == old is_done }
-  claim layout.is_built_like(old layout) and keeps_times(old layout, layout)
-  claim every kind: Item { layout.held(kind) == old layout.held(kind) }
-
-  for junction in members {
-    invariant every at in 0..is_done.size {
-      (old is_done)[at] or not is_done[at] or has_had_chance(old layout, layout, at)
-    }
-
-    spec before = layout
-    spec was_done = is_done
-    fill_room(edit layout, junction, group_of, edit is_done)
-    proof turns.chances_add_up(old layout, before, layout, old is_done, was_done, is_done)
-    proof turns.fair_steps_add_up(old layout, before, layout, old is_done, was_done, is_done)
-  }
-}
-
 // Moves a group's circles round, or just those that are among some of its belts.
 fn turn_group(
   edit layout: Layout,
@@ -481,46 +429,6 @@ fn turn_group(
   }
 }
 
-// Has an edge for each full belt from one junction to another.
-fn full_belts(layout: Layout) -> Graph {
-  Graph.of(layout.stations.values, (edges, station) => {
-    if station.role is not :junction { return }
-    for output in station.outputs {
-      belt = layout.belt(output)
-      if belt.line.is_full() and junction_at(layout, belt.end) is some(next) { edges.add(next) }
-    }
-  })
-}
-
-fn junction_at(layout: Layout, end: StationId?) -> Int? {
-  position = layout.stations.position_of((try end).key())
-  if layout.stations.values[position].role is :junction { position } else { none }
-}
-
-fn belts_on_circles(layout: Layout, members: [u32], group_of: [u32]) -> List<BeltId> {
-  proved require layout.is_wired() and group_of.size == layout.stations.values.size
-  proved require every junction in members { junction < group_of.size }
-  claim every id: BeltId { result.has(id) == ends_inside(layout, members, group_of, id) }
-
-  proof turns.all_are_listed(layout)
-  var belts = List<BeltId>()
-  for junction in members {
-    spec earlier = belts
-    inputs = layout.stations.values[junction].inputs
-    for at, input in inputs {
-      invariant every id: BeltId {
-        belts.has(id)
-          == (earlier.has(id)
-            or (inputs[..at].has(id) and turns.is_inside(layout, group_of, group_of[junction], id)))
-      }
-
-      if upstream_on_circle(layout, input, junction, group_of) is not none { belts.push(input) }
-    }
-  }
-
-  belts
-}
-
 // On a full circle with one pace, turns are strict however fast the free places come. With several
 // paces that would hold the fast belts to the speed of the slowest.
 fn keep_turns_if_even(edit layout: Layout, belts: [BeltId]) {
@@ -573,135 +481,6 @@ fn excuse_stands(edit layout: Layout, belts: [BeltId]) {
     edit belt = layout.belt(id)
     belt.excused_ticks = belt.stood_ticks
   }
-}
-
-// Returns the junction at the start of a junction's input, if that belt is on a full circle.
-fn upstream_on_circle(layout: Layout, input: BeltId, junction: Int, group_of: [u32]) -> Int? {
-  belt = layout.belt(input)
-  if not belt.line.is_full() { return none }
-  upstream = try junction_at(layout, belt.start)
-  if group_of[upstream] == group_of[junction] { upstream } else { none }
-}
-
-// Passes an item if there's room for it. That may make room for a junction in the same group that
-// has already looked for some, so this carries on upstream.
-fn fill_room(edit layout: Layout, first: Int, group_of: [u32], edit is_done: [Bool]) {
-  spec is_blocked = every id: BeltId {
-    if start_at(old layout, id) == first { not has_room(old layout, id) }
-  }
-
-  proved require layout.is_wired() and is_done.size == layout.stations.values.size
-  proved require 0 <= first < group_of.size
-  claim is_fair(old layout, layout, old is_done, is_done)
-  claim every at in 0..is_done.size {
-    if (at == first or is_done[at]) and not (old is_done)[at] {
-      has_had_chance(old layout, layout, at)
-    }
-  }
-
-  claim marks_only(group_of, group_of[first], old is_done, is_done)
-  claim if is_blocked { identical(layout, old layout) and is_done == old is_done }
-  claim layout.is_built_like(old layout) and keeps_times(old layout, layout)
-  claim every kind: Item { layout.held(kind) == old layout.held(kind) }
-
-  proof turns.all_are_listed(layout)
-  var junction = first
-  while not is_done[junction] and group_of[junction] == group_of[first] {
-    invariant is_fair(old layout, layout, old is_done, is_done)
-    invariant (junction == first and identical(layout, old layout)) or is_done[first]
-
-    invariant if is_blocked {
-      junction == first and identical(layout, old layout) and is_done == old is_done
-    }
-
-    spec before = layout
-    spec was_done = is_done
-    if layout.stations.values[junction].role is not :junction { return }
-    input = pass(edit layout, junction) else return
-    is_done[junction] = true
-    proof turns.chances_add_up(old layout, before, layout, old is_done, was_done, is_done)
-    proof turns.fair_steps_add_up(old layout, before, layout, old is_done, was_done, is_done)
-    junction = junction_at(layout, layout.belt(input).start) else return
-  }
-}
-
-// Moves an item across a junction, if the belt whose turn it is has one waiting and there's room
-// for it. Returns the belt that it came from.
-fn pass(edit layout: Layout, junction: Int) -> BeltId? {
-  spec before = old layout
-  spec inputs = before.stations.values[junction].inputs
-  spec outputs = before.stations.values[junction].outputs
-  spec due = inputs.find_where(id => routing.is_due(before.belts, outputs, id))
-
-  proved require layout.is_wired()
-  claim if result is none {
-    identical(layout, before)
-  } else {
-    turns.is_only_turn(before, layout, junction)
-  }
-
-  claim has_had_chance(before, layout, junction)
-  claim (result is not none) == (due is some(at) and is_waiting(before, inputs[at]))
-
-  // A belt that's waiting or keeping its turn is only passed over if its item can't take any belt,
-  // and the one that's served goes behind all the others.
-  claim if result is some(served) {
-    place = inputs.find(served) else inputs.size
-    place < inputs.size
-      and is_waiting(before, served)
-      and every ahead in inputs[..place] { not routing.is_due(before.belts, outputs, ahead) }
-      and layout.stations.values[junction].inputs
-        == inputs[..place] + inputs[place + 1..] + [served]
-  }
-
-  // The item goes on a belt that it can take, so it overflows only if it has to.
-  claim if result is some(served) and turns.first_of(before, served) is some(item) {
-    every id: BeltId {
-      entered(before, layout, id) == 0 or routing.can_take(before.belts, outputs, id, item)
-    }
-  }
-
-  // A belt that has had its place can't hold on to the next.
-  claim if result is some(served) { not layout.belt(served).keeps_turn }
-  claim layout.is_built_like(old layout) and keeps_times(old layout, layout)
-  claim every kind: Item { layout.held(kind) == old layout.held(kind) }
-
-  proof turns.all_are_listed(before)
-  prove every id: BeltId { turns.is_listed(before, junction, id) }
-  station = layout.stations.values[junction]
-  (from, to) = try routing.next_move(layout.belts, station.inputs, station.outputs)
-  input = station.inputs[from]
-  if not layout.belt(input).line.is_waiting() { return none }
-  item = take_from(edit layout, junction, from)
-  put_on(edit layout, junction, to, item)
-
-  // Just one belt's end and one belt's start have changed, and both are at this junction.
-  proof turns.ends_stay(before, layout)
-  prove end_at(before, input) == junction and start_at(before, outputs[to]) == junction
-  prove every id: BeltId {
-    left(before, layout, id) == Int(id == input)
-      and entered(before, layout, id) == Int(id == outputs[to])
-  }
-
-  prove every id: BeltId { id == input or turns.is_end_untouched(before, layout, id) }
-  prove every id: BeltId {
-    id == outputs[to] or turns.is_start_untouched(before, layout, id)
-  }
-
-  prove every at in 0..before.stations.values.size {
-    at == junction or turns.queue_at(layout, at) == turns.queue_at(before, at)
-  }
-
-  prove every ahead in inputs[..from] {
-    if is_waiting(before, ahead) or is_kept_for(before, ahead) {
-      turns.tells_apart(before, junction, turns.first_of(before, ahead), item)
-    }
-  } by {
-    passing_over_takes_a_filter(before, junction, ahead, outputs[to], item)
-  }
-
-  prove turns.served(before, layout, junction, from)
-  input
 }
 
 // Goes upstream from a junction, by the belts whose turn it is, and returns the circle that they
@@ -878,20 +657,6 @@ fn place_of_output(layout: Layout, junction: Int, belt: BeltId) -> Int {
   layout.stations.values[junction].outputs.find(belt) else panic("a belt's start lists it")
 }
 
-// Takes an item for a free place.
-fn take_from(edit layout: Layout, junction: Int, place: Int) -> Item {
-  claim layout.is_built_like(old layout) and keeps_times(old layout, layout)
-  claim every kind: Item {
-    layout.held(kind) == old layout.held(kind) - Int(result == kind)
-  }
-
-  edit inputs = layout.stations.at(layout.stations.id_at(junction)).inputs
-  edit belt = layout.belts.at(inputs[place].key())
-  belt.keeps_turn = false
-  end_turn(edit inputs, place)
-  belt.line.remove_first()
-}
-
 // Takes an item that's going round a full circle.
 fn take_round(edit layout: Layout, crossing: Crossing) -> Item {
   claim layout.is_built_like(old layout) and keeps_times(old layout, layout)
@@ -906,17 +671,4 @@ fn take_round(edit layout: Layout, crossing: Crossing) -> Item {
   edit belt = layout.belts.at(crossing.belt.key())
   belt.keeps_turn = true
   belt.line.remove_first()
-}
-
-fn put_on(edit layout: Layout, junction: Int, place: Int, item: Item) {
-  proved require layout.stations.values.get(junction)?.outputs.get(place) is some(id)
-    and turns.allows(layout, id, item)
-  claim layout.is_built_like(old layout) and keeps_times(old layout, layout)
-  claim every kind: Item {
-    layout.held(kind) == old layout.held(kind) + Int(item == kind)
-  }
-
-  edit outputs = layout.stations.at(layout.stations.id_at(junction)).outputs
-  layout.belts.at(outputs[place].key()).put(item)
-  end_turn(edit outputs, place)
 }

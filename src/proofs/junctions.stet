@@ -114,61 +114,3 @@ proof fn going_round_is_fair(
       and was_done[start_at(before, id)] != is_done[start_at(before, id)]
   }
 }
-
-spec fn is_all_to_do(group_of: [u32], group: Int, is_done: [Bool]) -> Bool {
-  every at, done in is_done {
-    if turns.is_in(group_of, group, at) { not done }
-  }
-}
-
-// Whether these junctions are all in one group, in which none is done yet.
-spec fn is_fresh_group(members: [u32], group_of: [u32], is_done: [Bool]) -> Bool {
-  first = members.first() else return false
-  group = group_of.get(first) else return false
-  is_all_to_do(group_of, group, is_done)
-    and every junction in members { turns.is_in(group_of, group, junction) }
-}
-
-// Whether they're also all of that group.
-spec fn is_whole_group(members: [u32], group_of: [u32], is_done: [Bool]) -> Bool {
-  is_fresh_group(members, group_of, is_done) and every at, label in group_of {
-    if group_of.get(members[0]) == label {
-      any junction in members { junction == at }
-    }
-  }
-}
-
-// Whether a belt is on a full circle, and ends at one of these junctions.
-spec fn ends_inside(layout: Layout, junctions: [u32], group_of: [u32], id: BeltId) -> Bool {
-  any junction in junctions {
-    end_at(layout, id) == junction
-      and group_of.get(junction) is some(group)
-      and turns.is_inside(layout, group_of, group, id)
-  }
-}
-
-spec fn marks_only(group_of: [u32], group: Int, was_done: [Bool], is_done: [Bool]) -> Bool {
-  is_done.size == was_done.size
-    and every at, done in is_done { done == was_done[at] or turns.is_in(group_of, group, at) }
-}
-
-// If one item can take a belt, so can another that all the junction's filters treat alike.
-proof fn passing_over_takes_a_filter(
-  layout: Layout,
-  junction: Int,
-  ahead: BeltId,
-  to: BeltId,
-  item: Item,
-) {
-  spec outputs = layout.stations.values[junction].outputs
-
-  require layout.is_wired() and 0 <= junction < layout.stations.values.size
-  require outputs.has(to) and routing.can_take(layout.belts, outputs, to, item)
-  require is_waiting(layout, ahead) or is_kept_for(layout, ahead)
-  require not routing.is_due(layout.belts, outputs, ahead)
-
-  claim turns.tells_apart(layout, junction, turns.first_of(layout, ahead), item)
-
-  turns.all_are_listed(layout)
-  prove every id in outputs { start_at(layout, id) == junction }
-}
