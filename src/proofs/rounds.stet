@@ -1,6 +1,6 @@
 // Shows that what find_circle returns is a full circle, and that turning it uses up no turn.
 
-part of junctions
+part of rounds
 
 spec fn belts_of(circle: [Crossing]) -> [BeltId] {
   claim result.size == circle.size and every at, id in result { id == circle[at].belt }
