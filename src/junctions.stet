@@ -4,9 +4,6 @@
 // output until the junctions at the ends of its full outputs have chosen, and they go first. On a
 // full circle none of them can go first, so they all pass an item at once.
 //
-// Exits that keep taking items would never let a circle go round, and its far belts get few free
-// places. So once one has stood for too long, the junctions fill no room until it has gone round.
-//
 // A circle that a filter stops is left out of all that, and src/circles.stet finds the others. One
 // of those may be a figure of eight, which is the only way that a junction passes two items at
 // once.
@@ -21,12 +18,10 @@ import ./groups {
 }
 import ./items { Item }
 import ./layout { Belt, BeltId, Layout }
+import ./overdue
 import ./passing { fill_group, overflow_last }
 import ./rounds { turn_group, turn_if_ready }
-import ./turns { has_had_chance, is_fair, is_start_clear, keeps_queues, keeps_times }
-
-// How many times its slowest pace a circle lets one of its belts stand.
-const paces_to_stand = 30
+import ./turns { has_had_chance, is_fair, keeps_queues, keeps_times }
 
 pub fn run(edit layout: Layout) {
   // The graph library doesn't claim that each station is in just one group, so that's supposed.
@@ -160,26 +155,21 @@ fn run_group(
     return
   }
 
-  is_held = is_overdue(layout, belts, is_lone: belts.size == members.size)
-
-  // The junctions are held only after a long stand, and always after one that isn't excused.
-  prove if is_whole and is_held { turns.has_stood_too_long(layout, group_of, group) }
-  prove if is_late { is_held }
-  keep_turns_if_even(edit layout, belts)
+  // With no refusal, the belts are a single knot.
+  status = overdue.begin_tick(edit layout, belts, is_lone: belts.size == members.size)
   proof turns.stays_packed(old layout, layout, group_of, group)
   spec kept = layout
 
-  // The wait below ends as soon as the group has closed up.
-  prove if is_whole and turns.is_closed_up(old layout, group_of, group) {
-    every id in belts { is_start_clear(layout, id) }
-  }
+  // The junctions are held only after a long stand, and always after one that isn't excused.
+  prove if is_whole and status != :on_time { turns.has_stood_too_long(old layout, group_of, group) }
+  prove if is_late { status != :on_time }
 
-  if is_held {
-    if not belts.all(id => layout.belt(id).line.is_start_clear()) { return }
-    excuse_stands(edit layout, belts)
-    proof turns.stays_packed(kept, layout, group_of, group)
-  } else {
-    fill_group(edit layout, overflow_last(layout, members), group_of, edit is_done)
+  // The wait ends as soon as the group has closed up.
+  prove if is_whole and turns.is_closed_up(old layout, group_of, group) { status != :closing_up }
+  match status {
+    :on_time => fill_group(edit layout, overflow_last(layout, members), group_of, edit is_done)
+    :closing_up => return
+    :must_go_round => {}
   }
 
   proof turns.fair_steps_add_up(old layout, kept, layout, old is_done, old is_done, is_done)
@@ -246,20 +236,19 @@ fn hold_if_overdue(
   claim layout.is_built_like(old layout) and keeps_times(old layout, layout)
   claim every kind: Item { layout.held(kind) == old layout.held(kind) }
 
-  keep_turns_if_even(edit layout, knot.belts)
+  status = overdue.begin_tick(edit layout, knot.belts, knot.is_lone)
   spec kept = layout
   proof turns.keeping_turns_is_fair(old layout, kept, is_done)
-  if not is_overdue(layout, knot.belts, knot.is_lone) { return }
-  if not knot.belts.all(id => layout.belt(id).line.is_start_clear()) {
-    for junction in ends_of(layout, knot.belts, group_of, group) { is_done[junction] = true }
-    return
+  match status {
+    :on_time => {}
+    :closing_up => {
+      for junction in ends_of(layout, knot.belts, group_of, group) { is_done[junction] = true }
+    }
+    :must_go_round => {
+      turn_knot(edit layout, knot, group_of, group, edit is_done)
+      proof turns.fair_steps_add_up(old layout, kept, layout, old is_done, old is_done, is_done)
+    }
   }
-
-  excuse_stands(edit layout, knot.belts)
-  spec excused = layout
-  proof turns.fair_steps_add_up(old layout, kept, excused, is_done, is_done, is_done)
-  turn_knot(edit layout, knot, group_of, group, edit is_done)
-  proof turns.fair_steps_add_up(old layout, excused, layout, old is_done, old is_done, is_done)
 }
 
 fn turn_knot(edit layout: Layout, knot: Knot, group_of: [u32], group: u32, edit is_done: [Bool]) {
@@ -293,58 +282,4 @@ fn ends_of(layout: Layout, belts: [BeltId], group_of: [u32], group: u32) -> List
   }
 
   ends
-}
-
-// On a full circle with one pace, turns are strict however fast the free places come. With several
-// paces that would hold the fast belts to the speed of the slowest.
-fn keep_turns_if_even(edit layout: Layout, belts: [BeltId]) {
-  claim turns.only_keeps_turns(old layout, layout)
-  claim layout.is_built_like(old layout) and keeps_times(old layout, layout)
-  claim every kind: Item { layout.held(kind) == old layout.held(kind) }
-
-  pace = layout.belt(belts[0]).line.pace
-  if belts.any(id => layout.belt(id).line.pace != pace) { return }
-  for id in belts { layout.belt(id).keeps_turn = true }
-}
-
-// Whether one of the belts on a group's circles had stood for too long when this tick began.
-//
-// Circles that share a junction take turns, so the one that goes round may not be the one that has
-// stood. Its belts then count afresh, or the exits would be shut for as long as any was waiting.
-fn is_overdue(layout: Layout, belts: [BeltId], is_lone: Bool) -> Bool {
-  claim result == any id in belts {
-    every other in belts {
-      limit = 30 * turns.pace_of(layout, other)
-      stood = turns.stood_ticks(layout, id)
-      stood > limit and (is_lone or stood - turns.excused_ticks(layout, id) > limit)
-    }
-  }
-
-  var limit = 0
-  for done, id in belts {
-    invariant every other in belts[..done] { limit >= 30 * turns.pace_of(layout, other) }
-    invariant if done == 0 {
-      limit == 0
-    } else {
-      any other in belts[..done] { limit == 30 * turns.pace_of(layout, other) }
-    }
-
-    limit = max(limit, paces_to_stand * Int(layout.belt(id).line.pace))
-  }
-
-  belts.any(id => {
-    belt = layout.belt(id)
-    belt.stood_ticks > limit and (is_lone or belt.stood_ticks - belt.excused_ticks > limit)
-  })
-}
-
-fn excuse_stands(edit layout: Layout, belts: [BeltId]) {
-  claim turns.only_keeps_turns(old layout, layout)
-  claim layout.is_built_like(old layout) and keeps_times(old layout, layout)
-  claim every kind: Item { layout.held(kind) == old layout.held(kind) }
-
-  for id in belts {
-    edit belt = layout.belt(id)
-    belt.excused_ticks = belt.stood_ticks
-  }
 }
