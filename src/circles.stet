@@ -19,9 +19,16 @@
 // from belt to belt. The belts that they're given are all full, and run between junctions.
 
 import graph { Graph, Network, UnionFind }
+import ./groups { junction_at }
 import ./items { Item }
 import ./layout { BeltId, Layout, StationId }
 import ./turns
+
+// A belt of a circle, and the position of the junction at its end.
+pub data Crossing { junction: Int, belt: BeltId }
+
+// A circle is always listed going upstream, so each belt starts at the next one's junction.
+pub type Circle = List<Crossing>
 
 // Belts that each lead to all the others, by items that are allowed to go on.
 pub type Tangle = List<BeltId>
@@ -31,7 +38,7 @@ pub data Knot {
   is_lone: Bool,
   // If filters keep the belts whose turn it is from making a circle, each tangle's shortest circle
   // goes instead. Otherwise this is empty.
-  shortest_circles: List<List<BeltId>>,
+  shortest_circles: List<Circle>,
 }
 
 // Whether one of the belts refuses the first item of one that ends at its start.
@@ -112,12 +119,18 @@ fn longest_standing(layout: Layout, tangle: Tangle) -> BeltId {
 
 // Returns the shortest circle of the belt that has stood longest, which may be a figure of eight.
 // No quick search can tell whether there's also a way round that crosses each junction just once.
-fn shortest_circle(layout: Layout, tangle: Tangle) -> List<BeltId> {
+fn shortest_circle(layout: Layout, tangle: Tangle) -> Circle {
   longest = longest_standing(layout, tangle)
   belts = [longest] + tangle.filter(id => id != longest)
   path = links(layout, belts, id => first_item_only(layout, id)).shortest_path(0, node => node == 0)
     else panic("each belt of a tangle leads back to itself")
-  path[..path.size - 1].filter_map(node => belts.get(node))
+  path[..path.size - 1].reversed().filter_map(node => crossing_of(layout, try belts.get(node)))
+}
+
+fn crossing_of(layout: Layout, belt: BeltId) -> Crossing {
+  junction =
+    junction_at(layout, layout.belt(belt).end) else panic("a circle's belts end at junctions")
+  Crossing { junction, belt }
 }
 
 // In a tick, only a belt's first item can come to its end. A trace looks further ahead.

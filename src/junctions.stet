@@ -258,10 +258,10 @@ fn turn_knot(edit layout: Layout, knot: Knot, group_of: [u32], group: u32, edit 
   claim layout.is_built_like(old layout) and keeps_times(old layout, layout)
   claim every kind: Item { layout.held(kind) == old layout.held(kind) }
 
-  for belts in knot.shortest_circles {
+  for circle in knot.shortest_circles {
     spec before = layout
     spec was_done = is_done
-    turn_if_ready(edit layout, belts, group_of, group, edit is_done)
+    turn_if_ready(edit layout, circle, group_of, group, edit is_done)
     proof turns.fair_steps_add_up(old layout, before, layout, old is_done, was_done, is_done)
   }
 

@@ -3,6 +3,7 @@
 // A circle that goes round uses up no turn for a free place. But its belt has just moved, and may
 // have no item waiting when a place comes, so the junction then keeps the place for it.
 
+import ./circles { Circle, Crossing }
 import ./groups { is_all_to_do, is_fresh_group, junction_at, marks_only, upstream_on_circle }
 import ./items { Item }
 import ./layout { BeltId, Layout, end_turn }
@@ -12,9 +13,6 @@ import ./turns {
 }
 
 part proofs/rounds
-
-// A junction on a circle, with the belt that it's to take from.
-type Crossing { junction: Int, belt: BeltId }
 
 // Moves a group's circles round, or just those that are among some of its belts.
 pub fn turn_group(
@@ -83,7 +81,7 @@ pub fn turn_group(
 // Moves one circle round, which may be a figure of eight. If it can't go yet, its junctions wait.
 pub fn turn_if_ready(
   edit layout: Layout,
-  belts: [BeltId],
+  circle: Circle,
   group_of: [u32],
   group: u32,
   edit is_done: [Bool],
@@ -94,15 +92,8 @@ pub fn turn_if_ready(
   claim layout.is_built_like(old layout) and keeps_times(old layout, layout)
   claim every kind: Item { layout.held(kind) == old layout.held(kind) }
 
-  circle = crossings_of(layout, belts, group_of, group)
-  is_ready = circle.all(crossing => {
-    line = layout.belt(crossing.belt).line
-    not is_done[crossing.junction]
-      and line.is_full()
-      and line.is_waiting()
-      and line.is_start_clear()
-  }) and allows_round(layout, circle)
-
+  check_circle(layout, circle, group_of, group)
+  is_ready = not circle.any(crossing => is_done[crossing.junction]) and can_go_round(layout, circle)
   for crossing in circle { is_done[crossing.junction] = true }
   if is_ready { turn_circle(edit layout, circle) }
   proof going_round_is_fair(
@@ -114,29 +105,24 @@ pub fn turn_if_ready(
   )
 }
 
-// Lists a circle's crossings, going upstream. This too checks what the search has found.
-fn crossings_of(layout: Layout, belts: [BeltId], group_of: [u32], group: u32) -> List<Crossing> {
-  claim result.size > 0 and is_circle(layout, result)
-  claim every crossing in result { turns.is_in(group_of, group, crossing.junction) }
-
-  circle = belts.reversed().map(belt => {
-    junction =
-      junction_at(layout, layout.belt(belt).end) else panic("a circle's belts end at junctions")
-    Crossing { junction, belt }
-  })
+// Nothing is proved of the search for shortest circles, so this checks what it found.
+fn check_circle(layout: Layout, circle: [Crossing], group_of: [u32], group: u32) {
+  claim circle.size > 0 and is_circle(layout, circle)
+  claim every crossing in circle { turns.is_in(group_of, group, crossing.junction) }
 
   var listed = Set<BeltId>()
   for at, crossing in circle {
+    belt = layout.belt(crossing.belt)
     behind = circle[if at + 1 == circle.size { 0 } else { at + 1 }]
     if not listed.add(crossing.belt)
         or group_of.get(crossing.junction) != group
-        or junction_at(layout, layout.belt(crossing.belt).start) != behind.junction {
+        or junction_at(layout, belt.end) != crossing.junction
+        or junction_at(layout, belt.start) != behind.junction {
       panic("a circle goes round within its group, and by each belt once")
     }
   }
 
   if circle.is_empty() { panic("a circle has a belt") }
-  circle
 }
 
 // Goes upstream from a junction, by the belts whose turn it is, and returns the circle that they
@@ -147,7 +133,7 @@ fn find_circle(
   group_of: [u32],
   among: Set<BeltId>?,
   edit is_done: [Bool],
-) -> List<Crossing> {
+) -> Circle {
   spec group = Int(group_of[first])
   spec is_due = among is none
     and turns.is_closed_up(layout, group_of, group)
@@ -216,10 +202,9 @@ fn find_circle(
 
   start = path.find_where(crossing => crossing.junction == junction) else return []
   path.remove_range(0, start)
-  is_ready = path.all(crossing => layout.belt(crossing.belt).line.is_start_clear())
   proof circle_is_full(layout, path)
   prove if is_due { is_allowed_round(layout, path) }
-  if is_ready and allows_round(layout, path) { path } else { [] }
+  if can_go_round(layout, path) { path } else { [] }
 }
 
 // Returns the first waiting input that's on a full circle, and the junction at its
@@ -254,6 +239,21 @@ fn next_on_circle(
   }
 
   none
+}
+
+// Whether a circle's belts are all full and have closed up, and no filter stops it.
+fn can_go_round(layout: Layout, circle: [Crossing]) -> Bool {
+  claim result
+    == (is_allowed_round(layout, circle) and every crossing in circle {
+      is_full(layout, crossing.belt)
+        and is_waiting(layout, crossing.belt)
+        and turns.is_start_clear(layout, crossing.belt)
+    })
+
+  circle.all(crossing => {
+    line = layout.belt(crossing.belt).line
+    line.is_full() and line.is_waiting() and line.is_start_clear()
+  }) and allows_round(layout, circle)
 }
 
 // Whether each belt of a circle allows the item that would come to it.

@@ -82,7 +82,7 @@ proof fn going_round_is_fair(
   after: Layout,
   was_done: [Bool],
   is_done: [Bool],
-  circle: List<Crossing>,
+  circle: Circle,
 ) {
   spec belts = belts_of(circle)
 
