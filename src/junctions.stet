@@ -20,7 +20,7 @@ import ./items { Item }
 import ./layout { Belt, BeltId, Layout }
 import ./overdue
 import ./passing { fill_group, overflow_last }
-import ./rounds { turn_group, turn_if_ready }
+import ./rounds { turn_due_circles, turn_if_ready }
 import ./turns { has_had_chance, is_fair, keeps_queues, keeps_times }
 
 pub fn run(edit layout: Layout) {
@@ -175,7 +175,7 @@ fn run_group(
   proof turns.fair_steps_add_up(old layout, kept, layout, old is_done, old is_done, is_done)
   spec before = layout
   spec was_done = is_done
-  turn_group(edit layout, members, group_of, among: none, edit is_done)
+  turn_due_circles(edit layout, members, group_of, _ => true, edit is_done)
   proof turns.chances_add_up(old layout, before, layout, old is_done, was_done, is_done)
   proof turns.fair_steps_add_up(old layout, before, layout, old is_done, was_done, is_done)
 }
@@ -267,8 +267,8 @@ fn turn_knot(edit layout: Layout, knot: Knot, group_of: [u32], group: u32, edit 
 
   spec turned = layout
   spec turned_done = is_done
-  junctions = ends_of(layout, knot.belts, group_of, group)
-  turn_group(edit layout, junctions, group_of, Set.of(knot.belts), edit is_done)
+  (junctions, belts) = (ends_of(layout, knot.belts, group_of, group), Set.of(knot.belts))
+  turn_due_circles(edit layout, junctions, group_of, id => belts.has(id), edit is_done)
   proof turns.fair_steps_add_up(old layout, turned, layout, old is_done, turned_done, is_done)
 }
 

@@ -14,18 +14,19 @@ import ./turns {
 
 part proofs/rounds
 
-// Moves a group's circles round, or just those that are among some of its belts.
-pub fn turn_group(
+// Moves round the circles whose turn it is at a knot's junctions. `is_in_knot` says which of the
+// group's full belts are the knot's own.
+pub fn turn_due_circles(
   edit layout: Layout,
   members: [u32],
   group_of: [u32],
-  among: Set<BeltId>?,
+  is_in_knot: pure fn(BeltId) -> Bool,
   edit is_done: [Bool],
 ) {
   spec group = Int(group_of[members[0]])
   spec is_fresh = is_fresh_group(members, group_of, old is_done)
   spec is_due = is_fresh
-    and among is none
+    and (every id: BeltId { is_in_knot(id) })
     and turns.is_closed_up(old layout, group_of, group)
     and not turns.has_refusal(old layout, group_of, group)
 
@@ -52,7 +53,7 @@ pub fn turn_group(
 
     spec before = layout
     spec was_done = is_done
-    circle = find_circle(layout, junction, group_of, among, edit is_done)
+    circle = find_circle(layout, junction, group_of, is_in_knot, edit is_done)
     if not circle.is_empty() { turn_circle(edit layout, circle) }
     proof going_round_is_fair(before, layout, was_done, is_done, circle)
 
@@ -131,11 +132,11 @@ fn find_circle(
   layout: Layout,
   first: Int,
   group_of: [u32],
-  among: Set<BeltId>?,
+  is_in_knot: pure fn(BeltId) -> Bool,
   edit is_done: [Bool],
 ) -> Circle {
   spec group = Int(group_of[first])
-  spec is_due = among is none
+  spec is_due = (every id: BeltId { is_in_knot(id) })
     and turns.is_closed_up(layout, group_of, group)
     and not turns.has_refusal(layout, group_of, group)
     and is_all_to_do(group_of, group, old is_done)
@@ -195,7 +196,7 @@ fn find_circle(
       }
     }
 
-    (belt, upstream) = next_on_circle(layout, junction, group_of, among) else return []
+    (belt, upstream) = next_on_circle(layout, junction, group_of, is_in_knot) else return []
     path.push(Crossing { junction, belt })
     junction = upstream
   }
@@ -207,13 +208,13 @@ fn find_circle(
   if can_go_round(layout, path) { path } else { [] }
 }
 
-// Returns the first waiting input that's on a full circle, and the junction at its
+// Returns the first waiting input that's on one of the knot's circles, and the junction at its
 // start. Other inputs are passed over, since a circle has no room for one more item.
 fn next_on_circle(
   layout: Layout,
   junction: Int,
   group_of: [u32],
-  among: Set<BeltId>?,
+  is_in_knot: pure fn(BeltId) -> Bool,
 ) -> (BeltId, Int)? {
   spec group = Int(group_of[junction])
   spec queue = layout.stations.values[junction].circle_queue()
@@ -221,9 +222,11 @@ fn next_on_circle(
   proved require layout.is_wired() and 0 <= junction < group_of.size == layout.stations.values.size
   claim if result is some((belt, _)) {
     turns.is_inside(layout, group_of, group, belt)
-  } else if among is none {
+  } else {
     every id in queue {
-      not (is_waiting(layout, id) and turns.is_inside(layout, group_of, group, id))
+      not (is_in_knot(id)
+        and is_waiting(layout, id)
+        and turns.is_inside(layout, group_of, group, id))
     }
   }
 
@@ -233,7 +236,7 @@ fn next_on_circle(
 
   proof turns.all_are_listed(layout)
   for input in layout.stations.values[junction].circle_queue() {
-    if not layout.belt(input).line.is_waiting() or among?.has(input) == false { continue }
+    if not layout.belt(input).line.is_waiting() or not is_in_knot(input) { continue }
     upstream = upstream_on_circle(layout, input, junction, group_of) else continue
     return (input, upstream)
   }

@@ -8,7 +8,7 @@ import ./layout {
 }
 import ./ledger { Ledger }
 import ./line { Line }
-import ./machine { Machine }
+import ./machine { Amount, Machine }
 import ./routing
 import ./turns {
   arrivals, departures, end_at, entered, is_junction, left, queue_at, start_at, takes_turns,
@@ -228,22 +228,28 @@ fn unload(edit machine: Machine, edit outputs: [BeltId], edit belts: IdMap<Belt>
   }
 
   if machine.tray.is_empty() { return }
-  serve(edit machine, edit outputs, edit belts, surplus: none)
+  serve(edit machine, edit outputs, edit belts, (belt, tray) => {
+    if belt.is_overflow { none } else { tray.find_where(amount => belt.allows(amount.item)) }
+  })
+
   if machine.tray.is_empty() or not outputs.any(id => belts.at(id.key()).is_overflow) { return }
   kinds = Set.of(machine.tray.map(amount => amount.item))
   surplus = kinds.filter(item => routing.overflows(belts, outputs, item))
-  serve(edit machine, edit outputs, edit belts, surplus)
+  serve(edit machine, edit outputs, edit belts, (belt, tray) => {
+    invariant are_surplus(belts, outputs, surplus)
+
+    if not belt.is_overflow { return none }
+    tray.find_where(amount => belt.allows(amount.item) and surplus.has(amount.item))
+  })
 }
 
-// Gives each ordinary belt in its turn the oldest product that can take it. If it's told which
-// kinds are surplus, it gives those to the overflow belts instead.
-fn serve(
+// Gives each belt that has room, in its turn, the product that `choose` finds for it in the tray.
+inline fn serve(
   edit machine: Machine,
   edit outputs: [BeltId],
   edit belts: IdMap<Belt>,
-  surplus: Set<Item>?,
+  choose: pure fn(Belt, [Amount]) -> Int?,
 ) {
-  proved require are_surplus(belts, outputs, surplus)
   claim has_same_ids(outputs, old outputs) and has_same_belts(belts, old belts)
   claim only_puts_on(old belts, belts, old outputs)
   claim every kind: Item {
@@ -252,14 +258,10 @@ fn serve(
 
   var served = List<BeltId>()
   for output in outputs {
-    invariant are_surplus(belts, outputs, surplus)
-
     if machine.tray.is_empty() { break }
     belt = belts.at(output.key())
-    if not belt.line.has_room() or belt.is_overflow != (surplus is not none) { continue }
-    place = machine.tray.find_where(
-      amount => belt.allows(amount.item) and surplus?.has(amount.item) != false
-    ) else continue
+    if not belt.line.has_room() { continue }
+    place = choose(belt, machine.tray) else continue
     routing.send(edit belts, outputs, output, machine.remove_product(place))
     served.push(output)
   }

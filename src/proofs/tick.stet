@@ -130,8 +130,8 @@ proof fn circle_turns_in_tick(
   claim turns.has_turned(first, last, circle)
 }
 
-spec fn are_surplus(belts: IdMap<Belt>, outputs: [BeltId], kinds: Set<Item>?) -> Bool {
+spec fn are_surplus(belts: IdMap<Belt>, outputs: [BeltId], kinds: Set<Item>) -> Bool {
   every item: Item {
-    if kinds is some(listed) and listed.has(item) { routing.is_surplus(belts, outputs, item) }
+    if kinds.has(item) { routing.is_surplus(belts, outputs, item) }
   }
 }
