@@ -88,6 +88,8 @@ fn fill_room(edit layout: Layout, first: Int, group_of: [u32], edit is_done: [Bo
   var junction = first
   while not is_done[junction] and group_of[junction] == group_of[first] {
     invariant is_fair(old layout, layout, old is_done, is_done)
+    invariant layout.is_built_like(old layout) and keeps_times(old layout, layout)
+    invariant every kind: Item { layout.held(kind) == old layout.held(kind) }
     invariant (junction == first and identical(layout, old layout)) or is_done[first]
 
     invariant if is_blocked {
@@ -99,6 +101,7 @@ fn fill_room(edit layout: Layout, first: Int, group_of: [u32], edit is_done: [Bo
     if layout.stations.values[junction].role is not :junction { return }
     input = pass(edit layout, junction) else return
     is_done[junction] = true
+    proof turns.one_turn_is_fair(before, layout, was_done, is_done, junction)
     proof turns.chances_add_up(old layout, before, layout, old is_done, was_done, is_done)
     proof turns.fair_steps_add_up(old layout, before, layout, old is_done, was_done, is_done)
     junction = junction_at(layout, layout.belt(input).start) else return
