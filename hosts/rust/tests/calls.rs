@@ -1,10 +1,9 @@
 //! What only shows from Rust: how values, failures and bad arguments cross over.
 
-use stet_belts::{stet, Amount, Cause, Factory, Filter, Item, Problem, Recipe, Rider, Stack};
+mod kit;
 
-type Outcome = Result<(), Box<dyn std::error::Error>>;
-
-const ORE: Item = Item(1);
+use kit::{recipe, Outcome, IRON, ORE};
+use stet_belts::{stet, Cause, Factory, Filter, Problem, Rider, Stack};
 
 #[test]
 fn items_ride_to_a_sink_and_come_back_from_a_dismantled_belt() -> Outcome {
@@ -68,7 +67,7 @@ fn a_slow_belt_is_dragged_to_the_longest_length_and_the_shortest() -> Outcome {
 fn the_same_length_and_a_refused_one_change_nothing() -> Outcome {
     let mut factory = Factory::new()?;
     let (merge, depot) = (factory.add_junction()?, factory.add_sink()?);
-    let kinds = [ORE, Item(2)];
+    let kinds = [ORE, IRON];
     let mut belts = vec![];
     for item in kinds {
         let mine = factory.add_source(item, 1)?;
@@ -99,8 +98,7 @@ fn the_same_length_and_a_refused_one_change_nothing() -> Outcome {
 fn settings_are_read_back_and_a_filter_is_named_as_a_cause() -> Outcome {
     let mut factory = Factory::new()?;
     let mine = factory.add_source(ORE, 1)?;
-    let ingredients = vec![Amount { item: ORE, count: 1 }];
-    let furnace = factory.add_machine(&Recipe { ingredients, products: vec![], ticks: 1 })?;
+    let furnace = factory.add_machine(&recipe(&[ORE], &[], 1))?;
     let belt = factory.add_belt(Some(mine), Some(furnace), 4, 3)?;
     assert_eq!(
         (factory.filter_of(belt)?, factory.is_overflow(belt)?),

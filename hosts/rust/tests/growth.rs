@@ -3,13 +3,11 @@
 //! The yardstick is a save and a load of the same factory, which visit everything once. So these
 //! tests don't depend on the machine's speed.
 
+mod kit;
+
+use kit::{allow_only, bulk_recipe, lay, recipe, Dice, Outcome, IRON, ORE, SHORT, TINY};
 use std::time::Instant;
-use stet_belts::{Amount, BeltId, Cause, Factory, Filter, Item, Recipe, StationId};
-
-type Outcome<T = ()> = Result<T, Box<dyn std::error::Error>>;
-
-const ORE: Item = Item(1);
-const IRON: Item = Item(2);
+use stet_belts::{Cause, Factory, Filter, Item, Recipe, StationId};
 
 /// Fails if `work` takes more than `most` yardsticks. A busy machine can slow down any one run, so
 /// it has several tries.
@@ -34,18 +32,8 @@ fn expect_cost(
     Err(format!("{what} took as long as {cost:.0} saves and loads").into())
 }
 
-fn expect_quick_trace(what: &str, factory: &mut Factory, machine: StationId) -> Outcome {
+fn expect_trace_in_step(what: &str, factory: &mut Factory, machine: StationId) -> Outcome {
     expect_cost(what, 10, factory, |factory| Ok(factory.why_idle(machine).map(drop)?))
-}
-
-fn recipe(ingredients: &[Item], products: &[Item]) -> Recipe {
-    let one_each = |items: &[Item]| items.iter().map(|&item| Amount { item, count: 1 }).collect();
-    Recipe { ingredients: one_each(ingredients), products: one_each(products), ticks: 1 }
-}
-
-fn join(factory: &mut Factory, start: StationId, end: StationId) -> Outcome {
-    factory.add_belt(Some(start), Some(end), 1, 1)?;
-    Ok(())
 }
 
 #[test]
@@ -55,16 +43,16 @@ fn a_trace_of_an_assembly_line_that_takes_ore_from_one_bus() -> Outcome {
     let (mut bus, mut last) = (factory.add_source(ORE, 1)?, dead_end);
     for _ in 0..3000 {
         let tap = factory.add_junction()?;
-        let machine = factory.add_machine(&recipe(&[IRON, ORE], &[IRON]))?;
+        let machine = factory.add_machine(&recipe(&[IRON, ORE], &[IRON], 1))?;
         for (start, end) in [(bus, tap), (tap, machine), (last, machine)] {
-            join(&mut factory, start, end)?;
+            lay(&mut factory, start, end, TINY)?;
         }
         (bus, last) = (tap, machine);
     }
 
-    expect_quick_trace("a trace with the bus empty", &mut factory, last)?;
+    expect_trace_in_step("a trace with the bus empty", &mut factory, last)?;
     factory.advance(15_000)?;
-    expect_quick_trace("a trace with the bus backed up", &mut factory, last)?;
+    expect_trace_in_step("a trace with the bus backed up", &mut factory, last)?;
 
     let stall = factory.why_idle(last)?.ok_or("it's idle")?;
     assert_eq!((stall.chain.len(), stall.cause), (6000, Cause::NoInput(dead_end)));
@@ -74,18 +62,18 @@ fn a_trace_of_an_assembly_line_that_takes_ore_from_one_bus() -> Outcome {
 #[test]
 fn a_trace_of_machines_that_take_from_one_bus_and_unload_onto_it() -> Outcome {
     let mut factory = Factory::new()?;
-    let furnace = factory.add_machine(&recipe(&[ORE], &[IRON]))?;
+    let furnace = factory.add_machine(&recipe(&[ORE], &[IRON], 1))?;
     let (mut bus, mut last) = (furnace, furnace);
     for _ in 0..2000 {
         let (split, merge) = (factory.add_junction()?, factory.add_junction()?);
-        last = factory.add_machine(&recipe(&[IRON], &[IRON]))?;
+        last = factory.add_machine(&recipe(&[IRON], &[IRON], 1))?;
         for (start, end) in [(bus, split), (split, last), (split, merge), (last, merge)] {
-            join(&mut factory, start, end)?;
+            lay(&mut factory, start, end, TINY)?;
         }
         bus = merge;
     }
 
-    expect_quick_trace("a trace", &mut factory, last)?;
+    expect_trace_in_step("a trace", &mut factory, last)?;
     let stall = factory.why_idle(last)?.ok_or("it's idle")?;
     assert_eq!(stall.cause, Cause::NoSupplier { machine: furnace, item: ORE });
     Ok(())
@@ -95,29 +83,28 @@ fn a_trace_of_machines_that_take_from_one_bus_and_unload_onto_it() -> Outcome {
 fn a_trace_of_a_line_of_machines_that_share_a_junction() -> Outcome {
     let mut factory = Factory::new()?;
     let hub = factory.add_junction()?;
-    let work = Recipe { ticks: 4, ..recipe(&[ORE], &[ORE]) };
+    let work = recipe(&[ORE], &[ORE], 4);
     let machines =
         (0..20_000).map(|_| factory.add_machine(&work)).collect::<Result<Vec<_>, _>>()?;
     let line = machines.windows(2).map(|pair| (pair[0], pair[1]));
     let spurs = machines.iter().step_by(2).flat_map(|&machine| [(hub, machine), (machine, hub)]);
     for (start, end) in line.chain(spurs) {
-        factory.add_belt(Some(start), Some(end), 5, 2)?;
+        lay(&mut factory, start, end, SHORT)?;
     }
 
-    expect_quick_trace("a trace", &mut factory, machines[19_999])?;
+    expect_trace_in_step("a trace", &mut factory, machines[19_999])?;
     let stall = factory.why_idle(machines[19_999])?.ok_or("it's idle")?;
     assert!(stall.is_lasting && matches!(stall.cause, Cause::Deadlock(_)));
     Ok(())
 }
 
-fn expect_quick_ticks(what: &str, factory: &mut Factory) -> Outcome {
+fn expect_ticks_in_step(what: &str, factory: &mut Factory) -> Outcome {
     expect_cost(what, 3, factory, |factory| Ok(factory.advance(2)?))
 }
 
 /// Takes and makes so much at once that all its belts can be busy in every tick.
 fn warehouse() -> Recipe {
-    let plenty = vec![Amount { item: ORE, count: 1_000_000 }];
-    Recipe { ingredients: plenty.clone(), products: plenty, ticks: 1 }
+    bulk_recipe(1_000_000, &[ORE], &[ORE], 1)
 }
 
 #[test]
@@ -126,12 +113,12 @@ fn a_tick_of_a_machine_that_many_belts_feed() -> Outcome {
     let machine = factory.add_machine(&warehouse())?;
     for _ in 0..20_000 {
         let mine = factory.add_source(ORE, 1)?;
-        join(&mut factory, mine, machine)?;
+        lay(&mut factory, mine, machine, TINY)?;
     }
 
     factory.advance(2)?;
     assert_eq!(factory.machine_state(machine)?.stock[0].count, 20_000);
-    expect_quick_ticks("two ticks", &mut factory)
+    expect_ticks_in_step("two ticks", &mut factory)
 }
 
 #[test]
@@ -153,30 +140,24 @@ fn a_tick_of_any_station_with_many_belts() -> Outcome {
             for _ in 0..20_000 {
                 if has_inputs {
                     let mine = factory.add_source(ORE, 1)?;
-                    join(&mut factory, mine, hub)?;
+                    lay(&mut factory, mine, hub, TINY)?;
                     factory.add_belt(None, Some(hub), 1, 1)?;
                 }
                 if has_outputs {
                     let depot = factory.add_sink()?;
-                    join(&mut factory, hub, depot)?;
+                    lay(&mut factory, hub, depot, TINY)?;
                     factory.add_belt(Some(hub), None, 1, 1)?;
                 }
             }
 
             factory.advance(2)?;
             let what = format!("a {kind} (inputs: {has_inputs}, outputs: {has_outputs})");
-            slow.extend(expect_quick_ticks(&what, &mut factory).err());
+            slow.extend(expect_ticks_in_step(&what, &mut factory).err());
         }
     }
 
     assert!(slow.is_empty(), "{slow:#?}");
     Ok(())
-}
-
-fn join_for(factory: &mut Factory, ends: [StationId; 2], item: Item) -> Outcome<BeltId> {
-    let belt = factory.add_belt(Some(ends[0]), Some(ends[1]), 1, 1)?;
-    factory.set_filter(belt, &Filter::Only(vec![item]))?;
-    Ok(belt)
 }
 
 #[test]
@@ -187,41 +168,34 @@ fn a_tick_of_a_station_that_sorts_onto_many_belts() -> Outcome {
             if is_machine { factory.add_machine(&warehouse())? } else { factory.add_junction()? };
         for _ in 0..20_000 {
             let (mine, depot) = (factory.add_source(ORE, 1)?, factory.add_sink()?);
-            join(&mut factory, mine, hub)?;
-            join_for(&mut factory, [hub, depot], IRON)?;
-            let spare = join_for(&mut factory, [hub, depot], if is_machine { ORE } else { IRON })?;
+            lay(&mut factory, mine, hub, TINY)?;
+            let main = lay(&mut factory, hub, depot, TINY)?;
+            allow_only(&mut factory, main, &[IRON])?;
+            let spare = lay(&mut factory, hub, depot, TINY)?;
+            allow_only(&mut factory, spare, &[if is_machine { ORE } else { IRON }])?;
             factory.set_overflow(spare, true)?;
         }
 
         // A junction has to pass over every input, and a machine's products all overflow.
         factory.advance(60)?;
         assert_eq!(factory.totals(ORE)?.sunk > 0, is_machine);
-        expect_quick_ticks("two ticks", &mut factory)?;
+        expect_ticks_in_step("two ticks", &mut factory)?;
     }
 
     Ok(())
 }
 
-struct Dice(u64);
+/// Returns a filter, and whether the belt is for overflow.
+fn any_settings(dice: &mut Dice) -> (Filter, bool) {
+    let lists: [&[Item]; 4] = [&[], &[], &[IRON], &[ORE]];
+    let kinds = lists[dice.below(4)].to_vec();
+    let is_only = !kinds.is_empty() && dice.below(2) == 0;
+    (if is_only { Filter::Only(kinds) } else { Filter::AllBut(kinds) }, dice.below(5) == 0)
+}
 
-impl Dice {
-    fn below(&mut self, limit: usize) -> usize {
-        self.0 = self.0.wrapping_mul(6364136223846793005).wrapping_add(1442695040888963407);
-        (self.0 >> 33) as usize % limit
-    }
-
-    /// Returns a filter, and whether the belt is for overflow.
-    fn settings(&mut self) -> (Filter, bool) {
-        let lists: [&[Item]; 4] = [&[], &[], &[IRON], &[ORE]];
-        let kinds = lists[self.below(4)].to_vec();
-        let is_only = !kinds.is_empty() && self.below(2) == 0;
-        (if is_only { Filter::Only(kinds) } else { Filter::AllBut(kinds) }, self.below(5) == 0)
-    }
-
-    fn recipe(&mut self) -> Recipe {
-        let lists: [&[Item]; 4] = [&[IRON], &[IRON, ORE], &[ORE], &[]];
-        recipe(lists[self.below(3)], lists[self.below(4)])
-    }
+fn any_recipe(dice: &mut Dice) -> Recipe {
+    let lists: [&[Item]; 4] = [&[IRON], &[IRON, ORE], &[ORE], &[]];
+    recipe(lists[dice.below(3)], lists[dice.below(4)], 1)
 }
 
 /// Builds a row of copies of one random cell, as a player does with a blueprint. A cell's belts
@@ -230,13 +204,13 @@ impl Dice {
 fn row_of_cells(seed: u64) -> Outcome<(Factory, [StationId; 3])> {
     let mut dice = Dice(seed);
     let mut factory = Factory::new()?;
-    let shared = [factory.add_machine(&dice.recipe())?, factory.add_junction()?];
-    let (work, has_mine) = (dice.recipe(), dice.below(3) == 0);
+    let shared = [factory.add_machine(&any_recipe(&mut dice))?, factory.add_junction()?];
+    let (work, has_mine) = (any_recipe(&mut dice), dice.below(3) == 0);
     let add_cell = |factory: &mut Factory| -> Outcome<[StationId; 3]> {
         let cell = [factory.add_machine(&work)?, factory.add_junction()?, factory.add_junction()?];
         if has_mine {
             let mine = factory.add_source(ORE, 1)?;
-            join(factory, mine, cell[1])?;
+            lay(factory, mine, cell[1], TINY)?;
         }
         Ok(cell)
     };
@@ -248,7 +222,7 @@ fn row_of_cells(seed: u64) -> Outcome<(Factory, [StationId; 3])> {
         let cell = add_cell(&mut factory)?;
         let stations = [&cell[..], &last, &shared].concat();
         for &(start, end) in &belts {
-            join(&mut factory, stations[start], stations[end])?;
+            lay(&mut factory, stations[start], stations[end], TINY)?;
         }
         last = cell;
     }
@@ -262,7 +236,7 @@ fn a_trace_of_any_row_of_cells() -> Outcome {
     for seed in 0..300 {
         let (mut factory, machines) = row_of_cells(seed)?;
         for machine in machines {
-            expect_quick_trace(&format!("a trace with seed {seed}"), &mut factory, machine)?;
+            expect_trace_in_step(&format!("a trace with seed {seed}"), &mut factory, machine)?;
         }
     }
 
@@ -278,7 +252,7 @@ fn line_with_hubs(seed: u64) -> Outcome<(Factory, Vec<StationId>)> {
     let hubs = [factory.add_junction()?, factory.add_junction()?];
     let (period, sorts) = (2 + dice.below(3), dice.below(2) == 0);
     let plan: Vec<_> = (0..2 + dice.below(7))
-        .map(|_| (dice.below(period), dice.below(3), dice.below(2) == 0, dice.settings().0))
+        .map(|_| (dice.below(period), dice.below(3), dice.below(2) == 0, any_settings(&mut dice).0))
         .collect();
 
     // A bus that begins at a source of something else has no dead end to stop a search.
@@ -286,15 +260,15 @@ fn line_with_hubs(seed: u64) -> Outcome<(Factory, Vec<StationId>)> {
     let mut machines = vec![];
     for number in 0..2400 {
         let (machine, tap) =
-            (factory.add_machine(&recipe(&[ORE], &[ORE]))?, factory.add_junction()?);
-        join(&mut factory, bus, tap)?;
+            (factory.add_machine(&recipe(&[ORE], &[ORE], 1))?, factory.add_junction()?);
+        lay(&mut factory, bus, tap, TINY)?;
         if let Some(&last) = machines.last() {
-            join(&mut factory, last, machine)?;
+            lay(&mut factory, last, machine, TINY)?;
         }
         for (_, shared, is_input, filter) in plan.iter().filter(|belt| belt.0 == number % period) {
             let other = [hubs[0], hubs[1], tap][*shared];
             let (start, end) = if *is_input { (other, machine) } else { (machine, other) };
-            let belt = factory.add_belt(Some(start), Some(end), 1, 1)?;
+            let belt = lay(&mut factory, start, end, TINY)?;
             if sorts {
                 factory.set_filter(belt, filter)?;
             }
@@ -304,10 +278,10 @@ fn line_with_hubs(seed: u64) -> Outcome<(Factory, Vec<StationId>)> {
     }
 
     if dice.below(2) == 0 {
-        join(&mut factory, bus, hubs[1])?;
+        lay(&mut factory, bus, hubs[1], TINY)?;
     }
     if dice.below(2) == 0 {
-        join(&mut factory, machines[machines.len() - 1], machines[0])?;
+        lay(&mut factory, machines[machines.len() - 1], machines[0], TINY)?;
     }
     Ok((factory, machines.split_off(machines.len() - 2)))
 }
@@ -317,7 +291,7 @@ fn a_trace_of_any_line_of_machines_with_hubs() -> Outcome {
     for seed in 0..300 {
         let (mut factory, machines) = line_with_hubs(seed)?;
         for machine in machines {
-            expect_quick_trace(&format!("a trace with seed {seed}"), &mut factory, machine)?;
+            expect_trace_in_step(&format!("a trace with seed {seed}"), &mut factory, machine)?;
         }
     }
 
@@ -329,9 +303,10 @@ fn a_trace_of_any_line_of_machines_with_hubs() -> Outcome {
 fn sorting_row(seed: u64) -> Outcome<(Factory, [StationId; 2])> {
     let mut dice = Dice(seed);
     let mut factory = Factory::new()?;
-    let work = dice.recipe();
-    let plan: Vec<_> =
-        (0..4 + dice.below(8)).map(|_| (dice.below(8), dice.below(8), dice.settings())).collect();
+    let work = any_recipe(&mut dice);
+    let plan: Vec<_> = (0..4 + dice.below(8))
+        .map(|_| (dice.below(8), dice.below(8), any_settings(&mut dice)))
+        .collect();
     let (mut cells, mut belts) = (Vec::<[StationId; 4]>::new(), vec![]);
     for _ in 0..700 {
         let machine = factory.add_machine(&work)?;
@@ -339,12 +314,12 @@ fn sorting_row(seed: u64) -> Outcome<(Factory, [StationId; 2])> {
             [machine, factory.add_junction()?, factory.add_junction()?, factory.add_junction()?];
         for (item, junction) in [(ORE, cell[1]), (IRON, cell[2])] {
             let mine = factory.add_source(item, 1)?;
-            join(&mut factory, mine, junction)?;
+            lay(&mut factory, mine, junction, TINY)?;
         }
 
         let stations = [cell, *cells.last().unwrap_or(&cell)].concat();
         for (start, end, settings) in &plan {
-            let belt = factory.add_belt(Some(stations[*start]), Some(stations[*end]), 1, 1)?;
+            let belt = lay(&mut factory, stations[*start], stations[*end], TINY)?;
             belts.push((belt, settings));
         }
         cells.push(cell);
@@ -368,7 +343,7 @@ fn ticks_and_traces_of_any_row_of_cells_that_sort() -> Outcome {
             Ok(factory.advance(1)?)
         })?;
         for machine in machines {
-            expect_quick_trace(&format!("a trace with seed {seed}"), &mut factory, machine)?;
+            expect_trace_in_step(&format!("a trace with seed {seed}"), &mut factory, machine)?;
         }
     }
 

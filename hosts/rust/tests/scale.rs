@@ -1,12 +1,12 @@
 //! Runs large factories, and checks their results. With `--nocapture`, it prints the timings.
 
+mod kit;
+
+use kit::{add_junctions, allow_only, lay, recipe, BeltSize, Outcome, IRON, LONG, ORE, TINY};
 use std::time::Instant;
-use stet_belts::{Amount, BeltId, Cause, Factory, Filter, Item, Recipe, StationId};
+use stet_belts::{BeltId, Cause, Factory, Filter, Item, StationId};
 
-type Outcome<T = ()> = Result<T, Box<dyn std::error::Error>>;
-
-const ORE: Item = Item(1);
-const IRON: Item = Item(2);
+const HUGE: BeltSize = BeltSize { length: 1_000_000, pace: 1 };
 
 fn timed<T>(what: &str, times: u32, work: impl FnOnce() -> T) -> T {
     let start = Instant::now();
@@ -15,22 +15,10 @@ fn timed<T>(what: &str, times: u32, work: impl FnOnce() -> T) -> T {
     result
 }
 
-fn one_for_one(from: Item, to: Item, ticks: u32) -> Recipe {
-    let one = |item| vec![Amount { item, count: 1 }];
-    Recipe { ingredients: one(from), products: one(to), ticks }
-}
-
 /// Lays belts of 20 items from `start` to `end`, with junctions between them.
 fn lay_line(factory: &mut Factory, ends: [StationId; 2], belts: usize) -> Outcome<Vec<BeltId>> {
-    let mut stops = vec![ends[0]];
-    for _ in 1..belts {
-        stops.push(factory.add_junction()?);
-    }
-    stops.push(ends[1]);
-    stops
-        .windows(2)
-        .map(|pair| Ok(factory.add_belt(Some(pair[0]), Some(pair[1]), 20, 4)?))
-        .collect()
+    let stops = [vec![ends[0]], add_junctions(factory, belts - 1)?, vec![ends[1]]].concat();
+    stops.windows(2).map(|pair| lay(factory, pair[0], pair[1], LONG)).collect()
 }
 
 #[test]
@@ -40,7 +28,7 @@ fn a_hundred_thousand_belts() -> Outcome {
     let mut belts = vec![];
     for line in 0..10_000 {
         let mine = factory.add_source(ORE, 1)?;
-        let furnace = factory.add_machine(&one_for_one(ORE, IRON, 4 + line % 5))?;
+        let furnace = factory.add_machine(&recipe(&[ORE], &[IRON], 4 + line % 5))?;
         belts.extend(lay_line(&mut factory, [mine, furnace], 5)?);
         belts.extend(lay_line(&mut factory, [furnace, depot], 5)?);
     }
@@ -68,8 +56,8 @@ fn a_hundred_thousand_belts() -> Outcome {
 fn a_belt_of_a_million_items_that_stops_and_starts() -> Outcome {
     let mut factory = Factory::new()?;
     let mine = factory.add_source(ORE, 1)?;
-    let furnace = factory.add_machine(&Recipe { products: vec![], ..one_for_one(ORE, IRON, 5) })?;
-    let belt = factory.add_belt(Some(mine), Some(furnace), 1_000_000, 1)?;
+    let furnace = factory.add_machine(&recipe(&[ORE], &[], 5))?;
+    let belt = lay(&mut factory, mine, furnace, HUGE)?;
 
     factory.advance(2_000_001)?;
     timed("a tick of a million items", 1_000_000, || factory.advance(1_000_000))?;
@@ -113,7 +101,7 @@ fn a_belt_of_a_million_items_that_is_dragged() -> Outcome {
 #[test]
 fn a_full_circle_of_fifty_thousand_belts() -> Outcome {
     let mut factory = Factory::new()?;
-    let junctions = (0..50_000).map(|_| factory.add_junction()).collect::<Result<Vec<_>, _>>()?;
+    let junctions = add_junctions(&mut factory, 50_000)?;
     let mut belts = vec![];
     for number in 0..50_000 {
         let mine = factory.add_source(Item(number), 1)?;
@@ -134,17 +122,17 @@ fn a_full_circle_of_fifty_thousand_belts() -> Outcome {
 #[test]
 fn a_loop_of_fifty_thousand_belts_with_a_busy_exit() -> Outcome {
     let mut factory = Factory::new()?;
-    let junctions = (0..50_000).map(|_| factory.add_junction()).collect::<Result<Vec<_>, _>>()?;
+    let junctions = add_junctions(&mut factory, 50_000)?;
     let mut belts = vec![];
     for (at, &junction) in junctions.iter().enumerate() {
         let mine = factory.add_source(ORE, 1)?;
-        factory.add_belt(Some(mine), Some(junction), 1, 1)?;
-        belts.push(factory.add_belt(Some(junction), Some(junctions[(at + 1) % 50_000]), 1, 1)?);
+        lay(&mut factory, mine, junction, TINY)?;
+        belts.push(lay(&mut factory, junction, junctions[(at + 1) % 50_000], TINY)?);
     }
 
     factory.advance(5)?;
     let depot = factory.add_sink()?;
-    factory.add_belt(Some(junctions[0]), Some(depot), 1, 1)?;
+    lay(&mut factory, junctions[0], depot, TINY)?;
 
     // The first free place goes all the way back to the farthest belt, which then moves every 32
     // ticks. It has just moved if it has an item at its start.
@@ -163,7 +151,7 @@ fn a_loop_of_fifty_thousand_belts_with_a_busy_exit() -> Outcome {
 #[test]
 fn a_full_loop_of_fifty_thousand_belts_with_a_shortcut_that_refuses() -> Outcome {
     let mut factory = Factory::new()?;
-    let junctions = (0..50_000).map(|_| factory.add_junction()).collect::<Result<Vec<_>, _>>()?;
+    let junctions = add_junctions(&mut factory, 50_000)?;
     let mut belts = vec![];
     for at in 0..=50_000 {
         let mine = factory.add_source(ORE, 1)?;
@@ -176,12 +164,12 @@ fn a_full_loop_of_fifty_thousand_belts_with_a_shortcut_that_refuses() -> Outcome
         factory.reconnect(belt, Some(junctions[at % 50_000]), Some(end))?;
     }
 
-    let furnace = factory.add_machine(&one_for_one(IRON, ORE, 1))?;
+    let furnace = factory.add_machine(&recipe(&[IRON], &[ORE], 1))?;
     let iron_mine = factory.add_source(IRON, 1)?;
-    lay_line(&mut factory, [iron_mine, junctions[1]], 1)?;
-    let exit = factory.add_belt(Some(junctions[0]), Some(furnace), 1, 1)?;
+    lay(&mut factory, iron_mine, junctions[1], LONG)?;
+    let exit = lay(&mut factory, junctions[0], furnace, TINY)?;
     for belt in [exit, belts[50_000].0] {
-        factory.set_filter(belt, &Filter::Only(vec![IRON]))?;
+        allow_only(&mut factory, belt, &[IRON])?;
     }
 
     timed("a tick of a loop of 50,000 belts that filters split", 50, || factory.advance(50))?;
@@ -195,10 +183,11 @@ fn a_full_loop_of_fifty_thousand_belts_with_a_shortcut_that_refuses() -> Outcome
 fn a_sorter_behind_a_belt_of_a_million_items() -> Outcome {
     let mut factory = Factory::new()?;
     let (mine, split) = (factory.add_source(ORE, 1)?, factory.add_junction()?);
-    factory.add_belt(Some(mine), Some(split), 1_000_000, 1)?;
-    let furnace = factory.add_machine(&Recipe { products: vec![], ..one_for_one(ORE, IRON, 5) })?;
-    let (main, depot) = (factory.add_belt(Some(split), Some(furnace), 5, 1)?, factory.add_sink()?);
-    let spare = factory.add_belt(Some(split), Some(depot), 5, 1)?;
+    lay(&mut factory, mine, split, HUGE)?;
+    let furnace = factory.add_machine(&recipe(&[ORE], &[], 5))?;
+    let size = BeltSize { length: 5, pace: 1 };
+    let (main, depot) = (lay(&mut factory, split, furnace, size)?, factory.add_sink()?);
+    let spare = lay(&mut factory, split, depot, size)?;
     factory.set_filter(main, &Filter::AllBut((2..1_000_000).map(Item).collect()))?;
     factory.set_overflow(spare, true)?;
 
@@ -218,10 +207,10 @@ fn a_trace_of_two_thousand_machines_beside_one_bus() -> Outcome {
         let (mut bus, mut last) = (dead_end, dead_end);
         for number in 0..2000 {
             let tap = factory.add_junction()?;
-            let recipe = one_for_one(Item(number % kinds), Item((number + 1) % kinds), 1);
-            let machine = factory.add_machine(&recipe)?;
-            for ends in [[bus, tap], [tap, machine], [last, machine]] {
-                lay_line(&mut factory, ends, 1)?;
+            let work = recipe(&[Item(number % kinds)], &[Item((number + 1) % kinds)], 1);
+            let machine = factory.add_machine(&work)?;
+            for (start, end) in [(bus, tap), (tap, machine), (last, machine)] {
+                lay(&mut factory, start, end, LONG)?;
             }
             (bus, last) = (tap, machine);
         }
@@ -239,7 +228,7 @@ fn a_trace_through_twenty_thousand_machines() -> Outcome {
     let dead_end = factory.add_junction()?;
     let mut last = dead_end;
     for _ in 0..20_000 {
-        let machine = factory.add_machine(&one_for_one(ORE, ORE, 1))?;
+        let machine = factory.add_machine(&recipe(&[ORE], &[ORE], 1))?;
         lay_line(&mut factory, [last, machine], 5)?;
         last = machine;
     }
@@ -256,9 +245,9 @@ fn a_trace_of_two_thousand_machines_that_share_one_junction() -> Outcome {
     let hub = factory.add_junction()?;
     let mut last = hub;
     for _ in 0..2000 {
-        last = factory.add_machine(&one_for_one(ORE, ORE, 1))?;
-        lay_line(&mut factory, [hub, last], 1)?;
-        lay_line(&mut factory, [last, hub], 1)?;
+        last = factory.add_machine(&recipe(&[ORE], &[ORE], 1))?;
+        lay(&mut factory, hub, last, LONG)?;
+        lay(&mut factory, last, hub, LONG)?;
     }
 
     let stall =
