@@ -244,7 +244,7 @@ fn unload(edit machine: Machine, edit outputs: [BeltId], edit belts: IdMap<Belt>
 }
 
 // Gives each belt that has room, in its turn, the product that `choose` finds for it in the tray.
-inline fn serve(
+fn serve(
   edit machine: Machine,
   edit outputs: [BeltId],
   edit belts: IdMap<Belt>,
