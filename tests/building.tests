@@ -1,5 +1,5 @@
 import ../belts { Factory }
-import ./helpers { coal, count_at, ore, positions }
+import ./support/helpers { coal, count_at, ore, positions }
 
 test "items ride from a source to a sink" {
   var factory = Factory.new()

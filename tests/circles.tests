@@ -1,20 +1,6 @@
 import ../belts { Factory }
-import ../src/items { Item }
 import ../src/layout { BeltId, StationId }
-import ./helpers { coal, count_at, feed, load_of, ore, positions, recipe, sand }
-
-// Lays a belt that's packed with `load`, with the first item waiting at the end.
-pub fn packed(edit factory: Factory, load: [Item], pace: u16) -> BeltId {
-  belt = factory.add_belt(none, none, u32(load.size), pace)
-  for item in load {
-    factory.reconnect(belt, factory.add_source(item, 1), none)
-    factory.advance(pace)
-  }
-
-  factory.reconnect(belt, none, none)
-  factory.advance(pace)
-  belt
-}
+import ./support/helpers { coal, count_at, feed, load_of, ore, packed, positions, recipe, sand }
 
 // Joins the belts in a circle, and returns the junction at the start of the first.
 fn close_circle(edit factory: Factory, belts: [BeltId]) -> StationId {

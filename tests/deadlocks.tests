@@ -4,10 +4,9 @@ import ../belts { Factory }
 import ../src/items { Item }
 import ../src/layout { BeltId, StationId }
 import ../src/trace { Holdup }
-import ./forecasts { check_chain }
-import ./helpers { add_user, coal, count_at, iron, lay, ore, recipe }
-import ./player { Player, kinds }
-import ./stalls { lasting, verdict }
+import ./support/helpers { add_user, coal, count_at, iron, lay, ore, recipe }
+import ./support/player { Player, kinds }
+import ./support/verdicts { check_chain, lasting, verdict }
 
 const gear = Item(8)
 

@@ -1,31 +1,10 @@
 // Full circles whose belts have filters, or are for overflow.
 
 import ../belts { Factory }
-import ../src/filters { Filter }
 import ../src/items { Item }
-import ../src/layout { BeltId, StationId }
-import ./circles { packed }
-import ./helpers { add_user, coal, count_at, lay, load_of, ore, positions, sand }
-
-pub data CoalLoop {
-  factory: Factory,
-  junctions: List<StationId>,
-  belts: List<BeltId>,
-  furnace: StationId,
-  ore_exit: BeltId,
-}
-
-// A loop of three belts that has filled with coal, though its one exit is for only ore.
-pub fn CoalLoop.new() -> CoalLoop {
-  var factory = Factory.new()
-  junctions = List.filled_by(3, _ => factory.add_junction())
-  belts = List.filled_by(3, at => lay(edit factory, junctions[at], junctions[(at + 1) % 3]))
-  _ = lay(edit factory, factory.add_source(coal, 2), junctions[0])
-  furnace = add_user(edit factory, ore, 4)
-  ore_exit = lay(edit factory, junctions[2], furnace, :only([ore]))
-  factory.advance(200)
-  CoalLoop { factory, junctions, belts, furnace, ore_exit }
-}
+import ../src/layout { BeltId }
+import ./support/helpers { coal, count_at, lay, link, load_of, ore, packed, positions, sand }
+import ./support/samples { CoalLoop }
 
 // Runs on, and returns how many items came onto each belt.
 fn arrivals(edit factory: Factory, belts: [BeltId], ticks: Int) -> List<Int> {
@@ -36,19 +15,6 @@ fn arrivals(edit factory: Factory, belts: [BeltId], ticks: Int) -> List<Int> {
   }
 
   counts
-}
-
-// Lays a packed belt of pace 1 between two junctions.
-pub fn link(
-  edit factory: Factory,
-  ends: (StationId, StationId),
-  load: [Item],
-  filter: Filter = :all_but([]),
-) -> BeltId {
-  belt = packed(edit factory, load, 1)
-  factory.set_filter(belt, filter)
-  factory.reconnect(belt, ends.0, ends.1)
-  belt
 }
 
 test "a full loop moves past an exit that refuses its items, and nothing joins until one leaves" {

@@ -2,7 +2,7 @@
 
 import ../belts { Factory }
 import ../src/layout { StationId }
-import ./helpers { iron, ore, recipe }
+import ./support/helpers { iron, ore, recipe }
 
 fn idle_ticks(factory: Factory, machine: StationId) -> Int? {
   factory.why_idle(machine)?.idle_ticks

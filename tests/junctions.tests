@@ -1,5 +1,5 @@
 import ../belts { Factory }
-import ./helpers { coal, count_at, feed, load_of, ore, positions, sand }
+import ./support/helpers { coal, count_at, feed, load_of, ore, positions, sand }
 
 test "two backed-up belts take strict turns" {
   var factory = Factory.new()

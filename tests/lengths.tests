@@ -2,11 +2,12 @@
 
 import ../belts { Factory }
 import ../src/layout { BeltId, StationId }
-import ./circles { packed }
-import ./filtered_circles { CoalLoop }
-import ./helpers { add_user, coal, count_at, iron, lay, load_of, ore, positions, recipe, sand }
-import ./player { Player }
-import ./stalls { verdict }
+import ./support/helpers {
+  add_user, coal, count_at, iron, lay, load_of, ore, packed, positions, recipe, sand,
+}
+import ./support/player { Player }
+import ./support/samples { CoalLoop }
+import ./support/verdicts { verdict }
 
 // Changes a length, where every item still fits.
 fn drag(edit factory: Factory, belt: BeltId, length: u32) {

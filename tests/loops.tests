@@ -3,7 +3,7 @@
 import random { Rng }
 import ../belts { Factory }
 import ../src/layout { BeltId, StationId }
-import ./helpers { count_at, iron, positions, recipe }
+import ./support/helpers { count_at, iron, positions, recipe }
 
 data Works {
   factory: Factory,

@@ -1,6 +1,6 @@
 import ../belts { Factory }
 import ../src/items { Stack }
-import ./helpers { coal, count_at, feed, iron, load_of, ore, recipe, sand, slag, smelting }
+import ./support/helpers { coal, count_at, feed, iron, load_of, ore, recipe, sand, slag, smelting }
 
 test "a machine waits for all its ingredients, and then works without a pause" {
   var factory = Factory.new()

@@ -2,8 +2,8 @@
 
 import ../belts { Factory }
 import ../src/layout { BeltId, StationId }
-import ./helpers { coal, count_at, feed, iron, ore, recipe, sand, slag, untimed_save }
-import ./sorting { Refinery }
+import ./support/helpers { coal, count_at, feed, iron, ore, recipe, sand, slag, untimed_save }
+import ./support/samples { Refinery }
 
 // These are workshop() as the first version saved it, before and after carry_on.
 const first_workshop: [u8] = embed "first_version_workshop.save"

@@ -3,11 +3,11 @@
 
 import ../belts { MachineState }
 import ../src/items { Item, Stack }
-import ../src/layout { BeltId, StationId }
+import ../src/layout { BeltId }
 import ../src/line { Rider }
 import ../src/machine { Recipe }
-import ./helpers { count_at }
-import ./player { Player, Track, kinds }
+import ./support/helpers { count_at }
+import ./support/player { Player, Track, kinds }
 
 // What was seen of one belt in one tick.
 data Move {

@@ -5,8 +5,8 @@ import ../src/layout { Source, StationId }
 import ../src/ledger { Totals }
 import ../src/machine { set_idle_ticks }
 import ../src/saving { Saved }
-import ./helpers { coal, feed, ore, sand, smelting }
-import ./player { Player }
+import ./support/helpers { coal, feed, ore, sand, smelting }
+import ./support/player { Player }
 
 test "a loaded factory goes on exactly as the original does" (seed: u64) {
   var player = Player.of_each_kind(seed)

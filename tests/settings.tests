@@ -2,8 +2,8 @@
 
 import ../belts { Factory }
 import ../src/filters { Filter }
-import ./helpers { coal, ore, sand }
-import ./player { Player }
+import ./support/helpers { coal, ore, sand }
+import ./support/player { Player }
 
 test "a new belt is ordinary, and allows everything" {
   var factory = Factory.new()

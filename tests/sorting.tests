@@ -2,31 +2,10 @@
 
 import ../belts { Factory }
 import ../src/items { Stack }
-import ../src/layout { BeltId, StationId }
-import ./helpers { add_user, coal, count_at, gas, iron, lay, load_of, oil, ore, recipe, sand, slag }
-
-pub data Refinery {
-  factory: Factory,
-  refinery: StationId,
-  burner: StationId,
-  gas_belt: BeltId,
-  oil_belt: BeltId,
+import ./support/helpers {
+  add_user, coal, count_at, gas, iron, lay, load_of, oil, ore, recipe, sand, slag,
 }
-
-// Has run for 1,000 ticks, with its gas going to a burner and its oil to a press.
-pub fn Refinery.new(has_filters: Bool = true) -> Refinery {
-  var factory = Factory.new()
-  refinery = factory.add_machine(recipe([], [(gas, 2), (oil, 1)], 10))
-  (burner, press) = (add_user(edit factory, gas, 5), add_user(edit factory, oil, 5))
-  (gas_belt, oil_belt) = (lay(edit factory, refinery, burner), lay(edit factory, refinery, press))
-  if has_filters {
-    factory.set_filter(gas_belt, :only([gas]))
-    factory.set_filter(oil_belt, :only([oil]))
-  }
-
-  factory.advance(1000)
-  Refinery { factory, refinery, burner, gas_belt, oil_belt }
-}
+import ./support/samples { Refinery, Sorter }
 
 fn Refinery.made(self) -> (Int, Int) { (@factory.totals(gas).made, @factory.totals(oil).made) }
 fn Refinery.used(self) -> (Int, Int) { (@factory.totals(gas).used, @factory.totals(oil).used) }
@@ -108,25 +87,6 @@ test "items that are on a belt ride on when its filter comes to refuse them" {
   expect not factory.machine_state(furnace).is_working
   factory.advance(1)
   expect factory.machine_state(furnace).is_working
-}
-
-pub data Sorter {
-  factory: Factory,
-  split: StationId,
-  mixed: BeltId,
-  ore_belt: BeltId,
-  other_belt: BeltId,
-}
-
-// Merges ore and coal, and splits them again onto two belts with loose ends.
-pub fn Sorter.new() -> Sorter {
-  var factory = Factory.new()
-  (merge, split) = (factory.add_junction(), factory.add_junction())
-  for item in [ore, coal] { _ = lay(edit factory, factory.add_source(item, 4), merge) }
-  mixed = lay(edit factory, merge, split)
-  ore_belt = lay(edit factory, split, none, :only([ore]))
-  other_belt = lay(edit factory, split, none, :all_but([ore]))
-  Sorter { factory, split, mixed, ore_belt, other_belt }
 }
 
 test "a junction separates a mixed belt" {

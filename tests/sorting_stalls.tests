@@ -4,10 +4,11 @@ import random
 import ../belts { Factory }
 import ../src/items { Stack }
 import ../src/trace { Holdup }
-import ./filtered_circles { CoalLoop, link }
-import ./helpers { add_user, coal, gas, iron, lay, load_of, oil, ore, recipe, sand, smelting }
-import ./sorting { Refinery, Sorter }
-import ./stalls { lasting, passing, stall_of, verdict }
+import ./support/helpers {
+  add_user, coal, gas, iron, lay, link, load_of, oil, ore, recipe, sand, smelting,
+}
+import ./support/samples { CoalLoop, Refinery, Sorter }
+import ./support/verdicts { lasting, passing, stall_of, verdict }
 
 test "a filter that keeps out an ingredient is the cause, after saving and loading too" {
   var factory = Factory.new()

@@ -1,30 +1,8 @@
 import ../belts { Factory }
-import ../src/layout { StationId }
 import ../src/questions { Cause }
 import ../src/trace { Holdup }
-import ./helpers { coal, feed, iron, ore, recipe, sand, slag, smelting }
-
-// All of a stall but its idle time, which idle.tests covers.
-pub data Verdict { chain: List<Holdup>, cause: Cause, is_lasting: Bool }
-
-pub fn verdict(factory: Factory, machine: StationId) -> Verdict? {
-  stall = try factory.why_idle(machine)
-  Verdict { chain: stall.chain, cause: stall.cause, is_lasting: stall.is_lasting }
-}
-
-// Lets the factory settle, and returns why the machine is then idle.
-pub fn stall_of(edit factory: Factory, machine: StationId) -> Verdict? {
-  factory.advance(300)
-  verdict(factory, machine)
-}
-
-pub fn lasting(take chain: List<Holdup>, cause: Cause) -> Verdict {
-  Verdict { chain, cause, is_lasting: true }
-}
-
-pub fn passing(take chain: List<Holdup>, cause: Cause) -> Verdict {
-  Verdict { chain, cause, is_lasting: false }
-}
+import ./support/helpers { coal, feed, iron, ore, recipe, sand, slag, smelting }
+import ./support/verdicts { lasting, passing, stall_of, verdict }
 
 test "a working machine has no stall, and other stations aren't asked" {
   var factory = Factory.new()

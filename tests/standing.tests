@@ -4,7 +4,7 @@ import random { Rng }
 import ../belts { Factory }
 import ../src/layout { BeltId, StationId }
 import ../src/line { Rider }
-import ./helpers { count_at, iron, recipe, untimed_save }
+import ./support/helpers { count_at, iron, recipe, untimed_save }
 
 // `belts` has only those that run between the junctions, which all have one length.
 data Ring {

@@ -1,11 +1,11 @@
 // A player who builds at random, and keeps a record of what was built.
 
 import random { Rng }
-import ../belts { Factory }
-import ../src/filters { Filter }
-import ../src/items { Item, Stack }
-import ../src/layout { BeltId, StationId }
-import ../src/machine { Amount, Recipe }
+import ../../belts { Factory }
+import ../../src/filters { Filter }
+import ../../src/items { Item, Stack }
+import ../../src/layout { BeltId, StationId }
+import ../../src/machine { Amount, Recipe }
 
 // With so few kinds, what one station makes is often what another needs.
 pub const kinds = [Item(0), Item(1), Item(2)]

@@ -1,9 +1,11 @@
-import ../belts { Factory }
-import ../src/filters { Filter }
-import ../src/items { Item }
-import ../src/layout { BeltId, StationId }
-import ../src/machine { Amount, Recipe, set_idle_ticks }
-import ../src/saving
+// Kinds of item, and short ways to build small things and to read them back.
+
+import ../../belts { Factory }
+import ../../src/filters { Filter }
+import ../../src/items { Item }
+import ../../src/layout { BeltId, StationId }
+import ../../src/machine { Amount, Recipe, set_idle_ticks }
+import ../../src/saving
 
 pub const ore = Item(1)
 pub const coal = Item(2)
@@ -52,6 +54,32 @@ pub fn lay(
   belt = factory.add_belt(start, end, 5, 2)
   factory.set_filter(belt, filter)
   factory.set_overflow(belt, is_overflow)
+  belt
+}
+
+// Lays a belt that's packed with `load`, with the first item waiting at the end.
+pub fn packed(edit factory: Factory, load: [Item], pace: u16) -> BeltId {
+  belt = factory.add_belt(none, none, u32(load.size), pace)
+  for item in load {
+    factory.reconnect(belt, factory.add_source(item, 1), none)
+    factory.advance(pace)
+  }
+
+  factory.reconnect(belt, none, none)
+  factory.advance(pace)
+  belt
+}
+
+// Lays a packed belt of pace 1 between two junctions.
+pub fn link(
+  edit factory: Factory,
+  ends: (StationId, StationId),
+  load: [Item],
+  filter: Filter = :all_but([]),
+) -> BeltId {
+  belt = packed(edit factory, load, 1)
+  factory.set_filter(belt, filter)
+  factory.reconnect(belt, ends.0, ends.1)
   belt
 }
 
