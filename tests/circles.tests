@@ -113,7 +113,7 @@ test "a junction doesn't wait for a belt that was keeping its turn, once it's ma
   expect load_of(factory, out) == [coal, coal]
 }
 
-test "nor does it wait when that belt has filled up again, as one that was laid so long has" {
+test "a belt that's made longer doesn't keep its turn, even once it has filled up again" {
   var factory = Factory.new()
   line = packed(edit factory, [coal, coal], 1)
   (belt, merge) = just_gone_round(edit factory)

@@ -107,7 +107,7 @@ test "an exit that's for another kind which comes there isn't blamed" {
   }
 }
 
-test "nor is a belt that wouldn't take the stuck item out of the loop" {
+test "a shut belt isn't blamed if it wouldn't take the stuck item out of the loop" {
   var Recycler { factory, furnace, mill, split, exit, .. } = Recycler()
   factory.set_filter(exit, :only([coal]))
   factory.reconnect(
@@ -205,7 +205,7 @@ test "connecting every loose belt gives no hope to a machine that's told of a de
   }
 }
 
-test "nor would its missing item come by a belt that refuses it now" (seed: u64) {
+test "a deadlock's missing item wouldn't come by a belt that refuses it now" (seed: u64) {
   for player in stalled_loops(seed) {
     machines = deadlocked(player)
     for id, track in player.belts {
@@ -221,7 +221,7 @@ test "nor would its missing item come by a belt that refuses it now" (seed: u64)
   }
 }
 
-test "nor would its stuck item leave by an exit that allows nothing now" (seed: u64) {
+test "a deadlock's stuck item wouldn't leave by an exit that allows nothing now" (seed: u64) {
   for player in take stalled_loops(seed) {
     var shut = player
     shut.shut_sinks()

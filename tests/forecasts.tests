@@ -24,7 +24,9 @@ test "a machine that's said to be stopped for good never works again" (seed: u64
   watch_stops(played(seed))
 }
 
-test "nor does one that feeds a tangle" (seed: u64) { watch_stops(Player.with_tangle(seed)) }
+test "a tangle's machine that's said to be stopped for good never works again" (seed: u64) {
+  watch_stops(Player.with_tangle(seed))
+}
 
 fn watch_stops(take player: Player) {
   var stopped = Set<StationId>()
@@ -44,21 +46,16 @@ fn watch_stops(take player: Player) {
 const patience = 50_000
 
 test "a wait that isn't lasting ends, or comes to be called lasting" (seed: u64) {
-  var player = played_on(Player.that_never_sorts(seed))
-  player.factory.advance(500)
-  for machine in player.machines() {
-    var waited = 0
-    while player.factory.why_idle(machine)?.is_lasting == false {
-      expect waited < patience
-      player.factory.advance(1)
-      waited += 1
-    }
-  }
+  watch_waits(played_on(Player.that_never_sorts(seed)))
 }
 
-test "so does a wait among filters, if no station has a choice of belts for an item" (seed: u64) {
+test "a wait among filters ends or is called lasting, if each item has one way to go" (seed: u64) {
   var player = played_on(Player.that_sorts(seed))
   player.shut_second_ways()
+  watch_waits(player)
+}
+
+fn watch_waits(take player: Player) {
   player.factory.advance(500)
   for machine in player.machines() {
     var waited = 0

@@ -69,13 +69,8 @@ pub fn Player.new(seed: u64) -> Player {
 pub fn Player.with_loop(seed: u64) -> Player {
   var player = Player { factory: Factory.new(), rng: random.new(seed) }
   junctions = List.filled_by(player.up_to(4), _ => player.add_station(:junction))
-  pace = player.up_to(4)
-  is_even = player.rng.below(2) == 0
-  for at in 0..junctions.size + player.rng.below(3) {
-    next = if at < junctions.size { at + 1 } else { player.rng.below(junctions.size) }
-    (start, end) = (junctions[at % junctions.size], junctions[next % junctions.size])
-    player.lay_belt(start, end, if is_even { pace } else { player.up_to(8) })
-  }
+  paces = player.any_paces(even_up_to: 4, mixed_up_to: 8)
+  player.lay_loop(junctions, shortcuts: player.rng.below(3), paces: paces)
 
   one = [Amount { item: kinds[0], count: 1 }]
   for _ in 0..1 + player.up_to(4) {
@@ -119,12 +114,8 @@ pub fn Player.with_crowded_loop(seed: u64) -> Player {
 pub fn Player.with_mixed_loop(seed: u64) -> Player {
   var player = Player { factory: Factory.new(), rng: random.new(seed) }
   junctions = List.filled_by(player.up_to(4), _ => player.add_station(:junction))
-  (pace, is_even) = (player.up_to(2), player.rng.below(2) == 0)
-  for at in 0..junctions.size + player.rng.below(5) {
-    next = if at < junctions.size { at + 1 } else { player.rng.below(junctions.size) }
-    (start, end) = (junctions[at % junctions.size], junctions[next % junctions.size])
-    player.lay_belt(start, end, if is_even { pace } else { player.up_to(3) })
-  }
+  paces = player.any_paces(even_up_to: 2, mixed_up_to: 3)
+  player.lay_loop(junctions, shortcuts: player.rng.below(5), paces: paces)
 
   for _ in 0..1 + player.up_to(4) {
     one = [Amount { item: player.any_kind(), count: 1 }]
@@ -152,10 +143,7 @@ pub fn Player.with_mixed_loop(seed: u64) -> Player {
 pub fn Player.with_mesh(seed: u64) -> Player {
   var player = Player { factory: Factory.new(), rng: random.new(seed), sorts: true }
   junctions = List.filled_by(1 + player.up_to(3), _ => player.add_station(:junction))
-  for at in 0..junctions.size + 2 + player.rng.below(4) {
-    next = if at < junctions.size { at + 1 } else { player.rng.below(junctions.size) }
-    player.lay_belt(junctions[at % junctions.size], junctions[next % junctions.size], 1)
-  }
+  player.lay_loop(junctions, shortcuts: 2 + player.rng.below(4), paces: :even(1))
 
   for item in kinds {
     maker = player.add_station(:machine(Recipe {
@@ -381,6 +369,27 @@ fn Player.any_ends(edit self) -> (StationId?, StationId?) {
 fn Player.add_belt(edit self) {
   (start, end) = @any_ends()
   @lay_belt(start, end, @up_to(3))
+}
+
+// Either all of a loop's belts have this pace, or each has its own, up to this one.
+type Paces = even(u32) | mixed(u32)
+
+fn Player.any_paces(edit self, even_up_to: u32, mixed_up_to: u32) -> Paces {
+  pace = @up_to(even_up_to)
+  if @rng.below(2) == 0 { :even(pace) } else { :mixed(mixed_up_to) }
+}
+
+// Lays a belt from each junction to the next, all the way round, and then some to any of them.
+fn Player.lay_loop(edit self, junctions: [StationId], shortcuts: Int, paces: Paces) {
+  for at in 0..junctions.size + shortcuts {
+    next = if at < junctions.size { at + 1 } else { @rng.below(junctions.size) }
+    pace = match paces {
+      :even(pace) => pace
+      :mixed(slowest) => @up_to(slowest)
+    }
+
+    @lay_belt(junctions[at % junctions.size], junctions[next % junctions.size], pace)
+  }
 }
 
 fn Player.lay_belt(edit self, start: StationId?, end: StationId?, pace: u32) {
