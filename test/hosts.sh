@@ -14,6 +14,7 @@ cargo_test --test scale &
 scale=$!
 status=0
 cargo_test --test calls --test demo --test growth || status=$?
+cargo_test --doc || status=$?
 wait $scale
 
 # These go by the clock, so they have the machine to themselves.
