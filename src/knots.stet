@@ -71,6 +71,8 @@ fn hold_if_overdue(
 
   status = overdue.begin_tick(edit layout, knot.belts, knot.is_lone)
   spec kept = layout
+
+  // No item has moved yet.
   proof turns.keeping_turns_is_fair(old layout, kept, is_done)
   match status {
     :on_time => {}
