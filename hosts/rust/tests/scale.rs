@@ -22,11 +22,22 @@ fn lay_line(factory: &mut Factory, ends: [StationId; 2], belts: usize) -> Outcom
 }
 
 #[test]
+fn twenty_thousand_belts() -> Outcome {
+    lines_through_furnaces(2000)
+}
+
+#[test]
+#[ignore = "it takes about a minute, so slow/scale.sh runs it"]
 fn a_hundred_thousand_belts() -> Outcome {
+    lines_through_furnaces(10_000)
+}
+
+/// Each line has ten belts, and the furnaces have five speeds.
+fn lines_through_furnaces(lines: u32) -> Outcome {
     let mut factory = Factory::new()?;
     let depot = factory.add_sink()?;
     let mut belts = vec![];
-    for line in 0..10_000 {
+    for line in 0..lines {
         let mine = factory.add_source(ORE, 1)?;
         let furnace = factory.add_machine(&recipe(&[ORE], &[IRON], 4 + line % 5))?;
         belts.extend(lay_line(&mut factory, [mine, furnace], 5)?);
@@ -35,8 +46,9 @@ fn a_hundred_thousand_belts() -> Outcome {
 
     factory.advance(1000)?;
     let before = factory.totals(IRON)?.sunk;
-    timed("a tick of 100,000 belts", 840, || factory.advance(840))?;
-    assert_eq!(factory.totals(IRON)?.sunk - before, 2000 * (210 + 168 + 140 + 120 + 105));
+    timed(&format!("a tick of {} belts", belts.len()), 840, || factory.advance(840))?;
+    let sunk = factory.totals(IRON)?.sunk - before;
+    assert_eq!(sunk, i64::from(lines / 5) * (210 + 168 + 140 + 120 + 105));
 
     let mut items = 0;
     timed("listing their items", 1, || -> Outcome {
